@@ -1,0 +1,33 @@
+// spelld --listen HOST:PORT
+//
+// A spelling server for editors. README.md describes its protocol.
+
+import cli
+import cores
+import net
+import tasks
+import server/config
+import server/listener
+import ./talk
+
+data Options is cli.Cli {
+  listen: net.Address,  // where editors connect
+}
+
+// The exit code is 2 for a bad option, and 1 for any other failure.
+fn main() {
+  Options { listen: address } = cli.read<Options>("spelld")
+
+  // Connections share nothing, so any core can serve any of them.
+  cores.each(config.core_count(address.port), _ => {
+    has_listened = listener.serve(
+      address.host,
+      address.port,
+      talk.options,
+      port => Console.line("listening on {address.line_with_port(port)}"),
+      connection => talk.handle_connection(edit connection),
+      talk.send_goodbye,
+    )
+    if not has_listened { tasks.quit(1) }
+  })
+}

@@ -1,0 +1,55 @@
+// The messages on the wire. Each is one line of JSON, with a "type", and the number of the "call"
+// that it belongs to. The editor chooses those numbers, so calls can share a connection.
+import format { Flat }
+import json { Json }
+
+pub const max_line_size = 16 << 20
+
+pub type CallId = u32
+
+// A stem, an affix or a personal word.
+pub type Spelling = Text where it.size <= 256
+
+// ## From the editor
+
+pub data Message is Json { call: CallId, request: Flat<Request> }
+
+pub type Request = dictionary(Upload)
+pub Request is Json { tag = :member("type") }
+
+pub data Upload { stems: List<Stem> }
+pub data Stem { word: Spelling }
+
+// A line that isn't a request. It has a call if it at least says which one it belongs to.
+pub data Unreadable { call: CallId?, message: Text }
+
+data Header is Json { call: CallId }
+
+pub fn decode(line: [u8]) -> Message fails Unreadable {
+  json.decode_strict<Message>(line) catch e {
+    header = json.decode<Header>(line) catch _ {
+      fail Unreadable { call: none, message: e.public_message() }
+    }
+
+    fail Unreadable { call: header.call, message: e.public_message() }
+  }
+}
+
+// ## From the server
+
+pub type Reply = loaded(Loaded) | error(Refusal)
+pub Reply is Json { tag = :member("type") }
+
+pub data Loaded { stems: Size }
+pub data Refusal { code: ErrorCode, message: Text }
+
+pub type ErrorCode = bad_request | too_long | busy
+
+data Envelope is Json { call: CallId?, reply: Flat<Reply> }
+
+// Returns the line for a reply. One that has no call is about the whole connection.
+pub fn encode(call: CallId?, take reply: Reply) -> Text {
+  json.encode(Envelope { call, reply: Flat(reply) }) + "\n"
+}
+
+pub fn refusal(code: ErrorCode, message: Str) -> Reply { :error(Refusal { code, message }) }
