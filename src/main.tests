@@ -1,5 +1,6 @@
 // These tests run the real main on a simulated network and clock.
 import server/scenarios { checkpoint, send_sigterm, write_bytes }
+import ./samples
 
 fn with_server(scenario: fn()) {
   scenarios.run(main, settings: ["--listen", "127.0.0.1:8090"], scenario)
@@ -15,9 +16,8 @@ fn is_refusal(replies: [Text], call: Int, code: Str) -> Bool {
 }
 
 fn upload(editor: Str) {
-  stems = `[{"word":"the"},{"word":"cat"},{"word":"sat"}]`
-  expect send(editor, `{"type":"dictionary","call":1,"stems":` + stems + "}")
-    == [`{"type":"loaded","call":1,"stems":3}`]
+  line = `{"type":"dictionary","call":1,` + samples.english_json.replace("\n", "") + "}"
+  expect send(editor, line) == [`{"type":"loaded","call":1,"stems":18}`]
 }
 
 test "a bad request is refused, and the connection goes on" with scenarios {
@@ -26,6 +26,14 @@ test "a bad request is refused, and the connection goes on" with scenarios {
     expect is_refusal(replies, 7, "bad_request")
     expect replies[0].contains("stems[0].wrod")
     upload("a")
+  })
+}
+
+test "a dictionary with a malformed rule is refused" with scenarios {
+  with_server(() => {
+    rule = each(`{"flag":"S","add":"s","condition":"[^y"}`, `{"flag":"SS","add":"s"}`)
+    replies = send("a", `{"type":"dictionary","call":1,"stems":[],"suffixes":[` + rule + "]}")
+    expect is_refusal(replies, 1, "bad_request")
   })
 }
 

@@ -7,8 +7,7 @@ pub const max_line_size = 16 << 20
 
 pub type CallId = u32
 
-// A stem, an affix or a personal word.
-pub type Spelling = Text where it.size <= 256
+pub type ShortText = Text where it.size <= 256
 
 // ## From the editor
 
@@ -17,8 +16,18 @@ pub data Message is Json { call: CallId, request: Flat<Request> }
 pub type Request = dictionary(Upload)
 pub Request is Json { tag = :member("type") }
 
-pub data Upload { stems: List<Stem> }
-pub data Stem { word: Spelling }
+pub data Upload is Json { stems: List<Stem>, prefixes: List<Rule> = [], suffixes: List<Rule> = [] }
+
+// Each character of `flags` allows the rules that have it as their flag.
+pub data Stem { word: ShortText, flags: ShortText = "" }
+
+pub data Rule {
+  flag: Char,
+  strip: ShortText = "",
+  add: ShortText,
+  condition: ShortText = "",
+  combines: Bool = true,
+}
 
 // A line that isn't a request. It has a call if it at least says which one it belongs to.
 pub data Unreadable { call: CallId?, message: Text }

@@ -1,0 +1,14 @@
+fn starts(word: Str, pattern: Str) -> Bool {
+  matches(parse(pattern) else panic("bad pattern"), word.char_list(), 0)
+}
+
+test "a condition has characters, sets, negated sets and wildcards" {
+  expect starts("by", "[^aeiou]y") and not starts("ay", "[^aeiou]y")
+  expect starts("él", "[éè].") and not starts("el", "[éè].")
+  expect starts("a", "") and starts("", "")
+  expect not starts("a", "..")
+}
+
+test "brackets have to pair up" { expect parse(each("[", "[^", "[ab", "a]", "[a]]")) is none }
+
+test "no pattern panics" (pattern: Text) { _ = parse(pattern) }
