@@ -1,0 +1,69 @@
+// Finds the words in a paragraph.
+import unicode
+
+// The characters from `start` up to `end`.
+pub data Span { start: Size, end: Size }
+
+// A letter, an accent or a digit. Variation selectors are marks too, but they follow emoji.
+fn is_word_char(c: Char) -> Bool {
+  match unicode.category(c) {
+    :nonspacing_mark => c is not '\u{fe00}'..='\u{fe0f}'
+    :spacing_mark | :decimal_number => true
+    else => unicode.is_letter(c)
+  }
+}
+
+// An apostrophe, a soft hyphen, or the zero-width non-joiner or joiner.
+fn is_joiner(c: Char) -> Bool { c is '\'' | '’' | '\u{ad}' | '\u{200c}' | '\u{200d}' }
+
+// A joiner is part of a word only inside it, as in "don't", so quotation marks never are.
+pub fn is_in_word(text: [Char], at: Int) -> Bool {
+  if at < 0 or at >= text.size { return false }
+  if is_word_char(text[at]) { return true }
+  is_joiner(text[at])
+    and 0 < at < text.size - 1
+    and is_word_char(text[at - 1])
+    and is_word_char(text[at + 1])
+}
+
+// A word is as long as it can be, and has a letter, so a number isn't one.
+pub spec fn is_word_at(text: [Char], span: Span) -> Bool {
+  span.start < span.end <= text.size
+    and (every at in span.start..span.end { is_in_word(text, at) })
+    and not is_in_word(text, span.start - 1)
+    and not is_in_word(text, span.end)
+    and any at in span.start..span.end { unicode.is_letter(text[at]) }
+}
+
+pub fn find(text: [Char]) -> List<Span> {
+  // **Whole words.** It finds every word once, in order, and nothing else.
+  claim every span in result { is_word_at(text, span) }
+  claim every span: Span {
+    if is_word_at(text, span) { result.has(span) }
+  }
+
+  claim every i in 1..result.size { result[i - 1].end < result[i].start }
+
+  var spans = List<Span>(), start: Size = 0, has_letter = false
+  for end in 0..text.size + 1 {
+    invariant start <= end and not is_in_word(text, start - 1)
+    invariant every at in start..end { is_in_word(text, at) }
+    invariant has_letter == any at in start..end { unicode.is_letter(text[at]) }
+    invariant every span in spans { is_word_at(text, span) and span.end < start }
+    invariant every span: Span {
+      if is_word_at(text, span) and span.end < end { spans.has(span) }
+    }
+
+    invariant every i in 1..spans.size { spans[i - 1].end < spans[i].start }
+
+    if is_in_word(text, end) {
+      has_letter = has_letter or unicode.is_letter(text[end])
+    } else {
+      if has_letter { spans.push(Span { start, end }) }
+      start = end + 1
+      has_letter = false
+    }
+  }
+
+  spans
+}

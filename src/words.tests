@@ -1,0 +1,22 @@
+fn split(text: Str) -> List<Text> {
+  chars = text.char_list()
+  find(chars).map(span => Text.from_chars(chars[span.start..span.end]))
+}
+
+test "spaces and punctuation end a word" {
+  expect split("The cat, well-fed;sat.\nOn") == ["The", "cat", "well", "fed", "sat", "On"]
+  expect split(each("", " ", "...", "'")) == []
+}
+
+test "an apostrophe belongs to a word only inside it" {
+  expect split("'don't' ‘won’t’ cats' a''b") == ["don't", "won’t", "cats", "a", "b"]
+}
+
+test "a number isn't a word, but a digit doesn't hide a typo" {
+  expect split("2027 3.14 1'000 he11o note²") == ["he11o", "note"]
+}
+
+test "accents and soft hyphens stay in their word, and emoji stay out" {
+  expect split("cafe\u{301} hy\u{ad}phen हिन्दी") == ["cafe\u{301}", "hy\u{ad}phen", "हिन्दी"]
+  expect split("❤\u{fe0f}love😀you") == ["love", "you"]
+}
