@@ -7,21 +7,20 @@ pub type Condition = List<CharClass>
 
 // Reads a pattern, in which `.` is any character, `[abc]` is one of those, `[^abc]` is any other,
 // and anything else stands for itself. Returns none if its brackets don't pair up.
-pub fn parse(pattern: Str) -> Condition? {
-  chars = pattern.char_list()
+pub fn parse(pattern: [Char]) -> Condition? {
   var condition: Condition = [], at = 0
-  while at < chars.size {
-    match chars[at] {
+  while at < pattern.size {
+    match pattern[at] {
       '.' => condition.push(CharClass { chars: [], is_negated: true })
       '[' => {
-        close = at + (try chars[at..].find(']'))
-        is_negated = chars[at + 1] == '^'
+        close = at + (try pattern[at..].find(']'))
+        is_negated = pattern[at + 1] == '^'
         first = if is_negated { at + 2 } else { at + 1 }
-        condition.push(CharClass { chars: chars[first..close], is_negated })
+        condition.push(CharClass { chars: pattern[first..close], is_negated })
         at = close
       }
       ']' => return none
-      else => condition.push(CharClass { chars: [chars[at]], is_negated: false })
+      else => condition.push(CharClass { chars: [pattern[at]], is_negated: false })
     }
 
     at += 1

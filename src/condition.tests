@@ -1,5 +1,5 @@
 fn starts(word: Str, pattern: Str) -> Bool {
-  matches(parse(pattern) else panic("bad pattern"), word.char_list(), 0)
+  matches(parse(pattern.char_list()) else panic("bad pattern"), word.char_list(), 0)
 }
 
 test "a condition has characters, sets, negated sets and wildcards" {
@@ -9,6 +9,8 @@ test "a condition has characters, sets, negated sets and wildcards" {
   expect not starts("a", "..")
 }
 
-test "brackets have to pair up" { expect parse(each("[", "[^", "[ab", "a]", "[a]]")) is none }
+test "brackets have to pair up" {
+  expect parse(each("[", "[^", "[ab", "a]", "[a]]").char_list()) is none
+}
 
-test "no pattern panics" (pattern: Text) { _ = parse(pattern) }
+test "no pattern panics" (pattern: Text) { _ = parse(pattern.char_list()) }

@@ -6,7 +6,7 @@ import ./upload
 
 pub const english_json = """
   "stems": [
-    \{"word": "a"}, \{"word": "the"}, \{"word": "on"}, \{"word": "ten"}, \{"word": "don't"},
+    \{"word": "a"}, \{"word": "the"}, \{"word": "on"}, \{"word": "ten"}, \{"word": "don’t"},
     \{"word": "cat", "flags": "S"}, \{"word": "mat", "flags": "S"}, \{"word": "sat"},
     \{"word": "try", "flags": "SDR"}, \{"word": "play", "flags": "SDR"},
     \{"word": "lock", "flags": "SDU"}, \{"word": "bake", "flags": "D"},

@@ -1,0 +1,40 @@
+// The different ways of writing one word: its capitals, and the characters that encode it.
+import unicode
+
+// Composes accents, straightens apostrophes and drops soft hyphens.
+pub fn normalize(word: [Char]) -> List<Char> {
+  if word.all(c => Int(c) < 128) { return word.list() }
+  plain = word.filter(c => c != '\u{ad}').map(c => if c == '’' { '\'' } else { c })
+  unicode.nfc(Text.from_chars(plain)).char_list()
+}
+
+pub type Casing = uncapitalized | capitalized | all_capitals
+
+pub fn casing_of(word: [Char]) -> Casing {
+  if not word.any(c => unicode.lower_char(c) != c) { return :uncapitalized }
+  if word.size > 1 and not word.any(unicode.is_lower) { return :all_capitals }
+  if unicode.lower_char(word[0]) != word[0] { :capitalized } else { :uncapitalized }
+}
+
+fn with_first(word: [Char], change: fn(Char) -> Char) -> List<Char> {
+  var changed = word.list()
+  if not word.is_empty() { changed[0] = change(word[0]) }
+  changed
+}
+
+// Returns the spellings that a dictionary might have for a word in a document. "The" may be "the",
+// and "PARIS" may be "paris" or "Paris", but "paris" is never "Paris".
+pub fn readings(word: [Char]) -> List<List<Char>> {
+  // Plain lower-case letters are read in no other way.
+  claim if every c in word { 'a' <= c <= 'z' } { result.size == 1 and result[0] == word }
+
+  plain = normalize(word)
+  match casing_of(plain) {
+    :uncapitalized => [plain]
+    :capitalized => [with_first(plain, unicode.lower_char), plain]
+    :all_capitals => {
+      lower = unicode.lower(Text.from_chars(plain)).char_list()
+      [with_first(lower, unicode.title_char), lower, plain]
+    }
+  }
+}
