@@ -1,0 +1,91 @@
+// The order in which a document's paragraphs are checked: those on screen from the top down, and
+// then outward, since the writer may scroll either way.
+
+// The paragraphs from `start` up to `end` are on screen. An empty one only says where to begin.
+pub data Screen { start: Size, end: Size } where start <= end, "can't end before it starts"
+
+// How many paragraphs the writer has to scroll by to see this one.
+pub fn Screen.distance_to(self, paragraph: Size) -> Int {
+  claim result >= 0
+  claim (result == 0) == (@start <= paragraph < @end)
+
+  if paragraph < @start { @start - paragraph } else { max(paragraph - @end + 1, 0) }
+}
+
+// The paragraphs from `above` up to `below` are the longest run of checked ones that touches the
+// top of the screen. So the next to check is just outside that run.
+pub type Schedule {
+  pub readonly is_checked: List<Bool>,
+  pub readonly screen: Screen,
+  above: Size,
+  below: Size,
+}
+  claim @screen.end <= @is_checked.size
+  claim @above <= @screen.start <= @below <= @is_checked.size
+  claim every paragraph in @above..@below { @is_checked[paragraph] }
+  claim @above == 0 or not @is_checked[@above - 1]
+  claim @below == @is_checked.size or not @is_checked[@below]
+
+pub fn Schedule.new(paragraph_count: Size, screen: Screen) -> Schedule {
+  require screen.end <= paragraph_count
+
+  claim result.is_checked.size == paragraph_count and result.screen == screen
+  claim every is_checked in result.is_checked { not is_checked }
+
+  is_checked = List.filled(paragraph_count, false)
+  Schedule { is_checked, screen, above: screen.start, below: screen.start }
+}
+
+// Returns the paragraph to check next.
+pub fn Schedule.next(self) -> Size? {
+  // **Nothing is skipped or repeated,** wherever the screen has been.
+  claim (result is none) == every is_checked in @is_checked { is_checked }
+  claim if result is some(next) { next < @is_checked.size and not @is_checked[next] }
+
+  // **Visible first.** No unchecked paragraph is nearer to the screen.
+  claim if result is some(next) {
+    every other in 0..@is_checked.size {
+      @is_checked[other] or @screen.distance_to(next) <= @screen.distance_to(other)
+    }
+  }
+
+  if @below == @is_checked.size { return Size.of(@above - 1) }
+  if @above > 0 and @screen.distance_to(@above - 1) < @screen.distance_to(@below) {
+    return @above - 1
+  }
+
+  @below
+}
+
+pub fn Schedule.mark_checked(edit self, paragraph: Size) {
+  require paragraph < @is_checked.size
+
+  claim @is_checked == (old @is_checked).with_item_at(paragraph, true)
+  claim @screen == old @screen
+
+  @is_checked[paragraph] = true
+  (@above, @below) = checked_run(@is_checked, @above, @below)
+}
+
+pub fn Schedule.scroll(edit self, screen: Screen) {
+  require screen.end <= @is_checked.size
+
+  claim @is_checked == old @is_checked and @screen == screen
+
+  // Staying inside the run is the usual case, and saves walking it again.
+  if not (@above <= screen.start <= @below) {
+    (@above, @below) = checked_run(@is_checked, screen.start, screen.start)
+  }
+
+  @screen = screen
+}
+
+// Widens a run of checked paragraphs as far as it goes.
+fn checked_run(is_checked: [Bool], start: Size, end: Size) -> (Size, Size) {
+  require start <= end <= is_checked.size
+
+  var above = start, below = end
+  while above > 0 and is_checked[above - 1] { above -= 1 }
+  while below < is_checked.size and is_checked[below] { below += 1 }
+  (above, below)
+}

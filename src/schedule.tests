@@ -1,0 +1,30 @@
+// Checks up to `count` paragraphs, and returns them in order.
+fn Schedule.run(edit self, count: Int) -> List<Int> {
+  var order = List<Int>()
+  while order.size < count and @next() is some(paragraph) {
+    @mark_checked(paragraph)
+    order.push(paragraph)
+  }
+
+  order
+}
+
+test "the screen is checked from the top down, and then what's around it" {
+  var schedule = Schedule(9, Screen { start: 4, end: 7 })
+  expect schedule.run(99) == [4, 5, 6, 7, 3, 8, 2, 1, 0]
+}
+
+test "a scroll takes effect at once, and checks nothing twice" {
+  var schedule = Schedule(9, Screen { start: 0, end: 2 })
+  expect schedule.run(3) == [0, 1, 2]
+  schedule.scroll(Screen { start: 7, end: 9 })
+  expect schedule.run(1) == [7]
+  schedule.scroll(Screen { start: 1, end: 4 })
+  expect schedule.run(99) == [3, 4, 5, 6, 8]
+}
+
+test "an empty screen or an empty document" {
+  var at_end = Schedule(3, Screen { start: 3, end: 3 })
+  expect at_end.run(99) == [2, 1, 0]
+  expect Schedule(0, Screen { start: 0, end: 0 }).next() is none
+}
