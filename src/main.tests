@@ -1,4 +1,5 @@
 // These tests run the real main on a simulated network and clock.
+import json
 import server/scenarios { checkpoint, send_sigterm, write_bytes }
 import ./samples
 
@@ -18,6 +19,65 @@ fn is_refusal(replies: [Text], call: Int, code: Str) -> Bool {
 fn upload(editor: Str) {
   line = `{"type":"dictionary","call":1,` + samples.english_json.replace("\n", "") + "}"
   expect send(editor, line) == [`{"type":"loaded","call":1,"stems":18}`]
+}
+
+// Returns the call and the paragraph of each report among the replies.
+fn order_of(replies: [Text]) -> List<(Int, Int)> {
+  replies.filter_map(reply => {
+    parsed = json.parse(reply) catch e { panic("{e}") }
+    (try parsed.at("call").as_int(), try parsed.at("paragraph").as_int())
+  })
+}
+
+// Returns a request to check `count` paragraphs, each with one mistake.
+fn check_line(call: Int, count: Size, fields: Str) -> Text {
+  paragraphs = json.encode(List.filled(count, "teh cat"))
+  "\{\"type\":\"check\",\"call\":{call},\"paragraphs\":{paragraphs},{fields}}"
+}
+
+test "findings arrive paragraph by paragraph, starting on screen" with scenarios {
+  with_server(() => {
+    upload("a")
+    request = `{"type":"check","call":2,"unit":"utf16","screen":{"start":1,"end":2},`
+      + `"paragraphs":["Teh cat","😀 cats trys","The cat sat."]}`
+    expect send("a", request) == [
+      `{"type":"findings","call":2,"paragraph":1,"findings":[{"start":8,"end":12,"word":"trys"}]}`,
+      `{"type":"findings","call":2,"paragraph":2,"findings":[]}`,
+      `{"type":"findings","call":2,"paragraph":0,"findings":[{"start":0,"end":3,"word":"Teh"}]}`,
+      `{"type":"checked","call":2}`,
+    ]
+    expect send("a", `{"type":"close","call":2}`) == [`{"type":"closed","call":2}`]
+  })
+}
+
+test "a second document's screen doesn't wait for the rest of the first" with scenarios {
+  with_server(() => {
+    upload("a")
+    first = check_line(2, 3, `"screen":{"start":0,"end":1}`)
+    second = check_line(3, 3, `"screen":{"start":2,"end":3}`)
+    expect order_of(send("a", "{first}\n{second}"))
+      == [(2, 0), (3, 2), (2, 1), (3, 1), (2, 2), (3, 0)]
+  })
+}
+
+test "calls that are out of order are refused" with scenarios {
+  with_server(() => {
+    check = `{"type":"check","call":2,"paragraphs":[]}`
+    expect is_refusal(send("a", check), 2, "no_dictionary")
+    upload("a")
+    expect is_refusal(send("a", `{"type":"close","call":2}`), 2, "no_such_call")
+    expect send("a", check) == [`{"type":"checked","call":2}`]
+    expect is_refusal(send("a", check), 2, "call_in_use")
+    expect is_refusal(send("a", `{"type":"dictionary","call":3,"stems":[]}`), 3, "documents_open")
+  })
+}
+
+test "a screen has to be inside its document" with scenarios {
+  with_server(() => {
+    upload("a")
+    screen = each(`{"start":0,"end":4}`, `{"start":2,"end":1}`, `{"start":-1,"end":1}`)
+    expect is_refusal(send("a", check_line(2, 3, `"screen":` + screen)), 2, "bad_request")
+  })
 }
 
 test "a bad request is refused, and the connection goes on" with scenarios {

@@ -2,6 +2,9 @@
 // that it belongs to. The editor chooses those numbers, so calls can share a connection.
 import format { Flat }
 import json { Json }
+import ./document { Paragraph, Report }
+import ./findings { Unit }
+import ./schedule { Screen }
 
 pub const max_line_size = 16 << 20
 
@@ -13,8 +16,16 @@ pub type ShortText = Text where it.size <= 256
 
 pub data Message is Json { call: CallId, request: Flat<Request> }
 
-pub type Request = dictionary(Upload)
+pub type Request = dictionary(Upload) | check(Opening) | close
 pub Request is Json { tag = :member("type") }
+
+// Whether a request begins a call. The others belong to a checking call that's already open.
+pub fn Request.starts_call(self) -> Bool {
+  match self {
+    :dictionary(_) | :check(_) => true
+    :close => false
+  }
+}
 
 pub data Upload is Json { stems: List<Stem>, prefixes: List<Rule> = [], suffixes: List<Rule> = [] }
 
@@ -27,6 +38,12 @@ pub data Rule {
   add: ShortText,
   condition: ShortText = "",
   combines: Bool = true,
+}
+
+pub data Opening {
+  paragraphs: List<Paragraph>,
+  unit: Unit = :chars,
+  screen: Screen = Screen { start: 0, end: 0 },
 }
 
 // A line that isn't a request. It has a call if it at least says which one it belongs to.
@@ -46,13 +63,22 @@ pub fn decode(line: [u8]) -> Message fails Unreadable {
 
 // ## From the server
 
-pub type Reply = loaded(Loaded) | error(Refusal)
+pub type Reply = loaded(Loaded) | findings(Report) | checked | closed | error(Refusal)
 pub Reply is Json { tag = :member("type") }
 
 pub data Loaded { stems: Size }
 pub data Refusal { code: ErrorCode, message: Text }
 
-pub type ErrorCode = bad_request | too_long | busy
+pub fn Refusal.new(code: ErrorCode, message: Str) -> Refusal { Refusal { code, message } }
+
+pub type ErrorCode =
+  | bad_request
+  | no_dictionary
+  | documents_open
+  | call_in_use
+  | no_such_call
+  | too_long
+  | busy
 
 data Envelope is Json { call: CallId?, reply: Flat<Reply> }
 
@@ -60,5 +86,3 @@ data Envelope is Json { call: CallId?, reply: Flat<Reply> }
 pub fn encode(call: CallId?, take reply: Reply) -> Text {
   json.encode(Envelope { call, reply: Flat(reply) }) + "\n"
 }
-
-pub fn refusal(code: ErrorCode, message: Str) -> Reply { :error(Refusal { code, message }) }

@@ -1,17 +1,107 @@
-// All that the server knows about one editor, and what each of its requests does.
-import ./dictionary { Dictionary }
-import ./protocol { Loaded, Reply, Request }
+// All that the server knows about one editor, and what each of its requests does. Nothing here
+// waits or touches the network.
+import ./document { Document }
+import ./lexicon { Lexicon }
+import ./protocol { CallId, Loaded, Opening, Refusal, Reply, Request, Upload }
+import ./schedule { Screen }
 import ./upload
 
-pub type Session { dictionary: Dictionary? = none }
+pub type Session {
+  lexicon: Lexicon? = none,
+  documents: Map<CallId, Document> = Map(),  // by the number of their checking call
+}
 
 pub fn Session.new() -> Session { Session {} }
 
-pub fn Session.handle(edit self, take request: Request) -> Reply {
+// Carries out a request, and passes its replies to `send`. A refused request changes nothing.
+pub fn Session.handle<E>(
+  edit self,
+  call: CallId,
+  take request: Request,
+  send: fn(CallId, take Reply) fails E,
+) fails E {
+  reply = @run(call, request) catch refusal { :error(refusal) }
+  if reply is some(answer) { send(call, answer) }
+}
+
+fn Session.run(edit self, call: CallId, take request: Request) -> Reply? fails Refusal {
+  if request.starts_call() and @documents.has(call) {
+    fail Refusal(:call_in_use, "call {call} is checking a document")
+  }
+
   match take request {
-    :dictionary(uploaded) => {
-      @dictionary = upload.load(uploaded) catch refusal { return :error(refusal) }
-      :loaded(Loaded { stems: uploaded.stems.size })
+    :dictionary(uploaded) => :loaded(@load(uploaded))
+    :check(opening) => @open(call, opening)
+    :close => {
+      _ = @documents.swap_remove(call) else fail no_such_call(call)
+      :closed
     }
   }
+}
+
+fn no_such_call(call: CallId) -> Refusal {
+  Refusal(:no_such_call, "call {call} isn't checking a document")
+}
+
+fn Session.load(edit self, uploaded: Upload) -> Loaded fails Refusal {
+  // Their underlines would be out of date.
+  if not @documents.is_empty() { fail Refusal(:documents_open, "close every document first") }
+
+  @lexicon = Lexicon(upload.load(uploaded))
+  Loaded { stems: uploaded.stems.size }
+}
+
+fn check_screen(screen: Screen, paragraph_count: Size) fails Refusal {
+  if screen.end > paragraph_count {
+    fail Refusal(:bad_request, "the screen can't end after {paragraph_count}")
+  }
+}
+
+fn Session.open(edit self, call: CallId, take opening: Opening) -> Reply? fails Refusal {
+  if @lexicon is none { fail Refusal(:no_dictionary, "upload a dictionary first") }
+  Opening { paragraphs, unit, screen } = take opening
+  check_screen(screen, paragraphs.size)
+
+  is_empty = paragraphs.is_empty()
+  @documents[call] = Document(paragraphs, unit, screen)
+  if is_empty { :checked } else { none }
+}
+
+// ## Checking
+
+// A document that has a paragraph to check, and how far that is from its screen.
+pub data Turn { call: CallId, distance: Int }
+
+// Returns the document to go on with. Of equals, it's the one with the lowest call number.
+pub fn Session.next_turn(self) -> Turn? {
+  claim if result is some(turn) {
+    @documents.get(turn.call) is some(chosen) and chosen.next_distance() == turn.distance
+  }
+
+  // **Visible first, in every document.** None is left waiting with a nearer paragraph.
+  claim every _, waiting in @documents {
+    if waiting.next_distance() is some(distance) {
+      result is some(turn) and turn.distance <= distance
+    }
+  }
+
+  var best: Turn? = none
+  for call, document in @documents {
+    distance = document.next_distance() else continue
+    if best is some(turn) and (turn.distance, turn.call) < (distance, call) { continue }
+    best = Turn { call, distance }
+  }
+
+  best
+}
+
+// Checks one paragraph of the document that `next_turn` chose, and returns its size in bytes.
+pub fn Session.take_turn<E>(edit self, turn: Turn, send: fn(CallId, take Reply) fails E) -> Size
+    fails E {
+  edit document = @documents.get(turn.call) else panic("a turn is for an open document")
+  report = document.check_next(@lexicon else panic("an open document has a dictionary"))
+  size = document.paragraphs[report.paragraph].size
+  send(turn.call, :findings(report))
+  if document.schedule.next() is none { send(turn.call, :checked) }
+  size
 }

@@ -1,9 +1,19 @@
-// Handles one connection: it reads each request, and sends the replies.
+// Handles one connection. It takes turns at answering a request and checking a batch of paragraphs,
+// so neither has to wait long for the other.
 import net
 import tasks
 import server/listener
-import ./protocol { max_line_size }
+import ./protocol { CallId, Refusal, Reply, max_line_size }
 import ./session { Session }
+
+// How many bytes to check, and how many to collect for one write, before looking for a request.
+const batch_size = 32 << 10
+
+// What an editor may send while it isn't reading its replies.
+const max_unread_input = 128 << 20
+
+// Only a request gives a connection more to do, so nothing ever wakes this.
+const no_news = tasks.Notify.new()
 
 pub const options: listener.Options = listener.Options {
   idle_timeout: forever,  // A writer may pause for hours. TCP keepalive drops a dead connection.
@@ -14,30 +24,81 @@ pub const options: listener.Options = listener.Options {
   limits: tasks.Limits { cpu: :per_slice(10s), memory: 1 << 30 },
 }
 
+// Replies that haven't been written yet.
+type Outbox { text: Text = "" }
+
+fn Outbox.send(edit self, edit connection: listener.Connection, call: CallId?, take reply: Reply) {
+  @text.add(protocol.encode(call, reply))
+  if @text.size >= batch_size { @flush(edit connection) }
+}
+
+fn Outbox.flush(edit self, edit connection: listener.Connection) {
+  if @text.is_empty() { return }
+  connection.send_while_reading(replace(edit @text, ""), max_unread_input)
+}
+
 pub fn handle_connection(edit connection: listener.Connection) {
-  var session = Session()
+  var session = Session(), outbox = Outbox {}
   loop {
     connection.mark_idle()
-    line = connection.read_line(max_line_size)
-    message = protocol.decode(line) catch e {
-      connection.send(protocol.encode(e.call, protocol.refusal(:bad_request, e.message)))
+    has_work = session.next_turn() is not none
+    line = connection.read_line_or(max_line_size, no_news, () => has_work) catch :closed {
+      // The editor may have closed only its sending side, and still be listening.
+      while session.next_turn() is not none {
+        check_batch(edit session, edit outbox, edit connection)
+      }
 
-      // Without a call, the client may be speaking some other protocol.
-      if e.call is none { return }
-      continue
+      return
     }
 
-    connection.send(protocol.encode(message.call, session.handle(message.request.value)))
+    if line is some(request) and not answer(request, edit session, edit outbox, edit connection) {
+      return outbox.flush(edit connection)
+    }
+
+    // More requests may be waiting, and only what's on screen goes ahead of them.
+    check_batch(edit session, edit outbox, edit connection, is_screen_only: line is not none)
   }
+}
+
+// Returns false if the line belongs to no call, since the client may be speaking another protocol.
+fn answer(
+  line: [u8],
+  edit session: Session,
+  edit outbox: Outbox,
+  edit connection: listener.Connection,
+) -> Bool {
+  protocol.Message { call, request } = protocol.decode(line) catch e {
+    outbox.send(edit connection, e.call, :error(Refusal(:bad_request, e.message)))
+    return e.call is not none
+  }
+
+  session.handle(call, request.value, (to, take reply) => outbox.send(edit connection, to, reply))
+  true
+}
+
+fn check_batch(
+  edit session: Session,
+  edit outbox: Outbox,
+  edit connection: listener.Connection,
+  is_screen_only: Bool = false,
+) {
+  var work = 0
+  while work < batch_size and session.next_turn() is some(turn) {
+    if is_screen_only and turn.distance > 0 { break }
+    size = session.take_turn(turn, (to, take reply) => outbox.send(edit connection, to, reply))
+    work += size + 64  // Even an empty paragraph takes a reply.
+  }
+
+  outbox.flush(edit connection)
 }
 
 // The listener calls this whenever a connection ends, unless handle_connection returned normally.
 pub fn send_goodbye(socket: net.Conn, reason: listener.EndReason) {
   goodbye = match reason {
-    :full => protocol.refusal(:busy, "the server is full")
-    :too_long => protocol.refusal(:too_long, "a line can't be over {max_line_size} bytes")
+    :full => Refusal(:busy, "the server is full")
+    :too_long => Refusal(:too_long, "a line can't be over {max_line_size} bytes")
     :draining | :idle | :stopped(_) | :closed | :aborted => return
   }
 
-  _ = Net.write(socket, protocol.encode(none, goodbye))
+  _ = Net.write(socket, protocol.encode(none, :error(goodbye)))
 }

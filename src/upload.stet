@@ -17,10 +17,10 @@ fn load_rule(rule: protocol.Rule) -> Rule fails Refusal {
     flag: rule.flag,
     strip: normalize(rule.strip),
     add: normalize(rule.add),
-    condition: condition.parse(normalize(rule.condition)) else fail Refusal {
-      code: :bad_request,
-      message: "the brackets in the condition {rule.condition} don't pair up",
-    },
+    condition: condition.parse(normalize(rule.condition)) else fail Refusal(
+      :bad_request,
+      "the brackets in the condition {rule.condition} don't pair up",
+    ),
     combines: rule.combines,
   }
 }

@@ -1,0 +1,64 @@
+// An open document, and how far its check has got.
+import ./findings { Finding, Unit }
+import ./lexicon { Lexicon }
+import ./schedule { Schedule, Screen }
+import ./words { Span }
+
+pub type Paragraph = Text where it.size <= 1 << 20
+
+// Some of one paragraph's findings, from left to right.
+pub data Report { paragraph: Size, findings: List<Finding> }
+
+pub type Document {
+  pub readonly paragraphs: List<Paragraph>,
+  pub readonly unit: Unit,
+  pub readonly schedule: Schedule,
+}
+  claim @schedule.is_checked.size == @paragraphs.size
+
+pub fn Document.new(take paragraphs: List<Paragraph>, unit: Unit, screen: Screen) -> Document {
+  require screen.end <= paragraphs.size
+
+  Document { schedule: Schedule(paragraphs.size, screen), paragraphs, unit }
+}
+
+pub fn misspellings(text: [Char], lexicon: Lexicon) -> List<Span> {
+  // **Underlines.** A word is underlined exactly when it isn't accepted.
+  claim every span in result {
+    words.is_word_at(text, span) and not lexicon.accepts(text[span.start..span.end])
+  }
+
+  claim every span: Span {
+    if words.is_word_at(text, span) {
+      result.has(span) or lexicon.accepts(text[span.start..span.end])
+    }
+  }
+
+  words.find(text).filter(span => not lexicon.accepts(text[span.start..span.end]))
+}
+
+// What the check of a paragraph has to report.
+pub spec fn findings_in(paragraph: Str, lexicon: Lexicon, unit: Unit) -> [Finding] {
+  text = paragraph.char_list()
+  findings.locate(text, misspellings(text, lexicon), unit)
+}
+
+// How far the next paragraph is from the screen, or none if there's nothing to check.
+pub fn Document.next_distance(self) -> Int? { @schedule.screen.distance_to(try @schedule.next()) }
+
+pub fn Document.check_next(edit self, lexicon: Lexicon) -> Report {
+  require @next_distance() is not none
+
+  claim result.paragraph == (old @schedule).next()
+  claim @schedule.is_checked == (old @schedule).is_checked.with_item_at(result.paragraph, true)
+  claim @paragraphs == old @paragraphs and @unit == old @unit
+
+  // **The same findings.** They depend on the paragraph and the lexicon, and not on the screen.
+  claim result.findings == findings_in(@paragraphs[result.paragraph], lexicon, @unit)
+
+  paragraph = @schedule.next() else panic("there's a paragraph to check")
+  text = @paragraphs[paragraph].char_list()
+  spans = misspellings(text, lexicon)
+  @schedule.mark_checked(paragraph)
+  Report { paragraph, findings: findings.locate(text, spans, @unit) }
+}
