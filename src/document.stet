@@ -1,6 +1,7 @@
 // An open document, and how far its check has got.
 import ./findings { Finding, Unit }
 import ./lexicon { Lexicon }
+import ./offload
 import ./schedule { Schedule, Screen }
 import ./words { Span }
 
@@ -49,16 +50,21 @@ pub fn Document.next_distance(self) -> Int? { @schedule.screen.distance_to(try @
 pub fn Document.check_next(edit self, lexicon: Lexicon) -> Report {
   require @next_distance() is not none
 
-  claim result.paragraph == (old @schedule).next()
-  claim @schedule.is_checked == (old @schedule).is_checked.with_item_at(result.paragraph, true)
+  claim if succeeds {
+    result.paragraph == (old @schedule).next()
+      and @schedule.is_checked == (old @schedule).is_checked.with_item_at(result.paragraph, true)
+  }
+
   claim @paragraphs == old @paragraphs and @unit == old @unit
 
   // **The same findings.** They depend on the paragraph and the lexicon, and not on the screen.
-  claim result.findings == findings_in(@paragraphs[result.paragraph], lexicon, @unit)
+  claim if succeeds {
+    result.findings == findings_in(@paragraphs[result.paragraph], lexicon, @unit)
+  }
 
   paragraph = @schedule.next() else panic("there's a paragraph to check")
   text = @paragraphs[paragraph].char_list()
-  spans = misspellings(text, lexicon)
+  spans = offload.run(() => misspellings(text, lexicon))
   @schedule.mark_checked(paragraph)
   Report { paragraph, findings: findings.locate(text, spans, @unit) }
 }

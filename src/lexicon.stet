@@ -3,11 +3,11 @@ import ./dictionary { Dictionary }
 import ./writing
 
 pub type Lexicon {
-  pub readonly dictionary: Dictionary,
+  pub readonly dictionary: Frozen<Dictionary>,
   pub readonly personal: Set<List<Char>> = Set(),
 }
 
-pub fn Lexicon.new(take dictionary: Dictionary) -> Lexicon { Lexicon { dictionary } }
+pub fn Lexicon.new(take dictionary: Frozen<Dictionary>) -> Lexicon { Lexicon { dictionary } }
 
 // No rule applies to a personal word.
 pub spec fn Lexicon.knows(self, word: [Char]) -> Bool {

@@ -25,7 +25,7 @@ test "a personal word may gain capitals, but no affixes" {
 }
 
 test "a personal word is always accepted" (word: Text) {
-  var lexicon = Lexicon(dictionary.Dictionary([], [], []))
+  var lexicon = Lexicon(Frozen.of(dictionary.Dictionary([], [], [])))
   lexicon.add_personal(word.char_list())
   expect lexicon.likes(word)
 }

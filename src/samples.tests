@@ -29,6 +29,6 @@ pub fn english_upload() -> Upload {
   json.decode<Upload>("\{{english_json}}") catch e { panic("{e}") }
 }
 
-pub fn english() -> Dictionary {
-  upload.load(english_upload()) catch e { panic("{e.message}") }
+pub fn english() -> Frozen<Dictionary> {
+  Frozen.of(upload.load(english_upload())) catch e { panic("{e.message}") }
 }

@@ -1,7 +1,7 @@
-// All that the server knows about one editor, and what each of its requests does. Nothing here
-// waits or touches the network.
+// All that the server knows about one editor, and what each of its requests does.
 import ./document { Document }
 import ./lexicon { Lexicon }
+import ./offload { Canceled }
 import ./protocol { CallId, Loaded, Opening, Refusal, Reply, Request, Upload }
 import ./schedule { Screen }
 import ./upload
@@ -19,12 +19,12 @@ pub fn Session.handle<E>(
   call: CallId,
   take request: Request,
   send: fn(CallId, take Reply) fails E,
-) fails E {
-  reply = @run(call, request) catch refusal { :error(refusal) }
+) fails E | Canceled {
+  reply = @run(call, request) catch Refusal(refusal) { :error(refusal) }
   if reply is some(answer) { send(call, answer) }
 }
 
-fn Session.run(edit self, call: CallId, take request: Request) -> Reply? fails Refusal {
+fn Session.run(edit self, call: CallId, take request: Request) -> Reply? {
   if request.starts_call() and @documents.has(call) {
     fail Refusal(:call_in_use, "call {call} is checking a document")
   }
@@ -43,11 +43,11 @@ fn no_such_call(call: CallId) -> Refusal {
   Refusal(:no_such_call, "call {call} isn't checking a document")
 }
 
-fn Session.load(edit self, uploaded: Upload) -> Loaded fails Refusal {
+fn Session.load(edit self, uploaded: Upload) -> Loaded {
   // Their underlines would be out of date.
   if not @documents.is_empty() { fail Refusal(:documents_open, "close every document first") }
 
-  @lexicon = Lexicon(upload.load(uploaded))
+  @lexicon = Lexicon(offload.run(() => Frozen.of(upload.load(uploaded))))
   Loaded { stems: uploaded.stems.size }
 }
 
@@ -97,7 +97,7 @@ pub fn Session.next_turn(self) -> Turn? {
 
 // Checks one paragraph of the document that `next_turn` chose, and returns its size in bytes.
 pub fn Session.take_turn<E>(edit self, turn: Turn, send: fn(CallId, take Reply) fails E) -> Size
-    fails E {
+    fails E | Canceled {
   edit document = @documents.get(turn.call) else panic("a turn is for an open document")
   report = document.check_next(@lexicon else panic("an open document has a dictionary"))
   size = document.paragraphs[report.paragraph].size

@@ -3,6 +3,7 @@
 import net
 import tasks
 import server/listener
+import ./offload { Canceled }
 import ./protocol { CallId, Refusal, Reply, max_line_size }
 import ./session { Session }
 
@@ -38,6 +39,10 @@ fn Outbox.flush(edit self, edit connection: listener.Connection) {
 }
 
 pub fn handle_connection(edit connection: listener.Connection) {
+  converse(edit connection) catch Canceled(_) { fail listener.EndReason.aborted }
+}
+
+fn converse(edit connection: listener.Connection) {
   var session = Session(), outbox = Outbox {}
   loop {
     connection.mark_idle()
@@ -67,7 +72,9 @@ fn answer(
   edit outbox: Outbox,
   edit connection: listener.Connection,
 ) -> Bool {
-  protocol.Message { call, request } = protocol.decode(line) catch e {
+  protocol.Message { call, request } = offload.run(
+    () => protocol.decode(line)
+  ) catch protocol.Unreadable(e) {
     outbox.send(edit connection, e.call, :error(Refusal(:bad_request, e.message)))
     return e.call is not none
   }
