@@ -14,13 +14,36 @@ pub type Document {
   pub readonly paragraphs: List<Paragraph>,
   pub readonly unit: Unit,
   pub readonly schedule: Schedule,
+
+  // How many more paragraphs the editor will take, if it sets a limit. Without one, the reports
+  // that are already in the network's buffers reach it ahead of those for a new screen.
+  pub readonly credit: Size?,
 }
   claim @schedule.is_checked.size == @paragraphs.size
 
-pub fn Document.new(take paragraphs: List<Paragraph>, unit: Unit, screen: Screen) -> Document {
+pub fn Document.new(
+  take paragraphs: List<Paragraph>,
+  unit: Unit,
+  screen: Screen,
+  credit: Size?,
+) -> Document {
   require screen.end <= paragraphs.size
 
-  Document { schedule: Schedule(paragraphs.size, screen), paragraphs, unit }
+  Document { schedule: Schedule(paragraphs.size, screen), paragraphs, unit, credit }
+}
+
+pub fn Document.scroll(edit self, screen: Screen) {
+  require screen.end <= @paragraphs.size
+
+  // **Scrolling** moves the screen, and changes nothing else.
+  claim @schedule.screen == screen and @schedule.is_checked == (old @schedule).is_checked
+  claim identical(self, Document { ..old self, schedule: @schedule })
+
+  @schedule.scroll(screen)
+}
+
+pub fn Document.add_credit(edit self, paragraphs: u32) {
+  if @credit is some(left) { @credit = left + paragraphs }
 }
 
 pub fn misspellings(text: [Char], lexicon: Lexicon) -> List<Span> {
@@ -44,8 +67,11 @@ pub spec fn findings_in(paragraph: Str, lexicon: Lexicon, unit: Unit) -> [Findin
   findings.locate(text, misspellings(text, lexicon), unit)
 }
 
-// How far the next paragraph is from the screen, or none if there's nothing to check.
-pub fn Document.next_distance(self) -> Int? { @schedule.screen.distance_to(try @schedule.next()) }
+// How far the next paragraph is from the screen, or none if there's none, or no credit for it.
+pub fn Document.next_distance(self) -> Int? {
+  if @credit == 0 { return none }
+  @schedule.screen.distance_to(try @schedule.next())
+}
 
 pub fn Document.check_next(edit self, lexicon: Lexicon) -> Report {
   require @next_distance() is not none
@@ -66,5 +92,6 @@ pub fn Document.check_next(edit self, lexicon: Lexicon) -> Report {
   text = @paragraphs[paragraph].char_list()
   spans = offload.run(() => misspellings(text, lexicon))
   @schedule.mark_checked(paragraph)
+  if @credit is some(left) { @credit = left - 1 }
   Report { paragraph, findings: findings.locate(text, spans, @unit) }
 }

@@ -60,6 +60,50 @@ test "a second document's screen doesn't wait for the rest of the first" with sc
   })
 }
 
+test "a scroll changes which paragraphs come next" with scenarios {
+  with_server(() => {
+    upload("a")
+    opening = check_line(2, 7, `"screen":{"start":0,"end":2},"credit":3`)
+    expect order_of(send("a", opening)) == [(2, 0), (2, 1), (2, 2)]
+    expect send("a", `{"type":"scroll","call":2,"screen":{"start":5,"end":7}}`) == []
+    expect order_of(send("a", `{"type":"more","call":2,"credit":1}`)) == [(2, 5)]
+
+    rest = send("a", `{"type":"more","call":2,"credit":100}`)
+    expect order_of(rest) == [(2, 6), (2, 4), (2, 3)]
+    expect rest.last() == `{"type":"checked","call":2}`
+  })
+}
+
+test "a scroll overtakes a check that has no limit on its credit" with scenarios {
+  with_server(() => {
+    upload("a")
+    scroll = `{"type":"scroll","call":2,"screen":{"start":98,"end":100}}`
+    order = order_of(send("a", check_line(2, 100, `"screen":{"start":0,"end":1}`) + "\n" + scroll))
+    expect order[..4] == [(2, 0), (2, 98), (2, 99), (2, 97)]
+    expect order.sorted() == List.filled_by(100, paragraph => (2, paragraph))
+  })
+}
+
+test "a document without credit doesn't hold up another, and can be closed" with scenarios {
+  with_server(() => {
+    upload("a")
+    expect send("a", check_line(2, 2, `"screen":{"start":0,"end":2},"credit":0`)) == []
+    expect order_of(send("a", check_line(3, 2, `"credit":2`))) == [(3, 0), (3, 1)]
+    expect send("a", `{"type":"close","call":2}`) == [`{"type":"closed","call":2}`]
+    expect is_refusal(send("a", `{"type":"more","call":2,"credit":1}`), 2, "no_such_call")
+  })
+}
+
+test "a refused scroll leaves the check as it was" with scenarios {
+  with_server(() => {
+    upload("a")
+    expect send("a", check_line(2, 2, `"credit":0`)) == []
+    scroll = `{"type":"scroll","call":2,"screen":{"start":1,"end":3}}`
+    expect is_refusal(send("a", scroll), 2, "bad_request")
+    expect order_of(send("a", `{"type":"more","call":2,"credit":2}`)) == [(2, 0), (2, 1)]
+  })
+}
+
 test "calls that are out of order are refused" with scenarios {
   with_server(() => {
     check = `{"type":"check","call":2,"paragraphs":[]}`

@@ -16,14 +16,14 @@ pub type ShortText = Text where it.size <= 256
 
 pub data Message is Json { call: CallId, request: Flat<Request> }
 
-pub type Request = dictionary(Upload) | check(Opening) | close
+pub type Request = dictionary(Upload) | check(Opening) | scroll(Scroll) | more(More) | close
 pub Request is Json { tag = :member("type") }
 
 // Whether a request begins a call. The others belong to a checking call that's already open.
 pub fn Request.starts_call(self) -> Bool {
   match self {
     :dictionary(_) | :check(_) => true
-    :close => false
+    :scroll(_) | :more(_) | :close => false
   }
 }
 
@@ -44,7 +44,11 @@ pub data Opening {
   paragraphs: List<Paragraph>,
   unit: Unit = :chars,
   screen: Screen = Screen { start: 0, end: 0 },
+  credit: u32? = none,  // how many paragraphs to report before waiting for `more`, or else all
 }
+
+pub data Scroll { screen: Screen }
+pub data More { credit: u32 }
 
 // A line that isn't a request. It has a call if it at least says which one it belongs to.
 pub data Unreadable { call: CallId?, message: Text }

@@ -2,7 +2,7 @@
 import ./document { Document }
 import ./lexicon { Lexicon }
 import ./offload { Canceled }
-import ./protocol { CallId, Loaded, Opening, Refusal, Reply, Request, Upload }
+import ./protocol { CallId, Loaded, More, Opening, Refusal, Reply, Request, Scroll, Upload }
 import ./schedule { Screen }
 import ./upload
 
@@ -32,6 +32,17 @@ fn Session.run(edit self, call: CallId, take request: Request) -> Reply? {
   match take request {
     :dictionary(uploaded) => :loaded(@load(uploaded))
     :check(opening) => @open(call, opening)
+    :scroll(Scroll { screen }) => {
+      edit document = @documents.get(call) else fail no_such_call(call)
+      check_screen(screen, document.paragraphs.size)
+      document.scroll(screen)
+      none
+    }
+    :more(More { credit }) => {
+      edit document = @documents.get(call) else fail no_such_call(call)
+      document.add_credit(credit)
+      none
+    }
     :close => {
       _ = @documents.swap_remove(call) else fail no_such_call(call)
       :closed
@@ -59,11 +70,11 @@ fn check_screen(screen: Screen, paragraph_count: Size) fails Refusal {
 
 fn Session.open(edit self, call: CallId, take opening: Opening) -> Reply? fails Refusal {
   if @lexicon is none { fail Refusal(:no_dictionary, "upload a dictionary first") }
-  Opening { paragraphs, unit, screen } = take opening
+  Opening { paragraphs, unit, screen, credit } = take opening
   check_screen(screen, paragraphs.size)
 
   is_empty = paragraphs.is_empty()
-  @documents[call] = Document(paragraphs, unit, screen)
+  @documents[call] = Document(paragraphs, unit, screen, credit.map(n => Size(n)))
   if is_empty { :checked } else { none }
 }
 
