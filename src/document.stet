@@ -15,11 +15,14 @@ pub type Document {
   pub readonly unit: Unit,
   pub readonly schedule: Schedule,
 
+  // For each paragraph, the findings that have been reported and not withdrawn.
+  pub readonly underlines: List<List<Span>>,
+
   // How many more paragraphs the editor will take, if it sets a limit. Without one, the reports
   // that are already in the network's buffers reach it ahead of those for a new screen.
   pub readonly credit: Size?,
 }
-  claim @schedule.is_checked.size == @paragraphs.size
+  claim @schedule.is_checked.size == @paragraphs.size and @underlines.size == @paragraphs.size
 
 pub fn Document.new(
   take paragraphs: List<Paragraph>,
@@ -29,7 +32,8 @@ pub fn Document.new(
 ) -> Document {
   require screen.end <= paragraphs.size
 
-  Document { schedule: Schedule(paragraphs.size, screen), paragraphs, unit, credit }
+  underlines = List.filled(paragraphs.size, List<Span>())
+  Document { schedule: Schedule(paragraphs.size, screen), underlines, paragraphs, unit, credit }
 }
 
 pub fn Document.scroll(edit self, screen: Screen) {
@@ -88,10 +92,41 @@ pub fn Document.check_next(edit self, lexicon: Lexicon) -> Report {
     result.findings == findings_in(@paragraphs[result.paragraph], lexicon, @unit)
   }
 
+  // What's reported is remembered, so that it can be withdrawn.
+  claim if succeeds {
+    @underlines == (old @underlines).with_item_at(
+      result.paragraph,
+      misspellings(@paragraphs[result.paragraph].char_list(), lexicon),
+    )
+  }
+
   paragraph = @schedule.next() else panic("there's a paragraph to check")
   text = @paragraphs[paragraph].char_list()
   spans = offload.run(() => misspellings(text, lexicon))
   @schedule.mark_checked(paragraph)
   if @credit is some(left) { @credit = left - 1 }
-  Report { paragraph, findings: findings.locate(text, spans, @unit) }
+  report = Report { paragraph, findings: findings.locate(text, spans, @unit) }
+  @underlines[paragraph] = spans
+  report
+}
+
+// Removes a paragraph's underlines from personal words, and returns them.
+pub fn Document.withdraw(edit self, paragraph: Size, lexicon: Lexicon) -> List<Finding> {
+  require paragraph < @paragraphs.size
+
+  // **Withdrawing.** The underlines on personal words go and are reported, and all others stay.
+  spec chars = (old @paragraphs)[paragraph].char_list()
+  spec before = (old @underlines)[paragraph]
+  spec kept = before.filter(span => not lexicon.is_personal(chars[span.start..span.end]))
+  spec gone = before.filter(span => lexicon.is_personal(chars[span.start..span.end]))
+  claim @underlines == (old @underlines).with_item_at(paragraph, kept)
+  claim result == findings.locate(chars, gone, @unit)
+  claim identical(self, Document { ..old self, underlines: @underlines })
+
+  if @underlines[paragraph].is_empty() { return [] }
+  text = @paragraphs[paragraph].char_list()
+  cured = @underlines[paragraph].filter(span => lexicon.is_personal(text[span.start..span.end]))
+  if cured.is_empty() { return [] }
+  @underlines[paragraph].retain(span => not lexicon.is_personal(text[span.start..span.end]))
+  findings.locate(text, cured, @unit)
 }

@@ -4,10 +4,15 @@ import ./writing
 
 pub type Lexicon {
   pub readonly dictionary: Frozen<Dictionary>,
-  pub readonly personal: Set<List<Char>> = Set(),
+  pub readonly personal: Set<List<Char>>,
 }
 
-pub fn Lexicon.new(take dictionary: Frozen<Dictionary>) -> Lexicon { Lexicon { dictionary } }
+pub fn Lexicon.new(
+  take dictionary: Frozen<Dictionary>,
+  take personal: Set<List<Char>> = Set(),
+) -> Lexicon {
+  Lexicon { dictionary, personal }
+}
 
 // No rule applies to a personal word.
 pub spec fn Lexicon.knows(self, word: [Char]) -> Bool {
@@ -30,9 +35,25 @@ pub fn Lexicon.accepts(self, word: [Char]) -> Bool {
   @has(word) or writing.readings(word).any(reading => reading != word and @has(reading))
 }
 
+// Whether a personal word is enough to accept this one. That's quick, whatever the dictionary.
+pub fn Lexicon.is_personal(self, word: [Char]) -> Bool {
+  claim if result { @accepts(word) }
+
+  @personal.has(word) or writing.readings(word).any(reading => @personal.has(reading))
+}
+
+// After a personal word is added, `is_personal` tells exactly which misspellings it has cured.
+pub proof fn only_personal_words_are_cured(before: Lexicon, after: Lexicon, word: [Char]) {
+  require identical(after.dictionary, before.dictionary)
+  require every known in before.personal { after.personal.has(known) }
+
+  claim after.accepts(word) == (before.accepts(word) or after.is_personal(word))
+}
+
 pub fn Lexicon.add_personal(edit self, word: [Char]) {
+  claim identical(@dictionary, old @dictionary)
   claim every known: List<Char> {
-    @knows(known) == ((old self).knows(known) or known == writing.normalize(word))
+    @personal.has(known) == ((old @personal).has(known) or known == writing.normalize(word))
   }
 
   @personal.add(writing.normalize(word))

@@ -1,5 +1,6 @@
 // These tests run the real main on a simulated network and clock.
 import json
+import tasks
 import server/scenarios { checkpoint, send_sigterm, write_bytes }
 import ./samples
 
@@ -101,6 +102,62 @@ test "a refused scroll leaves the check as it was" with scenarios {
     scroll = `{"type":"scroll","call":2,"screen":{"start":1,"end":3}}`
     expect is_refusal(send("a", scroll), 2, "bad_request")
     expect order_of(send("a", `{"type":"more","call":2,"credit":2}`)) == [(2, 0), (2, 1)]
+  })
+}
+
+test "a personal word withdraws its underlines in every document, and no others" with scenarios {
+  with_server(() => {
+    upload("a")
+    _ = send("a", `{"type":"check","call":2,"paragraphs":["teh zorks","Zork teh zork"]}`)
+    _ = send("a", `{"type":"check","call":3,"paragraphs":["ZORK","zork"],"credit":1}`)
+    expect send("a", `{"type":"add_word","call":4,"word":"zork"}`) == [
+      `{"type":"withdrawn","call":2,"paragraph":1,"findings":`
+        + `[{"start":0,"end":4,"word":"Zork"},{"start":9,"end":13,"word":"zork"}]}`,
+      `{"type":"withdrawn","call":3,"paragraph":0,"findings":[{"start":0,"end":4,"word":"ZORK"}]}`,
+      `{"type":"added","call":4}`,
+    ]
+
+    // It isn't withdrawn twice, or underlined in what's checked later.
+    expect send("a", `{"type":"add_word","call":5,"word":"zork"}`) == [`{"type":"added","call":5}`]
+    expect send("a", `{"type":"more","call":3,"credit":1}`)[0]
+      == `{"type":"findings","call":3,"paragraph":1,"findings":[]}`
+  })
+}
+
+test "personal words outlast a change of dictionary" with scenarios {
+  with_server(() => {
+    upload("a")
+    _ = send("a", `{"type":"add_word","call":2,"word":"teh"}`)
+    _ = send("a", `{"type":"dictionary","call":3,"stems":[]}`)
+    replies = send("a", check_line(4, 1, `"credit":1`))
+    expect replies[0].ends_with(`[{"start":4,"end":7,"word":"cat"}]}`)
+  })
+}
+
+test "a personal word has to be one word" with scenarios {
+  with_server(() => {
+    expect is_refusal(send("a", `{"type":"add_word","call":2,"word":"a"}`), 2, "no_dictionary")
+    upload("a")
+    word = json.quote(each("", "two words", "x-ray", "42", "'tis"))
+    expect is_refusal(
+      send("a", `{"type":"add_word","call":2,"word":` + word + "}"),
+      2,
+      "bad_request",
+    )
+  })
+}
+
+test "editors that act at once keep their own words" with scenarios {
+  with_server(() => {
+    replies = simulate(only: [], () => tasks.map(["teh", "zork", "cta"], word => {
+      upload(word)
+      _ = send(word, `{"type":"check","call":2,"paragraphs":["teh zork cta"]}`)
+      send(word, `{"type":"add_word","call":3,"word":` + json.quote(word) + "}")[0]
+    }))
+
+    expect replies[0].ends_with(`:[{"start":0,"end":3,"word":"teh"}]}`)
+    expect replies[1].ends_with(`:[{"start":4,"end":8,"word":"zork"}]}`)
+    expect replies[2].ends_with(`:[{"start":9,"end":12,"word":"cta"}]}`)
   })
 }
 

@@ -16,13 +16,20 @@ pub type ShortText = Text where it.size <= 256
 
 pub data Message is Json { call: CallId, request: Flat<Request> }
 
-pub type Request = dictionary(Upload) | check(Opening) | scroll(Scroll) | more(More) | close
+pub type Request =
+  | dictionary(Upload)
+  | check(Opening)
+  | scroll(Scroll)
+  | more(More)
+  | close
+  | add_word(NewWord)
+
 pub Request is Json { tag = :member("type") }
 
 // Whether a request begins a call. The others belong to a checking call that's already open.
 pub fn Request.starts_call(self) -> Bool {
   match self {
-    :dictionary(_) | :check(_) => true
+    :dictionary(_) | :check(_) | :add_word(_) => true
     :scroll(_) | :more(_) | :close => false
   }
 }
@@ -49,6 +56,7 @@ pub data Opening {
 
 pub data Scroll { screen: Screen }
 pub data More { credit: u32 }
+pub data NewWord { word: ShortText }
 
 // A line that isn't a request. It has a call if it at least says which one it belongs to.
 pub data Unreadable { call: CallId?, message: Text }
@@ -67,7 +75,15 @@ pub fn decode(line: [u8]) -> Message fails Unreadable {
 
 // ## From the server
 
-pub type Reply = loaded(Loaded) | findings(Report) | checked | closed | error(Refusal)
+pub type Reply =
+  | loaded(Loaded)
+  | findings(Report)
+  | checked
+  | withdrawn(Report)
+  | closed
+  | added
+  | error(Refusal)
+
 pub Reply is Json { tag = :member("type") }
 
 pub data Loaded { stems: Size }

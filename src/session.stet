@@ -1,10 +1,14 @@
 // All that the server knows about one editor, and what each of its requests does.
-import ./document { Document }
+import tasks
+import ./document { Document, Report }
 import ./lexicon { Lexicon }
 import ./offload { Canceled }
-import ./protocol { CallId, Loaded, More, Opening, Refusal, Reply, Request, Scroll, Upload }
+import ./protocol {
+  CallId, Loaded, More, NewWord, Opening, Refusal, Reply, Request, Scroll, Upload,
+}
 import ./schedule { Screen }
 import ./upload
+import ./words
 
 pub type Session {
   lexicon: Lexicon? = none,
@@ -21,6 +25,7 @@ pub fn Session.handle<E>(
   send: fn(CallId, take Reply) fails E,
 ) fails E | Canceled {
   reply = @run(call, request) catch Refusal(refusal) { :error(refusal) }
+  if reply is :added { @withdraw_underlines(send) }
   if reply is some(answer) { send(call, answer) }
 }
 
@@ -47,8 +52,14 @@ fn Session.run(edit self, call: CallId, take request: Request) -> Reply? {
       _ = @documents.swap_remove(call) else fail no_such_call(call)
       :closed
     }
+    :add_word(NewWord { word }) => {
+      @add_word(word.char_list())
+      :added
+    }
   }
 }
+
+fn no_dictionary() -> Refusal { Refusal(:no_dictionary, "upload a dictionary first") }
 
 fn no_such_call(call: CallId) -> Refusal {
   Refusal(:no_such_call, "call {call} isn't checking a document")
@@ -58,7 +69,8 @@ fn Session.load(edit self, uploaded: Upload) -> Loaded {
   // Their underlines would be out of date.
   if not @documents.is_empty() { fail Refusal(:documents_open, "close every document first") }
 
-  @lexicon = Lexicon(offload.run(() => Frozen.of(upload.load(uploaded))))
+  dictionary = offload.run(() => Frozen.of(upload.load(uploaded)))
+  @lexicon = Lexicon(dictionary, @lexicon?.personal else Set())
   Loaded { stems: uploaded.stems.size }
 }
 
@@ -69,13 +81,37 @@ fn check_screen(screen: Screen, paragraph_count: Size) fails Refusal {
 }
 
 fn Session.open(edit self, call: CallId, take opening: Opening) -> Reply? fails Refusal {
-  if @lexicon is none { fail Refusal(:no_dictionary, "upload a dictionary first") }
+  if @lexicon is none { fail no_dictionary() }
   Opening { paragraphs, unit, screen, credit } = take opening
   check_screen(screen, paragraphs.size)
 
   is_empty = paragraphs.is_empty()
   @documents[call] = Document(paragraphs, unit, screen, credit.map(n => Size(n)))
   if is_empty { :checked } else { none }
+}
+
+// ## Personal words
+
+fn Session.add_word(edit self, word: [Char]) {
+  edit lexicon = @lexicon else fail no_dictionary()
+  if not words.is_word(word) {
+    fail Refusal(:bad_request, "a personal word has to be one word")
+  }
+
+  lexicon.add_personal(word)
+}
+
+fn Session.withdraw_underlines<E>(edit self, send: fn(CallId, take Reply) fails E)
+    fails E | Canceled {
+  lexicon = @lexicon else panic("a personal word was just added to it")
+  for call in @documents.keys().sorted() {
+    edit document = @documents[call]
+    for paragraph in 0..document.paragraphs.size {
+      findings = document.withdraw(paragraph, lexicon)
+      if not findings.is_empty() { send(call, :withdrawn(Report { paragraph, findings })) }
+      if not tasks.yield_now() { fail Canceled {} }
+    }
+  }
 }
 
 // ## Checking

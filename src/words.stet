@@ -35,6 +35,11 @@ pub spec fn is_word_at(text: [Char], span: Span) -> Bool {
     and any at in span.start..span.end { unicode.is_letter(text[at]) }
 }
 
+// Whether all of the text is one word.
+pub fn is_word(text: [Char]) -> Bool {
+  find(text) is [only] and only.start == 0 and only.end == text.size
+}
+
 pub fn find(text: [Char]) -> List<Span> {
   // **Whole words.** It finds every word once, in order, and nothing else.
   claim every span in result { is_word_at(text, span) }
