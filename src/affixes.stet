@@ -1,4 +1,4 @@
-// Prefix and suffix rules. The spec functions say what a rule builds. The code runs a rule
+// Prefix and suffix rules. The spec functions say what a rule builds. A lookup runs a rule
 // backward, from a word to what it was built on, so that no list of every form is needed.
 import ./condition { Condition }
 
@@ -31,6 +31,22 @@ pub spec fn Rule.prefixed(self, base: [Char]) -> [Char] {
 
 pub spec fn Rule.suffixed(self, base: [Char]) -> [Char] {
   base[..max(base.size - @strip.size, 0)] + @add
+}
+
+pub fn Rule.apply_prefix(self, base: [Char]) -> List<Char>? {
+  claim (result is not none) == @fits_start(base)
+  claim if result is some(word) { word == @prefixed(base) }
+
+  if not condition.matches(@condition, base, 0) { return none }
+  @add + (try base.strip_prefix(@strip))
+}
+
+pub fn Rule.apply_suffix(self, base: [Char]) -> List<Char>? {
+  claim (result is not none) == @fits_end(base)
+  claim if result is some(word) { word == @suffixed(base) }
+
+  if not condition.matches(@condition, base, base.size - @condition.size) { return none }
+  (try base.strip_suffix(@strip)) + @add
 }
 
 // Returns the one base that this prefix turns into `word`, if there is one.

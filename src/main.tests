@@ -105,6 +105,18 @@ test "a refused scroll leaves the check as it was" with scenarios {
   })
 }
 
+test "corrections are a call of their own, in the middle of a check" with scenarios {
+  with_server(() => {
+    upload("a")
+    _ = send("a", check_line(2, 2, `"credit":1`))
+    expect send("a", `{"type":"suggest","call":3,"word":"Teh","limit":2}`)
+      == [`{"type":"corrections","call":3,"words":["The","Ten"]}`]
+    expect is_refusal(send("a", `{"type":"suggest","call":2,"word":"teh"}`), 2, "call_in_use")
+    expect is_refusal(send("a", `{"type":"suggest","call":3,"word":"a b"}`), 3, "bad_request")
+    expect order_of(send("a", `{"type":"more","call":2,"credit":1}`)) == [(2, 1)]
+  })
+}
+
 test "a personal word withdraws its underlines in every document, and no others" with scenarios {
   with_server(() => {
     upload("a")

@@ -11,6 +11,7 @@ pub const max_line_size = 16 << 20
 pub type CallId = u32
 
 pub type ShortText = Text where it.size <= 256
+pub type Limit = Int where 1 <= it <= 100
 
 // ## From the editor
 
@@ -22,6 +23,7 @@ pub type Request =
   | scroll(Scroll)
   | more(More)
   | close
+  | suggest(Query)
   | add_word(NewWord)
 
 pub Request is Json { tag = :member("type") }
@@ -29,7 +31,7 @@ pub Request is Json { tag = :member("type") }
 // Whether a request begins a call. The others belong to a checking call that's already open.
 pub fn Request.starts_call(self) -> Bool {
   match self {
-    :dictionary(_) | :check(_) | :add_word(_) => true
+    :dictionary(_) | :check(_) | :suggest(_) | :add_word(_) => true
     :scroll(_) | :more(_) | :close => false
   }
 }
@@ -56,6 +58,7 @@ pub data Opening {
 
 pub data Scroll { screen: Screen }
 pub data More { credit: u32 }
+pub data Query { word: ShortText, limit: Limit = 5 }
 pub data NewWord { word: ShortText }
 
 // A line that isn't a request. It has a call if it at least says which one it belongs to.
@@ -81,12 +84,14 @@ pub type Reply =
   | checked
   | withdrawn(Report)
   | closed
+  | corrections(Corrections)
   | added
   | error(Refusal)
 
 pub Reply is Json { tag = :member("type") }
 
 pub data Loaded { stems: Size }
+pub data Corrections { words: List<Text> }
 pub data Refusal { code: ErrorCode, message: Text }
 
 pub fn Refusal.new(code: ErrorCode, message: Str) -> Refusal { Refusal { code, message } }

@@ -4,9 +4,11 @@ import ./document { Document, Report }
 import ./lexicon { Lexicon }
 import ./offload { Canceled }
 import ./protocol {
-  CallId, Loaded, More, NewWord, Opening, Refusal, Reply, Request, Scroll, Upload,
+  CallId, Corrections, Loaded, More, NewWord, Opening, Query, Refusal, Reply, Request, Scroll,
+  Upload,
 }
 import ./schedule { Screen }
+import ./suggestions
 import ./upload
 import ./words
 
@@ -30,6 +32,9 @@ pub fn Session.handle<E>(
 }
 
 fn Session.run(edit self, call: CallId, take request: Request) -> Reply? {
+  // Corrections are computed only when they're asked for.
+  claim if request is not :suggest(_) { suggestions.corrections never called }
+
   if request.starts_call() and @documents.has(call) {
     fail Refusal(:call_in_use, "call {call} is checking a document")
   }
@@ -52,8 +57,9 @@ fn Session.run(edit self, call: CallId, take request: Request) -> Reply? {
       _ = @documents.swap_remove(call) else fail no_such_call(call)
       :closed
     }
+    :suggest(query) => :corrections(@suggest(query))
     :add_word(NewWord { word }) => {
-      @add_word(word.char_list())
+      @add_word(word)
       :added
     }
   }
@@ -90,15 +96,24 @@ fn Session.open(edit self, call: CallId, take opening: Opening) -> Reply? fails 
   if is_empty { :checked } else { none }
 }
 
-// ## Personal words
+// ## Corrections and personal words
 
-fn Session.add_word(edit self, word: [Char]) {
+fn one_word(text: Str) -> List<Char> fails Refusal {
+  word = text.char_list()
+  if not words.is_word(word) { fail Refusal(:bad_request, "that isn't one word") }
+  word
+}
+
+fn Session.suggest(self, query: Query) -> Corrections {
+  lexicon = @lexicon else fail no_dictionary()
+  word = one_word(query.word)
+  offers = offload.run(() => suggestions.corrections(lexicon, word, query.limit))
+  Corrections { words: offers.map(offer => Text.from_chars(offer)) }
+}
+
+fn Session.add_word(edit self, word: Str) {
   edit lexicon = @lexicon else fail no_dictionary()
-  if not words.is_word(word) {
-    fail Refusal(:bad_request, "a personal word has to be one word")
-  }
-
-  lexicon.add_personal(word)
+  lexicon.add_personal(one_word(word))
 }
 
 fn Session.withdraw_underlines<E>(edit self, send: fn(CallId, take Reply) fails E)

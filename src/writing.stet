@@ -38,3 +38,12 @@ pub fn readings(word: [Char]) -> List<List<Char>> {
     }
   }
 }
+
+// Adds the capitals that a casing calls for.
+pub fn with_casing(word: [Char], casing: Casing) -> List<Char> {
+  match casing {
+    :uncapitalized => word.list()
+    :capitalized => with_first(word, unicode.title_char)
+    :all_capitals => word.map(unicode.upper_char)
+  }
+}

@@ -1,0 +1,117 @@
+// Finds and ranks the corrections for a word. Nothing is prepared for this in advance.
+import unicode
+import ./affixes { Flag, Rule }
+import ./dictionary { Stem }
+import ./lexicon { Lexicon }
+import ./similarity
+import ./words
+import ./writing
+
+const max_edits = 2
+
+// Returns up to `limit` accepted words within two edits of `word`, best first.
+pub fn corrections(lexicon: Lexicon, word: [Char], limit: Size) -> List<List<Char>> {
+  // **Corrections.** The search only proposes, and each one is checked before it's offered.
+  claim every offered in result { words.is_word(offered) and lexicon.accepts(offered) }
+  claim result.size <= limit
+
+  written = writing.normalize(word)
+  var offers = List<List<Char>>()
+  for form in ranked_forms(lexicon, lower(written)) {
+    invariant every offered in offers { words.is_word(offered) and lexicon.accepts(offered) }
+    invariant offers.size <= limit
+
+    if offers.size == limit { break }
+    recased = writing.with_casing(form, writing.casing_of(written))
+    offer = if lexicon.accepts(recased) { recased } else { form }
+    if offer == written or offers.has(offer) { continue }
+    if words.is_word(offer) and lexicon.accepts(offer) { offers.push(offer) }
+  }
+
+  offers
+}
+
+fn lower(word: [Char]) -> List<Char> { word.map(unicode.lower_char) }
+
+// Returns the known words that are near `typo`, which is in lower case. The best has the fewest
+// edits, then the fewest unshared letters, then the longest start in common.
+fn ranked_forms(lexicon: Lexicon, typo: [Char]) -> List<List<Char>> {
+  var near = Map<List<Char>, (Int, Int, Int)>()
+  visit_candidates(lexicon, typo, form => {
+    if (form.size - typo.size).abs() > max_edits { return }
+    folded = lower(form)
+    edits = similarity.edits_between(folded, typo, max_edits) else return
+    unshared = similarity.unshared_letters(folded, typo)
+    near[form] = (edits, unshared, -folded.common_prefix(typo).size)
+  })
+
+  near.keys().sorted_by(form => (near[form], lower(form), form.list()))
+}
+
+// The rules that a flag allows at one end of a word, and the most that any of them strips.
+type Family { rules: List<Rule> = [], longest_strip: Size = 0 }
+
+fn families_of(rules: [Rule]) -> Map<Flag, Family> {
+  var families = Map<Flag, Family>()
+  for rule in rules {
+    edit family = families.get_or_insert(rule.flag, Family {})
+    family.rules.push(rule)
+    family.longest_strip = max(family.longest_strip, rule.strip.size)
+  }
+
+  families
+}
+
+// Visits every known word that's near `typo`, and some that aren't.
+fn visit_candidates(lexicon: Lexicon, typo: [Char], visit: fn([Char])) {
+  for word in lexicon.personal { visit(word) }
+
+  prefixes = families_of(lexicon.dictionary.prefixes.all)
+  suffixes = families_of(lexicon.dictionary.suffixes.all)
+  letters = Set.of(typo)
+  for stem in lexicon.dictionary.stems {
+    // Every form keeps this part of its stem, and each letter there that the typo lacks takes an
+    // edit. That rules out most stems before any form is built.
+    start = longest_strip(stem, prefixes)
+    end = stem.word.size - longest_strip(stem, suffixes)
+    kept = stem.word.slice(start, end) else []
+    if kept.count(c => not letters.has(unicode.lower_char(c))) > max_edits { continue }
+    visit_forms(stem, prefixes, suffixes, visit)
+  }
+}
+
+fn longest_strip(stem: Stem, families: Map<Flag, Family>) -> Size {
+  var longest: Size = 0
+  visit_families(stem, families, family => longest = max(longest, family.longest_strip))
+  longest
+}
+
+fn visit_families(stem: Stem, families: Map<Flag, Family>, visit: fn(Family)) {
+  for flag in stem.flags {
+    if families.get(flag) is some(family) { visit(family) }
+  }
+}
+
+fn visit_rules(stem: Stem, families: Map<Flag, Family>, visit: fn(Rule)) {
+  visit_families(stem, families, family => {
+    for rule in family.rules { visit(rule) }
+  })
+}
+
+fn visit_forms(
+  stem: Stem,
+  prefixes: Map<Flag, Family>,
+  suffixes: Map<Flag, Family>,
+  visit: fn([Char]),
+) {
+  visit(stem.word)
+  visit_rules(stem, prefixes, prefix => visit(prefix.apply_prefix(stem.word) else return))
+  visit_rules(stem, suffixes, suffix => {
+    suffixed = suffix.apply_suffix(stem.word) else return
+    visit(suffixed)
+    if not suffix.combines { return }
+    visit_rules(stem, prefixes, prefix => {
+      if prefix.combines { visit(prefix.apply_prefix(suffixed) else return) }
+    })
+  })
+}

@@ -1,0 +1,30 @@
+import ./samples { english }
+
+fn suggest(word: Str, limit: Size = 5) -> List<Text> {
+  var lexicon = Lexicon(english())
+  for personal in ["zork", "McFly"] { lexicon.add_personal(personal.char_list()) }
+  corrections(lexicon, word.char_list(), limit).map(offer => Text.from_chars(offer))
+}
+
+test "swapped and doubled letters rank ahead of other single edits" {
+  expect suggest("teh") == ["the", "ten", "tie", "ties", "try"]
+  expect suggest("adress") == ["address", "dress"]
+}
+
+test "corrections include built forms and personal words" {
+  expect suggest("retryed", 1) == ["retried"]
+  expect suggest("unlok", 1) == ["unlock"]
+  expect suggest("cafes", 1) == ["cafés"]
+  expect suggest("zrok") == ["zork"]
+}
+
+test "corrections keep the writer's capitals, and add those that are missing" {
+  expect suggest("Teh", 1) == ["The"] and suggest("TEH", 1) == ["THE"]
+  expect suggest("paris", 1) == ["Paris"] and suggest("tHe", 1) == ["the"]
+  expect suggest("MCFLY") == ["McFly"]
+}
+
+test "a word isn't its own correction, and may have none" {
+  expect not suggest("cat").has("cat") and not suggest("Cat").has("Cat")
+  expect suggest("xylophone") == [] and suggest("teh", 0) == []
+}
