@@ -18,6 +18,25 @@ test "corrections include built forms and personal words" {
   expect suggest("zrok") == ["zork"]
 }
 
+test "a form is found even if its rule strips most of the stem" {
+  rule = Rule {
+    flag: 'X',
+    strip: "good".char_list(),
+    add: "best".char_list(),
+    condition: [],
+    combines: true,
+  }
+
+  stems = [Stem { word: "good".char_list(), flags: ['X'] }]
+  built = if each(true, false) {
+    dictionary.Dictionary(stems, [rule], [])
+  } else {
+    dictionary.Dictionary(stems, [], [rule])
+  }
+
+  expect corrections(Lexicon(Frozen.of(built)), "bset".char_list(), 5) == ["best".char_list()]
+}
+
 test "corrections keep the writer's capitals, and add those that are missing" {
   expect suggest("Teh", 1) == ["The"] and suggest("TEH", 1) == ["THE"]
   expect suggest("paris", 1) == ["Paris"] and suggest("tHe", 1) == ["the"]
