@@ -10,8 +10,12 @@ pub type Paragraph = Text where it.size <= 1 << 20
 // Some of one paragraph's findings, from left to right.
 pub data Report { paragraph: Size, findings: List<Finding> }
 
+// Roughly the bytes that it takes to keep, or to check, a paragraph. Even an empty one takes some.
+pub fn weight_of(paragraph: Str) -> Int { paragraph.size + 64 }
+
 pub type Document {
   pub readonly paragraphs: List<Paragraph>,
+  pub readonly weight: Int,  // of all its paragraphs
   pub readonly unit: Unit,
   pub readonly schedule: Schedule,
 
@@ -33,7 +37,15 @@ pub fn Document.new(
   require screen.end <= paragraphs.size
 
   underlines = List.filled(paragraphs.size, List<Span>())
-  Document { schedule: Schedule(paragraphs.size, screen), underlines, paragraphs, unit, credit }
+  weight = paragraphs.sum(paragraph => weight_of(paragraph))
+  Document {
+    schedule: Schedule(paragraphs.size, screen),
+    underlines,
+    paragraphs,
+    weight,
+    unit,
+    credit,
+  }
 }
 
 pub fn Document.scroll(edit self, screen: Screen) {

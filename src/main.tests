@@ -204,7 +204,11 @@ test "a bad request is refused, and the connection goes on" with scenarios {
 
 test "a dictionary with a malformed rule is refused" with scenarios {
   with_server(() => {
-    rule = each(`{"flag":"S","add":"s","condition":"[^y"}`, `{"flag":"SS","add":"s"}`)
+    rule = each(
+      `{"flag":"S","add":"s","condition":"[^y"}`,
+      `{"flag":"SS","add":"s"}`,
+      `{"flag":"S","add":"s","condition":"` + ".".repeat(33) + `"}`,
+    )
     replies = send("a", `{"type":"dictionary","call":1,"stems":[],"suffixes":[` + rule + "]}")
     expect is_refusal(replies, 1, "bad_request")
   })

@@ -11,6 +11,8 @@ pub const max_line_size = 16 << 20
 pub type CallId = u32
 
 pub type ShortText = Text where it.size <= 256
+pub type Rules = List<Rule> where it.size <= 50_000
+pub type Paragraphs = List<Paragraph> where it.size <= 1 << 20
 pub type Limit = Int where 1 <= it <= 100
 
 // ## From the editor
@@ -36,7 +38,7 @@ pub fn Request.starts_call(self) -> Bool {
   }
 }
 
-pub data Upload is Json { stems: List<Stem>, prefixes: List<Rule> = [], suffixes: List<Rule> = [] }
+pub data Upload is Json { stems: List<Stem>, prefixes: Rules = [], suffixes: Rules = [] }
 
 // Each character of `flags` allows the rules that have it as their flag.
 pub data Stem { word: ShortText, flags: ShortText = "" }
@@ -50,7 +52,7 @@ pub data Rule {
 }
 
 pub data Opening {
-  paragraphs: List<Paragraph>,
+  paragraphs: Paragraphs,
   unit: Unit = :chars,
   screen: Screen = Screen { start: 0, end: 0 },
   credit: u32? = none,  // how many paragraphs to report before waiting for `more`, or else all
@@ -102,6 +104,7 @@ pub type ErrorCode =
   | documents_open
   | call_in_use
   | no_such_call
+  | over_quota
   | too_long
   | busy
 

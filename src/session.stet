@@ -1,6 +1,7 @@
 // All that the server knows about one editor, and what each of its requests does.
 import tasks
-import ./document { Document, Report }
+import server/config
+import ./document { Document, Report, weight_of }
 import ./lexicon { Lexicon }
 import ./offload { Canceled }
 import ./protocol {
@@ -11,13 +12,22 @@ import ./schedule { Screen }
 import ./suggestions
 import ./upload
 import ./words
+import ./writing
+
+// What one connection may keep.
+pub data Quotas {
+  documents: Size = 1000,
+  weight: Size = 64 << 20,  // of all its open documents
+  personal_words: Size = 100_000,
+}
 
 pub type Session {
+  quotas: Quotas,
   lexicon: Lexicon? = none,
   documents: Map<CallId, Document> = Map(),  // by the number of their checking call
 }
 
-pub fn Session.new() -> Session { Session {} }
+pub fn Session.new(quotas: Quotas = Quotas {}) -> Session { Session { quotas } }
 
 // Carries out a request, and passes its replies to `send`. A refused request changes nothing.
 pub fn Session.handle<E>(
@@ -71,10 +81,15 @@ fn no_such_call(call: CallId) -> Refusal {
   Refusal(:no_such_call, "call {call} isn't checking a document")
 }
 
+fn check_memory() fails Refusal {
+  if not config.has_memory_for_growth() { fail Refusal(:busy, "the server is short of memory") }
+}
+
 fn Session.load(edit self, uploaded: Upload) -> Loaded {
   // Their underlines would be out of date.
   if not @documents.is_empty() { fail Refusal(:documents_open, "close every document first") }
 
+  check_memory()
   dictionary = offload.run(() => Frozen.of(upload.load(uploaded)))
   @lexicon = Lexicon(dictionary, @lexicon?.personal else Set())
   Loaded { stems: uploaded.stems.size }
@@ -91,9 +106,23 @@ fn Session.open(edit self, call: CallId, take opening: Opening) -> Reply? fails 
   Opening { paragraphs, unit, screen, credit } = take opening
   check_screen(screen, paragraphs.size)
 
-  is_empty = paragraphs.is_empty()
-  @documents[call] = Document(paragraphs, unit, screen, credit.map(n => Size(n)))
+  opened = Document(paragraphs, unit, screen, credit.map(n => Size(n)))
+  @check_room_for(opened)
+  is_empty = opened.paragraphs.is_empty()
+  @documents[call] = opened
   if is_empty { :checked } else { none }
+}
+
+fn Session.check_room_for(self, opened: Document) fails Refusal {
+  if @documents.size >= @quotas.documents {
+    fail Refusal(:over_quota, "only {@quotas.documents} documents can be open at once")
+  }
+
+  if @documents.map((_, document) => document.weight).sum() + opened.weight > @quotas.weight {
+    fail Refusal(:over_quota, "the open documents can't be over {@quotas.weight} bytes in all")
+  }
+
+  check_memory()
 }
 
 // ## Corrections and personal words
@@ -111,9 +140,16 @@ fn Session.suggest(self, query: Query) -> Corrections {
   Corrections { words: offers.map(offer => Text.from_chars(offer)) }
 }
 
-fn Session.add_word(edit self, word: Str) {
+fn Session.add_word(edit self, text: Str) {
   edit lexicon = @lexicon else fail no_dictionary()
-  lexicon.add_personal(one_word(word))
+  word = one_word(text)
+  if lexicon.personal.has(writing.normalize(word)) { return }
+  if lexicon.personal.size >= @quotas.personal_words {
+    fail Refusal(:over_quota, "there can be only {@quotas.personal_words} personal words")
+  }
+
+  check_memory()
+  lexicon.add_personal(word)
 }
 
 fn Session.withdraw_underlines<E>(edit self, send: fn(CallId, take Reply) fails E)
@@ -157,13 +193,13 @@ pub fn Session.next_turn(self) -> Turn? {
   best
 }
 
-// Checks one paragraph of the document that `next_turn` chose, and returns its size in bytes.
-pub fn Session.take_turn<E>(edit self, turn: Turn, send: fn(CallId, take Reply) fails E) -> Size
+// Checks one paragraph of the document that `next_turn` chose, and returns its weight.
+pub fn Session.take_turn<E>(edit self, turn: Turn, send: fn(CallId, take Reply) fails E) -> Int
     fails E | Canceled {
   edit document = @documents.get(turn.call) else panic("a turn is for an open document")
   report = document.check_next(@lexicon else panic("an open document has a dictionary"))
-  size = document.paragraphs[report.paragraph].size
+  weight = weight_of(document.paragraphs[report.paragraph])
   send(turn.call, :findings(report))
   if document.schedule.next() is none { send(turn.call, :checked) }
-  size
+  weight
 }

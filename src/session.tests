@@ -2,7 +2,6 @@
 // server's code. Words have only three letters to choose from, so that rules often overlap.
 import ./document { Paragraph }
 import ./findings { Finding }
-import ./protocol { ShortText }
 import ./similarity
 
 table Letter | text: Str {
@@ -257,4 +256,39 @@ test "the corrections are all the known words within two edits, nearest first" (
     .filter(form => form != "" and 1 <= similarity.plain_distance(form.char_list(), chars) <= 2)
   expect offered.words.sorted() == near.sorted()
   expect offered.words.is_sorted_by(form => similarity.plain_distance(form.char_list(), chars))
+}
+
+// ## Quotas
+
+// Returns the code that a request is refused with, if it is.
+fn Session.refuses(edit self, call: CallId, take request: Request) -> protocol.ErrorCode? {
+  var code: protocol.ErrorCode? = none
+  @handle(call, request, (_, take reply) => {
+    if reply is :error(refusal) { code = refusal.code }
+  })
+
+  code
+}
+
+fn session_with(quotas: Quotas) -> Session {
+  var session = Session(quotas)
+  expect session.refuses(0, :dictionary(Upload { stems: [] })) is none
+  session
+}
+
+test "closing a document makes room for another" {
+  var session = session_with(each(Quotas { documents: 2 }, Quotas { weight: 2 * (3 + 64) }))
+  check: Request = :check(Opening { paragraphs: ["teh"] })
+  expect session.refuses(1, check) is none
+  expect session.refuses(2, check) is none
+  expect session.refuses(3, check) == :over_quota
+  expect session.refuses(1, :close) is none
+  expect session.refuses(3, check) is none
+}
+
+test "a personal word counts once toward the quota" {
+  var session = session_with(Quotas { personal_words: 1 })
+  expect session.refuses(1, :add_word(NewWord { word: "zork" })) is none
+  expect session.refuses(1, :add_word(NewWord { word: "zork" })) is none
+  expect session.refuses(1, :add_word(NewWord { word: "grue" })) == :over_quota
 }

@@ -22,7 +22,9 @@ pub const options: listener.Options = listener.Options {
   shutdown_timeout: 4s,
   files_per_connection: 0,
   memory_per_connection: 32 << 20,
-  limits: tasks.Limits { cpu: :per_slice(10s), memory: 1 << 30 },
+
+  // The largest checks take seconds, but rules can be written so that one would take days.
+  limits: tasks.Limits { cpu: :between_waits(120s), memory: 2 << 30 },
 }
 
 // Replies that haven't been written yet.
@@ -92,8 +94,7 @@ fn check_batch(
   var work = 0
   while work < batch_size and session.next_turn() is some(turn) {
     if is_screen_only and turn.distance > 0 { break }
-    size = session.take_turn(turn, (to, take reply) => outbox.send(edit connection, to, reply))
-    work += size + 64  // Even an empty paragraph takes a reply.
+    work += session.take_turn(turn, (to, take reply) => outbox.send(edit connection, to, reply))
   }
 
   outbox.flush(edit connection)
