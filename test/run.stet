@@ -1,0 +1,147 @@
+// Tries the built server, for what a simulation can't show: real sockets, the largest messages, and
+// work that takes time. It's given the program's path in PROGRAM, and a free port in PORT.
+import exec
+import json
+import net
+import settings
+import streams
+import tasks
+import unix
+
+const max_line_size = 16 << 20
+
+type Editor { socket: net.Conn, lines: streams.LineReader }
+
+fn Editor.new(port: net.Port, dictionary: Str) -> Editor {
+  var editor = Editor {
+    socket: net.connect("127.0.0.1", port),
+    lines: streams.LineReader.new(64 << 20),
+  }
+
+  editor.send("dictionary", 0, dictionary)
+  _ = editor.read_until("loaded")
+  editor
+}
+
+fn Editor.send(self, kind: Str, call: Int, fields: Str) {
+  @socket.add("\{\"type\":\"{kind}\",\"call\":{call},{fields}}\n")
+}
+
+fn Editor.read(edit self) -> Text {
+  if not @socket.next_line(edit @lines) { panic("the server closed the connection") }
+  @lines.line().utf8_lossy()
+}
+
+// Returns how many findings arrive before a reply of this kind.
+fn Editor.read_until(edit self, kind: Str) -> Int {
+  var findings = 0
+  loop {
+    reply = @read()
+    if reply.starts_with("\{\"type\":\"{kind}\"") { return findings }
+    if reply.starts_with(`{"type":"error"`) { panic("refused: {reply}") }
+    findings += reply.count(`"word":`)
+  }
+}
+
+fn paragraphs(text: Str, count: Size) -> Text {
+  `"paragraphs":` + json.encode(List.filled(count, "{text}"))
+}
+
+fn check(is_right: Bool, what: Str) {
+  if not is_right { panic("wrong: {what}") }
+}
+
+const cats = `"stems":[{"word":"cat","flags":"S"}],"suffixes":[{"flag":"S","add":"s"}]`
+
+fn try_largest_dictionary(port: net.Port) {
+  stems =
+    List.filled_by(max_line_size / 32 - 4, n => "\{\"word\":\"w{n.zero_pad(7)}\",\"flags\":\"S\"}")
+  var editor = Editor(port, `"suffixes":[{"flag":"S","add":"s"}],"stems":[` + stems.join(",") + "]")
+  editor.send("check", 1, paragraphs("w0000000 w0500000s w0500000x", 1))
+  check(editor.read_until("checked") == 1, "findings with the largest dictionary")
+  editor.send("suggest", 2, `"word":"0w500000s","limit":1`)
+  check(editor.read().contains(`["w0500000s"]`), "a correction from the largest dictionary")
+}
+
+// The editor sends all that its quota allows before it reads a reply.
+fn try_largest_documents(port: net.Port) {
+  var editor = Editor(port, cats)
+  document = paragraphs("cats ".repeat(199) + "dogs", 15_750)
+  for call in 1..=4 { editor.send("check", call, document) }
+  var findings = 0
+  for _ in 1..=4 { findings += editor.read_until("checked") }
+  check(findings == 4 * 15_750, "findings in the largest documents")
+
+  editor.send("add_word", 5, `"word":"dogs"`)
+  check(editor.read_until("added") == findings, "withdrawals from the largest documents")
+  editor.send("check", 5, document)
+  check(editor.read().contains("over_quota"), "a document over the quota")
+}
+
+fn try_largest_paragraph(port: net.Port) {
+  var editor = Editor(port, cats)
+  editor.send("check", 1, paragraphs("x ".repeat(1 << 19), 1))
+  check(editor.read_until("checked") == 1 << 19, "findings in the largest paragraph")
+  editor.send("check", 2, paragraphs("x".repeat((1 << 20) + 1), 1))
+  check(editor.read().contains("bad_request"), "a paragraph over the limit")
+  editor.socket.add(" ".repeat(max_line_size + 1) + "\n")
+  check(editor.read().contains("too_long"), "a line over the limit")
+}
+
+// Credit doesn't pace this check, so the scroll has to be noticed while the server is busy. The
+// findings are far more than the network's buffers hold, so the check can't be over by then.
+fn try_scroll_during_check(port: net.Port) {
+  var editor = Editor(port, cats)
+  editor.send("check", 1, paragraphs("x ".repeat(100), 20_000))
+  _ = editor.read()
+  editor.send("scroll", 1, `"screen":{"start":19999,"end":20000}`)
+  var earlier = 1
+  while not editor.read().contains(`"paragraph":19999,`) { earlier += 1 }
+  check(earlier < 10_000, "a scroll waited for {earlier} paragraphs")
+}
+
+fn try_half_close(port: net.Port) {
+  var editor = Editor(port, cats)
+  editor.send("check", 1, paragraphs("dog", 5000))
+  Net.shutdown(editor.socket)
+  check(editor.read_until("checked") == 5000, "findings after the editor has stopped sending")
+}
+
+// Each lookup in the slow dictionary tries every pair of its rules, which takes minutes in all.
+fn try_many_editors_beside_a_slow_one(port: net.Port) {
+  rules = List.filled(10_000, `{"flag":"X","add":""}`).join(",")
+  slow = Editor(port, "\"stems\":[],\"prefixes\":[{rules}],\"suffixes\":[{rules}]")
+  slow.send("check", 1, paragraphs("dog ".repeat(100), 1))
+  tasks.each_index(50, n => {
+    var editor = Editor(port, cats)
+    for call in 1..=20 {
+      editor.send("check", call, paragraphs("cats dog ".repeat(n), 10))
+    }
+
+    var findings = 0
+    for _ in 1..=20 { findings += editor.read_until("checked") }
+    check(findings == 200 * n, "findings for one of many editors")
+  })
+
+  check(net.read_would_block(slow.socket), "the others waited for the slow editor")
+}
+
+fn main() {
+  program = Env.get("PROGRAM") else panic("PROGRAM isn't set")
+  port = settings.port("PORT") else panic("PORT isn't set")
+  command = exec.any_program(program, ["--listen", "127.0.0.1:{port}"])
+  :started(server) = exec.start(command, exec.Start { output: :pipe, error: :inherit })
+    else panic("the server didn't start")
+  if Exec.stream(server, :output)?.next() is none { panic("the server didn't start") }
+
+  try_largest_dictionary(port)
+  try_largest_documents(port)
+  try_largest_paragraph(port)
+  try_scroll_during_check(port)
+  try_half_close(port)
+  try_many_editors_beside_a_slow_one(port)
+
+  // On Windows, :term is a kill.
+  stopped = exec.stop(server, :term, 10s)
+  check(stopped is :exited(0) or Process.system() is :windows, "the exit after SIGTERM")
+}
