@@ -1,7 +1,7 @@
 // These tests run the real main on a simulated network and clock.
 import json
 import tasks
-import server/scenarios { checkpoint, send_sigterm, write_bytes }
+import server/scenarios { checkpoint, close, send_sigterm, wait, write_bytes, write_bytes_until }
 import ./samples
 
 fn with_server(scenario: fn()) {
@@ -219,6 +219,35 @@ test "a line without a call closes the connection" with scenarios {
     reply = write_bytes("a", "hello\n", 1s)
     expect reply.bytes().starts_with(`{"type":"error","code":"bad_request"`)
     expect reply.is_closed()
+  })
+}
+
+test "half a request doesn't hold up the findings" with scenarios {
+  with_server(() => {
+    upload("a")
+    reply = write_bytes("a", check_line(2, 2, `"credit":2`) + "\n" + `{"type":"clo`, 1s)
+    expect reply.bytes().ends_with(`{"type":"checked","call":2}` + "\n")
+    expect send("a", `se","call":2}`) == [`{"type":"closed","call":2}`]
+  })
+}
+
+test "a writer can pause for hours" with scenarios {
+  with_server(() => {
+    upload("a")
+    _ = send("a", check_line(2, 2, `"credit":1`))
+    wait(5h, jumps: 5)
+    expect order_of(send("a", `{"type":"more","call":2,"credit":1}`)) == [(2, 1)]
+  })
+}
+
+test "an editor that stops reading, or drops its connection, doesn't affect another"
+    with scenarios {
+  with_server(() => {
+    upload("a")
+    upload("b")
+    _ = write_bytes_until("a", check_line(2, 3000, `"unit":"utf8"`) + "\n", 1s, _ => true)
+    if each(true, false) { close("a") }
+    expect order_of(send("b", check_line(2, 2, `"credit":2`))) == [(2, 0), (2, 1)]
   })
 }
 
