@@ -36,6 +36,10 @@ pub fn Document.new(
 ) -> Document {
   require screen.end <= paragraphs.size
 
+  claim result.paragraphs == paragraphs and result.schedule.screen == screen
+  claim every is_checked in result.schedule.is_checked { not is_checked }
+  claim every spans in result.underlines { spans.is_empty() }
+
   underlines = List.filled(paragraphs.size, List<Span>())
   weight = paragraphs.sum(paragraph => weight_of(paragraph))
   Document {
@@ -85,6 +89,12 @@ pub spec fn findings_in(paragraph: Str, lexicon: Lexicon, unit: Unit) -> [Findin
 
 // How far the next paragraph is from the screen, or none if there's none, or no credit for it.
 pub fn Document.next_distance(self) -> Int? {
+  claim (result is none)
+    == (@credit == 0 or every is_checked in @schedule.is_checked { is_checked })
+  claim if result is some(distance) {
+    @schedule.next() is some(next) and distance == @schedule.screen.distance_to(next)
+  }
+
   if @credit == 0 { return none }
   @schedule.screen.distance_to(try @schedule.next())
 }

@@ -196,6 +196,8 @@ pub fn Session.next_turn(self) -> Turn? {
 // Checks one paragraph of the document that `next_turn` chose, and returns its weight.
 pub fn Session.take_turn<E>(edit self, turn: Turn, send: fn(CallId, take Reply) fails E) -> Int
     fails E | Canceled {
+  claim suggestions.corrections never called
+
   edit document = @documents.get(turn.call) else panic("a turn is for an open document")
   report = document.check_next(@lexicon else panic("an open document has a dictionary"))
   weight = weight_of(document.paragraphs[report.paragraph])
