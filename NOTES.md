@@ -14,3 +14,19 @@ SPEC.md is a short brief, so these were decided without its owner.
 5. Adding a personal word withdraws the underlines that it had caused, in all my open documents, and no others.
 6. Corrections are computed only when I ask, and taking one never leaves an underline.
 7. Another editor's dictionary, words and mistakes never change my findings.
+
+## Other rules
+- A word is a run of letters, accents and digits with at least one letter. So "2027" is skipped, but "he11o" and "3rd" are checked. A hyphen ends a word, and web addresses get no special treatment.
+- An apostrophe, a soft hyphen or a zero-width joiner or non-joiner is part of a word only between two of its characters.
+- It doesn't matter whether an accent is composed, whether an apostrophe is ’ or ', or whether a word has soft hyphens.
+- A word in capitals is looked up as it's written, capitalized and in lower case. So "McFly" doesn't allow "MCFLY".
+- A stem that's listed twice is two stems, and a word can't take its prefix from one and its suffix from the other.
+- A flag that no rule has does nothing, and a stem that isn't one word, such as "e.g.", is never matched or offered.
+- A personal word has to be one word. It may gain capitals, but takes no affixes. It outlasts a change of dictionary, and can't be removed.
+- Withdrawals need no credit.
+- Of paragraphs that are equally far from their screens, the lower call number goes first, and then the one below the screen.
+- A correction is within two edits, ignoring case, where an edit inserts, deletes or replaces a character or swaps two neighbors. The best has the fewest edits, then the fewest letters that only one of the two words has, then the longest start in common.
+- A correction takes the writer's capitals if it's accepted that way. A word is never its own correction.
+- A request with an unknown field is refused, and so is a screen that goes past the end of its document.
+- An editor may be silent for as long as it likes between requests. If it closes only its sending side, it still gets the findings that it has credit for.
+- A connection is dropped if it stalls for a minute in the middle of a line, reads nothing for a minute while replies wait, or takes two minutes of computing without a pause.
