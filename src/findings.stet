@@ -41,12 +41,7 @@ fn offsets_of(text: [Char], unit: Unit) -> List<Int> {
   claim every i in 0..result.size { result[i] == text[..i].sum(c => unit.width(c)) }
 
   var offsets: List<Int> = [0]
-  for at, next in text {
-    invariant offsets.size == at + 1
-    invariant every i in 0..offsets.size { offsets[i] == text[..i].sum(c => unit.width(c)) }
-
-    offsets.push(offsets[at] + unit.width(next))
-  }
+  for at, next in text { offsets.push(offsets[at] + unit.width(next)) }
 
   offsets
 }

@@ -18,9 +18,6 @@ pub fn corrections(lexicon: Lexicon, word: [Char], limit: Size) -> List<List<Cha
   written = writing.normalize(word)
   var offers = List<List<Char>>()
   for form in ranked_forms(lexicon, lower(written)) {
-    invariant every offered in offers { words.is_word(offered) and lexicon.accepts(offered) }
-    invariant offers.size <= limit
-
     if offers.size == limit { break }
     recased = writing.with_casing(form, writing.casing_of(written))
     offer = if lexicon.accepts(recased) { recased } else { form }

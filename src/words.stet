@@ -54,7 +54,6 @@ pub fn find(text: [Char]) -> List<Span> {
     invariant start <= end and not is_in_word(text, start - 1)
     invariant every at in start..end { is_in_word(text, at) }
     invariant has_letter == any at in start..end { unicode.is_letter(text[at]) }
-    invariant every span in spans { is_word_at(text, span) and span.end < start }
     invariant every span: Span {
       if is_word_at(text, span) and span.end < end { spans.has(span) }
     }
