@@ -7,7 +7,7 @@ SPEC.md is a short brief, so these were decided without its owner.
 - **What happens when the writer types?** The brief has no edits. The editor opens another checking call for the text that changed.
 
 ## Rules that must always hold
-1. A word is accepted only if it's listed, or can be built by rules that its stem allows. Every other word is underlined.
+1. A word is accepted only if it's listed, in the dictionary or by me, or can be built by rules that its stem allows. Every other word is underlined.
 2. Scrolling changes the order of my findings, and never the final set.
 3. What's on my screen is checked before anything that isn't, however many documents I have open.
 4. Every finding gives the exact position of its word.
