@@ -17,6 +17,23 @@ test "it doesn't matter how an accent or an apostrophe is encoded" {
   expect not lexicon.likes("cafe") and not lexicon.likes("dont")
 }
 
+fn listing(word: Str) -> Lexicon {
+  stem = dictionary.Stem { word: word.char_list(), flags: [] }
+  Lexicon(Frozen.of(dictionary.Dictionary([stem], [], [])))
+}
+
+test "capitals are read in other alphabets" {
+  expect listing("İzmir").likes("İZMİR") and not listing("İzmir").likes("izmir")
+  expect listing("için").likes("İçin") and listing("için").likes("İÇİN")
+  expect listing("σεισμός").likes("ΣΕΙΣΜΌΣ") and listing("σ'το").likes("Σ'ΤΟ")
+  expect listing("ǅep").likes("ǄEP") and listing("ǆep").likes("ǅep")
+}
+
+test "a letter may gain a capital even if only its lower case has a composed form" {
+  expect listing("ǰa").likes(each("J\u{30c}a", "J\u{30c}A"))
+  expect listing("μαΐου").likes("ΜΑΪ\u{301}ΟΥ")
+}
+
 test "a personal word may gain capitals, but no affixes" {
   var lexicon = Lexicon(english())
   lexicon.add_personal("zoe\u{308}".char_list())

@@ -22,6 +22,28 @@ fn with_first(word: [Char], change: fn(Char) -> Char) -> List<Char> {
   changed
 }
 
+// This keeps to one character for each, where `unicode.lower` would turn İ into i and a second dot.
+fn lower_case(word: [Char]) -> List<Char> {
+  var lower = word.map(unicode.lower_char)
+  if word.find_last_where(unicode.is_letter) is some(last) and last > 0 and word[last] == 'Σ' {
+    lower[last] = 'ς'
+  }
+
+  lower
+}
+
+// Returns the words that this one could be, if the writer has added capitals.
+fn without_added_capitals(word: [Char]) -> List<List<Char>> {
+  match casing_of(word) {
+    :uncapitalized => []
+    :capitalized => [with_first(word, unicode.lower_char)]
+    :all_capitals => {
+      lower = lower_case(word)
+      [with_first(lower, _ => unicode.title_char(word[0])), lower]
+    }
+  }
+}
+
 // Returns the spellings that a dictionary might have for a word in a document. "The" may be "the",
 // and "PARIS" may be "paris" or "Paris", but "paris" is never "Paris".
 pub fn readings(word: [Char]) -> List<List<Char>> {
@@ -29,14 +51,11 @@ pub fn readings(word: [Char]) -> List<List<Char>> {
   claim if every c in word { 'a' <= c <= 'z' } { result.size == 1 and result[0] == word }
 
   plain = normalize(word)
-  match casing_of(plain) {
-    :uncapitalized => [plain]
-    :capitalized => [with_first(plain, unicode.lower_char), plain]
-    :all_capitals => {
-      lower = unicode.lower(Text.from_chars(plain)).char_list()
-      [with_first(lower, unicode.title_char), lower, plain]
-    }
-  }
+
+  // Some accents compose only with a lower-case letter, as in ǰ.
+  var spellings = without_added_capitals(plain).map(normalize)
+  spellings.push(plain)
+  spellings
 }
 
 // Adds the capitals that a casing calls for.
