@@ -5,25 +5,94 @@ pub data CharClass { chars: List<Char>, is_negated: Bool }
 
 pub type Condition = List<CharClass>
 
-// Reads a pattern, in which `.` is any character, `[abc]` is one of those, `[^abc]` is any other,
-// and anything else stands for itself. Returns none if its brackets don't pair up.
+// `.` is any character, `[abc]` is one of those, `[^abc]` is any other, and anything else stands
+// for itself.
+spec fn CharClass.is_written_as(self, piece: [Char]) -> Bool {
+  if piece.size == 1 {
+    if piece[0] == '.' { return @is_negated and @chars.is_empty() }
+    return piece[0] != '[' and piece[0] != ']' and not @is_negated and @chars == piece
+  }
+
+  if @chars.has(']') { return false }
+  if @is_negated { return piece == ['[', '^'] + @chars + [']'] }
+  piece == ['['] + @chars + [']'] and piece[1] != '^'
+}
+
+// Whether the pattern is the condition's classes, written one after another.
+pub spec fn is_written_as(condition: [CharClass], pattern: [Char]) -> Bool {
+  claim if result { condition.size <= pattern.size }
+
+  if condition.is_empty() { return pattern.is_empty() }
+  any size in 1..pattern.size + 1 {
+    condition[0].is_written_as(pattern[..size]) and is_written_as(condition[1..], pattern[size..])
+  }
+}
+
+// Reads the class that a pattern begins with, and returns it with the size of its piece.
+fn parse_class(pattern: [Char]) -> (CharClass, Size)? {
+  require not pattern.is_empty()
+
+  claim if result is some((class, size)) {
+    1 <= size <= pattern.size and class.is_written_as(pattern[..size])
+  }
+
+  claim every class: CharClass {
+    every size in 1..pattern.size + 1 {
+      if class.is_written_as(pattern[..size]) {
+        result is some((found, found_size)) and found == class and found_size == size
+      }
+    }
+  }
+
+  match pattern[0] {
+    '.' => (CharClass { chars: [], is_negated: true }, 1)
+    '[' => {
+      close = try pattern.find(']')
+      is_negated = pattern[1] == '^'
+      first = if is_negated { 2 } else { 1 }
+      (CharClass { chars: pattern[first..close], is_negated }, close + 1)
+    }
+    ']' => none
+    else => (CharClass { chars: [pattern[0]], is_negated: false }, 1)
+  }
+}
+
+// Returns none if the pattern's brackets don't pair up.
 pub fn parse(pattern: [Char]) -> Condition? {
+  // **Conditions.** It gives the condition that's written, and refuses only what isn't one.
+  claim if result is some(condition) { is_written_as(condition, pattern) }
+  claim every condition: Condition {
+    if is_written_as(condition, pattern) { result == condition }
+  }
+
   var condition: Condition = [], at = 0
   while at < pattern.size {
-    match pattern[at] {
-      '.' => condition.push(CharClass { chars: [], is_negated: true })
-      '[' => {
-        close = at + (try pattern[at..].find(']'))
-        is_negated = pattern[at + 1] == '^'
-        first = if is_negated { at + 2 } else { at + 1 }
-        condition.push(CharClass { chars: pattern[first..close], is_negated })
-        at = close
-      }
-      ']' => return none
-      else => condition.push(CharClass { chars: [pattern[at]], is_negated: false })
+    invariant every rest: Condition {
+      if is_written_as(rest, pattern[at..]) { is_written_as(condition + rest, pattern) }
     }
 
-    at += 1
+    invariant every whole: Condition {
+      if is_written_as(whole, pattern) {
+        condition.is_prefix_of(whole) and is_written_as(whole[condition.size..], pattern[at..])
+      }
+    }
+
+    (class, size) = try parse_class(pattern[at..])
+    prove every rest: Condition {
+      if is_written_as(rest, pattern[at + size..]) {
+        is_written_as(condition + [class] + rest, pattern)
+      }
+    } by {
+      prove pattern[at..][size..] == pattern[at + size..]
+      prove ([class] + rest)[1..] == rest
+      prove is_written_as([class] + rest, pattern[at..])
+      prove ([class] + rest).size <= pattern.size
+      prove is_written_as(condition + ([class] + rest), pattern)
+      prove condition + [class] + rest == condition + ([class] + rest)
+    }
+
+    condition.push(class)
+    at += size
   }
 
   condition

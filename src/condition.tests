@@ -9,6 +9,12 @@ test "a condition has characters, sets, negated sets and wildcards" {
   expect not starts("a", "..")
 }
 
+test "inside brackets, only a leading ^ is special" {
+  expect starts(".", "[.^[]") and starts("^", "[.^[]") and starts("[", "[.^[]")
+  expect not starts("a", "[.^[]") and not starts("^", "[^^]") and starts("^", "^")
+  expect not starts("a", "[]") and starts("a", "[^]")
+}
+
 test "brackets have to pair up" {
   expect parse(each("[", "[^", "[ab", "a]", "[a]]").char_list()) is none
 }

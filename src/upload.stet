@@ -7,7 +7,46 @@ import ./writing
 
 const max_condition_size = 32
 
+spec fn is_stem_from(stem: Stem, sent: protocol.Stem) -> Bool {
+  stem.word == writing.normalize(sent.word.char_list()) and stem.flags == sent.flags.char_list()
+}
+
+spec fn is_rule_from(rule: Rule, sent: protocol.Rule) -> Bool {
+  rule.flag == sent.flag
+    and rule.combines == sent.combines
+    and rule.strip == writing.normalize(sent.strip.char_list())
+    and rule.add == writing.normalize(sent.add.char_list())
+    and condition.is_written_as(rule.condition, writing.normalize(sent.condition.char_list()))
+}
+
+spec fn are_rules_from(rules: [Rule], sent: [protocol.Rule]) -> Bool {
+  rules.size == sent.size and every i in 0..sent.size { is_rule_from(rules[i], sent[i]) }
+}
+
+// Whether a dictionary has just the stems and rules that were uploaded.
+pub spec fn is_from(dictionary: Dictionary, upload: Upload) -> Bool {
+  dictionary.stems.size == upload.stems.size
+    and (every i in 0..upload.stems.size { is_stem_from(dictionary.stems[i], upload.stems[i]) })
+    and are_rules_from(dictionary.prefixes.all, upload.prefixes)
+    and are_rules_from(dictionary.suffixes.all, upload.suffixes)
+}
+
+spec fn is_valid_pattern(pattern: Str) -> Bool {
+  any written: Condition {
+    written.size <= 32 and condition.is_written_as(written, writing.normalize(pattern.char_list()))
+  }
+}
+
+pub spec fn is_valid(upload: Upload) -> Bool {
+  (every rule in upload.prefixes { is_valid_pattern(rule.condition) })
+    and every rule in upload.suffixes { is_valid_pattern(rule.condition) }
+}
+
 pub fn load(upload: Upload) -> Dictionary fails Refusal {
+  // **The dictionary is the one that was sent,** and only a bad condition gets it refused.
+  claim if succeeds { is_from(result, upload) }
+  claim succeeds == is_valid(upload)
+
   stems =
     upload.stems.map(stem => Stem { word: normalize(stem.word), flags: stem.flags.char_list() })
 
@@ -15,6 +54,9 @@ pub fn load(upload: Upload) -> Dictionary fails Refusal {
 }
 
 fn load_rule(rule: protocol.Rule) -> Rule fails Refusal {
+  claim if succeeds { is_rule_from(result, rule) }
+  claim succeeds == is_valid_pattern(rule.condition)
+
   Rule {
     flag: rule.flag,
     strip: normalize(rule.strip),
