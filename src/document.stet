@@ -28,6 +28,53 @@ pub type Document {
 }
   claim @schedule.is_checked.size == @paragraphs.size and @underlines.size == @paragraphs.size
 
+// ## What has to be underlined
+
+pub spec fn is_misspelling(text: [Char], span: Span, lexicon: Lexicon) -> Bool {
+  words.is_word_at(text, span) and not lexicon.allows(text[span.start..span.end])
+}
+
+// Whether a paragraph's underlines are exactly its misspellings, or none if it isn't checked yet.
+pub spec fn Document.is_current_at(self, paragraph: Int, lexicon: Lexicon) -> Bool {
+  0 <= paragraph < @paragraphs.size and every span: Span {
+    @underlines[paragraph].has(span)
+      == (@schedule.is_checked[paragraph]
+        and is_misspelling(@paragraphs[paragraph].char_list(), span, lexicon))
+  }
+}
+
+pub spec fn Document.is_current(self, lexicon: Lexicon) -> Bool {
+  every paragraph in 0..@paragraphs.size { @is_current_at(paragraph, lexicon) }
+}
+
+// Whether it would be current, if the underlines on personal words were taken away.
+pub spec fn Document.is_nearly_current_at(self, paragraph: Int, lexicon: Lexicon) -> Bool {
+  if not (0 <= paragraph < @paragraphs.size) { return false }
+  text = @paragraphs[paragraph].char_list()
+  every span: Span {
+    if @underlines[paragraph].has(span) {
+      @schedule.is_checked[paragraph]
+        and words.is_word_at(text, span)
+        and (lexicon.allows_as_personal(text[span.start..span.end])
+          or is_misspelling(text, span, lexicon))
+    } else {
+      not (@schedule.is_checked[paragraph] and is_misspelling(text, span, lexicon))
+    }
+  }
+}
+
+pub spec fn Document.is_nearly_current(self, lexicon: Lexicon) -> Bool {
+  every paragraph in 0..@paragraphs.size { @is_nearly_current_at(paragraph, lexicon) }
+}
+
+pub proof fn only_withdrawals_are_due(document: Document, before: Lexicon, after: Lexicon) {
+  require document.is_current(before), after.extends(before)
+
+  claim document.is_nearly_current(after)
+}
+
+// ## Checking
+
 pub fn Document.new(
   take paragraphs: List<Paragraph>,
   unit: Unit,
@@ -39,6 +86,7 @@ pub fn Document.new(
   claim result.paragraphs == paragraphs and result.schedule.screen == screen
   claim every is_checked in result.schedule.is_checked { not is_checked }
   claim every spans in result.underlines { spans.is_empty() }
+  claim result.unit == unit and result.credit == credit
 
   underlines = List.filled(paragraphs.size, List<Span>())
   weight = paragraphs.sum(paragraph => weight_of(paragraph))
@@ -68,15 +116,7 @@ pub fn Document.add_credit(edit self, paragraphs: u32) {
 
 pub fn misspellings(text: [Char], lexicon: Lexicon) -> List<Span> {
   // **Underlines.** A word is underlined exactly when it isn't accepted.
-  claim every span in result {
-    words.is_word_at(text, span) and not lexicon.accepts(text[span.start..span.end])
-  }
-
-  claim every span: Span {
-    if words.is_word_at(text, span) {
-      result.has(span) or lexicon.accepts(text[span.start..span.end])
-    }
-  }
+  claim every span: Span { result.has(span) == is_misspelling(text, span, lexicon) }
 
   words.find(text).filter(span => not lexicon.accepts(text[span.start..span.end]))
 }
@@ -122,6 +162,8 @@ pub fn Document.check_next(edit self, lexicon: Lexicon) -> Report {
     )
   }
 
+  claim if succeeds and (old self).is_current(lexicon) { @is_current(lexicon) }
+
   paragraph = @schedule.next() else panic("there's a paragraph to check")
   text = @paragraphs[paragraph].char_list()
   spans = offload.run(() => misspellings(text, lexicon))
@@ -144,6 +186,10 @@ pub fn Document.withdraw(edit self, paragraph: Size, lexicon: Lexicon) -> List<F
   claim @underlines == (old @underlines).with_item_at(paragraph, kept)
   claim result == findings.locate(chars, gone, @unit)
   claim identical(self, Document { ..old self, underlines: @underlines })
+
+  claim if (old self).is_nearly_current_at(paragraph, lexicon) {
+    @is_current_at(paragraph, lexicon)
+  }
 
   if @underlines[paragraph].is_empty() { return [] }
   text = @paragraphs[paragraph].char_list()

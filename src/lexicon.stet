@@ -19,6 +19,20 @@ pub spec fn Lexicon.knows(self, word: [Char]) -> Bool {
   @personal.has(word) or @dictionary.builds(word)
 }
 
+pub spec fn Lexicon.allows(self, word: [Char]) -> Bool {
+  @knows(word) or any reading in writing.readings(word) { @knows(reading) }
+}
+
+pub spec fn Lexicon.allows_as_personal(self, word: [Char]) -> Bool {
+  @personal.has(word) or any reading in writing.readings(word) { @personal.has(reading) }
+}
+
+// Whether the two differ only in that this one may have more personal words.
+pub spec fn Lexicon.extends(self, before: Lexicon) -> Bool {
+  identical(@dictionary, before.dictionary)
+    and every known in before.personal { @personal.has(known) }
+}
+
 fn Lexicon.has(self, word: [Char]) -> Bool {
   claim result == @knows(word)
 
@@ -26,7 +40,7 @@ fn Lexicon.has(self, word: [Char]) -> Bool {
 }
 
 pub fn Lexicon.accepts(self, word: [Char]) -> Bool {
-  claim result == (@knows(word) or any reading in writing.readings(word) { @knows(reading) })
+  claim result == @allows(word)
 
   // No guess about capitals or accents ever lets a plain typo through.
   claim if every c in word { 'a' <= c <= 'z' } { result == @knows(word) }
@@ -37,6 +51,7 @@ pub fn Lexicon.accepts(self, word: [Char]) -> Bool {
 
 // Whether a personal word is enough to accept this one. That's quick, whatever the dictionary.
 pub fn Lexicon.is_personal(self, word: [Char]) -> Bool {
+  claim result == @allows_as_personal(word)
   claim if result { @accepts(word) }
 
   @personal.has(word) or writing.readings(word).any(reading => @personal.has(reading))
@@ -44,10 +59,9 @@ pub fn Lexicon.is_personal(self, word: [Char]) -> Bool {
 
 // After a personal word is added, `is_personal` tells exactly which misspellings it has cured.
 pub proof fn only_personal_words_are_cured(before: Lexicon, after: Lexicon, word: [Char]) {
-  require identical(after.dictionary, before.dictionary)
-  require every known in before.personal { after.personal.has(known) }
+  require after.extends(before)
 
-  claim after.accepts(word) == (before.accepts(word) or after.is_personal(word))
+  claim after.allows(word) == (before.allows(word) or after.allows_as_personal(word))
 }
 
 pub fn Lexicon.add_personal(edit self, word: [Char]) {

@@ -27,7 +27,23 @@ pub type Session {
   documents: Map<CallId, Document> = Map(),  // by the number of their checking call
 }
 
-pub fn Session.new(quotas: Quotas = Quotas {}) -> Session { Session { quotas } }
+// Whether every checked paragraph's underlines are exactly its misspellings, under today's personal
+// words. This isn't a claim on the type, because a failure can cut a withdrawal short. That ends
+// the connection, and every caller has to prove that it doesn't use such a session again.
+pub spec fn Session.is_current(self) -> Bool {
+  every _, document in @documents { @lexicon is some(lexicon) and document.is_current(lexicon) }
+}
+
+spec fn Session.is_nearly_current(self) -> Bool {
+  @lexicon is some(lexicon)
+    and every _, document in @documents { document.is_nearly_current(lexicon) }
+}
+
+pub fn Session.new(quotas: Quotas = Quotas {}) -> Session {
+  claim result.is_current()
+
+  Session { quotas }
+}
 
 // Carries out a request, and passes its replies to `send`. A refused request changes nothing.
 pub fn Session.handle<E>(
@@ -36,12 +52,20 @@ pub fn Session.handle<E>(
   take request: Request,
   send: fn(CallId, take Reply) fails E,
 ) fails E | Canceled {
+  proved require @is_current()
+
+  claim if succeeds { @is_current() }
+
   reply = @run(call, request) catch Refusal(refusal) { :error(refusal) }
   if reply is :added { @withdraw_underlines(send) }
   if reply is some(answer) { send(call, answer) }
 }
 
 fn Session.run(edit self, call: CallId, take request: Request) -> Reply? {
+  proved require @is_current()
+
+  claim if succeeds and result is :added { @is_nearly_current() } else { @is_current() }
+
   // Corrections are computed only when they're asked for.
   claim if request is not :suggest(_) { suggestions.corrections never called }
 
@@ -70,6 +94,14 @@ fn Session.run(edit self, call: CallId, take request: Request) -> Reply? {
     :suggest(query) => :corrections(@suggest(query))
     :add_word(NewWord { word }) => {
       @add_word(word)
+      prove every _, open in @documents {
+        @lexicon is some(now) and open.is_nearly_current(now)
+      } by {
+        if old @lexicon is some(before) and @lexicon is some(after) {
+          document.only_withdrawals_are_due(open, before, after)
+        }
+      }
+
       :added
     }
   }
@@ -141,6 +173,12 @@ fn Session.suggest(self, query: Query) -> Corrections {
 }
 
 fn Session.add_word(edit self, text: Str) {
+  claim if fails { identical(self, old self) }
+  claim identical(self, Session { ..old self, lexicon: @lexicon })
+  claim if succeeds {
+    @lexicon is some(now) and old @lexicon is some(before) and now.extends(before)
+  }
+
   edit lexicon = @lexicon else fail no_dictionary()
   word = one_word(text)
   if lexicon.personal.has(writing.normalize(word)) { return }
@@ -154,14 +192,41 @@ fn Session.add_word(edit self, text: Str) {
 
 fn Session.withdraw_underlines<E>(edit self, send: fn(CallId, take Reply) fails E)
     fails E | Canceled {
+  proved require @is_nearly_current()
+
+  claim if succeeds { @is_current() }
+
   lexicon = @lexicon else panic("a personal word was just added to it")
-  for call in @documents.keys().sorted() {
-    edit document = @documents[call]
-    for paragraph in 0..document.paragraphs.size {
-      findings = document.withdraw(paragraph, lexicon)
-      if not findings.is_empty() { send(call, :withdrawn(Report { paragraph, findings })) }
-      if not tasks.yield_now() { fail Canceled {} }
+  calls = @documents.keys().sorted()
+  for at, call in calls {
+    invariant every other, open in @documents {
+      open.is_nearly_current(lexicon) and (calls[at..].has(other) or open.is_current(lexicon))
     }
+
+    withdraw_from(edit @documents[call], call, lexicon, send)
+  }
+}
+
+fn withdraw_from<E>(
+  edit document: Document,
+  call: CallId,
+  lexicon: Lexicon,
+  send: fn(CallId, take Reply) fails E,
+) fails E | Canceled {
+  proved require document.is_nearly_current(lexicon)
+
+  claim if succeeds { document.is_current(lexicon) }
+
+  for paragraph in 0..document.paragraphs.size {
+    invariant document.paragraphs == (old document).paragraphs
+    invariant every done in 0..paragraph { document.is_current_at(done, lexicon) }
+    invariant every later in paragraph..document.paragraphs.size {
+      document.is_nearly_current_at(later, lexicon)
+    }
+
+    findings = document.withdraw(paragraph, lexicon)
+    if not findings.is_empty() { send(call, :withdrawn(Report { paragraph, findings })) }
+    if not tasks.yield_now() { fail Canceled {} }
   }
 }
 
@@ -196,6 +261,9 @@ pub fn Session.next_turn(self) -> Turn? {
 // Checks one paragraph of the document that `next_turn` chose, and returns its weight.
 pub fn Session.take_turn<E>(edit self, turn: Turn, send: fn(CallId, take Reply) fails E) -> Int
     fails E | Canceled {
+  proved require @is_current()
+
+  claim if succeeds { @is_current() }
   claim suggestions.corrections never called
 
   edit document = @documents.get(turn.call) else panic("a turn is for an open document")

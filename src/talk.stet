@@ -47,6 +47,8 @@ pub fn handle_connection(edit connection: listener.Connection) {
 fn converse(edit connection: listener.Connection) {
   var session = Session(), outbox = Outbox {}
   loop {
+    invariant session.is_current()
+
     connection.mark_idle()
     has_work = session.next_turn() is not none
     line = connection.read_line_or(max_line_size, no_news, () => has_work) catch :closed {
@@ -74,6 +76,10 @@ fn answer(
   edit outbox: Outbox,
   edit connection: listener.Connection,
 ) -> Bool {
+  proved require session.is_current()
+
+  claim if succeeds { session.is_current() }
+
   protocol.Message { call, request } = offload.run(
     () => protocol.decode(line)
   ) catch protocol.Unreadable(e) {
@@ -91,6 +97,10 @@ fn check_batch(
   edit connection: listener.Connection,
   is_screen_only: Bool = false,
 ) {
+  proved require session.is_current()
+
+  claim if succeeds { session.is_current() }
+
   var work = 0
   while work < batch_size and session.next_turn() is some(turn) {
     if is_screen_only and turn.distance > 0 { break }
