@@ -44,7 +44,14 @@ pub spec fn Document.is_current_at(self, paragraph: Int, lexicon: Lexicon) -> Bo
 }
 
 pub spec fn Document.is_current(self, lexicon: Lexicon) -> Bool {
+  opaque
   every paragraph in 0..@paragraphs.size { @is_current_at(paragraph, lexicon) }
+}
+
+pub spec fn Document.has_underline(self, paragraph: Int, finding: Finding) -> Bool {
+  0 <= paragraph < @paragraphs.size and any span in @underlines[paragraph] {
+    finding.is_at(@paragraphs[paragraph].char_list(), span, @unit)
+  }
 }
 
 // Whether it would be current, if the underlines on personal words were taken away.
@@ -64,6 +71,7 @@ pub spec fn Document.is_nearly_current_at(self, paragraph: Int, lexicon: Lexicon
 }
 
 pub spec fn Document.is_nearly_current(self, lexicon: Lexicon) -> Bool {
+  opaque
   every paragraph in 0..@paragraphs.size { @is_nearly_current_at(paragraph, lexicon) }
 }
 
@@ -163,6 +171,11 @@ pub fn Document.check_next(edit self, lexicon: Lexicon) -> Report {
   }
 
   claim if succeeds and (old self).is_current(lexicon) { @is_current(lexicon) }
+  claim if succeeds {
+    every finding: Finding {
+      result.findings.has(finding) == @has_underline(result.paragraph, finding)
+    }
+  }
 
   paragraph = @schedule.next() else panic("there's a paragraph to check")
   text = @paragraphs[paragraph].char_list()
@@ -172,6 +185,29 @@ pub fn Document.check_next(edit self, lexicon: Lexicon) -> Report {
   report = Report { paragraph, findings: findings.locate(text, spans, @unit) }
   @underlines[paragraph] = spans
   report
+}
+
+pub spec fn Document.differs_only_in_underlines(self, before: Document) -> Bool {
+  @paragraphs == before.paragraphs
+    and @weight == before.weight
+    and @unit == before.unit
+    and identical(@schedule, before.schedule)
+    and @credit == before.credit
+}
+
+// Whether the report's underlines were there before, and are the only ones that have gone.
+pub spec fn Document.has_lost(self, report: Report, before: Document) -> Bool {
+  paragraph = report.paragraph
+  (every finding in report.findings { before.has_underline(paragraph, finding) })
+    and (every finding: Finding {
+      @has_underline(paragraph, finding)
+        == (before.has_underline(paragraph, finding) and not report.findings.has(finding))
+    })
+    and every other: Size {
+      other == paragraph or every finding: Finding {
+        @has_underline(other, finding) == before.has_underline(other, finding)
+      }
+    }
 }
 
 // Removes a paragraph's underlines from personal words, and returns them.
@@ -185,16 +221,31 @@ pub fn Document.withdraw(edit self, paragraph: Size, lexicon: Lexicon) -> List<F
   spec gone = before.filter(span => lexicon.is_personal(chars[span.start..span.end]))
   claim @underlines == (old @underlines).with_item_at(paragraph, kept)
   claim result == findings.locate(chars, gone, @unit)
-  claim identical(self, Document { ..old self, underlines: @underlines })
+  claim @differs_only_in_underlines(old self)
 
   claim if (old self).is_nearly_current_at(paragraph, lexicon) {
     @is_current_at(paragraph, lexicon)
   }
+
+  claim @has_lost(Report { paragraph, findings: result }, old self)
 
   if @underlines[paragraph].is_empty() { return [] }
   text = @paragraphs[paragraph].char_list()
   cured = @underlines[paragraph].filter(span => lexicon.is_personal(text[span.start..span.end]))
   if cured.is_empty() { return [] }
   @underlines[paragraph].retain(span => not lexicon.is_personal(text[span.start..span.end]))
-  findings.locate(text, cured, @unit)
+  withdrawn = findings.locate(text, cured, @unit)
+
+  // No underline that stays has the same finding as one that goes.
+  prove every finding in withdrawn {
+    every stays in @underlines[paragraph] { not finding.is_at(text, stays, @unit) }
+  } by {
+    if cured.first_where(span => finding.is_at(text, span, @unit)) is some(goes) {
+      if finding.is_at(text, stays, @unit) {
+        findings.finding_tells_its_word(finding, text, stays, goes, @unit)
+      }
+    }
+  }
+
+  withdrawn
 }

@@ -1,17 +1,21 @@
 // All that the server knows about one editor, and what each of its requests does.
-import tasks
+part session_rules
+
 import server/config
-import ./document { Document, Report, weight_of }
+import ./document { Document }
+import ./findings { Finding }
 import ./lexicon { Lexicon }
 import ./offload { Canceled }
 import ./protocol {
   CallId, Corrections, Loaded, More, NewWord, Opening, Query, Refusal, Reply, Request, Scroll,
   Upload,
 }
+import ./reporting
 import ./schedule { Screen }
 import ./suggestions
+import ./transcript { Fact, Transcript }
 import ./upload
-import ./words
+import ./words { Span }
 import ./writing
 
 // What one connection may keep.
@@ -25,22 +29,11 @@ pub type Session {
   quotas: Quotas,
   lexicon: Lexicon? = none,
   documents: Map<CallId, Document> = Map(),  // by the number of their checking call
-}
-
-// Whether every checked paragraph's underlines are exactly its misspellings, under today's personal
-// words. This isn't a claim on the type, because a failure can cut a withdrawal short. That ends
-// the connection, and every caller has to prove that it doesn't use such a session again.
-pub spec fn Session.is_current(self) -> Bool {
-  every _, document in @documents { @lexicon is some(lexicon) and document.is_current(lexicon) }
-}
-
-spec fn Session.is_nearly_current(self) -> Bool {
-  @lexicon is some(lexicon)
-    and every _, document in @documents { document.is_nearly_current(lexicon) }
+  transcript: Transcript = Transcript(),
 }
 
 pub fn Session.new(quotas: Quotas = Quotas {}) -> Session {
-  claim result.is_current()
+  claim result.is_in_step()
 
   Session { quotas }
 }
@@ -52,19 +45,36 @@ pub fn Session.handle<E>(
   take request: Request,
   send: fn(CallId, take Reply) fails E,
 ) fails E | Canceled {
-  proved require @is_current()
+  proved require @is_in_step()
 
-  claim if succeeds { @is_current() }
+  claim if succeeds { @is_in_step() }
 
   reply = @run(call, request) catch Refusal(refusal) { :error(refusal) }
   if reply is :added { @withdraw_underlines(send) }
-  if reply is some(answer) { send(call, answer) }
+  if reply is some(answer) { @transcript.tell(call, answer, send) }
 }
 
 fn Session.run(edit self, call: CallId, take request: Request) -> Reply? {
   proved require @is_current()
 
   claim if succeeds and result is :added { @is_nearly_current() } else { @is_current() }
+
+  claim identical(@transcript, old @transcript)
+  claim if fails { identical(self, old self) }
+  claim every other: CallId {
+    other == call or identical(@documents.get(other), (old @documents).get(other))
+  }
+
+  claim if succeeds {
+    match result {
+      :closed => not @documents.has(call)
+      :checked => not (old @documents).has(call)
+        and @documents.get(call) is some(opened)
+        and opened.paragraphs.is_empty()
+      :findings(_) | :withdrawn(_) => false
+      else => if (old self).has_told(call) { @has_told(call) }
+    }
+  }
 
   // Corrections are computed only when they're asked for.
   claim if request is not :suggest(_) { suggestions.corrections never called }
@@ -192,9 +202,9 @@ fn Session.add_word(edit self, text: Str) {
 
 fn Session.withdraw_underlines<E>(edit self, send: fn(CallId, take Reply) fails E)
     fails E | Canceled {
-  proved require @is_nearly_current()
+  proved require @is_nearly_current() and every call: CallId { @has_told(call) }
 
-  claim if succeeds { @is_current() }
+  claim if succeeds { @is_in_step() }
 
   lexicon = @lexicon else panic("a personal word was just added to it")
   calls = @documents.keys().sorted()
@@ -203,30 +213,9 @@ fn Session.withdraw_underlines<E>(edit self, send: fn(CallId, take Reply) fails 
       open.is_nearly_current(lexicon) and (calls[at..].has(other) or open.is_current(lexicon))
     }
 
-    withdraw_from(edit @documents[call], call, lexicon, send)
-  }
-}
+    invariant every other: CallId { @has_told(other) }
 
-fn withdraw_from<E>(
-  edit document: Document,
-  call: CallId,
-  lexicon: Lexicon,
-  send: fn(CallId, take Reply) fails E,
-) fails E | Canceled {
-  proved require document.is_nearly_current(lexicon)
-
-  claim if succeeds { document.is_current(lexicon) }
-
-  for paragraph in 0..document.paragraphs.size {
-    invariant document.paragraphs == (old document).paragraphs
-    invariant every done in 0..paragraph { document.is_current_at(done, lexicon) }
-    invariant every later in paragraph..document.paragraphs.size {
-      document.is_nearly_current_at(later, lexicon)
-    }
-
-    findings = document.withdraw(paragraph, lexicon)
-    if not findings.is_empty() { send(call, :withdrawn(Report { paragraph, findings })) }
-    if not tasks.yield_now() { fail Canceled {} }
+    reporting.withdraw_all(edit @documents[call], call, lexicon, edit @transcript, send)
   }
 }
 
@@ -261,15 +250,12 @@ pub fn Session.next_turn(self) -> Turn? {
 // Checks one paragraph of the document that `next_turn` chose, and returns its weight.
 pub fn Session.take_turn<E>(edit self, turn: Turn, send: fn(CallId, take Reply) fails E) -> Int
     fails E | Canceled {
-  proved require @is_current()
+  proved require @is_in_step()
 
-  claim if succeeds { @is_current() }
+  claim if succeeds { @is_in_step() }
   claim suggestions.corrections never called
 
   edit document = @documents.get(turn.call) else panic("a turn is for an open document")
-  report = document.check_next(@lexicon else panic("an open document has a dictionary"))
-  weight = weight_of(document.paragraphs[report.paragraph])
-  send(turn.call, :findings(report))
-  if document.schedule.next() is none { send(turn.call, :checked) }
-  weight
+  lexicon = @lexicon else panic("an open document has a dictionary")
+  reporting.report_next(edit document, turn.call, lexicon, edit @transcript, send)
 }

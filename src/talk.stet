@@ -47,7 +47,7 @@ pub fn handle_connection(edit connection: listener.Connection) {
 fn converse(edit connection: listener.Connection) {
   var session = Session(), outbox = Outbox {}
   loop {
-    invariant session.is_current()
+    invariant session.is_in_step()
 
     connection.mark_idle()
     has_work = session.next_turn() is not none
@@ -76,9 +76,9 @@ fn answer(
   edit outbox: Outbox,
   edit connection: listener.Connection,
 ) -> Bool {
-  proved require session.is_current()
+  proved require session.is_in_step()
 
-  claim if succeeds { session.is_current() }
+  claim if succeeds { session.is_in_step() }
 
   protocol.Message { call, request } = offload.run(
     () => protocol.decode(line)
@@ -97,9 +97,9 @@ fn check_batch(
   edit connection: listener.Connection,
   is_screen_only: Bool = false,
 ) {
-  proved require session.is_current()
+  proved require session.is_in_step()
 
-  claim if succeeds { session.is_current() }
+  claim if succeeds { session.is_in_step() }
 
   var work = 0
   while work < batch_size and session.next_turn() is some(turn) {

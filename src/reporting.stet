@@ -1,0 +1,85 @@
+// Changes a document's underlines, and tells its editor of each change.
+import tasks
+import ./document { Document, Report, weight_of }
+import ./lexicon { Lexicon }
+import ./offload { Canceled }
+import ./protocol { CallId, Reply }
+import ./transcript { Transcript, withdrawal_falsifies_what_it_lists }
+
+// Checks the next paragraph, and returns its weight.
+pub fn report_next<E>(
+  edit document: Document,
+  call: CallId,
+  lexicon: Lexicon,
+  edit transcript: Transcript,
+  send: fn(CallId, take Reply) fails E,
+) -> Int fails E | Canceled {
+  proved require document.is_current(lexicon) and transcript.describes(call, document)
+
+  claim if succeeds {
+    document.is_current(lexicon) and transcript.describes(call, document)
+  }
+
+  claim transcript.differs_only_on(call, old transcript)
+
+  report = document.check_next(lexicon)
+  weight = weight_of(document.paragraphs[report.paragraph])
+  transcript.tell(call, :findings(report), send)
+  if document.schedule.next() is none { transcript.tell(call, :checked, send) }
+  weight
+}
+
+// Withdraws every underline that's on a personal word.
+pub fn withdraw_all<E>(
+  edit document: Document,
+  call: CallId,
+  lexicon: Lexicon,
+  edit transcript: Transcript,
+  send: fn(CallId, take Reply) fails E,
+) fails E | Canceled {
+  proved require document.is_nearly_current(lexicon) and transcript.describes(call, document)
+
+  claim if succeeds {
+    document.is_current(lexicon) and transcript.describes(call, document)
+  }
+
+  claim transcript.differs_only_on(call, old transcript)
+
+  for paragraph in 0..document.paragraphs.size {
+    invariant transcript.describes(call, document)
+      and transcript.differs_only_on(call, old transcript)
+    invariant document.differs_only_in_underlines(old document)
+    invariant every done in 0..paragraph { document.is_current_at(done, lexicon) }
+    invariant every later in paragraph..document.paragraphs.size {
+      document.is_nearly_current_at(later, lexicon)
+    }
+
+    withdraw_at(edit document, paragraph, call, lexicon, edit transcript, send)
+    if not tasks.yield_now() { fail Canceled {} }
+  }
+}
+
+fn withdraw_at<E>(
+  edit document: Document,
+  paragraph: Size,
+  call: CallId,
+  lexicon: Lexicon,
+  edit transcript: Transcript,
+  send: fn(CallId, take Reply) fails E,
+) fails E {
+  proved require document.is_nearly_current_at(paragraph, lexicon)
+  proved require transcript.describes(call, document)
+
+  claim document.is_current_at(paragraph, lexicon) and transcript.describes(call, document)
+  claim transcript.differs_only_on(call, old transcript)
+  claim document.differs_only_in_underlines(old document)
+  claim every other in 0..document.paragraphs.size {
+    other == paragraph or document.underlines[other] == (old document).underlines[other]
+  }
+
+  findings = document.withdraw(paragraph, lexicon)
+  proof withdrawal_falsifies_what_it_lists(old document, document, Report { paragraph, findings })
+  if not findings.is_empty() {
+    transcript.tell(call, :withdrawn(Report { paragraph, findings }), send)
+  }
+}
