@@ -119,7 +119,11 @@ pub fn Document.scroll(edit self, screen: Screen) {
 }
 
 pub fn Document.add_credit(edit self, paragraphs: u32) {
-  if @credit is some(left) { @credit = left + paragraphs }
+  claim never panics
+  claim identical(self, Document { ..old self, credit: @credit })
+
+  // Credit for more than all its paragraphs could never be used, and would overflow in the end.
+  if @credit is some(left) { @credit = min(left + paragraphs, @paragraphs.size) }
 }
 
 pub fn misspellings(text: [Char], lexicon: Lexicon) -> List<Span> {
