@@ -95,6 +95,7 @@ pub fn Document.new(
   claim every is_checked in result.schedule.is_checked { not is_checked }
   claim every spans in result.underlines { spans.is_empty() }
   claim result.unit == unit and result.credit == credit
+  claim result.weight == paragraphs.sum(text => text.size + 64)
 
   underlines = List.filled(paragraphs.size, List<Span>())
   weight = paragraphs.sum(paragraph => weight_of(paragraph))
@@ -106,6 +107,13 @@ pub fn Document.new(
     unit,
     credit,
   }
+}
+
+pub spec fn Document.has_same_findings(self, before: Document) -> Bool {
+  @paragraphs == before.paragraphs
+    and @unit == before.unit
+    and @underlines == before.underlines
+    and @schedule.is_checked == before.schedule.is_checked
 }
 
 pub fn Document.scroll(edit self, screen: Screen) {

@@ -44,6 +44,8 @@ pub fn withdraw_all<E>(
   }
 
   claim transcript.differs_only_on(call, old transcript)
+  claim document.differs_only_in_underlines(old document)
+  claim transcript.sent.size >= (old transcript).sent.size
 
   for paragraph in 0..document.paragraphs.size {
     invariant transcript.describes(call, document)
@@ -72,6 +74,7 @@ fn withdraw_at<E>(
 
   claim document.is_current_at(paragraph, lexicon) and transcript.describes(call, document)
   claim transcript.differs_only_on(call, old transcript)
+  claim transcript.sent.size >= (old transcript).sent.size
   claim document.differs_only_in_underlines(old document)
   claim every other in 0..document.paragraphs.size {
     other == paragraph or document.underlines[other] == (old document).underlines[other]

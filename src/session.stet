@@ -2,7 +2,7 @@
 part session_rules
 
 import server/config
-import ./document { Document }
+import ./document { Document, Paragraph }
 import ./findings { Finding }
 import ./lexicon { Lexicon }
 import ./offload { Canceled }
@@ -38,7 +38,7 @@ pub fn Session.new(quotas: Quotas = Quotas {}) -> Session {
   Session { quotas }
 }
 
-// Carries out a request, and passes its replies to `send`. A refused request changes nothing.
+// Carries out a request, and passes its replies to `send`.
 pub fn Session.handle<E>(
   edit self,
   call: CallId,
@@ -48,6 +48,23 @@ pub fn Session.handle<E>(
   proved require @is_in_step()
 
   claim if succeeds { @is_in_step() }
+  claim @quotas == old @quotas
+
+  // **A refused request changes nothing,** and the error is all that's sent. A valid one is only
+  // refused if the server is short of memory.
+  claim if succeeds and @last_reply(call, old self) is :error(refusal) {
+    identical(@lexicon, old @lexicon)
+      and identical(@documents, old @documents)
+      and @transcript.sent.size == (old @transcript).sent.size + 1
+      and (refusal.code is :busy or not (old self).is_valid(call, old request))
+  }
+
+  // **Any other does what it asks,** and nothing else, and gets its answer.
+  claim if succeeds and @last_reply(call, old self) is not :error(_) {
+    (old self).is_valid(call, old request)
+      and @has_carried_out(call, old request, old self)
+      and is_answer(@last_reply(call, old self), old request, @lexicon)
+  }
 
   reply = @run(call, request) catch Refusal(refusal) { :error(refusal) }
   if reply is :added { @withdraw_underlines(send) }
@@ -59,7 +76,18 @@ fn Session.run(edit self, call: CallId, take request: Request) -> Reply? {
 
   claim if succeeds and result is :added { @is_nearly_current() } else { @is_current() }
 
-  claim identical(@transcript, old @transcript)
+  claim identical(@transcript, old @transcript) and @quotas == old @quotas
+  claim if fails Refusal(refusal) {
+    refusal.code is :busy or not (old self).is_valid(call, old request)
+  }
+
+  claim if succeeds { (old self).is_valid(call, old request) }
+  claim if succeeds { @has_words_after(old request, old self) }
+  claim if succeeds {
+    is_document_after(@documents.get(call), old request, (old @documents).get(call))
+  }
+
+  claim if succeeds { is_answer(result, old request, @lexicon) }
   claim if fails { identical(self, old self) }
   claim every other: CallId {
     other == call or identical(@documents.get(other), (old @documents).get(other))
@@ -71,7 +99,7 @@ fn Session.run(edit self, call: CallId, take request: Request) -> Reply? {
       :checked => not (old @documents).has(call)
         and @documents.get(call) is some(opened)
         and opened.paragraphs.is_empty()
-      :findings(_) | :withdrawn(_) => false
+      :findings(_) | :withdrawn(_) | :error(_) => false
       else => if (old self).has_told(call) { @has_told(call) }
     }
   }
@@ -128,6 +156,18 @@ fn check_memory() fails Refusal {
 }
 
 fn Session.load(edit self, uploaded: Upload) -> Loaded {
+  claim if fails { identical(self, old self) }
+  claim identical(self, Session { ..old self, lexicon: @lexicon })
+  claim if fails Refusal(refusal) {
+    refusal.code is :busy or not (@documents.is_empty() and upload.is_valid(uploaded))
+  }
+
+  claim if succeeds {
+    @documents.is_empty() and upload.is_valid(uploaded) and result.stems == uploaded.stems.size
+  }
+
+  claim if succeeds { @has_words_after(:dictionary(uploaded), old self) }
+
   // Their underlines would be out of date.
   if not @documents.is_empty() { fail Refusal(:documents_open, "close every document first") }
 
@@ -176,6 +216,8 @@ fn one_word(text: Str) -> List<Char> fails Refusal {
 }
 
 fn Session.suggest(self, query: Query) -> Corrections {
+  claim if succeeds { is_answer(:corrections(result), :suggest(query), @lexicon) }
+
   lexicon = @lexicon else fail no_dictionary()
   word = one_word(query.word)
   offers = offload.run(() => suggestions.corrections(lexicon, word, query.limit))
@@ -205,6 +247,12 @@ fn Session.withdraw_underlines<E>(edit self, send: fn(CallId, take Reply) fails 
   proved require @is_nearly_current() and every call: CallId { @has_told(call) }
 
   claim if succeeds { @is_in_step() }
+  claim if succeeds {
+    every call: CallId { @keeps(call, old self) }
+  }
+
+  claim identical(@lexicon, old @lexicon) and @quotas == old @quotas
+  claim @transcript.sent.size >= (old @transcript).sent.size
 
   lexicon = @lexicon else panic("a personal word was just added to it")
   calls = @documents.keys().sorted()
@@ -214,6 +262,8 @@ fn Session.withdraw_underlines<E>(edit self, send: fn(CallId, take Reply) fails 
     }
 
     invariant every other: CallId { @has_told(other) }
+    invariant every other: CallId { @keeps(other, old self) }
+    invariant @transcript.sent.size >= (old @transcript).sent.size
 
     reporting.withdraw_all(edit @documents[call], call, lexicon, edit @transcript, send)
   }

@@ -70,3 +70,126 @@ pub proof fn editor_shows_the_misspellings(
     }
   }
 }
+
+// ## What each request does
+
+spec fn Session.has_personal_word(self, word: [Char]) -> Bool {
+  @lexicon is some(lexicon) and lexicon.personal.has(word)
+}
+
+spec fn Session.has_room_for(self, paragraphs: [Paragraph]) -> Bool {
+  weight = @documents.values().sum(open => open.weight) + paragraphs.sum(text => text.size + 64)
+  @documents.size < @quotas.documents and weight <= @quotas.weight
+}
+
+// Whether README.md allows this request now.
+spec fn Session.is_valid(self, call: CallId, request: Request) -> Bool {
+  opaque
+  is_open = @documents.has(call)
+  match request {
+    :dictionary(uploaded) => @documents.is_empty() and upload.is_valid(uploaded)
+    :check(opening) => not is_open
+      and @lexicon is not none
+      and opening.screen.end <= opening.paragraphs.size
+      and @has_room_for(opening.paragraphs)
+    :scroll(scroll) => is_open and scroll.screen.end <= @documents[call].paragraphs.size
+    :more(_) | :close => is_open
+    :suggest(query) =>
+      not is_open and @lexicon is not none and words.is_word(query.word.char_list())
+    :add_word(NewWord { word }) => not is_open
+      and @lexicon is some(lexicon)
+      and words.is_word(word.char_list())
+      and (lexicon.personal.size < @quotas.personal_words
+        or lexicon.personal.has(writing.normalize(word.char_list())))
+  }
+}
+
+// Whether the dictionary and the personal words are as a request leaves them.
+spec fn Session.has_words_after(self, request: Request, before: Session) -> Bool {
+  opaque
+  match request {
+    :dictionary(uploaded) => @lexicon is some(now)
+      and upload.is_from(now.dictionary, uploaded)
+      and every known: List<Char> { now.personal.has(known) == before.has_personal_word(known) }
+    :add_word(NewWord { word }) => @lexicon is some(now)
+      and before.lexicon is some(was)
+      and identical(now.dictionary, was.dictionary)
+      and every known: List<Char> {
+        now.personal.has(known)
+          == (was.personal.has(known) or known == writing.normalize(word.char_list()))
+      }
+    :check(_) | :scroll(_) | :more(_) | :close | :suggest(_) => identical(@lexicon, before.lexicon)
+  }
+}
+
+// Whether a request on a checking call turns `was` into `now`.
+spec fn is_document_after(now: Document?, request: Request, was: Document?) -> Bool {
+  opaque
+  match request {
+    :check(opening) => now is some(open)
+      and open.paragraphs == opening.paragraphs
+      and open.unit == opening.unit
+      and open.schedule.screen == opening.screen
+      and (if opening.credit is some(credit) {
+        open.credit == Size(credit)
+      } else {
+        open.credit is none
+      })
+      and every is_checked in open.schedule.is_checked { not is_checked }
+    :scroll(scroll) => now is some(open)
+      and was is some(earlier)
+      and open.has_same_findings(earlier)
+      and open.credit == earlier.credit
+      and open.schedule.screen == scroll.screen
+    :more(more) => now is some(open)
+      and was is some(earlier)
+      and open.has_same_findings(earlier)
+      and open.schedule.screen == earlier.schedule.screen
+      and if earlier.credit is some(left) {
+        open.credit is some(credit) and credit == min(left + more.credit, open.paragraphs.size)
+      } else {
+        open.credit is none
+      }
+    :close | :dictionary(_) | :suggest(_) | :add_word(_) => now is none
+  }
+}
+
+// Whether a call is as it was, apart from withdrawals.
+spec fn Session.keeps(self, call: CallId, before: Session) -> Bool {
+  if before.documents.get(call) is some(was) {
+    @documents.get(call) is some(now) and now.differs_only_in_underlines(was)
+  } else {
+    not @documents.has(call)
+  }
+}
+
+spec fn Session.has_carried_out(self, call: CallId, request: Request, before: Session) -> Bool {
+  @has_words_after(request, before)
+    and is_document_after(@documents.get(call), request, before.documents.get(call))
+    and every other: CallId { other == call or @keeps(other, before) }
+}
+
+// Whether this is the reply that ends a request. Some have none.
+spec fn is_answer(reply: Reply?, request: Request, lexicon: Lexicon?) -> Bool {
+  opaque
+  match request {
+    :dictionary(uploaded) => reply is :loaded(loaded) and loaded.stems == uploaded.stems.size
+    :check(opening) => if opening.paragraphs.is_empty() { reply is :checked } else { reply is none }
+    :scroll(_) | :more(_) => reply is none
+    :close => reply is :closed
+    :suggest(query) => reply is :corrections(offered)
+      and lexicon is some(known)
+      and offered.words.size <= query.limit
+      and every word in offered.words {
+        words.is_word(word.char_list()) and known.allows(word.char_list())
+      }
+    :add_word(_) => reply is :added
+  }
+}
+
+// The last reply since `before`, if there is one and it's on this call.
+spec fn Session.last_reply(self, call: CallId, before: Session) -> Reply? {
+  if @transcript.sent.size <= before.transcript.sent.size { return none }
+  last = @transcript.sent[@transcript.sent.size - 1]
+  if last.call == call { last.reply } else { none }
+}

@@ -37,6 +37,8 @@ pub spec fn is_word_at(text: [Char], span: Span) -> Bool {
 
 // Whether all of the text is one word.
 pub fn is_word(text: [Char]) -> Bool {
+  claim result == is_word_at(text, Span { start: 0, end: text.size })
+
   find(text) is [only] and only.start == 0 and only.end == text.size
 }
 
