@@ -159,12 +159,27 @@ pub fn Document.next_distance(self) -> Int? {
   @schedule.screen.distance_to(try @schedule.next())
 }
 
+// Whether just this paragraph has been checked since `before`, and has taken one of its credit.
+pub spec fn Document.has_advanced(self, paragraph: Size, before: Document) -> Bool {
+  paragraph < before.paragraphs.size
+    and not before.schedule.is_checked[paragraph]
+    and @schedule.is_checked == before.schedule.is_checked.with_item_at(paragraph, true)
+    and @schedule.screen == before.schedule.screen
+    and @paragraphs == before.paragraphs
+    and @weight == before.weight
+    and @unit == before.unit
+    and if before.credit is some(had) {
+      @credit is some(left) and left == had - 1
+    } else {
+      @credit is none
+    }
+}
+
 pub fn Document.check_next(edit self, lexicon: Lexicon) -> Report {
   require @next_distance() is not none
 
   claim if succeeds {
-    result.paragraph == (old @schedule).next()
-      and @schedule.is_checked == (old @schedule).is_checked.with_item_at(result.paragraph, true)
+    result.paragraph == (old @schedule).next() and @has_advanced(result.paragraph, old self)
   }
 
   claim @paragraphs == old @paragraphs and @unit == old @unit

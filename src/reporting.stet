@@ -21,6 +21,10 @@ pub fn report_next<E>(
   }
 
   claim transcript.differs_only_on(call, old transcript)
+  claim if succeeds {
+    (old document).schedule.next() is some(paragraph)
+      and document.has_advanced(paragraph, old document)
+  }
 
   report = document.check_next(lexicon)
   weight = weight_of(document.paragraphs[report.paragraph])

@@ -281,11 +281,13 @@ pub fn Session.next_turn(self) -> Turn? {
   }
 
   // **Visible first, in every document.** None is left waiting with a nearer paragraph.
-  claim every _, waiting in @documents {
+  claim every call, waiting in @documents {
     if waiting.next_distance() is some(distance) {
-      result is some(turn) and turn.distance <= distance
+      result is some(turn) and (turn.distance, turn.call) <= (distance, call)
     }
   }
+
+  claim if result is some(turn) { @has_nothing_nearer(turn.distance) }
 
   var best: Turn? = none
   for call, document in @documents {
@@ -300,10 +302,25 @@ pub fn Session.next_turn(self) -> Turn? {
 // Checks one paragraph of the document that `next_turn` chose, and returns its weight.
 pub fn Session.take_turn<E>(edit self, turn: Turn, send: fn(CallId, take Reply) fails E) -> Int
     fails E | Canceled {
-  proved require @is_in_step()
+  proved require @is_in_step() and @next_turn() == turn
 
   claim if succeeds { @is_in_step() }
   claim suggestions.corrections never called
+
+  // **Visible first.** It reports one paragraph, and no unchecked one was nearer to its screen.
+  claim if succeeds {
+    (old @documents).get(turn.call) is some(was)
+      and was.schedule.next() is some(paragraph)
+      and @documents.get(turn.call) is some(now)
+      and now.has_advanced(paragraph, was)
+      and turn.distance == was.schedule.screen.distance_to(paragraph)
+      and (old self).has_nothing_nearer(turn.distance)
+  }
+
+  claim identical(@lexicon, old @lexicon) and @quotas == old @quotas
+  claim every other: CallId {
+    other == turn.call or identical(@documents.get(other), (old @documents).get(other))
+  }
 
   edit document = @documents.get(turn.call) else panic("a turn is for an open document")
   lexicon = @lexicon else panic("an open document has a dictionary")

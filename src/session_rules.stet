@@ -193,3 +193,14 @@ spec fn Session.last_reply(self, call: CallId, before: Session) -> Reply? {
   last = @transcript.sent[@transcript.sent.size - 1]
   if last.call == call { last.reply } else { none }
 }
+
+// ## What a turn does
+
+// Whether no document with credit has an unchecked paragraph that's nearer than this to its screen.
+spec fn Session.has_nothing_nearer(self, distance: Int) -> Bool {
+  every _, open in @documents {
+    open.credit == 0 or every paragraph in 0..open.paragraphs.size {
+      open.schedule.is_checked[paragraph] or distance <= open.schedule.screen.distance_to(paragraph)
+    }
+  }
+}
