@@ -14,6 +14,7 @@ pub fn corrections(lexicon: Lexicon, word: [Char], limit: Size) -> List<List<Cha
   // **Corrections.** The search only proposes, and each one is checked before it's offered.
   claim every offered in result { words.is_word(offered) and lexicon.accepts(offered) }
   claim result.size <= limit
+  claim not result.has(writing.normalize(word))
 
   written = writing.normalize(word)
   var offers = List<List<Char>>()

@@ -6,6 +6,7 @@ import server/listener
 import ./offload { Canceled }
 import ./protocol { CallId, Refusal, Reply, max_line_size }
 import ./session { Session }
+import ./suggestions
 
 // How many bytes to check, and how many to collect for one write, before looking for a request.
 const batch_size = 32 << 10
@@ -41,6 +42,9 @@ fn Outbox.flush(edit self, edit connection: listener.Connection) {
 }
 
 pub fn handle_connection(edit connection: listener.Connection) {
+  // Whatever a connection does, only a `suggest` request computes corrections.
+  claim never uses suggestions.corrections except [Session.suggest]
+
   converse(edit connection) catch Canceled(_) { fail listener.EndReason.aborted }
 }
 

@@ -42,6 +42,39 @@ pub fn is_word(text: [Char]) -> Bool {
   find(text) is [only] and only.start == 0 and only.end == text.size
 }
 
+// **Taking a correction.** A word that replaces another in a paragraph is a whole word there, and
+// doesn't run into its neighbors.
+pub proof fn replacement_is_a_word(
+  text: [Char],
+  span: Span,
+  word: [Char],
+  edited: [Char],
+  new_span: Span,
+) {
+  require is_word_at(text, span), is_word(word)
+  require edited == text[..span.start] + word + text[span.end..]
+  require new_span.start == span.start and new_span.end == span.start + word.size
+
+  claim is_word_at(edited, new_span) and edited[new_span.start..new_span.end] == word
+
+  prove is_word_char(word[0]) and is_word_char(word[word.size - 1]) by {
+    prove is_in_word(word, 0) and is_in_word(word, word.size - 1)
+  }
+
+  prove is_in_word(text, span.start) and is_in_word(text, span.end - 1)
+  prove is_word_char(text[span.start]) and is_word_char(text[span.end - 1])
+  prove every at in new_span.start..new_span.end { is_in_word(edited, at) } by {
+    prove is_in_word(word, at - span.start)
+  }
+
+  prove not is_in_word(edited, new_span.start - 1)
+  prove not is_in_word(edited, new_span.end)
+
+  if word.find_where(unicode.is_letter) is some(at) {
+    prove unicode.is_letter(edited[span.start + at])
+  }
+}
+
 pub fn find(text: [Char]) -> List<Span> {
   // **Whole words.** It finds every word once, in order, and nothing else.
   claim every span in result { is_word_at(text, span) }
