@@ -1,4 +1,6 @@
+import ./model_words { Capitals, Encoding, Word }
 import ./samples { english }
+import ./upload
 
 fn Lexicon.likes(self, word: Str) -> Bool { @accepts(word.char_list()) }
 
@@ -45,4 +47,22 @@ test "a personal word is always accepted" (word: Text) {
   var lexicon = Lexicon(Frozen.of(dictionary.Dictionary([], [], [])))
   lexicon.add_personal(word.char_list())
   expect lexicon.likes(word)
+}
+
+test "it accepts just the model's words, in any capitals and encoding" (
+  model: model_words.Dictionary,
+  personal: Word,
+  other: Word,
+  encoding: Encoding,
+) {
+  var lexicon = Lexicon(Frozen.of(upload.load(model.upload()))), known = model.forms()
+  lexicon.add_personal(encoding.apply(personal.text()).char_list())
+  known.add(personal.text())
+  accepted = model_words.spellings_of(known)
+
+  for word in (known.keys() + model.near_misses() + [other.text()]).filter(model_words.is_word) {
+    for written in Capitals.all.map(capitals => capitals.apply(word)) {
+      expect lexicon.likes(encoding.apply(written)) == accepted.has(written)
+    }
+  }
 }

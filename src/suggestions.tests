@@ -1,4 +1,6 @@
+import ./model_words { Capitals, Encoding, Word }
 import ./samples { english }
+import ./upload
 
 fn suggest(word: Str, limit: Size = 5) -> List<Text> {
   var lexicon = Lexicon(english())
@@ -46,4 +48,19 @@ test "corrections keep the writer's capitals, and add those that are missing" {
 test "a word isn't its own correction, and may have none" {
   expect not suggest("cat").has("cat") and not suggest("Cat").has("Cat")
   expect suggest("xylophone") == [] and suggest("teh", 0) == []
+}
+
+test "the corrections are the model's, in its order and with its capitals" (
+  model: model_words.Dictionary,
+  personal: Word,
+  word: Word,
+  capitals: Capitals,
+  encoding: Encoding,
+) {
+  var lexicon = Lexicon(Frozen.of(upload.load(model.upload()))), known = model.forms()
+  lexicon.add_personal(personal.text().char_list())
+  known.add(personal.text())
+  typo = capitals.apply(word.text())
+  offered = corrections(lexicon, encoding.apply(typo).char_list(), 1000)
+  expect offered.map(offer => Text.from_chars(offer)) == model_words.corrections(known, typo)
 }
