@@ -1,0 +1,255 @@
+// A plain model of one connection, which says exactly what replies each request gets. It works a
+// paragraph's findings out afresh each time, and calls none of the server's code.
+import ./document { Paragraph, Report }
+import ./findings { Finding, Unit }
+import ./model_words { Capitals, Dictionary, Encoding, Word }
+import ./protocol {
+  CallId, Corrections, ErrorCode, Loaded, More, NewWord, Opening, Query, Refusal, Reply, Request,
+  Scroll,
+}
+import ./schedule { Screen }
+
+// A word to type. Random ones would seldom be known, or be underlined when they're added.
+type Choice = fresh(Word) | known(u8) | in_document(u8)
+
+type Typed { choice: Choice, capitals: Capitals, encoding: Encoding }
+type Paragraphs = List<List<Typed>> where it.size <= 5 and it.all(words => words.size <= 4)
+type Call = u32 where it <= 2
+type Few = u32 where it <= 3
+
+// A screen that's inside its document, or else ends just past it.
+type Place = inside(u8, Few) | outside
+
+pub type Step =
+  | upload(Dictionary)
+  | upload_broken
+  | open(Call, Paragraphs, Place, Unit, Few?)
+  | scroll(Call, Place)
+  | more(Call, Few)
+  | close(Call)
+  | suggest(Typed, Few)
+  | add_word(Typed)
+  | on_open_call(Typed, Bool)  // a `suggest` or an `add_word` with the number of a checking call
+  | not_a_word(Bool)
+
+// A reply and its call. An error's message is left empty.
+pub type Line = (CallId, Reply)
+
+pub fn without_message(reply: Reply) -> Reply {
+  if reply is :error(refusal) { :error(Refusal(refusal.code, "")) } else { reply }
+}
+
+pub data Exchange { call: CallId, request: Request, replies: List<Line> }
+
+// A word as the model knows it, and as it's sent.
+type Written { plain: Text, sent: Text }
+
+type Tab {
+  paragraphs: List<List<Written>>,
+  screen: Screen,
+  unit: Unit,
+  credit: Int?,
+  reported: Set<Int> = Set(),
+}
+
+pub data Model {
+  max_documents: Size = 1000,
+  max_personal_words: Size = 100_000,
+  forms: Set<Text>? = none,
+  personal: Set<Text> = Set(),
+  tabs: Map<CallId, Tab> = Map(),
+}
+
+const spare_call = 9
+const separator = " '😀"
+
+fn Model.known(self) -> Set<Text> { @personal.union(@forms else Set()) }
+
+fn Model.write(self, typed: Typed) -> Written {
+  (words, n) = match typed.choice {
+    :fresh(word) => (List.filled(1, word.text()), u8(0))
+    :known(n) => (@known().keys().filter(model_words.is_word), n)
+    :in_document(n) =>
+      (@tabs.values().flat_map(tab => tab.paragraphs.flat_map(p => p.map(w => w.plain))), n)
+  }
+
+  plain = typed.capitals.apply(if words.is_empty() { "ab" } else { words[Int(n) % words.size] })
+  Written { sent: typed.encoding.apply(plain), plain }
+}
+
+fn Place.screen(self, paragraph_count: Size) -> Screen {
+  :inside(from, size) = self else return Screen { start: 0, end: paragraph_count + 1 }
+  start = Int(from) % (paragraph_count + 1)
+  Screen { start, end: min(start + size, paragraph_count) }
+}
+
+fn Tab.findings(self, paragraph: Int, known: Set<Text>) -> List<Finding> {
+  accepted = model_words.spellings_of(known)
+  var findings = List<Finding>(), before = ""
+  for word in @paragraphs[paragraph] {
+    if not accepted.has(word.plain) {
+      findings.push(Finding {
+        start: @size_of(before),
+        end: @size_of(before + word.sent),
+        word: word.sent,
+      })
+    }
+
+    before += word.sent + separator
+  }
+
+  findings
+}
+
+fn Tab.size_of(self, text: Str) -> Int {
+  match @unit {
+    :chars => text.char_count()
+    :utf8 => text.size
+    :utf16 => text.to_utf16().size
+  }
+}
+
+// ## Requests
+
+fn answered(call: CallId, take request: Request, take reply: Reply?) -> Exchange {
+  Exchange { call, request, replies: if reply is some(answer) { [(call, answer)] } else { [] } }
+}
+
+fn refused(call: CallId, take request: Request, code: ErrorCode) -> Exchange {
+  answered(call, request, :error(Refusal(code, "")))
+}
+
+// Carries out a step, and returns the request for it and the replies that it has to get.
+pub fn Model.take_step(edit self, step: Step) -> Exchange {
+  match step {
+    :upload(dictionary) => {
+      request: Request = :dictionary(dictionary.upload())
+      if not @tabs.is_empty() { return refused(spare_call, request, :documents_open) }
+      @forms = dictionary.forms()
+      answered(spare_call, request, :loaded(Loaded { stems: dictionary.upload().stems.size }))
+    }
+    :upload_broken => {
+      broken = protocol.Upload {
+        stems: [],
+        suffixes: [protocol.Rule { flag: 'x', add: "", condition: "[a" }],
+      }
+
+      refused(
+        spare_call,
+        :dictionary(broken),
+        if @tabs.is_empty() { :bad_request } else { :documents_open },
+      )
+    }
+    :open(call, typed, place, unit, credit) => {
+      paragraphs = typed.map(words => words.map(word => @write(word)))
+      @open(call, paragraphs, place.screen(paragraphs.size), unit, credit)
+    }
+    :scroll(call, place) => {
+      screen = place.screen(@tabs.get(call)?.paragraphs.size else 0)
+      request: Request = :scroll(Scroll { screen })
+      edit tab = @tabs.get(call) else return refused(call, request, :no_such_call)
+      if place is :outside { return refused(call, request, :bad_request) }
+      tab.screen = screen
+      answered(call, request, none)
+    }
+    :more(call, credit) => {
+      request: Request = :more(More { credit })
+      edit tab = @tabs.get(call) else return refused(call, request, :no_such_call)
+      tab.credit = tab.credit.map(left => left + credit)
+      answered(call, request, none)
+    }
+    :close(call) => {
+      if @tabs.swap_remove(call) is none { return refused(call, :close, :no_such_call) }
+      answered(call, :close, :closed)
+    }
+    :suggest(typed, limit) => @suggest(@write(typed), Int(limit) + 1)
+    :add_word(typed) => @add_word(@write(typed))
+    :on_open_call(typed, is_suggest) => {
+      call = @tabs.keys().first() else return @add_word(@write(typed))
+      refused(call, word_request(@write(typed).sent, is_suggest), :call_in_use)
+    }
+    :not_a_word(is_suggest) => {
+      code: ErrorCode = if @forms is none { :no_dictionary } else { :bad_request }
+      refused(spare_call, word_request("a b", is_suggest), code)
+    }
+  }
+}
+
+fn word_request(word: Str, is_suggest: Bool) -> Request {
+  if is_suggest { :suggest(Query { word }) } else { :add_word(NewWord { word }) }
+}
+
+fn Model.open(
+  edit self,
+  call: CallId,
+  paragraphs: [List<Written>],
+  screen: Screen,
+  unit: Unit,
+  credit: u32?,
+) -> Exchange {
+  texts: List<Paragraph> =
+    paragraphs.map(words => Paragraph(words.map(word => word.sent).join(separator)))
+  request: Request = :check(Opening { paragraphs: texts, unit, screen, credit })
+  if @tabs.has(call) { return refused(call, request, :call_in_use) }
+  if @forms is none { return refused(call, request, :no_dictionary) }
+  if screen.end > paragraphs.size { return refused(call, request, :bad_request) }
+  if @tabs.size == @max_documents { return refused(call, request, :over_quota) }
+  @tabs[call] = Tab { paragraphs, screen, unit, credit: credit.map(n => Int(n)) }
+  answered(call, request, if paragraphs.is_empty() { :checked } else { none })
+}
+
+fn Model.suggest(self, word: Written, limit: protocol.Limit) -> Exchange {
+  request: Request = :suggest(Query { word: word.sent, limit })
+  if @forms is none { return refused(spare_call, request, :no_dictionary) }
+  words = model_words.corrections(@known(), word.plain).first_items(limit).list()
+  answered(spare_call, request, :corrections(Corrections { words }))
+}
+
+fn Model.add_word(edit self, word: Written) -> Exchange {
+  request: Request = :add_word(NewWord { word: word.sent })
+  if @forms is none { return refused(spare_call, request, :no_dictionary) }
+  if @personal.size == @max_personal_words and not @personal.has(word.plain) {
+    return refused(spare_call, request, :over_quota)
+  }
+
+  known_before = @known()
+  @personal.add(word.plain)
+  var replies = List<Line>()
+  for call in @tabs.keys().sorted() {
+    tab = @tabs[call]
+    for paragraph in tab.reported.keys().sorted() {
+      remaining = tab.findings(paragraph, @known())
+      findings = tab.findings(paragraph, known_before).filter(found => not remaining.has(found))
+      if not findings.is_empty() {
+        replies.push((call, :withdrawn(Report { paragraph, findings })))
+      }
+    }
+  }
+
+  replies.push((spare_call, :added))
+  Exchange { call: spare_call, request, replies }
+}
+
+// ## Checking
+
+// Checks the next paragraph, and returns the replies, or none if there's nothing to check.
+pub fn Model.take_turn(edit self) -> List<Line> {
+  // The nearest goes first, then the lowest call, and then the one that isn't above its screen.
+  var waiting = List<(Int, CallId, Bool, Size)>()
+  for call, tab in @tabs {
+    for at in 0..tab.paragraphs.size {
+      if tab.credit == 0 or tab.reported.has(at) { continue }
+      distance = max(0, max(tab.screen.start - at, at + 1 - tab.screen.end))
+      waiting.push((distance, call, at < tab.screen.start, at))
+    }
+  }
+
+  (_, call, _, paragraph) = waiting.min() else return []
+  findings = @tabs[call].findings(paragraph, @known())
+  edit tab = @tabs[call]
+  tab.reported.add(paragraph)
+  tab.credit = tab.credit.map(left => left - 1)
+  var replies: List<Line> = [(call, :findings(Report { paragraph, findings }))]
+  if tab.reported.size == tab.paragraphs.size { replies.push((call, :checked)) }
+  replies
+}
