@@ -1,7 +1,11 @@
 // These tests run the real main on a simulated network and clock.
-import json
+import format { Flat }
+import json { Json }
 import tasks
 import server/scenarios { checkpoint, close, send_sigterm, wait, write_bytes, write_bytes_until }
+import ./model_server { Model, Step, without_message }
+import ./model_words
+import ./protocol
 import ./samples
 
 fn with_server(scenario: fn()) {
@@ -258,5 +262,53 @@ test "a shutdown doesn't wait for an idle editor" with scenarios {
     send_sigterm()
     expect since.exit_codes() == [0]
     expect checkpoint().at - since.at < 1000
+  })
+}
+
+// ## Whole conversations
+
+type Script { dictionary: model_words.Dictionary, steps: List<Step> } where steps.size <= 12
+
+data Heard is Json { call: u32, reply: Flat<protocol.Reply> }
+
+// Plays a script on one connection, checks each reply against the model, and returns them as sent.
+fn play(editor: Str, script: Script) -> List<Text> {
+  var model = Model {}, transcript = List<Text>()
+  for step in [Step.upload(script.dictionary)] + script.steps {
+    exchange = model.take_step(step)
+    var expected = copy exchange.replies
+    loop {
+      turn = model.take_turn()
+      if turn.is_empty() { break }
+      expected.append(turn)
+    }
+
+    lines = send(editor, json.encode(protocol.Message {
+      call: exchange.call,
+      request: Flat(exchange.request),
+    }))
+
+    heard = lines.map(line => json.decode_strict<Heard>(line))
+    expect heard.map(line => (line.call, without_message(line.reply.value))) == expected
+    transcript.append(lines)
+  }
+
+  transcript
+}
+
+test "an editor is sent the model's replies, and the same bytes whatever others do" (
+  mine: Script,
+  others: (Script, Script),
+) with scenarios {
+  var alone = List<Text>()
+  with_server(() => alone = play("me", mine))
+  with_server(() => {
+    // One has come and gone, and two more use the same call numbers at the same time.
+    _ = play("gone", others.0)
+    close("gone")
+    editors = [("a", others.0), ("me", mine), ("b", others.1)]
+    transcripts =
+      simulate(only: [], () => tasks.map(editors, ((name, script)) => play(name, script)))
+    expect transcripts[1] == alone
   })
 }

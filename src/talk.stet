@@ -41,7 +41,9 @@ fn Outbox.flush(edit self, edit connection: listener.Connection) {
   connection.send_while_reading(replace(edit @text, ""), max_unread_input)
 }
 
-pub fn handle_connection(edit connection: listener.Connection) {
+// State can only be shared through a port, so this list keeps each editor's words to its
+// connection.
+pub fn handle_connection(edit connection: listener.Connection) uses network.io, tasks, Clock, Log {
   // Whatever a connection does, only a `suggest` request computes corrections.
   claim never uses suggestions.corrections except [Session.suggest]
 
