@@ -2,7 +2,7 @@
 import format { Flat }
 import json { Json }
 import tasks
-import server/scenarios { checkpoint, close, send_sigterm, wait, write_bytes, write_bytes_until }
+import server/scenarios { checkpoint, close, send_sigterm, wait, write_bytes }
 import ./model_server { Model, Step, without_message }
 import ./model_words
 import ./protocol
@@ -244,14 +244,50 @@ test "a writer can pause for hours" with scenarios {
   })
 }
 
+// Asks for far more findings than the network holds, and lets the server fill it. With any timeout
+// but zero, the write itself would read them all.
+fn check_without_reading(editor: Str) {
+  expect write_bytes(editor, check_line(2, 3000, `"unit":"utf8"`) + "\n", 0s).bytes().is_empty()
+  wait(1s)
+}
+
 test "an editor that stops reading, or drops its connection, doesn't affect another"
     with scenarios {
   with_server(() => {
     upload("a")
     upload("b")
-    _ = write_bytes_until("a", check_line(2, 3000, `"unit":"utf8"`) + "\n", 1s, _ => true)
+    check_without_reading("a")
     if each(true, false) { close("a") }
     expect order_of(send("b", check_line(2, 2, `"credit":2`))) == [(2, 0), (2, 1)]
+  })
+}
+
+test "an editor is dropped if it stalls for a minute in the middle of a line" with scenarios {
+  with_server(() => {
+    upload("a")
+    expect not write_bytes("a", `{"type":"clo`, 55s).is_closed()
+    expect write_bytes("a", "", 10s).is_closed()
+  })
+}
+
+test "an editor is dropped if it reads nothing for a minute while replies wait" with scenarios {
+  with_server(() => {
+    upload("a")
+    is_patient = each(true, false)
+    check_without_reading("a")
+    wait(if is_patient { 55s } else { 65s })
+    rest = write_bytes("a", "", 5s)
+    expect rest.bytes().ends_with(`{"type":"checked","call":2}` + "\n") == is_patient
+    expect rest.is_closed() != is_patient
+  })
+}
+
+// Work takes no time in a scene, so test/run.stet tries a shorter limit on the built server.
+test "a connection may compute for two minutes, unless the command line says otherwise"
+    with scenarios {
+  with_server(() => {
+    help = scenarios.run_command("--help").stdout
+    expect help.lines().any(line => line.contains("--compute-limit") and line.contains("120s"))
   })
 }
 

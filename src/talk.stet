@@ -17,15 +17,17 @@ const max_unread_input = 128 << 20
 // Only a request gives a connection more to do, so nothing ever wakes this.
 const no_news = tasks.Notify.new()
 
-pub const options: listener.Options = listener.Options {
-  idle_timeout: forever,  // A writer may pause for hours. TCP keepalive drops a dead connection.
-  read_timeout: 60s,
-  shutdown_timeout: 4s,
-  files_per_connection: 0,
-  memory_per_connection: 32 << 20,
+pub fn options(compute_limit: Duration) -> listener.Options {
+  listener.Options {
+    idle_timeout: forever,  // A writer may pause for hours. TCP keepalive drops a dead connection.
+    read_timeout: 60s,
+    shutdown_timeout: 4s,
+    files_per_connection: 0,
+    memory_per_connection: 32 << 20,
 
-  // The largest checks take seconds, but rules can be written so that one would take days.
-  limits: tasks.Limits { cpu: :between_waits(120s), memory: 2 << 30 },
+    // The largest checks take seconds, but rules can be written so that one would take days.
+    limits: tasks.Limits { cpu: :between_waits(compute_limit), memory: 2 << 30 },
+  }
 }
 
 // Replies that haven't been written yet.

@@ -1,5 +1,6 @@
 // Tries the built server, for what a simulation can't show: real sockets, the largest messages, and
 // work that takes time. It's given the program's path in PROGRAM, and a free port in PORT.
+import error
 import exec
 import json
 import net
@@ -41,6 +42,15 @@ fn Editor.read_until(edit self, kind: Str) -> Int {
     if reply.starts_with(`{"type":"error"`) { panic("refused: {reply}") }
     findings += reply.count(`"word":`)
   }
+}
+
+// Whether the connection ends before the check does.
+fn Editor.is_dropped(edit self) -> Bool {
+  while @socket.next_line(edit @lines) catch error.Error { cause: :gone, .. } { false } {
+    if @lines.line().starts_with(`{"type":"checked"`) { return false }
+  }
+
+  true
 }
 
 fn paragraphs(text: Str, count: Size) -> Text {
@@ -107,11 +117,15 @@ fn try_half_close(port: net.Port) {
   check(editor.read_until("checked") == 5000, "findings after the editor has stopped sending")
 }
 
-// Each lookup in the slow dictionary tries every pair of its rules, which takes minutes in all.
+// Each lookup in this dictionary tries every pair of its rules.
+fn slow_dictionary(rule_count: Size) -> Text {
+  rules = List.filled(rule_count, `{"flag":"X","add":""}`).join(",")
+  "\"stems\":[],\"prefixes\":[{rules}],\"suffixes\":[{rules}]"
+}
+
 fn try_many_editors_beside_a_slow_one(port: net.Port) {
-  rules = List.filled(10_000, `{"flag":"X","add":""}`).join(",")
-  slow = Editor(port, "\"stems\":[],\"prefixes\":[{rules}],\"suffixes\":[{rules}]")
-  slow.send("check", 1, paragraphs("dog ".repeat(100), 1))
+  slow = Editor(port, slow_dictionary(10_000))
+  slow.send("check", 1, paragraphs("dog ".repeat(100), 1))  // This takes minutes.
   tasks.each_index(50, n => {
     var editor = Editor(port, cats)
     for call in 1..=20 {
@@ -126,22 +140,64 @@ fn try_many_editors_beside_a_slow_one(port: net.Port) {
   check(net.read_would_block(slow.socket), "the others waited for the slow editor")
 }
 
-fn main() {
+const compute_limit = 1s
+
+// The time may go on one paragraph, or on many that are each well within the limit.
+fn try_computing_for_too_long(port: net.Port) {
+  var other = Editor(port, cats)
+  for document in [paragraphs("dog ".repeat(100_000), 1), paragraphs("dog", 100_000)] {
+    var slow = Editor(port, slow_dictionary(1000))
+    started = Clock.monotonic()
+    slow.send("check", 1, document)
+    check(tasks.within(60s, () => slow.is_dropped()) is :whole(true), "a slow check is dropped")
+    check(Clock.monotonic() - started >= compute_limit / 2, "a slow check is dropped too soon")
+  }
+
+  other.send("check", 1, paragraphs("cats dog", 1))
+  check(other.read_until("checked") == 1, "findings after another editor was dropped")
+}
+
+// Each check is quick, and the limit starts again whenever the server waits for the editor.
+fn try_computing_with_pauses(port: net.Port) {
+  var editor = Editor(port, slow_dictionary(1000)), spent = 0s
+  while spent < compute_limit * 3 {
+    _ = tasks.sleep(2ms)
+    started = Clock.monotonic()
+    editor.send("check", 1, paragraphs("dog", 1))
+    check(editor.read_until("checked") == 1, "findings between pauses")
+    spent += Clock.monotonic() - started
+    editor.socket.add(`{"type":"close","call":1}` + "\n")
+    _ = editor.read_until("closed")
+  }
+}
+
+fn with_server<E>(port: net.Port, flags: [Text], work: fn() fails E) {
   program = Env.get("PROGRAM") else panic("PROGRAM isn't set")
-  port = settings.port("PORT") else panic("PORT isn't set")
-  command = exec.any_program(program, ["--listen", "127.0.0.1:{port}"])
+  command = exec.any_program(program, ["--listen", "127.0.0.1:{port}"] + flags)
   :started(server) = exec.start(command, exec.Start { output: :pipe, error: :inherit })
     else panic("the server didn't start")
   if Exec.stream(server, :output)?.next() is none { panic("the server didn't start") }
 
-  try_largest_dictionary(port)
-  try_largest_documents(port)
-  try_largest_paragraph(port)
-  try_scroll_during_check(port)
-  try_half_close(port)
-  try_many_editors_beside_a_slow_one(port)
+  work()
 
   // On Windows, :term is a kill.
   stopped = exec.stop(server, :term, 10s)
   check(stopped is :exited(0) or Process.system() is :windows, "the exit after SIGTERM")
+}
+
+fn main() {
+  port = settings.port("PORT") else panic("PORT isn't set")
+  with_server(port, [], () => {
+    try_largest_dictionary(port)
+    try_largest_documents(port)
+    try_largest_paragraph(port)
+    try_scroll_during_check(port)
+    try_half_close(port)
+    try_many_editors_beside_a_slow_one(port)
+  })
+
+  with_server(port, ["--compute-limit", "{compute_limit}"], () => {
+    try_computing_for_too_long(port)
+    try_computing_with_pauses(port)
+  })
 }
