@@ -1,4 +1,5 @@
 import ./model_words { Capitals, Encoding, Word }
+import ./protocol
 import ./samples { english }
 import ./upload
 
@@ -34,6 +35,14 @@ test "capitals are read in other alphabets" {
 test "a letter may gain a capital even if only its lower case has a composed form" {
   expect listing("ǰa").likes(each("J\u{30c}a", "J\u{30c}A"))
   expect listing("μαΐου").likes("ΜΑΪ\u{301}ΟΥ")
+}
+
+// NOTES.md has this as an open question.
+test "an accent that a rule adds to its stem's last letter is only accepted uncomposed" {
+  stem = protocol.Stem { word: "cafe", flags: "A" }
+  rule = protocol.Rule { flag: 'A', add: "\u{301}" }
+  lexicon = Lexicon(Frozen.of(upload.load(protocol.Upload { stems: [stem], suffixes: [rule] })))
+  expect lexicon.likes("cafe\u{301}") and not lexicon.likes("café")
 }
 
 test "a personal word may gain capitals, but no affixes" {
