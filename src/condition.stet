@@ -83,12 +83,7 @@ pub fn parse(pattern: [Char]) -> Condition? {
         is_written_as(condition + [class] + rest, pattern)
       }
     } by {
-      prove pattern[at..][size..] == pattern[at + size..]
       prove ([class] + rest)[1..] == rest
-      prove is_written_as([class] + rest, pattern[at..])
-      prove ([class] + rest).size <= pattern.size
-      prove is_written_as(condition + ([class] + rest), pattern)
-      prove condition + [class] + rest == condition + ([class] + rest)
     }
 
     condition.push(class)

@@ -31,9 +31,6 @@ pub proof fn finding_tells_its_word(finding: Finding, text: [Char], a: Span, b: 
   x = text[a.start..a.end]
   y = text[b.start..b.end]
   prove x.map(c => Int(u32(c))) == y.map(c => Int(u32(c)))
-  prove every i in 0..x.size {
-    x.map(c => Int(u32(c)))[i] == y.map(c => Int(u32(c)))[i] and x[i] == y[i]
-  }
 }
 
 pub fn locate(text: [Char], spans: [Span], unit: Unit) -> List<Finding> {

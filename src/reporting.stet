@@ -52,9 +52,6 @@ pub fn withdraw_all<E>(
   claim transcript.sent.size >= (old transcript).sent.size
 
   for paragraph in 0..document.paragraphs.size {
-    invariant transcript.describes(call, document)
-      and transcript.differs_only_on(call, old transcript)
-    invariant document.differs_only_in_underlines(old document)
     invariant every done in 0..paragraph { document.is_current_at(done, lexicon) }
     invariant every later in paragraph..document.paragraphs.size {
       document.is_nearly_current_at(later, lexicon)
@@ -85,6 +82,8 @@ fn withdraw_at<E>(
   }
 
   findings = document.withdraw(paragraph, lexicon)
+
+  // The editor will stop believing just what has stopped being true.
   proof withdrawal_falsifies_what_it_lists(old document, document, Report { paragraph, findings })
   if not findings.is_empty() {
     transcript.tell(call, :withdrawn(Report { paragraph, findings }), send)

@@ -57,22 +57,7 @@ pub proof fn replacement_is_a_word(
 
   claim is_word_at(edited, new_span) and edited[new_span.start..new_span.end] == word
 
-  prove is_word_char(word[0]) and is_word_char(word[word.size - 1]) by {
-    prove is_in_word(word, 0) and is_in_word(word, word.size - 1)
-  }
-
-  prove is_in_word(text, span.start) and is_in_word(text, span.end - 1)
-  prove is_word_char(text[span.start]) and is_word_char(text[span.end - 1])
-  prove every at in new_span.start..new_span.end { is_in_word(edited, at) } by {
-    prove is_in_word(word, at - span.start)
-  }
-
-  prove not is_in_word(edited, new_span.start - 1)
-  prove not is_in_word(edited, new_span.end)
-
-  if word.find_where(unicode.is_letter) is some(at) {
-    prove unicode.is_letter(edited[span.start + at])
-  }
+  prove every at in new_span.start..new_span.end { is_in_word(edited, at) }
 }
 
 pub fn find(text: [Char]) -> List<Span> {
@@ -92,8 +77,6 @@ pub fn find(text: [Char]) -> List<Span> {
     invariant every span: Span {
       if is_word_at(text, span) and span.end < end { spans.has(span) }
     }
-
-    invariant every i in 1..spans.size { spans[i - 1].end < spans[i].start }
 
     if is_in_word(text, end) {
       has_letter = has_letter or unicode.is_letter(text[end])

@@ -157,23 +157,10 @@ pub proof fn encodings_are_read_alike(a: [Char], b: [Char]) {
 
   claim normalize(a) == normalize(b) and readings(a) == readings(b)
 
-  codes_a = code_points(straightened(a))
-  codes_b = code_points(straightened(b))
-  unicode.utf8_round_trips_chars(codes_a)
-  unicode.utf8_round_trips_chars(codes_b)
-  forms.same_form_iff_equivalent(
-    :nfc,
-    unicode.utf8_of_chars(codes_a),
-    unicode.utf8_of_chars(codes_b),
-  )
-  prove code_points(normalize(a)) == code_points(normalize(b))
-  prove normalize(a).size == normalize(b).size
   prove every at in 0..normalize(a).size {
     code_points(normalize(a))[at] == code_points(normalize(b))[at]
       and normalize(a)[at] == normalize(b)[at]
   }
-
-  prove normalize(a) == normalize(b)
 }
 
 // Adds the capitals that a casing calls for.
