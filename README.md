@@ -5,6 +5,8 @@ A spelling server for editors. Over one TCP connection, an editor uploads a dict
     stet build
     tmp/main --listen 127.0.0.1:7070
 
+`--compute-limit 30s` changes how long a connection may compute without a pause before it's dropped, which is otherwise two minutes.
+
 It saves nothing, and has no sign-in or encryption, so keep it on an address that only your editors reach. To try it, in bash:
 
 ```bash
@@ -56,17 +58,30 @@ Each message is one line of JSON, with a `type` and a `call`. The editor numbers
 With 140,000 stems, a 3 MB document's first findings took about 30 ms, the rest 0.4 s, and a word's corrections 50 ms.
 
 ## What's proved
-- The dictionary has a word exactly when it's listed, or rules that one stem allows build it. A word in the letters a to z is accepted exactly when the dictionary or the personal words have it.
-- A paragraph's findings are exactly its words that aren't accepted. They depend only on its text, the dictionary and the personal words, and not on the screen.
-- A scroll changes only the screen. The next paragraph is always an unchecked one that's nearest to the screen, of all the documents with credit, and there's a next one until all are checked.
-- A finding has its word's text, and its start and end add up the widths of all the characters before them.
-- Withdrawing from a paragraph removes and reports exactly the underlines that personal words now accept.
-- Neither checking nor any request but `suggest` computes corrections.
+These hold after any requests, in any order, for as long as the connection lasts.
 
-Each correction is checked to be an accepted word before it's offered, on every call.
+- **What the writer sees.** Once a paragraph has been reported, its findings that haven't been withdrawn are exactly its words that aren't accepted, under today's personal words, in every open document. So scrolling can't change them, and a personal word withdraws its own underlines and no others. No paragraph is reported twice, only what's underlined is withdrawn, and `checked` comes once every paragraph has been reported.
+- **Positions.** A finding has its word's text, and its start and end add up the widths of all the characters before them.
+- **Order.** The paragraph that's reported next is an unchecked one that's nearest to its screen, of all the documents with credit. It spends one credit, and there's a next one until all are checked or out of credit.
+- **The dictionary** has just the stems, rules and conditions that were uploaded. It has a word exactly when that's listed, or rules that one stem allows build it.
+- **Accepted words.** A word is accepted exactly when the dictionary or the personal words have it as it's written, or have one of its readings. Those are the word in Unicode's NFC, with straight apostrophes and no soft hyphens, and that word without the capitals that a writer may add. A word with no capitals has just one reading, and in ASCII a reading only ever lowers a letter.
+- **Requests.** Each one is either refused, or does what it asks to the dictionary, the personal words and the documents, and gets its reply. A refused one changes nothing, and is sent only its error. A request is refused exactly when it breaks a rule of the protocol or a quota, unless the server is short of memory.
+- **Corrections** are computed only for `suggest`. A word that replaces another is one whole word there, and doesn't run into its neighbors.
+
+The compiler also checks that a connection's code uses only the network, tasks, the clock and the log, so connections have no state to share.
+
+Each correction is checked to be one accepted word, and not the writer's own, before it's offered, on every call.
+
+The proofs start at a decoded request, and stop where a session records a reply and hands it over to be sent. They don't say that a call never panics or always ends, and a panic ends only its own connection. Which characters are letters, and their cases and compositions, come from the tables of the `unicode` library.
 
 ## What's only tested
-- Which characters make up a word, how wide each is in each unit, how capitals and accents are read, and reading an upload's rules.
-- That the corrections include every near word, and their ranking.
-- That the server puts the proved steps together properly: it sends every report, and withdraws from every document. Generated sessions are compared with a plain model for this.
-- The JSON, credit, quotas, shutdown, and that editors don't affect each other. test/run.stet tries the largest messages and 50 editors on the built server.
+- The JSON and its size limits, and that each reply is written to the socket, in order. Also that the server keeps checking between requests, and lets a screen go ahead of them.
+- Which characters make up a word, how wide each is in each unit, and that findings go from left to right.
+- That the corrections include every near word, their ranking and their capitals.
+- Which error code a refusal has.
+- That an editor is sent the same bytes whatever other editors do.
+- Shutdown, and dropping a connection that stalls, doesn't read or computes for too long. The last is tried with a limit of one second.
+
+Generated sessions are compared with a plain model, reply for reply, both directly and over a simulated network with several editors at once. They have refused requests, capitals, apostrophes and uncomposed accents. test/run.stet tries the largest messages and 50 editors on the built server.
+
+Nothing tests the `busy` error, which a server sends when it's full or short of memory.
