@@ -52,11 +52,11 @@ pub fn Session.handle<E>(
 
   // **A refused request changes nothing,** and the error is all that's sent. A valid one is only
   // refused if the server is short of memory.
-  claim if succeeds and @last_reply(call, old self) is :error(refusal) {
+  claim if succeeds and @last_reply(call, old self) is :error(_) {
     identical(@lexicon, old @lexicon)
       and identical(@documents, old @documents)
       and @transcript.sent.size == (old @transcript).sent.size + 1
-      and (refusal.code is :busy or not (old self).is_valid(call, old request))
+      and (is_short_of_memory() or not (old self).is_valid(call, old request))
   }
 
   // **Any other does what it asks,** and nothing else, and gets its answer.
@@ -77,8 +77,8 @@ fn Session.run(edit self, call: CallId, take request: Request) -> Reply? {
   claim if succeeds and result is :added { @is_nearly_current() } else { @is_current() }
 
   claim identical(@transcript, old @transcript) and @quotas == old @quotas
-  claim if fails Refusal(refusal) {
-    refusal.code is :busy or not (old self).is_valid(call, old request)
+  claim if fails Refusal(_) {
+    is_short_of_memory() or not (old self).is_valid(call, old request)
   }
 
   claim if succeeds { (old self).is_valid(call, old request) }
@@ -158,8 +158,8 @@ fn check_memory() fails Refusal {
 fn Session.load(edit self, uploaded: Upload) -> Loaded {
   claim if fails { identical(self, old self) }
   claim identical(self, Session { ..old self, lexicon: @lexicon })
-  claim if fails Refusal(refusal) {
-    refusal.code is :busy or not (@documents.is_empty() and upload.is_valid(uploaded))
+  claim if fails Refusal(_) {
+    is_short_of_memory() or not (@documents.is_empty() and upload.is_valid(uploaded))
   }
 
   claim if succeeds {

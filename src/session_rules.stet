@@ -82,6 +82,8 @@ spec fn Session.has_room_for(self, paragraphs: [Paragraph]) -> Bool {
   @documents.size < @quotas.documents and weight <= @quotas.weight
 }
 
+spec fn is_short_of_memory() -> Bool { config.has_memory_for_growth returned false }
+
 // Whether README.md allows this request now.
 spec fn Session.is_valid(self, call: CallId, request: Request) -> Bool {
   opaque
