@@ -13,6 +13,10 @@ test "swapped and doubled letters rank ahead of other single edits" {
   expect suggest("adress") == ["address", "dress"]
 }
 
+test "two edits may be made in the same place" {
+  expect suggest("clk").has("lock") and suggest("oxlck") == ["lock"]
+}
+
 test "corrections include built forms and personal words" {
   expect suggest("retryed", 1) == ["retried"]
   expect suggest("unlok", 1) == ["unlock"]
