@@ -181,7 +181,7 @@ pub fn Dictionary.upload(self) -> Upload {
 fn rank(form: Str, typo: Str) -> (Int, Int, Int) {
   (a, b) = (lower(form).char_list(), lower(typo).char_list())
   unshared = (a + b).count(c => not (a.has(c) and b.has(c)))
-  (similarity.plain_distance(a, b), unshared, -a.common_prefix(b).size)
+  (similarity.plain_edits(a, b) else 3, unshared, -a.common_prefix(b).size)
 }
 
 // Returns all the corrections for a word, best first.

@@ -1,30 +1,40 @@
-// The textbook table for the optimal string alignment distance.
-pub fn plain_distance(a: [Char], b: [Char]) -> Int {
-  var cost = List.filled_by(a.size + 1, i => List.filled_by(b.size + 1, j => i + j))
-  for i in 1..=a.size {
-    for j in 1..=b.size {
-      replaced = cost[i - 1][j - 1] + Int(a[i - 1] != b[j - 1])
-      cost[i][j] = min(replaced, min(cost[i - 1][j], cost[i][j - 1]) + 1)
-      if i > 1 and j > 1 and a[i - 1] == b[j - 2] and a[i - 2] == b[j - 1] {
-        cost[i][j] = min(cost[i][j], cost[i - 2][j - 2] + 1)
-      }
-    }
+// Returns the word, and all that one edit makes of it with these letters.
+fn within_one_edit(word: [Char], letters: [Char]) -> Set<List<Char>> {
+  var made = Set.of([word.list()])
+  for at in 0..=word.size {
+    (before, rest) = (word[..at], word[at..])
+    made.extend(letters.map(c => before + [c] + rest))
+    if rest.is_empty() { continue }
+    made.add(before + rest[1..])
+    made.extend(letters.map(c => before + [c] + rest[1..]))
+    if rest.size >= 2 { made.add(before + [rest[1], rest[0]] + rest[2..]) }
   }
 
-  cost[a.size][b.size]
+  made
 }
 
-test "the search agrees with the table on all short words" {
+// Counts up to two edits by making them. Each can be undone, so it works from both words.
+pub fn plain_edits(a: [Char], b: [Char]) -> Int? {
+  if a == b { return 0 }
+  letters = Set.of(a + b).keys()
+  near = within_one_edit(a, letters)
+  if near.has(b) { return 1 }
+  if near.has_any(within_one_edit(b, letters)) { 2 } else { none }
+}
+
+test "the search agrees with making the edits, on all short words" {
+  letters = "abc".char_list()
   var all: List<List<Char>> = [[]], at = 0
   while all[at].size < 5 {
-    for c in "abc".chars { all.push(all[at] + [c]) }
+    for c in letters { all.push(all[at] + [c]) }
     at += 1
   }
 
   for a in all {
+    once = within_one_edit(a, letters)
+    twice = Set.of(once.keys().flat_map(word => within_one_edit(word, letters).keys()))
     for b in all {
-      exact = plain_distance(a, b)
-      expect edits_between(a, b, 2) == if exact <= 2 { some(exact) } else { none }
+      expect edits_between(a, b, 2) == [a == b, once.has(b), twice.has(b)].find(true)
     }
   }
 }
