@@ -11,14 +11,23 @@ pub fn edits_between(a: [Char], b: [Char], limit: Size) -> Int? {
   if x.is_empty() or y.is_empty() { return x.size + y.size }
   left = try Size.of(limit - 1)
 
-  is_swap = x.size >= 2 and y.size >= 2 and x[0] == y[1] and x[1] == y[0]
   rests = [
     edits_between(x[1..], y, left),
     edits_between(x, y[1..], left),
     edits_between(x[1..], y[1..], left),
-    if is_swap { edits_between(x[2..], y[2..], left) } else { none },
+    edits_besides_swap(x, y, left),
   ]
   1 + (try rests.filter_map(rest => rest).min())
+}
+
+// The other edits that it takes if the two words' first characters swap places. What's between them
+// in `a` is deleted before the swap, and what's between them in `b` is inserted after it.
+// allow(may-not-terminate): it never raises `limit`
+fn edits_besides_swap(a: [Char], b: [Char], limit: Size) -> Int? {
+  deleted = try a[1..].first_items(limit + 1).find(b[0])
+  inserted = try b[1..].first_items(limit + 1).find(a[0])
+  left = try Size.of(limit - deleted - inserted)
+  deleted + inserted + (try edits_between(a[deleted + 2..], b[inserted + 2..], left))
 }
 
 // Counts the characters that are in only one of two words. That's 0 for the commonest slips, which
