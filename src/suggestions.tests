@@ -49,6 +49,17 @@ test "corrections keep the writer's capitals, and add those that are missing" {
   expect suggest("MCFLY") == ["McFly"]
 }
 
+fn suggest_from(listed: Str, word: Str) -> List<Text> {
+  stem = Stem { word: writing.normalize(listed.char_list()), flags: [] }
+  lexicon = Lexicon(Frozen.of(dictionary.Dictionary([stem], [], [])))
+  corrections(lexicon, word.char_list(), 5).map(offer => Text.from_chars(offer))
+}
+
+test "a final sigma in capitals isn't an edit" {
+  expect suggest_from("σεισμός", "σισμος") == ["σεισμός"]
+  expect suggest_from("σεισμός", "ΣΙΣΜΟΣ") == ["ΣΕΙΣΜΌΣ"]
+}
+
 test "a word isn't its own correction, and may have none" {
   expect not suggest("cat").has("cat") and not suggest("Cat").has("Cat")
   expect suggest("xylophone") == [] and suggest("teh", 0) == []
