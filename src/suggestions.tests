@@ -60,6 +60,15 @@ test "a final sigma in capitals isn't an edit" {
   expect suggest_from("σεισμός", "ΣΙΣΜΟΣ") == ["ΣΕΙΣΜΌΣ"]
 }
 
+test "no two characters that differ only in case are an edit apart" {
+  for pair in unicode.case_pairs().chunks(2) {
+    chars = pair.map(code => Char.of(u32(code)) else panic("it's a character"))
+    [one, other] = chars.map(c => "x{c}x{c}x{c}") else panic("it's a pair")
+    if not words.is_word(one.char_list()) or unicode.nfc(one) == unicode.nfc(other) { continue }
+    expect suggest_from(one, other) == [unicode.nfc(one)]
+  }
+}
+
 test "a word isn't its own correction, and may have none" {
   expect not suggest("cat").has("cat") and not suggest("Cat").has("Cat")
   expect suggest("xylophone") == [] and suggest("teh", 0) == []
