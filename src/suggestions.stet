@@ -18,7 +18,7 @@ pub fn corrections(lexicon: Lexicon, word: [Char], limit: Size) -> List<List<Cha
 
   written = writing.normalize(word)
   var offers = List<List<Char>>()
-  for form in ranked_forms(lexicon, lower(written)) {
+  for form in ranked_forms(lexicon, fold(written)) {
     if offers.size == limit { break }
     recased = writing.with_casing(form, writing.casing_of(written))
     offer = if lexicon.accepts(recased) { recased } else { form }
@@ -29,21 +29,24 @@ pub fn corrections(lexicon: Lexicon, word: [Char], limit: Size) -> List<List<Cha
   offers
 }
 
-fn lower(word: [Char]) -> List<Char> { word.map(unicode.lower_char) }
+// Lowering alone would keep ς apart from Σ, and folding alone would keep İ apart from i.
+fn fold_char(c: Char) -> Char { unicode.fold_char(unicode.lower_char(c)) }
 
-// Returns the known words that are near `typo`, which is in lower case. The best has the fewest
+fn fold(word: [Char]) -> List<Char> { word.map(fold_char) }
+
+// Returns the known words that are near `typo`, whose case is folded. The best has the fewest
 // edits, then the fewest unshared letters, then the longest start in common.
 fn ranked_forms(lexicon: Lexicon, typo: [Char]) -> List<List<Char>> {
   var near = Map<List<Char>, (Int, Int, Int)>()
   visit_candidates(lexicon, typo, form => {
     if (form.size - typo.size).abs() > max_edits { return }
-    folded = lower(form)
+    folded = fold(form)
     edits = similarity.edits_between(folded, typo, max_edits) else return
     unshared = similarity.unshared_letters(folded, typo)
     near[form] = (edits, unshared, -folded.common_prefix(typo).size)
   })
 
-  near.keys().sorted_by(form => (near[form], lower(form), form.list()))
+  near.keys().sorted_by(form => (near[form], fold(form), form.list()))
 }
 
 // The rules that a flag allows at one end of a word, and the most that any of them strips.
@@ -73,7 +76,7 @@ fn visit_candidates(lexicon: Lexicon, typo: [Char], visit: fn([Char])) {
     start = longest_strip(stem, prefixes)
     end = stem.word.size - longest_strip(stem, suffixes)
     kept = stem.word.slice(start, end) else []
-    if kept.count(c => not letters.has(unicode.lower_char(c))) > max_edits { continue }
+    if kept.count(c => not letters.has(fold_char(c))) > max_edits { continue }
     visit_forms(stem, prefixes, suffixes, visit)
   }
 }
