@@ -123,6 +123,16 @@ fn slow_dictionary(rule_count: Size) -> Text {
   "\"stems\":[],\"prefixes\":[{rules}],\"suffixes\":[{rules}]"
 }
 
+fn try_scroll_during_slow_check(port: net.Port) {
+  var editor = Editor(port, slow_dictionary(1000))
+  editor.send("check", 1, paragraphs("dog", 400))
+  _ = editor.read()
+  editor.send("scroll", 1, `"screen":{"start":399,"end":400}`)
+  var earlier = 1
+  while not editor.read().contains(`"paragraph":399,`) { earlier += 1 }
+  check(earlier < 200, "a scroll waited for {earlier} slow paragraphs")
+}
+
 fn try_many_editors_beside_a_slow_one(port: net.Port) {
   slow = Editor(port, slow_dictionary(10_000))
   slow.send("check", 1, paragraphs("dog ".repeat(100), 1))  // This takes minutes.
@@ -192,6 +202,7 @@ fn main() {
     try_largest_documents(port)
     try_largest_paragraph(port)
     try_scroll_during_check(port)
+    try_scroll_during_slow_check(port)
     try_half_close(port)
     try_many_editors_beside_a_slow_one(port)
   })
