@@ -123,14 +123,24 @@ fn slow_dictionary(rule_count: Size) -> Text {
   "\"stems\":[],\"prefixes\":[{rules}],\"suffixes\":[{rules}]"
 }
 
-fn try_scroll_during_slow_check(port: net.Port) {
-  var editor = Editor(port, slow_dictionary(1000))
-  editor.send("check", 1, paragraphs("dog", 400))
-  _ = editor.read()
-  editor.send("scroll", 1, `"screen":{"start":399,"end":400}`)
-  var earlier = 1
-  while not editor.read().contains(`"paragraph":399,`) { earlier += 1 }
-  check(earlier < 200, "a scroll waited for {earlier} slow paragraphs")
+// The document is tiny, but takes many seconds to check.
+fn try_requests_during_slow_check(port: net.Port) {
+  requests = [
+    (`{"type":"scroll","call":1,"screen":{"start":399,"end":400}}`, `"paragraph":399,`),
+    (`{"type":"check","call":2,"paragraphs":["a"],"screen":{"start":0,"end":1}}`, `"call":2`),
+    (`{"type":"suggest","call":2,"word":"a"}`, `"corrections"`),
+    (`{"type":"add_word","call":2,"word":"a"}`, `"added"`),
+    (`{"type":"close","call":1}`, `"closed"`),
+  ]
+  for (request, answer) in requests {
+    var editor = Editor(port, slow_dictionary(1000))
+    editor.send("check", 1, paragraphs("dog", 400))
+    _ = editor.read()
+    editor.socket.add("{request}\n")
+    var earlier = 1
+    while not editor.read().contains(answer) { earlier += 1 }
+    check(earlier < 200, "{request} waited for {earlier} slow paragraphs")
+  }
 }
 
 fn try_many_editors_beside_a_slow_one(port: net.Port) {
@@ -165,6 +175,18 @@ fn try_computing_for_too_long(port: net.Port) {
 
   other.send("check", 1, paragraphs("cats dog", 1))
   check(other.read_until("checked") == 1, "findings after another editor was dropped")
+}
+
+// The paragraph below the screen is never finished, so findings that wait for it are lost.
+fn try_screen_above_slow_paragraph(port: net.Port) {
+  for size in [1, 600] {
+    var editor = Editor(port, slow_dictionary(1000))
+    document = json.encode(List<Text>.filled(size, "") + ["dog ".repeat(100_000)])
+    editor.send("check", 1, "\"paragraphs\":{document},\"screen\":\{\"start\":0,\"end\":{size}}")
+    for at in 0..size {
+      check(editor.read().contains("\"paragraph\":{at},"), "a screen's findings")
+    }
+  }
 }
 
 // Each check is quick, and the limit starts again whenever the server waits for the editor.
@@ -202,7 +224,7 @@ fn main() {
     try_largest_documents(port)
     try_largest_paragraph(port)
     try_scroll_during_check(port)
-    try_scroll_during_slow_check(port)
+    try_requests_during_slow_check(port)
     try_half_close(port)
     try_many_editors_beside_a_slow_one(port)
   })
@@ -210,5 +232,6 @@ fn main() {
   with_server(port, ["--compute-limit", "{compute_limit}"], () => {
     try_computing_for_too_long(port)
     try_computing_with_pauses(port)
+    try_screen_above_slow_paragraph(port)
   })
 }
