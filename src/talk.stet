@@ -11,6 +11,9 @@ import ./suggestions
 // How many bytes to check, and how many to collect for one write, before looking for a request.
 const batch_size = 32 << 10
 
+// A few bytes can take long under slow rules, so no paragraph is begun this far into a batch.
+const batch_time = 10ms
+
 // What an editor may send while it isn't reading its replies.
 const max_unread_input = 128 << 20
 
@@ -109,10 +112,14 @@ fn check_batch(
 
   claim if succeeds { session.is_in_step() }
 
+  // A screen's findings are written before anything else is checked.
+  stops_at_screen = is_screen_only or session.next_turn()?.distance == 0
+  started = Clock.monotonic()
   var work = 0
   while work < batch_size and session.next_turn() is some(turn) {
-    if is_screen_only and turn.distance > 0 { break }
+    if stops_at_screen and turn.distance > 0 { break }
     work += session.take_turn(turn, (to, take reply) => outbox.send(edit connection, to, reply))
+    if Clock.monotonic() - started >= batch_time { break }
   }
 
   outbox.flush(edit connection)
