@@ -165,8 +165,14 @@ const compute_limit = 1s
 // The time may go on one paragraph, or on many that are each well within the limit.
 fn try_computing_for_too_long(port: net.Port) {
   var other = Editor(port, cats)
-  for document in [paragraphs("dog ".repeat(100_000), 1), paragraphs("dog", 100_000)] {
-    var slow = Editor(port, slow_dictionary(1000))
+  for (rules, words, count) in [
+    (1000, 100_000, 1),
+    (1000, 1, 100_000),
+    (150, 1, 100_000),
+    (150, 300, 300),
+  ] {
+    var slow = Editor(port, slow_dictionary(rules))
+    document = paragraphs("dog ".repeat(words), count)
     started = Clock.monotonic()
     slow.send("check", 1, document)
     check(tasks.within(60s, () => slow.is_dropped()) is :whole(true), "a slow check is dropped")
