@@ -30,4 +30,4 @@ SPEC.md is a short brief, so these were decided without its owner.
 - A correction takes the writer's capitals if it's accepted that way. A word is never its own correction.
 - A request with an unknown field is refused, and so is a screen that goes past the end of its document.
 - An editor may be silent for as long as it likes between requests. If it closes only its sending side, it still gets the findings that it has credit for.
-- A connection is dropped if it stalls for a minute in the middle of a line, reads nothing for a minute while replies wait, or takes two minutes of computing without a pause (or what `--compute-limit` says).
+- A connection is dropped if it stalls for a minute in the middle of a line, reads nothing for a minute while replies wait, or takes two minutes of computing without a pause (or what `--compute-limit` says). Checking pauses when there's nothing left that has credit. It's timed by the clock, apart from waits for the editor to read.

@@ -26,7 +26,7 @@ fn main() {
       address.port,
       talk.options(compute_limit),
       port => Console.line("listening on {address.line_with_port(port)}"),
-      connection => talk.handle_connection(edit connection),
+      connection => talk.handle_connection(edit connection, compute_limit),
       talk.send_goodbye,
     )
     if not has_listened { tasks.quit(1) }

@@ -282,6 +282,15 @@ test "an editor is dropped if it reads nothing for a minute while replies wait" 
   })
 }
 
+test "waiting for an editor to read isn't computing" with scenarios {
+  scenarios.run(main, settings: ["--listen", "127.0.0.1:8090", "--compute-limit", "30s"], () => {
+    upload("a")
+    check_without_reading("a")
+    wait(55s)
+    expect write_bytes("a", "", 5s).bytes().ends_with(`{"type":"checked","call":2}` + "\n")
+  })
+}
+
 // Work takes no time in a scene, so test/run.stet tries a shorter limit on the built server.
 test "a connection may compute for two minutes, unless the command line says otherwise"
     with scenarios {

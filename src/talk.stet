@@ -36,8 +36,12 @@ pub fn options(compute_limit: Duration) -> listener.Options {
 // Replies that haven't been written yet.
 type Outbox { text: Text = "" }
 
-fn Outbox.send(edit self, edit connection: listener.Connection, call: CallId?, take reply: Reply) {
+fn Outbox.add(edit self, call: CallId?, take reply: Reply) {
   @text.add(protocol.encode(call, reply))
+}
+
+fn Outbox.send(edit self, edit connection: listener.Connection, call: CallId?, take reply: Reply) {
+  @add(call, reply)
   if @text.size >= batch_size { @flush(edit connection) }
 }
 
@@ -48,24 +52,29 @@ fn Outbox.flush(edit self, edit connection: listener.Connection) {
 
 // State can only be shared through a port, so this list keeps each editor's words to its
 // connection.
-pub fn handle_connection(edit connection: listener.Connection) uses network.io, tasks, Clock, Log {
+pub fn handle_connection(edit connection: listener.Connection, compute_limit: Duration)
+    uses network.io, tasks, Clock, Log {
   // Whatever a connection does, only a `suggest` request computes corrections.
   claim never uses suggestions.corrections except [Session.suggest]
 
-  converse(edit connection) catch Canceled(_) { fail listener.EndReason.aborted }
+  converse(edit connection, compute_limit) catch Canceled(_) { fail listener.EndReason.aborted }
 }
 
-fn converse(edit connection: listener.Connection) {
+fn converse(edit connection: listener.Connection, compute_limit: Duration) {
   var session = Session(), outbox = Outbox {}
+
+  // The listener's own limit starts again with each batch, so this one spans them.
+  var time_left = compute_limit
   loop {
     invariant session.is_in_step()
 
     connection.mark_idle()
     has_work = session.next_turn() is not none
+    if not has_work { time_left = compute_limit }
     line = connection.read_line_or(max_line_size, no_news, () => has_work) catch :closed {
       // The editor may have closed only its sending side, and still be listening.
       while session.next_turn() is not none {
-        check_batch(edit session, edit outbox, edit connection)
+        check_batch(edit session, edit outbox, edit connection, edit time_left)
       }
 
       return
@@ -76,7 +85,13 @@ fn converse(edit connection: listener.Connection) {
     }
 
     // More requests may be waiting, and only what's on screen goes ahead of them.
-    check_batch(edit session, edit outbox, edit connection, is_screen_only: line is not none)
+    check_batch(
+      edit session,
+      edit outbox,
+      edit connection,
+      edit time_left,
+      is_screen_only: line is not none,
+    )
   }
 }
 
@@ -106,6 +121,7 @@ fn check_batch(
   edit session: Session,
   edit outbox: Outbox,
   edit connection: listener.Connection,
+  edit time_left: Duration,
   is_screen_only: Bool = false,
 ) {
   proved require session.is_in_step()
@@ -118,11 +134,17 @@ fn check_batch(
   var work = 0
   while work < batch_size and session.next_turn() is some(turn) {
     if stops_at_screen and turn.distance > 0 { break }
-    work += session.take_turn(turn, (to, take reply) => outbox.send(edit connection, to, reply))
+    work += session.take_turn(turn, (to, take reply) => outbox.add(to, reply))
     if Clock.monotonic() - started >= batch_time { break }
   }
 
+  // Time that the editor takes to read doesn't count.
+  time_left -= Clock.monotonic() - started
   outbox.flush(edit connection)
+  if time_left < 0s {
+    Log.line("dropped a connection whose checks went over --compute-limit")
+    fail listener.EndReason.aborted
+  }
 }
 
 // The listener calls this whenever a connection ends, unless handle_connection returned normally.
