@@ -209,11 +209,38 @@ fn try_computing_with_pauses(port: net.Port) {
   }
 }
 
-fn with_server<E>(port: net.Port, flags: [Text], work: fn() fails E) {
+// Checks a document, and returns false if the server says that it's busy.
+fn Editor.has_room_for(edit self, call: Int, document: Str) -> Bool {
+  @send("check", call, document)
+  if @read().contains("\"call\":{call},\"code\":\"busy\"") { return false }
+  _ = @read_until("checked")
+  true
+}
+
+// Four editors keep within their quotas, but together they ask for more memory than there is.
+fn try_filling_memory(port: net.Port, document: Str) {
+  var editors = List.filled_by(4, _ => Editor(port, cats)), opened = 0
+  while editors[opened % 4].has_room_for(opened, document) { opened += 1 }
+  check(opened >= 6, "only {opened} documents fit")
+
+  // Nobody has lost a document, and closing them makes room.
+  for call in 0..opened {
+    editors[call % 4].socket.add("\{\"type\":\"close\",\"call\":{call}}\n")
+    _ = editors[call % 4].read_until("closed")
+  }
+
+  check(editors[0].has_room_for(1, document), "room after documents are closed")
+}
+
+fn with_server<E>(port: net.Port, flags: [Text], variables: [exec.EnvVar], work: fn() fails E) {
   program = Env.get("PROGRAM") else panic("PROGRAM isn't set")
   command = exec.any_program(program, ["--listen", "127.0.0.1:{port}"] + flags)
-  :started(server) = exec.start(command, exec.Start { output: :pipe, error: :inherit })
-    else panic("the server didn't start")
+  :started(server) = exec.start(command, exec.Start {
+    output: :pipe,
+    error: :inherit,
+    settings: variables,
+  }) else panic("the server didn't start")
+
   if Exec.stream(server, :output)?.next() is none { panic("the server didn't start") }
 
   work()
@@ -225,7 +252,7 @@ fn with_server<E>(port: net.Port, flags: [Text], work: fn() fails E) {
 
 fn main() {
   port = settings.port("PORT") else panic("PORT isn't set")
-  with_server(port, [], () => {
+  with_server(port, [], [], () => {
     try_largest_dictionary(port)
     try_largest_documents(port)
     try_largest_paragraph(port)
@@ -235,9 +262,13 @@ fn main() {
     try_many_editors_beside_a_slow_one(port)
   })
 
-  with_server(port, ["--compute-limit", "{compute_limit}"], () => {
+  with_server(port, ["--compute-limit", "{compute_limit}"], [], () => {
     try_computing_for_too_long(port)
     try_computing_with_pauses(port)
     try_screen_above_slow_paragraph(port)
   })
+
+  small_memory = [exec.EnvVar { name: "STET_MEMORY", value: "256M" }]
+  document = paragraphs("cats".pad_end(1000), 1000)
+  with_server(port, [], small_memory, () => try_filling_memory(port, document))
 }
