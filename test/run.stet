@@ -13,12 +13,12 @@ const max_line_size = 16 << 20
 
 type Editor { socket: net.Conn, lines: streams.LineReader }
 
-fn Editor.new(port: net.Port, dictionary: Str) -> Editor {
-  var editor = Editor {
-    socket: net.connect("127.0.0.1", port),
-    lines: streams.LineReader.new(64 << 20),
-  }
+fn Editor.connect(port: net.Port) -> Editor {
+  Editor { socket: net.connect("127.0.0.1", port), lines: streams.LineReader.new(64 << 20) }
+}
 
+fn Editor.new(port: net.Port, dictionary: Str) -> Editor {
+  var editor = Editor.connect(port)
   editor.send("dictionary", 0, dictionary)
   _ = editor.read_until("loaded")
   editor
@@ -232,6 +232,16 @@ fn try_filling_memory(port: net.Port, document: Str) {
   check(editors[0].has_room_for(1, document), "room after documents are closed")
 }
 
+fn try_too_many_editors(port: net.Port) {
+  var editors = List.filled_by(4, _ => Editor(port, cats))
+  var late = Editor.connect(port)
+  late.send("dictionary", 0, cats)
+  check(late.read().starts_with(`{"type":"error","code":"busy"`), "an editor that doesn't fit")
+  for edit editor in editors {
+    check(editor.has_room_for(1, paragraphs("dog", 1)), "one that did")
+  }
+}
+
 fn with_server<E>(port: net.Port, flags: [Text], variables: [exec.EnvVar], work: fn() fails E) {
   program = Env.get("PROGRAM") else panic("PROGRAM isn't set")
   command = exec.any_program(program, ["--listen", "127.0.0.1:{port}"] + flags)
@@ -269,6 +279,16 @@ fn main() {
   })
 
   small_memory = [exec.EnvVar { name: "STET_MEMORY", value: "256M" }]
-  document = paragraphs("cats".pad_end(1000), 1000)
-  with_server(port, [], small_memory, () => try_filling_memory(port, document))
+  with_server(port, [], small_memory, () => try_too_many_editors(port))
+
+  // The memory may go on text, on a few long lines, on underlines, or on tiny paragraphs.
+  text = "cats".pad_end(1000)
+  for document in [
+    paragraphs(text, 1000),
+    paragraphs(text, 16_000),
+    paragraphs("x ".repeat(500), 500),
+    paragraphs("x", 50_000),
+  ] {
+    with_server(port, [], small_memory, () => try_filling_memory(port, document))
+  }
 }
