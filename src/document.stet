@@ -13,14 +13,15 @@ pub data Report { paragraph: Size, findings: List<Finding> }
 // Roughly the bytes that it takes to keep, or to check, a paragraph. Even an empty one takes some.
 pub fn weight_of(paragraph: Str) -> Int { paragraph.size + 64 }
 
+// Its bulk is Frozen, because that's the only memory that `config.has_memory_for_growth` counts.
 pub type Document {
-  pub readonly paragraphs: List<Paragraph>,
+  pub readonly paragraphs: Frozen<List<Paragraph>>,
   pub readonly weight: Int,  // of all its paragraphs
   pub readonly unit: Unit,
   pub readonly schedule: Schedule,
 
   // For each paragraph, the findings that have been reported and not withdrawn.
-  pub readonly underlines: List<List<Span>>,
+  pub readonly underlines: List<Frozen<List<Span>>>,
 
   // How many more paragraphs the editor will take, if it sets a limit. Without one, the reports
   // that are already in the network's buffers reach it ahead of those for a new screen.
@@ -97,12 +98,12 @@ pub fn Document.new(
   claim result.unit == unit and result.credit == credit
   claim result.weight == paragraphs.sum(text => text.size + 64)
 
-  underlines = List.filled(paragraphs.size, List<Span>())
+  underlines = List.filled(paragraphs.size, Frozen.of(List<Span>()))
   weight = paragraphs.sum(paragraph => weight_of(paragraph))
   Document {
     schedule: Schedule(paragraphs.size, screen),
     underlines,
-    paragraphs,
+    paragraphs: Frozen.of(paragraphs),
     weight,
     unit,
     credit,
@@ -210,7 +211,7 @@ pub fn Document.check_next(edit self, lexicon: Lexicon) -> Report {
   @schedule.mark_checked(paragraph)
   if @credit is some(left) { @credit = left - 1 }
   report = Report { paragraph, findings: findings.locate(text, spans, @unit) }
-  @underlines[paragraph] = spans
+  @underlines[paragraph] = Frozen.of(spans)
   report
 }
 
@@ -260,7 +261,8 @@ pub fn Document.withdraw(edit self, paragraph: Size, lexicon: Lexicon) -> List<F
   text = @paragraphs[paragraph].char_list()
   cured = @underlines[paragraph].filter(span => lexicon.is_personal(text[span.start..span.end]))
   if cured.is_empty() { return [] }
-  @underlines[paragraph].retain(span => not lexicon.is_personal(text[span.start..span.end]))
+  left = @underlines[paragraph].filter(span => not lexicon.is_personal(text[span.start..span.end]))
+  @underlines[paragraph] = Frozen.of(left)
   withdrawn = findings.locate(text, cured, @unit)
 
   // No underline that stays has the same finding as one that goes.

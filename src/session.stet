@@ -151,8 +151,11 @@ fn no_such_call(call: CallId) -> Refusal {
   Refusal(:no_such_call, "call {call} isn't checking a document")
 }
 
+// This leaves room to read the longest line, or an editor would be dropped before it was refused.
 fn check_memory() fails Refusal {
-  if not config.has_memory_for_growth() { fail Refusal(:busy, "the server is short of memory") }
+  if not config.has_memory_for_growth(3 * protocol.max_line_size) {
+    fail Refusal(:busy, "the server is short of memory")
+  }
 }
 
 fn Session.load(edit self, uploaded: Upload) -> Loaded {
