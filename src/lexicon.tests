@@ -37,12 +37,25 @@ test "a letter may gain a capital even if only its lower case has a composed for
   expect listing("μαΐου").likes("ΜΑΪ\u{301}ΟΥ")
 }
 
-// NOTES.md has this as an open question.
-test "an accent that a rule adds to its stem's last letter is only accepted uncomposed" {
-  stem = protocol.Stem { word: "cafe", flags: "A" }
-  rule = protocol.Rule { flag: 'A', add: "\u{301}" }
-  lexicon = Lexicon(Frozen.of(upload.load(protocol.Upload { stems: [stem], suffixes: [rule] })))
-  expect lexicon.likes("cafe\u{301}") and not lexicon.likes("café")
+fn with_affix(word: Str, add: Str, first_letter: Str? = none) -> Lexicon {
+  stems: List<protocol.Stem> = [protocol.Stem { word, flags: "A" }]
+  rule = protocol.Rule { flag: 'A', strip: first_letter else "", add }
+  sent = if first_letter is none {
+    protocol.Upload { stems, suffixes: [rule] }
+  } else {
+    protocol.Upload { stems, prefixes: [rule] }
+  }
+
+  Lexicon(Frozen.of(upload.load(sent)))
+}
+
+test "what a rule adds may compose with its stem, or change places with its accents" {
+  expect with_affix("cafe", "\u{301}").likes(each("cafe\u{301}", "café", "Cafe\u{301}", "CAFÉ"))
+  expect with_affix("가", "\u{11ab}다").likes("간다") and with_affix("lê", "\u{323}").likes("lệ")
+
+  // NFC puts an Arabic vowel ahead of the mark that doubles its letter.
+  expect with_affix("رب\u{651}", "\u{64e}").likes("رب\u{64e}\u{651}")
+  expect with_affix("ش\u{64e}مس", "الش\u{651}", "ش").likes("الش\u{64e}\u{651}مس")
 }
 
 test "a personal word may gain capitals, but no affixes" {
