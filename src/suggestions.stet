@@ -15,6 +15,7 @@ pub fn corrections(lexicon: Lexicon, word: [Char], limit: Size) -> List<List<Cha
   claim every offered in result { words.is_word(offered) and lexicon.accepts(offered) }
   claim result.size <= limit
   claim not result.has(writing.normalize(word))
+  claim every offered in result { writing.normalize(offered) != writing.normalize(word) }
 
   written = writing.normalize(word)
   var offers = List<List<Char>>()

@@ -88,3 +88,63 @@ test "the corrections are the model's, in its order and with its capitals" (
   offered = corrections(lexicon, encoding.apply(typo).char_list(), 1000)
   expect offered.map(offer => Text.from_chars(offer)) == model_words.corrections(known, typo)
 }
+
+// ## Affixes that compose with their stems
+
+// Each row has two letters, and three characters that NFC may merge into them or reorder.
+const scripts: List<Text> = [
+  "eu\u{302}\u{301}\u{323}",
+  "\u{1100}가\u{1161}\u{11ab}\u{11af}",
+  "اب\u{651}\u{64e}\u{654}",
+  "கஒ\u{bc6}\u{bbe}\u{bd7}",
+]
+
+type Script = Size where it < 4
+type Pick = Size where it < 5
+type Piece = (Pick?, Pick?, Pick?)
+type Cut = Size where it <= 2
+
+fn spell(script: Script, piece: Piece) -> List<Char> {
+  composed([piece.0, piece.1, piece.2].filter_map(at => scripts[script].char_list()[try at]))
+}
+
+fn composed(word: [Char]) -> List<Char> { unicode.nfc(Text.from_chars(word)).char_list() }
+
+test "a built word is accepted and offered as NFC writes it" (
+  script: Script,
+  stem: (Piece, Piece),
+  prefix: (Cut, Piece),
+  suffix: (Cut, Piece),
+  combines: Bool,
+  noise: Piece,
+) {
+  word = composed(spell(script, stem.0) + spell(script, stem.1))
+  (start, end) = (word.first_items(prefix.0), word.last_items(suffix.0))
+  before = Rule { flag: 'X', strip: start, add: spell(script, prefix.1), condition: [], combines }
+  after = Rule { ..before, strip: end, add: spell(script, suffix.1) }
+  lexicon =
+    Lexicon(Frozen.of(dictionary.Dictionary([Stem { word, flags: ['X'] }], [before], [after])))
+
+  suffixed = word[..word.size - end.size] + after.add
+  both = before.add + (suffixed.strip_prefix(start) else word[start.size..])
+  var forms = Set.of([word, composed(suffixed), composed(before.add + word[start.size..])])
+  if combines { forms.add(composed(both)) }
+
+  for form in forms.keys() + [both] {
+    typos = [
+      form,
+      form.reversed(),
+      form + spell(script, noise),
+      form.first_items(2).list(),
+      form.last_items(2).list(),
+    ]
+    for typed in typos.filter(words.is_word) {
+      expect lexicon.accepts(typed) == forms.has(composed(typed))
+      near = forms.filter(
+        known => words.is_word(known)
+          and similarity.plain_edits(known, composed(typed)) is some(1 | 2)
+      )
+      expect corrections(lexicon, typed, 5).sorted() == near.keys().sorted()
+    }
+  }
+}
