@@ -5,7 +5,7 @@ SPEC.md is a short brief, so these were decided without its owner.
 - **Is "The" listed if "the" is?** Read strictly it isn't, but then every sentence would begin with an underline. So a word may also be capitalized, or written in capitals. It never works the other way: "Paris" doesn't allow "paris".
 - **Who owns a personal word, and for how long?** The brief has no accounts and no storage. So a dictionary and personal words belong to one connection, and end with it. The editor keeps the writer's words, and adds them again when it reconnects.
 - **What happens when the writer types?** The brief has no edits. The editor opens another checking call for the text that changed.
-- **May a rule add a bare accent?** A rule that adds only U+0301 to "cafe" builds a word that's accepted as "e" followed by the accent, but underlined when it's written with "é". That falls short of the rule on accents below. Mending it means matching stems, rules and conditions uncomposed, which changes what one character of a condition is. Until that's decided, write such a rule to strip "e" and add "é".
+- **May a rule strip or test part of a letter?** A rule may add a bare accent, but `strip` and `condition` see composed characters. So stripping U+0301 doesn't apply to "café", and the rule has to strip "é" and add "e". The alternative is to match them uncomposed, which suits Korean rules written in jamo, but then "[éè]" no longer tests one character.
 
 ## Rules that must always hold
 1. A word is accepted only if it's listed, in the dictionary or by me, or can be built by rules that its stem allows. Every other word is underlined.

@@ -1,5 +1,6 @@
 // The stems and rules that an editor has uploaded, and the words that they make.
 import ./affixes { Flag, Rule, Rules }
+import ./seams { Seams }
 
 // A word that's listed twice is two stems, and a form can't take a flag from each.
 pub data Stem { word: List<Char>, flags: List<Flag> }
@@ -8,6 +9,7 @@ pub type Dictionary {
   pub readonly stems: List<Stem>,
   pub readonly prefixes: Rules,
   pub readonly suffixes: Rules,
+  pub readonly seams: Seams,
   by_word: Map<List<Char>, List<Stem>>,
 }
   claim every stem in @stems { @by_word.get(stem.word) is some(group) and group.has(stem) }
@@ -24,7 +26,14 @@ pub fn Dictionary.new(
   claim result.prefixes.all == prefixes and result.suffixes.all == suffixes
 
   by_word = stems.group_by(stem => stem.word)
-  Dictionary { stems, prefixes: Rules(prefixes), suffixes: Rules(suffixes), by_word }
+  has_attaching_stem = stems.any(stem => seams.has_attaching(stem.word))
+  Dictionary {
+    seams: Seams(has_attaching_stem, prefixes, suffixes),
+    stems,
+    prefixes: Rules(prefixes),
+    suffixes: Rules(suffixes),
+    by_word,
+  }
 }
 
 // ## What a stem builds

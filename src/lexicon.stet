@@ -19,8 +19,14 @@ pub spec fn Lexicon.knows(self, word: [Char]) -> Bool {
   @personal.has(word) or @dictionary.builds(word)
 }
 
+pub spec fn Lexicon.builds_uncomposed(self, word: [Char]) -> Bool {
+  any encoding in @dictionary.seams.encodings(word) { @dictionary.builds(encoding) }
+}
+
 pub spec fn Lexicon.allows(self, word: [Char]) -> Bool {
-  @knows(word) or any reading in writing.readings(word) { @knows(reading) }
+  opaque
+  @knows(word)
+    or any reading in writing.readings(word) { @knows(reading) or @builds_uncomposed(reading) }
 }
 
 pub spec fn Lexicon.allows_as_personal(self, word: [Char]) -> Bool {
@@ -39,6 +45,12 @@ fn Lexicon.has(self, word: [Char]) -> Bool {
   @dictionary.has(word) or @personal.has(word)
 }
 
+fn Lexicon.has_uncomposed(self, word: [Char]) -> Bool {
+  claim result == @builds_uncomposed(word)
+
+  @dictionary.seams.encodings(word).any(encoding => @dictionary.has(encoding))
+}
+
 pub fn Lexicon.accepts(self, word: [Char]) -> Bool {
   claim result == @allows(word)
 
@@ -46,7 +58,9 @@ pub fn Lexicon.accepts(self, word: [Char]) -> Bool {
   claim if every c in word { 'a' <= c <= 'z' } { result == @knows(word) }
 
   // Most words are known as they're written, which saves working out their readings.
-  @has(word) or writing.readings(word).any(reading => reading != word and @has(reading))
+  @has(word)
+    or writing.readings(word)
+      .any(reading => (reading != word and @has(reading)) or @has_uncomposed(reading))
 }
 
 // Whether a personal word is enough to accept this one. That's quick, whatever the dictionary.

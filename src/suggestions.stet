@@ -14,16 +14,15 @@ pub fn corrections(lexicon: Lexicon, word: [Char], limit: Size) -> List<List<Cha
   // **Corrections.** The search only proposes, and each one is checked before it's offered.
   claim every offered in result { words.is_word(offered) and lexicon.accepts(offered) }
   claim result.size <= limit
-  claim not result.has(writing.normalize(word))
   claim every offered in result { writing.normalize(offered) != writing.normalize(word) }
 
   written = writing.normalize(word)
   var offers = List<List<Char>>()
   for form in ranked_forms(lexicon, fold(written)) {
     if offers.size == limit { break }
-    recased = writing.with_casing(form, writing.casing_of(written))
+    recased = writing.normalize(writing.with_casing(form, writing.casing_of(written)))
     offer = if lexicon.accepts(recased) { recased } else { form }
-    if offer == written or offers.has(offer) { continue }
+    if writing.normalize(offer) == written or offers.has(offer) { continue }
     if words.is_word(offer) and lexicon.accepts(offer) { offers.push(offer) }
   }
 
@@ -70,15 +69,16 @@ fn visit_candidates(lexicon: Lexicon, typo: [Char], visit: fn([Char])) {
 
   prefixes = families_of(lexicon.dictionary.prefixes.all)
   suffixes = families_of(lexicon.dictionary.suffixes.all)
+  seams = lexicon.dictionary.seams
   letters = Set.of(typo)
   for stem in lexicon.dictionary.stems {
     // Every form keeps this part of its stem, and each letter there that the typo lacks takes an
     // edit. That rules out most stems before any form is built.
     start = longest_strip(stem, prefixes)
     end = stem.word.size - longest_strip(stem, suffixes)
-    kept = stem.word.slice(start, end) else []
+    kept = seams.untouched(stem.word.slice(start, end) else [])
     if kept.count(c => not letters.has(fold_char(c))) > max_edits { continue }
-    visit_forms(stem, prefixes, suffixes, visit)
+    visit_forms(stem, prefixes, suffixes, form => seams.with_composed(form, visit))
   }
 }
 
