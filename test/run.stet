@@ -1,67 +1,12 @@
 // Tries the built server, for what a simulation can't show: real sockets, the largest messages, and
 // work that takes time. It's given the program's path in PROGRAM, and a free port in PORT.
-import error
-import exec
 import json
 import net
 import settings
-import streams
 import tasks
-import unix
+import ./harness { Editor, cats, check, paragraphs, with_server }
 
 const max_line_size = 16 << 20
-
-type Editor { socket: net.Conn, lines: streams.LineReader }
-
-fn Editor.connect(port: net.Port) -> Editor {
-  Editor { socket: net.connect("127.0.0.1", port), lines: streams.LineReader.new(64 << 20) }
-}
-
-fn Editor.new(port: net.Port, dictionary: Str) -> Editor {
-  var editor = Editor.connect(port)
-  editor.send("dictionary", 0, dictionary)
-  _ = editor.read_until("loaded")
-  editor
-}
-
-fn Editor.send(self, kind: Str, call: Int, fields: Str) {
-  @socket.add("\{\"type\":\"{kind}\",\"call\":{call},{fields}}\n")
-}
-
-fn Editor.read(edit self) -> Text {
-  if not @socket.next_line(edit @lines) { panic("the server closed the connection") }
-  @lines.line().utf8_lossy()
-}
-
-// Returns how many findings arrive before a reply of this kind.
-fn Editor.read_until(edit self, kind: Str) -> Int {
-  var findings = 0
-  loop {
-    reply = @read()
-    if reply.starts_with("\{\"type\":\"{kind}\"") { return findings }
-    if reply.starts_with(`{"type":"error"`) { panic("refused: {reply}") }
-    findings += reply.count(`"word":`)
-  }
-}
-
-// Whether the connection ends before the check does.
-fn Editor.is_dropped(edit self) -> Bool {
-  while @socket.next_line(edit @lines) catch error.Error { cause: :gone, .. } { false } {
-    if @lines.line().starts_with(`{"type":"checked"`) { return false }
-  }
-
-  true
-}
-
-fn paragraphs(text: Str, count: Size) -> Text {
-  `"paragraphs":` + json.encode(List.filled(count, "{text}"))
-}
-
-fn check(is_right: Bool, what: Str) {
-  if not is_right { panic("wrong: {what}") }
-}
-
-const cats = `"stems":[{"word":"cat","flags":"S"}],"suffixes":[{"flag":"S","add":"s"}]`
 
 fn try_largest_dictionary(port: net.Port) {
   stems =
@@ -209,57 +154,6 @@ fn try_computing_with_pauses(port: net.Port) {
   }
 }
 
-// Checks a document, and returns false if the server says that it's busy.
-fn Editor.has_room_for(edit self, call: Int, document: Str) -> Bool {
-  @send("check", call, document)
-  if @read().contains("\"call\":{call},\"code\":\"busy\"") { return false }
-  _ = @read_until("checked")
-  true
-}
-
-// Four editors keep within their quotas, but together they ask for more memory than there is.
-fn try_filling_memory(port: net.Port, document: Str) {
-  var editors = List.filled_by(4, _ => Editor(port, cats)), opened = 0
-  while editors[opened % 4].has_room_for(opened, document) { opened += 1 }
-  check(opened >= 6, "only {opened} documents fit")
-
-  // Nobody has lost a document, and closing them makes room.
-  for call in 0..opened {
-    editors[call % 4].socket.add("\{\"type\":\"close\",\"call\":{call}}\n")
-    _ = editors[call % 4].read_until("closed")
-  }
-
-  check(editors[0].has_room_for(1, document), "room after documents are closed")
-}
-
-fn try_too_many_editors(port: net.Port) {
-  var editors = List.filled_by(4, _ => Editor(port, cats))
-  var late = Editor.connect(port)
-  late.send("dictionary", 0, cats)
-  check(late.read().starts_with(`{"type":"error","code":"busy"`), "an editor that doesn't fit")
-  for edit editor in editors {
-    check(editor.has_room_for(1, paragraphs("dog", 1)), "one that did")
-  }
-}
-
-fn with_server<E>(port: net.Port, flags: [Text], variables: [exec.EnvVar], work: fn() fails E) {
-  program = Env.get("PROGRAM") else panic("PROGRAM isn't set")
-  command = exec.any_program(program, ["--listen", "127.0.0.1:{port}"] + flags)
-  :started(server) = exec.start(command, exec.Start {
-    output: :pipe,
-    error: :inherit,
-    settings: variables,
-  }) else panic("the server didn't start")
-
-  if Exec.stream(server, :output)?.next() is none { panic("the server didn't start") }
-
-  work()
-
-  // On Windows, :term is a kill.
-  stopped = exec.stop(server, :term, 10s)
-  check(stopped is :exited(0) or Process.system() is :windows, "the exit after SIGTERM")
-}
-
 fn main() {
   port = settings.port("PORT") else panic("PORT isn't set")
   with_server(port, [], [], () => {
@@ -277,18 +171,4 @@ fn main() {
     try_computing_with_pauses(port)
     try_screen_above_slow_paragraph(port)
   })
-
-  small_memory = [exec.EnvVar { name: "STET_MEMORY", value: "256M" }]
-  with_server(port, [], small_memory, () => try_too_many_editors(port))
-
-  // The memory may go on text, on a few long lines, on underlines, or on tiny paragraphs.
-  text = "cats".pad_end(1000)
-  for document in [
-    paragraphs(text, 1000),
-    paragraphs(text, 16_000),
-    paragraphs("x ".repeat(500), 500),
-    paragraphs("x", 50_000),
-  ] {
-    with_server(port, [], small_memory, () => try_filling_memory(port, document))
-  }
 }

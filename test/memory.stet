@@ -1,0 +1,55 @@
+// Tries the built server with little memory, which it has to answer with `busy`.
+import exec
+import net
+import settings
+import ./harness { Editor, cats, check, paragraphs, with_server }
+
+// Checks a document, and returns false if the server says that it's busy.
+fn has_room_for(edit editor: Editor, call: Int, document: Str) -> Bool {
+  editor.send("check", call, document)
+  if editor.read().contains("\"call\":{call},\"code\":\"busy\"") { return false }
+  _ = editor.read_until("checked")
+  true
+}
+
+// Four editors keep within their quotas, but together they ask for more memory than there is.
+fn try_filling_memory(port: net.Port, document: Str) {
+  var editors = List.filled_by(4, _ => Editor(port, cats)), opened = 0
+  while has_room_for(edit editors[opened % 4], opened, document) { opened += 1 }
+  check(opened >= 6, "only {opened} documents fit")
+
+  // Nobody has lost a document, and closing them makes room.
+  for call in 0..opened {
+    editors[call % 4].socket.add("\{\"type\":\"close\",\"call\":{call}}\n")
+    _ = editors[call % 4].read_until("closed")
+  }
+
+  check(has_room_for(edit editors[0], 1, document), "room after documents are closed")
+}
+
+fn try_too_many_editors(port: net.Port) {
+  var editors = List.filled_by(4, _ => Editor(port, cats))
+  var late = Editor.connect(port)
+  late.send("dictionary", 0, cats)
+  check(late.read().starts_with(`{"type":"error","code":"busy"`), "an editor that doesn't fit")
+  for edit editor in editors {
+    check(has_room_for(edit editor, 1, paragraphs("dog", 1)), "one that did")
+  }
+}
+
+fn main() {
+  port = settings.port("PORT") else panic("PORT isn't set")
+  small_memory = [exec.EnvVar { name: "STET_MEMORY", value: "256M" }]
+  with_server(port, [], small_memory, () => try_too_many_editors(port))
+
+  // The memory may go on text, on a few long lines, on underlines, or on tiny paragraphs.
+  text = "cats".pad_end(1000)
+  for document in [
+    paragraphs(text, 1000),
+    paragraphs(text, 16_000),
+    paragraphs("x ".repeat(500), 500),
+    paragraphs("x", 50_000),
+  ] {
+    with_server(port, [], small_memory, () => try_filling_memory(port, document))
+  }
+}
