@@ -27,6 +27,27 @@ fn try_filling_memory(port: net.Port, document: Str) {
   check(has_room_for(edit editors[0], 1, document), "room after documents are closed")
 }
 
+// Uploads ever larger dictionaries, until one is refused.
+fn try_growing_dictionary(port: net.Port, dictionary: fn(Size) -> Text) {
+  var editor = Editor(port, cats), size: Size = 1000
+  loop {
+    editor.send("dictionary", 1, dictionary(size))
+    reply = editor.read()
+    if reply.contains(`"call":1,"code":"busy"`) { break }
+    check(reply.contains(`"loaded"`), "a dictionary of {size} got {reply}")
+    size += size / 2
+  }
+
+  check(size > 10_000, "a dictionary of only {size} was refused")
+  editor.send("suggest", 1, `"word":"a"`)
+  check(editor.read().contains(`"corrections"`), "corrections after a dictionary is refused")
+}
+
+fn stems(count: Size, length: Size) -> Text {
+  words = List.filled_by(count, n => "\{\"word\":\"w{n.zero_pad(length)}\",\"flags\":\"S\"}")
+  `"stems":[` + words.join(",") + "]"
+}
+
 fn try_too_many_editors(port: net.Port) {
   var editors = List.filled_by(4, _ => Editor(port, cats))
   var late = Editor.connect(port)
@@ -41,6 +62,7 @@ fn main() {
   port = settings.port("PORT") else panic("PORT isn't set")
   small_memory = [exec.EnvVar { name: "STET_MEMORY", value: "256M" }]
   with_server(port, [], small_memory, () => try_too_many_editors(port))
+  with_server(port, [], small_memory, () => try_growing_dictionary(port, size => stems(size, 6)))
 
   // The memory may go on text, on a few long lines, on underlines, or on tiny paragraphs.
   text = "cats".pad_end(1000)
