@@ -48,6 +48,14 @@ fn stems(count: Size, length: Size) -> Text {
   `"stems":[` + words.join(",") + "]"
 }
 
+fn rules(count: Size) -> Text {
+  condition = "x".repeat(32)
+  all = List
+    .filled_by(count / 2, n => "\{\"flag\":\"S\",\"add\":\"{n}\",\"condition\":\"{condition}\"}")
+    .join(",")
+  "\"stems\":[],\"prefixes\":[{all}],\"suffixes\":[{all}]"
+}
+
 fn try_too_many_editors(port: net.Port) {
   var editors = List.filled_by(4, _ => Editor(port, cats))
   var late = Editor.connect(port)
@@ -63,6 +71,8 @@ fn main() {
   small_memory = [exec.EnvVar { name: "STET_MEMORY", value: "256M" }]
   with_server(port, [], small_memory, () => try_too_many_editors(port))
   with_server(port, [], small_memory, () => try_growing_dictionary(port, size => stems(size, 6)))
+  with_server(port, [], small_memory, () => try_growing_dictionary(port, size => stems(size, 255)))
+  with_server(port, [], small_memory, () => try_growing_dictionary(port, rules))
 
   // The memory may go on text, on a few long lines, on underlines, or on tiny paragraphs.
   text = "cats".pad_end(1000)
