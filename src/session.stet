@@ -152,8 +152,8 @@ fn no_such_call(call: CallId) -> Refusal {
 }
 
 // This leaves room to read the longest line, or an editor would be dropped before it was refused.
-fn check_memory() fails Refusal {
-  if not config.has_memory_for_growth(3 * protocol.max_line_size) {
+fn check_memory(needed: Int = 0) fails Refusal {
+  if not config.has_memory_for_growth(needed + 3 * protocol.max_line_size) {
     fail Refusal(:busy, "the server is short of memory")
   }
 }
@@ -174,7 +174,7 @@ fn Session.load(edit self, uploaded: Upload) -> Loaded {
   // Their underlines would be out of date.
   if not @documents.is_empty() { fail Refusal(:documents_open, "close every document first") }
 
-  check_memory()
+  check_memory(upload.memory_to_load(uploaded))
   dictionary = offload.run(() => Frozen.of(upload.load(uploaded)))
   @lexicon = Lexicon(dictionary, @lexicon?.personal else Set())
   Loaded { stems: uploaded.stems.size }

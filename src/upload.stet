@@ -42,6 +42,19 @@ pub spec fn is_valid(upload: Upload) -> Bool {
     and every rule in upload.suffixes { is_valid_pattern(rule.condition) }
 }
 
+// Roughly the most bytes that loading takes, with the indexes and the copy into a Frozen.
+// test/memory.stet fails if this is too low.
+pub fn memory_to_load(upload: Upload) -> Int {
+  upload.stems.sum(stem => 600 + 24 * (stem.word.size + stem.flags.size))
+    + upload.prefixes.sum(memory_for_rule)
+    + upload.suffixes.sum(memory_for_rule)
+}
+
+fn memory_for_rule(rule: protocol.Rule) -> Int {
+  classes = min(rule.condition.size, max_condition_size)
+  800 + 250 * classes + 24 * (rule.strip.size + rule.add.size + rule.condition.size)
+}
+
 pub fn load(upload: Upload) -> Dictionary fails Refusal {
   // **The dictionary is the one that was sent,** and only a bad condition gets it refused.
   claim if succeeds { is_from(result, upload) }
