@@ -28,6 +28,7 @@ pub type Document {
   pub readonly credit: Size?,
 }
   claim @schedule.is_checked.size == @paragraphs.size and @underlines.size == @paragraphs.size
+  claim @weight == @paragraphs.sum(text => text.size + 64)
 
 // ## What has to be underlined
 

@@ -1,4 +1,5 @@
 // Compares a session with the plain model in model_server.tests.
+import runtime
 import ./model_server { Line, Model, Step, without_message }
 import ./model_words
 
@@ -85,4 +86,19 @@ test "a personal word counts once toward the quota" {
   expect session.refuses(1, :add_word(NewWord { word: "zork" })) is none
   expect session.refuses(1, :add_word(NewWord { word: "zork" })) is none
   expect session.refuses(1, :add_word(NewWord { word: "grue" })) == :over_quota
+}
+
+test "a server that's short of memory refuses what would add to it, and nothing else" {
+  var session = session_with(Quotas {})
+  check: Request = :check(Opening { paragraphs: ["teh"] })
+  expect session.refuses(1, check) is none
+
+  runtime.simulate_memory_shortage(true)
+  expect session.refuses(2, check) == :busy
+  expect session.refuses(2, :add_word(NewWord { word: "zork" })) == :busy
+  expect session.refuses(2, :suggest(Query { word: "teh" })) is none
+  expect session.refuses(1, :more(More { credit: 1 })) is none
+  expect session.refuses(1, :scroll(Scroll { screen: Screen { start: 0, end: 1 } })) is none
+  expect session.refuses(1, :close) is none
+  expect session.refuses(2, :dictionary(Upload { stems: [] })) == :busy
 }

@@ -33,6 +33,18 @@ fn try_largest_documents(port: net.Port) {
   check(editor.read().contains("over_quota"), "a document over the quota")
 }
 
+// The claims take these limits from the code, so only this says that they're README.md's.
+fn try_most_documents_and_words(port: net.Port) {
+  var editor = Editor(port, cats)
+  for n in 0..=100_000 { editor.send("add_word", 1, "\"word\":\"w{n}\"") }
+  for _ in 0..100_000 { _ = editor.read_until("added") }
+  check(editor.read().contains("over_quota"), "a personal word over the quota")
+
+  for call in 0..=1000 { editor.send("check", call, paragraphs("", 0)) }
+  for _ in 0..1000 { _ = editor.read_until("checked") }
+  check(editor.read().contains("over_quota"), "one document too many")
+}
+
 fn try_largest_paragraph(port: net.Port) {
   var editor = Editor(port, cats)
   editor.send("check", 1, paragraphs("x ".repeat(1 << 19), 1))
@@ -159,6 +171,7 @@ fn main() {
   with_server(port, [], [], () => {
     try_largest_dictionary(port)
     try_largest_documents(port)
+    try_most_documents_and_words(port)
     try_largest_paragraph(port)
     try_scroll_during_check(port)
     try_requests_during_slow_check(port)
