@@ -55,7 +55,9 @@ Each message is one line of JSON, with a `type` and a `call`. The editor numbers
 | Personal words | 100,000 |
 | A `word`, `flags`, `strip`, `add` or `condition` | 256 bytes |
 
-With 140,000 stems, a 3 MB document's first findings took about 30 ms, the rest 0.4 s, and a word's corrections 50 ms.
+When memory is short, a `dictionary`, `check` or `add_word` is refused as `busy`. The server may use all of the machine's memory, or what `STET_MEMORY` says, which should be at least `256M`. Personal words, unread requests and the underlines of paragraphs that aren't checked yet don't count toward `busy`. If those fill the memory, a connection is dropped.
+
+With 140,000 stems, a 3 MB document's first findings took about 30 ms, the rest 0.4 s, and a word's corrections 50 ms, or 0.3 s in Devanagari.
 
 ## What's proved
 These hold after any requests, in any order, for as long as the connection lasts.
@@ -64,7 +66,7 @@ These hold after any requests, in any order, for as long as the connection lasts
 - **Positions.** A finding has its word's text, and its start and end add up the widths of all the characters before them.
 - **Order.** The paragraph that's reported next is an unchecked one that's nearest to its screen, of all the documents with credit. It spends one credit, and there's a next one until all are checked or out of credit.
 - **The dictionary** has just the stems, rules and conditions that were uploaded. It has a word exactly when that's listed, or rules that one stem allows build it.
-- **Accepted words.** A word is accepted exactly when the dictionary or the personal words have it as it's written, or have one of its readings. Those are the word in Unicode's NFC, with straight apostrophes and no soft hyphens, and that word without the capitals that a writer may add. A word with no capitals has just one reading, and in ASCII a reading only ever lowers a letter.
+- **Accepted words.** A word is accepted exactly when the dictionary or the personal words have it as it's written, or have one of its readings. Those are the word in Unicode's NFC, with straight apostrophes and no soft hyphens, and that word without the capitals that a writer may add. A word with no capitals has just one reading, and in ASCII a reading only ever lowers a letter. Where an affix composes with its stem, a reading also counts if rules build it in another encoding. Such an encoding is checked to be the same word, on every call, and finding it is only tested.
 - **Requests.** Each one is either refused, or does what it asks to the dictionary, the personal words and the documents, and gets its reply. A refused one changes nothing, and is sent only its error. A request is refused exactly when it breaks a rule of the protocol or a quota, unless the server is short of memory.
 - **Corrections** are computed only for `suggest`. A word that replaces another is one whole word there, and doesn't run into its neighbors.
 
@@ -75,13 +77,11 @@ Each correction is checked to be one accepted word, and not the writer's own, be
 The proofs start at a decoded request, and stop where a session records a reply and hands it over to be sent. They don't say that a call never panics or always ends, and a panic ends only its own connection. Which characters are letters, and their cases and compositions, come from the tables of the `unicode` library.
 
 ## What's only tested
-- The JSON and its size limits, and that each reply is written to the socket, in order. Also that the server keeps checking between requests, and lets a screen go ahead of them.
+- The JSON and its size limits, and that each reply is written to the socket, in order. Also that the server keeps checking between requests, lets a screen go ahead of them, and notices a request after a slow paragraph.
 - Which characters make up a word, how wide each is in each unit, and that findings go from left to right.
 - That the corrections include every near word, their ranking and their capitals.
-- Which error code a refusal has.
+- Which error code a refusal has, the sizes of the quotas, and that a server that's full or short of memory says `busy`.
 - That an editor is sent the same bytes whatever other editors do.
 - Shutdown, and dropping a connection that stalls, doesn't read or computes for too long. The last is tried with a limit of one second.
 
-Generated sessions are compared with a plain model, reply for reply, both directly and over a simulated network with several editors at once. They have refused requests, capitals, apostrophes and uncomposed accents. test/run.stet tries the largest messages and 50 editors on the built server.
-
-Nothing tests the `busy` error, which a server sends when it's full or short of memory.
+Generated sessions are compared with a plain model, reply for reply, both directly and over a simulated network with several editors at once. They have refused requests, capitals, apostrophes and uncomposed accents. test/run.stet tries the largest messages and 50 editors on the built server, and test/memory.stet fills its memory.

@@ -32,6 +32,13 @@ test "capitals are read in other alphabets" {
   expect listing("ǅep").likes("ǄEP") and listing("ǆep").likes("ǅep")
 }
 
+// NOTES.md has these as open questions.
+test "capitals follow no one language, and hide a word's inner capital" {
+  expect not listing("ışık").likes("Işık") and not listing("kız").likes("KIZ")
+  expect not listing("straße").likes("STRASSE") and listing("this").likes("THİS")
+  expect not listing("O'Brien").likes("O'BRIEN")
+}
+
 test "a letter may gain a capital even if only its lower case has a composed form" {
   expect listing("ǰa").likes(each("J\u{30c}a", "J\u{30c}A"))
   expect listing("μαΐου").likes("ΜΑΪ\u{301}ΟΥ")
