@@ -310,6 +310,83 @@ test "a shutdown doesn't wait for an idle editor" with scenarios {
   })
 }
 
+// ## Capitals
+
+const names = `"stems":[{"word":"O'Brien"},{"word":"PhD"},{"word":"iPhone"},{"word":"straße"},`
+  + `{"word":"McDonald","flags":"M"},{"word":"NATO","flags":"M"}],`
+  + `"suffixes":[{"flag":"M","add":"'s"}]`
+
+fn load(dictionary: Str) {
+  expect send("a", `{"type":"dictionary","call":1,` + dictionary + "}")[0].contains("loaded")
+}
+
+// Returns where each finding in a reply starts and ends.
+fn places_in(reply: Str) -> List<(Int, Int)> {
+  heard = json.decode_strict<Heard>(reply) catch e { panic("{e}") }
+  match heard.reply.value {
+    :findings(report) | :withdrawn(report) => report.findings.map(found => (found.start, found.end))
+    else => panic("{reply} has no findings")
+  }
+}
+
+fn underlines(dictionary: Str, text: Str) -> List<(Int, Int)> {
+  load(dictionary)
+  places_in(send("a", `{"type":"check","call":2,"paragraphs":[` + json.quote(text) + "]}")[0])
+}
+
+test "a word with an inner capital may be written in capitals" with scenarios {
+  with_server(() => {
+    expect underlines(names, "O'BRIEN O’BRIEN MCDONALD'S NATO'S PHD IPHONE") == []
+  })
+}
+
+test "it may not lose a capital, gain just some, or take another stem's rule" with scenarios {
+  with_server(() => {
+    expect underlines(names, "Mcdonald mcdonald O'brien McDONALD PHD'S")
+      == [(0, 8), (9, 17), (18, 25), (26, 34), (35, 40)]
+  })
+}
+
+test "ß becomes SS and ı becomes I, but only in capitals" with scenarios {
+  with_server(() => {
+    dictionary = `"stems":[{"word":"straße"},{"word":"kız"},{"word":"ışık"},`
+      + `{"word":"Fuß","flags":"P"}],`
+      + `"suffixes":[{"flag":"P","strip":"uß","add":"üße","condition":"uß"}]`
+    expect underlines(dictionary, "STRASSE STRAẞE FÜSSE KIZ Işık strasse Strasse kiz")
+      == [(30, 37), (38, 45), (46, 49)]
+  })
+}
+
+test "two stems that look alike in capitals don't pool their flags" with scenarios {
+  with_server(() => {
+    dictionary = `"stems":[{"word":"PhD","flags":"P"},{"word":"phd","flags":"S"}],`
+      + `"prefixes":[{"flag":"P","add":"post"}],"suffixes":[{"flag":"S","add":"s"}]`
+    expect underlines(dictionary, "POSTPHD PHDS POSTPHDS") == [(13, 21)]
+  })
+}
+
+test "a personal word withdraws its underlines in capitals too" with scenarios {
+  with_server(() => {
+    expect underlines(names, "MCFLY McFly Mcfly mcfly").size == 4
+    replies = send("a", `{"type":"add_word","call":3,"word":"McFly"}`)
+    expect replies.size == 2 and places_in(replies[0]) == [(0, 5), (6, 11)]
+  })
+}
+
+test "a correction doesn't undo the writer's capitals" with scenarios {
+  with_server(() => {
+    load(names)
+    (word, offers) = each(
+      ("MCDONLD", `["MCDONALD"]`),
+      ("STRASE", `["STRASSE"]`),
+      ("strase", `["straße"]`),
+      ("mcdonald", `["McDonald","McDonald's"]`),
+    )
+    expect send("a", `{"type":"suggest","call":2,"word":` + json.quote(word) + "}")
+      == [`{"type":"corrections","call":2,"words":` + offers + "}"]
+  })
+}
+
 // ## Whole conversations
 
 type Script { dictionary: model_words.Dictionary, steps: List<Step> } where steps.size <= 12
