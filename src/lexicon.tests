@@ -1,3 +1,5 @@
+import unicode
+import ./affixes { Rule }
 import ./model_words { Capitals, Encoding, Word }
 import ./protocol
 import ./samples { english }
@@ -32,11 +34,19 @@ test "capitals are read in other alphabets" {
   expect listing("ǅep").likes("ǄEP") and listing("ǆep").likes("ǅep")
 }
 
-// NOTES.md has these as open questions.
-test "capitals follow no one language, and hide a word's inner capital" {
-  expect not listing("ışık").likes("Işık") and not listing("kız").likes("KIZ")
-  expect not listing("straße").likes("STRASSE") and listing("this").likes("THİS")
-  expect not listing("O'Brien").likes("O'BRIEN")
+test "capitals follow no one language" {
+  expect listing("ışık").likes("Işık") and listing("kız").likes("KIZ")
+  expect listing("straße").likes("STRASSE") and listing("this").likes("THİS")
+}
+
+test "every letter may be put into capitals, whatever is beside it" {
+  for code in 0..0x20000 {
+    c = Char.of(u32(code)) else continue
+    if unicode.upper("{c}") == "{c}" { continue }
+    word = unicode.nfc("{c}X{c}x")
+    expect listing(word).likes(unicode.upper(word))
+    if unicode.title_char(c) != c { expect listing(word).likes("{unicode.title_char(c)}X{c}x") }
+  }
 }
 
 test "a letter may gain a capital even if only its lower case has a composed form" {
@@ -92,6 +102,79 @@ test "it accepts just the model's words, in any capitals and encoding" (
   for word in (known.keys() + model.near_misses() + [other.text()]).filter(model_words.is_word) {
     for written in Capitals.all.map(capitals => capitals.apply(word)) {
       expect lexicon.likes(encoding.apply(written)) == accepted.has(written)
+    }
+  }
+}
+
+// ## Letters that their capitals don't give back
+
+table Odd   | text: Str | in_capitals: Str | as_first: Str {
+  dotted    | "i"       | "I"              | "I"
+  dotless   | "ı"       | "I"              | "I"
+  capital   | "I"       | "I"              | "I"
+  s         | "s"       | "S"              | "S"
+  sharp     | "ß"       | "SS"             | "Ss"
+  big_sharp | "ẞ"       | "ẞ"              | "ẞ"
+  ligature  | "ﬁ"       | "FI"             | "Fi"
+  digraph   | "ǆ"       | "Ǆ"              | "ǅ"
+  ordinal   | "º"       | "º"              | "º"
+  dot_above | "\u{307}" | "\u{307}"        | "\u{307}"
+}
+
+type Piece = (Odd?, Odd?)
+type Cut = Size where it <= 2
+
+fn spell(pieces: [Piece]) -> List<Char> {
+  letters = pieces.flat_map(piece => [piece.0, piece.1].filter_map(letter => letter))
+  unicode.nfc(letters.map(letter => letter.text).join("")).char_list()
+}
+
+// Returns the word as it is, in capitals, and with a first capital.
+fn ways_to_write(word: [Char]) -> List<Text> {
+  letters = unicode.nfd(Text.from_chars(word))
+    .char_list()
+    .map(c => Odd.all.first_where(odd => odd.text == "{c}") else panic("it's in the table"))
+  var capitalized = letters.map(letter => letter.text)
+  if letters.first() is some(first) { capitalized[0] = first.as_first }
+  [letters.map(letter => letter.text), letters.map(letter => letter.in_capitals), capitalized].map(
+    parts => unicode.nfc(parts.join(""))
+  )
+}
+
+test "a word may gain Unicode's capitals, and is accepted in no other new way" (
+  stem: (Piece, Piece),
+  prefix: (Cut, Piece),
+  suffix: (Cut, Piece),
+  personal: (Piece, Piece),
+  combines: Bool,
+) {
+  word = spell([stem.0, stem.1])
+  (start, end) = (word.first_items(prefix.0), word.last_items(suffix.0))
+  before = Rule { flag: 'X', strip: start, add: spell([prefix.1]), condition: [], combines }
+  after = Rule { ..before, strip: end, add: spell([suffix.1]) }
+  stems = [dictionary.Stem { word, flags: ['X'] }]
+  var lexicon = Lexicon(Frozen.of(dictionary.Dictionary(stems, [before], [after])))
+  own = spell([personal.0, personal.1])
+  lexicon.add_personal(own)
+
+  suffixed = word[..word.size - end.size] + after.add
+  both = before.add + (suffixed.strip_prefix(start) else word[start.size..])
+  var known = [word, suffixed, before.add + word[start.size..], own].list()
+  if combines { known.push(both) }
+  forms = Set.of(known.map(writing.normalize))
+  spellings = Set.of(known.flat_map(form => ways_to_write(form)))
+
+  for right in (known + [both]).flat_map(form => ways_to_write(form)) {
+    for typed in [
+      right,
+      unicode.nfd(right),
+      right.replace("I", "İ"),
+      unicode.lower(right),
+      unicode.fold_full(right),
+      unicode.upper(unicode.lower(right)),
+    ] {
+      is_read_as_known = writing.readings(typed.char_list()).any(reading => forms.has(reading))
+      expect lexicon.likes(typed) == (spellings.has(unicode.nfc(typed)) or is_read_as_known)
     }
   }
 }

@@ -10,6 +10,7 @@ pub table Letter | text: Str {
   accented       | "é"
   capital        | "A"
   elided         | "b'a"
+  sharp          | "ß"
 }
 
 pub data Word { first: Letter, second: Letter?, third: Letter?, fourth: Letter? }
@@ -22,9 +23,9 @@ pub fn is_word(text: Str) -> Bool { text.split('\'').all(part => not part.is_emp
 
 // ## Ways of writing a word
 
-fn upper(text: Str) -> Text { text.replace("a", "A").replace("b", "B").replace("é", "É") }
+fn upper(text: Str) -> Text { text.upper_ascii().replace("é", "É").replace("ß", "SS") }
 
-fn lower(text: Str) -> Text { text.replace("A", "a").replace("B", "b").replace("É", "é") }
+fn lower(text: Str) -> Text { text.lower_ascii().replace("É", "é") }
 
 fn first_and_rest(text: Str) -> (Text, Text) {
   chars = text.char_list()
@@ -38,7 +39,7 @@ pub fn Capitals.apply(self, text: Str) -> Text {
   (first, rest) = first_and_rest(text)
   match self {
     :unchanged => text
-    :capitalized => upper(first) + rest
+    :capitalized => upper(first).replace("SS", "Ss") + rest
     :everywhere => upper(text)
     :nowhere => lower(text)
     :after_first => first + upper(rest)
@@ -65,10 +66,7 @@ pub fn Encoding.apply(self, text: Str) -> Text {
 pub fn spellings_of(known: Set<Text>) -> Set<Text> {
   var spellings = Set<Text>()
   for word in known {
-    (first, rest) = first_and_rest(word)
-    spellings.add(word)
-    if rest == lower(rest) { spellings.add(upper(word)) }
-    if rest != upper(rest) { spellings.add(upper(first) + rest) }
+    spellings.extend([word, upper(word), Capitals.capitalized.apply(word)])
   }
 
   spellings

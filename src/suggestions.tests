@@ -46,7 +46,7 @@ test "a form is found even if its rule strips most of the stem" {
 test "corrections keep the writer's capitals, and add those that are missing" {
   expect suggest("Teh", 1) == ["The"] and suggest("TEH", 1) == ["THE"]
   expect suggest("paris", 1) == ["Paris"] and suggest("tHe", 1) == ["the"]
-  expect suggest("MCFLY") == ["McFly"]
+  expect suggest("MCFLI") == ["MCFLY"] and suggest("MCFLY") == []
 }
 
 fn suggest_from(listed: Str, word: Str) -> List<Text> {
