@@ -42,6 +42,7 @@ Each message is one line of JSON, with a `type` and a `call`. The editor numbers
 
 - **A stem** has a `word` and `flags?`. Each character of `flags` allows the rules that have it as their `flag`.
 - **A rule** has a `flag`, `strip?`, `add`, `condition?` and `combines?`. If its end of a word meets the condition, it replaces `strip` with `add` there. In a condition, `.` is any character, `[abc]` is one of those, and `[^abc]` is any other. A word takes at most one suffix and then one prefix, and not both if either has `"combines":false`.
+- **Capitals.** A word may be put wholly into capitals, or gain a first one, so "O'Brien" allows "O'BRIEN" and "straße" allows "STRASSE". A dictionary names no language. So "THİS" passes for "this", and a correction in capitals writes i as I, even in Turkish.
 - **Order.** Paragraphs on screen come first, in all open documents, and then the others by their distance from their screen. A document without a `screen` is checked from the top.
 - **Positions** are within the paragraph as it was sent. The `unit` is `chars` (code points, the default), `utf8` or `utf16`.
 - **Credit** is how many paragraphs the server may report before it waits for `more`. Without it there's no limit, and what's already in the network's buffers arrives ahead of a new screen's findings. About a screenful keeps scrolling prompt.
@@ -66,7 +67,8 @@ These hold after any requests, in any order, for as long as the connection lasts
 - **Positions.** A finding has its word's text, and its start and end add up the widths of all the characters before them.
 - **Order.** The paragraph that's reported next is an unchecked one that's nearest to its screen, of all the documents with credit. It spends one credit, and there's a next one until all are checked or out of credit.
 - **The dictionary** has just the stems, rules and conditions that were uploaded. It has a word exactly when that's listed, or rules that one stem allows build it.
-- **Accepted words.** A word is accepted exactly when the dictionary or the personal words have it as it's written, or have one of its readings. Those are the word in Unicode's NFC, with straight apostrophes and no soft hyphens, and that word without the capitals that a writer may add. A word with no capitals has just one reading, and in ASCII a reading only ever lowers a letter. Where an affix composes with its stem, a reading also counts if rules build it in another encoding. Such an encoding is checked to be the same word, on every call, and finding it is only tested.
+- **Accepted words.** A word is accepted exactly when the dictionary or the personal words have it as it's written, or have one of its readings, or have a word that becomes it when capitals are added. The readings are the word in Unicode's NFC, with straight apostrophes and no soft hyphens, and that word with its capitals lowered a letter at a time. A word with no capitals has just one reading, and in ASCII a reading only ever lowers a letter. Where an affix composes with its stem, a reading also counts if rules build it in another encoding. Such an encoding is checked to be the same word, on every call, and finding it is only tested.
+- **Added capitals.** A word is accepted that way only if it's a personal word, a stem, or what one stem's own rules build, with a first capital or wholly in capitals. In ASCII that raises those letters and changes nothing else. Every such personal word is found. So is every such word of the dictionary, if adding capitals changes no letter apart from its case and accents, which is tested on Unicode's tables.
 - **Requests.** Each one is either refused, or does what it asks to the dictionary, the personal words and the documents, and gets its reply. A refused one changes nothing, and is sent only its error. A request is refused exactly when it breaks a rule of the protocol or a quota, unless the server is short of memory.
 - **Corrections** are computed only for `suggest`. A word that replaces another is one whole word there, and doesn't run into its neighbors.
 
@@ -79,6 +81,7 @@ The proofs start at a decoded request, and stop where a session records a reply 
 ## What's only tested
 - The JSON and its size limits, and that each reply is written to the socket, in order. Also that the server keeps checking between requests, lets a screen go ahead of them, and notices a request after a slow paragraph.
 - Which characters make up a word, how wide each is in each unit, and that findings go from left to right.
+- Which capitals a letter outside ASCII gains.
 - That the corrections include every near word, their ranking and their capitals.
 - Which error code a refusal has, the sizes of the quotas, and that a server that's full or short of memory says `busy`.
 - That an editor is sent the same bytes whatever other editors do.

@@ -1,6 +1,10 @@
 // The stems and rules that an editor has uploaded, and the words that they make.
+part dictionary_capitals
+
 import ./affixes { Flag, Rule, Rules }
+import ./outlines { Outlines, outline, outline_of }
 import ./seams { Seams }
+import ./writing
 
 // A word that's listed twice is two stems, and a form can't take a flag from each.
 pub data Stem { word: List<Char>, flags: List<Flag> }
@@ -11,11 +15,23 @@ pub type Dictionary {
   pub readonly suffixes: Rules,
   pub readonly seams: Seams,
   by_word: Map<List<Char>, List<Stem>>,
+  by_outline: Map<List<Char>, List<Size>>,  // places in `stems`
+  prefix_outlines: Outlines,
+  suffix_outlines: Outlines,
 }
   claim every stem in @stems { @by_word.get(stem.word) is some(group) and group.has(stem) }
   claim every word, group in @by_word {
     every stem in group { stem.word == word and @stems.has(stem) }
   }
+
+  claim every _, group in @by_outline {
+    every at in group { at < @stems.size }
+  }
+  claim every at in 0..@stems.size {
+    @by_outline.get(outline_of(@stems[at].word)) is some(group) and group.has(at)
+  }
+
+  claim @prefix_outlines.are_of(@prefixes.all) and @suffix_outlines.are_of(@suffixes.all)
 
 pub fn Dictionary.new(
   take stems: List<Stem>,
@@ -26,13 +42,17 @@ pub fn Dictionary.new(
   claim result.prefixes.all == prefixes and result.suffixes.all == suffixes
 
   by_word = stems.group_by(stem => stem.word)
+  by_outline = outlines.places_of(stems.map(stem => outline(stem.word)))
   has_attaching_stem = stems.any(stem => seams.has_attaching(stem.word))
   Dictionary {
     seams: Seams(has_attaching_stem, prefixes, suffixes),
+    prefix_outlines: Outlines(prefixes),
+    suffix_outlines: Outlines(suffixes),
     stems,
     prefixes: Rules(prefixes),
     suffixes: Rules(suffixes),
     by_word,
+    by_outline,
   }
 }
 

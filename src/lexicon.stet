@@ -4,14 +4,18 @@ import ./writing
 
 pub type Lexicon {
   pub readonly dictionary: Frozen<Dictionary>,
-  pub readonly personal: Set<List<Char>>,
+  pub readonly personal: Set<List<Char>> = Set(),
+  personal_capitalizations: Set<List<Char>> = Set(),
 }
+  claim every written: List<Char> {
+    @personal_capitalizations.has(written)
+      == any known in @personal { writing.capitalizations(known).has(written) }
+  }
 
-pub fn Lexicon.new(
-  take dictionary: Frozen<Dictionary>,
-  take personal: Set<List<Char>> = Set(),
-) -> Lexicon {
-  Lexicon { dictionary, personal }
+pub fn Lexicon.new(take dictionary: Frozen<Dictionary>) -> Lexicon { Lexicon { dictionary } }
+
+pub fn Lexicon.replace_dictionary(edit self, take dictionary: Frozen<Dictionary>) {
+  @dictionary = dictionary
 }
 
 // No rule applies to a personal word.
@@ -23,14 +27,22 @@ pub spec fn Lexicon.builds_uncomposed(self, word: [Char]) -> Bool {
   any encoding in @dictionary.seams.encodings(word) { @dictionary.builds(encoding) }
 }
 
+pub spec fn Lexicon.capitalizes_personal(self, word: [Char]) -> Bool {
+  any known in @personal { writing.capitalizations(known).has(writing.normalize(word)) }
+}
+
 pub spec fn Lexicon.allows(self, word: [Char]) -> Bool {
   opaque
   @knows(word)
-    or any reading in writing.readings(word) { @knows(reading) or @builds_uncomposed(reading) }
+    or (any reading in writing.readings(word) { @knows(reading) or @builds_uncomposed(reading) })
+    or @capitalizes_personal(word)
+    or @dictionary.has_capitalization(writing.normalize(word))
 }
 
 pub spec fn Lexicon.allows_as_personal(self, word: [Char]) -> Bool {
-  @personal.has(word) or any reading in writing.readings(word) { @personal.has(reading) }
+  @personal.has(word)
+    or (any reading in writing.readings(word) { @personal.has(reading) })
+    or @capitalizes_personal(word)
 }
 
 // Whether the two differ only in that this one may have more personal words.
@@ -51,6 +63,10 @@ fn Lexicon.has_uncomposed(self, word: [Char]) -> Bool {
   @dictionary.seams.encodings(word).any(encoding => @dictionary.has(encoding))
 }
 
+fn Lexicon.has_capitalization(self, written: [Char]) -> Bool {
+  @personal_capitalizations.has(written) or @dictionary.has_capitalization(written)
+}
+
 pub fn Lexicon.accepts(self, word: [Char]) -> Bool {
   claim result == @allows(word)
 
@@ -61,14 +77,17 @@ pub fn Lexicon.accepts(self, word: [Char]) -> Bool {
   @has(word)
     or writing.readings(word)
       .any(reading => (reading != word and @has(reading)) or @has_uncomposed(reading))
+    or @has_capitalization(writing.normalize(word))
 }
 
 // Whether a personal word is enough to accept this one. That's quick, whatever the dictionary.
 pub fn Lexicon.is_personal(self, word: [Char]) -> Bool {
   claim result == @allows_as_personal(word)
-  claim if result { @accepts(word) }
+  claim if result { @allows(word) }
 
-  @personal.has(word) or writing.readings(word).any(reading => @personal.has(reading))
+  @personal.has(word)
+    or writing.readings(word).any(reading => @personal.has(reading))
+    or @personal_capitalizations.has(writing.normalize(word))
 }
 
 // After a personal word is added, `is_personal` tells exactly which misspellings it has cured.
@@ -84,5 +103,7 @@ pub fn Lexicon.add_personal(edit self, word: [Char]) {
     @personal.has(known) == ((old @personal).has(known) or known == writing.normalize(word))
   }
 
-  @personal.add(writing.normalize(word))
+  plain = writing.normalize(word)
+  @personal_capitalizations.extend(writing.capitalizations(plain))
+  @personal.add(plain)
 }

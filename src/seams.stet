@@ -1,19 +1,14 @@
 // Stems and affixes are each in NFC, but a word that's put together from them may not be. "cafe"
 // and an acute accent make "café", and 가 and ㄴ다 make 간다. This finds the affixes in such a
 // word.
-import unicode
 import ./affixes { Rule }
-import ./writing
-
-fn is_mark(c: Char) -> Bool { unicode.category(c) is :nonspacing_mark | :spacing_mark }
+import ./writing { decomposed, is_mark }
 
 // Whether NFC may merge this into what comes before it, or move it there. Apart from marks, that's
 // Hangul's vowels and final consonants, and two vowels of Kirat Rai.
 fn can_attach(c: Char) -> Bool {
   is_mark(c) or c is '\u{1161}'..='\u{11c2}' | '\u{16d67}' | '\u{16d68}'
 }
-
-fn decomposed(word: [Char]) -> List<Char> { unicode.nfd(Text.from_chars(word)).char_list() }
 
 // These stay the same, and in order, whatever is put beside them.
 fn bare_letters(word: [Char]) -> List<Char> { decomposed(word).filter(c => not is_mark(c)) }

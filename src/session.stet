@@ -176,7 +176,12 @@ fn Session.load(edit self, uploaded: Upload) -> Loaded {
 
   check_memory(upload.memory_to_load(uploaded))
   dictionary = offload.run(() => Frozen.of(upload.load(uploaded)))
-  @lexicon = Lexicon(dictionary, @lexicon?.personal else Set())
+  if edit @lexicon is some(lexicon) {
+    lexicon.replace_dictionary(dictionary)
+  } else {
+    @lexicon = Lexicon(dictionary)
+  }
+
   Loaded { stems: uploaded.stems.size }
 }
 

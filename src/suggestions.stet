@@ -20,7 +20,7 @@ pub fn corrections(lexicon: Lexicon, word: [Char], limit: Size) -> List<List<Cha
   var offers = List<List<Char>>()
   for form in ranked_forms(lexicon, fold(written)) {
     if offers.size == limit { break }
-    recased = writing.normalize(writing.with_casing(form, writing.casing_of(written)))
+    recased = writing.with_casing(form, writing.casing_of(written))
     offer = if lexicon.accepts(recased) { recased } else { form }
     if writing.normalize(offer) == written or offers.has(offer) { continue }
     if words.is_word(offer) and lexicon.accepts(offer) { offers.push(offer) }

@@ -45,14 +45,14 @@ pub spec fn is_valid(upload: Upload) -> Bool {
 // Roughly the most bytes that loading takes, with the indexes and the copy into a Frozen.
 // test/memory.stet fails if this is too low.
 pub fn memory_to_load(upload: Upload) -> Int {
-  upload.stems.sum(stem => 600 + 24 * (stem.word.size + stem.flags.size))
+  upload.stems.sum(stem => 850 + 36 * stem.word.size + 24 * stem.flags.size)
     + upload.prefixes.sum(memory_for_rule)
     + upload.suffixes.sum(memory_for_rule)
 }
 
 fn memory_for_rule(rule: protocol.Rule) -> Int {
   classes = min(rule.condition.size, max_condition_size)
-  800 + 250 * classes + 24 * (rule.strip.size + rule.add.size + rule.condition.size)
+  1100 + 250 * classes + 36 * (rule.strip.size + rule.add.size) + 24 * rule.condition.size
 }
 
 pub fn load(upload: Upload) -> Dictionary fails Refusal {

@@ -36,6 +36,10 @@ pub fn normalize(word: [Char]) -> List<Char> {
   unicode.nfc(Text.from_chars(plain)).char_list()
 }
 
+pub fn decomposed(word: [Char]) -> List<Char> { unicode.nfd(Text.from_chars(word)).char_list() }
+
+pub fn is_mark(c: Char) -> Bool { unicode.category(c) is :nonspacing_mark | :spacing_mark }
+
 pub type Casing = uncapitalized | capitalized | all_capitals
 
 spec fn is_capital(c: Char) -> Bool { unicode.lower_char(c) != c }
@@ -54,7 +58,7 @@ pub fn casing_of(word: [Char]) -> Casing {
   claim (result is :all_capitals) == is_in_capitals(word)
   claim (result is :capitalized) == is_capitalized(word)
 
-  if not word.any(c => unicode.lower_char(c) != c) { return :uncapitalized }
+  if not has_capital(word) { return :uncapitalized }
   if word.size > 1 and not word.any(unicode.is_lower) { return :all_capitals }
   if unicode.lower_char(word[0]) != word[0] { :capitalized } else { :uncapitalized }
 }
@@ -163,11 +167,60 @@ pub proof fn encodings_are_read_alike(a: [Char], b: [Char]) {
   }
 }
 
-// Adds the capitals that a casing calls for.
+// ## Adding capitals
+
+pub fn upper_case(word: [Char]) -> List<Char> { unicode.upper(Text.from_chars(word)).char_list() }
+
+// A letter whose upper case is several keeps just one capital, so ﬁ becomes Fi.
+fn title_case(c: Char) -> List<Char> {
+  upper = upper_case([c])
+  if upper.size == 1 { return [unicode.title_char(c)] }
+  capital = upper.find_where(unicode.is_upper) else panic("it's the upper case of a letter")
+  upper[..capital + 1] + upper[capital + 1..].map(unicode.lower_char)
+}
+
+// Adds the capitals that a casing calls for, by Unicode's mapping for no particular language.
 pub fn with_casing(word: [Char], casing: Casing) -> List<Char> {
-  match casing {
-    :uncapitalized => word.list()
-    :capitalized => with_first(word, unicode.title_char)
-    :all_capitals => word.map(unicode.upper_char)
+  // In ASCII, it raises the first letter or all of them, and changes nothing else.
+  claim if every c in word { Int(c) < 128 } {
+    result.size == word.size and every at in 0..word.size {
+      result[at]
+        == if casing is :all_capitals or (casing is :capitalized and at == 0) {
+          word[at].upper_ascii()
+        } else {
+          word[at]
+        }
+    }
   }
+
+  if word.all(c => Int(c) < 128) {
+    return match casing {
+      :uncapitalized => word.list()
+      :capitalized => with_first(word, c => c.upper_ascii())
+      :all_capitals => word.map(c => c.upper_ascii())
+    }
+  }
+
+  // Some accents compose with only one case of a letter.
+  parts = decomposed(word)
+  normalize(match casing {
+    :uncapitalized => parts
+    :capitalized => parts.first_items(1).flat_map(title_case) + parts[min(1, parts.size)..]
+    :all_capitals => upper_case(parts)
+  })
+}
+
+pub fn has_capital(word: [Char]) -> Bool { word.any(c => unicode.lower_char(c) != c) }
+
+// Returns the word with a first capital, and wholly in capitals. `readings` can't always undo that,
+// as in "MCFLY" for "McFly" and "STRASSE" for "straße".
+pub fn capitalizations(word: [Char]) -> List<List<Char>> {
+  claim every written: List<Char> {
+    result.has(written)
+      == (has_capital(written)
+        and (written == with_casing(word, :capitalized)
+          or written == with_casing(word, :all_capitals)))
+  }
+
+  [with_casing(word, :capitalized), with_casing(word, :all_capitals)].filter(has_capital)
 }
