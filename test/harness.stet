@@ -29,14 +29,29 @@ pub fn Editor.read(edit self) -> Text {
 }
 
 // Returns how many findings arrive before a reply of this kind.
-pub fn Editor.read_until(edit self, kind: Str) -> Int {
-  var findings = 0
-  loop {
-    reply = @read()
-    if reply.starts_with("\{\"type\":\"{kind}\"") { return findings }
+pub fn Editor.read_until(edit self, kind: Str) -> Int { @read_on(@read(), kind) }
+
+// The same, but returns none if the first reply refuses this call as busy.
+pub fn Editor.read_unless_busy(edit self, call: Int, kind: Str) -> Int? {
+  first = @read()
+  if first.starts_with(`{"type":"error",` + "\"call\":{call},\"code\":\"busy\"") { return none }
+  @read_on(first, kind)
+}
+
+fn Editor.read_on(edit self, take first: Text, kind: Str) -> Int {
+  var findings = 0, reply = first
+  while not reply.starts_with("\{\"type\":\"{kind}\"") {
     if reply.starts_with(`{"type":"error"`) { panic("refused: {reply}") }
     findings += reply.count(`"word":`)
+    reply = @read()
   }
+
+  findings
+}
+
+pub fn Editor.close(edit self, call: Int) {
+  @socket.add("\{\"type\":\"close\",\"call\":{call}}\n")
+  _ = @read_until("closed")
 }
 
 // Whether the connection ends before the check does.

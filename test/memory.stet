@@ -7,9 +7,7 @@ import ./harness { Editor, cats, check, paragraphs, with_server }
 // Checks a document, and returns false if the server says that it's busy.
 fn has_room_for(edit editor: Editor, call: Int, document: Str) -> Bool {
   editor.send("check", call, document)
-  if editor.read().contains("\"call\":{call},\"code\":\"busy\"") { return false }
-  _ = editor.read_until("checked")
-  true
+  editor.read_unless_busy(call, "checked") is not none
 }
 
 // Four editors keep within their quotas, but together they ask for more memory than there is.
@@ -19,10 +17,7 @@ fn try_filling_memory(port: net.Port, document: Str) {
   check(opened >= 6, "only {opened} documents fit")
 
   // Nobody has lost a document, and closing them makes room.
-  for call in 0..opened {
-    editors[call % 4].socket.add("\{\"type\":\"close\",\"call\":{call}}\n")
-    _ = editors[call % 4].read_until("closed")
-  }
+  for call in 0..opened { editors[call % 4].close(call) }
 
   check(has_room_for(edit editors[0], 1, document), "room after documents are closed")
 }
