@@ -1,0 +1,119 @@
+// Makes the costliest request of each kind, one at a time, while a server fills up. Each has to be
+// carried out or refused as busy, and no editor may lose a document.
+import exec
+import net
+import settings
+import ./harness { Editor, cats, check, paragraphs, with_server }
+
+// An editor, and the calls of its open documents.
+type Writer { editor: Editor, calls: List<Int> = [] }
+
+// Opens a document without checking it, and returns its call, or none if the server is busy.
+fn Writer.open(edit self, document: Str) -> Int? {
+  call = 10 + @calls.size
+
+  // Without credit, an open document has no reply. So a later request shows that it has got none.
+  @editor.send("check", call, document + `,"credit":0`)
+  @editor.send("suggest", 1, `"word":"zzzzzz"`)
+  if @editor.read_unless_busy(call, "corrections") is none {
+    _ = @editor.read_until("corrections")
+    return none
+  }
+
+  @calls.push(call)
+  call
+}
+
+fn Writer.finish(edit self, call: Int) {
+  @editor.send("more", call, `"credit":1000000`)
+  _ = @editor.read_until("checked")
+}
+
+fn Writer.close_all(edit self) {
+  for call in replace(edit @calls, []) { @editor.close(call) }
+}
+
+// The most findings that one reply can have.
+fn densest_paragraph() -> Text { paragraphs("x ".repeat(1 << 19), 1) }
+
+// Its one stem has a million forms, which are all within two edits of "a".
+fn prolific_dictionary() -> Text {
+  letters = List.filled_by(1000, n => Char.of(u32(0x4e00 + n)) else panic("it's a character"))
+  rules = letters.map(letter => "\{\"flag\":\"X\",\"add\":\"{letter}\"}").join(",")
+  "\"stems\":[\{\"word\":\"a\",\"flags\":\"X\"}],\"prefixes\":[{rules}],\"suffixes\":[{rules}]"
+}
+
+// The memory may go on reading a request, decoding it, keeping it or checking it.
+fn try_costly_requests(edit writer: Writer) {
+  stems = List.filled(1_390_000, `{"word":""}`).join(",")
+  writer.editor.send("dictionary", 1, "\"stems\":[{stems}]")
+  check(writer.editor.read_unless_busy(1, "loaded") is none, "a dictionary that can't fit")
+
+  for document in [paragraphs(" ".repeat(1 << 20), 15), paragraphs(" ".repeat(12), 880_000)] {
+    _ = writer.open(document)
+    writer.close_all()
+  }
+
+  for document in [densest_paragraph(), paragraphs("X".repeat(1 << 20), 1)] {
+    if writer.open(document) is some(call) { writer.finish(call) }
+    writer.close_all()
+  }
+}
+
+// Opens ever smaller documents until a small one is refused, and only then has them checked.
+fn Writer.fill(edit self, paragraph: Str, most: Size) {
+  var count = most
+  while count > most / 16 {
+    if @open(paragraphs(paragraph, count)) is none { count /= 2 }
+  }
+
+  for call in copy @calls { @finish(call) }
+}
+
+fn try_filling(port: net.Port, paragraph: Str, most: Size) {
+  var writers = List.filled_by(3, _ => Writer { editor: Editor(port, cats) })
+  var asker = Editor(port, prolific_dictionary())
+  writers[0].finish(writers[0].open(densest_paragraph()) else panic("an empty server has room"))
+  try_costly_requests(edit writers[1])
+
+  writers[2].fill(paragraph, most)
+  check(writers[2].calls.size >= 2, "only {writers[2].calls.size} documents fit")
+  try_costly_requests(edit writers[1])
+  asker.send("suggest", 1, `"word":"a"`)
+  _ = asker.read_until("corrections")
+  writers[0].editor.send("add_word", 1, `"word":"x"`)
+  _ = writers[0].editor.read_unless_busy(1, "added")
+
+  for edit writer in writers { writer.close_all() }
+}
+
+// What each connection keeps for its paragraphs adds up, though no one request is large.
+fn try_many_full_editors(port: net.Port) {
+  words = List.filled_by(75_000, n => "\{\"word\":\"w{n}\"}")
+  dictionary = `"stems":[` + words.join(",") + "]"
+  var writers = List.filled_by(15, _ => Writer { editor: Editor(port, cats) })
+  for edit writer in writers[..12] {
+    writer.editor.send("dictionary", 1, dictionary)
+    _ = writer.editor.read_unless_busy(1, "loaded")
+    _ = writer.open(paragraphs("", 1 << 20))
+  }
+
+  for edit writer in writers[12..] {
+    for _ in 0..3 { _ = writer.open(paragraphs(" ".repeat(1 << 20), 15)) }
+  }
+
+  writers[14].fill("x ".repeat(500), 4000)
+  _ = writers[13].open(paragraphs(" ".repeat(1 << 20), 15))
+  for edit writer in writers { writer.close_all() }
+}
+
+fn main() {
+  port = settings.port("PORT") else panic("PORT isn't set")
+  small_memory = [exec.EnvVar { name: "STET_MEMORY", value: "256M" }]
+  for (paragraph, most) in [("x ".repeat(500), 8000), ("x ".repeat(16), 100_000)] {
+    with_server(port, [], small_memory, () => try_filling(port, paragraph, most))
+  }
+
+  more_memory = [exec.EnvVar { name: "STET_MEMORY", value: "1G" }]
+  with_server(port, [], more_memory, () => try_many_full_editors(port))
+}
