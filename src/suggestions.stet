@@ -17,16 +17,21 @@ pub fn corrections(lexicon: Lexicon, word: [Char], limit: Size) -> List<List<Cha
   claim every offered in result { writing.normalize(offered) != writing.normalize(word) }
 
   written = writing.normalize(word)
-  var offers = List<List<Char>>()
-  for form in ranked_forms(lexicon, fold(written)) {
-    if offers.size == limit { break }
-    recased = writing.with_casing(form, writing.casing_of(written))
-    offer = if lexicon.accepts(recased) { recased } else { form }
-    if writing.normalize(offer) == written or offers.has(offer) { continue }
-    if words.is_word(offer) and lexicon.accepts(offer) { offers.push(offer) }
+  best_forms(lexicon, written, limit)
+    .first_items(limit)
+    .filter_map(form => offer_for(lexicon, form, written))
+}
+
+// Returns a known word as it's offered in place of `written`, if it can be.
+fn offer_for(lexicon: Lexicon, form: [Char], written: [Char]) -> List<Char>? {
+  claim if result is some(offer) {
+    words.is_word(offer) and lexicon.accepts(offer) and writing.normalize(offer) != written
   }
 
-  offers
+  recased = writing.with_casing(form, writing.casing_of(written))
+  offer = if lexicon.accepts(recased) { recased } else { form.list() }
+  if writing.normalize(offer) == written { return none }
+  if words.is_word(offer) and lexicon.accepts(offer) { offer } else { none }
 }
 
 // Lowering alone would keep ς apart from Σ, and folding alone would keep İ apart from i.
@@ -34,23 +39,37 @@ fn fold_char(c: Char) -> Char { unicode.fold_char(unicode.lower_char(c)) }
 
 fn fold(word: [Char]) -> List<Char> { word.map(fold_char) }
 
-// Returns the known words that are near `typo`, whose case is folded. The best has the fewest
-// edits, then the fewest unshared letters, then the longest start in common.
-fn ranked_forms(lexicon: Lexicon, typo: [Char]) -> List<List<Char>> {
-  var near = Map<List<Char>, (Int, Int, Int)>()
+// The best has the fewest edits, then the fewest unshared letters, then the longest start in
+// common.
+type Rank { edits: Int, unshared: Int, start: Int, folded: List<Char>, form: List<Char> }
+
+Rank is Ordered
+
+// Returns the best known words near `written`, no two of which make the same offer. Rules may build
+// millions that are near, so it keeps only the best so far.
+fn best_forms(lexicon: Lexicon, written: [Char], limit: Size) -> List<List<Char>> {
+  typo = fold(written)
+  var best = List<(Rank, List<Char>)>()
   visit_candidates(lexicon, typo, form => {
     if (form.size - typo.size).abs() > max_edits { return }
     folded = fold(form)
     edits = similarity.edits_between(folded, typo, max_edits) else return
     unshared = similarity.unshared_letters(folded, typo)
-    near[form] = (edits, unshared, -folded.common_prefix(typo).size)
+    rank = Rank { edits, unshared, start: -folded.common_prefix(typo).size, folded, form }
+    at = best.partition_point(((other, _)) => other <= rank)
+    if at == limit or (at > 0 and best[at - 1].0 == rank) { return }
+    offer = offer_for(lexicon, form, written) else return
+    if best[..at].any(((_, other)) => other == offer) { return }
+    best.retain(((_, other)) => other != offer)
+    best.insert(at, (rank, offer))
+    best.truncate(limit)
   })
 
-  near.keys().sorted_by(form => (near[form], fold(form), form.list()))
+  best.map(((rank, _)) => rank.form)
 }
 
 // The rules that a flag allows at one end of a word, and the most that any of them strips.
-type Family { rules: List<Rule> = [], longest_strip: Size = 0 }
+type Family { rules: List<read Rule> = [], longest_strip: Size = 0 }
 
 fn families_of(rules: [Rule]) -> Map<Flag, Family> {
   var families = Map<Flag, Family>()

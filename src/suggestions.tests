@@ -80,13 +80,17 @@ test "the corrections are the model's, in its order and with its capitals" (
   word: Word,
   capitals: Capitals,
   encoding: Encoding,
+  few: Cut,
 ) {
   var lexicon = Lexicon(Frozen.of(upload.load(model.upload()))), known = model.forms()
   lexicon.add_personal(personal.text().char_list())
   known.add(personal.text())
   typo = capitals.apply(word.text())
-  offered = corrections(lexicon, encoding.apply(typo).char_list(), 1000)
-  expect offered.map(offer => Text.from_chars(offer)) == model_words.corrections(known, typo)
+  for limit in [few + 1, 1000] {
+    offered = corrections(lexicon, encoding.apply(typo).char_list(), limit)
+    expect offered.map(offer => Text.from_chars(offer))
+      == model_words.corrections(known, typo).first_items(limit)
+  }
 }
 
 // ## Affixes that compose with their stems
