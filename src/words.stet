@@ -1,8 +1,8 @@
 // Finds the words in a paragraph.
 import unicode
 
-// The characters from `start` up to `end`.
-pub data Span { start: Size, end: Size }
+// The characters from `start` up to `end`. A document may keep millions of these, so they're small.
+pub data Span { start: u32, end: u32 }
 
 // A letter, an accent or a digit. Variation selectors are marks too, but they follow emoji.
 fn is_word_char(c: Char) -> Bool {
@@ -37,7 +37,7 @@ pub spec fn is_word_at(text: [Char], span: Span) -> Bool {
 
 // Whether all of the text is one word.
 pub fn is_word(text: [Char]) -> Bool {
-  claim result == is_word_at(text, Span { start: 0, end: text.size })
+  claim result == (u32.of(text.size) is some(end) and is_word_at(text, Span { start: 0, end }))
 
   find(text) is [only] and only.start == 0 and only.end == text.size
 }
@@ -81,7 +81,7 @@ pub fn find(text: [Char]) -> List<Span> {
     if is_in_word(text, end) {
       has_letter = has_letter or unicode.is_letter(text[end])
     } else {
-      if has_letter { spans.push(Span { start, end }) }
+      if has_letter { spans.push(Span { start: u32(start), end: u32(end) }) }
       start = end + 1
       has_letter = false
     }
