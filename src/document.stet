@@ -1,6 +1,7 @@
 // An open document, and how far its check has got.
 import ./findings { Finding, Unit }
 import ./lexicon { Lexicon }
+import ./memory { Needs }
 import ./offload
 import ./schedule { Schedule, Screen }
 import ./words { Span }
@@ -17,6 +18,7 @@ pub fn weight_of(paragraph: Str) -> Int { paragraph.size + 64 }
 pub type Document {
   pub readonly paragraphs: Frozen<List<Paragraph>>,
   pub readonly weight: Int,  // of all its paragraphs
+  pub readonly needs: Needs,
   pub readonly unit: Unit,
   pub readonly schedule: Schedule,
 
@@ -26,6 +28,10 @@ pub type Document {
   // How many more paragraphs the editor will take, if it sets a limit. Without one, the reports
   // that are already in the network's buffers reach it ahead of those for a new screen.
   pub readonly credit: Size?,
+
+  // The schedule and the list of underlines keep changing, so they can't be Frozen. This is as
+  // large as they are, and is counted in their place.
+  stand_in: Frozen<List<u8>>,
 }
   claim @schedule.is_checked.size == @paragraphs.size and @underlines.size == @paragraphs.size
   claim @weight == @paragraphs.sum(text => text.size + 64)
@@ -90,6 +96,7 @@ pub fn Document.new(
   unit: Unit,
   screen: Screen,
   credit: Size?,
+  needs: Needs,
 ) -> Document {
   require screen.end <= paragraphs.size
 
@@ -104,8 +111,10 @@ pub fn Document.new(
   Document {
     schedule: Schedule(paragraphs.size, screen),
     underlines,
+    stand_in: Frozen.of(List.filled(9 * paragraphs.size, u8(0))),
     paragraphs: Frozen.of(paragraphs),
     weight,
+    needs,
     unit,
     credit,
   }

@@ -6,6 +6,7 @@ pub type Lexicon {
   pub readonly dictionary: Frozen<Dictionary>,
   pub readonly personal: Set<List<Char>> = Set(),
   personal_capitalizations: Set<List<Char>> = Set(),
+  pub readonly personal_weight: Int = 0,  // roughly the bytes that those two take
 }
   claim every written: List<Char> {
     @personal_capitalizations.has(written)
@@ -104,6 +105,8 @@ pub fn Lexicon.add_personal(edit self, word: [Char]) {
   }
 
   plain = writing.normalize(word)
-  @personal_capitalizations.extend(writing.capitalizations(plain))
+  capitalizations = writing.capitalizations(plain)
+  @personal_weight += (capitalizations + [plain]).sum(kept => 80 + 5 * kept.size)
+  @personal_capitalizations.extend(capitalizations)
   @personal.add(plain)
 }

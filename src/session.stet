@@ -5,6 +5,7 @@ import server/config
 import ./document { Document, Paragraph }
 import ./findings { Finding }
 import ./lexicon { Lexicon }
+import ./memory { Needs }
 import ./offload { Canceled }
 import ./protocol {
   CallId, Corrections, Loaded, More, NewWord, Opening, Query, Refusal, Reply, Request, Scroll,
@@ -151,13 +152,6 @@ fn no_such_call(call: CallId) -> Refusal {
   Refusal(:no_such_call, "call {call} isn't checking a document")
 }
 
-// This leaves room to read the longest line, or an editor would be dropped before it was refused.
-fn check_memory(needed: Int = 0) fails Refusal {
-  if not config.has_memory_for_growth(needed + 3 * protocol.max_line_size) {
-    fail Refusal(:busy, "the server is short of memory")
-  }
-}
-
 fn Session.load(edit self, uploaded: Upload) -> Loaded {
   claim if fails { identical(self, old self) }
   claim identical(self, Session { ..old self, lexicon: @lexicon })
@@ -174,7 +168,7 @@ fn Session.load(edit self, uploaded: Upload) -> Loaded {
   // Their underlines would be out of date.
   if not @documents.is_empty() { fail Refusal(:documents_open, "close every document first") }
 
-  check_memory(upload.memory_to_load(uploaded))
+  @check_memory(upload.memory_to_load(uploaded))
   dictionary = offload.run(() => Frozen.of(upload.load(uploaded)))
   if edit @lexicon is some(lexicon) {
     lexicon.replace_dictionary(dictionary)
@@ -191,28 +185,41 @@ fn check_screen(screen: Screen, paragraph_count: Size) fails Refusal {
   }
 }
 
-fn Session.open(edit self, call: CallId, take opening: Opening) -> Reply? fails Refusal {
+fn Session.open(edit self, call: CallId, take opening: Opening) -> Reply? {
   if @lexicon is none { fail no_dictionary() }
   Opening { paragraphs, unit, screen, credit } = take opening
   check_screen(screen, paragraphs.size)
 
-  opened = Document(paragraphs, unit, screen, credit.map(n => Size(n)))
-  @check_room_for(opened)
-  is_empty = opened.paragraphs.is_empty()
-  @documents[call] = opened
+  @check_quotas(paragraphs)
+  needs = offload.run(() => memory.needs_of(paragraphs))
+  @check_memory(needs.text + needs.underlines + @underlines_to_come(), needs.report)
+
+  is_empty = paragraphs.is_empty()
+  @documents[call] = Document(paragraphs, unit, screen, credit.map(n => Size(n)), needs)
   if is_empty { :checked } else { none }
 }
 
-fn Session.check_room_for(self, opened: Document) fails Refusal {
+fn Session.check_quotas(self, paragraphs: [Paragraph]) fails Refusal {
   if @documents.size >= @quotas.documents {
     fail Refusal(:over_quota, "only {@quotas.documents} documents can be open at once")
   }
 
-  if @documents.map((_, document) => document.weight).sum() + opened.weight > @quotas.weight {
+  weight = paragraphs.sum(paragraph => document.weight_of(paragraph))
+  if @documents.map((_, open) => open.weight).sum() + weight > @quotas.weight {
     fail Refusal(:over_quota, "the open documents can't be over {@quotas.weight} bytes in all")
   }
+}
 
-  check_memory()
+fn Session.underlines_to_come(self) -> Int {
+  @documents
+    .map((_, open) => if open.schedule.next() is none { 0 } else { open.needs.underlines })
+    .sum()
+}
+
+// This leaves room to report on any paragraph that's open, and counts the personal words.
+fn Session.check_memory(self, kept: Int = 0, passing: Int = 0) fails Refusal {
+  report = @documents.map((_, open) => open.needs.report).max() else 0
+  memory.check(kept + (@lexicon?.personal_weight else 0), max(passing, report))
 }
 
 // ## Corrections and personal words
@@ -239,15 +246,16 @@ fn Session.add_word(edit self, text: Str) {
     @lexicon is some(now) and old @lexicon is some(before) and now.extends(before)
   }
 
-  edit lexicon = @lexicon else fail no_dictionary()
+  lexicon = @lexicon else fail no_dictionary()
   word = one_word(text)
   if lexicon.personal.has(writing.normalize(word)) { return }
   if lexicon.personal.size >= @quotas.personal_words {
     fail Refusal(:over_quota, "there can be only {@quotas.personal_words} personal words")
   }
 
-  check_memory()
-  lexicon.add_personal(word)
+  @check_memory()
+  edit changed = @lexicon else panic("it was just read")
+  changed.add_personal(word)
 }
 
 fn Session.withdraw_underlines<E>(edit self, send: fn(CallId, take Reply) fails E)

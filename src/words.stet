@@ -35,6 +35,18 @@ pub spec fn is_word_at(text: [Char], span: Span) -> Bool {
     and any at in span.start..span.end { unicode.is_letter(text[at]) }
 }
 
+// Returns a quick upper bound on how many words a text has. "don't" counts as two.
+pub fn most_in(text: Str) -> Int {
+  var count = 0, was_in_word = false
+  for c in text.chars {
+    is_inside = is_word_char(c)
+    count += Int(is_inside and not was_in_word)
+    was_in_word = is_inside
+  }
+
+  count
+}
+
 // Whether all of the text is one word.
 pub fn is_word(text: [Char]) -> Bool {
   claim result == (u32.of(text.size) is some(end) and is_word_at(text, Span { start: 0, end }))

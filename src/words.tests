@@ -20,3 +20,8 @@ test "accents and soft hyphens stay in their word, and emoji stay out" {
   expect split("cafe\u{301} hy\u{ad}phen हिन्दी") == ["cafe\u{301}", "hy\u{ad}phen", "हिन्दी"]
   expect split("❤\u{fe0f}love😀you") == ["love", "you"]
 }
+
+test "a text never has more words than its quick count says" (pieces: List<Text>) {
+  text = pieces.join(each("", " a", "é'", "\u{301} "))
+  expect find(text.char_list()).size <= most_in(text)
+}

@@ -1,0 +1,38 @@
+// Decides whether there's memory for a request, before any is spent on it. A connection that runs
+// out is dropped with all its documents, so each estimate is of the most that a request can take.
+// The scripts in test/ fail if one is too low.
+import server/config
+import ./protocol { Refusal, max_line_size }
+import ./words
+
+// An editor has to be able to send the longest line, or it would be dropped before it was refused.
+const room_to_read = 3 * max_line_size
+
+pub fn busy() -> Refusal { Refusal(:busy, "the server is short of memory") }
+
+// `kept` is what will stay in use, and `passing` is what's needed for a moment, between reads.
+pub fn check(kept: Int, passing: Int = 0) fails Refusal {
+  if not config.has_memory_for_growth(kept + max(passing, room_to_read)) { fail busy() }
+}
+
+// The bytes that a document takes, if every word of it is underlined.
+pub data Needs {
+  text: Int = 0,
+  underlines: Int = 0,
+  report: Int = 0,  // to check its worst paragraph, or withdraw its underlines, and say so
+}
+
+pub fn needs_of(paragraphs: [Text]) -> Needs {
+  var needs = Needs {}
+  for paragraph in paragraphs {
+    count = words.most_in(paragraph)
+    needs.text += with_slack(paragraph.size) + 56
+    needs.underlines += with_slack(8 * count) + 64
+    needs.report = max(needs.report, 40 * paragraph.size + 140 * count)
+  }
+
+  needs
+}
+
+// The allocator rounds sizes up.
+fn with_slack(bytes: Int) -> Int { bytes + bytes / 8 }
