@@ -4,6 +4,7 @@ import ./lexicon { Lexicon }
 import ./memory { Needs }
 import ./offload
 import ./schedule { Schedule, Screen }
+import ./underlines { Underlines }
 import ./words { Span }
 
 pub type Paragraph = Text where it.size <= 1 << 20
@@ -23,15 +24,11 @@ pub type Document {
   pub readonly schedule: Schedule,
 
   // For each paragraph, the findings that have been reported and not withdrawn.
-  pub readonly underlines: List<Frozen<List<Span>>>,
+  pub readonly underlines: Underlines,
 
   // How many more paragraphs the editor will take, if it sets a limit. Without one, the reports
   // that are already in the network's buffers reach it ahead of those for a new screen.
   pub readonly credit: Size?,
-
-  // The schedule and the list of underlines keep changing, so they can't be Frozen. This is as
-  // large as they are, and is counted in their place.
-  stand_in: Frozen<List<u8>>,
 }
   claim @schedule.is_checked.size == @paragraphs.size and @underlines.size == @paragraphs.size
   claim @weight == @paragraphs.sum(text => text.size + 64)
@@ -45,7 +42,7 @@ pub spec fn is_misspelling(text: [Char], span: Span, lexicon: Lexicon) -> Bool {
 // Whether a paragraph's underlines are exactly its misspellings, or none if it isn't checked yet.
 pub spec fn Document.is_current_at(self, paragraph: Int, lexicon: Lexicon) -> Bool {
   0 <= paragraph < @paragraphs.size and every span: Span {
-    @underlines[paragraph].has(span)
+    @underlines.all()[paragraph].has(span)
       == (@schedule.is_checked[paragraph]
         and is_misspelling(@paragraphs[paragraph].char_list(), span, lexicon))
   }
@@ -57,7 +54,7 @@ pub spec fn Document.is_current(self, lexicon: Lexicon) -> Bool {
 }
 
 pub spec fn Document.has_underline(self, paragraph: Int, finding: Finding) -> Bool {
-  0 <= paragraph < @paragraphs.size and any span in @underlines[paragraph] {
+  0 <= paragraph < @paragraphs.size and any span in @underlines.all()[paragraph] {
     finding.is_at(@paragraphs[paragraph].char_list(), span, @unit)
   }
 }
@@ -67,7 +64,7 @@ pub spec fn Document.is_nearly_current_at(self, paragraph: Int, lexicon: Lexicon
   if not (0 <= paragraph < @paragraphs.size) { return false }
   text = @paragraphs[paragraph].char_list()
   every span: Span {
-    if @underlines[paragraph].has(span) {
+    if @underlines.all()[paragraph].has(span) {
       @schedule.is_checked[paragraph]
         and words.is_word_at(text, span)
         and (lexicon.allows_as_personal(text[span.start..span.end])
@@ -102,16 +99,14 @@ pub fn Document.new(
 
   claim result.paragraphs == paragraphs and result.schedule.screen == screen
   claim every is_checked in result.schedule.is_checked { not is_checked }
-  claim every spans in result.underlines { spans.is_empty() }
+  claim every spans in result.underlines.all() { spans.is_empty() }
   claim result.unit == unit and result.credit == credit
   claim result.weight == paragraphs.sum(text => text.size + 64)
 
-  underlines = List.filled(paragraphs.size, Frozen.of(List<Span>()))
   weight = paragraphs.sum(paragraph => weight_of(paragraph))
   Document {
     schedule: Schedule(paragraphs.size, screen),
-    underlines,
-    stand_in: Frozen.of(List.filled(9 * paragraphs.size, u8(0))),
+    underlines: Underlines(paragraphs.size),
     paragraphs: Frozen.of(paragraphs),
     weight,
     needs,
@@ -123,7 +118,7 @@ pub fn Document.new(
 pub spec fn Document.has_same_findings(self, before: Document) -> Bool {
   @paragraphs == before.paragraphs
     and @unit == before.unit
-    and @underlines == before.underlines
+    and @underlines.all() == before.underlines.all()
     and @schedule.is_checked == before.schedule.is_checked
 }
 
@@ -202,7 +197,7 @@ pub fn Document.check_next(edit self, lexicon: Lexicon) -> Report {
 
   // What's reported is remembered, so that it can be withdrawn.
   claim if succeeds {
-    @underlines == (old @underlines).with_item_at(
+    @underlines.all() == (old @underlines).all().with_item_at(
       result.paragraph,
       misspellings(@paragraphs[result.paragraph].char_list(), lexicon),
     )
@@ -221,7 +216,7 @@ pub fn Document.check_next(edit self, lexicon: Lexicon) -> Report {
   @schedule.mark_checked(paragraph)
   if @credit is some(left) { @credit = left - 1 }
   report = Report { paragraph, findings: findings.locate(text, spans, @unit) }
-  @underlines[paragraph] = Frozen.of(spans)
+  @underlines.set(paragraph, spans)
   report
 }
 
@@ -254,10 +249,10 @@ pub fn Document.withdraw(edit self, paragraph: Size, lexicon: Lexicon) -> List<F
 
   // **Withdrawing.** The underlines on personal words go and are reported, and all others stay.
   spec chars = (old @paragraphs)[paragraph].char_list()
-  spec before = (old @underlines)[paragraph]
+  spec before = (old @underlines).all()[paragraph]
   spec kept = before.filter(span => not lexicon.is_personal(chars[span.start..span.end]))
   spec gone = before.filter(span => lexicon.is_personal(chars[span.start..span.end]))
-  claim @underlines == (old @underlines).with_item_at(paragraph, kept)
+  claim @underlines.all() == (old @underlines).all().with_item_at(paragraph, kept)
   claim result == findings.locate(chars, gone, @unit)
   claim @differs_only_in_underlines(old self)
 
@@ -267,17 +262,18 @@ pub fn Document.withdraw(edit self, paragraph: Size, lexicon: Lexicon) -> List<F
 
   claim @has_lost(Report { paragraph, findings: result }, old self)
 
-  if @underlines[paragraph].is_empty() { return [] }
+  if @underlines.of(paragraph).is_empty() { return [] }
   text = @paragraphs[paragraph].char_list()
-  cured = @underlines[paragraph].filter(span => lexicon.is_personal(text[span.start..span.end]))
+  cured = @underlines.of(paragraph).filter(span => lexicon.is_personal(text[span.start..span.end]))
   if cured.is_empty() { return [] }
-  left = @underlines[paragraph].filter(span => not lexicon.is_personal(text[span.start..span.end]))
-  @underlines[paragraph] = Frozen.of(left)
+  left =
+    @underlines.of(paragraph).filter(span => not lexicon.is_personal(text[span.start..span.end]))
+  @underlines.set(paragraph, left)
   withdrawn = findings.locate(text, cured, @unit)
 
   // No underline that stays has the same finding as one that goes.
   prove every finding in withdrawn {
-    every stays in @underlines[paragraph] { not finding.is_at(text, stays, @unit) }
+    every stays in @underlines.all()[paragraph] { not finding.is_at(text, stays, @unit) }
   } by {
     if cured.first_where(span => finding.is_at(text, span, @unit)) is some(goes) {
       if finding.is_at(text, stays, @unit) {

@@ -52,6 +52,7 @@ pub fn withdraw_all<E>(
   claim transcript.sent.size >= (old transcript).sent.size
 
   for paragraph in 0..document.paragraphs.size {
+    invariant transcript.describes(call, document)
     invariant every done in 0..paragraph { document.is_current_at(done, lexicon) }
     invariant every later in paragraph..document.paragraphs.size {
       document.is_nearly_current_at(later, lexicon)
@@ -78,7 +79,13 @@ fn withdraw_at<E>(
   claim transcript.sent.size >= (old transcript).sent.size
   claim document.differs_only_in_underlines(old document)
   claim every other in 0..document.paragraphs.size {
-    other == paragraph or document.underlines[other] == (old document).underlines[other]
+    other == paragraph or document.underlines.all()[other] == (old document).underlines.all()[other]
+  }
+
+  claim every other in 0..document.paragraphs.size {
+    if other != paragraph and (old document).is_nearly_current_at(other, lexicon) {
+      document.is_nearly_current_at(other, lexicon)
+    }
   }
 
   findings = document.withdraw(paragraph, lexicon)

@@ -62,9 +62,9 @@ pub proof fn editor_shows_the_misspellings(
   prove is_reported == Fact.reported(paragraph).is_true_of(open)
   prove is_shown == open.has_underline(paragraph, finding)
   prove session.lexicon is some(lexicon) and open.is_current_at(paragraph, lexicon)
-  if open.underlines[paragraph].first_where(place => finding.is_at(text, place, open.unit))
+  if open.underlines.all()[paragraph].first_where(place => finding.is_at(text, place, open.unit))
       is some(underline) {
-    prove open.underlines[paragraph].has(underline)
+    prove open.underlines.all()[paragraph].has(underline)
     if finding.is_at(text, span, open.unit) {
       findings.finding_tells_its_word(finding, text, span, underline, open.unit)
     }
