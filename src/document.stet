@@ -8,6 +8,7 @@ import ./underlines { Underlines }
 import ./words { Span }
 
 pub type Paragraph = Text where it.size <= 1 << 20
+pub type Paragraphs = List<Paragraph> where it.size <= 1 << 20
 
 // Some of one paragraph's findings, from left to right.
 pub data Report { paragraph: Size, findings: List<Finding> }
@@ -17,7 +18,7 @@ pub fn weight_of(paragraph: Str) -> Int { paragraph.size + 64 }
 
 // Its bulk is Frozen, because that's the only memory that `config.has_memory_for_growth` counts.
 pub type Document {
-  pub readonly paragraphs: Frozen<List<Paragraph>>,
+  pub readonly paragraphs: Frozen<Paragraphs>,
   pub readonly weight: Int,  // of all its paragraphs
   pub readonly needs: Needs,
   pub readonly unit: Unit,
@@ -89,7 +90,7 @@ pub proof fn only_withdrawals_are_due(document: Document, before: Lexicon, after
 // ## Checking
 
 pub fn Document.new(
-  take paragraphs: List<Paragraph>,
+  take paragraphs: Frozen<Paragraphs>,
   unit: Unit,
   screen: Screen,
   credit: Size?,
@@ -107,7 +108,7 @@ pub fn Document.new(
   Document {
     schedule: Schedule(paragraphs.size, screen),
     underlines: Underlines(paragraphs.size),
-    paragraphs: Frozen.of(paragraphs),
+    paragraphs,
     weight,
     needs,
     unit,

@@ -1,6 +1,7 @@
 test "an editor may give any amount of credit" {
   // It takes 2^24 `more` requests to get here.
-  var document = Document(["a", "b"], :chars, Screen { start: 0, end: 0 }, 1 << 56, Needs {})
+  var document =
+    Document(Frozen.of(["a", "b"]), :chars, Screen { start: 0, end: 0 }, 1 << 56, Needs {})
   document.add_credit(u32.max_value())
   expect document.credit == 2
 }

@@ -55,12 +55,12 @@ test "a letter may gain a capital even if only its lower case has a composed for
 }
 
 fn with_affix(word: Str, add: Str, first_letter: Str? = none) -> Lexicon {
-  stems: List<protocol.Stem> = [protocol.Stem { word, flags: "A" }]
+  stems: Frozen<List<protocol.Stem>> = Frozen.of([protocol.Stem { word, flags: "A" }])
   rule = protocol.Rule { flag: 'A', strip: first_letter else "", add }
   sent = if first_letter is none {
-    protocol.Upload { stems, suffixes: [rule] }
+    protocol.Upload { stems, suffixes: Frozen.of([rule]) }
   } else {
-    protocol.Upload { stems, prefixes: [rule] }
+    protocol.Upload { stems, prefixes: Frozen.of([rule]) }
   }
 
   Lexicon(Frozen.of(upload.load(sent)))

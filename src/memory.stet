@@ -15,9 +15,8 @@ pub fn check(kept: Int, passing: Int = 0) fails Refusal {
   if not config.has_memory_for_growth(kept + max(passing, room_to_read)) { fail busy() }
 }
 
-// The bytes that a document takes, if every word of it is underlined.
+// The bytes that a document takes besides its text, if every word of it is underlined.
 pub data Needs {
-  text: Int = 0,
   underlines: Int = 0,
   report: Int = 0,  // to check its worst paragraph, or withdraw its underlines, and say so
 }
@@ -26,7 +25,6 @@ pub fn needs_of(paragraphs: [Text]) -> Needs {
   var needs = Needs {}
   for paragraph in paragraphs {
     count = words.most_in(paragraph)
-    needs.text += with_slack(paragraph.size) + 56
     needs.underlines += with_slack(8 * count) + 64
     needs.report = max(needs.report, 40 * paragraph.size + 140 * count)
   }

@@ -130,8 +130,8 @@ pub fn Model.take_step(edit self, step: Step) -> Exchange {
     }
     :upload_broken => {
       broken = protocol.Upload {
-        stems: [],
-        suffixes: [protocol.Rule { flag: 'x', add: "", condition: "[a" }],
+        stems: Frozen.of([]),
+        suffixes: Frozen.of([protocol.Rule { flag: 'x', add: "", condition: "[a" }]),
       }
 
       refused(
@@ -189,7 +189,7 @@ fn Model.open(
 ) -> Exchange {
   texts: List<Paragraph> =
     paragraphs.map(words => Paragraph(words.map(word => word.sent).join(separator)))
-  request: Request = :check(Opening { paragraphs: texts, unit, screen, credit })
+  request: Request = :check(Opening { paragraphs: Frozen.of(texts), unit, screen, credit })
   if @tabs.has(call) { return refused(call, request, :call_in_use) }
   if @forms is none { return refused(call, request, :no_dictionary) }
   if screen.end > paragraphs.size { return refused(call, request, :bad_request) }

@@ -164,12 +164,12 @@ fn Rule.upload(self, encoding: Encoding) -> protocol.Rule {
 
 pub fn Dictionary.upload(self) -> Upload {
   Upload {
-    stems: @stems.map(stem => protocol.Stem {
+    stems: Frozen.of(@stems.map(stem => protocol.Stem {
       word: @encoding.apply(stem.word.text()),
       flags: "x".repeat(Int(stem.has_x)) + "y".repeat(Int(stem.has_y)),
-    }),
-    prefixes: @prefixes.map(rule => rule.upload(@encoding)),
-    suffixes: @suffixes.map(rule => rule.upload(@encoding)),
+    })),
+    prefixes: Frozen.of(@prefixes.map(rule => rule.upload(@encoding))),
+    suffixes: Frozen.of(@suffixes.map(rule => rule.upload(@encoding))),
   }
 }
 

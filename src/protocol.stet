@@ -2,7 +2,7 @@
 // that it belongs to. The editor chooses those numbers, so calls can share a connection.
 import format { Flat }
 import json { Json }
-import ./document { Paragraph, Report }
+import ./document { Paragraphs, Report }
 import ./findings { Unit }
 import ./schedule { Screen }
 
@@ -12,13 +12,13 @@ pub type CallId = u32
 
 pub type ShortText = Text where it.size <= 256
 pub type Rules = List<Rule> where it.size <= 50_000
-pub type Paragraphs = List<Paragraph> where it.size <= 1 << 20
 pub type Limit = Int where 1 <= it <= 100
 
 // ## From the editor
 
 pub data Message is Json { call: CallId, request: Flat<Request> }
 
+// What can be large is Frozen, so that it's counted as memory in use, and is never copied.
 pub type Request =
   | dictionary(Upload)
   | check(Opening)
@@ -38,7 +38,11 @@ pub fn Request.starts_call(self) -> Bool {
   }
 }
 
-pub data Upload is Json { stems: List<Stem>, prefixes: Rules = [], suffixes: Rules = [] }
+pub data Upload is Json {
+  stems: Frozen<List<Stem>>,
+  prefixes: Frozen<Rules> = Frozen.of([]),
+  suffixes: Frozen<Rules> = Frozen.of([]),
+}
 
 // Each character of `flags` allows the rules that have it as their flag.
 pub data Stem { word: ShortText, flags: ShortText = "" }
@@ -52,7 +56,7 @@ pub data Rule {
 }
 
 pub data Opening {
-  paragraphs: Paragraphs,
+  paragraphs: Frozen<Paragraphs>,
   unit: Unit = :chars,
   screen: Screen = Screen { start: 0, end: 0 },
   credit: u32? = none,  // how many paragraphs to report before waiting for `more`, or else all

@@ -192,7 +192,7 @@ fn Session.open(edit self, call: CallId, take opening: Opening) -> Reply? {
 
   @check_quotas(paragraphs)
   needs = offload.run(() => memory.needs_of(paragraphs))
-  @check_memory(needs.text + needs.underlines + @underlines_to_come(), needs.report)
+  @check_memory(needs.underlines + @underlines_to_come(), needs.report)
 
   is_empty = paragraphs.is_empty()
   @documents[call] = Document(paragraphs, unit, screen, credit.map(n => Size(n)), needs)

@@ -67,13 +67,13 @@ fn Session.refuses(edit self, call: CallId, take request: Request) -> protocol.E
 
 fn session_with(quotas: Quotas) -> Session {
   var session = Session(quotas)
-  expect session.refuses(0, :dictionary(Upload { stems: [] })) is none
+  expect session.refuses(0, :dictionary(Upload { stems: Frozen.of([]) })) is none
   session
 }
 
 test "closing a document makes room for another" {
   var session = session_with(each(Quotas { documents: 2 }, Quotas { weight: 2 * (3 + 64) }))
-  check: Request = :check(Opening { paragraphs: ["teh"] })
+  check: Request = :check(Opening { paragraphs: Frozen.of(["teh"]) })
   expect session.refuses(1, check) is none
   expect session.refuses(2, check) is none
   expect session.refuses(3, check) == :over_quota
@@ -90,7 +90,7 @@ test "a personal word counts once toward the quota" {
 
 test "a server that's short of memory refuses what would add to it, and nothing else" {
   var session = session_with(Quotas {})
-  check: Request = :check(Opening { paragraphs: ["teh"] })
+  check: Request = :check(Opening { paragraphs: Frozen.of(["teh"]) })
   expect session.refuses(1, check) is none
 
   runtime.simulate_memory_shortage(true)
@@ -100,5 +100,5 @@ test "a server that's short of memory refuses what would add to it, and nothing 
   expect session.refuses(1, :more(More { credit: 1 })) is none
   expect session.refuses(1, :scroll(Scroll { screen: Screen { start: 0, end: 1 } })) is none
   expect session.refuses(1, :close) is none
-  expect session.refuses(2, :dictionary(Upload { stems: [] })) == :busy
+  expect session.refuses(2, :dictionary(Upload { stems: Frozen.of([]) })) == :busy
 }
