@@ -67,19 +67,16 @@ pub data More { credit: u32 }
 pub data Query { word: ShortText, limit: Limit = 5 }
 pub data NewWord { word: ShortText }
 
-// A line that isn't a request. It has a call if it at least says which one it belongs to.
-pub data Unreadable { call: CallId?, message: Text }
+pub fn decode(line: [u8]) -> Message fails Refusal {
+  json.decode_strict<Message>(line) catch e { fail Refusal(:bad_request, e.public_message()) }
+}
 
 data Header is Json { call: CallId }
 
-pub fn decode(line: [u8]) -> Message fails Unreadable {
-  json.decode_strict<Message>(line) catch e {
-    header = json.decode<Header>(line) catch _ {
-      fail Unreadable { call: none, message: e.public_message() }
-    }
-
-    fail Unreadable { call: header.call, message: e.public_message() }
-  }
+// A line that couldn't be decoded may still say which call it belongs to.
+pub fn call_of(line: [u8]) -> CallId? {
+  header = json.decode<Header>(line) catch _ { return none }
+  header.call
 }
 
 // ## From the server

@@ -3,6 +3,7 @@
 import net
 import tasks
 import server/listener
+import ./memory
 import ./offload { Canceled }
 import ./protocol { CallId, Refusal, Reply, max_line_size }
 import ./session { Session }
@@ -106,15 +107,23 @@ fn answer(
 
   claim if succeeds { session.is_in_step() }
 
-  protocol.Message { call, request } = offload.run(
-    () => protocol.decode(line)
-  ) catch protocol.Unreadable(e) {
-    outbox.send(edit connection, e.call, :error(Refusal(:bad_request, e.message)))
-    return e.call is not none
+  protocol.Message { call, request } = decode(line) catch Refusal(refusal) {
+    refused = offload.run(() => protocol.call_of(line))
+    outbox.send(edit connection, refused, :error(refusal))
+    return refused is not none
   }
 
   session.handle(call, request.value, (to, take reply) => outbox.send(edit connection, to, reply))
   true
+}
+
+// A line may decode to many times its size, and only decoding it tells. So that's done in a task of
+// its own, which can run out of memory without taking the connection with it.
+fn decode(line: [u8]) -> protocol.Message fails Refusal | Canceled {
+  tasks.isolated(() => offload.run(() => protocol.decode(line))) catch tasks.StopReport(report) {
+    if report.reason is :memory { fail memory.busy() }
+    fail Canceled {}
+  }
 }
 
 fn check_batch(
