@@ -1,11 +1,7 @@
 # Notes
 
 ## Open questions
-SPEC.md is a short brief, so these were decided without its owner.
-- **Will editors that aren't trusted reach the server?** Nothing limits one address. Rules can be written so that a lookup is very slow, and a paragraph's check goes on for up to two minutes after its editor has left. On four cores, 64 such connections held up another's dictionary for over 20 s. The alternatives are a sign-in, or a limit on rules that add the same letters, which may refuse real dictionaries.
-- **Who owns a personal word, and for how long?** The brief has no accounts and no storage. So a dictionary and personal words belong to one connection, and end with it. The editor keeps the writer's words, and adds them again when it reconnects.
-- **What happens when the writer types?** The brief has no edits. The editor opens another checking call for the text that changed.
-- **May a rule strip or test part of a letter?** A rule may add a bare accent, but `strip` and `condition` see composed characters. So stripping U+0301 doesn't apply to "café", and the rule has to strip "é" and add "e". The alternative is to match them uncomposed, which suits Korean rules written in jamo, but then "[éè]" no longer tests one character.
+None.
 
 ## Rules that must always hold
 1. A word is accepted only if it's listed, in the dictionary or by me, or can be built by rules that its own stem allows, apart from capitals that I added. Every other word is underlined.
@@ -15,6 +11,7 @@ SPEC.md is a short brief, so these were decided without its owner.
 5. Adding a personal word withdraws the underlines that it had caused, in capitals too, in all my open documents, and no others.
 6. Corrections are computed only when I ask, and taking one never leaves an underline.
 7. Another editor's dictionary, words and mistakes never change my findings.
+8. A request that's refused for want of memory costs me none of my open documents.
 
 ## Other rules
 - A word is a run of letters, accents and digits with at least one letter. So "2027" is skipped, but "he11o" and "3rd" are checked. A hyphen ends a word, and web addresses get no special treatment.
@@ -24,6 +21,7 @@ SPEC.md is a short brief, so these were decided without its owner.
 - Capitals follow Unicode's ordinary mapping, in which ß becomes SS and ı becomes I. A first capital is Unicode's title case, so "ﬁne" allows "Fine" and not "FIne", and a word that begins with a digit can't gain one.
 - A word in capitals is also looked up capitalized and in lower case, a letter at a time. So "straße" allows "STRAẞE", and "için" allows "İÇİN".
 - A rule's `strip` and `condition` see the stem as it's listed, whatever capitals the writer adds.
+- They also see composed characters. So stripping U+0301 doesn't apply to "café", and a rule has to strip "é" and add "e".
 - A stem that's listed twice is two stems, and so are two that look alike in capitals. A word can't take its prefix from one and its suffix from the other.
 - A flag that no rule has does nothing, and a stem that isn't one word, such as "e.g.", is never matched or offered.
 - A personal word has to be one word. It may gain capitals, but takes no affixes. It outlasts a change of dictionary, and can't be removed.
@@ -32,6 +30,7 @@ SPEC.md is a short brief, so these were decided without its owner.
 - Of paragraphs that are equally far from their screens, the lower call number goes first, and then the one below the screen.
 - A correction is within two edits, ignoring case, where an edit inserts, deletes or replaces a character or swaps two neighbors. The best has the fewest edits, then the fewest letters that only one of the two words has, then the longest start in common. Ties go in the order of their characters' codes, with case folded.
 - A correction takes the writer's capitals if it's accepted that way, and there ß is written SS. Its edits are counted before that, so ß is one character. A word is never its own correction.
+- A document needs room for an underline on every word, so a correctly spelled one can be `busy` though its text would fit.
 - A request with an unknown field is refused, and so is a screen that goes past the end of its document.
 - An editor may be silent for as long as it likes between requests. If it closes only its sending side, it still gets the findings that it has credit for, but a last line with no newline is ignored.
 - A connection is dropped if it stalls for a minute in the middle of a line, reads nothing for a minute while replies wait, or takes two minutes of computing without a pause (or what `--compute-limit` says). Checking pauses when there's nothing left that has credit. It's timed by the clock, apart from waits for the editor to read.

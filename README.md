@@ -7,7 +7,11 @@ A spelling server for editors. Over one TCP connection, an editor uploads a dict
 
 `--compute-limit 30s` changes how long a connection may compute without a pause before it's dropped, which is otherwise two minutes.
 
-It saves nothing, and has no sign-in or encryption, so keep it on an address that only your editors reach. To try it, in bash:
+It has no sign-in or encryption, so keep it on an address that only trusted editors reach. Rules can be written so that a lookup is very slow, and one editor's slow rules can hold up the others.
+
+It saves nothing. A dictionary and personal words belong to one connection, so an editor sends them again when it reconnects. An open document can't be edited, so an editor opens another checking call for text that has changed.
+
+To try it, in bash:
 
 ```bash
 exec 3<>/dev/tcp/127.0.0.1/7070
@@ -56,7 +60,9 @@ Each message is one line of JSON, with a `type` and a `call`. The editor numbers
 | Personal words | 100,000 |
 | A `word`, `flags`, `strip`, `add` or `condition` | 256 bytes |
 
-When memory is short, a `dictionary`, `check` or `add_word` is refused as `busy`. The server may use all of the machine's memory, or what `STET_MEMORY` says, which should be at least `256M`. Personal words, unread requests and the underlines of paragraphs that aren't checked yet don't count toward `busy`. If those fill the memory, a connection is dropped.
+The server may use all of the machine's memory, or what `STET_MEMORY` says, which should be at least `256M`. When memory is short, a `dictionary`, `check` or `add_word` is refused as `busy`, and so is a long line that there isn't room to decode. So an editor that sends one request at a time, within the limits, has each one either carried out or refused with its call number, and keeps its open documents.
+
+Three things can still fill the memory, and then a connection is dropped: many requests in flight at once, personal words, and the underlines of paragraphs that aren't checked yet. An editor's own words and unchecked paragraphs count toward its `busy`, but other editors' don't.
 
 With 140,000 stems, a 3 MB document's first findings took about 30 ms, the rest 0.4 s, and a word's corrections 50 ms, or 0.3 s in Devanagari.
 
@@ -83,8 +89,8 @@ The proofs start at a decoded request, and stop where a session records a reply 
 - Which characters make up a word, how wide each is in each unit, and that findings go from left to right.
 - Which capitals a letter outside ASCII gains.
 - That the corrections include every near word, their ranking and their capitals.
-- Which error code a refusal has, the sizes of the quotas, and that a server that's full or short of memory says `busy`.
+- Which error code a refusal has, the sizes of the quotas, and that a server that's full or short of memory says `busy` and keeps its connections.
 - That an editor is sent the same bytes whatever other editors do.
 - Shutdown, and dropping a connection that stalls, doesn't read or computes for too long. The last is tried with a limit of one second.
 
-Generated sessions are compared with a plain model, reply for reply, both directly and over a simulated network with several editors at once. They have refused requests, capitals, apostrophes and uncomposed accents. test/run.stet tries the largest messages and 50 editors on the built server, and test/memory.stet fills its memory.
+Generated sessions are compared with a plain model, reply for reply, both directly and over a simulated network with several editors at once. They have refused requests, capitals, apostrophes and uncomposed accents. test/run.stet tries the largest messages and 50 editors on the built server, and the other scripts in test/ fill its memory.
