@@ -20,12 +20,6 @@ pub fn outline(word: [Char]) -> List<Char> {
   word.flat_map(c => outline_of_char(c))
 }
 
-proof fn outlines_join(a: [Char], b: [Char]) {
-  claim outline_of(a + b) == outline_of(a) + outline_of(b)
-
-  flat_map_join(a, b, c => outline_of_char(c))
-}
-
 // Returns where each outline is in the list.
 pub fn places_of(outlines: [List<Char>]) -> Map<List<Char>, List<Size>> {
   claim every at in 0..outlines.size { result.get(outlines[at]) is some(group) and group.has(at) }
@@ -34,7 +28,6 @@ pub fn places_of(outlines: [List<Char>]) -> Map<List<Char>, List<Size>> {
   }
 
   places: List<Size> = List.filled_by(outlines.size, at => at)
-  prove every at in 0..outlines.size { places[at] == at and places.has(at) }
   places.group_by(at => outlines[at])
 }
 
@@ -90,22 +83,12 @@ pub proof fn prefix_is_outlined(outlines: Outlines, rules: [Rule], at: Int, base
   require outlines.are_of(rules), 0 <= at < rules.size, rules[at].fits_start(base)
 
   claim outlines.prefixes(at, outline_of(base), outline_of(rules[at].prefixed(base)))
-
-  spec rest = base[rules[at].strip.size..]
-  prove base == rules[at].strip + rest
-  outlines_join(rules[at].strip, rest)
-  outlines_join(rules[at].add, rest)
 }
 
 pub proof fn suffix_is_outlined(outlines: Outlines, rules: [Rule], at: Int, base: [Char]) {
   require outlines.are_of(rules), 0 <= at < rules.size, rules[at].fits_end(base)
 
   claim outlines.suffixes(at, outline_of(base), outline_of(rules[at].suffixed(base)))
-
-  spec rest = base[..base.size - rules[at].strip.size]
-  prove base == rest + rules[at].strip
-  outlines_join(rest, rules[at].strip)
-  outlines_join(rest, rules[at].add)
 }
 
 // Returns the rules whose addition this outline begins with.

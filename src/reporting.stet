@@ -52,7 +52,10 @@ pub fn withdraw_all<E>(
   claim transcript.sent.size >= (old transcript).sent.size
 
   for paragraph in 0..document.paragraphs.size {
+    // The editor has heard of every withdrawal so far.
     invariant transcript.describes(call, document)
+
+    // Only the paragraphs from here on may still have underlines on personal words.
     invariant every done in 0..paragraph { document.is_current_at(done, lexicon) }
     invariant every later in paragraph..document.paragraphs.size {
       document.is_nearly_current_at(later, lexicon)

@@ -57,9 +57,6 @@ pub proof fn editor_shows_the_misspellings(
     session.lexicon is some(lexicon) and is_shown == not lexicon.allows(text[span.start..span.end])
   }
 
-  prove session.has_told(call)
-  prove session.transcript.says(call, :checked) == Fact.checked.is_true_of(open)
-  prove is_reported == Fact.reported(paragraph).is_true_of(open)
   prove is_shown == open.has_underline(paragraph, finding)
   prove session.lexicon is some(lexicon) and open.is_current_at(paragraph, lexicon)
   if open.underlines.all()[paragraph].first_where(place => finding.is_at(text, place, open.unit))

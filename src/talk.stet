@@ -67,6 +67,7 @@ fn converse(edit connection: listener.Connection, compute_limit: Duration) {
   // The listener's own limit starts again with each batch, so this one spans them.
   var time_left = compute_limit
   loop {
+    // Between batches, what the editor has been told is what the session holds.
     invariant session.is_in_step()
 
     connection.mark_idle()

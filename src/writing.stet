@@ -160,11 +160,6 @@ pub proof fn encodings_are_read_alike(a: [Char], b: [Char]) {
   require forms.are_equivalent(:nfc, code_points(straightened(a)), code_points(straightened(b)))
 
   claim normalize(a) == normalize(b) and readings(a) == readings(b)
-
-  prove every at in 0..normalize(a).size {
-    code_points(normalize(a))[at] == code_points(normalize(b))[at]
-      and normalize(a)[at] == normalize(b)[at]
-  }
 }
 
 // ## Adding capitals
