@@ -35,13 +35,18 @@ pub spec fn is_word_at(text: [Char], span: Span) -> Bool {
     and any at in span.start..span.end { unicode.is_letter(text[at]) }
 }
 
+// This has 1 for each word character and 0 for any other, in the commonest alphabets.
+const word_char_bits: List<u8> =
+  List.filled_by(0x1000, code => u8(Int(Char.of(u32(code)) is some(c) and is_word_char(c))))
+
 // Returns a quick upper bound on how many words a text has. "don't" counts as two.
 pub fn most_in(text: Str) -> Int {
-  var count = 0, was_in_word = false
+  // A document's first findings wait for this. Bools would branch at each end of every word.
+  var count = 0, previous: u8 = 0
   for c in text.chars {
-    is_inside = is_word_char(c)
-    count += Int(is_inside and not was_in_word)
-    was_in_word = is_inside
+    bit = word_char_bits.get(Int(c)) else u8(Int(is_word_char(c)))
+    count += Int(bit & ~previous)
+    previous = bit
   }
 
   count

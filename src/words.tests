@@ -25,3 +25,10 @@ test "a text never has more words than its quick count says" (pieces: List<Text>
   text = pieces.join(each("", " a", "é'", "\u{301} "))
   expect find(text.char_list()).size <= most_in(text)
 }
+
+test "the quick count splits words where `find` does, at any character but a joiner" {
+  for code in 0..0x20000 {
+    c = Char.of(u32(code)) else continue
+    if not is_joiner(c) { expect most_in("a{c}b") == find(['a', c, 'b']).size }
+  }
+}
