@@ -73,7 +73,7 @@ These hold after any requests, in any order, for as long as the connection lasts
 - **Positions.** A finding has its word's text, and its start and end add up the widths of all the characters before them.
 - **Order.** The paragraph that's reported next is an unchecked one that's nearest to its screen, of all the documents with credit. It spends one credit, and there's a next one until all are checked or out of credit.
 - **The dictionary** has just the stems, rules and conditions that were uploaded. It has a word exactly when that's listed, or rules that one stem allows build it.
-- **Accepted words.** A word is accepted exactly when the dictionary or the personal words have it as it's written, or have one of its readings, or have a word that becomes it when capitals are added. The readings are the word in Unicode's NFC, with straight apostrophes and no soft hyphens, and that word with its capitals lowered a letter at a time. A word with no capitals has just one reading, and in ASCII a reading only ever lowers a letter. Where an affix composes with its stem, a reading also counts if rules build it in another encoding. Such an encoding is checked to be the same word, on every call, and finding it is only tested.
+- **Accepted words.** A word is accepted exactly when the dictionary or the personal words have it as it's written, or have one of its readings, or a word is found that becomes it when capitals are added, as described below. The readings are the word in Unicode's NFC, with straight apostrophes and no soft hyphens, and that word with its capitals lowered a letter at a time. A word with no capitals has just one reading, and in ASCII a reading only ever lowers a letter. Where an affix composes with its stem, a reading also counts if rules build it in another encoding. Such an encoding is checked to be the same word, on every call, and finding it is only tested.
 - **Added capitals.** A word is accepted that way only if it's a personal word, a stem, or what one stem's own rules build, with a first capital or wholly in capitals. In ASCII that raises those letters and changes nothing else. Every such personal word is found. So is every such word of the dictionary, if adding capitals changes no letter apart from its case and accents, which is tested on Unicode's tables.
 - **Requests.** Each one is either refused, or does what it asks to the dictionary, the personal words and the documents, and gets its reply. A refused one changes nothing, and is sent only its error. A request is refused exactly when it breaks a rule of the protocol or a quota, unless the server is short of memory.
 - **Corrections** are computed only for `suggest`. A word that replaces another is one whole word there, and doesn't run into its neighbors.
