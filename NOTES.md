@@ -6,12 +6,14 @@ None.
 ## Rules that must always hold
 1. A word is accepted only if it's listed, in the dictionary or by me, or can be built by rules that its own stem allows, apart from capitals that I added. Every other word is underlined.
 2. Scrolling changes the order of my findings, and never the final set.
-3. What's on my screen is checked before anything that isn't, however many documents I have open.
+3. What's on my screen is checked before anything that isn't, however many documents I have open, and after an edit too.
 4. Every finding gives the exact position of its word.
 5. Adding a personal word withdraws the underlines that it had caused, in capitals too, in all my open documents, and no others.
 6. Corrections are computed only when I ask, and taking one never leaves an underline.
 7. Another editor's dictionary, words and mistakes never change my findings.
 8. A request that's refused for want of memory costs me none of my open documents.
+9. After any edits, scrolls and personal words, `checked` means that my underlines are exactly those that a fresh check of the same text would give, at the same positions.
+10. A refused edit changes nothing, not even the version, the screen or the credit.
 
 ## Other rules
 - A word is a run of letters, accents and digits with at least one letter. So "2027" is skipped, but "he11o" and "3rd" are checked. A hyphen ends a word, and web addresses get no special treatment.
@@ -31,6 +33,10 @@ None.
 - A correction is within two edits, ignoring case, where an edit inserts, deletes or replaces a character or swaps two neighbors. The best has the fewest edits, then the fewest letters that only one of the two words has, then the longest start in common. Ties go in the order of their characters' codes, with case folded.
 - A correction takes the writer's capitals if it's accepted that way, and there ß is written SS. Its edits are counted before that, so ß is one character. A word is never its own correction.
 - A document needs room for an underline on every word, so a correctly spelled one can be `busy` though its text would fit.
+- An edit needs that room for the paragraphs that it leaves unchecked. Replaced text gives its memory back only once the edit is made, so even an edit that only deletes can be `busy`.
+- An edit is refused for the first of these that applies: `no_such_call`, `wrong_version`, `bad_request` for its range or its screen, `over_quota` and `busy`. But a malformed message is `bad_request` whatever its call and version, as when a paragraph is too long, `start` or `end` is negative, or the screen ends before it starts.
+- A screen that an edit has cut short stays that short when the document grows again.
+- Credit that I gave is never lost, even if it was more than the document's length at the time. It adds up to 2^56 paragraphs, which is more than could ever be reported.
 - A request with an unknown field is refused, and so is a screen that goes past the end of its document.
 - An editor may be silent for as long as it likes between requests. If it closes only its sending side, it still gets the findings that it has credit for, but a last line with no newline is ignored.
 - A connection is dropped if it stalls for a minute in the middle of a line, reads nothing for a minute while replies wait, or takes two minutes of computing without a pause (or what `--compute-limit` says). Checking pauses when there's nothing left that has credit. It's timed by the clock, apart from waits for the editor to read.
