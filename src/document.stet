@@ -10,6 +10,9 @@ import ./words { Span }
 pub type Paragraph = Text where it.size <= 1 << 20
 pub type Paragraphs = List<Paragraph> where it.size <= 1 << 20
 
+// It would take centuries to report this many paragraphs, but only minutes to give credit for them.
+const max_credit = 1 << 56
+
 // Some of one paragraph's findings, from left to right.
 pub data Report { paragraph: Size, findings: List<Finding> }
 
@@ -137,8 +140,7 @@ pub fn Document.add_credit(edit self, paragraphs: u32) {
   claim never panics
   claim identical(self, Document { ..old self, credit: @credit })
 
-  // Credit for more than all its paragraphs could never be used, and would overflow in the end.
-  if @credit is some(left) { @credit = min(left + paragraphs, @paragraphs.size) }
+  if @credit is some(left) { @credit = min(left + paragraphs, max_credit) }
 }
 
 pub fn misspellings(text: [Char], lexicon: Lexicon) -> List<Span> {

@@ -145,7 +145,7 @@ spec fn is_document_after(now: Document?, request: Request, was: Document?) -> B
       and open.has_same_findings(earlier)
       and open.schedule.screen == earlier.schedule.screen
       and if earlier.credit is some(left) {
-        open.credit is some(credit) and credit == min(left + more.credit, open.paragraphs.size)
+        open.credit is some(credit) and credit == min(left + more.credit, 1 << 56)
       } else {
         open.credit is none
       }
