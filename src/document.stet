@@ -34,7 +34,7 @@ pub type Document {
   // that are already in the network's buffers reach it ahead of those for a new screen.
   pub readonly credit: Size?,
 }
-  claim @schedule.is_checked.size == @paragraphs.size and @underlines.size == @paragraphs.size
+  claim @schedule.is_checked.size == @paragraphs.size and @underlines.all().size == @paragraphs.size
   claim @weight == @paragraphs.sum(text => text.size + 64)
 
 // ## What has to be underlined
