@@ -3,12 +3,10 @@ import ./findings { Finding, Unit }
 import ./lexicon { Lexicon }
 import ./memory { Needs }
 import ./offload
+import ./paragraphs { Paragraphs }
 import ./schedule { Schedule, Screen }
 import ./underlines { Underlines }
 import ./words { Span }
-
-pub type Paragraph = Text where it.size <= 1 << 20
-pub type Paragraphs = List<Paragraph> where it.size <= 1 << 20
 
 // It would take centuries to report this many paragraphs, but only minutes to give credit for them.
 const max_credit = 1 << 56
@@ -16,12 +14,9 @@ const max_credit = 1 << 56
 // Some of one paragraph's findings, from left to right.
 pub data Report { paragraph: Size, findings: List<Finding> }
 
-// Roughly the bytes that it takes to keep, or to check, a paragraph. Even an empty one takes some.
-pub fn weight_of(paragraph: Str) -> Int { paragraph.size + 64 }
-
 // Its bulk is Frozen, because that's the only memory that `config.has_memory_for_growth` counts.
 pub type Document {
-  pub readonly paragraphs: Frozen<Paragraphs>,
+  pub readonly paragraphs: Paragraphs,
   pub readonly weight: Int,  // of all its paragraphs
   pub readonly needs: Needs,
   pub readonly unit: Unit,
@@ -35,7 +30,7 @@ pub type Document {
   pub readonly credit: Size?,
 }
   claim @schedule.is_checked.size == @paragraphs.size and @underlines.all().size == @paragraphs.size
-  claim @weight == @paragraphs.sum(text => text.size + 64)
+  claim @weight == @paragraphs.all().sum(text => text.size + 64)
 
 // ## What has to be underlined
 
@@ -48,7 +43,7 @@ pub spec fn Document.is_current_at(self, paragraph: Int, lexicon: Lexicon) -> Bo
   0 <= paragraph < @paragraphs.size and every span: Span {
     @underlines.all()[paragraph].has(span)
       == (@schedule.is_checked[paragraph]
-        and is_misspelling(@paragraphs[paragraph].char_list(), span, lexicon))
+        and is_misspelling(@paragraphs.all()[paragraph].char_list(), span, lexicon))
   }
 }
 
@@ -59,14 +54,14 @@ pub spec fn Document.is_current(self, lexicon: Lexicon) -> Bool {
 
 pub spec fn Document.has_underline(self, paragraph: Int, finding: Finding) -> Bool {
   0 <= paragraph < @paragraphs.size and any span in @underlines.all()[paragraph] {
-    finding.is_at(@paragraphs[paragraph].char_list(), span, @unit)
+    finding.is_at(@paragraphs.all()[paragraph].char_list(), span, @unit)
   }
 }
 
 // Whether it would be current, if the underlines on personal words were taken away.
 pub spec fn Document.is_nearly_current_at(self, paragraph: Int, lexicon: Lexicon) -> Bool {
   if not (0 <= paragraph < @paragraphs.size) { return false }
-  text = @paragraphs[paragraph].char_list()
+  text = @paragraphs.all()[paragraph].char_list()
   every span: Span {
     if @underlines.all()[paragraph].has(span) {
       @schedule.is_checked[paragraph]
@@ -93,7 +88,7 @@ pub proof fn only_withdrawals_are_due(document: Document, before: Lexicon, after
 // ## Checking
 
 pub fn Document.new(
-  take paragraphs: Frozen<Paragraphs>,
+  take paragraphs: Paragraphs,
   unit: Unit,
   screen: Screen,
   credit: Size?,
@@ -105,9 +100,9 @@ pub fn Document.new(
   claim every is_checked in result.schedule.is_checked { not is_checked }
   claim every spans in result.underlines.all() { spans.is_empty() }
   claim result.unit == unit and result.credit == credit
-  claim result.weight == paragraphs.sum(text => text.size + 64)
+  claim result.weight == paragraphs.all().sum(text => text.size + 64)
 
-  weight = paragraphs.sum(paragraph => weight_of(paragraph))
+  weight = paragraphs.weight()
   Document {
     schedule: Schedule(paragraphs.size, screen),
     underlines: Underlines(paragraphs.size),
@@ -195,14 +190,14 @@ pub fn Document.check_next(edit self, lexicon: Lexicon) -> Report {
 
   // **The same findings.** They depend on the paragraph and the lexicon, and not on the screen.
   claim if succeeds {
-    result.findings == findings_in(@paragraphs[result.paragraph], lexicon, @unit)
+    result.findings == findings_in(@paragraphs.all()[result.paragraph], lexicon, @unit)
   }
 
   // What's reported is remembered, so that it can be withdrawn.
   claim if succeeds {
     @underlines.all() == (old @underlines).all().with_item_at(
       result.paragraph,
-      misspellings(@paragraphs[result.paragraph].char_list(), lexicon),
+      misspellings(@paragraphs.all()[result.paragraph].char_list(), lexicon),
     )
   }
 
@@ -214,7 +209,7 @@ pub fn Document.check_next(edit self, lexicon: Lexicon) -> Report {
   }
 
   paragraph = @schedule.next() else panic("there's a paragraph to check")
-  text = @paragraphs[paragraph].char_list()
+  text = @paragraphs.at(paragraph).char_list()
   spans = offload.run(() => misspellings(text, lexicon))
   @schedule.mark_checked(paragraph)
   if @credit is some(left) { @credit = left - 1 }
@@ -251,7 +246,7 @@ pub fn Document.withdraw(edit self, paragraph: Size, lexicon: Lexicon) -> List<F
   require paragraph < @paragraphs.size
 
   // **Withdrawing.** The underlines on personal words go and are reported, and all others stay.
-  spec chars = (old @paragraphs)[paragraph].char_list()
+  spec chars = (old @paragraphs).all()[paragraph].char_list()
   spec before = (old @underlines).all()[paragraph]
   spec kept = before.filter(span => not lexicon.is_personal(chars[span.start..span.end]))
   spec gone = before.filter(span => lexicon.is_personal(chars[span.start..span.end]))
@@ -266,7 +261,7 @@ pub fn Document.withdraw(edit self, paragraph: Size, lexicon: Lexicon) -> List<F
   claim @has_lost(Report { paragraph, findings: result }, old self)
 
   if @underlines.of(paragraph).is_empty() { return [] }
-  text = @paragraphs[paragraph].char_list()
+  text = @paragraphs.at(paragraph).char_list()
   cured = @underlines.of(paragraph).filter(span => lexicon.is_personal(text[span.start..span.end]))
   if cured.is_empty() { return [] }
   left =

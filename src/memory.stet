@@ -2,8 +2,8 @@
 // out is dropped with all its documents, so each estimate is of the most that a request can take.
 // The scripts in test/ fail if one is too low.
 import server/config
+import ./paragraphs { Paragraphs }
 import ./protocol { Refusal, max_line_size }
-import ./words
 
 // An editor has to be able to send the longest line, or it would be dropped before it was refused.
 const room_to_read = 3 * max_line_size
@@ -21,13 +21,12 @@ pub data Needs {
   report: Int = 0,  // to check its worst paragraph, or withdraw its underlines, and say so
 }
 
-pub fn needs_of(paragraphs: [Text]) -> Needs {
+pub fn needs_of(paragraphs: Paragraphs) -> Needs {
   var needs = Needs {}
-  for paragraph in paragraphs {
-    count = words.most_in(paragraph)
-    needs.underlines += with_slack(8 * count) + 64
-    needs.report = max(needs.report, 40 * paragraph.size + 140 * count)
-  }
+  paragraphs.visit((_, paragraph) => {
+    needs.underlines += with_slack(8 * paragraph.most_words) + 64
+    needs.report = max(needs.report, 40 * paragraph.text.size + 140 * paragraph.most_words)
+  })
 
   needs
 }

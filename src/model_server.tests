@@ -1,8 +1,9 @@
 // A plain model of one connection, which says exactly what replies each request gets. It works a
 // paragraph's findings out afresh each time, and calls none of the server's code.
-import ./document { Paragraph, Report }
+import ./document { Report }
 import ./findings { Finding, Unit }
 import ./model_words { Capitals, Dictionary, Encoding, Word }
+import ./paragraphs { Paragraph, Paragraphs }
 import ./protocol {
   CallId, Corrections, ErrorCode, Loaded, More, NewWord, Opening, Query, Refusal, Reply, Request,
   Scroll,
@@ -13,7 +14,7 @@ import ./schedule { Screen }
 type Choice = fresh(Word) | known(u8) | in_document(u8)
 
 type Typed { choice: Choice, capitals: Capitals, encoding: Encoding }
-type Paragraphs = List<List<Typed>> where it.size <= 5 and it.all(words => words.size <= 4)
+type Passage = List<List<Typed>> where it.size <= 5 and it.all(words => words.size <= 4)
 type Call = u32 where it <= 2
 type Few = u32 where it <= 3
 
@@ -23,7 +24,7 @@ type Place = inside(u8, Few) | outside
 pub type Step =
   | upload(Dictionary)
   | upload_broken
-  | open(Call, Paragraphs, Place, Unit, Few?)
+  | open(Call, Passage, Place, Unit, Few?)
   | scroll(Call, Place)
   | more(Call, Few)
   | close(Call)
@@ -189,7 +190,7 @@ fn Model.open(
 ) -> Exchange {
   texts: List<Paragraph> =
     paragraphs.map(words => Paragraph(words.map(word => word.sent).join(separator)))
-  request: Request = :check(Opening { paragraphs: Frozen.of(texts), unit, screen, credit })
+  request: Request = :check(Opening { paragraphs: Paragraphs(texts), unit, screen, credit })
   if @tabs.has(call) { return refused(call, request, :call_in_use) }
   if @forms is none { return refused(call, request, :no_dictionary) }
   if screen.end > paragraphs.size { return refused(call, request, :bad_request) }

@@ -3,6 +3,9 @@
 // a Frozen for each item is slow to make and to share.
 
 const max_page_size = 64
+const max_page_bytes = 32 << 10  // unless it has only one item
+
+fn is_small(size: Int, bytes: Int) -> Bool { size <= max_page_size and bytes <= max_page_bytes }
 
 // `start` is how many items come before the page.
 type Page<T: Owned> { start: Size, items: Frozen<List<T>> }
@@ -38,6 +41,45 @@ pub fn PagedList.filled(size: Size, item: T) -> PagedList<T> {
   while size - list.size >= max_page_size { list.push_page(full) }
   list.push_page(Frozen.of(List.filled(size - list.size, item)))
   list
+}
+
+// `bytes_in` says how much there is to copy in an item.
+pub fn PagedList.of<T: Copy + Owned, S>(
+  sources: [S],
+  item_for: fn(S) -> T,
+  bytes_in: fn(T) -> Int,
+) -> PagedList<T> {
+  claim identical(result.all(), sources.map(item_for))
+
+  var list = PagedList<T> {}, page = List<T>(), bytes = 0
+  for at, source in sources {
+    invariant identical(list.all() + page, sources[..at].map(item_for))
+
+    item = item_for(source)
+    if not is_small(page.size + 1, bytes + bytes_in(item)) {
+      list.push_page(Frozen.of(page.take()))
+      bytes = 0
+    }
+
+    bytes += bytes_in(item)
+    page.push(item)
+  }
+
+  list.push_page(Frozen.of(page))
+  list
+}
+
+// Visits each item and its index, in order. That's faster than looking each one up.
+pub fn PagedList.visit(self, visit: fn(Size, T)) {
+  for page in @pages {
+    for at, item in page.items { visit(page.start + at, item) }
+  }
+}
+
+pub fn PagedList.sum(self, f: fn(T) -> Int) -> Int {
+  claim result == @all().sum(f)
+
+  @pages.sum(page => page.items.sum(f))
 }
 
 // Returns the number of the page that has an item.

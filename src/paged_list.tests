@@ -13,3 +13,28 @@ test "changing a list leaves its copies alone" {
   expect list.items() == List.filled_by(200, at => if at == index { 8 } else { 7 })
   expect before.items() == List.filled(200, 7)
 }
+
+// In these tests an item stands for this many bytes, so that a few of them can fill a page.
+fn bytes_in(item: u8) -> Int {
+  if item < 128 { 0 } else { 400 * (Int(item) - 127) }
+}
+
+fn list_of(items: [u8]) -> PagedList<u8> { PagedList.of(items, item => item, bytes_in) }
+
+fn has_small_pages(list: PagedList<u8>) -> Bool {
+  list.pages.all(
+    page => page.items.size == 1
+      or (1 < page.items.size <= 64 and page.items.sum(bytes_in) <= 32 << 10)
+  )
+}
+
+test "a list has the items that it's made of, in small pages" (items: List<u8>, repeats: u8) {
+  plain = items.repeat(repeats)
+  list = list_of(plain)
+  expect list.items() == plain and has_small_pages(list)
+  expect list.sum(item => Int(item)) == plain.sum(item => Int(item))
+
+  var visited = List<(Int, u8)>()
+  list.visit((index, item) => visited.push((index, item)))
+  expect visited == List.filled_by(plain.size, index => (index, plain[index]))
+}

@@ -2,8 +2,9 @@
 // that it belongs to. The editor chooses those numbers, so calls can share a connection.
 import format { Flat }
 import json { Json }
-import ./document { Paragraphs, Report }
+import ./document { Report }
 import ./findings { Unit }
+import ./paragraphs { Paragraphs }
 import ./schedule { Screen }
 
 pub const max_line_size = 16 << 20
@@ -56,7 +57,7 @@ pub data Rule {
 }
 
 pub data Opening {
-  paragraphs: Frozen<Paragraphs>,
+  paragraphs: Paragraphs,
   unit: Unit = :chars,
   screen: Screen = Screen { start: 0, end: 0 },
   credit: u32? = none,  // how many paragraphs to report before waiting for `more`, or else all

@@ -1,8 +1,9 @@
 // Changes a document's underlines, and tells its editor of each change.
 import tasks
-import ./document { Document, Report, weight_of }
+import ./document { Document, Report }
 import ./lexicon { Lexicon }
 import ./offload { Canceled }
+import ./paragraphs { weight_of }
 import ./protocol { CallId, Reply }
 import ./transcript { Transcript, withdrawal_falsifies_what_it_lists }
 
@@ -27,7 +28,7 @@ pub fn report_next<E>(
   }
 
   report = document.check_next(lexicon)
-  weight = weight_of(document.paragraphs[report.paragraph])
+  weight = weight_of(document.paragraphs.at(report.paragraph))
   transcript.tell(call, :findings(report), send)
   if document.schedule.next() is none { transcript.tell(call, :checked, send) }
   weight

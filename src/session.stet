@@ -2,11 +2,12 @@
 part session_rules
 
 import server/config
-import ./document { Document, Paragraph }
+import ./document { Document }
 import ./findings { Finding }
 import ./lexicon { Lexicon }
 import ./memory { Needs }
 import ./offload { Canceled }
+import ./paragraphs { Paragraphs }
 import ./protocol {
   CallId, Corrections, Loaded, More, NewWord, Opening, Query, Refusal, Reply, Request, Scroll,
   Upload,
@@ -99,7 +100,7 @@ fn Session.run(edit self, call: CallId, take request: Request) -> Reply? {
       :closed => not @documents.has(call)
       :checked => not (old @documents).has(call)
         and @documents.get(call) is some(opened)
-        and opened.paragraphs.is_empty()
+        and opened.paragraphs.size == 0
       :findings(_) | :withdrawn(_) | :error(_) => false
       else => if (old self).has_told(call) { @has_told(call) }
     }
@@ -194,17 +195,17 @@ fn Session.open(edit self, call: CallId, take opening: Opening) -> Reply? {
   needs = offload.run(() => memory.needs_of(paragraphs))
   @check_memory(needs.underlines + @underlines_to_come(), needs.report)
 
-  is_empty = paragraphs.is_empty()
+  is_empty = paragraphs.size == 0
   @documents[call] = Document(paragraphs, unit, screen, credit.map(n => Size(n)), needs)
   if is_empty { :checked } else { none }
 }
 
-fn Session.check_quotas(self, paragraphs: [Paragraph]) fails Refusal {
+fn Session.check_quotas(self, paragraphs: Paragraphs) fails Refusal {
   if @documents.size >= @quotas.documents {
     fail Refusal(:over_quota, "only {@quotas.documents} documents can be open at once")
   }
 
-  weight = paragraphs.sum(paragraph => document.weight_of(paragraph))
+  weight = paragraphs.weight()
   if @documents.map((_, open) => open.weight).sum() + weight > @quotas.weight {
     fail Refusal(:over_quota, "the open documents can't be over {@quotas.weight} bytes in all")
   }

@@ -73,7 +73,7 @@ fn session_with(quotas: Quotas) -> Session {
 
 test "closing a document makes room for another" {
   var session = session_with(each(Quotas { documents: 2 }, Quotas { weight: 2 * (3 + 64) }))
-  check: Request = :check(Opening { paragraphs: Frozen.of(["teh"]) })
+  check: Request = :check(Opening { paragraphs: Paragraphs(["teh"]) })
   expect session.refuses(1, check) is none
   expect session.refuses(2, check) is none
   expect session.refuses(3, check) == :over_quota
@@ -90,7 +90,7 @@ test "a personal word counts once toward the quota" {
 
 test "a server that's short of memory refuses what would add to it, and nothing else" {
   var session = session_with(Quotas {})
-  check: Request = :check(Opening { paragraphs: Frozen.of(["teh"]) })
+  check: Request = :check(Opening { paragraphs: Paragraphs(["teh"]) })
   expect session.refuses(1, check) is none
 
   runtime.simulate_memory_shortage(true)

@@ -42,7 +42,7 @@ pub proof fn editor_shows_the_misspellings(
   require paragraph < session.documents[call].paragraphs.size
 
   spec open = session.documents[call]
-  spec text = open.paragraphs[paragraph].char_list()
+  spec text = open.paragraphs.all()[paragraph].char_list()
   spec is_reported = session.transcript.says(call, :reported(paragraph))
   spec is_shown = session.transcript.says(call, :underlined(paragraph, finding))
 
@@ -74,8 +74,9 @@ spec fn Session.has_personal_word(self, word: [Char]) -> Bool {
   @lexicon is some(lexicon) and lexicon.personal.has(word)
 }
 
-spec fn Session.has_room_for(self, paragraphs: [Paragraph]) -> Bool {
-  weight = @documents.values().sum(open => open.weight) + paragraphs.sum(text => text.size + 64)
+spec fn Session.has_room_for(self, paragraphs: Paragraphs) -> Bool {
+  weight =
+    @documents.values().sum(open => open.weight) + paragraphs.all().sum(text => text.size + 64)
   @documents.size < @quotas.documents and weight <= @quotas.weight
 }
 
@@ -173,7 +174,7 @@ spec fn is_answer(reply: Reply?, request: Request, lexicon: Lexicon?) -> Bool {
   opaque
   match request {
     :dictionary(uploaded) => reply is :loaded(loaded) and loaded.stems == uploaded.stems.size
-    :check(opening) => if opening.paragraphs.is_empty() { reply is :checked } else { reply is none }
+    :check(opening) => if opening.paragraphs.size == 0 { reply is :checked } else { reply is none }
     :scroll(_) | :more(_) => reply is none
     :close => reply is :closed
     :suggest(query) => reply is :corrections(offered)
