@@ -110,3 +110,64 @@ pub fn PagedList.set(edit self, index: Size, take item: T) {
   items[index - @pages[number].start] = item
   @pages[number].items = Frozen.of(items)
 }
+
+// ## Splicing
+
+// Returns a list that has `added` in place of the items from `start` up to `end`.
+pub fn PagedList.spliced(
+  self,
+  start: Size,
+  end: Size,
+  added: PagedList<T>,
+  bytes_in: fn(T) -> Int,
+) -> PagedList<T> {
+  require start <= end <= @size
+
+  claim identical(result.all(), @all()[..start] + added.all() + @all()[end..])
+
+  var list = PagedList<T> {}
+  list.append_range(self, 0, start, bytes_in)
+  list.append_range(added, 0, added.size, bytes_in)
+  list.append_range(self, end, @size, bytes_in)
+  list
+}
+
+fn PagedList.append_range(
+  edit self,
+  other: PagedList<T>,
+  start: Size,
+  end: Size,
+  bytes_in: fn(T) -> Int,
+) {
+  require start <= end <= other.size
+
+  claim identical(@all(), (old self).all() + other.all()[start..end])
+
+  for number, page in other.pages {
+    invariant identical(
+      @all(),
+      (old self).all() + other.all()[start..items_in(other.pages[..number]).size.clamp(start, end)],
+    )
+
+    from = max(start - page.start, 0)
+    to = min(end - page.start, page.items.size)
+    if to - from == page.items.size {
+      @append_page(page.items, bytes_in)
+    } else if from < to {
+      @append_page(Frozen.of(copy page.items[from..to]), bytes_in)
+    }
+  }
+}
+
+// Joins it to the last page if they fit in one, or a day's edits would leave ever smaller pages.
+fn PagedList.append_page(edit self, items: Frozen<List<T>>, bytes_in: fn(T) -> Int) {
+  claim identical(@all(), (old self).all() + items.value)
+
+  last = @pages.last() else return @push_page(items)
+  if not is_small(last.items.size + items.size, last.items.sum(bytes_in) + items.sum(bytes_in)) {
+    return @push_page(items)
+  }
+
+  @pages[@pages.size - 1].items = Frozen.of(last.items.value + items.value)
+  @size += items.size
+}
