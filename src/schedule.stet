@@ -1,5 +1,6 @@
 // The order in which a document's paragraphs are checked: those on screen from the top down, and
 // then outward, since the writer may scroll either way.
+import ./splice { Splice }
 
 // The paragraphs from `start` up to `end` are on screen. An empty one only says where to begin.
 pub data Screen { start: Size, end: Size } where start <= end, "can't end before it starts"
@@ -10,6 +11,41 @@ pub fn Screen.distance_to(self, paragraph: Size) -> Int {
   claim (result == 0) == (@start <= paragraph < @end)
 
   if paragraph < @start { @start - paragraph } else { max(paragraph - @end + 1, 0) }
+}
+
+// Whether this is where an edit without a screen moves `before`, and leaves `size` paragraphs.
+pub spec fn Screen.has_followed(self, before: Screen, splice: Splice, size: Int) -> Bool {
+  is_on_top = if before.start > splice.start and before.start >= splice.end {
+    splice.old_number(@start) == before.start
+  } else {
+    @start == min(before.start, splice.start + splice.count)
+  }
+
+  is_on_top and @end == min(@start + before.end - before.start, size)
+}
+
+// Returns the screen after an edit to a document of `size` paragraphs.
+pub fn Screen.following(self, splice: Splice, size: Size) -> Screen {
+  require @end <= size, splice.end <= size
+
+  // **The screen follows its text.**
+  claim result.has_followed(self, splice, size + splice.growth())
+
+  // An edit that's wholly above or below the screen leaves the same paragraphs on it.
+  claim if (splice.start < @start and splice.end <= @start) or splice.start >= @end {
+    every paragraph in 0..size + splice.growth() {
+      (result.start <= paragraph < result.end)
+        == (splice.old_number(paragraph) is some(was) and @start <= was < @end)
+    }
+  }
+
+  top = if @start > splice.start and @start >= splice.end {
+    @start + splice.growth()
+  } else {
+    min(@start, splice.start + splice.count)
+  }
+
+  Screen { start: top, end: min(top + (@end - @start), size + splice.growth()) }
 }
 
 // The paragraphs from `above` up to `below` are the longest run of checked ones that touches the
@@ -78,6 +114,22 @@ pub fn Schedule.scroll(edit self, screen: Screen) {
   }
 
   @screen = screen
+}
+
+// Returns the schedule after an edit. `screen` is in the new numbers.
+pub fn Schedule.edited(self, splice: Splice, screen: Screen) -> Schedule {
+  require splice.end <= @is_checked.size, screen.end <= @is_checked.size + splice.growth()
+
+  // The new paragraphs are waiting, and the others are as they were.
+  claim result.screen == screen and result.is_checked.size == @is_checked.size + splice.growth()
+  claim every paragraph, is_checked in result.is_checked {
+    is_checked == (splice.old_number(paragraph) is some(was) and @is_checked[was])
+  }
+
+  var is_checked = copy @is_checked
+  is_checked.replace_range(splice.start, splice.end, List.filled(splice.count, false))
+  (above, below) = checked_run(is_checked, screen.start, screen.start)
+  Schedule { is_checked, screen, above, below }
 }
 
 // Widens a run of checked paragraphs as far as it goes.

@@ -28,3 +28,26 @@ test "an empty screen or an empty document" {
   expect at_end.run(99) == [2, 1, 0]
   expect Schedule(0, Screen { start: 0, end: 0 }).next() is none
 }
+
+test "the screen follows its text" {
+  ((start, end, count), expected) = each(
+    ((0, 1, 3), (5, 7)),  // above it
+    ((1, 3, 0), (1, 3)),  // up to its top
+    ((3, 3, 2), (3, 5)),  // inserted at its top, so the new ones are on screen
+    ((3, 4, 0), (3, 5)),  // its top is deleted
+    ((2, 4, 4), (3, 5)),
+    ((1, 5, 1), (2, 3)),  // its top's number is past the new ones
+    ((4, 6, 0), (3, 4)),  // cut short
+    ((5, 6, 9), (3, 5)),  // below it
+    ((0, 6, 0), (0, 0)),
+  )
+  screen = Screen { start: 3, end: 5 }.following(Splice { start, end, count }, 6)
+  expect (screen.start, screen.end) == expected
+}
+
+test "after an edit, the new paragraphs wait their turn with those that weren't checked" {
+  var schedule = Schedule(6, Screen { start: 0, end: 2 })
+  expect schedule.run(4) == [0, 1, 2, 3]
+  schedule = schedule.edited(Splice { start: 1, end: 2, count: 2 }, Screen { start: 4, end: 5 })
+  expect schedule.run(99) == [5, 6, 2, 1]
+}
