@@ -3,8 +3,9 @@ import ./findings { Finding, Unit }
 import ./lexicon { Lexicon }
 import ./memory { Needs }
 import ./offload
-import ./paragraphs { Paragraphs }
+import ./paragraphs { Paragraph, Paragraphs }
 import ./schedule { Schedule, Screen }
+import ./splice { Splice }
 import ./underlines { Underlines }
 import ./words { Span }
 
@@ -17,7 +18,8 @@ pub data Report { paragraph: Size, findings: List<Finding> }
 // Its bulk is Frozen, because that's the only memory that `config.has_memory_for_growth` counts.
 pub type Document {
   pub readonly paragraphs: Paragraphs,
-  pub readonly weight: Int,  // of all its paragraphs
+  pub readonly version: Int,  // how many edits it has had
+  pub readonly weight: Int,   // of all its paragraphs
   pub readonly needs: Needs,
   pub readonly unit: Unit,
   pub readonly schedule: Schedule,
@@ -92,23 +94,23 @@ pub fn Document.new(
   unit: Unit,
   screen: Screen,
   credit: Size?,
-  needs: Needs,
 ) -> Document {
   require screen.end <= paragraphs.size
 
   claim result.paragraphs == paragraphs and result.schedule.screen == screen
   claim every is_checked in result.schedule.is_checked { not is_checked }
   claim every spans in result.underlines.all() { spans.is_empty() }
-  claim result.unit == unit and result.credit == credit
+  claim result.unit == unit and result.credit == credit and result.version == 0
   claim result.weight == paragraphs.all().sum(text => text.size + 64)
 
-  weight = paragraphs.weight()
+  schedule = Schedule(paragraphs.size, screen)
   Document {
-    schedule: Schedule(paragraphs.size, screen),
+    version: 0,
+    weight: paragraphs.weight(),
+    needs: memory.needs_of(paragraphs, schedule.is_checked),
     underlines: Underlines(paragraphs.size),
     paragraphs,
-    weight,
-    needs,
+    schedule,
     unit,
     credit,
   }
@@ -116,6 +118,7 @@ pub fn Document.new(
 
 pub spec fn Document.has_same_findings(self, before: Document) -> Bool {
   @paragraphs == before.paragraphs
+    and @version == before.version
     and @unit == before.unit
     and @underlines.all() == before.underlines.all()
     and @schedule.is_checked == before.schedule.is_checked
@@ -170,6 +173,7 @@ pub spec fn Document.has_advanced(self, paragraph: Size, before: Document) -> Bo
     and @schedule.is_checked == before.schedule.is_checked.with_item_at(paragraph, true)
     and @schedule.screen == before.schedule.screen
     and @paragraphs == before.paragraphs
+    and @version == before.version
     and @weight == before.weight
     and @unit == before.unit
     and if before.credit is some(had) {
@@ -220,6 +224,7 @@ pub fn Document.check_next(edit self, lexicon: Lexicon) -> Report {
 
 pub spec fn Document.differs_only_in_underlines(self, before: Document) -> Bool {
   @paragraphs == before.paragraphs
+    and @version == before.version
     and @weight == before.weight
     and @unit == before.unit
     and identical(@schedule, before.schedule)
@@ -281,4 +286,65 @@ pub fn Document.withdraw(edit self, paragraph: Size, lexicon: Lexicon) -> List<F
   }
 
   withdrawn
+}
+
+// ## Editing
+
+// Whether an edit turns `before` into this, wherever it puts the screen. The new paragraphs are
+// unchecked and have no underlines, and the others are as they were, under their new numbers.
+pub spec fn Document.is_edit_of(
+  self,
+  before: Document,
+  splice: Splice,
+  added: [Paragraph],
+) -> Bool {
+  texts = before.paragraphs.all()
+  splice.end <= texts.size
+    and splice.count == added.size
+    and @paragraphs.all() == texts[..splice.start] + added + texts[splice.end..]
+    and @version == before.version + 1
+    and @unit == before.unit
+    and @credit == before.credit
+    and every paragraph in 0..@paragraphs.size {
+      if splice.old_number(paragraph) is some(was) {
+        @schedule.is_checked[paragraph] == before.schedule.is_checked[was]
+          and @underlines.all()[paragraph] == before.underlines.all()[was]
+      } else {
+        not @schedule.is_checked[paragraph] and @underlines.all()[paragraph].is_empty()
+      }
+    }
+}
+
+pub proof fn edit_leaves_it_current(
+  before: Document,
+  after: Document,
+  splice: Splice,
+  added: [Paragraph],
+  lexicon: Lexicon,
+) {
+  require before.is_current(lexicon), after.is_edit_of(before, splice, added)
+
+  claim after.is_current(lexicon)
+}
+
+// Returns the next version, which shares most of its memory with this one. `screen` is in the new
+// numbers.
+pub fn Document.edited(self, splice: Splice, added: Paragraphs, screen: Screen) -> Document {
+  require splice.end <= @paragraphs.size, splice.count == added.size
+  require screen.end <= @paragraphs.size + splice.growth()
+
+  claim result.is_edit_of(self, splice, added.all()) and result.schedule.screen == screen
+
+  paragraphs = @paragraphs.spliced(splice.start, splice.end, added)
+  schedule = @schedule.edited(splice, screen)
+  Document {
+    version: @version + 1,
+    weight: paragraphs.weight(),
+    needs: memory.needs_of(paragraphs, schedule.is_checked),
+    underlines: @underlines.edited(splice),
+    paragraphs,
+    schedule,
+    unit: @unit,
+    credit: @credit,
+  }
 }

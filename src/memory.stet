@@ -17,14 +17,17 @@ pub fn check(kept: Int, passing: Int = 0) fails Refusal {
 
 // The bytes that a document takes besides its text, if every word of it is underlined.
 pub data Needs {
-  underlines: Int = 0,
-  report: Int = 0,  // to check its worst paragraph, or withdraw its underlines, and say so
+  underlines: Int = 0,  // of the paragraphs that were unchecked when it was opened or last edited
+  report: Int = 0,      // to check its worst paragraph, or withdraw its underlines, and say so
 }
 
-pub fn needs_of(paragraphs: Paragraphs) -> Needs {
+pub fn needs_of(paragraphs: Paragraphs, is_checked: [Bool]) -> Needs {
   var needs = Needs {}
-  paragraphs.visit((_, paragraph) => {
-    needs.underlines += with_slack(8 * paragraph.most_words) + 64
+  paragraphs.visit((number, paragraph) => {
+    if not is_checked[number] {
+      needs.underlines += with_slack(8 * paragraph.most_words) + 64
+    }
+
     needs.report = max(needs.report, 40 * paragraph.text.size + 140 * paragraph.most_words)
   })
 

@@ -53,5 +53,14 @@ pub fn Paragraphs.weight(self) -> Int {
   @list.sum(paragraph => weight_of(paragraph.text))
 }
 
+pub fn Paragraphs.spliced(self, start: Size, end: Size, added: Paragraphs) -> Paragraphs {
+  require start <= end <= @size
+
+  claim result.all() == @all()[..start] + added.all() + @all()[end..]
+
+  list = @list.spliced(start, end, added.list, bytes_in)
+  Paragraphs { size: list.size, list }
+}
+
 // Visits each paragraph and its number, in order.
 pub fn Paragraphs.visit(self, visit: fn(Size, Counted)) { @list.visit(visit) }

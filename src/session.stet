@@ -5,7 +5,7 @@ import server/config
 import ./document { Document }
 import ./findings { Finding }
 import ./lexicon { Lexicon }
-import ./memory { Needs }
+import ./memory
 import ./offload { Canceled }
 import ./paragraphs { Paragraphs }
 import ./protocol {
@@ -191,36 +191,38 @@ fn Session.open(edit self, call: CallId, take opening: Opening) -> Reply? {
   Opening { paragraphs, unit, screen, credit } = take opening
   check_screen(screen, paragraphs.size)
 
-  @check_quotas(paragraphs)
-  needs = offload.run(() => memory.needs_of(paragraphs))
-  @check_memory(needs.underlines + @underlines_to_come(), needs.report)
-
-  is_empty = paragraphs.size == 0
-  @documents[call] = Document(paragraphs, unit, screen, credit.map(n => Size(n)), needs)
-  if is_empty { :checked } else { none }
-}
-
-fn Session.check_quotas(self, paragraphs: Paragraphs) fails Refusal {
   if @documents.size >= @quotas.documents {
     fail Refusal(:over_quota, "only {@quotas.documents} documents can be open at once")
   }
 
-  weight = paragraphs.weight()
-  if @documents.map((_, open) => open.weight).sum() + weight > @quotas.weight {
+  @admit(call, offload.run(() => Document(paragraphs, unit, screen, credit.map(n => Size(n)))))
+  if paragraphs.size == 0 { :checked } else { none }
+}
+
+// Keeps a document if there's room for it, in place of any that the call has.
+fn Session.admit(edit self, call: CallId, take document: Document) fails Refusal {
+  replaced = @documents.get(call)?.weight else 0
+  if @documents.map((_, open) => open.weight).sum() - replaced + document.weight > @quotas.weight {
     fail Refusal(:over_quota, "the open documents can't be over {@quotas.weight} bytes in all")
   }
+
+  var to_come = document.needs.underlines, report = document.needs.report
+  for other, open in @documents {
+    if other == call { continue }
+    if open.schedule.next() is not none { to_come += open.needs.underlines }
+    report = max(report, open.needs.report)
+  }
+
+  memory.check(to_come + @personal_weight(), report)
+  @documents[call] = document
 }
 
-fn Session.underlines_to_come(self) -> Int {
-  @documents
-    .map((_, open) => if open.schedule.next() is none { 0 } else { open.needs.underlines })
-    .sum()
-}
+fn Session.personal_weight(self) -> Int { @lexicon?.personal_weight else 0 }
 
 // This leaves room to report on any paragraph that's open, and counts the personal words.
-fn Session.check_memory(self, kept: Int = 0, passing: Int = 0) fails Refusal {
+fn Session.check_memory(self, kept: Int = 0) fails Refusal {
   report = @documents.map((_, open) => open.needs.report).max() else 0
-  memory.check(kept + (@lexicon?.personal_weight else 0), max(passing, report))
+  memory.check(kept + @personal_weight(), report)
 }
 
 // ## Corrections and personal words

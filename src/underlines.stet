@@ -1,5 +1,6 @@
 // A list of underlines for each paragraph of a document.
 import ./paged_list { PagedList }
+import ./splice { Splice }
 import ./words { Span }
 
 // Each list is Frozen, so that copying a page doesn't copy its underlines.
@@ -34,4 +35,17 @@ pub fn Underlines.set(edit self, paragraph: Size, take spans: List<Span>) {
 
   if spans.is_empty() and @of(paragraph).is_empty() { return }
   @lists.set(paragraph, Frozen.of(spans))
+}
+
+// Returns the underlines after an edit. Its new paragraphs have none yet.
+pub fn Underlines.edited(self, splice: Splice) -> Underlines {
+  require splice.end <= @lists.size
+
+  claim result.all().size == @all().size + splice.growth()
+  claim every paragraph, spans in result.all() {
+    if splice.old_number(paragraph) is some(was) { spans == @all()[was] } else { spans.is_empty() }
+  }
+
+  blank = Underlines(splice.count)
+  Underlines { lists: @lists.spliced(splice.start, splice.end, blank.lists, _ => 0) }
 }
