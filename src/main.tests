@@ -387,6 +387,142 @@ test "a correction doesn't undo the writer's capitals" with scenarios {
   })
 }
 
+// ## Edits
+
+const the_and_cat = `"stems":[{"word":"the"},{"word":"cat"}]`
+const checked = `{"type":"checked","call":1}`
+const a_to_f: List<Text> = ["a", "b", "c", "d", "e", "f"]
+
+// Loads a dictionary and opens a document on call 1. Any `fields` begin with a comma.
+fn open(paragraphs: [Text], fields: Str = "") -> List<Text> {
+  load(the_and_cat)
+  send("a", `{"type":"check","call":1,"paragraphs":` + "{json.encode(paragraphs.list())}{fields}}")
+}
+
+fn edit_line(version: Int, start: Int, end: Int, paragraphs: [Text], fields: Str = "") -> Text {
+  `{"type":"edit","call":1,`
+    + "\"version\":{version},\"start\":{start},\"end\":{end},"
+    + "\"paragraphs\":{json.encode(paragraphs.list())}{fields}}"
+}
+
+fn change(version: Int, start: Int, end: Int, paragraphs: [Text], fields: Str = "") -> List<Text> {
+  send("a", edit_line(version, start, end, paragraphs, fields))
+}
+
+fn more(credit: Int) -> List<Text> { send("a", `{"type":"more","call":1,"credit":` + "{credit}}") }
+fn on_screen(start: Int, end: Int) -> Text { ",\"screen\":\{\"start\":{start},\"end\":{end}}" }
+fn edited(version: Int) -> Text { `{"type":"edited","call":1,"version":` + "{version}}" }
+
+// The reply for a paragraph that's just one misspelled word.
+fn found(paragraph: Int, word: Str) -> Text {
+  `{"type":"findings","call":1,"paragraph":`
+    + "{paragraph},\"findings\":[\{\"start\":0,\"end\":{word.size},\"word\":\"{word}\"}]}"
+}
+
+test "an edit's paragraphs are reported, and the others keep their underlines" with scenarios {
+  with_server(() => {
+    expect open(["teh cat", "the Zork"], `,"unit":"utf16"`).last() == checked
+    expect change(0, 0, 1, ["the", "😀 czt"]) == [
+      `{"type":"edited","call":1,"version":1}`,
+      `{"type":"findings","call":1,"paragraph":0,"findings":[]}`,
+      `{"type":"findings","call":1,"paragraph":1,"findings":[{"start":3,"end":6,"word":"czt"}]}`,
+      checked,
+    ]
+    expect send("a", `{"type":"add_word","call":2,"word":"Zork"}`) == [
+      `{"type":"withdrawn","call":1,"paragraph":2,"findings":[{"start":4,"end":8,"word":"Zork"}]}`,
+      `{"type":"added","call":2}`,
+    ]
+    expect send("a", `{"type":"add_word","call":2,"word":"teh"}`) == [`{"type":"added","call":2}`]
+  })
+}
+
+test "an edit may delete, insert, repeat the text or change nothing" with scenarios {
+  with_server(() => {
+    expect open(["aa", "bb"]).last() == checked
+    expect change(0, 0, 2, []) == [edited(1), checked]
+    expect change(1, 0, 0, ["aa"]) == [edited(2), found(0, "aa"), checked]
+    expect change(2, 0, 1, ["aa"]) == [edited(3), found(0, "aa"), checked]
+    expect change(3, 1, 1, []) == [edited(4), checked]
+  })
+}
+
+test "an edit above the screen moves it, in the middle of a check" with scenarios {
+  with_server(() => {
+    expect open(a_to_f, on_screen(3, 5) + `,"credit":1`) == [found(3, "d")]
+    expect change(0, 0, 1, ["x", "y", "z"]) == [edited(1)]
+    order = [(6, "e"), (7, "f"), (4, "c"), (3, "b"), (2, "z"), (1, "y"), (0, "x")]
+    expect more(9) == order.map(((paragraph, word)) => found(paragraph, word)) + [checked]
+  })
+}
+
+test "a screen whose text is replaced stays near it, unless the edit has another" with scenarios {
+  with_server(() => {
+    expect open(a_to_f, on_screen(3, 4) + `,"credit":0`) == []
+    (fields, replies) = each(
+      ("", [found(2, "f"), found(1, "x"), found(0, "a"), checked]),
+      (on_screen(0, 1), [found(0, "a"), found(1, "x"), found(2, "f"), checked]),
+    )
+    expect change(0, 1, 5, ["x"], fields) == [edited(1)]
+    expect more(9) == replies
+  })
+}
+
+test "an edit's paragraphs spend credit that was more than the document's length" with scenarios {
+  with_server(() => {
+    expect open(["cat"], `,"credit":1`).last() == checked
+    expect more(3) == []
+    expect change(0, 1, 1, ["w", "x", "y", "z"])
+      == [edited(1), found(1, "w"), found(2, "x"), found(3, "y")]
+    expect more(1) == [found(4, "z"), checked]
+  })
+}
+
+test "a refused edit keeps the version" with scenarios {
+  with_server(() => {
+    expect is_refusal(change(0, 0, 0, []), 1, "no_such_call")
+    expect open(["cat"]).last() == checked
+    expect is_refusal(change(0, 0, 2, ["aa"]), 1, "bad_request")
+    expect is_refusal(change(1, 0, 5, ["bb"]), 1, "wrong_version")
+    expect is_refusal(change(0, 0, 1, [], on_screen(0, 1)), 1, "bad_request")
+    expect is_refusal(change(0, 1, 0, []), 1, "bad_request")
+    expect is_refusal(change(-1, 1, 0, [], on_screen(0, 9)), 1, "wrong_version")
+    expect change(0, 0, 1, ["cc"]) == [edited(1), found(0, "cc"), checked]
+  })
+}
+
+test "edits that don't wait for replies share a checked, and stop at a refused one" with scenarios {
+  with_server(() => {
+    expect open(["cat"]).last() == checked
+    lines = [
+      edit_line(0, 1, 1, ["aa", "bb"]),
+      edit_line(1, 1, 2, ["cc"]),
+      edit_line(2, 0, 9, []),
+      edit_line(3, 0, 3, []),
+    ]
+    replies = send("a", lines.join("\n"))
+    expect replies[..2] == [edited(1), edited(2)]
+    expect is_refusal(replies[2..3], 1, "bad_request")
+    expect is_refusal(replies[3..4], 1, "wrong_version")
+    expect replies[4..] == [found(1, "cc"), found(2, "bb"), checked]
+  })
+}
+
+test "deleting all that's waiting ends the check, with no credit" with scenarios {
+  with_server(() => {
+    expect open(a_to_f, `,"credit":1`) == [found(0, "a")]
+    expect change(0, 1, 6, []) == [edited(1), checked]
+  })
+}
+
+test "an edit's screen goes ahead of another document's check" with scenarios {
+  with_server(() => {
+    expect open(a_to_f).last() == checked
+    other = check_line(0, 3, `"screen":{"start":0,"end":1}`)
+    expect order_of(send("a", other + "\n" + edit_line(0, 3, 5, ["x", "y"], on_screen(4, 5))))
+      == [(0, 0), (1, 4), (0, 1), (1, 3), (0, 2)]
+  })
+}
+
 // ## Whole conversations
 
 type Script { dictionary: model_words.Dictionary, steps: List<Step> } where steps.size <= 12

@@ -6,6 +6,7 @@ import ./document { Report }
 import ./findings { Unit }
 import ./paragraphs { Paragraphs }
 import ./schedule { Screen }
+import ./splice { Splice }
 
 pub const max_line_size = 16 << 20
 
@@ -23,19 +24,24 @@ pub data Message is Json { call: CallId, request: Flat<Request> }
 pub type Request =
   | dictionary(Upload)
   | check(Opening)
+  | change(Edit)
   | scroll(Scroll)
   | more(More)
   | close
   | suggest(Query)
   | add_word(NewWord)
 
-pub Request is Json { tag = :member("type") }
+// That's a reserved word.
+pub Request is Json {
+  tag = :member("type")
+  change as "edit"
+}
 
 // Whether a request begins a call. The others belong to a checking call that's already open.
 pub fn Request.starts_call(self) -> Bool {
   match self {
     :dictionary(_) | :check(_) | :suggest(_) | :add_word(_) => true
-    :scroll(_) | :more(_) | :close => false
+    :change(_) | :scroll(_) | :more(_) | :close => false
   }
 }
 
@@ -63,6 +69,21 @@ pub data Opening {
   credit: u32? = none,  // how many paragraphs to report before waiting for `more`, or else all
 }
 
+// The range isn't tested as it's decoded, because a wrong version has to be refused first.
+pub data Edit {
+  version: Int,
+  start: Size,
+  end: Size,
+  paragraphs: Paragraphs,
+  screen: Screen? = none,  // in the new numbers
+}
+
+// Returns none if the range ends before it starts.
+pub fn Edit.splice(self) -> Splice? {
+  if @end < @start { return none }
+  Splice { start: @start, end: @end, count: @paragraphs.size }
+}
+
 pub data Scroll { screen: Screen }
 pub data More { credit: u32 }
 pub data Query { word: ShortText, limit: Limit = 5 }
@@ -86,6 +107,7 @@ pub type Reply =
   | loaded(Loaded)
   | findings(Report)
   | checked
+  | edited(Edited)
   | withdrawn(Report)
   | closed
   | corrections(Corrections)
@@ -95,6 +117,7 @@ pub type Reply =
 pub Reply is Json { tag = :member("type") }
 
 pub data Loaded { stems: Size }
+pub data Edited { version: Int }
 pub data Corrections { words: List<Text> }
 pub data Refusal { code: ErrorCode, message: Text }
 
@@ -106,6 +129,7 @@ pub type ErrorCode =
   | documents_open
   | call_in_use
   | no_such_call
+  | wrong_version
   | over_quota
   | too_long
   | busy

@@ -4,7 +4,8 @@ import ./document { Document, Report }
 import ./lexicon { Lexicon }
 import ./offload { Canceled }
 import ./paragraphs { weight_of }
-import ./protocol { CallId, Reply }
+import ./protocol { CallId, Edited, Reply }
+import ./splice { Splice }
 import ./transcript { Transcript, withdrawal_falsifies_what_it_lists }
 
 // Checks the next paragraph, and returns its weight.
@@ -32,6 +33,27 @@ pub fn report_next<E>(
   transcript.tell(call, :findings(report), send)
   if document.schedule.next() is none { transcript.tell(call, :checked, send) }
   weight
+}
+
+// Answers the edit that made this version of the document.
+pub fn confirm_edit<E>(
+  document: Document,
+  splice: Splice,
+  call: CallId,
+  edit transcript: Transcript,
+  send: fn(CallId, take Reply) fails E,
+) fails E {
+  proved require transcript.is_one_edit_behind(call, document, splice)
+
+  claim if succeeds { transcript.describes(call, document) }
+  claim transcript.differs_only_on(call, old transcript)
+  claim if succeeds {
+    transcript.answer_since(old transcript, call) is :edited(edited)
+      and edited.version == document.version
+  }
+
+  transcript.tell_edited(call, Edited { version: document.version }, splice, send)
+  if document.schedule.next() is none { transcript.tell(call, :checked, send) }
 }
 
 // Withdraws every underline that's on a personal word.

@@ -9,8 +9,8 @@ import ./memory
 import ./offload { Canceled }
 import ./paragraphs { Paragraphs }
 import ./protocol {
-  CallId, Corrections, Loaded, More, NewWord, Opening, Query, Refusal, Reply, Request, Scroll,
-  Upload,
+  CallId, Corrections, Edit, Edited, Loaded, More, NewWord, Opening, Query, Refusal, Reply, Request,
+  Scroll, Upload,
 }
 import ./reporting
 import ./schedule { Screen }
@@ -54,7 +54,7 @@ pub fn Session.handle<E>(
 
   // **A refused request changes nothing,** and the error is all that's sent. A valid one is only
   // refused if the server is short of memory.
-  claim if succeeds and @last_reply(call, old self) is :error(_) {
+  claim if succeeds and @answer(call, old self) is :error(_) {
     identical(@lexicon, old @lexicon)
       and identical(@documents, old @documents)
       and @transcript.sent.size == (old @transcript).sent.size + 1
@@ -62,13 +62,18 @@ pub fn Session.handle<E>(
   }
 
   // **Any other does what it asks,** and nothing else, and gets its answer.
-  claim if succeeds and @last_reply(call, old self) is not :error(_) {
+  claim if succeeds and @answer(call, old self) is not :error(_) {
     (old self).is_valid(call, old request)
       and @has_carried_out(call, old request, old self)
-      and is_answer(@last_reply(call, old self), old request, @lexicon)
+      and is_answer(@answer(call, old self), old request, @lexicon)
   }
 
+  splice = if request is :change(change) { change.splice() } else { none }
   reply = @run(call, request) catch Refusal(refusal) { :error(refusal) }
+  if reply is :edited(_) and splice is some(made) {
+    return reporting.confirm_edit(@documents[call], made, call, edit @transcript, send)
+  }
+
   if reply is :added { @withdraw_underlines(send) }
   if reply is some(answer) { @transcript.tell(call, answer, send) }
 }
@@ -101,6 +106,11 @@ fn Session.run(edit self, call: CallId, take request: Request) -> Reply? {
       :checked => not (old @documents).has(call)
         and @documents.get(call) is some(opened)
         and opened.paragraphs.size == 0
+      :edited(edited) => old request is :change(change)
+        and change.splice() is some(splice)
+        and @documents.get(call) is some(now)
+        and now.version == edited.version
+        and if (old self).has_told(call) { @transcript.is_one_edit_behind(call, now, splice) }
       :findings(_) | :withdrawn(_) | :error(_) => false
       else => if (old self).has_told(call) { @has_told(call) }
     }
@@ -116,6 +126,7 @@ fn Session.run(edit self, call: CallId, take request: Request) -> Reply? {
   match take request {
     :dictionary(uploaded) => :loaded(@load(uploaded))
     :check(opening) => @open(call, opening)
+    :change(change) => :edited(@change(call, change))
     :scroll(Scroll { screen }) => {
       edit document = @documents.get(call) else fail no_such_call(call)
       check_screen(screen, document.paragraphs.size)
@@ -197,6 +208,28 @@ fn Session.open(edit self, call: CallId, take opening: Opening) -> Reply? {
 
   @admit(call, offload.run(() => Document(paragraphs, unit, screen, credit.map(n => Size(n)))))
   if paragraphs.size == 0 { :checked } else { none }
+}
+
+// The next version is made beside this one, so a refusal leaves the document as it was.
+fn Session.change(edit self, call: CallId, change: Edit) -> Edited {
+  open = @documents.get(call) else fail no_such_call(call)
+  if change.version != open.version {
+    fail Refusal(:wrong_version, "the document is at version {open.version}")
+  }
+
+  size = open.paragraphs.size
+  splice = change.splice() else fail Refusal(:bad_request, "the range can't end before it starts")
+  if splice.end > size {
+    fail Refusal(:bad_request, "the range can't end after {size}")
+  }
+
+  screen = change.screen else open.schedule.screen.following(splice, size)
+  check_screen(screen, size + splice.growth())
+
+  next = offload.run(() => open.edited(splice, change.paragraphs, screen))
+  edited = Edited { version: next.version }
+  @admit(call, next)
+  edited
 }
 
 // Keeps a document if there's room for it, in place of any that the call has.

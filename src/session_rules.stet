@@ -80,6 +80,18 @@ spec fn Session.has_room_for(self, paragraphs: Paragraphs) -> Bool {
   @documents.size < @quotas.documents and weight <= @quotas.weight
 }
 
+spec fn Session.allows_edit(self, open: Document, change: Edit) -> Bool {
+  texts = open.paragraphs.all()
+  if not (change.version == open.version and change.start <= change.end <= texts.size) {
+    return false
+  }
+
+  after = texts[..change.start] + change.paragraphs.all() + texts[change.end..]
+  others = @documents.values().sum(each => each.weight) - open.weight
+  (change.screen?.end else 0) <= after.size
+    and others + after.sum(text => text.size + 64) <= @quotas.weight
+}
+
 spec fn is_short_of_memory() -> Bool { config.has_memory_for_growth returned false }
 
 // Whether README.md allows this request now.
@@ -92,6 +104,7 @@ spec fn Session.is_valid(self, call: CallId, request: Request) -> Bool {
       and @lexicon is not none
       and opening.screen.end <= opening.paragraphs.size
       and @has_room_for(opening.paragraphs)
+    :change(change) => is_open and @allows_edit(@documents[call], change)
     :scroll(scroll) => is_open and scroll.screen.end <= @documents[call].paragraphs.size
     :more(_) | :close => is_open
     :suggest(query) =>
@@ -118,7 +131,8 @@ spec fn Session.has_words_after(self, request: Request, before: Session) -> Bool
         now.personal.has(known)
           == (was.personal.has(known) or known == writing.normalize(word.char_list()))
       }
-    :check(_) | :scroll(_) | :more(_) | :close | :suggest(_) => identical(@lexicon, before.lexicon)
+    :check(_) | :change(_) | :scroll(_) | :more(_) | :close | :suggest(_) =>
+      identical(@lexicon, before.lexicon)
   }
 }
 
@@ -128,6 +142,7 @@ spec fn is_document_after(now: Document?, request: Request, was: Document?) -> B
   match request {
     :check(opening) => now is some(open)
       and open.paragraphs == opening.paragraphs
+      and open.version == 0
       and open.unit == opening.unit
       and open.schedule.screen == opening.screen
       and (if opening.credit is some(credit) {
@@ -136,6 +151,15 @@ spec fn is_document_after(now: Document?, request: Request, was: Document?) -> B
         open.credit is none
       })
       and every is_checked in open.schedule.is_checked { not is_checked }
+    :change(change) => now is some(open)
+      and was is some(earlier)
+      and change.splice() is some(splice)
+      and open.is_edit_of(earlier, splice, change.paragraphs.all())
+      and if change.screen is some(screen) {
+        open.schedule.screen == screen
+      } else {
+        open.schedule.screen.has_followed(earlier.schedule.screen, splice, open.paragraphs.size)
+      }
     :scroll(scroll) => now is some(open)
       and was is some(earlier)
       and open.has_same_findings(earlier)
@@ -175,6 +199,7 @@ spec fn is_answer(reply: Reply?, request: Request, lexicon: Lexicon?) -> Bool {
   match request {
     :dictionary(uploaded) => reply is :loaded(loaded) and loaded.stems == uploaded.stems.size
     :check(opening) => if opening.paragraphs.size == 0 { reply is :checked } else { reply is none }
+    :change(change) => reply is :edited(edited) and edited.version == change.version + 1
     :scroll(_) | :more(_) => reply is none
     :close => reply is :closed
     :suggest(query) => reply is :corrections(offered)
@@ -187,11 +212,8 @@ spec fn is_answer(reply: Reply?, request: Request, lexicon: Lexicon?) -> Bool {
   }
 }
 
-// The last reply since `before`, if there is one and it's on this call.
-spec fn Session.last_reply(self, call: CallId, before: Session) -> Reply? {
-  if @transcript.sent.size <= before.transcript.sent.size { return none }
-  last = @transcript.sent[@transcript.sent.size - 1]
-  if last.call == call { last.reply } else { none }
+spec fn Session.answer(self, call: CallId, before: Session) -> Reply? {
+  @transcript.answer_since(before.transcript, call)
 }
 
 // ## What a turn does

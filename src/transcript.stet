@@ -3,7 +3,9 @@
 // memory.
 import ./document { Document, Report }
 import ./findings { Finding }
-import ./protocol { CallId, Reply }
+import ./paragraphs { Paragraph }
+import ./protocol { CallId, Edited, Reply }
+import ./splice { Splice }
 
 // Something that an editor can learn about one of its documents.
 pub type Fact =
@@ -33,7 +35,31 @@ pub proof fn withdrawal_falsifies_what_it_lists(before: Document, after: Documen
   }
 }
 
-// Whether an editor believes a fact about a call, after a reply on that call.
+// The same fact in the numbers from before an edit, or none if it has to be learned again.
+pub spec fn Fact.before(self, splice: Splice) -> Fact? {
+  match self {
+    :reported(paragraph) => :reported(try Size.of(try splice.old_number(paragraph)))
+    :underlined(paragraph, finding) =>
+      :underlined(try Size.of(try splice.old_number(paragraph)), finding)
+    :checked => none
+  }
+}
+
+pub proof fn edit_renumbers_the_facts(
+  before: Document,
+  after: Document,
+  splice: Splice,
+  added: [Paragraph],
+) {
+  require after.is_edit_of(before, splice, added)
+
+  claim every fact: Fact {
+    fact is :checked
+      or fact.is_true_of(after) == (fact.before(splice) is some(was) and was.is_true_of(before))
+  }
+}
+
+// Whether an editor believes a fact about a call, after any reply on that call but `edited`.
 pub spec fn Fact.is_believed_after(self, reply: Reply, was_believed: Bool) -> Bool {
   match reply {
     :findings(report) => was_believed
@@ -42,15 +68,22 @@ pub spec fn Fact.is_believed_after(self, reply: Reply, was_believed: Bool) -> Bo
     :withdrawn(report) => was_believed and not @is_listed_in(report)
     :checked => was_believed or self is :checked
     :closed => false
-    :loaded(_) | :corrections(_) | :added | :error(_) => was_believed
+    :edited(_) | :loaded(_) | :corrections(_) | :added | :error(_) => was_believed
   }
 }
 
-pub data Sent { call: CallId, reply: Reply }
+// `splice` is the edit that an `edited` answers. It isn't on the wire, since the editor asked for
+// it.
+pub data Sent { call: CallId, reply: Reply, splice: Splice? = none }
 
 spec fn is_believed(sent: [Sent], call: CallId, fact: Fact) -> Bool {
   last = sent.last() else return false
-  was_believed = is_believed(sent[..sent.size - 1], call, fact)
+  earlier = sent[..sent.size - 1]
+  if last.call == call and last.splice is some(splice) {
+    return fact.before(splice) is some(was) and is_believed(earlier, call, was)
+  }
+
+  was_believed = is_believed(earlier, call, fact)
   if last.call == call { fact.is_believed_after(last.reply, was_believed) } else { was_believed }
 }
 
@@ -78,6 +111,7 @@ pub spec fn Transcript.is_news(self, call: CallId, reply: Reply) -> Bool {
       @says(call, :underlined(report.paragraph, finding))
     }
     :checked => not @says(call, :checked)
+    :edited(_) => false  // It goes through `tell_edited`.
     :closed | :loaded(_) | :corrections(_) | :added | :error(_) => true
   }
 }
@@ -106,10 +140,43 @@ pub fn Transcript.tell<E>(
   send(call, reply)
 }
 
+// The editor renumbers what it knows of the call, and forgets the replaced paragraphs and
+// `checked`.
+pub fn Transcript.tell_edited<E>(
+  edit self,
+  call: CallId,
+  edited: Edited,
+  splice: Splice,
+  send: fn(CallId, take Reply) fails E,
+) fails E {
+  claim @sent == old @sent + [Sent { call, reply: :edited(edited), splice }]
+  claim @differs_only_on(call, old self)
+  claim every fact: Fact {
+    @says(call, fact) == (fact.before(splice) is some(was) and (old self).says(call, was))
+  }
+
+  @sent = proof_only(@sent + [Sent { call, reply: :edited(edited), splice }])
+  send(call, :edited(edited))
+}
+
 // Whether the editor believes just what's true of a document.
 pub spec fn Transcript.describes(self, call: CallId, document: Document) -> Bool {
   opaque
   every fact: Fact { @says(call, fact) == fact.is_true_of(document) }
+}
+
+// Whether it would, apart from `checked`, once it had heard of this edit.
+pub spec fn Transcript.is_one_edit_behind(
+  self,
+  call: CallId,
+  document: Document,
+  splice: Splice,
+) -> Bool {
+  opaque
+  every fact: Fact {
+    fact is :checked
+      or fact.is_true_of(document) == (fact.before(splice) is some(was) and @says(call, was))
+  }
 }
 
 pub spec fn Transcript.is_silent_on(self, call: CallId) -> Bool {
@@ -121,4 +188,20 @@ pub spec fn Transcript.differs_only_on(self, call: CallId, before: Transcript) -
   every other: CallId {
     other == call or every fact: Fact { @says(other, fact) == before.says(other, fact) }
   }
+}
+
+// The last reply since `before`, if there is one and it's on this call. A `checked` that comes at
+// once after an `edited` is passed over.
+pub spec fn Transcript.answer_since(self, before: Transcript, call: CallId) -> Reply? {
+  count = @sent.size - before.sent.size
+  if count <= 0 { return none }
+  first = @sent[before.sent.size]
+  last = @sent[@sent.size - 1]
+  answer = if count == 2 and first.reply is :edited(_) and last.reply is :checked {
+    first
+  } else {
+    last
+  }
+
+  if answer.call == call and last.call == call { answer.reply } else { none }
 }
