@@ -5,8 +5,8 @@ import ./findings { Finding, Unit }
 import ./model_words { Capitals, Dictionary, Encoding, Word }
 import ./paragraphs { Paragraph, Paragraphs }
 import ./protocol {
-  CallId, Corrections, ErrorCode, Loaded, More, NewWord, Opening, Query, Refusal, Reply, Request,
-  Scroll,
+  CallId, Corrections, Edit, Edited, ErrorCode, Loaded, More, NewWord, Opening, Query, Refusal,
+  Reply, Request, Scroll,
 }
 import ./schedule { Screen }
 
@@ -21,10 +21,14 @@ type Few = u32 where it <= 3
 // A screen that's inside its document, or else ends just past it.
 type Place = inside(u8, Few) | outside
 
+// An edit to one of the open documents, if there are any. Most have no fault.
+type Change { tab: u8, from: u8, removed: Few, passage: Passage, place: Place?, fault: u8 }
+
 pub type Step =
   | upload(Dictionary)
   | upload_broken
   | open(Call, Passage, Place, Unit, Few?)
+  | change(Change)
   | scroll(Call, Place)
   | more(Call, Few)
   | close(Call)
@@ -51,6 +55,7 @@ type Tab {
   unit: Unit,
   credit: Int?,
   reported: Set<Int> = Set(),
+  version: Int = 0,
 }
 
 pub data Model {
@@ -145,6 +150,7 @@ pub fn Model.take_step(edit self, step: Step) -> Exchange {
       paragraphs = typed.map(words => words.map(word => @write(word)))
       @open(call, paragraphs, place.screen(paragraphs.size), unit, credit)
     }
+    :change(change) => @change(change)
     :scroll(call, place) => {
       screen = place.screen(@tabs.get(call)?.paragraphs.size else 0)
       request: Request = :scroll(Scroll { screen })
@@ -180,6 +186,10 @@ fn word_request(word: Str, is_suggest: Bool) -> Request {
   if is_suggest { :suggest(Query { word }) } else { :add_word(NewWord { word }) }
 }
 
+fn as_sent(paragraphs: [List<Written>]) -> Paragraphs {
+  Paragraphs(paragraphs.map(words => Paragraph(words.map(word => word.sent).join(separator))))
+}
+
 fn Model.open(
   edit self,
   call: CallId,
@@ -188,15 +198,62 @@ fn Model.open(
   unit: Unit,
   credit: u32?,
 ) -> Exchange {
-  texts: List<Paragraph> =
-    paragraphs.map(words => Paragraph(words.map(word => word.sent).join(separator)))
-  request: Request = :check(Opening { paragraphs: Paragraphs(texts), unit, screen, credit })
+  request: Request = :check(Opening { paragraphs: as_sent(paragraphs), unit, screen, credit })
   if @tabs.has(call) { return refused(call, request, :call_in_use) }
   if @forms is none { return refused(call, request, :no_dictionary) }
   if screen.end > paragraphs.size { return refused(call, request, :bad_request) }
   if @tabs.size == @max_documents { return refused(call, request, :over_quota) }
   @tabs[call] = Tab { paragraphs, screen, unit, credit: credit.map(n => Int(n)) }
   answered(call, request, if paragraphs.is_empty() { :checked } else { none })
+}
+
+fn Model.change(edit self, change: Change) -> Exchange {
+  added = change.passage.map(words => words.map(word => @write(word)))
+  if @tabs.is_empty() {
+    nowhere = Edit { version: 0, start: 0, end: 0, paragraphs: as_sent(added) }
+    return refused(spare_call, :change(nowhere), :no_such_call)
+  }
+
+  call = @tabs.keys()[Int(change.tab) % @tabs.size]
+  edit tab = @tabs[call]
+  size = tab.paragraphs.size
+  start = Int(change.from) % (size + 1)
+  end = min(start + change.removed, size)
+  screen = change.place.map(place => place.screen(size - (end - start) + added.size))
+  asked = Edit { version: tab.version, start, end, paragraphs: as_sent(added), screen }
+
+  (faulty, code): (Edit, ErrorCode?) = match change.fault % 16 {
+    1 => (Edit { ..asked, version: tab.version - 1 }, :wrong_version)
+    2 => (Edit { ..asked, version: tab.version + 1, start: size + 1 }, :wrong_version)
+    3 => (Edit { ..asked, start: end + 1 }, :bad_request)
+    4 => (Edit { ..asked, end: size + 1 }, :bad_request)
+    else => (asked, if change.place is :outside { :bad_request } else { none })
+  }
+
+  if code is some(reason) { return refused(call, :change(faulty), reason) }
+
+  tab.replace(start, end, added)
+  if screen is some(given) { tab.screen = given }
+  var replies: List<Line> = [(call, :edited(Edited { version: tab.version }))]
+  if tab.reported.size == tab.paragraphs.size { replies.push((call, :checked)) }
+  Exchange { call, request: :change(asked), replies }
+}
+
+fn Tab.replace(edit self, start: Size, end: Size, added: [List<Written>]) {
+  shift = added.size - (end - start)
+  @version += 1
+  @paragraphs = @paragraphs[..start] + added + @paragraphs[end..]
+  stay = @reported.keys().filter(at => at < start or at >= end)
+  @reported = Set.of(stay.map(at => if at < start { at } else { at + shift }))
+
+  var top = @screen.start
+  if top > start and top >= end {
+    top += shift
+  } else if top > start + added.size {
+    top = start + added.size
+  }
+
+  @screen = Screen { start: top, end: min(top + @screen.end - @screen.start, @paragraphs.size) }
 }
 
 fn Model.suggest(self, word: Written, limit: protocol.Limit) -> Exchange {

@@ -31,7 +31,7 @@ pub type Request =
   | suggest(Query)
   | add_word(NewWord)
 
-// That's a reserved word.
+// `edit` is a reserved word, so that request has another name in the code.
 pub Request is Json {
   tag = :member("type")
   change as "edit"

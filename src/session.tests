@@ -2,6 +2,7 @@
 import runtime
 import ./model_server { Line, Model, Step, without_message }
 import ./model_words
+import ./paragraphs { Paragraph }
 
 type Turns = u8 where it <= 3
 
@@ -45,8 +46,8 @@ test "every reply is the model's, whatever is asked and whenever" (
     for _ in 0..turns { _ = session.expect_turn(edit model) }
   }
 
-  for call in model.tabs.keys() {
-    for _ in 0..2 { session.expect_step(edit model, :more(call, 3)) }
+  for call, open in copy session.documents {
+    for _ in 0..open.paragraphs.size by 3 { session.expect_step(edit model, :more(call, 3)) }
   }
 
   while session.expect_turn(edit model) {}
@@ -81,6 +82,27 @@ test "closing a document makes room for another" {
   expect session.refuses(3, check) is none
 }
 
+fn replacing(version: Int, start: Size, end: Size, texts: [Paragraph]) -> Request {
+  :change(Edit { version, start, end, paragraphs: Paragraphs(texts) })
+}
+
+test "the quotas apply to a document as an edit would leave it" {
+  var session = session_with(Quotas { documents: 2, weight: 3 * (3 + 64) })
+  expect session.refuses(1, :check(Opening { paragraphs: Paragraphs(["teh", "cat"]) })) is none
+  expect session.refuses(2, :check(Opening { paragraphs: Paragraphs(["teh"]) })) is none
+
+  before = copy session.documents
+  expect session.refuses(1, replacing(0, 0, 1, ["tehs"])) == :over_quota
+  expect session.refuses(1, replacing(0, 0, 1, ["t", "eh"])) == :over_quota
+  expect session.documents == before
+  expect session.refuses(1, replacing(0, 0, 1, ["the"])) is none
+
+  // A deletion makes just its own room, for any of the documents.
+  expect session.refuses(1, replacing(1, 0, 1, [])) is none
+  expect session.refuses(2, replacing(0, 0, 0, ["dogs"])) == :over_quota
+  expect session.refuses(2, replacing(0, 0, 0, ["dog"])) is none
+}
+
 test "a personal word counts once toward the quota" {
   var session = session_with(Quotas { personal_words: 1 })
   expect session.refuses(1, :add_word(NewWord { word: "zork" })) is none
@@ -94,7 +116,10 @@ test "a server that's short of memory refuses what would add to it, and nothing 
   expect session.refuses(1, check) is none
 
   runtime.simulate_memory_shortage(true)
+  before = copy session.documents
   expect session.refuses(2, check) == :busy
+  expect session.refuses(1, replacing(0, 0, 1, ["the"])) == :busy
+  expect session.documents == before
   expect session.refuses(2, :add_word(NewWord { word: "zork" })) == :busy
   expect session.refuses(2, :suggest(Query { word: "teh" })) is none
   expect session.refuses(1, :more(More { credit: 1 })) is none
