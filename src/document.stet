@@ -85,6 +85,36 @@ pub proof fn only_withdrawals_are_due(document: Document, before: Lexicon, after
   require document.is_current(before), after.extends(before)
 
   claim document.is_nearly_current(after)
+
+  prove every paragraph in 0..document.paragraphs.size {
+    document.is_nearly_current_at(paragraph, after)
+  } by {
+    only_withdrawals_are_due_at(document, paragraph, before, after)
+  }
+}
+
+proof fn only_withdrawals_are_due_at(
+  document: Document,
+  paragraph: Int,
+  before: Lexicon,
+  after: Lexicon,
+) {
+  require document.is_current_at(paragraph, before), after.extends(before)
+
+  claim document.is_nearly_current_at(paragraph, after)
+
+  text = document.paragraphs.all()[paragraph].char_list()
+  prove every span: Span {
+    if words.is_word_at(text, span) {
+      after.allows(text[span.start..span.end])
+        == (before.allows(text[span.start..span.end])
+          or after.allows_as_personal(text[span.start..span.end]))
+    }
+  } by {
+    if words.is_word_at(text, span) {
+      lexicon.only_personal_words_are_cured(before, after, text[span.start..span.end])
+    }
+  }
 }
 
 // ## Checking

@@ -318,6 +318,7 @@ fn Session.withdraw_underlines<E>(edit self, send: fn(CallId, take Reply) fails 
     invariant @transcript.sent.size >= (old @transcript).sent.size
 
     reporting.withdraw_all(edit @documents[call], call, lexicon, edit @transcript, send)
+    proof document.only_withdrawals_are_due(@documents[call], lexicon, lexicon)
   }
 }
 
