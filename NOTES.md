@@ -33,7 +33,7 @@ None.
 - A correction is within two edits, ignoring case, where an edit inserts, deletes or replaces a character or swaps two neighbors. The best has the fewest edits, then the fewest letters that only one of the two words has, then the longest start in common. Ties go in the order of their characters' codes, with case folded.
 - A correction takes the writer's capitals if it's accepted that way, and there ß is written SS. Its edits are counted before that, so ß is one character. A word is never its own correction.
 - A document needs room for an underline on every word, so a correctly spelled one can be `busy` though its text would fit.
-- An edit needs that room for the paragraphs that it leaves unchecked. Replaced text gives its memory back only once the edit is made, so even an edit that only deletes can be `busy`.
+- An edit needs that room for the paragraphs that it leaves unchecked. Replaced text gives its memory back only once the edit is made, so one that shortens a paragraph can be `busy`. One with no new paragraphs isn't held to this.
 - An edit is refused for the first of these that applies: `no_such_call`, `wrong_version`, `bad_request` for its range or its screen, `over_quota` and `busy`. But a malformed message is `bad_request` whatever its call and version, as when a paragraph is too long, `start` or `end` is negative, or the screen ends before it starts.
 - A screen that an edit has cut short stays that short when the document grows again.
 - Credit that I gave is never lost, even if it was more than the document's length at the time. It adds up to 2^56 paragraphs, which is more than could ever be reported.

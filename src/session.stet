@@ -206,7 +206,10 @@ fn Session.open(edit self, call: CallId, take opening: Opening) -> Reply? {
     fail Refusal(:over_quota, "only {@quotas.documents} documents can be open at once")
   }
 
-  @admit(call, offload.run(() => Document(paragraphs, unit, screen, credit.map(n => Size(n)))))
+  opened = offload.run(() => Document(paragraphs, unit, screen, credit.map(n => Size(n))))
+  @check_weight_with(call, opened)
+  @check_memory_with(call, opened)
+  @documents[call] = opened
   if paragraphs.size == 0 { :checked } else { none }
 }
 
@@ -227,18 +230,24 @@ fn Session.change(edit self, call: CallId, change: Edit) -> Edited {
   check_screen(screen, size + splice.growth())
 
   next = offload.run(() => open.edited(splice, change.paragraphs, screen))
+  @check_weight_with(call, next)
+
+  // A deletion only gives memory back, so a full server lets it through.
+  if splice.count > 0 { @check_memory_with(call, next) }
   edited = Edited { version: next.version }
-  @admit(call, next)
+  @documents[call] = next
   edited
 }
 
-// Keeps a document if there's room for it, in place of any that the call has.
-fn Session.admit(edit self, call: CallId, take document: Document) fails Refusal {
+// This and the next take `document` in place of any that the call has.
+fn Session.check_weight_with(self, call: CallId, document: Document) fails Refusal {
   replaced = @documents.get(call)?.weight else 0
   if @documents.map((_, open) => open.weight).sum() - replaced + document.weight > @quotas.weight {
     fail Refusal(:over_quota, "the open documents can't be over {@quotas.weight} bytes in all")
   }
+}
 
+fn Session.check_memory_with(self, call: CallId, document: Document) fails Refusal {
   var to_come = document.needs.underlines, report = document.needs.report
   for other, open in @documents {
     if other == call { continue }
@@ -247,7 +256,6 @@ fn Session.admit(edit self, call: CallId, take document: Document) fails Refusal
   }
 
   memory.check(to_come + @personal_weight(), report)
-  @documents[call] = document
 }
 
 fn Session.personal_weight(self) -> Int { @lexicon?.personal_weight else 0 }

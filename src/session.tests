@@ -124,6 +124,7 @@ test "a server that's short of memory refuses what would add to it, and nothing 
   expect session.refuses(2, :suggest(Query { word: "teh" })) is none
   expect session.refuses(1, :more(More { credit: 1 })) is none
   expect session.refuses(1, :scroll(Scroll { screen: Screen { start: 0, end: 1 } })) is none
+  expect session.refuses(1, replacing(0, 0, 1, [])) is none
   expect session.refuses(1, :close) is none
   expect session.refuses(2, :dictionary(Upload { stems: Frozen.of([]) })) == :busy
 }

@@ -85,9 +85,9 @@ fn try_filling_memory(port: net.Port, text: Str, step: Size) {
   }
 
   check(added >= 2 * step, "only {added} paragraphs fit")
-  typist.replace(0, added, paragraphs(text, 1))
+  typist.replace(0, added, paragraphs(text, 0))
   _ = typist.editor.read_until("checked")
-  typist.replace(0, 1, paragraphs(text, step))
+  typist.replace(0, 0, paragraphs(text, step))
   _ = typist.editor.read_until("checked")
   typist.editor.send("add_word", 2, `"word":"dog"`)
   check(typist.editor.read().contains("\"paragraph\":{step},"), "the first underline is kept")
