@@ -80,6 +80,11 @@ pub data Edit {
 
 // Returns none if the range ends before it starts.
 pub fn Edit.splice(self) -> Splice? {
+  claim (result is none) == (@end < @start)
+  claim if result is some(splice) {
+    splice.start == @start and splice.end == @end and splice.count == @paragraphs.size
+  }
+
   if @end < @start { return none }
   Splice { start: @start, end: @end, count: @paragraphs.size }
 }

@@ -198,6 +198,10 @@ fn check_screen(screen: Screen, paragraph_count: Size) fails Refusal {
 }
 
 fn Session.open(edit self, call: CallId, take opening: Opening) -> Reply? {
+  claim if fails Refusal(_) {
+    is_short_of_memory() or not (old self).is_valid(call, :check(old opening))
+  }
+
   if @lexicon is none { fail no_dictionary() }
   Opening { paragraphs, unit, screen, credit } = take opening
   check_screen(screen, paragraphs.size)
@@ -207,6 +211,7 @@ fn Session.open(edit self, call: CallId, take opening: Opening) -> Reply? {
   }
 
   opened = offload.run(() => Document(paragraphs, unit, screen, credit.map(n => Size(n))))
+  prove opened.weight == paragraphs.all().sum(text => text.size + 64)
   @check_weight_with(call, opened)
   @check_memory_with(call, opened)
   @documents[call] = opened
@@ -215,6 +220,16 @@ fn Session.open(edit self, call: CallId, take opening: Opening) -> Reply? {
 
 // The next version is made beside this one, so a refusal leaves the document as it was.
 fn Session.change(edit self, call: CallId, change: Edit) -> Edited {
+  claim if fails { identical(self, old self) }
+  claim if fails Refusal(_) {
+    is_short_of_memory() or not (old self).is_valid(call, :change(change))
+  }
+
+  claim if (old self).is_current() { @is_current() }
+
+  // A deletion doesn't depend on how much memory is left.
+  claim if change.paragraphs.size == 0 { config.has_memory_for_growth never called }
+
   open = @documents.get(call) else fail no_such_call(call)
   if change.version != open.version {
     fail Refusal(:wrong_version, "the document is at version {open.version}")
@@ -230,10 +245,17 @@ fn Session.change(edit self, call: CallId, change: Edit) -> Edited {
   check_screen(screen, size + splice.growth())
 
   next = offload.run(() => open.edited(splice, change.paragraphs, screen))
+  prove @allows_edit(open, change) == (@weight_apart_from(call) + next.weight <= @quotas.weight)
   @check_weight_with(call, next)
 
   // A deletion only gives memory back, so a full server lets it through.
   if splice.count > 0 { @check_memory_with(call, next) }
+  prove if @is_current() { @lexicon is some(lexicon) and next.is_current(lexicon) } by {
+    if @lexicon is some(lexicon) {
+      document.edit_leaves_it_current(open, next, splice, change.paragraphs.all(), lexicon)
+    }
+  }
+
   edited = Edited { version: next.version }
   @documents[call] = next
   edited
@@ -241,6 +263,8 @@ fn Session.change(edit self, call: CallId, change: Edit) -> Edited {
 
 // This and the next take `document` in place of any that the call has.
 fn Session.check_weight_with(self, call: CallId, document: Document) fails Refusal {
+  claim succeeds == (@weight_apart_from(call) + document.weight <= @quotas.weight)
+
   replaced = @documents.get(call)?.weight else 0
   if @documents.map((_, open) => open.weight).sum() - replaced + document.weight > @quotas.weight {
     fail Refusal(:over_quota, "the open documents can't be over {@quotas.weight} bytes in all")
@@ -248,6 +272,8 @@ fn Session.check_weight_with(self, call: CallId, document: Document) fails Refus
 }
 
 fn Session.check_memory_with(self, call: CallId, document: Document) fails Refusal {
+  claim if fails { is_short_of_memory() }
+
   var to_come = document.needs.underlines, report = document.needs.report
   for other, open in @documents {
     if other == call { continue }

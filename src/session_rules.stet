@@ -74,6 +74,10 @@ spec fn Session.has_personal_word(self, word: [Char]) -> Bool {
   @lexicon is some(lexicon) and lexicon.personal.has(word)
 }
 
+spec fn Session.weight_apart_from(self, call: CallId) -> Int {
+  @documents.values().sum(open => open.weight) - (@documents.get(call)?.weight else 0)
+}
+
 spec fn Session.has_room_for(self, paragraphs: Paragraphs) -> Bool {
   weight =
     @documents.values().sum(open => open.weight) + paragraphs.all().sum(text => text.size + 64)
