@@ -225,6 +225,7 @@ fn Session.change(edit self, call: CallId, change: Edit) -> Edited {
     is_short_of_memory() or not (old self).is_valid(call, :change(change))
   }
 
+  claim if succeeds { (old self).is_valid(call, :change(change)) }
   claim if (old self).is_current() { @is_current() }
 
   // A deletion doesn't depend on how much memory is left.
@@ -349,7 +350,6 @@ fn Session.withdraw_underlines<E>(edit self, send: fn(CallId, take Reply) fails 
 
     invariant every other: CallId { @has_told(other) }
     invariant every other: CallId { @keeps(other, old self) }
-    invariant @transcript.sent.size >= (old @transcript).sent.size
 
     reporting.withdraw_all(edit @documents[call], call, lexicon, edit @transcript, send)
     proof document.only_withdrawals_are_due(@documents[call], lexicon, lexicon)
