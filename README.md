@@ -1,6 +1,6 @@
 # Visible Words First
 
-A spelling server for editors. Over one TCP connection, an editor uploads a dictionary of stems and affix rules, and opens a checking call for each document. Findings stream back paragraph by paragraph, starting with what's on screen and following the writer's scrolling. Other calls fetch ranked corrections, or add a personal word and withdraw its underlines.
+A spelling server for editors. Over one TCP connection, an editor uploads a dictionary of stems and affix rules, and opens a checking call for each document. Findings stream back paragraph by paragraph, starting with what's on screen and following the writer's scrolling. As the writer types, the editor sends just the paragraphs that changed. Other calls fetch ranked corrections, or add a personal word and withdraw its underlines.
 
     stet build
     tmp/main --listen 127.0.0.1:7070
@@ -9,7 +9,7 @@ A spelling server for editors. Over one TCP connection, an editor uploads a dict
 
 It has no sign-in or encryption, so keep it on an address that only trusted editors reach. Rules can be written so that a lookup is very slow, and one editor's slow rules can hold up the others.
 
-It saves nothing. A dictionary and personal words belong to one connection, so an editor sends them again when it reconnects. An open document can't be edited, so an editor opens another checking call for text that has changed.
+It saves nothing. A dictionary and personal words belong to one connection, so an editor sends them again when it reconnects.
 
 To try it, in bash:
 
@@ -20,6 +20,7 @@ ask 1 '{"type":"dictionary","call":1,"stems":[{"word":"the"},{"word":"fly","flag
 ask 3 '{"type":"check","call":2,"paragraphs":["The flys","Zork flies"],"screen":{"start":1,"end":2}}'
 ask 1 '{"type":"suggest","call":3,"word":"flys"}'
 ask 2 '{"type":"add_word","call":4,"word":"Zork"}'
+ask 4 '{"type":"edit","call":2,"version":0,"start":0,"end":1,"paragraphs":["The flies","Teh fly"]}'
 ```
 ```json
 {"type":"loaded","call":1,"stems":2}
@@ -29,6 +30,10 @@ ask 2 '{"type":"add_word","call":4,"word":"Zork"}'
 {"type":"corrections","call":3,"words":["fly","flies"]}
 {"type":"withdrawn","call":2,"paragraph":1,"findings":[{"start":0,"end":4,"word":"Zork"}]}
 {"type":"added","call":4}
+{"type":"edited","call":2,"version":1}
+{"type":"findings","call":2,"paragraph":1,"findings":[{"start":0,"end":3,"word":"Teh"}]}
+{"type":"findings","call":2,"paragraph":0,"findings":[]}
+{"type":"checked","call":2}
 ```
 
 ## The protocol
@@ -37,7 +42,8 @@ Each message is one line of JSON, with a `type` and a `call`. The editor numbers
 | Request | Fields (`?` is optional) | Replies |
 |-|-|-|
 | `dictionary` | `stems`, `prefixes?`, `suffixes?` | `loaded`. It replaces the last one, and no document may be open |
-| `check` | `paragraphs`, `screen?`, `unit?`, `credit?` | `findings` once for each paragraph, even a clean one, and then `checked`. The call stays open for `withdrawn` |
+| `check` | `paragraphs`, `screen?`, `unit?`, `credit?` | `findings` once for each paragraph, even a clean one, and then `checked`. The call stays open for `withdrawn` and edits |
+| `edit` | `version`, `start`, `end`, `paragraphs`, `screen?`, on a checking call | `edited` with the next `version`, then `findings` once for each new paragraph, and `checked` again |
 | `scroll` | `screen`, on a checking call | None |
 | `more` | `credit`, on a checking call | None, but it allows that many more paragraphs |
 | `close` | None, on a checking call | `closed`, which ends the call |
@@ -49,8 +55,10 @@ Each message is one line of JSON, with a `type` and a `call`. The editor numbers
 - **Capitals.** A word may be put wholly into capitals, or gain a first one, so "O'Brien" allows "O'BRIEN" and "straße" allows "STRASSE". A dictionary names no language. So "THİS" passes for "this", and a correction in capitals writes i as I, even in Turkish.
 - **Order.** Paragraphs on screen come first, in all open documents, and then the others by their distance from their screen. A document without a `screen` is checked from the top.
 - **Positions** are within the paragraph as it was sent. The `unit` is `chars` (code points, the default), `utf8` or `utf16`.
-- **Credit** is how many paragraphs the server may report before it waits for `more`. Without it there's no limit, and what's already in the network's buffers arrives ahead of a new screen's findings. About a screenful keeps scrolling prompt.
-- **An `error`** has a `code` and a `message`. The request has changed nothing, and a checking call that was open stays open. The codes are `bad_request`, `no_dictionary`, `documents_open`, `call_in_use`, `no_such_call`, `over_quota`, `too_long` and `busy`. An error without a `call` ends the connection.
+- **Credit** is how many paragraphs the server may report before it waits for `more`. Without it there's no limit, and what's already in the network's buffers arrives ahead of a new screen's findings. About a screenful keeps scrolling prompt. What's left over is kept for edits.
+- **An edit** replaces the paragraphs from `start` up to `end`, during a check or after it. Either side may be empty. It names the version that it changes, and a document opens at 0. Replies before `edited` are about the old text and its numbers, and those after it are about the new. Replaced paragraphs lose their underlines with no `withdrawn`, and the others keep theirs. `edited` needs no credit, but each new paragraph spends one. `checked` comes once every paragraph has been reported, at once if none is waiting, and edits that come before then share it.
+- **An edit's `screen`** is in the new numbers. Without one, a top that's after `start`, and at or after `end`, moves with its paragraph. Any other top keeps its number, but goes no later than `start` plus the count of new paragraphs. The screen keeps its length, cut short at the document's end.
+- **An `error`** has a `code` and a `message`. The request has changed nothing, and a checking call that was open stays open. The codes are `bad_request`, `no_dictionary`, `documents_open`, `call_in_use`, `no_such_call`, `wrong_version`, `over_quota`, `too_long` and `busy`. An error without a `call` ends the connection.
 
 | Limit | |
 |-|-|
@@ -60,18 +68,21 @@ Each message is one line of JSON, with a `type` and a `call`. The editor numbers
 | Personal words | 100,000 |
 | A `word`, `flags`, `strip`, `add` or `condition` | 256 bytes |
 
-The server may use all of the machine's memory, or what `STET_MEMORY` says, which should be at least `256M`. When memory is short, a `dictionary`, `check` or `add_word` is refused as `busy`, and so is a long line that there isn't room to decode. So an editor that sends one request at a time, within the limits, has each one either carried out or refused with its call number, and keeps its open documents.
+The limits apply to a document as an edit would leave it.
+
+The server may use all of the machine's memory, or what `STET_MEMORY` says, which should be at least `256M`. When memory is short, a `dictionary`, a `check`, an `add_word` or an `edit` with new paragraphs is refused as `busy`, and so is a long line that there isn't room to decode. So an editor that sends one request at a time, within the limits, has each one either carried out or refused with its call number, and keeps its open documents.
 
 Three things can still fill the memory, and then a connection is dropped: many requests in flight at once, personal words, and the underlines of paragraphs that aren't checked yet. An editor's own words and unchecked paragraphs count toward its `busy`, but other editors' don't.
 
-With 140,000 stems, a 3 MB document's first findings took about 30 ms, the rest 0.4 s, and a word's corrections 50 ms, or 0.3 s in Devanagari.
+With 140,000 stems, a 3 MB document's first findings took about 30 ms, the rest 0.4 s, and a word's corrections 50 ms, or 0.3 s in Devanagari. In a checked book of 30,000 paragraphs and 10 MB, changing or splitting one brought its findings in about 2 ms, and with a million paragraphs in about 30 ms.
 
 ## What's proved
 These hold after any requests, in any order, for as long as the connection lasts.
 
-- **What the writer sees.** Once a paragraph has been reported, its findings that haven't been withdrawn are exactly its words that aren't accepted, under today's personal words, in every open document. So scrolling can't change them, and a personal word withdraws its own underlines and no others. No paragraph is reported twice, only what's underlined is withdrawn, and `checked` comes once every paragraph has been reported.
+- **What the writer sees.** Once a paragraph has been reported, its findings that haven't been withdrawn are exactly its words that aren't accepted, under today's personal words, in every open document. So scrolling can't change them, an edited document has those that a fresh check would give, and a personal word withdraws its own underlines and no others. No paragraph is reported twice unless an edit replaces it, only what's underlined is withdrawn, and `checked` comes once every paragraph has been reported.
 - **Positions.** A finding has its word's text, and its start and end add up the widths of all the characters before them.
 - **Order.** The paragraph that's reported next is an unchecked one that's nearest to its screen, of all the documents with credit. It spends one credit, and there's a next one until all are checked or out of credit.
+- **Edits.** An edit puts its paragraphs in place of its range, adds one to the version, and keeps the credit and the unit. The new paragraphs are unchecked, and the others keep their underlines, or are still waiting, under their new numbers. The screen is the edit's, or else moves as described above. So an edit that starts above the screen and ends by its top, or starts below it, leaves the same paragraphs on it. `more` adds all its credit, up to 2^56 in all.
 - **The dictionary** has just the stems, rules and conditions that were uploaded. It has a word exactly when that's listed, or rules that one stem allows build it.
 - **Accepted words.** A word is accepted exactly when the dictionary or the personal words have it as it's written, or have one of its readings, or a word is found that becomes it when capitals are added, as described below. The readings are the word in Unicode's NFC, with straight apostrophes and no soft hyphens, and that word with its capitals lowered a letter at a time. A word with no capitals has just one reading, and in ASCII a reading only ever lowers a letter. Where an affix composes with its stem, a reading also counts if rules build it in another encoding. Such an encoding is checked to be the same word, on every call, and finding it is only tested.
 - **Added capitals.** A word is accepted that way only if it's a personal word, a stem, or what one stem's own rules build, with a first capital or wholly in capitals. In ASCII that raises those letters and changes nothing else. Every such personal word is found. So is every such word of the dictionary, if adding capitals changes no letter apart from its case and accents, which is tested on Unicode's tables.
@@ -90,7 +101,8 @@ The proofs start at a decoded request, and stop where a session records a reply 
 - Which capitals a letter outside ASCII gains.
 - That the corrections include every near word, their ranking and their capitals.
 - Which error code a refusal has, the sizes of the quotas, and that a server that's full or short of memory says `busy` and keeps its connections.
+- That an edit is quick, that replaced text gives its memory back, and that an edit which doesn't enlarge a document is never `over_quota`.
 - That an editor is sent the same bytes whatever other editors do.
 - Shutdown, and dropping a connection that stalls, doesn't read or computes for too long. The last is tried with a limit of one second.
 
-Generated sessions are compared with a plain model, reply for reply, both directly and over a simulated network with several editors at once. They have refused requests, capitals, apostrophes and uncomposed accents. test/run.stet tries the largest messages and 50 editors on the built server, and the other scripts in test/ fill its memory.
+Generated sessions are compared with a plain model, reply for reply, both directly and over a simulated network with several editors at once. They have edits, refused requests, capitals, apostrophes and uncomposed accents. test/run.stet tries the largest messages and 50 editors on the built server, test/edits.stet types into it, and the other scripts in test/ fill its memory.
