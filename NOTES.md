@@ -1,7 +1,7 @@
 # Notes
 
 ## Open questions
-None.
+- How should an editor hear that a removed word is a misspelling again, in a paragraph that's been reported? The ticket for `remove_word` doesn't say, but rules 1 and 9 need its underlines back. For now that paragraph gets a second `findings`, with all its findings, before `removed`. Like a withdrawal it needs no credit, since an editor that has had `checked` wouldn't know to give more. The cost is that a long document's may come all at once.
 
 ## Rules that must always hold
 1. A word is accepted only if it's listed, in the dictionary or by me, or can be built by rules that its own stem allows, apart from capitals that I added. Every other word is underlined.
@@ -14,6 +14,8 @@ None.
 8. A request that's refused for want of memory costs me none of my open documents.
 9. After any edits, scrolls and personal words, `checked` means that my underlines are exactly those that a fresh check of the same text would give, at the same positions.
 10. A refused edit changes nothing, not even the version, the screen or the credit.
+11. Removing a word takes out that personal word alone. My other personal words and the dictionary stay as they were.
+12. A refused removal changes nothing.
 
 ## Other rules
 - A word is a run of letters, accents and digits with at least one letter. So "2027" is skipped, but "he11o" and "3rd" are checked. A hyphen ends a word, and web addresses get no special treatment.
@@ -26,7 +28,10 @@ None.
 - They also see composed characters. So stripping U+0301 doesn't apply to "café", and a rule has to strip "é" and add "e".
 - A stem that's listed twice is two stems, and so are two that look alike in capitals. A word can't take its prefix from one and its suffix from the other.
 - A flag that no rule has does nothing, and a stem that isn't one word, such as "e.g.", is never matched or offered.
-- A personal word has to be one word. It may gain capitals, but takes no affixes. It outlasts a change of dictionary, and can't be removed.
+- A personal word has to be one word. It may gain capitals, but takes no affixes. It outlasts a change of dictionary.
+- `remove_word` finds a word however its accents, apostrophes and soft hyphens are written, but its capitals have to match. A word that was added twice takes one removal. It then no longer counts toward the quota, and may be added again.
+- A removal is refused for the first of these that applies: `call_in_use`, `no_dictionary`, `bad_request`, `no_such_word` (even if the dictionary has the word) and `busy`.
+- A removal reads every reported paragraph, and checks again those that have the word. It needs room for an underline on every word of those, so it's never `busy` if there are none.
 - Each `add_word` looks at every underline, so an editor should add its saved words before it opens documents.
 - Withdrawals need no credit, and come in the order of their calls and then their paragraphs.
 - Of paragraphs that are equally far from their screens, the lower call number goes first, and then the one below the screen.
