@@ -5,12 +5,20 @@ import ./writing
 pub type Lexicon {
   pub readonly dictionary: Frozen<Dictionary>,
   pub readonly personal: Set<List<Char>> = Set(),
-  personal_capitalizations: Set<List<Char>> = Set(),
+
+  // How many personal words become each of these. "zork" and "Zork" both become "ZORK".
+  personal_capitalizations: Map<List<Char>, Int> = Map(),
+
   pub readonly personal_weight: Int = 0,  // roughly the bytes that those two take
 }
   claim every written: List<Char> {
     @personal_capitalizations.has(written)
       == any known in @personal { writing.capitalizations(known).has(written) }
+  }
+
+  claim every written: List<Char> {
+    (@personal_capitalizations.get(written) else 0)
+      == @personal.count(known => writing.capitalizations(known).has(written))
   }
 
 pub fn Lexicon.new(take dictionary: Frozen<Dictionary>) -> Lexicon { Lexicon { dictionary } }
@@ -105,8 +113,27 @@ pub fn Lexicon.add_personal(edit self, word: [Char]) {
   }
 
   plain = writing.normalize(word)
+  if not @personal.add(plain) { return }
   capitalizations = writing.capitalizations(plain)
-  @personal_weight += (capitalizations + [plain]).sum(kept => 80 + 5 * kept.size)
-  @personal_capitalizations.extend(capitalizations)
-  @personal.add(plain)
+  @personal_weight += weight_of(capitalizations + [plain])
+  for written in Set.of(capitalizations) { @personal_capitalizations.increment(written) }
 }
+
+pub fn Lexicon.remove_personal(edit self, word: [Char]) {
+  // **That word alone.** The dictionary and the other personal words stay.
+  claim identical(@dictionary, old @dictionary)
+  claim every known: List<Char> {
+    @personal.has(known) == ((old @personal).has(known) and known != writing.normalize(word))
+  }
+
+  plain = writing.normalize(word)
+  if not @personal.swap_remove(plain) { return }
+  capitalizations = writing.capitalizations(plain)
+  @personal_weight -= weight_of(capitalizations + [plain])
+  for written in Set.of(capitalizations) {
+    @personal_capitalizations[written] -= 1
+    if @personal_capitalizations[written] == 0 { @personal_capitalizations.swap_remove(written) }
+  }
+}
+
+fn weight_of(spellings: [List<Char>]) -> Int { spellings.sum(kept => 80 + 5 * kept.size) }

@@ -88,6 +88,32 @@ test "a personal word is always accepted" (word: Text) {
   expect lexicon.likes(word)
 }
 
+test "a removed word's capitals stay while another personal word has them" {
+  var lexicon = Lexicon(english())
+  (first, second) = each(("McFly", "McfLy"), ("straße", "strasse"), ("a1", "A1"))
+  for word in [first, second] { lexicon.add_personal(word.char_list()) }
+  lexicon.remove_personal(first.char_list())
+  expect not lexicon.likes(first) and lexicon.likes(unicode.upper(first))
+  lexicon.remove_personal(second.char_list())
+  expect not lexicon.likes(second) and not lexicon.likes(unicode.upper(first))
+}
+
+test "removing a word leaves the lexicon as if it had never been added" (
+  words: List<(Word, Capitals)>,
+  removed: (Word, Capitals),
+  encoding: Encoding,
+) {
+  gone = removed.1.apply(removed.0.text())
+  var lexicon = Lexicon(english()), without = Lexicon(english())
+  for word in [gone].list() + words.map(((word, capitals)) => capitals.apply(word.text())) {
+    lexicon.add_personal(word.char_list())
+    if word != gone { without.add_personal(word.char_list()) }
+  }
+
+  lexicon.remove_personal(encoding.apply(gone).char_list())
+  expect lexicon == without
+}
+
 test "it accepts just the model's words, in any capitals and encoding" (
   model: model_words.Dictionary,
   personal: Word,
