@@ -318,6 +318,35 @@ pub fn Document.withdraw(edit self, paragraph: Size, lexicon: Lexicon) -> List<F
   withdrawn
 }
 
+// ## Checking again, when a personal word is removed
+
+fn has_personal_word(text: [Char], lexicon: Lexicon) -> Bool {
+  words.find(text).any(span => lexicon.is_personal(text[span.start..span.end]))
+}
+
+// Returns a schedule in which just the checked paragraphs that have a removed word are waiting. The
+// others will be checked without it when their turn comes.
+pub fn Document.rechecks(self, removed: Lexicon) -> Schedule {
+  is_settled = List.filled_by(@paragraphs.size, paragraph => {
+    not (@schedule.is_checked[paragraph]
+      and has_personal_word(@paragraphs.at(paragraph).char_list(), removed))
+  })
+
+  Schedule.of(is_settled, @schedule.screen)
+}
+
+// Returns all of a checked paragraph's findings, or none if they're as they were.
+pub fn Document.recheck(edit self, paragraph: Size, lexicon: Lexicon) -> Report? {
+  require paragraph < @paragraphs.size
+
+  text = @paragraphs.at(paragraph).char_list()
+  spans = offload.run(() => misspellings(text, lexicon))
+  if spans == @underlines.of(paragraph) { return none }
+  report = Report { paragraph, findings: findings.locate(text, spans, @unit) }
+  @underlines.set(paragraph, spans)
+  report
+}
+
 // ## Editing
 
 // Whether an edit turns `before` into this, wherever it puts the screen. The new paragraphs are

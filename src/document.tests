@@ -50,3 +50,22 @@ test "an edited document needs no room for what was replaced or is checked alrea
   edited = checked(["x ".repeat(1000), "teh", "cat"]).replacing(0, 1, ["a dog"])
   expect edited.needs == checked(["a dog"]).needs
 }
+
+test "the checked paragraphs that have a removed word are checked again, from the screen" {
+  var lexicon = Lexicon(samples.english())
+  for word in ["zork", "Zork"] { lexicon.add_personal(word.char_list()) }
+  texts: List<Paragraph> = ["teh zo\u{ad}rk", "zorks", "ZORK", "zork", "zork"]
+  var document = Document(Paragraphs(texts), :chars, Screen { start: 0, end: 0 }, 4)
+  while document.next_distance() is not none { _ = document.check_next(lexicon) }
+  document.scroll(Screen { start: 3, end: 5 })
+
+  rechecks = document.rechecks(lexicon.with_only("zork".char_list()))
+  expect rechecks.is_checked == [false, true, false, false, true] and rechecks.next() == 3
+
+  // "Zork" still allows "ZORK".
+  lexicon.remove_personal("zork".char_list())
+  expect document.recheck(2, lexicon) is none
+  expect document.recheck(0, lexicon) is some(report)
+    and report.findings.map(found => found.start) == [0, 4]
+  expect document.underlines.of(0).size == 2
+}

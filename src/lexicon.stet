@@ -136,4 +136,15 @@ pub fn Lexicon.remove_personal(edit self, word: [Char]) {
   }
 }
 
+// Returns a lexicon with just this personal word, whose `is_personal` finds it in any capitals.
+pub fn Lexicon.with_only(self, word: [Char]) -> Lexicon {
+  claim every known: List<Char> {
+    result.personal.has(known) == (known == writing.normalize(word))
+  }
+
+  var only = Lexicon(@dictionary)
+  only.add_personal(word)
+  only
+}
+
 fn weight_of(spellings: [List<Char>]) -> Int { spellings.sum(kept => 80 + 5 * kept.size) }

@@ -72,6 +72,15 @@ pub fn Schedule.new(paragraph_count: Size, screen: Screen) -> Schedule {
   Schedule { is_checked, screen, above: screen.start, below: screen.start }
 }
 
+pub fn Schedule.of(take is_checked: List<Bool>, screen: Screen) -> Schedule {
+  require screen.end <= is_checked.size
+
+  claim result.is_checked == old is_checked and result.screen == screen
+
+  (above, below) = checked_run(is_checked, screen.start, screen.start)
+  Schedule { is_checked, screen, above, below }
+}
+
 // Returns the paragraph to check next.
 pub fn Schedule.next(self) -> Size? {
   // **Nothing is skipped or repeated,** wherever the screen has been.
@@ -128,8 +137,7 @@ pub fn Schedule.edited(self, splice: Splice, screen: Screen) -> Schedule {
 
   var is_checked = copy @is_checked
   is_checked.replace_range(splice.start, splice.end, List.filled(splice.count, false))
-  (above, below) = checked_run(is_checked, screen.start, screen.start)
-  Schedule { is_checked, screen, above, below }
+  Schedule.of(is_checked, screen)
 }
 
 // Widens a run of checked paragraphs as far as it goes.
