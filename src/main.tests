@@ -523,6 +523,114 @@ test "an edit's screen goes ahead of another document's check" with scenarios {
   })
 }
 
+// ## Removing a personal word
+
+const added = `{"type":"added","call":2}`
+const removed = `{"type":"removed","call":2}`
+
+fn word_line(kind: Str, word: Str, call: Int = 2) -> Text {
+  "\{\"type\":\"{kind}\",\"call\":{call},\"word\":{json.quote(word)}}"
+}
+
+fn add(word: Str) -> List<Text> { send("a", word_line("add_word", word)) }
+
+fn remove(word: Str, call: Int = 2) -> List<Text> {
+  send("a", word_line("remove_word", word, call))
+}
+
+fn load_and_add(words: [Text]) {
+  load(the_and_cat)
+  for word in words { expect add(word) == [added] }
+}
+
+test "a removed word is a misspelling, until it's added again" with scenarios {
+  with_server(() => {
+    load_and_add(["Zork"])
+    expect remove("Zork") == [removed]
+    expect places_in(open(["the Zork ZORK"])[0]) == [(4, 8), (9, 13)]
+    expect add("Zork") == [
+      `{"type":"withdrawn","call":1,"paragraph":0,"findings":`
+        + `[{"start":4,"end":8,"word":"Zork"},{"start":9,"end":13,"word":"ZORK"}]}`,
+      added,
+    ]
+  })
+}
+
+test "a removed word is no longer a correction" with scenarios {
+  with_server(() => {
+    load_and_add(["teh"])
+    suggest = word_line("suggest", "tehh")
+    expect send("a", suggest) == [`{"type":"corrections","call":2,"words":["teh","the"]}`]
+    expect remove("teh") == [removed]
+    expect send("a", suggest) == [`{"type":"corrections","call":2,"words":["the"]}`]
+  })
+}
+
+test "capitals matter to a removal" with scenarios {
+  with_server(() => {
+    load_and_add(["zork", "Zork"])
+    expect is_refusal(remove("ZORK"), 2, "no_such_word")
+    expect remove("zork") == [removed]
+    expect open(["zork Zork ZORK"]) == [found(0, "zork"), checked]
+  })
+}
+
+test "one removal is enough, in any encoding" with scenarios {
+  with_server(() => {
+    load_and_add(["caf\u{e9}’s", "caf\u{e9}’s"])
+    word = each("cafe\u{301}'s", "ca\u{ad}f\u{e9}’s")
+    expect remove(word) == [removed]
+    expect is_refusal(remove(word), 2, "no_such_word")
+  })
+}
+
+test "a removal leaves the dictionary alone" with scenarios {
+  with_server(() => {
+    load(the_and_cat)
+    expect is_refusal(remove("cat"), 2, "no_such_word")
+    expect add("cat") == [added]
+    expect remove("cat") == [removed]
+    expect places_in(open(["cat"])[0]) == []
+  })
+}
+
+test "a removal is refused as an addition is, before its word is looked for" with scenarios {
+  with_server(() => {
+    expect is_refusal(remove("Zork"), 2, "no_dictionary")
+    load_and_add(["Zork"])
+    expect open(["the cat"]).last() == checked
+    expect is_refusal(remove("Zork", call: 1), 1, "call_in_use")
+    expect is_refusal(remove("grue", call: 1), 1, "call_in_use")
+    expect is_refusal(remove("two words"), 2, "bad_request")
+    expect remove("Zork") == [removed]
+  })
+}
+
+test "a removed word is underlined again in an open document, with no credit" with scenarios {
+  with_server(() => {
+    load_and_add(["Zork", "cat"])
+    expect open(["teh Zork cat", "teh cat", "Zork"], `,"credit":2`).size == 2
+    expect remove("cat") == [removed]
+    expect remove("Zork") == [
+      `{"type":"findings","call":1,"paragraph":0,"findings":`
+        + `[{"start":0,"end":3,"word":"teh"},{"start":4,"end":8,"word":"Zork"}]}`,
+      removed,
+    ]
+    expect more(1) == [found(2, "Zork"), checked]
+    expect order_of(add("Zork")) == [(1, 0), (1, 2)]
+  })
+}
+
+test "underlines come back on screen first, in every document" with scenarios {
+  with_server(() => {
+    load_and_add(["teh"])
+    _ = send("a", check_line(3, 3, `"screen":{"start":0,"end":1}`))
+    _ = send("a", check_line(4, 3, `"screen":{"start":0,"end":1}`))
+    expect send("a", `{"type":"scroll","call":4,"screen":{"start":1,"end":2}}`) == []
+    expect order_of(remove("teh")) == [(3, 0), (4, 1), (3, 1), (4, 2), (4, 0), (3, 2)]
+  })
+}
+
 // ## Whole conversations
 
 type Script { dictionary: model_words.Dictionary, steps: List<Step> } where steps.size <= 12

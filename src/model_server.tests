@@ -5,7 +5,7 @@ import ./findings { Finding, Unit }
 import ./model_words { Capitals, Dictionary, Encoding, Word }
 import ./paragraphs { Paragraph, Paragraphs }
 import ./protocol {
-  CallId, Corrections, Edit, Edited, ErrorCode, Loaded, More, NewWord, Opening, Query, Refusal,
+  CallId, Corrections, Edit, Edited, ErrorCode, Loaded, More, PersonalWord, Opening, Query, Refusal,
   Reply, Request, Scroll,
 }
 import ./schedule { Screen }
@@ -183,7 +183,7 @@ pub fn Model.take_step(edit self, step: Step) -> Exchange {
 }
 
 fn word_request(word: Str, is_suggest: Bool) -> Request {
-  if is_suggest { :suggest(Query { word }) } else { :add_word(NewWord { word }) }
+  if is_suggest { :suggest(Query { word }) } else { :add_word(PersonalWord { word }) }
 }
 
 fn as_sent(paragraphs: [List<Written>]) -> Paragraphs {
@@ -264,7 +264,7 @@ fn Model.suggest(self, word: Written, limit: protocol.Limit) -> Exchange {
 }
 
 fn Model.add_word(edit self, word: Written) -> Exchange {
-  request: Request = :add_word(NewWord { word: word.sent })
+  request: Request = :add_word(PersonalWord { word: word.sent })
   if @forms is none { return refused(spare_call, request, :no_dictionary) }
   if @personal.size == @max_personal_words and not @personal.has(word.plain) {
     return refused(spare_call, request, :over_quota)

@@ -29,7 +29,8 @@ pub type Request =
   | more(More)
   | close
   | suggest(Query)
-  | add_word(NewWord)
+  | add_word(PersonalWord)
+  | remove_word(PersonalWord)
 
 // `edit` is a reserved word, so that request has another name in the code.
 pub Request is Json {
@@ -40,7 +41,7 @@ pub Request is Json {
 // Whether a request begins a call. The others belong to a checking call that's already open.
 pub fn Request.starts_call(self) -> Bool {
   match self {
-    :dictionary(_) | :check(_) | :suggest(_) | :add_word(_) => true
+    :dictionary(_) | :check(_) | :suggest(_) | :add_word(_) | :remove_word(_) => true
     :change(_) | :scroll(_) | :more(_) | :close => false
   }
 }
@@ -92,7 +93,7 @@ pub fn Edit.splice(self) -> Splice? {
 pub data Scroll { screen: Screen }
 pub data More { credit: u32 }
 pub data Query { word: ShortText, limit: Limit = 5 }
-pub data NewWord { word: ShortText }
+pub data PersonalWord { word: ShortText }
 
 pub fn decode(line: [u8]) -> Message fails Refusal {
   json.decode_strict<Message>(line) catch e { fail Refusal(:bad_request, e.public_message()) }
@@ -117,6 +118,7 @@ pub type Reply =
   | closed
   | corrections(Corrections)
   | added
+  | removed
   | error(Refusal)
 
 pub Reply is Json { tag = :member("type") }
@@ -134,6 +136,7 @@ pub type ErrorCode =
   | documents_open
   | call_in_use
   | no_such_call
+  | no_such_word
   | wrong_version
   | over_quota
   | too_long

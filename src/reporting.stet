@@ -56,6 +56,20 @@ pub fn confirm_edit<E>(
   if document.schedule.next() is none { transcript.tell(call, :checked, send) }
 }
 
+// Checks a paragraph again, and reports it if a removed word has left it with more underlines.
+pub fn report_again<E>(
+  edit document: Document,
+  paragraph: Size,
+  call: CallId,
+  lexicon: Lexicon,
+  edit transcript: Transcript,
+  send: fn(CallId, take Reply) fails E,
+) fails E | Canceled {
+  if document.recheck(paragraph, lexicon) is some(report) {
+    transcript.tell_again(call, report, send)
+  }
+}
+
 // Withdraws every underline that's on a personal word.
 pub fn withdraw_all<E>(
   edit document: Document,

@@ -5,15 +5,15 @@ import server/config
 import ./document { Document }
 import ./findings { Finding }
 import ./lexicon { Lexicon }
-import ./memory
+import ./memory { Needs }
 import ./offload { Canceled }
 import ./paragraphs { Paragraphs }
 import ./protocol {
-  CallId, Corrections, Edit, Edited, Loaded, More, NewWord, Opening, Query, Refusal, Reply, Request,
-  Scroll, Upload,
+  CallId, Corrections, Edit, Edited, Loaded, More, PersonalWord, Opening, Query, Refusal, Reply,
+  Request, Scroll, Upload,
 }
 import ./reporting
-import ./schedule { Screen }
+import ./schedule { Schedule, Screen }
 import ./suggestions
 import ./transcript { Fact, Transcript }
 import ./upload
@@ -33,6 +33,9 @@ pub type Session {
   documents: Map<CallId, Document> = Map(),  // by the number of their checking call
   transcript: Transcript = Transcript(),
 }
+
+// For each open document, the paragraphs that the removal of a word leaves to be checked again.
+type Rechecks = Map<CallId, Schedule>
 
 pub fn Session.new(quotas: Quotas = Quotas {}) -> Session {
   claim result.is_in_step()
@@ -69,16 +72,18 @@ pub fn Session.handle<E>(
   }
 
   splice = if request is :change(change) { change.splice() } else { none }
-  reply = @run(call, request) catch Refusal(refusal) { :error(refusal) }
+  var rechecks: Rechecks = Map()
+  reply = @run(call, request, edit rechecks) catch Refusal(refusal) { :error(refusal) }
   if reply is :edited(_) and splice is some(made) {
     return reporting.confirm_edit(@documents[call], made, call, edit @transcript, send)
   }
 
   if reply is :added { @withdraw_underlines(send) }
+  if reply is :removed { @restore_underlines(rechecks, send) }
   if reply is some(answer) { @transcript.tell(call, answer, send) }
 }
 
-fn Session.run(edit self, call: CallId, take request: Request) -> Reply? {
+fn Session.run(edit self, call: CallId, take request: Request, edit rechecks: Rechecks) -> Reply? {
   proved require @is_current()
 
   claim if succeeds and result is :added { @is_nearly_current() } else { @is_current() }
@@ -143,7 +148,7 @@ fn Session.run(edit self, call: CallId, take request: Request) -> Reply? {
       :closed
     }
     :suggest(query) => :corrections(@suggest(query))
-    :add_word(NewWord { word }) => {
+    :add_word(PersonalWord { word }) => {
       @add_word(word)
       prove every _, open in @documents {
         @lexicon is some(now) and open.is_nearly_current(now)
@@ -154,6 +159,10 @@ fn Session.run(edit self, call: CallId, take request: Request) -> Reply? {
       }
 
       :added
+    }
+    :remove_word(PersonalWord { word }) => {
+      rechecks = @remove_word(call, word)
+      :removed
     }
   }
 }
@@ -213,7 +222,7 @@ fn Session.open(edit self, call: CallId, take opening: Opening) -> Reply? {
   opened = offload.run(() => Document(paragraphs, unit, screen, credit.map(n => Size(n))))
   prove opened.weight == paragraphs.all().sum(text => text.size + 64)
   @check_weight_with(call, opened)
-  @check_memory_with(call, opened)
+  @check_memory_with(call, opened.needs)
   @documents[call] = opened
   if paragraphs.size == 0 { :checked } else { none }
 }
@@ -250,7 +259,7 @@ fn Session.change(edit self, call: CallId, change: Edit) -> Edited {
   @check_weight_with(call, next)
 
   // A deletion only gives memory back, so a full server lets it through.
-  if splice.count > 0 { @check_memory_with(call, next) }
+  if splice.count > 0 { @check_memory_with(call, next.needs) }
   prove if @is_current() { @lexicon is some(lexicon) and next.is_current(lexicon) } by {
     if @lexicon is some(lexicon) {
       document.edit_leaves_it_current(open, next, splice, change.paragraphs.all(), lexicon)
@@ -262,7 +271,7 @@ fn Session.change(edit self, call: CallId, change: Edit) -> Edited {
   edited
 }
 
-// This and the next take `document` in place of any that the call has.
+// This takes `document` in place of any that the call has.
 fn Session.check_weight_with(self, call: CallId, document: Document) fails Refusal {
   claim succeeds == (@weight_apart_from(call) + document.weight <= @quotas.weight)
 
@@ -272,10 +281,11 @@ fn Session.check_weight_with(self, call: CallId, document: Document) fails Refus
   }
 }
 
-fn Session.check_memory_with(self, call: CallId, document: Document) fails Refusal {
+// This takes `needs` in place of those of any document that the call has.
+fn Session.check_memory_with(self, call: CallId, needs: Needs) fails Refusal {
   claim if fails { is_short_of_memory() }
 
-  var to_come = document.needs.underlines, report = document.needs.report
+  var to_come = needs.underlines, report = needs.report
   for other, open in @documents {
     if other == call { continue }
     if open.schedule.next() is not none { to_come += open.needs.underlines }
@@ -354,6 +364,55 @@ fn Session.withdraw_underlines<E>(edit self, send: fn(CallId, take Reply) fails 
     reporting.withdraw_all(edit @documents[call], call, lexicon, edit @transcript, send)
     proof document.only_withdrawals_are_due(@documents[call], lexicon, lexicon)
   }
+}
+
+// The paragraphs are found first, so that a refusal for want of memory changes nothing.
+fn Session.remove_word(edit self, call: CallId, text: Str) -> Rechecks {
+  lexicon = @lexicon else fail no_dictionary()
+  word = one_word(text)
+  if not lexicon.personal.has(writing.normalize(word)) {
+    fail Refusal(:no_such_word, "that isn't a personal word")
+  }
+
+  removed = lexicon.with_only(word)
+  var rechecks: Rechecks = Map(), underlines = 0
+  for other, open in @documents {
+    waiting = offload.run(() => open.rechecks(removed))
+    if waiting.next() is none { continue }
+    underlines += memory.needs_of(open.paragraphs, waiting.is_checked).underlines
+    rechecks[other] = waiting
+  }
+
+  // Otherwise it only gives memory back, so a full server lets it through.
+  if not rechecks.is_empty() { @check_memory_with(call, Needs { underlines }) }
+  edit changed = @lexicon else panic("it was just read")
+  changed.remove_personal(word)
+  rechecks
+}
+
+fn Session.restore_underlines<E>(
+  edit self,
+  take rechecks: Rechecks,
+  send: fn(CallId, take Reply) fails E,
+) fails E | Canceled {
+  lexicon = @lexicon else panic("a personal word was just removed from it")
+  while next_recheck(rechecks) is some((_, call, paragraph)) {
+    reporting.report_again(edit @documents[call], paragraph, call, lexicon, edit @transcript, send)
+    rechecks[call].mark_checked(paragraph)
+  }
+}
+
+// Returns the waiting paragraph that's nearest to its screen, after its distance and its call.
+fn next_recheck(rechecks: Rechecks) -> (Int, CallId, Size)? {
+  var best: (Int, CallId, Size)? = none
+  for call, waiting in rechecks {
+    paragraph = waiting.next() else continue
+    next = (waiting.screen.distance_to(paragraph), call, paragraph)
+    if best is some(nearer) and nearer < next { continue }
+    best = next
+  }
+
+  best
 }
 
 // ## Checking

@@ -105,9 +105,9 @@ test "the quotas apply to a document as an edit would leave it" {
 
 test "a personal word counts once toward the quota" {
   var session = session_with(Quotas { personal_words: 1 })
-  expect session.refuses(1, :add_word(NewWord { word: "zork" })) is none
-  expect session.refuses(1, :add_word(NewWord { word: "zork" })) is none
-  expect session.refuses(1, :add_word(NewWord { word: "grue" })) == :over_quota
+  expect session.refuses(1, :add_word(PersonalWord { word: "zork" })) is none
+  expect session.refuses(1, :add_word(PersonalWord { word: "zork" })) is none
+  expect session.refuses(1, :add_word(PersonalWord { word: "grue" })) == :over_quota
 }
 
 test "a server that's short of memory refuses what would add to it, and nothing else" {
@@ -120,11 +120,29 @@ test "a server that's short of memory refuses what would add to it, and nothing 
   expect session.refuses(2, check) == :busy
   expect session.refuses(1, replacing(0, 0, 1, ["the"])) == :busy
   expect session.documents == before
-  expect session.refuses(2, :add_word(NewWord { word: "zork" })) == :busy
+  expect session.refuses(2, :add_word(PersonalWord { word: "zork" })) == :busy
   expect session.refuses(2, :suggest(Query { word: "teh" })) is none
   expect session.refuses(1, :more(More { credit: 1 })) is none
   expect session.refuses(1, :scroll(Scroll { screen: Screen { start: 0, end: 1 } })) is none
   expect session.refuses(1, replacing(0, 0, 1, [])) is none
   expect session.refuses(1, :close) is none
   expect session.refuses(2, :dictionary(Upload { stems: Frozen.of([]) })) == :busy
+}
+
+test "a removal needs memory only if a reported paragraph has its word" {
+  var session = session_with(Quotas {})
+  for word in ["teh", "zork"] {
+    expect session.refuses(2, :add_word(PersonalWord { word })) is none
+  }
+
+  opening = Opening { paragraphs: Paragraphs(["teh", "zork"]), credit: 1 }
+  expect session.refuses(1, :check(opening)) is none
+  _ = session.take_turn(session.next_turn() else panic("it has credit"), (_, take _reply) => {})
+
+  runtime.simulate_memory_shortage(true)
+  before = copy session
+  expect session.refuses(2, :remove_word(PersonalWord { word: "teh" })) == :busy
+  expect session.documents == before.documents and session.lexicon == before.lexicon
+  expect session.refuses(2, :remove_word(PersonalWord { word: "grue" })) == :no_such_word
+  expect session.refuses(2, :remove_word(PersonalWord { word: "zork" })) is none
 }

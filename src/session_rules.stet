@@ -113,11 +113,14 @@ spec fn Session.is_valid(self, call: CallId, request: Request) -> Bool {
     :more(_) | :close => is_open
     :suggest(query) =>
       not is_open and @lexicon is not none and words.is_word(query.word.char_list())
-    :add_word(NewWord { word }) => not is_open
+    :add_word(PersonalWord { word }) => not is_open
       and @lexicon is some(lexicon)
       and words.is_word(word.char_list())
       and (lexicon.personal.size < @quotas.personal_words
         or lexicon.personal.has(writing.normalize(word.char_list())))
+    :remove_word(PersonalWord { word }) => not is_open
+      and words.is_word(word.char_list())
+      and @has_personal_word(writing.normalize(word.char_list()))
   }
 }
 
@@ -128,12 +131,19 @@ spec fn Session.has_words_after(self, request: Request, before: Session) -> Bool
     :dictionary(uploaded) => @lexicon is some(now)
       and upload.is_from(now.dictionary, uploaded)
       and every known: List<Char> { now.personal.has(known) == before.has_personal_word(known) }
-    :add_word(NewWord { word }) => @lexicon is some(now)
+    :add_word(PersonalWord { word }) => @lexicon is some(now)
       and before.lexicon is some(was)
       and identical(now.dictionary, was.dictionary)
       and every known: List<Char> {
         now.personal.has(known)
           == (was.personal.has(known) or known == writing.normalize(word.char_list()))
+      }
+    :remove_word(PersonalWord { word }) => @lexicon is some(now)
+      and before.lexicon is some(was)
+      and identical(now.dictionary, was.dictionary)
+      and every known: List<Char> {
+        now.personal.has(known)
+          == (was.personal.has(known) and known != writing.normalize(word.char_list()))
       }
     :check(_) | :change(_) | :scroll(_) | :more(_) | :close | :suggest(_) =>
       identical(@lexicon, before.lexicon)
@@ -178,11 +188,11 @@ spec fn is_document_after(now: Document?, request: Request, was: Document?) -> B
       } else {
         open.credit is none
       }
-    :close | :dictionary(_) | :suggest(_) | :add_word(_) => now is none
+    :close | :dictionary(_) | :suggest(_) | :add_word(_) | :remove_word(_) => now is none
   }
 }
 
-// Whether a call is as it was, apart from withdrawals.
+// Whether a call is as it was, apart from its underlines.
 spec fn Session.keeps(self, call: CallId, before: Session) -> Bool {
   if before.documents.get(call) is some(was) {
     @documents.get(call) is some(now) and now.differs_only_in_underlines(was)
@@ -213,6 +223,7 @@ spec fn is_answer(reply: Reply?, request: Request, lexicon: Lexicon?) -> Bool {
         words.is_word(word.char_list()) and known.allows(word.char_list())
       }
     :add_word(_) => reply is :added
+    :remove_word(_) => reply is :removed
   }
 }
 

@@ -68,7 +68,7 @@ pub spec fn Fact.is_believed_after(self, reply: Reply, was_believed: Bool) -> Bo
     :withdrawn(report) => was_believed and not @is_listed_in(report)
     :checked => was_believed or self is :checked
     :closed => false
-    :edited(_) | :loaded(_) | :corrections(_) | :added | :error(_) => was_believed
+    :edited(_) | :loaded(_) | :corrections(_) | :added | :removed | :error(_) => was_believed
   }
 }
 
@@ -112,7 +112,7 @@ pub spec fn Transcript.is_news(self, call: CallId, reply: Reply) -> Bool {
     }
     :checked => not @says(call, :checked)
     :edited(_) => false  // It goes through `tell_edited`.
-    :closed | :loaded(_) | :corrections(_) | :added | :error(_) => true
+    :closed | :loaded(_) | :corrections(_) | :added | :removed | :error(_) => true
   }
 }
 
@@ -138,6 +138,17 @@ pub fn Transcript.tell<E>(
 
   @sent = proof_only(@sent + [Sent { call, reply }])
   send(call, reply)
+}
+
+// Reports a paragraph a second time, which only the removal of a personal word calls for.
+pub fn Transcript.tell_again<E>(
+  edit self,
+  call: CallId,
+  take report: Report,
+  send: fn(CallId, take Reply) fails E,
+) fails E {
+  @sent = proof_only(@sent + [Sent { call, reply: :findings(report) }])
+  send(call, :findings(report))
 }
 
 // The editor renumbers what it knows of the call, and forgets the replaced paragraphs and
