@@ -24,6 +24,8 @@ type Place = inside(u8, Few) | outside
 // An edit to one of the open documents, if there are any. Most have no fault.
 type Change { tab: u8, from: u8, removed: Few, passage: Passage, place: Place?, fault: u8 }
 
+type WordRequest = suggest | add_word | remove_word
+
 pub type Step =
   | upload(Dictionary)
   | upload_broken
@@ -34,8 +36,33 @@ pub type Step =
   | close(Call)
   | suggest(Typed, Few)
   | add_word(Typed)
-  | on_open_call(Typed, Bool)  // a `suggest` or an `add_word` with the number of a checking call
-  | not_a_word(Bool)
+  | remove_word(Typed)
+  | take_back(u8, Encoding)  // a `remove_word` for one of the personal words, if there are any
+  | on_open_call(Typed, WordRequest)  // with the number of a checking call
+  | not_a_word(WordRequest)
+
+// Random steps seldom remove a word that an open document has. These open two documents, add some
+// of their words, edit them, and then take the words back.
+pub type Regrets {
+  documents: [(Passage, u8, Unit, Few?); 2],
+  words: [(u8, Capitals, Encoding); 4],
+  change: Change,
+}
+
+pub fn Regrets.steps(self) -> List<Step> {
+  var steps = List<Step>()
+  for call, (passage, top, unit, credit) in @documents {
+    steps.push(:open(Call(call), passage, :inside(top, 1), unit, credit))
+  }
+
+  for (n, capitals, encoding) in @words {
+    steps.push(:add_word(Typed { choice: :in_document(n), capitals, encoding }))
+  }
+
+  steps.push(:change(@change))
+  for (n, _, encoding) in @words { steps.push(:take_back(n, encoding)) }
+  steps
+}
 
 // A reply and its call. An error's message is left empty.
 pub type Line = (CallId, Reply)
@@ -171,19 +198,28 @@ pub fn Model.take_step(edit self, step: Step) -> Exchange {
     }
     :suggest(typed, limit) => @suggest(@write(typed), Int(limit) + 1)
     :add_word(typed) => @add_word(@write(typed))
-    :on_open_call(typed, is_suggest) => {
-      call = @tabs.keys().first() else return @add_word(@write(typed))
-      refused(call, word_request(@write(typed).sent, is_suggest), :call_in_use)
+    :remove_word(typed) => @remove_word(@write(typed))
+    :take_back(n, encoding) => {
+      plain = if @personal.is_empty() { "ab" } else { @personal.keys()[Int(n) % @personal.size] }
+      @remove_word(Written { sent: encoding.apply(plain), plain })
     }
-    :not_a_word(is_suggest) => {
+    :on_open_call(typed, kind) => {
+      call = @tabs.keys().first() else return @add_word(@write(typed))
+      refused(call, word_request(@write(typed).sent, kind), :call_in_use)
+    }
+    :not_a_word(kind) => {
       code: ErrorCode = if @forms is none { :no_dictionary } else { :bad_request }
-      refused(spare_call, word_request("a b", is_suggest), code)
+      refused(spare_call, word_request("a b", kind), code)
     }
   }
 }
 
-fn word_request(word: Str, is_suggest: Bool) -> Request {
-  if is_suggest { :suggest(Query { word }) } else { :add_word(PersonalWord { word }) }
+fn word_request(word: Str, kind: WordRequest) -> Request {
+  match kind {
+    :suggest => :suggest(Query { word })
+    :add_word => :add_word(PersonalWord { word })
+    :remove_word => :remove_word(PersonalWord { word })
+  }
 }
 
 fn as_sent(paragraphs: [List<Written>]) -> Paragraphs {
@@ -288,17 +324,48 @@ fn Model.add_word(edit self, word: Written) -> Exchange {
   Exchange { call: spare_call, request, replies }
 }
 
+fn Model.remove_word(edit self, word: Written) -> Exchange {
+  request: Request = :remove_word(PersonalWord { word: word.sent })
+  if @forms is none { return refused(spare_call, request, :no_dictionary) }
+  known_before = @known()
+  if not @personal.swap_remove(word.plain) { return refused(spare_call, request, :no_such_word) }
+
+  var changed = List<Rank>()
+  for call, tab in @tabs {
+    for at in tab.reported {
+      if tab.findings(at, @known()) != tab.findings(at, known_before) {
+        changed.push(tab.rank(call, at))
+      }
+    }
+  }
+
+  var replies = List<Line>()
+  for (_, call, _, paragraph) in changed.sorted() {
+    findings = @tabs[call].findings(paragraph, @known())
+    replies.push((call, :findings(Report { paragraph, findings })))
+  }
+
+  replies.push((spare_call, :removed))
+  Exchange { call: spare_call, request, replies }
+}
+
 // ## Checking
+
+// The nearest goes first, then the lowest call, and then the one that isn't above its screen.
+type Rank = (Int, CallId, Bool, Size)
+
+fn Tab.rank(self, call: CallId, at: Size) -> Rank {
+  distance = max(0, max(@screen.start - at, at + 1 - @screen.end))
+  (distance, call, at < @screen.start, at)
+}
 
 // Checks the next paragraph, and returns the replies, or none if there's nothing to check.
 pub fn Model.take_turn(edit self) -> List<Line> {
-  // The nearest goes first, then the lowest call, and then the one that isn't above its screen.
-  var waiting = List<(Int, CallId, Bool, Size)>()
+  var waiting = List<Rank>()
   for call, tab in @tabs {
     for at in 0..tab.paragraphs.size {
       if tab.credit == 0 or tab.reported.has(at) { continue }
-      distance = max(0, max(tab.screen.start - at, at + 1 - tab.screen.end))
-      waiting.push((distance, call, at < tab.screen.start, at))
+      waiting.push(tab.rank(call, at))
     }
   }
 

@@ -1,6 +1,6 @@
 // Compares a session with the plain model in model_server.tests.
 import runtime
-import ./model_server { Line, Model, Step, without_message }
+import ./model_server { Line, Model, Regrets, Step, without_message }
 import ./model_words
 import ./paragraphs { Paragraph }
 
@@ -52,6 +52,18 @@ test "every reply is the model's, whatever is asked and whenever" (
 
   while session.expect_turn(edit model) {}
   expect session.documents.all((_, open) => open.schedule.next() is none)
+}
+
+test "the underlines that come back are the model's" (
+  dictionary: model_words.Dictionary,
+  regrets: Regrets,
+  turns: Turns,
+) {
+  var session = Session(), model = Model {}
+  for step in [Step.upload(dictionary)] + regrets.steps() {
+    session.expect_step(edit model, step)
+    for _ in 0..turns { _ = session.expect_turn(edit model) }
+  }
 }
 
 // ## Quotas
