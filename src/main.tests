@@ -631,6 +631,16 @@ test "underlines come back on screen first, in every document" with scenarios {
   })
 }
 
+test "a screen that's more than a batch doesn't wait for a removal" with scenarios {
+  with_server(() => {
+    load_and_add(["Zork"])
+    expect open(["Zork"]).last() == checked
+    long_screen = check_line(3, 600, `"screen":{"start":0,"end":600}`)
+    order = order_of(send("a", long_screen + "\n" + word_line("remove_word", "Zork")))
+    expect order == List.filled_by(600, paragraph => (3, paragraph)) + [(1, 0)]
+  })
+}
+
 // ## Whole conversations
 
 type Script { dictionary: model_words.Dictionary, steps: List<Step> } where steps.size <= 12

@@ -82,7 +82,8 @@ fn converse(edit connection: listener.Connection, compute_limit: Duration) {
       return
     }
 
-    if line is some(request) and not answer(request, edit session, edit outbox, edit connection) {
+    if line is some(request)
+        and not answer(request, edit session, edit outbox, edit connection, edit time_left) {
       return outbox.flush(edit connection)
     }
 
@@ -103,6 +104,7 @@ fn answer(
   edit session: Session,
   edit outbox: Outbox,
   edit connection: listener.Connection,
+  edit time_left: Duration,
 ) -> Bool {
   proved require session.is_in_step()
 
@@ -112,6 +114,11 @@ fn answer(
     refused = offload.run(() => protocol.call_of(line))
     outbox.send(edit connection, refused, :error(refusal))
     return refused is not none
+  }
+
+  // A removal checks paragraphs that aren't on screen, so any that are go first.
+  while request.value is :remove_word(_) and session.next_turn()?.distance == 0 {
+    check_batch(edit session, edit outbox, edit connection, edit time_left)
   }
 
   session.handle(call, request.value, (to, take reply) => outbox.send(edit connection, to, reply))
