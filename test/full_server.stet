@@ -82,7 +82,10 @@ fn try_filling(port: net.Port, paragraph: Str, most: Size) {
   asker.send("suggest", 1, `"word":"a"`)
   _ = asker.read_until("corrections")
   writers[0].editor.send("add_word", 1, `"word":"x"`)
-  _ = writers[0].editor.read_unless_busy(1, "added")
+  if writers[0].editor.read_unless_busy(1, "added") is not none {
+    writers[0].editor.send("remove_word", 1, `"word":"x"`)
+    _ = writers[0].editor.read_unless_busy(1, "removed")
+  }
 
   for edit writer in writers { writer.close_all() }
 }

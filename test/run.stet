@@ -29,6 +29,8 @@ fn try_largest_documents(port: net.Port) {
 
   editor.send("add_word", 5, `"word":"dogs"`)
   check(editor.read_until("added") == findings, "withdrawals from the largest documents")
+  editor.send("remove_word", 5, `"word":"dogs"`)
+  check(editor.read_until("removed") == findings, "underlines back in the largest documents")
   editor.send("check", 5, document)
   check(editor.read().contains("over_quota"), "a document over the quota")
 }
