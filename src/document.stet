@@ -320,13 +320,110 @@ pub fn Document.withdraw(edit self, paragraph: Size, lexicon: Lexicon) -> List<F
 
 // ## Checking again, when a personal word is removed
 
+// Whether a checked paragraph is underlined only at misspellings, though it may lack some.
+pub spec fn Document.may_lack_underlines_at(self, paragraph: Int, lexicon: Lexicon) -> Bool {
+  0 <= paragraph < @paragraphs.size
+    and @schedule.is_checked[paragraph]
+    and every span in @underlines.all()[paragraph] {
+      is_misspelling(@paragraphs.all()[paragraph].char_list(), span, lexicon)
+    }
+}
+
+// Whether it would be current, if the paragraphs that wait in `rechecks` were checked again.
+pub spec fn Document.is_current_but_for(self, rechecks: Schedule, lexicon: Lexicon) -> Bool {
+  opaque
+  rechecks.is_checked.size == @paragraphs.size and every paragraph in 0..@paragraphs.size {
+    if rechecks.is_checked[paragraph] {
+      @is_current_at(paragraph, lexicon)
+    } else {
+      @may_lack_underlines_at(paragraph, lexicon)
+    }
+  }
+}
+
+spec fn writes_personal_word(text: [Char], lexicon: Lexicon) -> Bool {
+  opaque
+  any span: Span {
+    words.is_word_at(text, span) and lexicon.allows_as_personal(text[span.start..span.end])
+  }
+}
+
+// Whether just the checked paragraphs that have a removed word are waiting in `rechecks`.
+pub spec fn Document.has_rechecks(self, rechecks: Schedule, removed: Lexicon) -> Bool {
+  opaque
+  rechecks.is_checked.size == @paragraphs.size and every paragraph in 0..@paragraphs.size {
+    rechecks.is_checked[paragraph]
+      == not (@schedule.is_checked[paragraph]
+        and writes_personal_word(@paragraphs.all()[paragraph].char_list(), removed))
+  }
+}
+
+pub proof fn only_rechecks_are_due(
+  document: Document,
+  rechecks: Schedule,
+  before: Lexicon,
+  after: Lexicon,
+  removed: Lexicon,
+) {
+  require document.is_current(before), document.has_rechecks(rechecks, removed)
+  require after.lacks_only(removed, before)
+
+  claim document.is_current_but_for(rechecks, after)
+
+  prove every paragraph in 0..document.paragraphs.size {
+    if rechecks.is_checked[paragraph] {
+      document.is_current_at(paragraph, after)
+    } else {
+      document.may_lack_underlines_at(paragraph, after)
+    }
+  } by {
+    only_rechecks_are_due_at(document, paragraph, before, after, removed)
+  }
+}
+
+proof fn only_rechecks_are_due_at(
+  document: Document,
+  paragraph: Int,
+  before: Lexicon,
+  after: Lexicon,
+  removed: Lexicon,
+) {
+  require document.is_current_at(paragraph, before), after.lacks_only(removed, before)
+
+  spec text = document.paragraphs.all()[paragraph].char_list()
+  claim if document.schedule.is_checked[paragraph] and writes_personal_word(text, removed) {
+    document.may_lack_underlines_at(paragraph, after)
+  } else {
+    document.is_current_at(paragraph, after)
+  }
+
+  prove every span: Span {
+    if words.is_word_at(text, span) {
+      is_misspelling(text, span, before) == is_misspelling(text, span, after)
+        or (is_misspelling(text, span, after) and writes_personal_word(text, removed))
+    }
+  } by {
+    if words.is_word_at(text, span) {
+      lexicon.only_removed_words_are_lost(before, after, removed, text[span.start..span.end])
+    }
+  }
+}
+
 fn has_personal_word(text: [Char], lexicon: Lexicon) -> Bool {
-  words.find(text).any(span => lexicon.is_personal(text[span.start..span.end]))
+  claim result == writes_personal_word(text, lexicon)
+
+  for span in words.find(text) {
+    if lexicon.is_personal(text[span.start..span.end]) { return true }
+  }
+
+  false
 }
 
 // Returns a schedule in which just the checked paragraphs that have a removed word are waiting. The
 // others will be checked without it when their turn comes.
 pub fn Document.rechecks(self, removed: Lexicon) -> Schedule {
+  claim @has_rechecks(result, removed) and result.screen == @schedule.screen
+
   is_settled = List.filled_by(@paragraphs.size, paragraph => {
     not (@schedule.is_checked[paragraph]
       and has_personal_word(@paragraphs.at(paragraph).char_list(), removed))
@@ -338,6 +435,28 @@ pub fn Document.rechecks(self, removed: Lexicon) -> Schedule {
 // Returns all of a checked paragraph's findings, or none if they're as they were.
 pub fn Document.recheck(edit self, paragraph: Size, lexicon: Lexicon) -> Report? {
   require paragraph < @paragraphs.size
+
+  claim @differs_only_in_underlines(old self)
+  claim if succeeds {
+    @underlines.all() == (old @underlines).all()
+      .with_item_at(paragraph, misspellings(@paragraphs.all()[paragraph].char_list(), lexicon))
+  }
+
+  claim if succeeds {
+    if result is some(report) {
+      report.paragraph == paragraph and every finding: Finding {
+        report.findings.has(finding) == @has_underline(paragraph, finding)
+      }
+    } else {
+      identical(self, old self)
+    }
+  }
+
+  claim if succeeds and (old self).may_lack_underlines_at(paragraph, lexicon) {
+    @is_current_at(paragraph, lexicon) and every finding: Finding {
+      if (old self).has_underline(paragraph, finding) { @has_underline(paragraph, finding) }
+    }
+  }
 
   text = @paragraphs.at(paragraph).char_list()
   spans = offload.run(() => misspellings(text, lexicon))

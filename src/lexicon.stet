@@ -1,5 +1,6 @@
 // Decides whether a word is accepted, by the dictionary and the writer's personal words.
 import ./dictionary { Dictionary }
+import ./tally { Tally }
 import ./writing
 
 pub type Lexicon {
@@ -7,7 +8,7 @@ pub type Lexicon {
   pub readonly personal: Set<List<Char>> = Set(),
 
   // How many personal words become each of these. "zork" and "Zork" both become "ZORK".
-  personal_capitalizations: Map<List<Char>, Int> = Map(),
+  personal_capitalizations: Tally = Tally(),
 
   pub readonly personal_weight: Int = 0,  // roughly the bytes that those two take
 }
@@ -17,8 +18,8 @@ pub type Lexicon {
   }
 
   claim every written: List<Char> {
-    (@personal_capitalizations.get(written) else 0)
-      == @personal.count(known => writing.capitalizations(known).has(written))
+    @personal_capitalizations.count(written)
+      == @personal.keys().count(known => writing.capitalizations(known).has(written))
   }
 
 pub fn Lexicon.new(take dictionary: Frozen<Dictionary>) -> Lexicon { Lexicon { dictionary } }
@@ -58,6 +59,12 @@ pub spec fn Lexicon.allows_as_personal(self, word: [Char]) -> Bool {
 pub spec fn Lexicon.extends(self, before: Lexicon) -> Bool {
   identical(@dictionary, before.dictionary)
     and every known in before.personal { @personal.has(known) }
+}
+
+// Whether the two differ only in that this one may lack the personal words of `removed`.
+pub spec fn Lexicon.lacks_only(self, removed: Lexicon, before: Lexicon) -> Bool {
+  before.extends(self)
+    and every known in before.personal { @personal.has(known) or removed.personal.has(known) }
 }
 
 fn Lexicon.has(self, word: [Char]) -> Bool {
@@ -106,6 +113,19 @@ pub proof fn only_personal_words_are_cured(before: Lexicon, after: Lexicon, word
   claim after.allows(word) == (before.allows(word) or after.allows_as_personal(word))
 }
 
+// A removal makes misspellings only of the ways to write its word, and cures none.
+pub proof fn only_removed_words_are_lost(
+  before: Lexicon,
+  after: Lexicon,
+  removed: Lexicon,
+  word: [Char],
+) {
+  require after.lacks_only(removed, before)
+
+  claim if after.allows(word) { before.allows(word) }
+  claim if before.allows(word) { after.allows(word) or removed.allows_as_personal(word) }
+}
+
 pub fn Lexicon.add_personal(edit self, word: [Char]) {
   claim identical(@dictionary, old @dictionary)
   claim every known: List<Char> {
@@ -116,7 +136,7 @@ pub fn Lexicon.add_personal(edit self, word: [Char]) {
   if not @personal.add(plain) { return }
   capitalizations = writing.capitalizations(plain)
   @personal_weight += weight_of(capitalizations + [plain])
-  for written in Set.of(capitalizations) { @personal_capitalizations.increment(written) }
+  @personal_capitalizations.add(Set.of(capitalizations))
 }
 
 pub fn Lexicon.remove_personal(edit self, word: [Char]) {
@@ -130,9 +150,12 @@ pub fn Lexicon.remove_personal(edit self, word: [Char]) {
   if not @personal.swap_remove(plain) { return }
   capitalizations = writing.capitalizations(plain)
   @personal_weight -= weight_of(capitalizations + [plain])
-  for written in Set.of(capitalizations) {
-    @personal_capitalizations[written] -= 1
-    if @personal_capitalizations[written] == 0 { @personal_capitalizations.swap_remove(written) }
+  @personal_capitalizations.remove(Set.of(capitalizations))
+  prove every written: List<Char> {
+    @personal_capitalizations.has(written)
+      == any known in @personal { writing.capitalizations(known).has(written) }
+  } by {
+    count_range(@personal.keys(), known => writing.capitalizations(known).has(written))
   }
 }
 

@@ -5,6 +5,7 @@ import ./lexicon { Lexicon }
 import ./offload { Canceled }
 import ./paragraphs { weight_of }
 import ./protocol { CallId, Edited, Reply }
+import ./schedule { Schedule }
 import ./splice { Splice }
 import ./transcript { Transcript, withdrawal_falsifies_what_it_lists }
 
@@ -56,18 +57,32 @@ pub fn confirm_edit<E>(
   if document.schedule.next() is none { transcript.tell(call, :checked, send) }
 }
 
-// Checks a paragraph again, and reports it if a removed word has left it with more underlines.
+// Checks the next of `rechecks`, and reports it if a removed word has left it with more underlines.
 pub fn report_again<E>(
   edit document: Document,
-  paragraph: Size,
+  edit rechecks: Schedule,
   call: CallId,
   lexicon: Lexicon,
   edit transcript: Transcript,
   send: fn(CallId, take Reply) fails E,
 ) fails E | Canceled {
+  proved require document.is_current_but_for(rechecks, lexicon)
+  proved require transcript.describes(call, document)
+
+  claim if succeeds {
+    document.is_current_but_for(rechecks, lexicon) and transcript.describes(call, document)
+  }
+
+  claim transcript.differs_only_on(call, old transcript)
+  claim transcript.sent.size >= (old transcript).sent.size
+  claim document.differs_only_in_underlines(old document)
+
+  paragraph = rechecks.next() else panic("there's a paragraph to check")
   if document.recheck(paragraph, lexicon) is some(report) {
     transcript.tell_again(call, report, send)
   }
+
+  rechecks.mark_checked(paragraph)
 }
 
 // Withdraws every underline that's on a personal word.

@@ -71,6 +71,9 @@ pub fn Session.handle<E>(
       and is_answer(@answer(call, old self), old request, @lexicon)
   }
 
+  // Only a removal has a paragraph reported a second time.
+  claim if request is not :remove_word(_) { Session.restore_underlines never called }
+
   splice = if request is :change(change) { change.splice() } else { none }
   var rechecks: Rechecks = Map()
   reply = @run(call, request, edit rechecks) catch Refusal(refusal) { :error(refusal) }
@@ -86,7 +89,13 @@ pub fn Session.handle<E>(
 fn Session.run(edit self, call: CallId, take request: Request, edit rechecks: Rechecks) -> Reply? {
   proved require @is_current()
 
-  claim if succeeds and result is :added { @is_nearly_current() } else { @is_current() }
+  claim if succeeds and result is :added {
+    @is_nearly_current()
+  } else if succeeds and result is :removed {
+    @is_current_but_for(rechecks)
+  } else {
+    @is_current()
+  }
 
   claim identical(@transcript, old @transcript) and @quotas == old @quotas
   claim if fails Refusal(_) {
@@ -211,6 +220,10 @@ fn Session.open(edit self, call: CallId, take opening: Opening) -> Reply? {
     is_short_of_memory() or not (old self).is_valid(call, :check(old opening))
   }
 
+  claim if succeeds {
+    is_document_after(@documents.get(call), :check(old opening), none)
+  }
+
   if @lexicon is none { fail no_dictionary() }
   Opening { paragraphs, unit, screen, credit } = take opening
   check_screen(screen, paragraphs.size)
@@ -235,7 +248,16 @@ fn Session.change(edit self, call: CallId, change: Edit) -> Edited {
   }
 
   claim if succeeds { (old self).is_valid(call, :change(change)) }
+  claim if succeeds {
+    is_document_after(@documents.get(call), :change(change), (old @documents).get(call))
+  }
+
   claim if (old self).is_current() { @is_current() }
+  claim if succeeds and (old self).has_told(call) {
+    change.splice() is some(made)
+      and @documents.get(call) is some(now)
+      and @transcript.is_one_edit_behind(call, now, made)
+  }
 
   // A deletion doesn't depend on how much memory is left.
   claim if change.paragraphs.size == 0 { config.has_memory_for_growth never called }
@@ -266,6 +288,7 @@ fn Session.change(edit self, call: CallId, change: Edit) -> Edited {
     }
   }
 
+  proof transcript.edit_renumbers_the_facts(open, next, splice, change.paragraphs.all())
   edited = Edited { version: next.version }
   @documents[call] = next
   edited
@@ -313,6 +336,9 @@ fn one_word(text: Str) -> List<Char> fails Refusal {
 
 fn Session.suggest(self, query: Query) -> Corrections {
   claim if succeeds { is_answer(:corrections(result), :suggest(query), @lexicon) }
+  claim if succeeds {
+    @lexicon is not none and words.is_word(query.word.char_list())
+  }
 
   lexicon = @lexicon else fail no_dictionary()
   word = one_word(query.word)
@@ -368,6 +394,14 @@ fn Session.withdraw_underlines<E>(edit self, send: fn(CallId, take Reply) fails 
 
 // The paragraphs are found first, so that a refusal for want of memory changes nothing.
 fn Session.remove_word(edit self, call: CallId, text: Str) -> Rechecks {
+  proved require @is_current()
+
+  claim if fails { identical(self, old self) }
+  claim identical(self, Session { ..old self, lexicon: @lexicon })
+  claim if fails Refusal(_) { is_short_of_memory() or not (old self).can_remove(text) }
+  claim if succeeds { (old self).can_remove(text) and @has_removed(text, old self) }
+  claim if succeeds { @is_current_but_for(result) }
+
   lexicon = @lexicon else fail no_dictionary()
   word = one_word(text)
   if not lexicon.personal.has(writing.normalize(word)) {
@@ -377,16 +411,31 @@ fn Session.remove_word(edit self, call: CallId, text: Str) -> Rechecks {
   removed = lexicon.with_only(word)
   var rechecks: Rechecks = Map(), underlines = 0
   for other, open in @documents {
+    invariant every any_call: CallId {
+      if @documents.has(any_call) and not _rest.has(any_call) {
+        rechecks.get(any_call) is some(found) and @documents[any_call].has_rechecks(found, removed)
+      } else {
+        not rechecks.has(any_call)
+      }
+    }
+
     waiting = offload.run(() => open.rechecks(removed))
-    if waiting.next() is none { continue }
     underlines += memory.needs_of(open.paragraphs, waiting.is_checked).underlines
     rechecks[other] = waiting
   }
 
   // Otherwise it only gives memory back, so a full server lets it through.
-  if not rechecks.is_empty() { @check_memory_with(call, Needs { underlines }) }
+  if underlines > 0 { @check_memory_with(call, Needs { underlines }) }
   edit changed = @lexicon else panic("it was just read")
   changed.remove_personal(word)
+  prove every other, open in @documents {
+    @lexicon is some(now) and open.is_current_but_for(rechecks[other], now)
+  } by {
+    if old @lexicon is some(before) and @lexicon is some(after) {
+      document.only_rechecks_are_due(open, rechecks[other], before, after, removed)
+    }
+  }
+
   rechecks
 }
 
@@ -395,21 +444,54 @@ fn Session.restore_underlines<E>(
   take rechecks: Rechecks,
   send: fn(CallId, take Reply) fails E,
 ) fails E | Canceled {
+  proved require @is_current_but_for(rechecks) and every call: CallId { @has_told(call) }
+
+  claim if succeeds { @is_in_step() }
+  claim if succeeds {
+    every call: CallId { @keeps(call, old self) }
+  }
+
+  claim identical(@lexicon, old @lexicon) and @quotas == old @quotas
+  claim @transcript.sent.size >= (old @transcript).sent.size
+
   lexicon = @lexicon else panic("a personal word was just removed from it")
-  while next_recheck(rechecks) is some((_, call, paragraph)) {
-    reporting.report_again(edit @documents[call], paragraph, call, lexicon, edit @transcript, send)
-    rechecks[call].mark_checked(paragraph)
+  while next_recheck(rechecks) is some(Turn { call, .. }) {
+    invariant @is_current_but_for(rechecks)
+    invariant every other: CallId { @has_told(other) }
+    invariant every other: CallId { @keeps(other, old self) }
+
+    edit document = @documents[call]
+    reporting.report_again(
+      edit document,
+      edit rechecks[call],
+      call,
+      lexicon,
+      edit @transcript,
+      send,
+    )
   }
 }
 
-// Returns the waiting paragraph that's nearest to its screen, after its distance and its call.
-fn next_recheck(rechecks: Rechecks) -> (Int, CallId, Size)? {
-  var best: (Int, CallId, Size)? = none
+// Returns the document to go on with, in the same order as `next_turn`.
+fn next_recheck(rechecks: Rechecks) -> Turn? {
+  claim if result is some(turn) {
+    rechecks.get(turn.call) is some(chosen)
+      and chosen.next() is some(paragraph)
+      and chosen.screen.distance_to(paragraph) == turn.distance
+  }
+
+  claim every call, waiting in rechecks {
+    if waiting.next() is some(paragraph) {
+      result is some(turn)
+        and (turn.distance, turn.call) <= (waiting.screen.distance_to(paragraph), call)
+    }
+  }
+
+  var best: Turn? = none
   for call, waiting in rechecks {
-    paragraph = waiting.next() else continue
-    next = (waiting.screen.distance_to(paragraph), call, paragraph)
-    if best is some(nearer) and nearer < next { continue }
-    best = next
+    distance = waiting.screen.distance_to(waiting.next() else continue)
+    if best is some(turn) and (turn.distance, turn.call) < (distance, call) { continue }
+    best = Turn { call, distance }
   }
 
   best

@@ -14,6 +14,17 @@ spec fn Session.is_nearly_current(self) -> Bool {
     and every _, document in @documents { document.is_nearly_current(lexicon) }
 }
 
+spec fn Session.is_current_but_for(self, rechecks: Rechecks) -> Bool {
+  opaque
+  @lexicon is some(lexicon) and every call: CallId {
+    if @documents.get(call) is some(document) {
+      rechecks.get(call) is some(waiting) and document.is_current_but_for(waiting, lexicon)
+    } else {
+      not rechecks.has(call)
+    }
+  }
+}
+
 spec fn Session.has_told(self, call: CallId) -> Bool {
   if @documents.get(call) is some(document) {
     @transcript.describes(call, document)
@@ -96,6 +107,23 @@ spec fn Session.allows_edit(self, open: Document, change: Edit) -> Bool {
     and others + after.sum(text => text.size + 64) <= @quotas.weight
 }
 
+spec fn Session.can_remove(self, word: Str) -> Bool {
+  opaque
+  words.is_word(word.char_list()) and @has_personal_word(writing.normalize(word.char_list()))
+}
+
+// Whether that personal word alone has gone.
+spec fn Session.has_removed(self, word: Str, before: Session) -> Bool {
+  opaque
+  @lexicon is some(now)
+    and before.lexicon is some(was)
+    and identical(now.dictionary, was.dictionary)
+    and every known: List<Char> {
+      now.personal.has(known)
+        == (was.personal.has(known) and known != writing.normalize(word.char_list()))
+    }
+}
+
 spec fn is_short_of_memory() -> Bool { config.has_memory_for_growth returned false }
 
 // Whether README.md allows this request now.
@@ -118,9 +146,7 @@ spec fn Session.is_valid(self, call: CallId, request: Request) -> Bool {
       and words.is_word(word.char_list())
       and (lexicon.personal.size < @quotas.personal_words
         or lexicon.personal.has(writing.normalize(word.char_list())))
-    :remove_word(PersonalWord { word }) => not is_open
-      and words.is_word(word.char_list())
-      and @has_personal_word(writing.normalize(word.char_list()))
+    :remove_word(PersonalWord { word }) => not is_open and @can_remove(word)
   }
 }
 
@@ -138,13 +164,7 @@ spec fn Session.has_words_after(self, request: Request, before: Session) -> Bool
         now.personal.has(known)
           == (was.personal.has(known) or known == writing.normalize(word.char_list()))
       }
-    :remove_word(PersonalWord { word }) => @lexicon is some(now)
-      and before.lexicon is some(was)
-      and identical(now.dictionary, was.dictionary)
-      and every known: List<Char> {
-        now.personal.has(known)
-          == (was.personal.has(known) and known != writing.normalize(word.char_list()))
-      }
+    :remove_word(PersonalWord { word }) => @has_removed(word, before)
     :check(_) | :change(_) | :scroll(_) | :more(_) | :close | :suggest(_) =>
       identical(@lexicon, before.lexicon)
   }

@@ -8,6 +8,7 @@ import ./offload { Canceled }
 import ./protocol { CallId, Refusal, Reply, max_line_size }
 import ./session { Session }
 import ./suggestions
+import ./transcript { Transcript }
 
 // How many bytes to check, and how many to collect for one write, before looking for a request.
 const batch_size = 32 << 10
@@ -57,6 +58,9 @@ pub fn handle_connection(edit connection: listener.Connection, compute_limit: Du
     uses network.io, tasks, Clock, Log {
   // Whatever a connection does, only a `suggest` request computes corrections.
   claim never uses suggestions.corrections except [Session.suggest]
+
+  // Only a `remove_word` request has a paragraph reported a second time.
+  claim never uses Transcript.tell_again except [Session.restore_underlines]
 
   converse(edit connection, compute_limit) catch Canceled(_) { fail listener.EndReason.aborted }
 }
@@ -118,6 +122,8 @@ fn answer(
 
   // A removal checks paragraphs that aren't on screen, so any that are go first.
   while request.value is :remove_word(_) and session.next_turn()?.distance == 0 {
+    invariant session.is_in_step()
+
     check_batch(edit session, edit outbox, edit connection, edit time_left)
   }
 

@@ -103,7 +103,7 @@ pub spec fn Transcript.says(self, call: CallId, fact: Fact) -> Bool {
   is_believed(@sent, call, fact)
 }
 
-// Nothing is reported twice, and only what's underlined is withdrawn.
+// Nothing is reported twice, but by `tell_again`, and only what's underlined is withdrawn.
 pub spec fn Transcript.is_news(self, call: CallId, reply: Reply) -> Bool {
   match reply {
     :findings(report) => not @says(call, :reported(report.paragraph))
@@ -147,6 +147,18 @@ pub fn Transcript.tell_again<E>(
   take report: Report,
   send: fn(CallId, take Reply) fails E,
 ) fails E {
+  // It repeats the paragraph's underlines, so the editor may add it to them or replace them by it.
+  proved require @says(call, :reported(report.paragraph))
+  proved require every finding: Finding {
+    if @says(call, :underlined(report.paragraph, finding)) { report.findings.has(finding) }
+  }
+
+  claim @sent == old @sent + [Sent { call, reply: :findings(old report) }]
+  claim @differs_only_on(call, old self)
+  claim every fact: Fact {
+    @says(call, fact) == ((old self).says(call, fact) or fact.is_listed_in(old report))
+  }
+
   @sent = proof_only(@sent + [Sent { call, reply: :findings(report) }])
   send(call, :findings(report))
 }
