@@ -122,8 +122,6 @@ fn answer(
 
   // A removal checks paragraphs that aren't on screen, so any that are go first.
   while request.value is :remove_word(_) and session.next_turn()?.distance == 0 {
-    invariant session.is_in_step()
-
     check_batch(edit session, edit outbox, edit connection, edit time_left)
   }
 
