@@ -1,6 +1,6 @@
 # Visible Words First
 
-A spelling server for editors. Over one TCP connection, an editor uploads a dictionary of stems and affix rules, and opens a checking call for each document. Findings stream back paragraph by paragraph, starting with what's on screen and following the writer's scrolling. As the writer types, the editor sends just the paragraphs that changed. Other calls fetch ranked corrections, or add a personal word and withdraw its underlines.
+A spelling server for editors. Over one TCP connection, an editor uploads a dictionary of stems and affix rules, and opens a checking call for each document. Findings stream back paragraph by paragraph, starting with what's on screen and following the writer's scrolling. As the writer types, the editor sends just the paragraphs that changed. Other calls fetch ranked corrections, add a personal word and withdraw its underlines, or take one back.
 
     stet build
     tmp/main --listen 127.0.0.1:7070
@@ -21,6 +21,7 @@ ask 3 '{"type":"check","call":2,"paragraphs":["The flys","Zork flies"],"screen":
 ask 1 '{"type":"suggest","call":3,"word":"flys"}'
 ask 2 '{"type":"add_word","call":4,"word":"Zork"}'
 ask 4 '{"type":"edit","call":2,"version":0,"start":0,"end":1,"paragraphs":["The flies","Teh fly"]}'
+ask 2 '{"type":"remove_word","call":5,"word":"Zork"}'
 ```
 ```json
 {"type":"loaded","call":1,"stems":2}
@@ -34,6 +35,8 @@ ask 4 '{"type":"edit","call":2,"version":0,"start":0,"end":1,"paragraphs":["The 
 {"type":"findings","call":2,"paragraph":1,"findings":[{"start":0,"end":3,"word":"Teh"}]}
 {"type":"findings","call":2,"paragraph":0,"findings":[]}
 {"type":"checked","call":2}
+{"type":"findings","call":2,"paragraph":2,"findings":[{"start":0,"end":4,"word":"Zork"}]}
+{"type":"removed","call":5}
 ```
 
 ## The protocol
@@ -42,13 +45,14 @@ Each message is one line of JSON, with a `type` and a `call`. The editor numbers
 | Request | Fields (`?` is optional) | Replies |
 |-|-|-|
 | `dictionary` | `stems`, `prefixes?`, `suffixes?` | `loaded`. It replaces the last one, and no document may be open |
-| `check` | `paragraphs`, `screen?`, `unit?`, `credit?` | `findings` once for each paragraph, even a clean one, and then `checked`. The call stays open for `withdrawn` and edits |
+| `check` | `paragraphs`, `screen?`, `unit?`, `credit?` | `findings` once for each paragraph, even a clean one, and then `checked`. The call stays open for edits, and for changes to the personal words |
 | `edit` | `version`, `start`, `end`, `paragraphs`, `screen?`, on a checking call | `edited` with the next `version`, then `findings` once for each new paragraph, and `checked` again |
 | `scroll` | `screen`, on a checking call | None |
 | `more` | `credit`, on a checking call | None, but it allows that many more paragraphs |
 | `close` | None, on a checking call | `closed`, which ends the call |
 | `suggest` | `word`, `limit?` (1 to 100, or else 5) | `corrections`, best first |
 | `add_word` | `word` | `withdrawn` on the checking calls, for each paragraph that loses underlines, and then `added` |
+| `remove_word` | `word` | `findings` again on the checking calls, for each reported paragraph that gains underlines, and then `removed` |
 
 - **A stem** has a `word` and `flags?`. Each character of `flags` allows the rules that have it as their `flag`.
 - **A rule** has a `flag`, `strip?`, `add`, `condition?` and `combines?`. If its end of a word meets the condition, it replaces `strip` with `add` there. In a condition, `.` is any character, `[abc]` is one of those, and `[^abc]` is any other. A word takes at most one suffix and then one prefix, and not both if either has `"combines":false`.
@@ -58,7 +62,8 @@ Each message is one line of JSON, with a `type` and a `call`. The editor numbers
 - **Credit** is how many paragraphs the server may report before it waits for `more`. Without it there's no limit, and what's already in the network's buffers arrives ahead of a new screen's findings. About a screenful keeps scrolling prompt. What's left over is kept for edits.
 - **An edit** replaces the paragraphs from `start` up to `end`, during a check or after it. Either side may be empty. It names the version that it changes, and a document opens at 0. Replies before `edited` are about the old text and its numbers, and those after it are about the new. Replaced paragraphs lose their underlines with no `withdrawn`, and the others keep theirs. `edited` needs no credit, but each new paragraph spends one. `checked` comes once every paragraph has been reported, at once if none is waiting, and edits that come before then share it.
 - **An edit's `screen`** is in the new numbers. Without one, a top that's after `start`, and at or after `end`, moves with its paragraph. Any other top keeps its number, but goes no later than `start` plus the count of new paragraphs. The screen keeps its length, cut short at the document's end.
-- **An `error`** has a `code` and a `message`. The request has changed nothing, and a checking call that was open stays open. The codes are `bad_request`, `no_dictionary`, `documents_open`, `call_in_use`, `no_such_call`, `wrong_version`, `over_quota`, `too_long` and `busy`. An error without a `call` ends the connection.
+- **A removal** names a personal word with the capitals that it was added with, or else it's `no_such_word`. A paragraph's second `findings` has all its findings, both those that the editor has and the new ones. They come in the usual order, from the screen outward, and need no credit. `checked` isn't sent again, and holds once `removed` has come.
+- **An `error`** has a `code` and a `message`. The request has changed nothing, and a checking call that was open stays open. The codes are `bad_request`, `no_dictionary`, `documents_open`, `call_in_use`, `no_such_call`, `no_such_word`, `wrong_version`, `over_quota`, `too_long` and `busy`. An error without a `call` ends the connection.
 
 | Limit | |
 |-|-|
@@ -70,23 +75,24 @@ Each message is one line of JSON, with a `type` and a `call`. The editor numbers
 
 The limits apply to a document as an edit would leave it.
 
-The server may use all of the machine's memory, or what `STET_MEMORY` says, which should be at least `256M`. When memory is short, a `dictionary`, a `check`, an `add_word` or an `edit` with new paragraphs is refused as `busy`, and so is a long line that there isn't room to decode. So an editor that sends one request at a time, within the limits, has each one either carried out or refused with its call number, and keeps its open documents.
+The server may use all of the machine's memory, or what `STET_MEMORY` says, which should be at least `256M`. When memory is short, a `dictionary`, a `check`, an `add_word`, an `edit` with new paragraphs or a `remove_word` whose word is in a reported paragraph is refused as `busy`, and so is a long line that there isn't room to decode. So an editor that sends one request at a time, within the limits, has each one either carried out or refused with its call number, and keeps its open documents.
 
 Three things can still fill the memory, and then a connection is dropped: many requests in flight at once, personal words, and the underlines of paragraphs that aren't checked yet. An editor's own words and unchecked paragraphs count toward its `busy`, but other editors' don't.
 
-With 140,000 stems, a 3 MB document's first findings took about 30 ms, the rest 0.4 s, and a word's corrections 50 ms, or 0.3 s in Devanagari. In a checked book of 30,000 paragraphs and 10 MB, changing or splitting one brought its findings in about 2 ms, and with a million paragraphs in about 30 ms.
+With 140,000 stems, a 3 MB document's first findings took about 30 ms, the rest 0.4 s, and a word's corrections 50 ms, or 0.3 s in Devanagari. In a checked book of 30,000 paragraphs and 10 MB, changing or splitting one brought its findings in about 2 ms, and with a million paragraphs in about 30 ms. Removing a word from that book took 0.2 to 0.4 s, or up to 1 s if every paragraph had it. The connection's other requests wait for that.
 
 ## What's proved
 These hold after any requests, in any order, for as long as the connection lasts.
 
-- **What the writer sees.** Once a paragraph has been reported, its findings that haven't been withdrawn are exactly its words that aren't accepted, under today's personal words, in every open document. So scrolling can't change them, an edited document has those that a fresh check would give, and a personal word withdraws its own underlines and no others. No paragraph is reported twice unless an edit replaces it, only what's underlined is withdrawn, and `checked` comes once every paragraph has been reported.
+- **What the writer sees.** Once a paragraph has been reported, its findings that haven't been withdrawn are exactly its words that aren't accepted, under today's personal words, in every open document. So scrolling can't change them, an edited document has those that a fresh check would give, a personal word withdraws its own underlines and no others, and removing it brings back just those that nothing else allows. No paragraph is reported twice unless an edit replaces it or a word is removed, and a removal's report repeats the underlines that were there. Only what's underlined is withdrawn, and `checked` comes once every paragraph has been reported.
 - **Positions.** A finding has its word's text, and its start and end add up the widths of all the characters before them.
-- **Order.** The paragraph that's reported next is an unchecked one that's nearest to its screen, of all the documents with credit. It spends one credit, and there's a next one until all are checked or out of credit.
+- **Order.** The paragraph that's next reported for the first time is an unchecked one that's nearest to its screen, of all the documents with credit. It spends one credit, and there's a next one until all are checked or out of credit.
 - **Edits.** An edit puts its paragraphs in place of its range, adds one to the version, and keeps the credit and the unit. The new paragraphs are unchecked, and the others keep their underlines, or are still waiting, under their new numbers. The screen is the edit's, or else moves as described above. So an edit that starts above the screen and ends by its top, or starts below it, leaves the same paragraphs on it. `more` adds all its credit, up to 2^56 in all.
 - **The dictionary** has just the stems, rules and conditions that were uploaded. It has a word exactly when that's listed, or rules that one stem allows build it.
 - **Accepted words.** A word is accepted exactly when the dictionary or the personal words have it as it's written, or have one of its readings, or a word is found that becomes it when capitals are added, as described below. The readings are the word in Unicode's NFC, with straight apostrophes and no soft hyphens, and that word with its capitals lowered a letter at a time. A word with no capitals has just one reading, and in ASCII a reading only ever lowers a letter. Where an affix composes with its stem, a reading also counts if rules build it in another encoding. Such an encoding is checked to be the same word, on every call, and finding it is only tested.
 - **Added capitals.** A word is accepted that way only if it's a personal word, a stem, or what one stem's own rules build, with a first capital or wholly in capitals. In ASCII that raises those letters and changes nothing else. Every such personal word is found. So is every such word of the dictionary, if adding capitals changes no letter apart from its case and accents, which is tested on Unicode's tables.
 - **Requests.** Each one is either refused, or does what it asks to the dictionary, the personal words and the documents, and gets its reply. A refused one changes nothing, and is sent only its error. A request is refused exactly when it breaks a rule of the protocol or a quota, unless the server is short of memory.
+- **Removals.** A removal takes out that personal word alone, and leaves the dictionary, and each document's text, screen and credit, as they were.
 - **Corrections** are computed only for `suggest`. A word that replaces another is one whole word there, and doesn't run into its neighbors.
 
 The compiler also checks that a connection's code uses only the network, tasks, the clock and the log, so connections have no state to share.
@@ -102,7 +108,8 @@ The proofs start at a decoded request, and stop where a session records a reply 
 - That the corrections include every near word, their ranking and their capitals.
 - Which error code a refusal has, the sizes of the quotas, and that a server that's full or short of memory says `busy` and keeps its connections.
 - That an edit is quick, that replaced text gives its memory back, and that an edit which doesn't enlarge a document is never `over_quota`.
+- That a removal reports only the paragraphs that gain underlines, in order and after any screens that were waiting, and is `busy` only if a reported paragraph has its word.
 - That an editor is sent the same bytes whatever other editors do.
 - Shutdown, and dropping a connection that stalls, doesn't read or computes for too long. The last is tried with a limit of one second.
 
-Generated sessions are compared with a plain model, reply for reply, both directly and over a simulated network with several editors at once. They have edits, refused requests, capitals, apostrophes and uncomposed accents. test/run.stet tries the largest messages and 50 editors on the built server, test/edits.stet types into it, and the other scripts in test/ fill its memory.
+Generated sessions are compared with a plain model, reply for reply, both directly and over a simulated network with several editors at once. They have edits, removals, refused requests, capitals, apostrophes and uncomposed accents. test/run.stet tries the largest messages and 50 editors on the built server, test/edits.stet types into it, test/removals.stet takes words back, and the other scripts in test/ fill its memory.
