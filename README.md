@@ -84,28 +84,29 @@ With 140,000 stems, a 3 MB document's first findings took about 30 ms, the rest 
 ## What's proved
 These hold after any requests, in any order, for as long as the connection lasts.
 
-- **What the writer sees.** Once a paragraph has been reported, its findings that haven't been withdrawn are exactly its words that aren't accepted, under today's personal words, in every open document. So scrolling can't change them, an edited document has those that a fresh check would give, a personal word withdraws its own underlines and no others, and removing it brings back just those that nothing else allows. No paragraph is reported twice unless an edit replaces it or a word is removed, and a removal's report repeats the underlines that were there. Only what's underlined is withdrawn, and `checked` comes once every paragraph has been reported.
+- **What the writer sees.** Once a paragraph has been reported, its underlines are exactly its words that aren't accepted, under today's personal words. So scrolling can't change them, and an edited document has those that a fresh check would give. Adding a word withdraws its own underlines and no others, and removing it brings back just those that nothing else allows.
+- **Reports.** No paragraph is reported twice unless an edit replaces it or a word is removed, and a removal's report repeats the underlines that were there. Only what's underlined is withdrawn, and `checked` comes once every paragraph has been reported.
 - **Positions.** A finding has its word's text, and its start and end add up the widths of all the characters before them.
-- **Order.** The paragraph that's next reported for the first time is an unchecked one that's nearest to its screen, of all the documents with credit. It spends one credit, and there's a next one until all are checked or out of credit.
-- **Edits.** An edit puts its paragraphs in place of its range, adds one to the version, and keeps the credit and the unit. The new paragraphs are unchecked, and the others keep their underlines, or are still waiting, under their new numbers. The screen is the edit's, or else moves as described above. So an edit that starts above the screen and ends by its top, or starts below it, leaves the same paragraphs on it. `more` adds all its credit, up to 2^56 in all.
-- **The dictionary** has just the stems, rules and conditions that were uploaded. It has a word exactly when that's listed, or rules that one stem allows build it.
-- **Accepted words.** A word is accepted exactly when the dictionary or the personal words have it as it's written, or have one of its readings, or a word is found that becomes it when capitals are added, as described below. The readings are the word in Unicode's NFC, with straight apostrophes and no soft hyphens, and that word with its capitals lowered a letter at a time. A word with no capitals has just one reading, and in ASCII a reading only ever lowers a letter. Where an affix composes with its stem, a reading also counts if rules build it in another encoding. Such an encoding is checked to be the same word, on every call, and finding it is only tested.
-- **Added capitals.** A word is accepted that way only if it's a personal word, a stem, or what one stem's own rules build, with a first capital or wholly in capitals. In ASCII that raises those letters and changes nothing else. Every such personal word is found. So is every such word of the dictionary, if adding capitals changes no letter apart from its case and accents, which is tested on Unicode's tables.
-- **Requests.** Each one is either refused, or does what it asks to the dictionary, the personal words and the documents, and gets its reply. A refused one changes nothing, and is sent only its error. A request is refused exactly when it breaks a rule of the protocol or a quota, unless the server is short of memory.
+- **Order.** Of the paragraphs that are waiting, in all the documents with credit, the next to be reported is one that's nearest to its screen. So those on screen come first. Each spends one credit, and `more` adds all its credit, up to 2^56 in all.
+- **Edits.** An edit puts its paragraphs in place of its range, adds one to the version, and keeps the credit and the unit. The new paragraphs wait to be checked. The others keep their underlines, or go on waiting, under their new numbers. The screen is the edit's own, or else moves as described above.
+- **The dictionary** has a word exactly when that's listed, or rules that one stem allows build it. Its stems and rules are those that were uploaded, put into plain form: Unicode's NFC, with straight apostrophes and no soft hyphens. That this keeps a condition's meaning isn't proved, and for some letters in brackets, such as Bengali য়, it doesn't (bug 1 in REVIEWS.md).
+- **Accepted words.** A word of the dictionary, or a personal word, is accepted however its accents, apostrophes and soft hyphens are written. It's also accepted with a first capital or wholly in capitals, and those may be any capitals whose lower case is its letters, as in "STRAẞE". Nothing else is accepted. In ASCII, adding or lowering capitals changes only the case of letters. Two parts of this are weaker:
+  - Every word of the dictionary is found in capitals so long as adding them changes only its letters' case and accents. That's tested on Unicode's tables.
+  - Where an affix composes with its stem, as "cafe" and an accent make "café", finding the word is only tested. What's found is checked to be the same word, on every call.
+- **Requests.** Each one either does what it asks to the dictionary, the personal words and the documents, and gets its reply, or is refused. A refused one changes nothing, and is sent only its error. One that breaks a rule of the protocol or a quota is always refused. Any other is refused only if the server judges that memory is short, and that judgment is only tested.
 - **Removals.** A removal takes out that personal word alone, and leaves the dictionary, and each document's text, screen and credit, as they were.
-- **Corrections** are computed only for `suggest`. A word that replaces another is one whole word there, and doesn't run into its neighbors.
+- **Corrections** are computed only for `suggest`. Each is checked, on every call, to be one accepted word and not the writer's own. Put in place of the misspelling, it doesn't run into its neighbors.
 
-The compiler also checks that a connection's code uses only the network, tasks, the clock and the log, so connections have no state to share.
+The compiler also checks that a connection's code uses only the network, tasks, the clock and the log, so no editor's words can reach another's connection. Editors do share the server's memory and cores.
 
-Each correction is checked to be one accepted word, and not the writer's own, before it's offered, on every call.
-
-The proofs start at a decoded request, and stop where a session records a reply and hands it over to be sent. They don't say that a call never panics or always ends, and a panic ends only its own connection. Which characters are letters, and their cases and compositions, come from the tables of the `unicode` library.
+The proofs start at a decoded request, and stop where a reply is handed over to be sent. They don't say that a request ends, or how soon, so a panic, full memory or the limit on computing can still end a connection. A panic ends only its own. Which characters are letters, and their cases and compositions, come from the tables of the `unicode` library.
 
 ## What's only tested
 - The JSON and its size limits, and that each reply is written to the socket, in order. Also that the server keeps checking between requests, lets a screen go ahead of them, and notices a request after a slow paragraph.
 - Which characters make up a word, how wide each is in each unit, and that findings go from left to right.
 - Which capitals a letter outside ASCII gains.
-- That the corrections include every near word, their ranking and their capitals.
+- How far a paragraph that's off screen is from its screen, and the order of those that are equally far.
+- That the corrections are just the near words, their ranking and their capitals.
 - Which error code a refusal has, the sizes of the quotas, and that a server that's full or short of memory says `busy` and keeps its connections.
 - That an edit is quick, that replaced text gives its memory back, and that an edit which doesn't enlarge a document is never `over_quota`.
 - That a removal reports only the paragraphs that gain underlines, in order and after any screens that were waiting, and is `busy` only if a reported paragraph has its word.
