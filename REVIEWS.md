@@ -58,3 +58,54 @@ Each of these follows from what README.md or NOTES.md says, or from a limit that
 - A million stems uploaded five times, then 60 MiB of misspellings with 100,000 of the longest personal words, and a removal and an addition that changed every underline.
 - 24 random runs of large checks, edits, additions and removals at 256M and 400M, one request at a time, and 15 MB lines that were escaped or malformed. Each was carried out or refused with its call number.
 - A 10 MB book beside 16 editors that kept asking for corrections (1.3 s), and beside 16 with very slow rules (2.7 s). Also a slow reader, two minutes of silence, a stall inside a line, and a shutdown while busy.
+
+## 2027-01-07, a second review, at 156622d
+The code is as it was in the review above, so its bugs and gaps are still open, and the numbers here go on from those. Two more bugs, both seen on the built server, and both smaller.
+
+### Bug 3. A capital I counts as a typo for ı, so Turkish words in capitals get no correction, or the wrong one
+NOTES.md says that ı becomes I, and that a correction is within two edits, "ignoring case". So putting a typo into capitals shouldn't add to its edits. Unlike ß in gap 5, ı and I are one character each, and NOTES.md makes no exception for them.
+
+```json
+{"type":"dictionary","call":0,"stems":[{"word":"kırmızı"},{"word":"sınıf"},{"word":"sinir"},{"word":"ışık"},{"word":"ilik"}]}
+{"type":"suggest","call":1,"word":"KIRMZI"}
+```
+
+| Word | Right first correction | Why | The server's corrections |
+|-|-|-|-|
+| KIRMZI | KIRMIZI | It's one edit away, and "kırmzı" gets "kırmızı" | None |
+| SINIFF | SINIF | It's one edit away, and "sınıff" gets "sınıf" | Only SINIR, another word, which is two away |
+| Işkk | Işık | It's one edit away, and "ışkk" gets "ışık" | Ilik, which is two away, and then Işık |
+
+The server accepts "KIRMIZI", "SINIF" and "Işık" in a `check`. Personal words do the same: with "Yıldırım" added, "YILDIRIM" is accepted, and "YILDIRM" gets no corrections.
+
+### Bug 4. A soft hyphen beside an apostrophe or another soft hyphen splits its word
+NOTES.md says that it doesn't matter whether a word has soft hyphens, and README.md that a word is accepted however they're written. The writer can't see them, and may get two together by typing one where there's one already. The stems are "hyphenation", "dell'acqua", "the" and "cat".
+
+| Paragraph | Right findings | The server's findings |
+|-|-|-|
+| `hyphen\u00ad\u00adation` | None, as with one soft hyphen | "hyphen" at 0 to 6, and "ation" at 8 to 13 |
+| `dell’\u00adacqua` | None, as without it | "dell" at 0 to 4, and "acqua" at 6 to 11 |
+| `the\u00ad\u00adcat` | 0 to 8, since it reads "thecat", which is underlined with one soft hyphen | None |
+
+Also, after adding "O'Brien", removing `O'\u00adBrien` is `bad_request`, though the ticket says that soft hyphens don't matter there. Removing `O'Bri\u00aden` works. A soft hyphen beside a zero-width non-joiner splits a Persian word in the same way.
+
+NOTES.md does say that these characters are part of a word "only between two of its characters". If that's meant to rule these out, the other sentences promise too much.
+
+### More on bug 1: it doesn't need brackets
+- A suffix that adds "ी" with the condition `\u093e.` should fit the stem `पहा\u095c`, whose last letter is one character as it's sent. But `पहा\u095cी` is underlined.
+- A prefix that adds "बे" with the condition `\u091c` shouldn't fit the stem `\u095bोर`, which begins with another letter. But `बे\u095bोर` is accepted.
+
+### For the owner to decide
+9. **Editors that connect together are reset, where one at a time they'd get `busy`.** That's what follows a restart. At 1G, with one editor already working, 12 each sent one dictionary of 140,000 stems at once. In each of ten runs, one to four were reset with no error. In three of the eight runs where the first editor was typing, some of its one-letter edits were `busy`, though it kept its connection. README.md names "many requests in flight at once".
+10. **At 256M, an ordinary dictionary is always `busy`.** An empty server loaded 100,000 stems of 4 to 12 letters, and refused 120,000. README.md recommends at least 256M, and gives its timings for 140,000. The error doesn't tell an editor that trying again can't help.
+11. **"Iphone" is corrected only to "IPhone",** with "iPhone" listed, and "Ebay" only to "EBay". The listed spelling isn't offered, because a correction takes the writer's capitals.
+12. **A correction straightens the writer's apostrophe.** "dosen’t" gets "doesn't", so taking it mixes the two kinds in a document.
+13. **More listed words that are always underlined,** as in gap 7: "usw.", Italian "po'", and Hebrew "ג׳ירפה", whose geresh ends a word. So is Armenian "ինչո՞ւ", with "ինչու" listed, since a question mark goes inside its word. So are "1990s" and the emoji ℹ️.
+
+### What was tried, and held
+- 12,000 random dictionaries, and 420,000 words, against a separate model. Their prefixes and suffixes strip, compose and reorder marks, in Vietnamese, polytonic Greek, Hangul, Bengali, Tamil, Sinhala, Tibetan, Arabic, Hebrew, kana and Cyrillic. They had no conditions. No underline differed, nor any list of corrections, which were compared in the scripts without capitals.
+- Every letter of Unicode 14 that has a case, or a decomposition outside Hangul, at each end of a listed word, capitalized and in capitals. Each was accepted. Also 1 MB words of accents that need reordering, each in under a second.
+- 1,000 documents with 900,000 paragraphs in all (7 s, and 6 s for a removal). A 10 MB document opened while four others were being checked got its screen in 0.1 s.
+- 150 editors in turn at 400M, which left in the middle of a line, during a check or after it. Then 300 books and 60 dictionaries on one connection. None was refused, and the server ended at about 125 MB. Also 100,000 rules with the longest conditions and 580,000 stems, three times over, and ever more long rules at 256M.
+- A line of exactly 16 MiB and one byte more, a line sent at a byte a second for 96 s, and half a line waiting during a check. Also 55 MB of findings left unread for 12 s on a half-closed connection, and 4,000 documents checked back to back for 200 s.
+- Unknown fields at each level, repeated fields, nulls, invalid UTF-8, and the largest ranges and screens.
