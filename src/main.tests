@@ -387,6 +387,54 @@ test "a correction doesn't undo the writer's capitals" with scenarios {
   })
 }
 
+// ## Conditions
+
+// Every stem allows the one rule, which is among the `prefixes` or the `suffixes`.
+fn one_rule(stems: [Text], end: Str, add: Str, condition: Str) -> Text {
+  listed = stems.map(word => "\{\"word\":\"{word}\",\"flags\":\"A\"}").join(",")
+  rule = "\{\"flag\":\"A\",\"add\":\"{add}\",\"condition\":\"{condition}\"}"
+  "\"stems\":[{listed}],\"{end}\":[{rule}]"
+}
+
+test "a letter in brackets isn't confused with its first part" with scenarios {
+  with_server(() => {
+    stem = each("উপা\u{9df}", "উপা\u{9af}\u{9bc}")
+    (condition, place) =
+      each(("[\u{9df}]", (0, 6)), ("\u{9be}[\u{9df}]", (0, 6)), ("[^\u{9df}]", (7, 12)))
+    dictionary = one_rule(["কার্য", stem], "suffixes", "\u{9c7}", condition)
+    expect underlines(dictionary, "কার্যে উপা\u{9df}\u{9c7}") == [place]
+  })
+}
+
+test "a letter with a nukta is one character, at either end" with scenarios {
+  with_server(() => {
+    (dictionary, text, places): (Text, Text, List<(Int, Int)>) = each(
+      (one_rule(["पहा\u{95c}"], "suffixes", "\u{940}", "\u{93e}."), "पहा\u{95c}ी", []),
+      (one_rule(["\u{95b}\u{94b}र"], "prefixes", "बे", "\u{91c}"), "बे\u{95b}\u{94b}र", [(0, 5)]),
+    )
+    expect underlines(dictionary, text) == places
+  })
+}
+
+test "neighbors in brackets that would make one character are refused" with scenarios {
+  with_server(() => {
+    condition = each("[\u{9c7}\u{9be}]", "[aeiou\u{301}]", "[\u{9af}\u{9bc}]")
+    dictionary = one_rule(["a"], each("prefixes", "suffixes"), "s", condition)
+    replies = send("a", `{"type":"dictionary","call":1,` + dictionary + "}")
+    expect is_refusal(replies, 1, "bad_request") and replies[0].contains(condition)
+  })
+}
+
+test "other neighbors in brackets stand alone, and those outside compose" with scenarios {
+  with_server(() => {
+    (dictionary, text, places): (Text, Text, List<(Int, Int)>) = each(
+      (one_rule(["মা", "ছেলে"], "suffixes", "কে", "[\u{9be}\u{9c7}]"), "মাকে ছেলেকে", []),
+      (one_rule(["caf\u{e9}", "cake"], "suffixes", "s", "e\u{301}"), "caf\u{e9}s cakes", [(6, 11)]),
+    )
+    expect underlines(dictionary, text) == places
+  })
+}
+
 // ## Edits
 
 const the_and_cat = `"stems":[{"word":"the"},{"word":"cat"}]`
