@@ -4,7 +4,7 @@
 - How should an editor hear that a removed word is a misspelling again, in a paragraph that's been reported? The ticket for `remove_word` doesn't say, but rules 1 and 9 need its underlines back. For now that paragraph gets a second `findings`, with all its findings, before `removed`. Like a withdrawal it needs no credit, since an editor that has had `checked` wouldn't know to give more. The cost is that a long document's may come all at once.
 
 ## Rules that must always hold
-1. A word is accepted only if it's listed, in the dictionary or by me, or can be built by rules that its own stem allows, apart from capitals that I added. Every other word is underlined.
+1. A word is accepted only if it's listed, in the dictionary or by me, or can be built by rules that its own stem allows and whose conditions it really meets, apart from capitals that I added. Every other word is underlined.
 2. Scrolling changes the order of my findings, and never the final set.
 3. What's on my screen is checked before anything that isn't, however many documents I have open, and after an edit too.
 4. Every finding gives the exact position of its word.
@@ -25,7 +25,8 @@
 - Capitals follow Unicode's ordinary mapping, in which ß becomes SS and ı becomes I. A first capital is Unicode's title case, so "ﬁne" allows "Fine" and not "FIne", and a word that begins with a digit can't gain one.
 - A word in capitals is also looked up capitalized and in lower case, a letter at a time. So "straße" allows "STRAẞE", and "için" allows "İÇİN".
 - A rule's `strip` and `condition` see the stem as it's listed, whatever capitals the writer adds.
-- They also see composed characters. So stripping U+0301 doesn't apply to "café", and a rule has to strip "é" and add "e".
+- They also see composed characters. So stripping U+0301 doesn't apply to "café", and a rule has to strip "é" and add "e". But only a condition sees ज़ or য় as one character. To `strip`, and in counting a correction's edits, it's a letter and a nukta, as in NFC.
+- To a condition, a mark that Unicode has as one code point is one character too, as U+0344 is. A prefix's condition sees a letter that the suffix has completed, as when it adds an accent.
 - A stem that's listed twice is two stems, and so are two that look alike in capitals. A word can't take its prefix from one and its suffix from the other.
 - A flag that no rule has does nothing, and a stem that isn't one word, such as "e.g.", is never matched or offered.
 - A personal word has to be one word. It may gain capitals, but takes no affixes. It outlasts a change of dictionary.

@@ -56,6 +56,7 @@ Each message is one line of JSON, with a `type` and a `call`. The editor numbers
 
 - **A stem** has a `word` and `flags?`. Each character of `flags` allows the rules that have it as their `flag`.
 - **A rule** has a `flag`, `strip?`, `add`, `condition?` and `combines?`. If its end of a word meets the condition, it replaces `strip` with `add` there. In a condition, `.` is any character, `[abc]` is one of those, and `[^abc]` is any other. A word takes at most one suffix and then one prefix, and not both if either has `"combines":false`.
+- **A condition's characters.** A letter that Unicode has as one code point, such as é or য়, is one character, however the stem is written, and however the condition is written outside brackets. Inside brackets each code point stands alone, so write such a letter as one there. Two neighbors in brackets that would make one character, such as "e" and U+0301, get the dictionary refused as `bad_request`. To list both, swap them or put another between them.
 - **Capitals.** A word may be put wholly into capitals, or gain a first one, so "O'Brien" allows "O'BRIEN" and "straße" allows "STRASSE". A dictionary names no language. So "THİS" passes for "this", and a correction in capitals writes i as I, even in Turkish.
 - **Order.** Paragraphs on screen come first, in all open documents, and then the others by their distance from their screen. A document without a `screen` is checked from the top.
 - **Positions** are within the paragraph as it was sent. The `unit` is `chars` (code points, the default), `utf8` or `utf16`.
@@ -89,7 +90,7 @@ These hold after any requests, in any order, for as long as the connection lasts
 - **Positions.** A finding has its word's text, and its start and end add up the widths of all the characters before them.
 - **Order.** Of the paragraphs that are waiting, in all the documents with credit, the next to be reported is one that's nearest to its screen. So those on screen come first. Each spends one credit, and `more` adds all its credit, up to 2^56 in all.
 - **Edits.** An edit puts its paragraphs in place of its range, adds one to the version, and keeps the credit and the unit. The new paragraphs wait to be checked. The others keep their underlines, or go on waiting, under their new numbers. The screen is the edit's own, or else moves as described above.
-- **The dictionary** has a word exactly when that's listed, or rules that one stem allows build it. Its stems and rules are those that were uploaded, put into plain form: Unicode's NFC, with straight apostrophes and no soft hyphens. That this keeps a condition's meaning isn't proved, and for some letters in brackets, such as Bengali য়, it doesn't (bug 1 in REVIEWS.md).
+- **The dictionary** has a word exactly when that's listed, or rules that one stem allows build it. Its stems and rules are those that were uploaded, put into plain form: Unicode's NFC, with straight apostrophes and no soft hyphens. How a condition and a stem are divided into characters is only tested, on every character that has parts, and so is which neighbors in brackets are refused.
 - **Accepted words.** A word of the dictionary, or a personal word, is accepted however its accents, apostrophes and soft hyphens are written. It's also accepted with a first capital or wholly in capitals, and those may be any capitals whose lower case is its letters, as in "STRAẞE". Nothing else is accepted. In ASCII, adding or lowering capitals changes only the case of letters. Two parts of this are weaker:
   - Every word of the dictionary is found in capitals so long as adding them changes only its letters' case and accents. That's tested on Unicode's tables.
   - Where an affix composes with its stem, as "cafe" and an accent make "café", finding the word is only tested. What's found is checked to be the same word, on every call.

@@ -16,13 +16,13 @@ pub data Rule {
 }
 
 pub spec fn Rule.fits_start(self, base: [Char]) -> Bool {
-  @strip.is_prefix_of(base) and condition.is_met(@condition, base, 0)
+  @strip.is_prefix_of(base) and condition.is_met_at_start(@condition, base)
 }
 
 pub spec fn Rule.fits_end(self, base: [Char]) -> Bool {
   @strip.size <= base.size
     and base[base.size - @strip.size..] == @strip
-    and condition.is_met(@condition, base, base.size - @condition.size)
+    and condition.is_met_at_end(@condition, base)
 }
 
 pub spec fn Rule.prefixed(self, base: [Char]) -> [Char] {
@@ -37,7 +37,7 @@ pub fn Rule.apply_prefix(self, base: [Char]) -> List<Char>? {
   claim (result is not none) == @fits_start(base)
   claim if result is some(word) { word == @prefixed(base) }
 
-  if not condition.matches(@condition, base, 0) { return none }
+  if not condition.matches_start(@condition, base) { return none }
   @add + (try base.strip_prefix(@strip))
 }
 
@@ -45,7 +45,7 @@ pub fn Rule.apply_suffix(self, base: [Char]) -> List<Char>? {
   claim (result is not none) == @fits_end(base)
   claim if result is some(word) { word == @suffixed(base) }
 
-  if not condition.matches(@condition, base, base.size - @condition.size) { return none }
+  if not condition.matches_end(@condition, base) { return none }
   (try base.strip_suffix(@strip)) + @add
 }
 
@@ -57,7 +57,7 @@ pub fn Rule.undo_prefix(self, word: [Char]) -> List<Char>? {
   }
 
   base = @strip + (try word.strip_prefix(@add))
-  if condition.matches(@condition, base, 0) { base } else { none }
+  if condition.matches_start(@condition, base) { base } else { none }
 }
 
 // Returns the one base that this suffix turns into `word`, if there is one.
@@ -68,7 +68,7 @@ pub fn Rule.undo_suffix(self, word: [Char]) -> List<Char>? {
   }
 
   base = (try word.strip_suffix(@add)) + @strip
-  if condition.matches(@condition, base, base.size - @condition.size) { base } else { none }
+  if condition.matches_end(@condition, base) { base } else { none }
 }
 
 // The rules for one end of a word, indexed by what they add.

@@ -1,4 +1,5 @@
 // A rule's condition on the characters at one end of a word, written as in Hunspell: "[^aeiou]y".
+import ./characters
 
 // The characters that one position allows.
 pub data CharClass { chars: List<Char>, is_negated: Bool }
@@ -93,14 +94,32 @@ pub fn parse(pattern: [Char]) -> Condition? {
   condition
 }
 
+// Writes each of a pattern's characters as one code point. Inside brackets each stands alone, so it
+// returns none if two neighbors there would make one character.
+pub fn plain_form(pattern: [Char]) -> List<Char>? {
+  var plain = List<Char>(), rest = pattern
+  while rest.find('[') is some(open) {
+    size = rest[open..].find(']') else rest.size - open
+    listed = rest[open..open + size].flat_map(c => characters.of([c]))
+    for at in 1..listed.size {
+      if characters.of(listed[at - 1..at + 1]).size == 1 { return none }
+    }
+
+    plain += characters.of(rest[..open]) + listed
+    rest = rest[open + size..]
+  }
+
+  plain + characters.of(rest)
+}
+
 // Whether the characters of `word` from `start` on meet the condition.
-pub spec fn is_met(condition: [CharClass], word: [Char], start: Int) -> Bool {
+spec fn is_met(condition: [CharClass], word: [Char], start: Int) -> Bool {
   0 <= start <= word.size - condition.size and every i in 0..condition.size {
     condition[i].chars.has(word[start + i]) != condition[i].is_negated
   }
 }
 
-pub fn matches(condition: [CharClass], word: [Char], start: Int) -> Bool {
+fn matches(condition: [CharClass], word: [Char], start: Int) -> Bool {
   claim result == is_met(condition, word, start)
 
   if start < 0 or start > word.size - condition.size { return false }
@@ -109,4 +128,31 @@ pub fn matches(condition: [CharClass], word: [Char], start: Int) -> Bool {
   }
 
   true
+}
+
+// A prefix may go on after a suffix, which may have composed with the stem.
+pub spec fn is_met_at_start(condition: [CharClass], base: [Char]) -> Bool {
+  opaque
+  condition.is_empty() or is_met(condition, characters.of(base), 0)
+}
+
+pub spec fn is_met_at_end(condition: [CharClass], stem: [Char]) -> Bool {
+  opaque
+  if condition.is_empty() { return true }
+  word = characters.of_normalized(stem)
+  is_met(condition, word, word.size - condition.size)
+}
+
+pub fn matches_start(condition: [CharClass], base: [Char]) -> Bool {
+  claim result == is_met_at_start(condition, base)
+
+  condition.is_empty() or matches(condition, characters.of(base), 0)
+}
+
+pub fn matches_end(condition: [CharClass], stem: [Char]) -> Bool {
+  claim result == is_met_at_end(condition, stem)
+
+  if condition.is_empty() { return true }
+  word = characters.of_normalized(stem)
+  matches(condition, word, word.size - condition.size)
 }

@@ -77,9 +77,11 @@ pub fn spellings_of(known: Set<Text>) -> Set<Text> {
 type Affix = (Letter?, Letter?)
 type Test = anything | exactly(Letter) | one_of(Letter, Letter) | none_of(Letter, Letter?)
 
-fn Test.pattern(self) -> Text {
+// Inside brackets, an accent can't be written apart from its letter.
+fn Test.pattern(self, is_decomposed: Bool) -> Text {
   match self {
     :anything => "."
+    :exactly(:accented) if is_decomposed => "e\u{301}"
     :exactly(letter) => first_and_rest(letter.text).0
     :one_of(x, y) => "[{spell([x, y])}]"
     :none_of(x, y) => "[^{spell([x, y])}]"
@@ -157,7 +159,9 @@ fn Rule.upload(self, encoding: Encoding) -> protocol.Rule {
     flag: if @is_x { 'x' } else { 'y' },
     strip: encoding.apply(spell([@strip.0, @strip.1])),
     add: encoding.apply(spell([@add.0, @add.1])),
-    condition: encoding.apply(@condition().map(test => test.pattern()).join("")),
+    condition: Encoding { ..encoding, is_decomposed: false }.apply(
+      @condition().map(test => test.pattern(encoding.is_decomposed)).join("")
+    ),
     combines: @combines,
   }
 }

@@ -16,7 +16,12 @@ spec fn is_rule_from(rule: Rule, sent: protocol.Rule) -> Bool {
     and rule.combines == sent.combines
     and rule.strip == writing.normalize(sent.strip.char_list())
     and rule.add == writing.normalize(sent.add.char_list())
-    and condition.is_written_as(rule.condition, writing.normalize(sent.condition.char_list()))
+    and is_condition_from(rule.condition, sent.condition)
+}
+
+spec fn is_condition_from(loaded: Condition, pattern: Str) -> Bool {
+  condition.plain_form(pattern.char_list()) is some(plain)
+    and condition.is_written_as(loaded, plain)
 }
 
 spec fn are_rules_from(rules: [Rule], sent: [protocol.Rule]) -> Bool {
@@ -32,9 +37,7 @@ pub spec fn is_from(dictionary: Dictionary, upload: Upload) -> Bool {
 }
 
 spec fn is_valid_pattern(pattern: Str) -> Bool {
-  any written: Condition {
-    written.size <= 32 and condition.is_written_as(written, writing.normalize(pattern.char_list()))
-  }
+  any written: Condition { written.size <= 32 and is_condition_from(written, pattern) }
 }
 
 pub spec fn is_valid(upload: Upload) -> Bool {
@@ -80,7 +83,11 @@ fn load_rule(rule: protocol.Rule) -> Rule fails Refusal {
 }
 
 fn load_condition(pattern: Str) -> Condition fails Refusal {
-  parsed = condition.parse(normalize(pattern))
+  plain = condition.plain_form(pattern.char_list()) else fail Refusal(
+    :bad_request,
+    "two neighbors in the brackets of the condition {pattern} would make one character",
+  )
+  parsed = condition.parse(plain)
     else fail Refusal(:bad_request, "the brackets in the condition {pattern} don't pair up")
   if parsed.size > max_condition_size {
     fail Refusal(:bad_request, "a condition can't test over {max_condition_size} characters")
