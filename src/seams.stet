@@ -6,7 +6,7 @@ import ./writing { decomposed, is_mark }
 
 // Whether NFC may merge this into what comes before it, or move it there. Apart from marks, that's
 // Hangul's vowels and final consonants, and two vowels of Kirat Rai.
-fn can_attach(c: Char) -> Bool {
+pub fn can_attach(c: Char) -> Bool {
   is_mark(c) or c is '\u{1161}'..='\u{11c2}' | '\u{16d67}' | '\u{16d68}'
 }
 

@@ -1,4 +1,11 @@
 // How alike two words are.
+import unicode
+
+// The most edits between a typo and its correction.
+pub const max_edits = 2
+
+// Lowering alone would keep ς apart from Σ, and folding alone would keep İ apart from i.
+pub fn fold_char(c: Char) -> Char { unicode.fold_char(unicode.lower_char(c)) }
 
 // Returns the fewest edits that turn one word into the other, if that's at most `limit`. An edit
 // inserts, deletes or replaces a character, or swaps two neighbors.

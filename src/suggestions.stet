@@ -1,13 +1,10 @@
 // Finds and ranks the corrections for a word. Nothing is prepared for this in advance.
-import unicode
-import ./affixes { Flag, Rule }
-import ./dictionary { Stem }
+import ./candidates
 import ./lexicon { Lexicon }
-import ./similarity
+import ./overlap { Typo }
+import ./similarity { fold_char, max_edits }
 import ./words
 import ./writing
-
-const max_edits = 2
 
 // Returns up to `limit` accepted words within two edits of `word`, best first.
 pub fn corrections(lexicon: Lexicon, word: [Char], limit: Size) -> List<List<Char>> {
@@ -34,9 +31,6 @@ fn offer_for(lexicon: Lexicon, form: [Char], written: [Char]) -> List<Char>? {
   if words.is_word(offer) and lexicon.accepts(offer) { offer } else { none }
 }
 
-// Lowering alone would keep ς apart from Σ, and folding alone would keep İ apart from i.
-fn fold_char(c: Char) -> Char { unicode.fold_char(unicode.lower_char(c)) }
-
 fn fold(word: [Char]) -> List<Char> { word.map(fold_char) }
 
 // The best has the fewest edits, then the fewest unshared letters, then the longest start in
@@ -50,7 +44,7 @@ Rank is Ordered
 fn best_forms(lexicon: Lexicon, written: [Char], limit: Size) -> List<List<Char>> {
   typo = fold(written)
   var best = List<(Rank, List<Char>)>()
-  visit_candidates(lexicon, typo, form => {
+  candidates.visit_all(lexicon, Typo(written), form => {
     if (form.size - typo.size).abs() > max_edits { return }
     folded = fold(form)
     edits = similarity.edits_between(folded, typo, max_edits) else return
@@ -66,73 +60,4 @@ fn best_forms(lexicon: Lexicon, written: [Char], limit: Size) -> List<List<Char>
   })
 
   best.map(((rank, _)) => rank.form)
-}
-
-// The rules that a flag allows at one end of a word, and the most that any of them strips.
-type Family { rules: List<read Rule> = [], longest_strip: Size = 0 }
-
-fn families_of(rules: [Rule]) -> Map<Flag, Family> {
-  var families = Map<Flag, Family>()
-  for rule in rules {
-    edit family = families.get_or_insert(rule.flag, Family {})
-    family.rules.push(rule)
-    family.longest_strip = max(family.longest_strip, rule.strip.size)
-  }
-
-  families
-}
-
-// Visits every known word that's near `typo`, and some that aren't.
-fn visit_candidates(lexicon: Lexicon, typo: [Char], visit: fn([Char])) {
-  for word in lexicon.personal { visit(word) }
-
-  prefixes = families_of(lexicon.dictionary.prefixes.all)
-  suffixes = families_of(lexicon.dictionary.suffixes.all)
-  seams = lexicon.dictionary.seams
-  letters = Set.of(typo)
-  for stem in lexicon.dictionary.stems {
-    // Every form keeps this part of its stem, and each letter there that the typo lacks takes an
-    // edit. That rules out most stems before any form is built.
-    start = longest_strip(stem, prefixes)
-    end = stem.word.size - longest_strip(stem, suffixes)
-    kept = seams.untouched(stem.word.slice(start, end) else [])
-    if kept.count(c => not letters.has(fold_char(c))) > max_edits { continue }
-    visit_forms(stem, prefixes, suffixes, form => seams.with_composed(form, visit))
-  }
-}
-
-fn longest_strip(stem: Stem, families: Map<Flag, Family>) -> Size {
-  var longest: Size = 0
-  visit_families(stem, families, family => longest = max(longest, family.longest_strip))
-  longest
-}
-
-fn visit_families(stem: Stem, families: Map<Flag, Family>, visit: fn(Family)) {
-  for flag in stem.flags {
-    if families.get(flag) is some(family) { visit(family) }
-  }
-}
-
-fn visit_rules(stem: Stem, families: Map<Flag, Family>, visit: fn(Rule)) {
-  visit_families(stem, families, family => {
-    for rule in family.rules { visit(rule) }
-  })
-}
-
-fn visit_forms(
-  stem: Stem,
-  prefixes: Map<Flag, Family>,
-  suffixes: Map<Flag, Family>,
-  visit: fn([Char]),
-) {
-  visit(stem.word)
-  visit_rules(stem, prefixes, prefix => visit(prefix.apply_prefix(stem.word) else return))
-  visit_rules(stem, suffixes, suffix => {
-    suffixed = suffix.apply_suffix(stem.word) else return
-    visit(suffixed)
-    if not suffix.combines { return }
-    visit_rules(stem, prefixes, prefix => {
-      if prefix.combines { visit(prefix.apply_prefix(suffixed) else return) }
-    })
-  })
 }

@@ -1,3 +1,6 @@
+import unicode
+import ./affixes { Rule }
+import ./dictionary { Stem }
 import ./model_words { Capitals, Encoding, Word }
 import ./samples { english }
 import ./upload
