@@ -9,7 +9,7 @@
 3. What's on my screen is checked before anything that isn't, however many documents I have open, and after an edit too.
 4. Every finding gives the exact position of its word.
 5. Adding a personal word withdraws the underlines that it had caused, in capitals too, in all my open documents, and no others.
-6. Corrections are computed only when I ask, and taking one never leaves an underline.
+6. Corrections are computed only when I ask, and taking one never leaves an underline. Asking never costs me an open document.
 7. Another editor's dictionary, words and mistakes never change my findings.
 8. A request that's refused for want of memory costs me none of my open documents.
 9. After any edits, scrolls and personal words, `checked` means that my underlines are exactly those that a fresh check of the same text would give, at the same positions.
@@ -38,6 +38,7 @@
 - Of paragraphs that are equally far from their screens, the lower call number goes first, and then the one below the screen.
 - A correction is within two edits, ignoring case, where an edit inserts, deletes or replaces a character or swaps two neighbors. The best has the fewest edits, then the fewest letters that only one of the two words has, then the longest start in common. Ties go in the order of their characters' codes, with case folded.
 - A correction takes the writer's capitals if it's accepted that way, and there ß is written SS. Its edits are counted before that, so ß is one character. A word is never its own correction.
+- A `suggest` is also `busy` if its search runs out of memory. Its ten seconds are by the clock, from when its turn comes, so they include any wait for a core.
 - A document needs room for an underline on every word, so a correctly spelled one can be `busy` though its text would fit.
 - An edit needs that room for the paragraphs that it leaves unchecked. Replaced text gives its memory back only once the edit is made, so one that shortens a paragraph can be `busy`. One with no new paragraphs isn't held to this.
 - An edit is refused for the first of these that applies: `no_such_call`, `wrong_version`, `bad_request` for its range or its screen, `over_quota` and `busy`. But a malformed message is `bad_request` whatever its call and version, as when a paragraph is too long, `start` or `end` is negative, or the screen ends before it starts.

@@ -72,6 +72,7 @@ Each message is one line of JSON, with a `type` and a `call`. The editor numbers
 | A connection's open documents | 1,000, and 64 MiB in all, counting 64 more bytes for each paragraph |
 | Rules | 50,000 prefixes and 50,000 suffixes, whose conditions test up to 32 characters |
 | Personal words | 100,000 |
+| The search for a `suggest` | 10 s, or half of `--compute-limit` if that's less. Then it's refused as `busy`, with no partial list, and the connection goes on |
 | A `word`, `flags`, `strip`, `add` or `condition` | 256 bytes |
 
 The limits apply to a document as an edit would leave it.

@@ -20,11 +20,12 @@ import ./upload
 import ./words { Span }
 import ./writing
 
-// What one connection may keep.
+// What one connection may keep or spend.
 pub data Quotas {
   documents: Size = 1000,
   weight: Size = 64 << 20,  // of all its open documents
   personal_words: Size = 100_000,
+  time_to_suggest: Duration = 10s,
 }
 
 pub type Session {
@@ -56,12 +57,12 @@ pub fn Session.handle<E>(
   claim @quotas == old @quotas
 
   // **A refused request changes nothing,** and the error is all that's sent. A valid one is only
-  // refused if the server is short of memory.
+  // refused if the server is short of memory, or gives up on a search for corrections.
   claim if succeeds and @answer(call, old self) is :error(_) {
     identical(@lexicon, old @lexicon)
       and identical(@documents, old @documents)
       and @transcript.sent.size == (old @transcript).sent.size + 1
-      and (is_short_of_memory() or not (old self).is_valid(call, old request))
+      and (is_busy_for(old request) or not (old self).is_valid(call, old request))
   }
 
   // **Any other does what it asks,** and nothing else, and gets its answer.
@@ -99,7 +100,7 @@ fn Session.run(edit self, call: CallId, take request: Request, edit rechecks: Re
 
   claim identical(@transcript, old @transcript) and @quotas == old @quotas
   claim if fails Refusal(_) {
-    is_short_of_memory() or not (old self).is_valid(call, old request)
+    is_busy_for(old request) or not (old self).is_valid(call, old request)
   }
 
   claim if succeeds { (old self).is_valid(call, old request) }
@@ -342,7 +343,10 @@ fn Session.suggest(self, query: Query) -> Corrections {
 
   lexicon = @lexicon else fail no_dictionary()
   word = one_word(query.word)
-  offers = offload.run(() => suggestions.corrections(lexicon, word, query.limit))
+  offers = offload.attempt(
+    @quotas.time_to_suggest,
+    () => suggestions.corrections(lexicon, word, query.limit),
+  ) else fail Refusal(:busy, "there wasn't the time or the memory to find the corrections")
   Corrections { words: offers.map(offer => Text.from_chars(offer)) }
 }
 

@@ -126,6 +126,11 @@ spec fn Session.has_removed(self, word: Str, before: Session) -> Bool {
 
 spec fn is_short_of_memory() -> Bool { config.has_memory_for_growth returned false }
 
+spec fn is_busy_for(request: Request) -> Bool {
+  is_short_of_memory()
+    or (request is :suggest(_) and offload.attempt<List<List<Char>>> returned none)
+}
+
 // Whether README.md allows this request now.
 spec fn Session.is_valid(self, call: CallId, request: Request) -> Bool {
   opaque

@@ -6,7 +6,7 @@ import server/listener
 import ./memory
 import ./offload { Canceled }
 import ./protocol { CallId, Refusal, Reply, max_line_size }
-import ./session { Session }
+import ./session { Quotas, Session }
 import ./suggestions
 import ./transcript { Transcript }
 
@@ -66,7 +66,9 @@ pub fn handle_connection(edit connection: listener.Connection, compute_limit: Du
 }
 
 fn converse(edit connection: listener.Connection, compute_limit: Duration) {
-  var session = Session(), outbox = Outbox {}
+  // A search for corrections has to give up well before the listener would drop its connection.
+  quotas = Quotas { time_to_suggest: min(Quotas {}.time_to_suggest, compute_limit / 2) }
+  var session = Session(quotas), outbox = Outbox {}
 
   // The listener's own limit starts again with each batch, so this one spans them.
   var time_left = compute_limit
