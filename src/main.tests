@@ -387,6 +387,25 @@ test "a correction doesn't undo the writer's capitals" with scenarios {
   })
 }
 
+test "a typo in capitals is compared with a word as it would be offered" with scenarios {
+  with_server(() => {
+    stems = ["kırmızı", "sınıf", "sinir", "ışık", "ilik", "straße"]
+    load(`"stems":[` + stems.map(word => "\{\"word\":\"{word}\"}").join(",") + "]")
+    expect add("Yıldırım") == [added]
+    (word, offers) = each(
+      ("KIRMZI", `["KIRMIZI"]`),
+      ("SINIFF", `["SINIF","SINIR"]`),
+      ("Işkk", `["Işık","Ilik"]`),
+      ("STRASSEE", `["STRASSE"]`),
+      ("STRAẞEE", `["STRASSE"]`),
+      ("sinif", `["sinir","sınıf"]`),
+      ("YILDIRM", `["YILDIRIM"]`),
+    )
+    expect send("a", word_line("suggest", word))
+      == [`{"type":"corrections","call":2,"words":` + offers + "}"]
+  })
+}
+
 // ## Conditions
 
 // Every stem allows the one rule, which is among the `prefixes` or the `suffixes`.
