@@ -180,10 +180,10 @@ pub fn Dictionary.upload(self) -> Upload {
 // ## Corrections
 
 // The fewest edits, then the fewest letters that only one has, then the longest start in common.
-fn rank(form: Str, typo: Str) -> (Int, Int, Int) {
+fn rank(form: Str, typo: Str) -> (Int, Int, Int, Text) {
   (a, b) = (lower(form).char_list(), lower(typo).char_list())
   unshared = (a + b).count(c => not (a.has(c) and b.has(c)))
-  (similarity.plain_edits(a, b) else 3, unshared, -a.common_prefix(b).size)
+  (similarity.plain_edits(a, b) else 3, unshared, -a.common_prefix(b).size, lower(form))
 }
 
 // Returns all the corrections for a word, best first.
@@ -198,11 +198,14 @@ pub fn corrections(known: Set<Text>, typo: Str) -> List<Text> {
   }
 
   accepted = spellings_of(known)
-  near = known.keys().filter(form => is_word(form) and rank(form, typo).0 <= 2)
-  var offers = List<Text>()
-  for form in near.sorted_by(form => (rank(form, typo), lower(form), "{form}")) {
+  ranked = known.keys().filter(is_word).map(form => {
     offer = if accepted.has(capitals.apply(form)) { capitals.apply(form) } else { form }
-    if offer != typo { offers.push_unique(offer) }
+    (min(rank(form, typo), rank(offer, typo)), "{form}", offer)
+  })
+
+  var offers = List<Text>()
+  for ((edits, _, _, _), _, offer) in ranked.sorted() {
+    if edits <= 2 and offer != typo { offers.push_unique(offer) }
   }
 
   offers

@@ -72,6 +72,23 @@ test "no two characters that differ only in case are an edit apart" {
   }
 }
 
+// Three of a letter are more than the edits could make up for.
+test "one slip in capitals is corrected, whichever letter the word has" {
+  for code in 0..0x20000 {
+    c = Char.of(u32(code)) else continue
+    if unicode.upper("{c}") == "{c}" or not words.is_word(['x', c]) { continue }
+    for listed in ["x{c}x{c}x{c}x", "x{c}\u{307}x{c}\u{308}x{c}\u{301}x"] {
+      capitals = unicode.nfc(unicode.upper(unicode.nfd(listed)))
+      expect suggest_from(listed, "{capitals}Q") == [capitals]
+    }
+
+    capitalized = Text.from_chars(writing.with_casing([c, 'x', 'x'], :capitalized))
+    if writing.casing_of(capitalized.char_list()) is :capitalized {
+      expect suggest_from("{c}xx", "{capitalized}qq") == [capitalized]
+    }
+  }
+}
+
 test "a word isn't its own correction, and may have none" {
   expect not suggest("cat").has("cat") and not suggest("Cat").has("Cat")
   expect suggest("xylophone") == [] and suggest("teh", 0) == []
@@ -152,6 +169,47 @@ test "a built word is accepted and offered as NFC writes it" (
           and similarity.plain_edits(known, composed(typed)) is some(1 | 2)
       )
       expect corrections(lexicon, typed, 5).sorted() == near.keys().sorted()
+    }
+  }
+}
+
+// ## Letters whose capitals fold to something else
+
+type Odd = Size where it < 9
+type OddPiece = (Odd?, Odd?, Odd?)
+
+fn spell_odd(piece: OddPiece) -> List<Char> {
+  letters = "isıßﬁǰᾳ\u{307}\u{30c}".char_list()
+  composed([piece.0, piece.1, piece.2].filter_map(at => letters[try at]))
+}
+
+test "a built word is offered just if it's near as it's spelled, or as it's offered" (
+  stem: (OddPiece, OddPiece),
+  prefix: OddPiece,
+  suffix: OddPiece,
+  noise: OddPiece,
+  casing: writing.Casing,
+) {
+  word = composed(spell_odd(stem.0) + spell_odd(stem.1))
+  before = Rule { flag: 'X', strip: [], add: spell_odd(prefix), condition: [], combines: true }
+  after = Rule { ..before, add: spell_odd(suffix) }
+  lexicon =
+    Lexicon(Frozen.of(dictionary.Dictionary([Stem { word, flags: ['X'] }], [before], [after])))
+
+  forms = [word, before.add + word, word + after.add, before.add + word + after.add].map(composed)
+  for form in forms {
+    for slip in [form + spell_odd(noise), spell_odd(noise) + form, form[min(2, form.size)..]] {
+      typed = writing.with_casing(slip, casing)
+      if not words.is_word(typed) { continue }
+      near = forms.filter(words.is_word).filter_map(known => {
+        recased = writing.with_casing(known, writing.casing_of(typed))
+        offer = if lexicon.accepts(recased) { recased } else { known }
+        is_near =
+          [known, offer].any(way => similarity.plain_edits(fold(way), fold(typed)) is not none)
+        if is_near and offer != typed { offer } else { none }
+      })
+
+      expect corrections(lexicon, typed, 5).sorted() == Set.of(near).keys().sorted()
     }
   }
 }
