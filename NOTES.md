@@ -37,7 +37,7 @@
 - Withdrawals need no credit, and come in the order of their calls and then their paragraphs.
 - Of paragraphs that are equally far from their screens, the lower call number goes first, and then the one below the screen.
 - A correction is within two edits, ignoring case, where an edit inserts, deletes or replaces a character or swaps two neighbors. The best has the fewest edits, then the fewest letters that only one of the two words has, then the longest start in common. Ties go in the order of their characters' codes, with case folded.
-- A correction takes the writer's capitals if it's accepted that way, and there ß is written SS. Its edits are counted before that, so ß is one character. A word is never its own correction.
+- A correction takes the writer's capitals if it's accepted that way, and there ß is written SS. It's compared with the writer's word both as it's spelled and in those capitals, and whichever ranks better counts, for the two edits too. So "STRASSEE" and "STRAẞEE" are each one edit from "straße". A word is never its own correction.
 - A `suggest` is also `busy` if its search runs out of memory. Its ten seconds are by the clock, from when its turn comes, so they include any wait for a core.
 - A document needs room for an underline on every word, so a correctly spelled one can be `busy` though its text would fit.
 - An edit needs that room for the paragraphs that it leaves unchecked. Replaced text gives its memory back only once the edit is made, so one that shortens a paragraph can be `busy`. One with no new paragraphs isn't held to this.

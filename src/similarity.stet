@@ -1,11 +1,29 @@
 // How alike two words are.
 import unicode
+import ./writing
 
 // The most edits between a typo and its correction.
 pub const max_edits = 2
 
 // Lowering alone would keep ς apart from Σ, and folding alone would keep İ apart from i.
 pub fn fold_char(c: Char) -> Char { unicode.fold_char(unicode.lower_char(c)) }
+
+// Whether a word that has this character may fold to other letters once it's in capitals, as with ı
+// and ß. It may be so for any accent, since some compose with just one case of a letter.
+pub fn may_fold_otherwise(c: Char) -> Bool {
+  Int(c) >= 128 and (c is '\u{300}'..='\u{36f}' | '\u{fb00}'..='\u{fb17}' or one_way_letters.has(c))
+}
+
+// The most characters that one becomes in capitals, as ﬃ does.
+pub const longest_capital = 3
+
+// The letters that their capitals don't give back. Only ligatures have higher codes.
+const one_way_letters: Set<Char> = Set.of(
+  List.filled_by(0x2000, code => Char.of(u32(code)) else panic("it's a character")).filter(c => {
+    writing.with_casing([c], :all_capitals).map(unicode.lower_char)
+      != writing.normalize([c]).map(unicode.lower_char)
+  })
+)
 
 // Returns the fewest edits that turn one word into the other, if that's at most `limit`. An edit
 // inserts, deletes or replaces a character, or swaps two neighbors.

@@ -22,6 +22,16 @@ pub fn plain_edits(a: [Char], b: [Char]) -> Int? {
   if near.has_any(within_one_edit(b, letters)) { 2 } else { none }
 }
 
+test "capitals change no other character's folding, and none becomes more than three" {
+  casing: writing.Casing = each(:capitalized, :all_capitals)
+  for code in 0..0x20000 {
+    c = Char.of(u32(code)) else continue
+    if writing.normalize([c]) != [c] { continue }
+    folded = writing.with_casing([c], casing).map(fold_char)
+    expect folded == [fold_char(c)] or (may_fold_otherwise(c) and folded.size <= longest_capital)
+  }
+}
+
 test "the search agrees with making the edits, on all short words" {
   letters = "abc".char_list()
   var all: List<List<Char>> = [[]], at = 0
