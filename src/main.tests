@@ -454,6 +454,29 @@ test "other neighbors in brackets stand alone, and those outside compose" with s
   })
 }
 
+// ## Soft hyphens
+
+test "a soft hyphen never splits a word, and stays outside it at either end" with scenarios {
+  with_server(() => {
+    stems = `"stems":[{"word":"hyphenation"},{"word":"dell'acqua"},{"word":"the"},{"word":"cat"}]`
+    (text, places): (Text, List<(Int, Int)>) = each(
+      ("hyphen\u{ad}\u{ad}ation", []),
+      ("dell’\u{ad}acqua", []),
+      ("dell\u{ad}’acqua", []),
+      ("the\u{ad}\u{ad}cat", [(0, 8)]),
+      ("\u{ad}teh\u{ad}", [(1, 4)]),
+    )
+    expect underlines(stems, text) == places
+  })
+}
+
+test "a word can be removed with a soft hyphen beside its apostrophe" with scenarios {
+  with_server(() => {
+    load_and_add(["O'Brien"])
+    expect remove("O'\u{ad}Brien") == [removed]
+  })
+}
+
 // ## Edits
 
 const the_and_cat = `"stems":[{"word":"the"},{"word":"cat"}]`
