@@ -51,7 +51,8 @@ pub data Encoding { is_decomposed: Bool, is_curly: Bool, is_hyphenated: Bool }
 pub fn Encoding.apply(self, text: Str) -> Text {
   var encoded = "{text}"
   if @is_hyphenated {
-    encoded = encoded.replace("ab", "a\u{ad}b").replace("AB", "A\u{ad}B")
+    encoded = encoded.replace("ab", "a\u{ad}b").replace("AB", "A\u{ad}\u{ad}B")
+    encoded = encoded.replace("b'a", "b\u{ad}'\u{ad}a").replace("B'A", "B'\u{ad}A")
   }
 
   if @is_decomposed {

@@ -21,6 +21,22 @@ test "accents and soft hyphens stay in their word, and emoji stay out" {
   expect split("❤\u{fe0f}love😀you") == ["love", "you"]
 }
 
+test "a text has the words that it would have without its soft hyphens" {
+  var texts: List<List<Char>> = [[]], next = 0
+  while texts[next].size < 6 {
+    for c in "a1 '\u{200c}\u{ad}".chars { texts.push(texts[next] + [c]) }
+    next += 1
+  }
+
+  for text in texts {
+    places = List.filled_by(text.size, at => u32(at)).filter(at => text[at] != '\u{ad}')
+    visible = find(places.map(at => text[at]))
+    expect find(text)
+      == visible.map(span => Span { start: places[span.start], end: places[span.end - 1] + 1 })
+    expect find(text).size <= most_in(Text.from_chars(text))
+  }
+}
+
 test "a text never has more words than its quick count says" (pieces: List<Text>) {
   text = pieces.join(each("", " a", "é'", "\u{301} "))
   expect find(text.char_list()).size <= most_in(text)

@@ -51,6 +51,8 @@ fn try_largest_paragraph(port: net.Port) {
   var editor = Editor(port, cats)
   editor.send("check", 1, paragraphs("x ".repeat(1 << 19), 1))
   check(editor.read_until("checked") == 1 << 19, "findings in the largest paragraph")
+  editor.send("check", 3, paragraphs("cat" + "\u{ad}".repeat((1 << 19) - 2) + "s", 1))
+  check(editor.read_until("checked") == 0, "findings in a word with the most soft hyphens")
   editor.send("check", 2, paragraphs("x".repeat((1 << 20) + 1), 1))
   check(editor.read().contains("bad_request"), "a paragraph over the limit")
   editor.socket.add(" ".repeat(max_line_size + 1) + "\n")
