@@ -19,7 +19,8 @@
 
 ## Other rules
 - A word is a run of letters, accents and digits with at least one letter. So "2027" is skipped, but "he11o" and "3rd" are checked. A hyphen ends a word, and web addresses get no special treatment.
-- An apostrophe, a soft hyphen or a zero-width joiner or non-joiner is part of a word only between two of its characters.
+- An apostrophe or a zero-width joiner or non-joiner is part of a word only between two of its characters.
+- A text has the same words as it would have without its soft hyphens. Those inside a word count in its position and its text, and those at either end stay outside it. So a request's `word` can't begin or end with one.
 - It doesn't matter whether an accent is composed, whether an apostrophe is ’ or ', or whether a word has soft hyphens.
 - A listed, built or personal word may gain capitals, and never lose them. It may be put wholly into capitals, or have just its first letter made one. So "McDonald" allows "MCDONALD", but not "Mcdonald" or "McDONALD".
 - Capitals follow Unicode's ordinary mapping, in which ß becomes SS and ı becomes I. A first capital is Unicode's title case, so "ﬁne" allows "Fine" and not "FIne", and a word that begins with a digit can't gain one.

@@ -13,17 +13,51 @@ fn is_word_char(c: Char) -> Bool {
   }
 }
 
-// An apostrophe, a soft hyphen, or the zero-width non-joiner or joiner.
-fn is_joiner(c: Char) -> Bool { c is '\'' | '’' | '\u{ad}' | '\u{200c}' | '\u{200d}' }
+const soft_hyphen = '\u{ad}'
+
+// An apostrophe, or the zero-width non-joiner or joiner.
+fn is_joiner(c: Char) -> Bool { c is '\'' | '’' | '\u{200c}' | '\u{200d}' }
+
+// Returns the place of the last character before `at` that isn't a soft hyphen, or else -1.
+fn visible_before(text: [Char], at: Size) -> Int {
+  require at <= text.size
+
+  claim -1 <= result < at and (result == -1 or text[result] != soft_hyphen)
+  claim every between in result + 1..at { text[between] == soft_hyphen }
+
+  var place = at - 1
+  while place >= 0 and text[place] == soft_hyphen { place -= 1 }
+  place
+}
+
+// The same for the first one after `at`, or else the text's size.
+fn visible_after(text: [Char], at: Size) -> Int {
+  require at < text.size
+
+  claim at < result <= text.size and (result == text.size or text[result] != soft_hyphen)
+  claim every between in at + 1..result { text[between] == soft_hyphen }
+
+  var place = at + 1
+  while place < text.size and text[place] == soft_hyphen { place += 1 }
+  place
+}
+
+fn has_word_char(text: [Char], at: Int) -> Bool { 0 <= at < text.size and is_word_char(text[at]) }
 
 // A joiner is part of a word only inside it, as in "don't", so quotation marks never are.
-pub fn is_in_word(text: [Char], at: Int) -> Bool {
+fn is_visible_in_word(text: [Char], at: Int) -> Bool {
   if at < 0 or at >= text.size { return false }
   if is_word_char(text[at]) { return true }
   is_joiner(text[at])
-    and 0 < at < text.size - 1
-    and is_word_char(text[at - 1])
-    and is_word_char(text[at + 1])
+    and has_word_char(text, visible_before(text, at))
+    and has_word_char(text, visible_after(text, at))
+}
+
+// A text has the same words as it would without its soft hyphens, and those inside one are in it.
+pub fn is_in_word(text: [Char], at: Int) -> Bool {
+  if text.get(at) != soft_hyphen { return is_visible_in_word(text, at) }
+  is_visible_in_word(text, visible_before(text, at))
+    and is_visible_in_word(text, visible_after(text, at))
 }
 
 // A word is as long as it can be, and has a letter, so a number isn't one.
@@ -95,7 +129,10 @@ pub fn find(text: [Char]) -> List<Span> {
       if is_word_at(text, span) and span.end < end { spans.has(span) }
     }
 
-    if is_in_word(text, end) {
+    // A run of soft hyphens is all inside a word or all outside, so only its first is looked into.
+    is_in_run = text.get(end) == soft_hyphen and text.get(end - 1) == soft_hyphen
+    is_inside = if is_in_run { start < end } else { is_in_word(text, end) }
+    if is_inside {
       has_letter = has_letter or unicode.is_letter(text[end])
     } else {
       if has_letter { spans.push(Span { start: u32(start), end: u32(end) }) }

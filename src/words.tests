@@ -45,6 +45,6 @@ test "a text never has more words than its quick count says" (pieces: List<Text>
 test "the quick count splits words where `find` does, at any character but a joiner" {
   for code in 0..0x20000 {
     c = Char.of(u32(code)) else continue
-    if not is_joiner(c) { expect most_in("a{c}b") == find(['a', c, 'b']).size }
+    if not is_joiner(c) and c != soft_hyphen { expect most_in("a{c}b") == find(['a', c, 'b']).size }
   }
 }
