@@ -133,7 +133,8 @@ fn matches(condition: [CharClass], word: [Char], start: Int) -> Bool {
 // A prefix may go on after a suffix, which may have composed with the stem.
 pub spec fn is_met_at_start(condition: [CharClass], base: [Char]) -> Bool {
   opaque
-  condition.is_empty() or is_met(condition, characters.of(base), 0)
+  if condition.is_empty() { return true }
+  base.size <= Size.max_items() and is_met(condition, characters.of(base), 0)
 }
 
 pub spec fn is_met_at_end(condition: [CharClass], stem: [Char]) -> Bool {

@@ -62,6 +62,10 @@ pub fn is_in_word(text: [Char], at: Int) -> Bool {
 
 // A word is as long as it can be, and has a letter, so a number isn't one.
 pub spec fn is_word_at(text: [Char], span: Span) -> Bool {
+  opaque
+
+  claim if result { span.start < span.end <= text.size }
+
   span.start < span.end <= text.size
     and (every at in span.start..span.end { is_in_word(text, at) })
     and not is_in_word(text, span.start - 1)
