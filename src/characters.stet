@@ -25,12 +25,16 @@ fn may_join(c: Char) -> Bool {
   }
 }
 
+pub fn may_have_parts(word: [Char]) -> Bool { word.any(may_join) }
+
 // Returns the characters of any text, with straight apostrophes and no soft hyphens.
 pub fn of(text: [Char]) -> List<Char> { of_normalized(writing.normalize(text)) }
 
 // The same, for a word that's been through `writing.normalize`.
 pub fn of_normalized(word: [Char]) -> List<Char> {
-  if not word.any(may_join) { return word.list() }
+  claim if not may_have_parts(word) { result == word }
+
+  if not may_have_parts(word) { return word.list() }
   var characters = List<Char>()
   for c in word {
     if may_join(c) and joining(characters, c) is some((at, whole)) {

@@ -154,6 +154,12 @@ pub fn matches_end(condition: [CharClass], stem: [Char]) -> Bool {
   claim result == is_met_at_end(condition, stem)
 
   if condition.is_empty() { return true }
+
+  // Most lookups come this way, so it saves a copy.
+  if not characters.may_have_parts(stem) {
+    return matches(condition, stem, stem.size - condition.size)
+  }
+
   word = characters.of_normalized(stem)
   matches(condition, word, word.size - condition.size)
 }
