@@ -731,6 +731,33 @@ test "a screen that's more than a batch doesn't wait for a removal" with scenari
   })
 }
 
+// Removes "Zork" from a checked document whose second paragraph is on screen, and sends more lines
+// without waiting.
+fn remove_and_send(lines: [Text]) -> List<Text> {
+  load_and_add(["Zork"])
+  expect open(["Zork", "Zork", "cat", "Zork", "Zork"], on_screen(1, 2)).last() == checked
+  send("a", ([word_line("remove_word", "Zork")] + lines).join("\n"))
+}
+
+fn zorks(paragraphs: [Int]) -> List<Text> { paragraphs.map(paragraph => found(paragraph, "Zork")) }
+
+test "an edit overtakes a removal, and its checked waits for the underlines" with scenarios {
+  with_server(() => {
+    expect remove_and_send([edit_line(0, 1, 2, ["aa", "bb"])])
+      == zorks([1])
+        + [edited(1), found(1, "aa"), found(2, "bb")]
+        + zorks([0, 4, 5])
+        + [checked, removed]
+  })
+}
+
+test "a scroll overtakes a removal" with scenarios {
+  with_server(() => {
+    expect remove_and_send([`{"type":"scroll","call":1` + on_screen(4, 5) + "}"])
+      == zorks([1, 4, 3, 0]) + [removed]
+  })
+}
+
 // ## Whole conversations
 
 type Script { dictionary: model_words.Dictionary, steps: List<Step> } where steps.size <= 12

@@ -1,7 +1,9 @@
 // Removes personal words on the built server, at its limits.
 import exec
+import json
 import net
 import settings
+import tasks
 import ./harness { Editor, cats, check, paragraphs, with_server }
 
 // Sends a request about a word, and returns its first reply.
@@ -53,9 +55,71 @@ fn try_filling_memory(port: net.Port, words: Size, count: Size) {
   check(0 < open < opened, "there was room for the underlines of {open} of {opened} documents")
 }
 
+fn report(call: Int, paragraph: Int, findings: Str) -> Text {
+  `{"type":"findings",` + "\"call\":{call},\"paragraph\":{paragraph},\"findings\":[{findings}]}"
+}
+
+fn zork_in(call: Int, paragraph: Int) -> Text {
+  report(call, paragraph, `{"start":336,"end":340,"word":"Zork"}`)
+}
+
+// The waits are compared with the whole removal's, and not with the clock, since machines differ.
+fn try_typing_during_removal(port: net.Port) {
+  var editor = Editor(port, `"stems":[{"word":"the"},{"word":"cat"}]`)
+  check(ask(edit editor, "add_word", "Zork") == added, "a personal word")
+  texts = List.filled_by(3000, n => "the cat ".repeat(42) + if n % 500 == 0 { "Zork" } else { "" })
+  for call in 1..=20 {
+    editor.send(
+      "check",
+      call,
+      `"screen":{"start":1500,"end":1510},"paragraphs":` + json.encode(texts),
+    )
+    _ = editor.read_until("checked")
+  }
+
+  started = Clock.monotonic()
+  editor.send("remove_word", 0, `"word":"Zork"`)
+  for call in 1..=20 {
+    check(editor.read() == zork_in(call, 1500), "a screen's underline")
+  }
+
+  for_screens = Clock.monotonic() - started
+
+  _ = tasks.sleep(20ms - for_screens)
+  typed = Clock.monotonic()
+  editor.send("edit", 1, `"version":0,"start":1501,"end":1502,"paragraphs":["the cta","the cat"]`)
+  typo = report(1, 1501, `{"start":4,"end":7,"word":"cta"}`)
+  var replies = List<Text>()
+  while not replies.has(typo) { replies.push(editor.read()) }
+  for_edit = Clock.monotonic() - typed
+
+  checked = `{"type":"checked","call":1}`
+  while not (replies.has(removed) and replies.has(checked)) { replies.push(editor.read()) }
+  whole = Clock.monotonic() - started
+  check(for_screens * 3 < whole, "the screens took {for_screens} of {whole}")
+  check(for_edit * 3 < whole, "the edit took {for_edit} of {whole}")
+
+  // What's reported before `edited` has its old number.
+  edited = replies.find(`{"type":"edited","call":1,"version":1}`) else panic("it wasn't edited")
+  for call in 1..=20 {
+    end = replies.find(if call == 1 { checked } else { removed }) else panic("it was just read")
+    for number in [0, 500, 1000, 2000, 2500] {
+      moved = number + Int(call == 1 and number > 1500)
+      is_back = replies[..edited].has(zork_in(call, number))
+        or replies[edited..end].has(zork_in(call, moved))
+      check(is_back, "the underline in paragraph {number} of call {call}")
+    }
+  }
+
+  check(replies.size == 20 * 5 + 5, "there were {replies.size} replies")
+}
+
 fn main() {
   port = settings.port("PORT") else panic("PORT isn't set")
-  with_server(port, [], [], () => try_most_words(port))
+  with_server(port, [], [], () => {
+    try_typing_during_removal(port)
+    try_most_words(port)
+  })
 
   small_memory = [exec.EnvVar { name: "STET_MEMORY", value: "256M" }]
   for (words, count) in [(500, 3000), (16, 50_000)] {
