@@ -42,11 +42,12 @@ pub type Step =
   | not_a_word(WordRequest)
 
 // Random steps seldom remove a word that an open document has. These open two documents, add some
-// of their words, edit them, and then take the words back.
+// of their words, edit them, and then take the words back while they go on typing and scrolling.
 pub type Regrets {
   documents: [(Passage, u8, Unit, Few?); 2],
   words: [(u8, Capitals, Encoding); 4],
   change: Change,
+  meanwhile: [(Change?, u8?); 4],
 }
 
 pub fn Regrets.steps(self) -> List<Step> {
@@ -60,7 +61,12 @@ pub fn Regrets.steps(self) -> List<Step> {
   }
 
   steps.push(:change(@change))
-  for (n, _, encoding) in @words { steps.push(:take_back(n, encoding)) }
+  for at, (n, _, encoding) in @words {
+    steps.push(:take_back(n, encoding))
+    if @meanwhile[at].0 is some(change) { steps.push(:change(change)) }
+    if @meanwhile[at].1 is some(top) { steps.push(:scroll(Call(at % 2), :inside(top, 1))) }
+  }
+
   steps
 }
 
@@ -83,7 +89,11 @@ type Tab {
   credit: Int?,
   reported: Set<Int> = Set(),
   version: Int = 0,
+  stale: Set<Int> = Set(),      // reported, and lacking an underline on a removed word
+  is_owed_checked: Bool = false,  // sometime before `removed`
 }
+
+type Removal { has_edit: Bool = false }
 
 pub data Model {
   max_documents: Size = 1000,
@@ -91,6 +101,7 @@ pub data Model {
   forms: Set<Text>? = none,
   personal: Set<Text> = Set(),
   tabs: Map<CallId, Tab> = Map(),
+  removal: Removal? = none,
 }
 
 const spare_call = 9
@@ -150,6 +161,15 @@ fn answered(call: CallId, take request: Request, take reply: Reply?) -> Exchange
 
 fn refused(call: CallId, take request: Request, code: ErrorCode) -> Exchange {
   answered(call, request, :error(Refusal(code, "")))
+}
+
+// Whether a step has to wait for `removed`.
+pub fn Model.holds_back(self, step: Step) -> Bool {
+  @removal is not none and match step {
+    :change(_) => @tabs.is_empty()
+    :scroll(call, _) | :more(call, _) => not @tabs.has(call)
+    else => true
+  }
 }
 
 // Carries out a step, and returns the request for it and the replies that it has to get.
@@ -271,16 +291,21 @@ fn Model.change(edit self, change: Change) -> Exchange {
   tab.replace(start, end, added)
   if screen is some(given) { tab.screen = given }
   var replies: List<Line> = [(call, :edited(Edited { version: tab.version }))]
-  if tab.reported.size == tab.paragraphs.size { replies.push((call, :checked)) }
-  Exchange { call, request: :change(asked), replies }
+  if edit @removal is some(removal) { removal.has_edit = true }
+  Exchange { call, request: :change(asked), replies: replies + @ending_of(call) }
+}
+
+fn renumbered(paragraphs: Set<Int>, start: Size, end: Size, shift: Int) -> Set<Int> {
+  stay = paragraphs.keys().filter(at => at < start or at >= end)
+  Set.of(stay.map(at => if at < start { at } else { at + shift }))
 }
 
 fn Tab.replace(edit self, start: Size, end: Size, added: [List<Written>]) {
   shift = added.size - (end - start)
   @version += 1
   @paragraphs = @paragraphs[..start] + added + @paragraphs[end..]
-  stay = @reported.keys().filter(at => at < start or at >= end)
-  @reported = Set.of(stay.map(at => if at < start { at } else { at + shift }))
+  @reported = renumbered(@reported, start, end, shift)
+  @stale = renumbered(@stale, start, end, shift)
 
   var top = @screen.start
   if top > start and top >= end {
@@ -330,23 +355,13 @@ fn Model.remove_word(edit self, word: Written) -> Exchange {
   known_before = @known()
   if not @personal.swap_remove(word.plain) { return refused(spare_call, request, :no_such_word) }
 
-  var changed = List<Rank>()
-  for call, tab in @tabs {
-    for at in tab.reported {
-      if tab.findings(at, @known()) != tab.findings(at, known_before) {
-        changed.push(tab.rank(call, at))
-      }
-    }
+  known = @known()
+  for _, edit tab in @tabs {
+    tab.stale = tab.reported.filter(at => tab.findings(at, known) != tab.findings(at, known_before))
   }
 
-  var replies = List<Line>()
-  for (_, call, _, paragraph) in changed.sorted() {
-    findings = @tabs[call].findings(paragraph, @known())
-    replies.push((call, :findings(Report { paragraph, findings })))
-  }
-
-  replies.push((spare_call, :removed))
-  Exchange { call: spare_call, request, replies }
+  @removal = Removal {}
+  answered(spare_call, request, none)
 }
 
 // ## Checking
@@ -359,22 +374,57 @@ fn Tab.rank(self, call: CallId, at: Size) -> Rank {
   (distance, call, at < @screen.start, at)
 }
 
-// Checks the next paragraph, and returns the replies, or none if there's nothing to check.
+// Returns the next replies, or none if there's nothing to do.
 pub fn Model.take_turn(edit self) -> List<Line> {
-  var waiting = List<Rank>()
+  var waiting = List<Rank>(), stale = List<Rank>()
   for call, tab in @tabs {
     for at in 0..tab.paragraphs.size {
-      if tab.credit == 0 or tab.reported.has(at) { continue }
-      waiting.push(tab.rank(call, at))
+      if tab.stale.has(at) { stale.push(tab.rank(call, at)) }
+      if tab.credit != 0 and not tab.reported.has(at) { waiting.push(tab.rank(call, at)) }
     }
   }
 
-  (_, call, _, paragraph) = waiting.min() else return []
+  removal = @removal else return @report(waiting.min() else return [])
+  if waiting.filter(rank => rank.0 == 0).min() is some(next) { return @report(next) }
+  if stale.filter(rank => rank.0 == 0).min() is some(next) { return @report(next) }
+  if removal.has_edit and waiting.min() is some(next) { return @report(next) }
+  if stale.min() is some(next) { return @report(next) }
+  @removal = none
+  [(spare_call, :removed)]
+}
+
+fn Model.report(edit self, rank: Rank) -> List<Line> {
+  (_, call, _, paragraph) = rank
   findings = @tabs[call].findings(paragraph, @known())
+  replies: List<Line> = [(call, :findings(Report { paragraph, findings }))]
   edit tab = @tabs[call]
+  if tab.stale.swap_remove(paragraph) { return replies }
   tab.reported.add(paragraph)
   tab.credit = tab.credit.map(left => left - 1)
-  var replies: List<Line> = [(call, :findings(Report { paragraph, findings }))]
-  if tab.reported.size == tab.paragraphs.size { replies.push((call, :checked)) }
-  replies
+  replies + @ending_of(call)
 }
+
+// Returns `checked` if it's due at once. During a removal, it's only owed.
+fn Model.ending_of(edit self, call: CallId) -> List<Line> {
+  edit tab = @tabs[call]
+  is_reported = tab.reported.size == tab.paragraphs.size
+  tab.is_owed_checked = is_reported and @removal is not none
+  if is_reported and @removal is none { [(call, :checked)] } else { [] }
+}
+
+// Takes any `checked` that's owed out of some replies. One that comes before its document has all
+// its underlines back stays in, and so differs from the model's replies.
+pub fn Model.without_owed(edit self, replies: [Line]) -> List<Line> {
+  var rest = List<Line>()
+  for (call, reply) in replies {
+    if reply is :checked and edit @tabs.get(call) is some(tab) and tab.is_owed_checked and tab.stale.is_empty() {
+      tab.is_owed_checked = false
+    } else {
+      rest.push((call, reply))
+    }
+  }
+
+  rest
+}
+
+pub fn Model.is_owed_checked(self) -> Bool { @tabs.any((_, tab) => tab.is_owed_checked) }

@@ -7,6 +7,7 @@ import ./paragraphs { Paragraph }
 type Turns = u8 where it <= 3
 
 fn Session.expect_step(edit self, edit model: Model, step: Step) {
+  while model.holds_back(step) { expect @expect_turn(edit model) }
   exchange = model.take_step(step)
   before = copy self
   var replies = List<Line>()
@@ -15,7 +16,7 @@ fn Session.expect_step(edit self, edit model: Model, step: Step) {
     exchange.request,
     (to, take reply) => replies.push((to, without_message(reply))),
   )
-  expect replies == exchange.replies
+  expect model.without_owed(replies) == exchange.replies
   if replies is [(_, :error(_))] {
     expect @documents == before.documents and @lexicon == before.lexicon
   }
@@ -24,11 +25,16 @@ fn Session.expect_step(edit self, edit model: Model, step: Step) {
 // Returns false if there was nothing to check.
 fn Session.expect_turn(edit self, edit model: Model) -> Bool {
   var replies = List<Line>()
-  if @next_turn() is some(turn) {
+
+  // A removal's turn may find nothing to report.
+  while replies.is_empty() and @next_turn() is some(turn) {
     _ = @take_turn(turn, (to, take reply) => replies.push((to, reply)))
+    replies = model.without_owed(replies)
   }
 
-  expect replies == model.take_turn()
+  expected = model.take_turn()
+  expect model.without_owed(replies) == expected
+  if replies is [(_, :removed)] { expect not model.is_owed_checked() }
   not replies.is_empty()
 }
 
@@ -54,16 +60,20 @@ test "every reply is the model's, whatever is asked and whenever" (
   expect session.documents.all((_, open) => open.schedule.next() is none)
 }
 
-test "the underlines that come back are the model's" (
+test "the underlines that come back are the model's, whatever is typed meanwhile" (
   dictionary: model_words.Dictionary,
   regrets: Regrets,
   turns: Turns,
+  meanwhile: Turns,
 ) {
   var session = Session(), model = Model {}
   for step in [Step.upload(dictionary)] + regrets.steps() {
     session.expect_step(edit model, step)
-    for _ in 0..turns { _ = session.expect_turn(edit model) }
+    is_removing = model.removal is not none
+    for _ in 0..if is_removing { meanwhile } else { turns } { _ = session.expect_turn(edit model) }
   }
+
+  while session.expect_turn(edit model) {}
 }
 
 // ## Quotas
