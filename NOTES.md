@@ -1,12 +1,12 @@
 # Notes
 
 ## Open questions
-- How should an editor hear that a removed word is a misspelling again, in a paragraph that's been reported? The ticket for `remove_word` doesn't say, but rules 1 and 9 need its underlines back. For now that paragraph gets a second `findings`, with all its findings, before `removed`. Like a withdrawal it needs no credit, since an editor that has had `checked` wouldn't know to give more. The cost is that a long document's may come all at once.
+- Should a rule's `strip` see ज़ or য় as one character, as its condition now does? The ticket names only conditions, so for now a prefix that strips ज still applies to ज़ोर, unless its condition rules that out.
 
 ## Rules that must always hold
 1. A word is accepted only if it's listed, in the dictionary or by me, or can be built by rules that its own stem allows and whose conditions it really meets, apart from capitals that I added. Every other word is underlined.
 2. Scrolling changes the order of my findings, and never the final set.
-3. What's on my screen is checked before anything that isn't, however many documents I have open, and after an edit too.
+3. What's on my screen is checked before anything that isn't, however many documents I have open, and after an edit or during a removal too.
 4. Every finding gives the exact position of its word.
 5. Adding a personal word withdraws the underlines that it had caused, in capitals too, in all my open documents, and no others.
 6. Corrections are computed only when I ask, and taking one never leaves an underline. Asking never costs me an open document.
@@ -33,7 +33,9 @@
 - A personal word has to be one word. It may gain capitals, but takes no affixes. It outlasts a change of dictionary.
 - `remove_word` finds a word however its accents, apostrophes and soft hyphens are written, but its capitals have to match. A word that was added twice takes one removal. It then no longer counts toward the quota, and may be added again.
 - A removal is refused for the first of these that applies: `call_in_use`, `no_dictionary`, `bad_request`, `no_such_word` (even if the dictionary has the word) and `busy`.
-- A removal reads every reported paragraph, and checks again those that have the word. It needs room for an underline on every word of those, so it's never `busy` if there are none.
+- A removal reads every reported paragraph, and checks again those that have the word. It needs room for an underline on every word of those, so it's never `busy` if there are none. If there isn't room for one on every word of every reported paragraph, it reads them all first to decide, and the screens wait for that.
+- During a removal, a screen's unreported paragraphs go first, and then its underlines that come back. Off screen, the removal goes ahead of unreported paragraphs until an edit is made, and behind them from then on.
+- An edit with new paragraphs waits for `removed` if there may not be memory for both. So does an `edit`, `scroll` or `more` on a call that isn't open.
 - Each `add_word` looks at every underline, so an editor should add its saved words before it opens documents.
 - Withdrawals need no credit, and come in the order of their calls and then their paragraphs.
 - Of paragraphs that are equally far from their screens, the lower call number goes first, and then the one below the screen.
@@ -47,4 +49,4 @@
 - Credit that I gave is never lost, even if it was more than the document's length at the time. It adds up to 2^56 paragraphs, which is more than could ever be reported.
 - A request with an unknown field is refused, and so is a screen that goes past the end of its document.
 - An editor may be silent for as long as it likes between requests. If it closes only its sending side, it still gets the findings that it has credit for, but a last line with no newline is ignored.
-- A connection is dropped if it stalls for a minute in the middle of a line, reads nothing for a minute while replies wait, or takes two minutes of computing without a pause (or what `--compute-limit` says). Checking pauses when there's nothing left that has credit. It's timed by the clock, apart from waits for the editor to read.
+- A connection is dropped if it stalls for a minute in the middle of a line, reads nothing for a minute while replies wait, or takes two minutes of computing without a pause (or what `--compute-limit` says). Checking pauses when there's nothing left that has credit, and no removal under way. It's timed by the clock, apart from waits for the editor to read.

@@ -63,7 +63,8 @@ Each message is one line of JSON, with a `type` and a `call`. The editor numbers
 - **Credit** is how many paragraphs the server may report before it waits for `more`. Without it there's no limit, and what's already in the network's buffers arrives ahead of a new screen's findings. About a screenful keeps scrolling prompt. What's left over is kept for edits.
 - **An edit** replaces the paragraphs from `start` up to `end`, during a check or after it. Either side may be empty. It names the version that it changes, and a document opens at 0. Replies before `edited` are about the old text and its numbers, and those after it are about the new. Replaced paragraphs lose their underlines with no `withdrawn`, and the others keep theirs. `edited` needs no credit, but each new paragraph spends one. `checked` comes once every paragraph has been reported, at once if none is waiting, and edits that come before then share it.
 - **An edit's `screen`** is in the new numbers. Without one, a top that's after `start`, and at or after `end`, moves with its paragraph. Any other top keeps its number, but goes no later than `start` plus the count of new paragraphs. The screen keeps its length, cut short at the document's end.
-- **A removal** names a personal word with the capitals that it was added with, or else it's `no_such_word`. A paragraph's second `findings` has all its findings, both those that the editor has and the new ones. They come in the usual order, from the screen outward, and need no credit. `checked` isn't sent again, and holds once `removed` has come.
+- **A removal** names a personal word with the capitals that it was added with, or else it's `no_such_word`. A paragraph's second `findings` has all its findings, both those that the editor has and the new ones. They come in the usual order, from the screen outward, and need no credit, so a long document's may come all at once. A `checked` that came earlier isn't sent again, and holds once `removed` has come.
+- **During a removal,** an `edit`, `scroll` or `more` is served as promptly as ever. After an `edited`, the second `findings` use the new numbers. A `checked` that falls due waits until its document has all its underlines back. Any other request waits for `removed`, and so does whatever follows it.
 - **An `error`** has a `code` and a `message`. The request has changed nothing, and a checking call that was open stays open. The codes are `bad_request`, `no_dictionary`, `documents_open`, `call_in_use`, `no_such_call`, `no_such_word`, `wrong_version`, `over_quota`, `too_long` and `busy`. An error without a `call` ends the connection.
 
 | Limit | |

@@ -3,7 +3,7 @@ import ./findings { Finding, Unit }
 import ./lexicon { Lexicon }
 import ./memory { Needs }
 import ./offload
-import ./paragraphs { Paragraph, Paragraphs }
+import ./paragraphs { Paragraph, Paragraphs, weight_of }
 import ./schedule { Schedule, Screen }
 import ./splice { Splice }
 import ./underlines { Underlines }
@@ -14,6 +14,13 @@ const max_credit = 1 << 56
 
 // Some of one paragraph's findings, from left to right.
 pub data Report { paragraph: Size, findings: List<Finding> }
+
+// The reported paragraphs that the removal of a personal word hasn't looked at yet.
+pub data Rechecks {
+  removed: Lexicon,  // has just that word
+  schedule: Schedule,
+  delays_checked: Bool,  // whether this version has yet to get its `checked`
+}
 
 // Its bulk is Frozen, because that's the only memory that `config.has_memory_for_growth` counts.
 pub type Document {
@@ -30,9 +37,31 @@ pub type Document {
   // How many more paragraphs the editor will take, if it sets a limit. Without one, the reports
   // that are already in the network's buffers reach it ahead of those for a new screen.
   pub readonly credit: Size?,
+
+  pub readonly rechecks: Rechecks?,  // none once no paragraph is waiting in them
 }
   claim @schedule.is_checked.size == @paragraphs.size and @underlines.all().size == @paragraphs.size
   claim @weight == @paragraphs.all().sum(text => text.size + 64)
+  claim if @rechecks is some(left) { left.are_within(@schedule) }
+
+spec fn Rechecks.are_within(self, first: Schedule) -> Bool {
+  @schedule.is_checked.size == first.is_checked.size
+    and @schedule.screen == first.screen
+    and (any is_done in @schedule.is_checked { not is_done })
+    and every paragraph in 0..first.is_checked.size {
+      first.is_checked[paragraph] or (@schedule.is_checked[paragraph] and @delays_checked)
+    }
+}
+
+// Whether this version's `checked` is due, or has been sent.
+pub fn Document.is_finished(self) -> Bool {
+  claim result
+    == (not @delays_checked() and every is_checked in @schedule.is_checked { is_checked })
+
+  @schedule.next() is none and not @delays_checked()
+}
+
+pub fn Document.delays_checked(self) -> Bool { @rechecks is some(left) and left.delays_checked }
 
 // ## What has to be underlined
 
@@ -49,9 +78,13 @@ pub spec fn Document.is_current_at(self, paragraph: Int, lexicon: Lexicon) -> Bo
   }
 }
 
+// Whether every paragraph is current, but for those that a removal has yet to check again.
 pub spec fn Document.is_current(self, lexicon: Lexicon) -> Bool {
   opaque
-  every paragraph in 0..@paragraphs.size { @is_current_at(paragraph, lexicon) }
+  every paragraph in 0..@paragraphs.size {
+    @is_current_at(paragraph, lexicon)
+      or (@awaits_recheck(paragraph) and @may_lack_underlines_at(paragraph, lexicon))
+  }
 }
 
 pub spec fn Document.has_underline(self, paragraph: Int, finding: Finding) -> Bool {
@@ -78,11 +111,12 @@ pub spec fn Document.is_nearly_current_at(self, paragraph: Int, lexicon: Lexicon
 
 pub spec fn Document.is_nearly_current(self, lexicon: Lexicon) -> Bool {
   opaque
-  every paragraph in 0..@paragraphs.size { @is_nearly_current_at(paragraph, lexicon) }
+  @rechecks is none
+    and every paragraph in 0..@paragraphs.size { @is_nearly_current_at(paragraph, lexicon) }
 }
 
 pub proof fn only_withdrawals_are_due(document: Document, before: Lexicon, after: Lexicon) {
-  require document.is_current(before), after.extends(before)
+  require document.is_current(before), document.rechecks is none, after.extends(before)
 
   claim document.is_nearly_current(after)
 
@@ -131,6 +165,7 @@ pub fn Document.new(
   claim every is_checked in result.schedule.is_checked { not is_checked }
   claim every spans in result.underlines.all() { spans.is_empty() }
   claim result.unit == unit and result.credit == credit and result.version == 0
+  claim result.rechecks is none
   claim result.weight == paragraphs.all().sum(text => text.size + 64)
 
   schedule = Schedule(paragraphs.size, screen)
@@ -143,6 +178,7 @@ pub fn Document.new(
     schedule,
     unit,
     credit,
+    rechecks: none,
   }
 }
 
@@ -152,6 +188,8 @@ pub spec fn Document.has_same_findings(self, before: Document) -> Bool {
     and @unit == before.unit
     and @underlines.all() == before.underlines.all()
     and @schedule.is_checked == before.schedule.is_checked
+    and @is_finished() == before.is_finished()
+    and (@rechecks is none) == (before.rechecks is none)
 }
 
 pub fn Document.scroll(edit self, screen: Screen) {
@@ -159,9 +197,14 @@ pub fn Document.scroll(edit self, screen: Screen) {
 
   // **Scrolling** moves the screen, and changes nothing else.
   claim @schedule.screen == screen and @schedule.is_checked == (old @schedule).is_checked
-  claim identical(self, Document { ..old self, schedule: @schedule })
+  claim identical(self, Document { ..old self, schedule: @schedule, rechecks: @rechecks })
+  claim @has_same_findings(old self)
+  claim every lexicon: Lexicon {
+    if (old self).is_current(lexicon) { @is_current(lexicon) }
+  }
 
   @schedule.scroll(screen)
+  if edit @rechecks is some(left) { left.schedule.scroll(screen) }
 }
 
 pub fn Document.add_credit(edit self, paragraphs: u32) {
@@ -206,6 +249,7 @@ pub spec fn Document.has_advanced(self, paragraph: Size, before: Document) -> Bo
     and @version == before.version
     and @weight == before.weight
     and @unit == before.unit
+    and identical(@rechecks, before.rechecks)
     and if before.credit is some(had) {
       @credit is some(left) and left == had - 1
     } else {
@@ -253,6 +297,11 @@ pub fn Document.check_next(edit self, lexicon: Lexicon) -> Report {
 }
 
 pub spec fn Document.differs_only_in_underlines(self, before: Document) -> Bool {
+  @differs_only_in_findings(before) and identical(@rechecks, before.rechecks)
+}
+
+// The same, but its rechecks may have begun or gone on.
+pub spec fn Document.differs_only_in_findings(self, before: Document) -> Bool {
   @paragraphs == before.paragraphs
     and @version == before.version
     and @weight == before.weight
@@ -329,18 +378,6 @@ pub spec fn Document.may_lack_underlines_at(self, paragraph: Int, lexicon: Lexic
     }
 }
 
-// Whether it would be current, if the paragraphs that wait in `rechecks` were checked again.
-pub spec fn Document.is_current_but_for(self, rechecks: Schedule, lexicon: Lexicon) -> Bool {
-  opaque
-  rechecks.is_checked.size == @paragraphs.size and every paragraph in 0..@paragraphs.size {
-    if rechecks.is_checked[paragraph] {
-      @is_current_at(paragraph, lexicon)
-    } else {
-      @may_lack_underlines_at(paragraph, lexicon)
-    }
-  }
-}
-
 spec fn writes_personal_word(text: [Char], lexicon: Lexicon) -> Bool {
   opaque
   any span: Span {
@@ -348,34 +385,48 @@ spec fn writes_personal_word(text: [Char], lexicon: Lexicon) -> Bool {
   }
 }
 
-// Whether just the checked paragraphs that have a removed word are waiting in `rechecks`.
-pub spec fn Document.has_rechecks(self, rechecks: Schedule, removed: Lexicon) -> Bool {
+// Whether it would be current, if the checked paragraphs that have a removed word were checked
+// again.
+pub spec fn Document.is_current_but_for(self, removed: Lexicon, lexicon: Lexicon) -> Bool {
   opaque
-  rechecks.is_checked.size == @paragraphs.size and every paragraph in 0..@paragraphs.size {
-    rechecks.is_checked[paragraph]
-      == not (@schedule.is_checked[paragraph]
-        and writes_personal_word(@paragraphs.all()[paragraph].char_list(), removed))
+  every paragraph in 0..@paragraphs.size { @is_current_but_for_at(paragraph, removed, lexicon) }
+}
+
+spec fn Document.is_current_but_for_at(
+  self,
+  paragraph: Int,
+  removed: Lexicon,
+  lexicon: Lexicon,
+) -> Bool {
+  if not (0 <= paragraph < @paragraphs.size) { return false }
+  if @schedule.is_checked[paragraph]
+      and writes_personal_word(@paragraphs.all()[paragraph].char_list(), removed) {
+    @may_lack_underlines_at(paragraph, lexicon)
+  } else {
+    @is_current_at(paragraph, lexicon)
   }
+}
+
+// Whether a paragraph has a removed word, and hasn't been checked since the removal.
+pub spec fn Document.awaits_recheck(self, paragraph: Int) -> Bool {
+  @rechecks is some(left)
+    and 0 <= paragraph < @paragraphs.size
+    and not left.schedule.is_checked[paragraph]
+    and writes_personal_word(@paragraphs.all()[paragraph].char_list(), left.removed)
 }
 
 pub proof fn only_rechecks_are_due(
   document: Document,
-  rechecks: Schedule,
   before: Lexicon,
   after: Lexicon,
   removed: Lexicon,
 ) {
-  require document.is_current(before), document.has_rechecks(rechecks, removed)
-  require after.lacks_only(removed, before)
+  require document.is_current(before), document.rechecks is none, after.lacks_only(removed, before)
 
-  claim document.is_current_but_for(rechecks, after)
+  claim document.is_current_but_for(removed, after)
 
   prove every paragraph in 0..document.paragraphs.size {
-    if rechecks.is_checked[paragraph] {
-      document.is_current_at(paragraph, after)
-    } else {
-      document.may_lack_underlines_at(paragraph, after)
-    }
+    document.is_current_but_for_at(paragraph, removed, after)
   } by {
     only_rechecks_are_due_at(document, paragraph, before, after, removed)
   }
@@ -391,11 +442,7 @@ proof fn only_rechecks_are_due_at(
   require document.is_current_at(paragraph, before), after.lacks_only(removed, before)
 
   spec text = document.paragraphs.all()[paragraph].char_list()
-  claim if document.schedule.is_checked[paragraph] and writes_personal_word(text, removed) {
-    document.may_lack_underlines_at(paragraph, after)
-  } else {
-    document.is_current_at(paragraph, after)
-  }
+  claim document.is_current_but_for_at(paragraph, removed, after)
 
   prove every span: Span {
     if words.is_word_at(text, span) {
@@ -419,21 +466,133 @@ fn has_personal_word(text: [Char], lexicon: Lexicon) -> Bool {
   false
 }
 
-// Returns a schedule in which just the checked paragraphs that have a removed word are waiting. The
-// others will be checked without it when their turn comes.
-pub fn Document.rechecks(self, removed: Lexicon) -> Schedule {
-  claim @has_rechecks(result, removed) and result.screen == @schedule.screen
+// Returns the bytes that underlines would take on every word of its reported paragraphs.
+pub fn Document.most_room_for_rechecks(self) -> Int {
+  memory.needs_of(@paragraphs, @schedule.is_checked.map(is_checked => not is_checked)).underlines
+}
 
+// The same for just those that have a removed word, which takes reading them all.
+pub fn Document.room_for_rechecks(self, removed: Lexicon) -> Int {
   is_settled = List.filled_by(@paragraphs.size, paragraph => {
     not (@schedule.is_checked[paragraph]
       and has_personal_word(@paragraphs.at(paragraph).char_list(), removed))
   })
 
-  Schedule.of(is_settled, @schedule.screen)
+  memory.needs_of(@paragraphs, is_settled).underlines
+}
+
+// Has the reported paragraphs wait to be looked at. The others will be checked without the removed
+// word when their turn comes.
+pub fn Document.begin_rechecks(edit self, removed: Lexicon) {
+  proved require @rechecks is none
+
+  claim identical(self, Document { ..old self, rechecks: @rechecks })
+  claim @is_finished() == (old self).is_finished()
+  claim every lexicon: Lexicon {
+    if (old self).is_current_but_for(removed, lexicon) { @is_current(lexicon) }
+  }
+
+  schedule = Schedule.of(@schedule.is_checked.map(is_checked => not is_checked), @schedule.screen)
+  if schedule.next() is none { return }
+  @rechecks = Rechecks { removed, schedule, delays_checked: not @is_finished() }
+}
+
+// How far the next paragraph to look at is from the screen, or none if there's none.
+pub fn Document.recheck_distance(self) -> Int? {
+  claim (result is none) == (@rechecks is none)
+
+  left = try @rechecks
+  @schedule.screen.distance_to(left.schedule.next() else panic("one is always waiting"))
+}
+
+// How many bytes a turn reads in search of a removed word. A turn for each paragraph would be slow.
+const max_stretch = 16 << 10
+
+// Returns the next paragraphs to look at, as far as the first that has the removed word.
+fn Document.stretch_without_word(self, left: Rechecks, first: Size) -> List<Size> {
+  claim every paragraph in result {
+    paragraph < @paragraphs.size
+      and not writes_personal_word(@paragraphs.all()[paragraph].char_list(), left.removed)
+  }
+
+  // It doesn't go on past the screen, since another document's may be waiting.
+  screen = @schedule.screen
+  end = if screen.distance_to(first) == 0 { screen.end } else { @paragraphs.size }
+  step = if first < screen.start { -1 } else { 1 }
+  var stretch = List<Size>(), weight = 0, at: Int = first
+  while 0 <= at < end and weight < max_stretch and not left.schedule.is_checked[at] {
+    if has_personal_word(@paragraphs.at(at).char_list(), left.removed) { break }
+    stretch.push(at)
+    weight += weight_of(@paragraphs.at(at))
+    at += step
+  }
+
+  stretch
+}
+
+// Checks the next of its rechecks if that has the removed word, or else passes over some that
+// don't. Returns its report if it has gained underlines, and the weight of what was looked at.
+pub fn Document.recheck_next(edit self, lexicon: Lexicon) -> (Report?, Int) {
+  proved require @rechecks is not none and @is_current(lexicon)
+
+  claim @differs_only_in_findings(old self)
+  claim if succeeds { @is_current(lexicon) }
+  claim if succeeds and @rechecks is not none { @is_finished() == (old self).is_finished() }
+  claim if succeeds and (old self).is_finished() { @is_finished() }
+  claim if succeeds {
+    if result.0 is some(report) {
+      old @rechecks is some(was)
+        and was.schedule.next() == report.paragraph
+        and @has_regained(report, old self)
+    } else {
+      @underlines.all() == (old @underlines).all()
+    }
+  }
+
+  left = @rechecks else panic("there's a paragraph to look at")
+  first = left.schedule.next() else panic("one is always waiting")
+  stretch = offload.run(() => @stretch_without_word(left, first))
+  if not stretch.is_empty() {
+    @end_rechecks_of(stretch)
+    return (none, stretch.sum(paragraph => weight_of(@paragraphs.at(paragraph))))
+  }
+
+  report = @recheck(first, lexicon)
+  @end_rechecks_of([first])
+  (report, weight_of(@paragraphs.at(first)))
+}
+
+// Whether a report has all of a checked paragraph's underlines, and they're all that has changed.
+pub spec fn Document.has_regained(self, report: Report, before: Document) -> Bool {
+  paragraph = report.paragraph
+  before.schedule.is_checked.get(paragraph) == true
+    and (every finding: Finding {
+      report.findings.has(finding) == @has_underline(paragraph, finding)
+        and if before.has_underline(paragraph, finding) { report.findings.has(finding) }
+    })
+    and every other: Size {
+      other == paragraph or every finding: Finding {
+        @has_underline(other, finding) == before.has_underline(other, finding)
+      }
+    }
+}
+
+fn Document.end_rechecks_of(edit self, done: [Size]) {
+  require every paragraph in done { paragraph < @paragraphs.size }
+
+  claim identical(self, Document { ..old self, rechecks: @rechecks })
+  claim @delays_checked() == (@rechecks is not none and (old self).delays_checked())
+  claim every paragraph in 0..@paragraphs.size {
+    @awaits_recheck(paragraph) == ((old self).awaits_recheck(paragraph) and not done.has(paragraph))
+  }
+
+  edit left = @rechecks else return
+  for paragraph in done { left.schedule.mark_checked(paragraph) }
+  if left.schedule.next() is none { @rechecks = none }
 }
 
 // Returns all of a checked paragraph's findings, or none if they're as they were.
-pub fn Document.recheck(edit self, paragraph: Size, lexicon: Lexicon) -> Report? {
+fn Document.recheck(edit self, paragraph: Size, lexicon: Lexicon) -> Report? {
   require paragraph < @paragraphs.size
 
   claim @differs_only_in_underlines(old self)
@@ -483,10 +642,13 @@ pub spec fn Document.is_edit_of(
     and @version == before.version + 1
     and @unit == before.unit
     and @credit == before.credit
+    and @delays_checked() == (@rechecks is not none)
+    and (@rechecks is none or before.rechecks is not none)
     and every paragraph in 0..@paragraphs.size {
       if splice.old_number(paragraph) is some(was) {
         @schedule.is_checked[paragraph] == before.schedule.is_checked[was]
           and @underlines.all()[paragraph] == before.underlines.all()[was]
+          and @awaits_recheck(paragraph) == before.awaits_recheck(was)
       } else {
         not @schedule.is_checked[paragraph] and @underlines.all()[paragraph].is_empty()
       }
@@ -524,5 +686,13 @@ pub fn Document.edited(self, splice: Splice, added: Paragraphs, screen: Screen) 
     schedule,
     unit: @unit,
     credit: @credit,
+    rechecks: if @rechecks is some(left) { left.edited(splice, screen) } else { none },
   }
+}
+
+// The new paragraphs will be checked without the removed word, so they don't wait here.
+fn Rechecks.edited(self, splice: Splice, screen: Screen) -> Rechecks? {
+  schedule = @schedule.edited(splice, screen, skips_new: true)
+  if schedule.next() is none { return none }
+  Rechecks { removed: @removed, schedule, delays_checked: true }
 }

@@ -59,13 +59,17 @@ test "the checked paragraphs that have a removed word are checked again, from th
   while document.next_distance() is not none { _ = document.check_next(lexicon) }
   document.scroll(Screen { start: 3, end: 5 })
 
-  rechecks = document.rechecks(lexicon.with_only("zork".char_list()))
-  expect rechecks.is_checked == [false, true, false, false, true] and rechecks.next() == 3
-
-  // "Zork" still allows "ZORK".
+  removed = lexicon.with_only("zork".char_list())
+  expect 0 < document.room_for_rechecks(removed) < document.most_room_for_rechecks()
   lexicon.remove_personal("zork".char_list())
-  expect document.recheck(2, lexicon) is none
-  expect document.recheck(0, lexicon) is some(report)
-    and report.findings.map(found => found.start) == [0, 4]
-  expect document.underlines.of(0).size == 2
+  document.begin_rechecks(removed)
+
+  // "Zork" still allows "ZORK", and the last paragraph hasn't been reported.
+  var reports = List<(Int, List<Int>)>()
+  while document.rechecks is not none {
+    report = document.recheck_next(lexicon).0 else continue
+    reports.push((report.paragraph, report.findings.map(found => found.start)))
+  }
+
+  expect reports == [(3, [0]), (0, [0, 4])] and document.underlines.of(0).size == 2
 }

@@ -758,6 +758,48 @@ test "a scroll overtakes a removal" with scenarios {
   })
 }
 
+test "an edit that deletes all of a removal's work ends it" with scenarios {
+  with_server(() => {
+    expect remove_and_send([edit_line(0, 0, 5, [])]) == zorks([1]) + [edited(1), checked, removed]
+  })
+}
+
+test "an edit that's off screen doesn't wait for a removal either" with scenarios {
+  with_server(() => {
+    expect remove_and_send([edit_line(0, 5, 5, ["aa"])])
+      == zorks([1]) + [edited(1), found(5, "aa")] + zorks([0, 3, 4]) + [checked, removed]
+  })
+}
+
+test "other requests wait for a removal, even if they're refused or end the connection"
+    with scenarios {
+  with_server(() => {
+    line = each(
+      word_line("add_word", "Zork"),
+      word_line("remove_word", "Zork"),
+      `{"type":"close","call":1}`,
+      `{"type":"more","call":2,"credit":1}`,
+      `{"type":"suggest","call":2}`,
+      "hello",
+    )
+    replies = remove_and_send([line])
+    expect replies.size > 5 and replies[..5] == zorks([1, 0, 3, 4]) + [removed]
+  })
+}
+
+test "a request that waited for a removal goes ahead of a check that's off screen" with scenarios {
+  with_server(() => {
+    load_and_add(["Zork"])
+    expect open(["Zork"]).last() == checked
+    lines = [
+      check_line(3, 2, `"credit":2`),
+      word_line("remove_word", "Zork"),
+      `{"type":"close","call":3}`,
+    ]
+    expect send("a", lines.join("\n")) == [found(0, "Zork"), removed, `{"type":"closed","call":3}`]
+  })
+}
+
 // ## Whole conversations
 
 type Script { dictionary: model_words.Dictionary, steps: List<Step> } where steps.size <= 12

@@ -89,7 +89,7 @@ type Tab {
   credit: Int?,
   reported: Set<Int> = Set(),
   version: Int = 0,
-  stale: Set<Int> = Set(),      // reported, and lacking an underline on a removed word
+  stale: Set<Int> = Set(),        // reported, and lacking an underline on a removed word
   is_owed_checked: Bool = false,  // sometime before `removed`
 }
 
@@ -417,7 +417,10 @@ fn Model.ending_of(edit self, call: CallId) -> List<Line> {
 pub fn Model.without_owed(edit self, replies: [Line]) -> List<Line> {
   var rest = List<Line>()
   for (call, reply) in replies {
-    if reply is :checked and edit @tabs.get(call) is some(tab) and tab.is_owed_checked and tab.stale.is_empty() {
+    if reply is :checked
+        and edit @tabs.get(call) is some(tab)
+        and tab.is_owed_checked
+        and tab.stale.is_empty() {
       tab.is_owed_checked = false
     } else {
       rest.push((call, reply))

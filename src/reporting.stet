@@ -5,7 +5,6 @@ import ./lexicon { Lexicon }
 import ./offload { Canceled }
 import ./paragraphs { weight_of }
 import ./protocol { CallId, Edited, Reply }
-import ./schedule { Schedule }
 import ./splice { Splice }
 import ./transcript { Transcript, withdrawal_falsifies_what_it_lists }
 
@@ -32,7 +31,7 @@ pub fn report_next<E>(
   report = document.check_next(lexicon)
   weight = weight_of(document.paragraphs.at(report.paragraph))
   transcript.tell(call, :findings(report), send)
-  if document.schedule.next() is none { transcript.tell(call, :checked, send) }
+  if document.is_finished() { transcript.tell(call, :checked, send) }
   weight
 }
 
@@ -54,35 +53,33 @@ pub fn confirm_edit<E>(
   }
 
   transcript.tell_edited(call, Edited { version: document.version }, splice, send)
-  if document.schedule.next() is none { transcript.tell(call, :checked, send) }
+  if document.is_finished() { transcript.tell(call, :checked, send) }
 }
 
-// Checks the next of `rechecks`, and reports it if a removed word has left it with more underlines.
+// Goes on with the rechecks, and reports a paragraph that a removed word has left with more
+// underlines. Returns the weight of what it looked at.
 pub fn report_again<E>(
   edit document: Document,
-  edit rechecks: Schedule,
   call: CallId,
   lexicon: Lexicon,
   edit transcript: Transcript,
   send: fn(CallId, take Reply) fails E,
-) fails E | Canceled {
-  proved require document.is_current_but_for(rechecks, lexicon)
-  proved require transcript.describes(call, document)
+) -> Int fails E | Canceled {
+  proved require document.rechecks is not none
+  proved require document.is_current(lexicon) and transcript.describes(call, document)
 
   claim if succeeds {
-    document.is_current_but_for(rechecks, lexicon) and transcript.describes(call, document)
+    document.is_current(lexicon) and transcript.describes(call, document)
   }
 
   claim transcript.differs_only_on(call, old transcript)
-  claim transcript.sent.size >= (old transcript).sent.size
-  claim document.differs_only_in_underlines(old document)
+  claim document.differs_only_in_findings(old document)
 
-  paragraph = rechecks.next() else panic("there's a paragraph to check")
-  if document.recheck(paragraph, lexicon) is some(report) {
-    transcript.tell_again(call, report, send)
-  }
-
-  rechecks.mark_checked(paragraph)
+  was_finished = document.is_finished()
+  (gained, weight) = document.recheck_next(lexicon)
+  if gained is some(report) { transcript.tell_again(call, report, send) }
+  if document.is_finished() and not was_finished { transcript.tell(call, :checked, send) }
+  weight
 }
 
 // Withdraws every underline that's on a personal word.

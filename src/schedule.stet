@@ -126,17 +126,18 @@ pub fn Schedule.scroll(edit self, screen: Screen) {
 }
 
 // Returns the schedule after an edit. `screen` is in the new numbers.
-pub fn Schedule.edited(self, splice: Splice, screen: Screen) -> Schedule {
+pub fn Schedule.edited(self, splice: Splice, screen: Screen, skips_new: Bool = false) -> Schedule {
   require splice.end <= @is_checked.size, screen.end <= @is_checked.size + splice.growth()
 
-  // The new paragraphs are waiting, and the others are as they were.
+  // The new paragraphs are waiting unless they're skipped, and the others are as they were.
   claim result.screen == screen and result.is_checked.size == @is_checked.size + splice.growth()
   claim every paragraph, is_checked in result.is_checked {
-    is_checked == (splice.old_number(paragraph) is some(was) and @is_checked[was])
+    is_checked
+      == if splice.old_number(paragraph) is some(was) { @is_checked[was] } else { skips_new }
   }
 
   var is_checked = copy @is_checked
-  is_checked.replace_range(splice.start, splice.end, List.filled(splice.count, false))
+  is_checked.replace_range(splice.start, splice.end, List.filled(splice.count, skips_new))
   Schedule.of(is_checked, screen)
 }
 

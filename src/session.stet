@@ -13,7 +13,7 @@ import ./protocol {
   Request, Scroll, Upload,
 }
 import ./reporting
-import ./schedule { Schedule, Screen }
+import ./schedule { Screen }
 import ./suggestions
 import ./transcript { Fact, Transcript }
 import ./upload
@@ -32,11 +32,16 @@ pub type Session {
   quotas: Quotas,
   lexicon: Lexicon? = none,
   documents: Map<CallId, Document> = Map(),  // by the number of their checking call
+  removal: Removal? = none,
   transcript: Transcript = Transcript(),
 }
 
-// For each open document, the paragraphs that the removal of a word leaves to be checked again.
-type Rechecks = Map<CallId, Schedule>
+// A `remove_word` whose word has gone, but whose underlines aren't all back yet.
+type Removal {
+  call: CallId,
+  underlines: Int,         // the most bytes that they may take
+  has_edit: Bool = false,  // whether the writer has typed since it began
+}
 
 pub fn Session.new(quotas: Quotas = Quotas {}) -> Session {
   claim result.is_in_step()
@@ -51,7 +56,7 @@ pub fn Session.handle<E>(
   take request: Request,
   send: fn(CallId, take Reply) fails E,
 ) fails E | Canceled {
-  proved require @is_in_step()
+  proved require @is_in_step() and (not @is_removing() or request.may_overtake_removal())
 
   claim if succeeds { @is_in_step() }
   claim @quotas == old @quotas
@@ -61,6 +66,7 @@ pub fn Session.handle<E>(
   claim if succeeds and @answer(call, old self) is :error(_) {
     identical(@lexicon, old @lexicon)
       and identical(@documents, old @documents)
+      and @removal == old @removal
       and @transcript.sent.size == (old @transcript).sent.size + 1
       and (is_busy_for(old request) or not (old self).is_valid(call, old request))
   }
@@ -72,31 +78,24 @@ pub fn Session.handle<E>(
       and is_answer(@answer(call, old self), old request, @lexicon)
   }
 
-  // Only a removal has a paragraph reported a second time.
-  claim if request is not :remove_word(_) { Session.restore_underlines never called }
+  // Only a `remove_word` begins a removal, and only a turn ends one.
+  claim if succeeds and request is not :remove_word(_) { @removal?.call == (old @removal)?.call }
 
   splice = if request is :change(change) { change.splice() } else { none }
-  var rechecks: Rechecks = Map()
-  reply = @run(call, request, edit rechecks) catch Refusal(refusal) { :error(refusal) }
+  reply = @run(call, request) catch Refusal(refusal) { :error(refusal) }
   if reply is :edited(_) and splice is some(made) {
     return reporting.confirm_edit(@documents[call], made, call, edit @transcript, send)
   }
 
   if reply is :added { @withdraw_underlines(send) }
-  if reply is :removed { @restore_underlines(rechecks, send) }
   if reply is some(answer) { @transcript.tell(call, answer, send) }
 }
 
-fn Session.run(edit self, call: CallId, take request: Request, edit rechecks: Rechecks) -> Reply? {
-  proved require @is_current()
+fn Session.run(edit self, call: CallId, take request: Request) -> Reply? {
+  proved require @is_current() and (not @is_removing() or request.may_overtake_removal())
 
-  claim if succeeds and result is :added {
-    @is_nearly_current()
-  } else if succeeds and result is :removed {
-    @is_current_but_for(rechecks)
-  } else {
-    @is_current()
-  }
+  claim if succeeds and result is :added { @is_nearly_current() } else { @is_current() }
+  claim if old request is not :remove_word(_) { @removal?.call == (old @removal)?.call }
 
   claim identical(@transcript, old @transcript) and @quotas == old @quotas
   claim if fails Refusal(_) {
@@ -112,7 +111,8 @@ fn Session.run(edit self, call: CallId, take request: Request, edit rechecks: Re
   claim if succeeds { is_answer(result, old request, @lexicon) }
   claim if fails { identical(self, old self) }
   claim every other: CallId {
-    other == call or identical(@documents.get(other), (old @documents).get(other))
+    other == call
+      or (@keeps(other, old self) and if (old self).has_told(other) { @has_told(other) })
   }
 
   claim if succeeds {
@@ -126,7 +126,7 @@ fn Session.run(edit self, call: CallId, take request: Request, edit rechecks: Re
         and @documents.get(call) is some(now)
         and now.version == edited.version
         and if (old self).has_told(call) { @transcript.is_one_edit_behind(call, now, splice) }
-      :findings(_) | :withdrawn(_) | :error(_) => false
+      :findings(_) | :withdrawn(_) | :removed | :error(_) => false
       else => if (old self).has_told(call) { @has_told(call) }
     }
   }
@@ -171,8 +171,8 @@ fn Session.run(edit self, call: CallId, take request: Request, edit rechecks: Re
       :added
     }
     :remove_word(PersonalWord { word }) => {
-      rechecks = @remove_word(call, word)
-      :removed
+      @remove_word(call, word)
+      none
     }
   }
 }
@@ -292,6 +292,7 @@ fn Session.change(edit self, call: CallId, change: Edit) -> Edited {
   proof transcript.edit_renumbers_the_facts(open, next, splice, change.paragraphs.all())
   edited = Edited { version: next.version }
   @documents[call] = next
+  if edit @removal is some(removal) { removal.has_edit = true }
   edited
 }
 
@@ -317,6 +318,11 @@ fn Session.check_memory_with(self, call: CallId, needs: Needs) fails Refusal {
   }
 
   memory.check(to_come + @personal_weight(), report)
+}
+
+fn Session.has_memory_with(self, call: CallId, needs: Needs) -> Bool {
+  @check_memory_with(call, needs) catch Refusal(_) { return false }
+  true
 }
 
 fn Session.personal_weight(self) -> Int { @lexicon?.personal_weight else 0 }
@@ -378,7 +384,7 @@ fn Session.withdraw_underlines<E>(edit self, send: fn(CallId, take Reply) fails 
     every call: CallId { @keeps(call, old self) }
   }
 
-  claim identical(@lexicon, old @lexicon) and @quotas == old @quotas
+  claim identical(@lexicon, old @lexicon) and @quotas == old @quotas and @removal == old @removal
   claim @transcript.sent.size >= (old @transcript).sent.size
 
   lexicon = @lexicon else panic("a personal word was just added to it")
@@ -396,15 +402,18 @@ fn Session.withdraw_underlines<E>(edit self, send: fn(CallId, take Reply) fails 
   }
 }
 
-// The paragraphs are found first, so that a refusal for want of memory changes nothing.
-fn Session.remove_word(edit self, call: CallId, text: Str) -> Rechecks {
-  proved require @is_current()
+// This only takes the word out. Its underlines come back in turns, and the last sends `removed`.
+fn Session.remove_word(edit self, call: CallId, text: Str) {
+  proved require @is_current() and not @is_removing()
 
   claim if fails { identical(self, old self) }
-  claim identical(self, Session { ..old self, lexicon: @lexicon })
+  claim identical(@transcript, old @transcript) and @quotas == old @quotas
   claim if fails Refusal(_) { is_short_of_memory() or not (old self).can_remove(text) }
   claim if succeeds { (old self).can_remove(text) and @has_removed(text, old self) }
-  claim if succeeds { @is_current_but_for(result) }
+  claim if succeeds { @is_current() and @removal?.call == call }
+  claim every other: CallId {
+    @keeps(other, old self) and if (old self).has_told(other) { @has_told(other) }
+  }
 
   lexicon = @lexicon else fail no_dictionary()
   word = one_word(text)
@@ -413,103 +422,107 @@ fn Session.remove_word(edit self, call: CallId, text: Str) -> Rechecks {
   }
 
   removed = lexicon.with_only(word)
-  var rechecks: Rechecks = Map(), underlines = 0
-  for other, open in @documents {
-    invariant every any_call: CallId {
-      if @documents.has(any_call) and not _rest.has(any_call) {
-        rechecks.get(any_call) is some(found) and @documents[any_call].has_rechecks(found, removed)
-      } else {
-        not rechecks.has(any_call)
-      }
-    }
+  @removal = Removal { call, underlines: @room_for_rechecks(call, removed) }
+  edit changed = @lexicon else panic("it was just read")
+  changed.remove_personal(word)
+  for _, edit open in @documents { open.begin_rechecks(removed) }
+}
 
-    waiting = offload.run(() => open.rechecks(removed))
-    underlines += memory.needs_of(open.paragraphs, waiting.is_checked).underlines
-    rechecks[other] = waiting
+// Returns the most bytes that a removal's underlines may take, if there's room for them.
+fn Session.room_for_rechecks(self, call: CallId, removed: Lexicon) -> Int {
+  claim if fails Refusal(_) { is_short_of_memory() }
+
+  // The screens would have to wait while every paragraph was read, so that's a last resort.
+  most = @documents.map((_, open) => open.most_room_for_rechecks()).sum()
+  if @has_memory_with(call, Needs { underlines: most }) { return most }
+
+  var underlines = 0
+  for _, open in @documents {
+    underlines += offload.run(() => open.room_for_rechecks(removed))
   }
 
   // Otherwise it only gives memory back, so a full server lets it through.
   if underlines > 0 { @check_memory_with(call, Needs { underlines }) }
-  edit changed = @lexicon else panic("it was just read")
-  changed.remove_personal(word)
-  prove every other, open in @documents {
-    @lexicon is some(now) and open.is_current_but_for(rechecks[other], now)
-  } by {
-    if old @lexicon is some(before) and @lexicon is some(after) {
-      document.only_rechecks_are_due(open, rechecks[other], before, after, removed)
-    }
-  }
-
-  rechecks
+  underlines
 }
 
-fn Session.restore_underlines<E>(
-  edit self,
-  take rechecks: Rechecks,
-  send: fn(CallId, take Reply) fails E,
-) fails E | Canceled {
-  proved require @is_current_but_for(rechecks) and every call: CallId { @has_told(call) }
+pub fn Session.is_removing(self) -> Bool { @removal is not none }
 
-  claim if succeeds { @is_in_step() }
-  claim if succeeds {
-    every call: CallId { @keeps(call, old self) }
-  }
+pub fn Session.is_open(self, call: CallId) -> Bool { @documents.has(call) }
 
-  claim identical(@lexicon, old @lexicon) and @quotas == old @quotas
-  claim @transcript.sent.size >= (old @transcript).sent.size
+// Whether a request has to wait for `removed`.
+pub fn Session.holds_back(self, call: CallId, request: Request) -> Bool {
+  claim result or not @is_removing() or request.may_overtake_removal()
 
-  lexicon = @lexicon else panic("a personal word was just removed from it")
-  while next_recheck(rechecks) is some(Turn { call, .. }) {
-    invariant @is_current_but_for(rechecks)
-    invariant every other: CallId { @has_told(other) }
-    invariant every other: CallId { @keeps(other, old self) }
+  removal = @removal else return false
+  if not (request.may_overtake_removal() and @is_open(call)) { return true }
 
-    edit document = @documents[call]
-    reporting.report_again(
-      edit document,
-      edit rechecks[call],
-      call,
-      lexicon,
-      edit @transcript,
-      send,
-    )
-  }
+  // An edit mustn't take the removal's room, or be refused for room that the removal won't need.
+  :change(change) = request else return false
+  if change.paragraphs.size == 0 { return false }
+  needs = memory.needs_of(change.paragraphs, List.filled(change.paragraphs.size, false))
+  not @has_memory_with(removal.call, Needs {
+    ..needs,
+    underlines: needs.underlines + removal.underlines,
+  })
 }
 
-// Returns the document to go on with, in the same order as `next_turn`.
-fn next_recheck(rechecks: Rechecks) -> Turn? {
-  claim if result is some(turn) {
-    rechecks.get(turn.call) is some(chosen)
-      and chosen.next() is some(paragraph)
-      and chosen.screen.distance_to(paragraph) == turn.distance
-  }
+// ## Taking turns
 
-  claim every call, waiting in rechecks {
-    if waiting.next() is some(paragraph) {
-      result is some(turn)
-        and (turn.distance, turn.call) <= (waiting.screen.distance_to(paragraph), call)
-    }
-  }
+pub type Job = check | recheck | end_removal
 
-  var best: Turn? = none
-  for call, waiting in rechecks {
-    distance = waiting.screen.distance_to(waiting.next() else continue)
-    if best is some(turn) and (turn.distance, turn.call) < (distance, call) { continue }
-    best = Turn { call, distance }
-  }
+// Something to do for a call, and how far that is from its screen.
+pub data Turn { job: Job, call: CallId, distance: Int }
 
-  best
-}
-
-// ## Checking
-
-// A document that has a paragraph to check, and how far that is from its screen.
-pub data Turn { call: CallId, distance: Int }
-
-// Returns the document to go on with. Of equals, it's the one with the lowest call number.
+// Returns what to do next. Screens come first. Then a removal goes ahead of the checks that it
+// interrupted, unless the writer has typed since, and may be waiting for one of them.
 pub fn Session.next_turn(self) -> Turn? {
   claim if result is some(turn) {
-    @documents.get(turn.call) is some(chosen) and chosen.next_distance() == turn.distance
+    match turn.job {
+      :check => @next_check() == turn
+      :recheck => @is_removing() and @next_recheck() == turn
+      :end_removal => @removal?.call == turn.call and @next_recheck() is none
+    }
+  }
+
+  // **Nothing is left undone,** and **visible first, during a removal too.**
+  claim (result is none) == (@next_check() is none and not @is_removing())
+  claim if @next_check()?.distance == 0 { result == @next_check() }
+  claim if @is_removing() and @next_recheck()?.distance == 0 { result?.distance == 0 }
+
+  check = @next_check()
+  removal = @removal else return check
+  recheck = @next_recheck()
+  if check is some(turn) and (turn.distance == 0 or (removal.has_edit and recheck?.distance != 0)) {
+    return turn
+  }
+
+  recheck else Turn { job: :end_removal, call: removal.call, distance: 0 }
+}
+
+// Returns the document whose rechecks go on next, in the same order as `next_check`.
+fn Session.next_recheck(self) -> Turn? {
+  claim if result is some(turn) {
+    turn.job is :recheck
+      and @documents.get(turn.call) is some(chosen)
+      and chosen.recheck_distance() == turn.distance
+  }
+
+  claim every call, waiting in @documents {
+    if waiting.recheck_distance() is some(distance) {
+      result is some(turn) and (turn.distance, turn.call) <= (distance, call)
+    }
+  }
+
+  @nearest(:recheck, open => open.recheck_distance())
+}
+
+// Returns the document to go on checking. Of equals, it's the one with the lowest call number.
+fn Session.next_check(self) -> Turn? {
+  claim if result is some(turn) {
+    turn.job is :check
+      and @documents.get(turn.call) is some(chosen)
+      and chosen.next_distance() == turn.distance
   }
 
   // **Visible first, in every document.** None is left waiting with a nearer paragraph.
@@ -521,23 +534,70 @@ pub fn Session.next_turn(self) -> Turn? {
 
   claim if result is some(turn) { @has_nothing_nearer(turn.distance) }
 
+  @nearest(:check, open => open.next_distance())
+}
+
+inline fn Session.nearest(self, job: Job, distance_in: fn(Document) -> Int?) -> Turn? {
   var best: Turn? = none
   for call, document in @documents {
-    distance = document.next_distance() else continue
+    distance = distance_in(document) else continue
     if best is some(turn) and (turn.distance, turn.call) < (distance, call) { continue }
-    best = Turn { call, distance }
+    best = Turn { job, call, distance }
   }
 
   best
 }
 
-// Checks one paragraph of the document that `next_turn` chose, and returns its weight.
+// Does what `next_turn` chose, and returns the weight of the paragraphs that it looked at.
 pub fn Session.take_turn<E>(edit self, turn: Turn, send: fn(CallId, take Reply) fails E) -> Int
     fails E | Canceled {
   proved require @is_in_step() and @next_turn() == turn
 
   claim if succeeds { @is_in_step() }
   claim suggestions.corrections never called
+  claim identical(@lexicon, old @lexicon) and @quotas == old @quotas
+
+  // A removal's turns change only underlines, and only the last of them ends it.
+  claim if succeeds and turn.job is not :check {
+    every call: CallId { @keeps(call, old self) }
+  }
+
+  claim @removal == if turn.job is :end_removal { none } else { old @removal }
+  claim if not (old self).is_removing() { Session.restore_underlines never called }
+
+  match turn.job {
+    :check => @check_paragraph(turn, send)
+    :recheck => @restore_underlines(turn.call, send)
+    :end_removal => {
+      @removal = none
+      @transcript.tell(turn.call, :removed, send)
+      0
+    }
+  }
+}
+
+fn Session.restore_underlines<E>(
+  edit self,
+  call: CallId,
+  send: fn(CallId, take Reply) fails E,
+) -> Int fails E | Canceled {
+  proved require @is_in_step() and @documents.get(call) is some(open) and open.rechecks is not none
+
+  claim if succeeds {
+    @is_in_step() and every other: CallId { @keeps(other, old self) }
+  }
+
+  claim identical(@lexicon, old @lexicon) and @quotas == old @quotas and @removal == old @removal
+
+  lexicon = @lexicon else panic("a personal word was removed from it")
+  reporting.report_again(edit @documents[call], call, lexicon, edit @transcript, send)
+}
+
+fn Session.check_paragraph<E>(edit self, turn: Turn, send: fn(CallId, take Reply) fails E) -> Int
+    fails E | Canceled {
+  proved require @is_in_step() and @next_check() == turn
+
+  claim if succeeds { @is_in_step() }
 
   // **Visible first.** It reports one paragraph, and no unchecked one was nearer to its screen.
   claim if succeeds {
@@ -549,7 +609,7 @@ pub fn Session.take_turn<E>(edit self, turn: Turn, send: fn(CallId, take Reply) 
       and (old self).has_nothing_nearer(turn.distance)
   }
 
-  claim identical(@lexicon, old @lexicon) and @quotas == old @quotas
+  claim identical(@lexicon, old @lexicon) and @quotas == old @quotas and @removal == old @removal
   claim every other: CallId {
     other == turn.call or identical(@documents.get(other), (old @documents).get(other))
   }

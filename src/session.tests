@@ -7,6 +7,9 @@ import ./paragraphs { Paragraph }
 type Turns = u8 where it <= 3
 
 fn Session.expect_step(edit self, edit model: Model, step: Step) {
+  var probe = copy model
+  asked = probe.take_step(step)
+  expect @holds_back(asked.call, asked.request) == model.holds_back(step)
   while model.holds_back(step) { expect @expect_turn(edit model) }
   exchange = model.take_step(step)
   before = copy self
@@ -167,4 +170,17 @@ test "a removal needs memory only if a reported paragraph has its word" {
   expect session.documents == before.documents and session.lexicon == before.lexicon
   expect session.refuses(2, :remove_word(PersonalWord { word: "grue" })) == :no_such_word
   expect session.refuses(2, :remove_word(PersonalWord { word: "zork" })) is none
+}
+
+test "an edit waits for a removal if there may not be memory for both" {
+  var session = session_with(Quotas {})
+  expect session.refuses(2, :add_word(PersonalWord { word: "teh" })) is none
+  expect session.refuses(1, :check(Opening { paragraphs: Paragraphs(["teh"]) })) is none
+  _ = session.take_turn(session.next_turn() else panic("it's unchecked"), (_, take _reply) => {})
+  expect session.refuses(2, :remove_word(PersonalWord { word: "teh" })) is none
+  expect not session.holds_back(1, replacing(0, 0, 0, ["the"]))
+
+  runtime.simulate_memory_shortage(true)
+  expect session.holds_back(1, replacing(0, 0, 0, ["the"]))
+  expect not session.holds_back(1, replacing(0, 0, 1, []))
 }

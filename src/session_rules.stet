@@ -4,25 +4,18 @@ part of session
 // ## What always holds between requests
 
 // Whether every checked paragraph's underlines are exactly its misspellings, under today's personal
-// words.
+// words. Until `removed` is sent, some may still lack those on the removed word.
 spec fn Session.is_current(self) -> Bool {
-  every _, document in @documents { @lexicon is some(lexicon) and document.is_current(lexicon) }
+  every _, document in @documents {
+    @lexicon is some(lexicon)
+      and document.is_current(lexicon)
+      and (document.rechecks is none or @is_removing())
+  }
 }
 
 spec fn Session.is_nearly_current(self) -> Bool {
   @lexicon is some(lexicon)
     and every _, document in @documents { document.is_nearly_current(lexicon) }
-}
-
-spec fn Session.is_current_but_for(self, rechecks: Rechecks) -> Bool {
-  opaque
-  @lexicon is some(lexicon) and every call: CallId {
-    if @documents.get(call) is some(document) {
-      rechecks.get(call) is some(waiting) and document.is_current_but_for(waiting, lexicon)
-    } else {
-      not rechecks.has(call)
-    }
-  }
 }
 
 spec fn Session.has_told(self, call: CallId) -> Bool {
@@ -41,7 +34,8 @@ pub spec fn Session.is_in_step(self) -> Bool {
 }
 
 // **What the writer sees.** Once a paragraph has been reported, the findings that haven't been
-// withdrawn are exactly its misspellings. The screen has no part in that.
+// withdrawn are exactly its misspellings. The screen has no part in that. A removal may leave one
+// waiting for its underlines, but not past `removed`, or past a `checked` that's sent meanwhile.
 pub proof fn editor_shows_the_misspellings(
   session: Session,
   call: CallId,
@@ -65,11 +59,17 @@ pub proof fn editor_shows_the_misspellings(
   }
 
   claim if is_reported and words.is_word_at(text, span) and finding.is_at(text, span, open.unit) {
-    session.lexicon is some(lexicon) and is_shown == not lexicon.allows(text[span.start..span.end])
+    session.lexicon is some(lexicon)
+      and (is_shown == not lexicon.allows(text[span.start..span.end])
+        or (open.awaits_recheck(paragraph) and not is_shown))
   }
 
+  claim if open.awaits_recheck(paragraph) { session.is_removing() }
+
   prove is_shown == open.has_underline(paragraph, finding)
-  prove session.lexicon is some(lexicon) and open.is_current_at(paragraph, lexicon)
+  prove session.lexicon is some(lexicon)
+    and (open.is_current_at(paragraph, lexicon)
+      or (open.awaits_recheck(paragraph) and open.may_lack_underlines_at(paragraph, lexicon)))
   if open.underlines.all()[paragraph].first_where(place => finding.is_at(text, place, open.unit))
       is some(underline) {
     prove open.underlines.all()[paragraph].has(underline)
@@ -220,7 +220,7 @@ spec fn is_document_after(now: Document?, request: Request, was: Document?) -> B
 // Whether a call is as it was, apart from its underlines.
 spec fn Session.keeps(self, call: CallId, before: Session) -> Bool {
   if before.documents.get(call) is some(was) {
-    @documents.get(call) is some(now) and now.differs_only_in_underlines(was)
+    @documents.get(call) is some(now) and now.differs_only_in_findings(was)
   } else {
     not @documents.has(call)
   }
@@ -229,17 +229,18 @@ spec fn Session.keeps(self, call: CallId, before: Session) -> Bool {
 spec fn Session.has_carried_out(self, call: CallId, request: Request, before: Session) -> Bool {
   @has_words_after(request, before)
     and is_document_after(@documents.get(call), request, before.documents.get(call))
+    and (request is not :remove_word(_) or @removal?.call == call)
     and every other: CallId { other == call or @keeps(other, before) }
 }
 
-// Whether this is the reply that ends a request. Some have none.
+// Whether this is the reply that ends a request. Some have none, and a removal's comes in a turn.
 spec fn is_answer(reply: Reply?, request: Request, lexicon: Lexicon?) -> Bool {
   opaque
   match request {
     :dictionary(uploaded) => reply is :loaded(loaded) and loaded.stems == uploaded.stems.size
     :check(opening) => if opening.paragraphs.size == 0 { reply is :checked } else { reply is none }
     :change(change) => reply is :edited(edited) and edited.version == change.version + 1
-    :scroll(_) | :more(_) => reply is none
+    :scroll(_) | :more(_) | :remove_word(_) => reply is none
     :close => reply is :closed
     :suggest(query) => reply is :corrections(offered)
       and lexicon is some(known)
@@ -248,7 +249,6 @@ spec fn is_answer(reply: Reply?, request: Request, lexicon: Lexicon?) -> Bool {
         words.is_word(word.char_list()) and known.allows(word.char_list())
       }
     :add_word(_) => reply is :added
-    :remove_word(_) => reply is :removed
   }
 }
 

@@ -79,7 +79,16 @@ fn converse(edit connection: listener.Connection, compute_limit: Duration) {
     connection.mark_idle()
     has_work = session.next_turn() is not none
     if not has_work { time_left = compute_limit }
-    line = connection.read_line_or(max_line_size, no_news, () => has_work) catch :closed {
+    line = connection.read_line_or(max_line_size, no_news, () => has_work) catch reason {
+      if reason is not :closed {
+        // These still let the editor hear the end of what it asked for earlier.
+        if reason is :too_long | :draining {
+          finish_removal(edit session, edit outbox, edit connection, edit time_left)
+        }
+
+        fail reason
+      }
+
       // The editor may have closed only its sending side, and still be listening.
       while session.next_turn() is not none {
         check_batch(edit session, edit outbox, edit connection, edit time_left)
@@ -118,11 +127,19 @@ fn answer(
 
   protocol.Message { call, request } = decode(line) catch Refusal(refusal) {
     refused = offload.run(() => protocol.call_of(line))
+    if not (refused is some(on) and session.is_open(on)) {
+      finish_removal(edit session, edit outbox, edit connection, edit time_left)
+    }
+
     outbox.send(edit connection, refused, :error(refusal))
     return refused is not none
   }
 
-  // A removal checks paragraphs that aren't on screen, so any that are go first.
+  if session.holds_back(call, request.value) {
+    finish_removal(edit session, edit outbox, edit connection, edit time_left)
+  }
+
+  // When memory is short, a removal begins by reading every paragraph, so any screens go first.
   while request.value is :remove_word(_) and session.next_turn()?.distance == 0 {
     check_batch(edit session, edit outbox, edit connection, edit time_left)
   }
@@ -140,6 +157,21 @@ fn decode(line: [u8]) -> protocol.Message fails Refusal | Canceled {
   }
 }
 
+fn finish_removal(
+  edit session: Session,
+  edit outbox: Outbox,
+  edit connection: listener.Connection,
+  edit time_left: Duration,
+) {
+  proved require session.is_in_step()
+
+  claim if succeeds { session.is_in_step() and not session.is_removing() }
+
+  while session.is_removing() {
+    check_batch(edit session, edit outbox, edit connection, edit time_left)
+  }
+}
+
 fn check_batch(
   edit session: Session,
   edit outbox: Outbox,
@@ -150,6 +182,7 @@ fn check_batch(
   proved require session.is_in_step()
 
   claim if succeeds { session.is_in_step() }
+  claim if session.is_removing() { (old session).is_removing() }
 
   // A screen's findings are written before anything else is checked.
   stops_at_screen = is_screen_only or session.next_turn()?.distance == 0
@@ -158,7 +191,9 @@ fn check_batch(
   while work < batch_size and session.next_turn() is some(turn) {
     if stops_at_screen and turn.distance > 0 { break }
     work += session.take_turn(turn, (to, take reply) => outbox.add(to, reply))
-    if Clock.monotonic() - started >= batch_time { break }
+
+    // A request may have been waiting for the removal.
+    if turn.job is :end_removal or Clock.monotonic() - started >= batch_time { break }
   }
 
   // Time that the editor takes to read doesn't count.

@@ -11,13 +11,13 @@ import ./splice { Splice }
 pub type Fact =
   | reported(Size)             // This paragraph has been checked.
   | underlined(Size, Finding)  // This paragraph has this underline.
-  | checked                    // Every paragraph has been checked.
+  | checked                    // This version has been checked to its end.
 
 pub spec fn Fact.is_true_of(self, document: Document) -> Bool {
   match self {
     :reported(paragraph) => document.schedule.is_checked.get(paragraph) == true
     :underlined(paragraph, finding) => document.has_underline(paragraph, finding)
-    :checked => every is_checked in document.schedule.is_checked { is_checked }
+    :checked => document.is_finished()
   }
 }
 
