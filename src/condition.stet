@@ -140,7 +140,7 @@ pub spec fn is_met_at_start(condition: [CharClass], base: [Char]) -> Bool {
 pub spec fn is_met_at_end(condition: [CharClass], stem: [Char]) -> Bool {
   opaque
   if condition.is_empty() { return true }
-  word = characters.of_normalized(stem)
+  word = if characters.may_have_parts(stem) { characters.of_normalized(stem) } else { stem }
   is_met(condition, word, word.size - condition.size)
 }
 

@@ -481,16 +481,21 @@ pub fn Document.room_for_rechecks(self, removed: Lexicon) -> Int {
   memory.needs_of(@paragraphs, is_settled).underlines
 }
 
+pub spec fn Document.has_begun_rechecks(self, removed: Lexicon, before: Document) -> Bool {
+  opaque
+  identical(self, Document { ..before, rechecks: @rechecks })
+    and @is_finished() == before.is_finished()
+    and every lexicon: Lexicon {
+      if before.is_current_but_for(removed, lexicon) { @is_current(lexicon) }
+    }
+}
+
 // Has the reported paragraphs wait to be looked at. The others will be checked without the removed
 // word when their turn comes.
 pub fn Document.begin_rechecks(edit self, removed: Lexicon) {
-  proved require @rechecks is none
+  require @rechecks is none
 
-  claim identical(self, Document { ..old self, rechecks: @rechecks })
-  claim @is_finished() == (old self).is_finished()
-  claim every lexicon: Lexicon {
-    if (old self).is_current_but_for(removed, lexicon) { @is_current(lexicon) }
-  }
+  claim @has_begun_rechecks(removed, old self)
 
   schedule = Schedule.of(@schedule.is_checked.map(is_checked => not is_checked), @schedule.screen)
   if schedule.next() is none { return }
@@ -500,6 +505,11 @@ pub fn Document.begin_rechecks(edit self, removed: Lexicon) {
 // How far the next paragraph to look at is from the screen, or none if there's none.
 pub fn Document.recheck_distance(self) -> Int? {
   claim (result is none) == (@rechecks is none)
+  claim every paragraph in 0..@paragraphs.size {
+    if @awaits_recheck(paragraph) {
+      result is some(distance) and distance <= @schedule.screen.distance_to(paragraph)
+    }
+  }
 
   left = try @rechecks
   @schedule.screen.distance_to(left.schedule.next() else panic("one is always waiting"))
@@ -553,10 +563,12 @@ pub fn Document.recheck_next(edit self, lexicon: Lexicon) -> (Report?, Int) {
   first = left.schedule.next() else panic("one is always waiting")
   stretch = offload.run(() => @stretch_without_word(left, first))
   if not stretch.is_empty() {
+    prove every paragraph in stretch { @is_current_at(paragraph, lexicon) }
     @end_rechecks_of(stretch)
     return (none, stretch.sum(paragraph => weight_of(@paragraphs.at(paragraph))))
   }
 
+  prove @may_lack_underlines_at(first, lexicon)
   report = @recheck(first, lexicon)
   @end_rechecks_of([first])
   (report, weight_of(@paragraphs.at(first)))
@@ -582,12 +594,23 @@ fn Document.end_rechecks_of(edit self, done: [Size]) {
 
   claim identical(self, Document { ..old self, rechecks: @rechecks })
   claim @delays_checked() == (@rechecks is not none and (old self).delays_checked())
-  claim every paragraph in 0..@paragraphs.size {
-    @awaits_recheck(paragraph) == ((old self).awaits_recheck(paragraph) and not done.has(paragraph))
+  claim every lexicon: Lexicon {
+    if (old self).is_current(lexicon)
+        and every paragraph in done { (old self).is_current_at(paragraph, lexicon) } {
+      @is_current(lexicon)
+    }
   }
 
   edit left = @rechecks else return
-  for paragraph in done { left.schedule.mark_checked(paragraph) }
+  spec was_done = left.schedule.is_checked
+  for at, paragraph in done {
+    invariant every other in 0..was_done.size {
+      left.schedule.is_checked[other] == (was_done[other] or done[..at].has(other))
+    }
+
+    left.schedule.mark_checked(paragraph)
+  }
+
   if left.schedule.next() is none { @rechecks = none }
 }
 
@@ -612,9 +635,12 @@ fn Document.recheck(edit self, paragraph: Size, lexicon: Lexicon) -> Report? {
   }
 
   claim if succeeds and (old self).may_lack_underlines_at(paragraph, lexicon) {
-    @is_current_at(paragraph, lexicon) and every finding: Finding {
-      if (old self).has_underline(paragraph, finding) { @has_underline(paragraph, finding) }
-    }
+    @is_current_at(paragraph, lexicon)
+      and if result is some(report) { @has_regained(report, old self) }
+  }
+
+  claim if succeeds and (old self).is_current(lexicon) and @schedule.is_checked[paragraph] {
+    @is_current(lexicon)
   }
 
   text = @paragraphs.at(paragraph).char_list()

@@ -6,7 +6,7 @@ import ./offload { Canceled }
 import ./paragraphs { weight_of }
 import ./protocol { CallId, Edited, Reply }
 import ./splice { Splice }
-import ./transcript { Transcript, withdrawal_falsifies_what_it_lists }
+import ./transcript { Fact, Transcript, withdrawal_falsifies_what_it_lists }
 
 // Checks the next paragraph, and returns its weight.
 pub fn report_next<E>(
@@ -30,9 +30,29 @@ pub fn report_next<E>(
 
   report = document.check_next(lexicon)
   weight = weight_of(document.paragraphs.at(report.paragraph))
+  prove every fact: Fact {
+    fact is :checked
+      or fact.is_true_of(document)
+        == fact.is_believed_after(:findings(report), fact.is_true_of(old document))
+  }
+
   transcript.tell(call, :findings(report), send)
-  if document.is_finished() { transcript.tell(call, :checked, send) }
+  if document.is_finished() { confirm_check(document, call, edit transcript, send) }
   weight
+}
+
+// Sends `checked`.
+inline fn confirm_check<E>(
+  document: Document,
+  call: CallId,
+  edit transcript: Transcript,
+  send: fn(CallId, take Reply) fails E,
+) fails E {
+  // **It means a fresh check's underlines,** so no removal has any left to bring back.
+  proved require document.is_finished() and document.rechecks is none
+  proved require not transcript.says(call, :checked)
+
+  transcript.tell(call, :checked, send)
 }
 
 // Answers the edit that made this version of the document.
@@ -44,6 +64,7 @@ pub fn confirm_edit<E>(
   send: fn(CallId, take Reply) fails E,
 ) fails E {
   proved require transcript.is_one_edit_behind(call, document, splice)
+  proved require document.rechecks is none or document.delays_checked()
 
   claim if succeeds { transcript.describes(call, document) }
   claim transcript.differs_only_on(call, old transcript)
@@ -53,7 +74,7 @@ pub fn confirm_edit<E>(
   }
 
   transcript.tell_edited(call, Edited { version: document.version }, splice, send)
-  if document.is_finished() { transcript.tell(call, :checked, send) }
+  if document.is_finished() { confirm_check(document, call, edit transcript, send) }
 }
 
 // Goes on with the rechecks, and reports a paragraph that a removed word has left with more
@@ -78,7 +99,10 @@ pub fn report_again<E>(
   was_finished = document.is_finished()
   (gained, weight) = document.recheck_next(lexicon)
   if gained is some(report) { transcript.tell_again(call, report, send) }
-  if document.is_finished() and not was_finished { transcript.tell(call, :checked, send) }
+  if document.is_finished() and not was_finished {
+    confirm_check(document, call, edit transcript, send)
+  }
+
   weight
 }
 

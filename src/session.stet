@@ -83,6 +83,7 @@ pub fn Session.handle<E>(
 
   splice = if request is :change(change) { change.splice() } else { none }
   reply = @run(call, request) catch Refusal(refusal) { :error(refusal) }
+  prove every other: CallId { other == call or @has_told(other) }
   if reply is :edited(_) and splice is some(made) {
     return reporting.confirm_edit(@documents[call], made, call, edit @transcript, send)
   }
@@ -95,7 +96,9 @@ fn Session.run(edit self, call: CallId, take request: Request) -> Reply? {
   proved require @is_current() and (not @is_removing() or request.may_overtake_removal())
 
   claim if succeeds and result is :added { @is_nearly_current() } else { @is_current() }
-  claim if old request is not :remove_word(_) { @removal?.call == (old @removal)?.call }
+  claim if succeeds {
+    @removal?.call == if old request is :remove_word(_) { call } else { (old @removal)?.call }
+  }
 
   claim identical(@transcript, old @transcript) and @quotas == old @quotas
   claim if fails Refusal(_) {
@@ -125,6 +128,7 @@ fn Session.run(edit self, call: CallId, take request: Request) -> Reply? {
         and change.splice() is some(splice)
         and @documents.get(call) is some(now)
         and now.version == edited.version
+        and (now.rechecks is none or now.delays_checked())
         and if (old self).has_told(call) { @transcript.is_one_edit_behind(call, now, splice) }
       :findings(_) | :withdrawn(_) | :removed | :error(_) => false
       else => if (old self).has_told(call) { @has_told(call) }
@@ -160,14 +164,6 @@ fn Session.run(edit self, call: CallId, take request: Request) -> Reply? {
     :suggest(query) => :corrections(@suggest(query))
     :add_word(PersonalWord { word }) => {
       @add_word(word)
-      prove every _, open in @documents {
-        @lexicon is some(now) and open.is_nearly_current(now)
-      } by {
-        if old @lexicon is some(before) and @lexicon is some(after) {
-          document.only_withdrawals_are_due(open, before, after)
-        }
-      }
-
       :added
     }
     :remove_word(PersonalWord { word }) => {
@@ -357,22 +353,31 @@ fn Session.suggest(self, query: Query) -> Corrections {
 }
 
 fn Session.add_word(edit self, text: Str) {
+  proved require @is_current() and not @is_removing()
+
   claim if fails { identical(self, old self) }
   claim identical(self, Session { ..old self, lexicon: @lexicon })
-  claim if succeeds {
-    @lexicon is some(now) and old @lexicon is some(before) and now.extends(before)
-  }
+  claim if fails Refusal(_) { is_short_of_memory() or not (old self).can_add(text) }
+  claim if succeeds { (old self).can_add(text) and @has_added(text, old self) }
+  claim if succeeds { @is_nearly_current() }
 
   lexicon = @lexicon else fail no_dictionary()
   word = one_word(text)
-  if lexicon.personal.has(writing.normalize(word)) { return }
-  if lexicon.personal.size >= @quotas.personal_words {
-    fail Refusal(:over_quota, "there can be only {@quotas.personal_words} personal words")
+  if not lexicon.personal.has(writing.normalize(word)) {
+    if lexicon.personal.size >= @quotas.personal_words {
+      fail Refusal(:over_quota, "there can be only {@quotas.personal_words} personal words")
+    }
+
+    @check_memory()
+    edit changed = @lexicon else panic("it was just read")
+    changed.add_personal(word)
   }
 
-  @check_memory()
-  edit changed = @lexicon else panic("it was just read")
-  changed.add_personal(word)
+  prove every _, open in @documents { @lexicon is some(now) and open.is_nearly_current(now) } by {
+    if old @lexicon is some(before) and @lexicon is some(after) {
+      document.only_withdrawals_are_due(open, before, after)
+    }
+  }
 }
 
 fn Session.withdraw_underlines<E>(edit self, send: fn(CallId, take Reply) fails E)
@@ -425,7 +430,36 @@ fn Session.remove_word(edit self, call: CallId, text: Str) {
   @removal = Removal { call, underlines: @room_for_rechecks(call, removed) }
   edit changed = @lexicon else panic("it was just read")
   changed.remove_personal(word)
-  for _, edit open in @documents { open.begin_rechecks(removed) }
+  prove every _, open in @documents {
+    @lexicon is some(now) and open.is_current_but_for(removed, now)
+  } by {
+    if old @lexicon is some(before) and @lexicon is some(after) {
+      document.only_rechecks_are_due(open, before, after, removed)
+    }
+  }
+
+  begin_rechecks(edit @documents, removed)
+  prove every other: CallId {
+    if (old self).has_told(other) { @has_told(other) }
+  } by {
+    if (old @documents).get(other) is some(was) {
+      transcript.beginning_rechecks_changes_no_fact(was, @documents[other], removed)
+    }
+  }
+}
+
+fn begin_rechecks(edit documents: Map<CallId, Document>, removed: Lexicon) {
+  proved require every _, open in documents { open.rechecks is none }
+
+  claim every call: CallId {
+    if (old documents).get(call) is some(was) {
+      documents.get(call) is some(now) and now.has_begun_rechecks(removed, was)
+    } else {
+      not documents.has(call)
+    }
+  }
+
+  for _, edit open in documents { open.begin_rechecks(removed) }
 }
 
 // Returns the most bytes that a removal's underlines may take, if there's room for them.

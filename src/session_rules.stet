@@ -107,9 +107,29 @@ spec fn Session.allows_edit(self, open: Document, change: Edit) -> Bool {
     and others + after.sum(text => text.size + 64) <= @quotas.weight
 }
 
+spec fn Session.can_add(self, word: Str) -> Bool {
+  opaque
+  @lexicon is some(lexicon)
+    and words.is_word(word.char_list())
+    and (lexicon.personal.size < @quotas.personal_words
+      or lexicon.personal.has(writing.normalize(word.char_list())))
+}
+
 spec fn Session.can_remove(self, word: Str) -> Bool {
   opaque
   words.is_word(word.char_list()) and @has_personal_word(writing.normalize(word.char_list()))
+}
+
+// Whether that personal word alone has come.
+spec fn Session.has_added(self, word: Str, before: Session) -> Bool {
+  opaque
+  @lexicon is some(now)
+    and before.lexicon is some(was)
+    and identical(now.dictionary, was.dictionary)
+    and every known: List<Char> {
+      now.personal.has(known)
+        == (was.personal.has(known) or known == writing.normalize(word.char_list()))
+    }
 }
 
 // Whether that personal word alone has gone.
@@ -146,11 +166,7 @@ spec fn Session.is_valid(self, call: CallId, request: Request) -> Bool {
     :more(_) | :close => is_open
     :suggest(query) =>
       not is_open and @lexicon is not none and words.is_word(query.word.char_list())
-    :add_word(PersonalWord { word }) => not is_open
-      and @lexicon is some(lexicon)
-      and words.is_word(word.char_list())
-      and (lexicon.personal.size < @quotas.personal_words
-        or lexicon.personal.has(writing.normalize(word.char_list())))
+    :add_word(PersonalWord { word }) => not is_open and @can_add(word)
     :remove_word(PersonalWord { word }) => not is_open and @can_remove(word)
   }
 }
@@ -162,13 +178,7 @@ spec fn Session.has_words_after(self, request: Request, before: Session) -> Bool
     :dictionary(uploaded) => @lexicon is some(now)
       and upload.is_from(now.dictionary, uploaded)
       and every known: List<Char> { now.personal.has(known) == before.has_personal_word(known) }
-    :add_word(PersonalWord { word }) => @lexicon is some(now)
-      and before.lexicon is some(was)
-      and identical(now.dictionary, was.dictionary)
-      and every known: List<Char> {
-        now.personal.has(known)
-          == (was.personal.has(known) or known == writing.normalize(word.char_list()))
-      }
+    :add_word(PersonalWord { word }) => @has_added(word, before)
     :remove_word(PersonalWord { word }) => @has_removed(word, before)
     :check(_) | :change(_) | :scroll(_) | :more(_) | :close | :suggest(_) =>
       identical(@lexicon, before.lexicon)

@@ -3,6 +3,7 @@
 // memory.
 import ./document { Document, Report }
 import ./findings { Finding }
+import ./lexicon { Lexicon }
 import ./paragraphs { Paragraph }
 import ./protocol { CallId, Edited, Reply }
 import ./splice { Splice }
@@ -33,6 +34,16 @@ pub proof fn withdrawal_falsifies_what_it_lists(before: Document, after: Documen
   claim every fact: Fact {
     fact.is_true_of(after) == (fact.is_true_of(before) and not fact.is_listed_in(report))
   }
+}
+
+pub proof fn beginning_rechecks_changes_no_fact(
+  before: Document,
+  after: Document,
+  removed: Lexicon,
+) {
+  require after.has_begun_rechecks(removed, before)
+
+  claim every fact: Fact { fact.is_true_of(after) == fact.is_true_of(before) }
 }
 
 // The same fact in the numbers from before an edit, or none if it has to be learned again.
