@@ -61,7 +61,7 @@ Each message is one line of JSON, with a `type` and a `call`. The editor numbers
 - **Order.** Paragraphs on screen come first, in all open documents, and then the others by their distance from their screen. A document without a `screen` is checked from the top.
 - **Positions** are within the paragraph as it was sent. The `unit` is `chars` (code points, the default), `utf8` or `utf16`.
 - **Credit** is how many paragraphs the server may report before it waits for `more`. Without it there's no limit, and what's already in the network's buffers arrives ahead of a new screen's findings. About a screenful keeps scrolling prompt. What's left over is kept for edits.
-- **An edit** replaces the paragraphs from `start` up to `end`, during a check or after it. Either side may be empty. It names the version that it changes, and a document opens at 0. Replies before `edited` are about the old text and its numbers, and those after it are about the new. Replaced paragraphs lose their underlines with no `withdrawn`, and the others keep theirs. `edited` needs no credit, but each new paragraph spends one. `checked` comes once every paragraph has been reported, at once if none is waiting, and edits that come before then share it.
+- **An edit** replaces the paragraphs from `start` up to `end`, during a check or after it. Either side may be empty. It names the version that it changes, and a document opens at 0. Replies before `edited` are about the old text and its numbers, and those after it are about the new. Replaced paragraphs lose their underlines with no `withdrawn`, and the others keep theirs. `edited` needs no credit, but each new paragraph spends one. `checked` comes once every paragraph has been reported, at once if none is waiting and no removal holds it up, and edits that come before then share it.
 - **An edit's `screen`** is in the new numbers. Without one, a top that's after `start`, and at or after `end`, moves with its paragraph. Any other top keeps its number, but goes no later than `start` plus the count of new paragraphs. The screen keeps its length, cut short at the document's end.
 - **A removal** names a personal word with the capitals that it was added with, or else it's `no_such_word`. A paragraph's second `findings` has all its findings, both those that the editor has and the new ones. They come in the usual order, from the screen outward, and need no credit, so a long document's may come all at once. A `checked` that came earlier isn't sent again, and holds once `removed` has come.
 - **During a removal,** an `edit`, `scroll` or `more` is served as promptly as ever. After an `edited`, the second `findings` use the new numbers. A `checked` that falls due waits until its document has all its underlines back. Any other request waits for `removed`, and so does whatever follows it.
@@ -82,21 +82,21 @@ The server may use all of the machine's memory, or what `STET_MEMORY` says, whic
 
 Three things can still fill the memory, and then a connection is dropped: many requests in flight at once, personal words, and the underlines of paragraphs that aren't checked yet. An editor's own words and unchecked paragraphs count toward its `busy`, but other editors' don't.
 
-With 140,000 stems, a 3 MB document's first findings took about 30 ms, the rest 0.4 s, and a word's corrections 50 ms, or 0.3 s in Devanagari. In a checked book of 30,000 paragraphs and 10 MB, changing or splitting one brought its findings in about 2 ms, and with a million paragraphs in about 30 ms. Removing a word from that book took 0.2 to 0.4 s, or up to 1 s if every paragraph had it. The connection's other requests wait for that.
+With 140,000 stems, a 3 MB document's first findings took about 30 ms, the rest 0.4 s, and a word's corrections 50 ms, or 0.3 s in Devanagari. With 100,000 short Hangul stems that share 10,000 endings, corrections took up to 0.2 s. In a checked book of 30,000 paragraphs and 10 MB, changing or splitting one brought its findings in about 2 ms, and with a million paragraphs in about 30 ms. With 20 documents of 1 MB open, a removed word's underlines were back on screen in under 10 ms, and an edit meanwhile took 2 ms. The whole removal took 0.6 s, or 1.4 s if every paragraph had the word.
 
 ## What's proved
 These hold after any requests, in any order, for as long as the connection lasts.
 
-- **What the writer sees.** Once a paragraph has been reported, its underlines are exactly its words that aren't accepted, under today's personal words. So scrolling can't change them, and an edited document has those that a fresh check would give. Adding a word withdraws its own underlines and no others, and removing it brings back just those that nothing else allows.
-- **Reports.** No paragraph is reported twice unless an edit replaces it or a word is removed, and a removal's report repeats the underlines that were there. Only what's underlined is withdrawn, and `checked` comes once every paragraph has been reported.
+- **What the writer sees.** Once a paragraph has been reported, its underlines are exactly its words that aren't accepted, under today's personal words. So scrolling can't change them, and an edited document has those that a fresh check would give. Adding a word withdraws its own underlines and no others, and removing it brings back just those that nothing else allows. While a removal is under way, a paragraph that has the word may still lack underlines, but not once `removed` is sent, or a `checked` for its document.
+- **Reports.** No paragraph is reported twice unless an edit replaces it or a word is removed, and a removal's report repeats the underlines that were there. Only what's underlined is withdrawn, and `checked` comes once every paragraph has been reported, and no removal has any left to look at in that document.
 - **Positions.** A finding has its word's text, and its start and end add up the widths of all the characters before them.
-- **Order.** Of the paragraphs that are waiting, in all the documents with credit, the next to be reported is one that's nearest to its screen. So those on screen come first. Each spends one credit, and `more` adds all its credit, up to 2^56 in all.
+- **Order.** Of the paragraphs that are waiting for their first report, in all the documents with credit, the next to get it is one that's nearest to its screen. So those on screen come first, and they go ahead of a removal's work too. Each spends one credit, and `more` adds all its credit, up to 2^56 in all.
 - **Edits.** An edit puts its paragraphs in place of its range, adds one to the version, and keeps the credit and the unit. The new paragraphs wait to be checked. The others keep their underlines, or go on waiting, under their new numbers. The screen is the edit's own, or else moves as described above.
-- **The dictionary** has a word exactly when that's listed, or rules that one stem allows build it. Its stems and rules are those that were uploaded, put into plain form: Unicode's NFC, with straight apostrophes and no soft hyphens. How a condition and a stem are divided into characters is only tested, on every character that has parts, and so is which neighbors in brackets are refused.
-- **Accepted words.** A word of the dictionary, or a personal word, is accepted however its accents, apostrophes and soft hyphens are written. It's also accepted with a first capital or wholly in capitals, and those may be any capitals whose lower case is its letters, as in "STRAẞE". Nothing else is accepted. In ASCII, adding or lowering capitals changes only the case of letters. Two parts of this are weaker:
+- **The dictionary** has a word exactly when that's listed, or rules that one stem allows build it. Its stems and affixes are those that were uploaded, put into plain form: Unicode's NFC, with straight apostrophes and no soft hyphens. How a condition and a stem are divided into characters is only tested, on every character that has parts, and so is which neighbors in brackets are refused.
+- **Accepted words.** A word of the dictionary, or a personal word, is accepted however its accents, apostrophes and soft hyphens are written, once it's been found in the text. It's also accepted with a first capital or wholly in capitals, and those may be any capitals whose lower case is its letters, as in "STRAẞE". Nothing else is accepted. In ASCII, adding or lowering capitals changes only the case of letters. Two parts of this are weaker:
   - Every word of the dictionary is found in capitals so long as adding them changes only its letters' case and accents. That's tested on Unicode's tables.
   - Where an affix composes with its stem, as "cafe" and an accent make "café", finding the word is only tested. What's found is checked to be the same word, on every call.
-- **Requests.** Each one either does what it asks to the dictionary, the personal words and the documents, and gets its reply, or is refused. A refused one changes nothing, and is sent only its error. One that breaks a rule of the protocol or a quota is always refused. Any other is refused only if the server judges that memory is short, and that judgment is only tested.
+- **Requests.** Each one either does what it asks to the dictionary, the personal words and the documents, and gets its reply, or is refused. A refused one changes nothing, and is sent only its error. One that breaks a rule of the protocol or a quota is always refused. Any other is refused only if the server judges that memory is short, or gives up a search for corrections, and those judgments are only tested. A removal's reply is sent by the step that ends it.
 - **Removals.** A removal takes out that personal word alone, and leaves the dictionary, and each document's text, screen and credit, as they were.
 - **Corrections** are computed only for `suggest`. Each is checked, on every call, to be one accepted word and not the writer's own. Put in place of the misspelling, it doesn't run into its neighbors.
 
@@ -106,14 +106,14 @@ The proofs start at a decoded request, and stop where a reply is handed over to 
 
 ## What's only tested
 - The JSON and its size limits, and that each reply is written to the socket, in order. Also that the server keeps checking between requests, lets a screen go ahead of them, and notices a request after a slow paragraph.
-- Which characters make up a word, how wide each is in each unit, and that findings go from left to right.
+- Which characters make up a word, that soft hyphens never change that, how wide each is in each unit, and that findings go from left to right.
 - Which capitals a letter outside ASCII gains.
 - How far a paragraph that's off screen is from its screen, and the order of those that are equally far.
-- That the corrections are just the near words, their ranking and their capitals.
+- That the corrections are just the near words, their ranking and their capitals. Also that they come in time, or are refused with the connection kept.
 - Which error code a refusal has, the sizes of the quotas, and that a server that's full or short of memory says `busy` and keeps its connections.
 - That an edit is quick, that replaced text gives its memory back, and that an edit which doesn't enlarge a document is never `over_quota`.
-- That a removal reports only the paragraphs that gain underlines, in order and after any screens that were waiting, and is `busy` only if a reported paragraph has its word.
+- That a removal reports only the paragraphs that gain underlines, in order and after any screens that were waiting, and is `busy` only if a reported paragraph has its word. Also which requests it lets through, and that they're served promptly.
 - That an editor is sent the same bytes whatever other editors do.
 - Shutdown, and dropping a connection that stalls, doesn't read or computes for too long. The last is tried with a limit of one second.
 
-Generated sessions are compared with a plain model, reply for reply, both directly and over a simulated network with several editors at once. They have edits, removals, refused requests, capitals, apostrophes and uncomposed accents. test/run.stet tries the largest messages and 50 editors on the built server, test/edits.stet types into it, test/removals.stet takes words back, and the other scripts in test/ fill its memory.
+Generated sessions are compared with a plain model, reply for reply, both directly and over a simulated network with several editors at once. They have edits, removals, edits and scrolls during removals, refused requests, capitals, apostrophes and uncomposed accents. test/run.stet tries the largest messages and 50 editors on the built server, test/edits.stet types into it, test/removals.stet takes words back, test/corrections.stet tries rules that build billions of words, and the other scripts in test/ fill its memory.
