@@ -49,4 +49,4 @@
 - Credit that I gave is never lost, even if it was more than the document's length at the time. It adds up to 2^56 paragraphs, which is more than could ever be reported.
 - A request with an unknown field is refused, and so is a screen that goes past the end of its document.
 - An editor may be silent for as long as it likes between requests. If it closes only its sending side, it still gets the findings that it has credit for, but a last line with no newline is ignored.
-- A connection is dropped if it stalls for a minute in the middle of a line, reads nothing for a minute while replies wait, or takes two minutes of computing without a pause (or what `--compute-limit` says). Checking pauses when there's nothing left that has credit, and no removal under way. It's timed by the clock, apart from waits for the editor to read.
+- A connection is dropped if it stalls for a minute in the middle of a line, reads nothing for a minute while replies wait, or takes two minutes of computing without a pause (or what `--compute-limit` says). Checking pauses when there's nothing left that has credit, and each removal is timed by itself. It's timed by the clock, apart from waits for the editor to read.

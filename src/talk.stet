@@ -52,6 +52,10 @@ fn Outbox.flush(edit self, edit connection: listener.Connection) {
   connection.send_while_reading(replace(edit @text, ""), max_unread_input)
 }
 
+// The listener's own limit on computing starts again with each batch, so this one spans them. Each
+// removal has all of it, or a run of them would count as one long check.
+type Budget { limit: Duration, for_checks: Duration = 0s, for_removal: Duration = 0s }
+
 // State can only be shared through a port, so this list keeps each editor's words to its
 // connection.
 pub fn handle_connection(edit connection: listener.Connection, compute_limit: Duration)
@@ -68,22 +72,18 @@ pub fn handle_connection(edit connection: listener.Connection, compute_limit: Du
 fn converse(edit connection: listener.Connection, compute_limit: Duration) {
   // A search for corrections has to give up well before the listener would drop its connection.
   quotas = Quotas { time_to_suggest: min(Quotas {}.time_to_suggest, compute_limit / 2) }
-  var session = Session(quotas), outbox = Outbox {}
-
-  // The listener's own limit starts again with each batch, so this one spans them.
-  var time_left = compute_limit
+  var session = Session(quotas), outbox = Outbox {}, budget = Budget { limit: compute_limit }
   loop {
     // Between batches, what the editor has been told is what the session holds.
     invariant session.is_in_step()
 
     connection.mark_idle()
     has_work = session.next_turn() is not none
-    if not has_work { time_left = compute_limit }
     line = connection.read_line_or(max_line_size, no_news, () => has_work) catch reason {
       if reason is not :closed {
         // These still let the editor hear the end of what it asked for earlier.
         if reason is :too_long | :draining {
-          finish_removal(edit session, edit outbox, edit connection, edit time_left)
+          finish_removal(edit session, edit outbox, edit connection, edit budget)
         }
 
         fail reason
@@ -91,14 +91,14 @@ fn converse(edit connection: listener.Connection, compute_limit: Duration) {
 
       // The editor may have closed only its sending side, and still be listening.
       while session.next_turn() is not none {
-        check_batch(edit session, edit outbox, edit connection, edit time_left)
+        check_batch(edit session, edit outbox, edit connection, edit budget)
       }
 
       return
     }
 
     if line is some(request)
-        and not answer(request, edit session, edit outbox, edit connection, edit time_left) {
+        and not answer(request, edit session, edit outbox, edit connection, edit budget) {
       return outbox.flush(edit connection)
     }
 
@@ -107,7 +107,7 @@ fn converse(edit connection: listener.Connection, compute_limit: Duration) {
       edit session,
       edit outbox,
       edit connection,
-      edit time_left,
+      edit budget,
       is_screen_only: line is not none,
     )
   }
@@ -119,7 +119,7 @@ fn answer(
   edit session: Session,
   edit outbox: Outbox,
   edit connection: listener.Connection,
-  edit time_left: Duration,
+  edit budget: Budget,
 ) -> Bool {
   proved require session.is_in_step()
 
@@ -128,7 +128,7 @@ fn answer(
   protocol.Message { call, request } = decode(line) catch Refusal(refusal) {
     refused = offload.run(() => protocol.call_of(line))
     if not (refused is some(on) and session.is_open(on)) {
-      finish_removal(edit session, edit outbox, edit connection, edit time_left)
+      finish_removal(edit session, edit outbox, edit connection, edit budget)
     }
 
     outbox.send(edit connection, refused, :error(refusal))
@@ -136,12 +136,12 @@ fn answer(
   }
 
   if session.holds_back(call, request.value) {
-    finish_removal(edit session, edit outbox, edit connection, edit time_left)
+    finish_removal(edit session, edit outbox, edit connection, edit budget)
   }
 
   // When memory is short, a removal begins by reading every paragraph, so any screens go first.
   while request.value is :remove_word(_) and session.next_turn()?.distance == 0 {
-    check_batch(edit session, edit outbox, edit connection, edit time_left)
+    check_batch(edit session, edit outbox, edit connection, edit budget)
   }
 
   session.handle(call, request.value, (to, take reply) => outbox.send(edit connection, to, reply))
@@ -161,14 +161,14 @@ fn finish_removal(
   edit session: Session,
   edit outbox: Outbox,
   edit connection: listener.Connection,
-  edit time_left: Duration,
+  edit budget: Budget,
 ) {
   proved require session.is_in_step()
 
   claim if succeeds { session.is_in_step() and not session.is_removing() }
 
   while session.is_removing() {
-    check_batch(edit session, edit outbox, edit connection, edit time_left)
+    check_batch(edit session, edit outbox, edit connection, edit budget)
   }
 }
 
@@ -176,7 +176,7 @@ fn check_batch(
   edit session: Session,
   edit outbox: Outbox,
   edit connection: listener.Connection,
-  edit time_left: Duration,
+  edit budget: Budget,
   is_screen_only: Bool = false,
 ) {
   proved require session.is_in_step()
@@ -186,6 +186,7 @@ fn check_batch(
 
   // A screen's findings are written before anything else is checked.
   stops_at_screen = is_screen_only or session.next_turn()?.distance == 0
+  is_removing = session.is_removing()
   started = Clock.monotonic()
   var work = 0
   while work < batch_size and session.next_turn() is some(turn) {
@@ -197,12 +198,16 @@ fn check_batch(
   }
 
   // Time that the editor takes to read doesn't count.
-  time_left -= Clock.monotonic() - started
+  edit spent = if is_removing { budget.for_removal } else { budget.for_checks }
+  spent += Clock.monotonic() - started
   outbox.flush(edit connection)
-  if time_left < 0s {
+  if max(budget.for_checks, budget.for_removal) > budget.limit {
     Log.line("dropped a connection whose checks went over --compute-limit")
     fail listener.EndReason.aborted
   }
+
+  if not session.is_removing() { budget.for_removal = 0s }
+  if session.next_turn() is none { budget.for_checks = 0s }
 }
 
 // The listener calls this whenever a connection ends, unless handle_connection returned normally.

@@ -114,12 +114,27 @@ fn try_typing_during_removal(port: net.Port) {
   check(replies.size == 20 * 5 + 5, "there were {replies.size} replies")
 }
 
+// Each removal is well within the limit on computing, and together they're far over it.
+fn try_run_of_removals(port: net.Port) {
+  var editor = Editor(port, cats)
+  for n in 0..200 {
+    check(ask(edit editor, "add_word", "w{n}") == added, "a personal word")
+  }
+
+  editor.send("check", 1, paragraphs("cats ".repeat(66), 3000))
+  _ = editor.read_until("checked")
+  for n in 0..200 { editor.send("remove_word", 0, "\"word\":\"w{n}\"") }
+  for _ in 0..200 { check(editor.read() == removed, "one of a run of removals") }
+}
+
 fn main() {
   port = settings.port("PORT") else panic("PORT isn't set")
   with_server(port, [], [], () => {
     try_typing_during_removal(port)
     try_most_words(port)
   })
+
+  with_server(port, ["--compute-limit", "1s"], [], () => try_run_of_removals(port))
 
   small_memory = [exec.EnvVar { name: "STET_MEMORY", value: "256M" }]
   for (words, count) in [(500, 3000), (16, 50_000)] {
