@@ -121,6 +121,38 @@ test "corrections are a call of their own, in the middle of a check" with scenar
   })
 }
 
+test "there are five corrections, unless a limit asks for 1 to 100" with scenarios {
+  with_server(() => {
+    stems = ["bat", "cat", "fat", "hat", "mat", "pat", "rat"]
+    load(`"stems":[` + stems.map(word => "\{\"word\":\"{word}\"}").join(",") + "]")
+    request = `{"type":"suggest","call":2,"word":"zat"`
+    expect send("a", request + "}")
+      == [`{"type":"corrections","call":2,"words":["bat","cat","fat","hat","mat"]}`]
+    expect send("a", request + `,"limit":100}`)
+      == [`{"type":"corrections","call":2,"words":["bat","cat","fat","hat","mat","pat","rat"]}`]
+    expect is_refusal(send("a", request + ",\"limit\":{each(0, 101)}}"), 2, "bad_request")
+  })
+}
+
+test "a stem that isn't one word is never matched or offered" with scenarios {
+  with_server(() => {
+    expect underlines(punctuated, "Wi-Fi etc.") == [(0, 2), (3, 5), (6, 9)]
+    expect send("a", word_line("suggest", "WiFi", 3))
+      == [`{"type":"corrections","call":3,"words":[]}`]
+  })
+}
+
+test "a correction has the writer's capitals, but a straight apostrophe" with scenarios {
+  with_server(() => {
+    load(punctuated)
+    (word, offers) = each(("Iphone", `["IPhone"]`), ("dosen’t", `["doesn't"]`))
+    expect send("a", word_line("suggest", word))
+      == [`{"type":"corrections","call":2,"words":` + offers + "}"]
+  })
+}
+
+const punctuated = `"stems":[{"word":"Wi-Fi"},{"word":"etc."},{"word":"iPhone"},{"word":"doesn't"}]`
+
 test "a personal word withdraws its underlines in every document, and no others" with scenarios {
   with_server(() => {
     upload("a")
@@ -160,6 +192,23 @@ test "a personal word has to be one word" with scenarios {
       2,
       "bad_request",
     )
+  })
+}
+
+test "a request's word can't begin or end with a soft hyphen" with scenarios {
+  with_server(() => {
+    load(the_and_cat)
+    line = word_line(each("add_word", "remove_word", "suggest"), each("\u{ad}Zork", "Zork\u{ad}"))
+    expect is_refusal(send("a", line), 2, "bad_request")
+  })
+}
+
+test "a word may have 256 bytes, and no more" with scenarios {
+  with_server(() => {
+    load(the_and_cat)
+    longest = "\u{e9}".repeat(128)
+    expect add(longest) == [added]
+    expect is_refusal(add("{longest}a"), 2, "bad_request")
   })
 }
 
@@ -203,6 +252,15 @@ test "a bad request is refused, and the connection goes on" with scenarios {
     expect is_refusal(replies, 7, "bad_request")
     expect replies[0].contains("stems[0].wrod")
     upload("a")
+  })
+}
+
+test "half an emoji refuses its document, and leaves the call free" with scenarios {
+  with_server(() => {
+    load(the_and_cat)
+    broken = `{"type":"check","call":1,"paragraphs":["teh","\ud83d"]}`
+    expect is_refusal(send("a", broken), 1, "bad_request")
+    expect send("a", `{"type":"check","call":1,"paragraphs":["teh"]}`) == [found(0, "teh"), checked]
   })
 }
 
@@ -432,6 +490,18 @@ test "a letter with a nukta is one character, at either end" with scenarios {
       (one_rule(["\u{95b}\u{94b}र"], "prefixes", "बे", "\u{91c}"), "बे\u{95b}\u{94b}र", [(0, 5)]),
     )
     expect underlines(dictionary, text) == places
+  })
+}
+
+test "a prefix may strip a letter from its nukta, unless its condition rules that out"
+    with scenarios {
+  with_server(() => {
+    (condition, places): (Text, List<(Int, Int)>) = each(("", []), ("\u{91c}", [(0, 3)]))
+    dictionary = `"stems":[{"word":"\u095b\u094b\u0930","flags":"A"}],`
+      + `"prefixes":[{"flag":"A","strip":"\u091c","add":"\u0915","condition":"`
+      + condition
+      + `"}]`
+    expect underlines(dictionary, "\u{958}\u{94b}\u{930}") == places
   })
 }
 
@@ -784,6 +854,17 @@ test "other requests wait for a removal, even if they're refused or end the conn
     )
     replies = remove_and_send([line])
     expect replies.size > 5 and replies[..5] == zorks([1, 0, 3, 4]) + [removed]
+  })
+}
+
+test "a malformed request on an open call is refused without waiting for a removal" with scenarios {
+  with_server(() => {
+    load_and_add(["Zork"])
+    expect open(["Zork", "Zork", "Zork"], on_screen(1, 2)).last() == checked
+    replies = send("a", word_line("remove_word", "Zork") + "\n" + edit_line(7, -1, 0, []))
+    expect replies[..1] == zorks([1])
+    expect is_refusal(replies[1..2], 1, "bad_request")
+    expect replies[2..] == zorks([2, 0]) + [removed]
   })
 }
 

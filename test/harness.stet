@@ -28,6 +28,13 @@ pub fn Editor.read(edit self) -> Text {
   @lines.line().utf8_lossy()
 }
 
+// Returns every reply until the server ends the connection.
+pub fn Editor.read_to_end(edit self) -> List<Text> {
+  var replies = List<Text>()
+  while @socket.next_line(edit @lines) { replies.push(@lines.line().utf8_lossy()) }
+  replies
+}
+
 // Returns how many findings arrive before a reply of this kind.
 pub fn Editor.read_until(edit self, kind: Str) -> Int { @read_on(@read(), kind) }
 

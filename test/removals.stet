@@ -114,6 +114,21 @@ fn try_typing_during_removal(port: net.Port) {
   check(replies.size == 20 * 5 + 5, "there were {replies.size} replies")
 }
 
+// The removal is finished, and the last line is ignored since it has no newline.
+fn try_half_close_during_removal(port: net.Port) {
+  var editor = Editor(port, `"stems":[{"word":"the"},{"word":"cat"}]`)
+  check(ask(edit editor, "add_word", "Zork") == added, "a personal word")
+  editor.send("check", 1, paragraphs("Zork", 3) + `,"screen":{"start":1,"end":2}`)
+  _ = editor.read_until("checked")
+
+  editor.send("remove_word", 2, `"word":"Zork"`)
+  editor.socket.add(`{"type":"close","call":1}`)
+  Net.shutdown(editor.socket)
+  underlines = [1, 2, 0].map(paragraph => report(1, paragraph, `{"start":0,"end":4,"word":"Zork"}`))
+  replies = editor.read_to_end()
+  check(replies == underlines + [`{"type":"removed","call":2}`], "a half-close got {replies}")
+}
+
 // Each removal is well within the limit on computing, and together they're far over it.
 fn try_run_of_removals(port: net.Port) {
   var editor = Editor(port, cats)
@@ -131,6 +146,7 @@ fn main() {
   port = settings.port("PORT") else panic("PORT isn't set")
   with_server(port, [], [], () => {
     try_typing_during_removal(port)
+    try_half_close_during_removal(port)
     try_most_words(port)
   })
 
