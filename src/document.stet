@@ -27,7 +27,7 @@ pub type Document {
   pub readonly paragraphs: Paragraphs,
   pub readonly version: Int,  // how many edits it has had
   pub readonly weight: Int,   // of all its paragraphs
-  pub readonly needs: Needs,
+  pub readonly needs: Needs,  // as of when it was opened or last edited
   pub readonly unit: Unit,
   pub readonly schedule: Schedule,
 
@@ -40,23 +40,28 @@ pub type Document {
 
   pub readonly rechecks: Rechecks?,  // none once no paragraph is waiting in them
 }
-  claim @schedule.is_checked.size == @paragraphs.size and @underlines.all().size == @paragraphs.size
+  claim @schedule.is_waiting.size == @paragraphs.size and @underlines.all().size == @paragraphs.size
   claim @weight == @paragraphs.all().sum(text => text.size + 64)
   claim if @rechecks is some(left) { left.are_within(@schedule) }
 
 spec fn Rechecks.are_within(self, first: Schedule) -> Bool {
-  @schedule.is_checked.size == first.is_checked.size
+  @schedule.is_waiting.size == first.is_waiting.size
     and @schedule.screen == first.screen
-    and (any is_done in @schedule.is_checked { not is_done })
-    and every paragraph in 0..first.is_checked.size {
-      first.is_checked[paragraph] or (@schedule.is_checked[paragraph] and @delays_checked)
+    and (any is_waiting in @schedule.is_waiting { is_waiting })
+    and every paragraph in 0..first.is_waiting.size {
+      not first.is_waiting[paragraph] or (not @schedule.is_waiting[paragraph] and @delays_checked)
     }
+}
+
+// Whether it has this paragraph, and has reported it.
+pub fn Document.is_checked(self, paragraph: Int) -> Bool {
+  0 <= paragraph < @paragraphs.size and not @schedule.is_waiting[paragraph]
 }
 
 // Whether this version's `checked` is due, or has been sent.
 pub fn Document.is_finished(self) -> Bool {
   claim result
-    == (not @delays_checked() and every is_checked in @schedule.is_checked { is_checked })
+    == (not @delays_checked() and every is_waiting in @schedule.is_waiting { not is_waiting })
 
   @schedule.next() is none and not @delays_checked()
 }
@@ -73,7 +78,7 @@ pub spec fn is_misspelling(text: [Char], span: Span, lexicon: Lexicon) -> Bool {
 pub spec fn Document.is_current_at(self, paragraph: Int, lexicon: Lexicon) -> Bool {
   0 <= paragraph < @paragraphs.size and every span: Span {
     @underlines.all()[paragraph].has(span)
-      == (@schedule.is_checked[paragraph]
+      == (@is_checked(paragraph)
         and is_misspelling(@paragraphs.all()[paragraph].char_list(), span, lexicon))
   }
 }
@@ -99,12 +104,12 @@ pub spec fn Document.is_nearly_current_at(self, paragraph: Int, lexicon: Lexicon
   text = @paragraphs.all()[paragraph].char_list()
   every span: Span {
     if @underlines.all()[paragraph].has(span) {
-      @schedule.is_checked[paragraph]
+      @is_checked(paragraph)
         and words.is_word_at(text, span)
         and (lexicon.allows_as_personal(text[span.start..span.end])
           or is_misspelling(text, span, lexicon))
     } else {
-      not (@schedule.is_checked[paragraph] and is_misspelling(text, span, lexicon))
+      not (@is_checked(paragraph) and is_misspelling(text, span, lexicon))
     }
   }
 }
@@ -162,7 +167,7 @@ pub fn Document.new(
   require screen.end <= paragraphs.size
 
   claim result.paragraphs == paragraphs and result.schedule.screen == screen
-  claim every is_checked in result.schedule.is_checked { not is_checked }
+  claim every is_waiting in result.schedule.is_waiting { is_waiting }
   claim every spans in result.underlines.all() { spans.is_empty() }
   claim result.unit == unit and result.credit == credit and result.version == 0
   claim result.rechecks is none
@@ -172,7 +177,7 @@ pub fn Document.new(
   Document {
     version: 0,
     weight: paragraphs.weight(),
-    needs: memory.needs_of(paragraphs, schedule.is_checked),
+    needs: memory.needs_of(paragraphs, paragraph => schedule.is_waiting[paragraph]),
     underlines: Underlines(paragraphs.size),
     paragraphs,
     schedule,
@@ -187,7 +192,7 @@ pub spec fn Document.has_same_findings(self, before: Document) -> Bool {
     and @version == before.version
     and @unit == before.unit
     and @underlines.all() == before.underlines.all()
-    and @schedule.is_checked == before.schedule.is_checked
+    and @schedule.is_waiting == before.schedule.is_waiting
     and @is_finished() == before.is_finished()
     and (@rechecks is none) == (before.rechecks is none)
 }
@@ -196,7 +201,7 @@ pub fn Document.scroll(edit self, screen: Screen) {
   require screen.end <= @paragraphs.size
 
   // **Scrolling** moves the screen, and changes nothing else.
-  claim @schedule.screen == screen and @schedule.is_checked == (old @schedule).is_checked
+  claim @schedule.screen == screen and @schedule.is_waiting == (old @schedule).is_waiting
   claim identical(self, Document { ..old self, schedule: @schedule, rechecks: @rechecks })
   claim @has_same_findings(old self)
   claim every lexicon: Lexicon {
@@ -230,7 +235,7 @@ pub spec fn findings_in(paragraph: Str, lexicon: Lexicon, unit: Unit) -> [Findin
 // How far the next paragraph is from the screen, or none if there's none, or no credit for it.
 pub fn Document.next_distance(self) -> Int? {
   claim (result is none)
-    == (@credit == 0 or every is_checked in @schedule.is_checked { is_checked })
+    == (@credit == 0 or every is_waiting in @schedule.is_waiting { not is_waiting })
   claim if result is some(distance) {
     @schedule.next() is some(next) and distance == @schedule.screen.distance_to(next)
   }
@@ -242,8 +247,8 @@ pub fn Document.next_distance(self) -> Int? {
 // Whether just this paragraph has been checked since `before`, and has taken one of its credit.
 pub spec fn Document.has_advanced(self, paragraph: Size, before: Document) -> Bool {
   paragraph < before.paragraphs.size
-    and not before.schedule.is_checked[paragraph]
-    and @schedule.is_checked == before.schedule.is_checked.with_item_at(paragraph, true)
+    and before.schedule.is_waiting[paragraph]
+    and @schedule.is_waiting == before.schedule.is_waiting.with_item_at(paragraph, false)
     and @schedule.screen == before.schedule.screen
     and @paragraphs == before.paragraphs
     and @version == before.version
@@ -289,7 +294,7 @@ pub fn Document.check_next(edit self, lexicon: Lexicon) -> Report {
   paragraph = @schedule.next() else panic("there's a paragraph to check")
   text = @paragraphs.at(paragraph).char_list()
   spans = offload.run(() => misspellings(text, lexicon))
-  @schedule.mark_checked(paragraph)
+  @schedule.mark_done(paragraph)
   if @credit is some(left) { @credit = left - 1 }
   report = Report { paragraph, findings: findings.locate(text, spans, @unit) }
   @underlines.set(paragraph, spans)
@@ -371,11 +376,9 @@ pub fn Document.withdraw(edit self, paragraph: Size, lexicon: Lexicon) -> List<F
 
 // Whether a checked paragraph is underlined only at misspellings, though it may lack some.
 pub spec fn Document.may_lack_underlines_at(self, paragraph: Int, lexicon: Lexicon) -> Bool {
-  0 <= paragraph < @paragraphs.size
-    and @schedule.is_checked[paragraph]
-    and every span in @underlines.all()[paragraph] {
-      is_misspelling(@paragraphs.all()[paragraph].char_list(), span, lexicon)
-    }
+  @is_checked(paragraph) and every span in @underlines.all()[paragraph] {
+    is_misspelling(@paragraphs.all()[paragraph].char_list(), span, lexicon)
+  }
 }
 
 spec fn writes_personal_word(text: [Char], lexicon: Lexicon) -> Bool {
@@ -399,7 +402,7 @@ spec fn Document.is_current_but_for_at(
   lexicon: Lexicon,
 ) -> Bool {
   if not (0 <= paragraph < @paragraphs.size) { return false }
-  if @schedule.is_checked[paragraph]
+  if @is_checked(paragraph)
       and writes_personal_word(@paragraphs.all()[paragraph].char_list(), removed) {
     @may_lack_underlines_at(paragraph, lexicon)
   } else {
@@ -411,7 +414,7 @@ spec fn Document.is_current_but_for_at(
 pub spec fn Document.awaits_recheck(self, paragraph: Int) -> Bool {
   @rechecks is some(left)
     and 0 <= paragraph < @paragraphs.size
-    and not left.schedule.is_checked[paragraph]
+    and left.schedule.is_waiting[paragraph]
     and writes_personal_word(@paragraphs.all()[paragraph].char_list(), left.removed)
 }
 
@@ -468,17 +471,14 @@ fn has_personal_word(text: [Char], lexicon: Lexicon) -> Bool {
 
 // Returns the bytes that underlines would take on every word of its reported paragraphs.
 pub fn Document.most_room_for_rechecks(self) -> Int {
-  memory.needs_of(@paragraphs, @schedule.is_checked.map(is_checked => not is_checked)).underlines
+  memory.needs_of(@paragraphs, paragraph => @is_checked(paragraph)).underlines
 }
 
 // The same for just those that have a removed word, which takes reading them all.
 pub fn Document.room_for_rechecks(self, removed: Lexicon) -> Int {
-  is_settled = List.filled_by(@paragraphs.size, paragraph => {
-    not (@schedule.is_checked[paragraph]
-      and has_personal_word(@paragraphs.at(paragraph).char_list(), removed))
-  })
-
-  memory.needs_of(@paragraphs, is_settled).underlines
+  memory.needs_of(@paragraphs, paragraph => {
+    @is_checked(paragraph) and has_personal_word(@paragraphs.at(paragraph).char_list(), removed)
+  }).underlines
 }
 
 pub spec fn Document.has_begun_rechecks(self, removed: Lexicon, before: Document) -> Bool {
@@ -497,7 +497,8 @@ pub fn Document.begin_rechecks(edit self, removed: Lexicon) {
 
   claim @has_begun_rechecks(removed, old self)
 
-  schedule = Schedule.of(@schedule.is_checked.map(is_checked => not is_checked), @schedule.screen)
+  is_checked = @schedule.is_waiting.map(is_waiting => not is_waiting)
+  schedule = Schedule.of(is_checked, @schedule.screen)
   if schedule.next() is none { return }
   @rechecks = Rechecks { removed, schedule, delays_checked: not @is_finished() }
 }
@@ -530,7 +531,7 @@ fn Document.stretch_without_word(self, left: Rechecks, first: Size) -> List<Size
   end = if screen.distance_to(first) == 0 { screen.end } else { @paragraphs.size }
   step = if first < screen.start { -1 } else { 1 }
   var stretch = List<Size>(), weight = 0, at: Int = first
-  while 0 <= at < end and weight < max_stretch and not left.schedule.is_checked[at] {
+  while 0 <= at < end and weight < max_stretch and left.schedule.is_waiting[at] {
     if has_personal_word(@paragraphs.at(at).char_list(), left.removed) { break }
     stretch.push(at)
     weight += weight_of(@paragraphs.at(at))
@@ -577,7 +578,7 @@ pub fn Document.recheck_next(edit self, lexicon: Lexicon) -> (Report?, Int) {
 // Whether a report has all of a checked paragraph's underlines, and they're all that has changed.
 pub spec fn Document.has_regained(self, report: Report, before: Document) -> Bool {
   paragraph = report.paragraph
-  before.schedule.is_checked.get(paragraph) == true
+  before.is_checked(paragraph)
     and (every finding: Finding {
       report.findings.has(finding) == @has_underline(paragraph, finding)
         and if before.has_underline(paragraph, finding) { report.findings.has(finding) }
@@ -602,13 +603,13 @@ fn Document.end_rechecks_of(edit self, done: [Size]) {
   }
 
   edit left = @rechecks else return
-  spec was_done = left.schedule.is_checked
+  spec was_waiting = left.schedule.is_waiting
   for at, paragraph in done {
-    invariant every other in 0..was_done.size {
-      left.schedule.is_checked[other] == (was_done[other] or done[..at].has(other))
+    invariant every other in 0..was_waiting.size {
+      left.schedule.is_waiting[other] == (was_waiting[other] and not done[..at].has(other))
     }
 
-    left.schedule.mark_checked(paragraph)
+    left.schedule.mark_done(paragraph)
   }
 
   if left.schedule.next() is none { @rechecks = none }
@@ -639,7 +640,7 @@ fn Document.recheck(edit self, paragraph: Size, lexicon: Lexicon) -> Report? {
       and if result is some(report) { @has_regained(report, old self) }
   }
 
-  claim if succeeds and (old self).is_current(lexicon) and @schedule.is_checked[paragraph] {
+  claim if succeeds and (old self).is_current(lexicon) and @is_checked(paragraph) {
     @is_current(lexicon)
   }
 
@@ -672,11 +673,11 @@ pub spec fn Document.is_edit_of(
     and (@rechecks is none or before.rechecks is not none)
     and every paragraph in 0..@paragraphs.size {
       if splice.old_number(paragraph) is some(was) {
-        @schedule.is_checked[paragraph] == before.schedule.is_checked[was]
+        @schedule.is_waiting[paragraph] == before.schedule.is_waiting[was]
           and @underlines.all()[paragraph] == before.underlines.all()[was]
           and @awaits_recheck(paragraph) == before.awaits_recheck(was)
       } else {
-        not @schedule.is_checked[paragraph] and @underlines.all()[paragraph].is_empty()
+        @schedule.is_waiting[paragraph] and @underlines.all()[paragraph].is_empty()
       }
     }
 }
@@ -706,7 +707,7 @@ pub fn Document.edited(self, splice: Splice, added: Paragraphs, screen: Screen) 
   Document {
     version: @version + 1,
     weight: paragraphs.weight(),
-    needs: memory.needs_of(paragraphs, schedule.is_checked),
+    needs: memory.needs_of(paragraphs, paragraph => schedule.is_waiting[paragraph]),
     underlines: @underlines.edited(splice),
     paragraphs,
     schedule,

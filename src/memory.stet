@@ -17,14 +17,14 @@ pub fn check(kept: Int, passing: Int = 0) fails Refusal {
 
 // The bytes that a document takes besides its text, if every word of it is underlined.
 pub data Needs {
-  underlines: Int = 0,  // of the paragraphs that were unchecked when it was opened or last edited
+  underlines: Int = 0,  // that are still to come
   report: Int = 0,      // to check its worst paragraph, or withdraw its underlines, and say so
 }
 
-pub fn needs_of(paragraphs: Paragraphs, is_checked: [Bool]) -> Needs {
+pub fn needs_of(paragraphs: Paragraphs, may_gain_underlines: fn(Size) -> Bool) -> Needs {
   var needs = Needs {}
   paragraphs.visit((number, paragraph) => {
-    if not is_checked[number] {
+    if may_gain_underlines(number) {
       needs.underlines += with_slack(8 * paragraph.most_words) + 64
     }
 

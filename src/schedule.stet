@@ -48,53 +48,53 @@ pub fn Screen.following(self, splice: Splice, size: Size) -> Screen {
   Screen { start: top, end: min(top + (@end - @start), size + splice.growth()) }
 }
 
-// The paragraphs from `above` up to `below` are the longest run of checked ones that touches the
-// top of the screen. So the next to check is just outside that run.
+// The paragraphs from `above` up to `below` are the longest run that touches the top of the screen
+// and has none waiting. So the next to take its turn is just outside that run.
 pub type Schedule {
-  pub readonly is_checked: List<Bool>,
+  pub readonly is_waiting: List<Bool>,  // for each paragraph, whether its turn is still to come
   pub readonly screen: Screen,
   above: Size,
   below: Size,
 }
-  claim @screen.end <= @is_checked.size
-  claim @above <= @screen.start <= @below <= @is_checked.size
-  claim every paragraph in @above..@below { @is_checked[paragraph] }
-  claim @above == 0 or not @is_checked[@above - 1]
-  claim @below == @is_checked.size or not @is_checked[@below]
+  claim @screen.end <= @is_waiting.size
+  claim @above <= @screen.start <= @below <= @is_waiting.size
+  claim every paragraph in @above..@below { not @is_waiting[paragraph] }
+  claim @above == 0 or @is_waiting[@above - 1]
+  claim @below == @is_waiting.size or @is_waiting[@below]
 
 pub fn Schedule.new(paragraph_count: Size, screen: Screen) -> Schedule {
   require screen.end <= paragraph_count
 
-  claim result.is_checked.size == paragraph_count and result.screen == screen
-  claim every is_checked in result.is_checked { not is_checked }
+  claim result.is_waiting.size == paragraph_count and result.screen == screen
+  claim every is_waiting in result.is_waiting { is_waiting }
 
-  is_checked = List.filled(paragraph_count, false)
-  Schedule { is_checked, screen, above: screen.start, below: screen.start }
+  is_waiting = List.filled(paragraph_count, true)
+  Schedule { is_waiting, screen, above: screen.start, below: screen.start }
 }
 
-pub fn Schedule.of(take is_checked: List<Bool>, screen: Screen) -> Schedule {
-  require screen.end <= is_checked.size
+pub fn Schedule.of(take is_waiting: List<Bool>, screen: Screen) -> Schedule {
+  require screen.end <= is_waiting.size
 
-  claim result.is_checked == old is_checked and result.screen == screen
+  claim result.is_waiting == old is_waiting and result.screen == screen
 
-  (above, below) = checked_run(is_checked, screen.start, screen.start)
-  Schedule { is_checked, screen, above, below }
+  (above, below) = widest_run(is_waiting, screen.start, screen.start)
+  Schedule { is_waiting, screen, above, below }
 }
 
-// Returns the paragraph to check next.
+// Returns the paragraph whose turn is next.
 pub fn Schedule.next(self) -> Size? {
   // **Nothing is skipped or repeated,** wherever the screen has been.
-  claim (result is none) == every is_checked in @is_checked { is_checked }
-  claim if result is some(next) { next < @is_checked.size and not @is_checked[next] }
+  claim (result is none) == every is_waiting in @is_waiting { not is_waiting }
+  claim if result is some(next) { next < @is_waiting.size and @is_waiting[next] }
 
-  // **Visible first.** No unchecked paragraph is nearer to the screen.
+  // **Visible first.** No paragraph that's waiting is nearer to the screen.
   claim if result is some(next) {
-    every other in 0..@is_checked.size {
-      @is_checked[other] or @screen.distance_to(next) <= @screen.distance_to(other)
+    every other in 0..@is_waiting.size {
+      not @is_waiting[other] or @screen.distance_to(next) <= @screen.distance_to(other)
     }
   }
 
-  if @below == @is_checked.size { return Size.of(@above - 1) }
+  if @below == @is_waiting.size { return Size.of(@above - 1) }
   if @above > 0 and @screen.distance_to(@above - 1) < @screen.distance_to(@below) {
     return @above - 1
   }
@@ -102,24 +102,24 @@ pub fn Schedule.next(self) -> Size? {
   @below
 }
 
-pub fn Schedule.mark_checked(edit self, paragraph: Size) {
-  require paragraph < @is_checked.size
+pub fn Schedule.mark_done(edit self, paragraph: Size) {
+  require paragraph < @is_waiting.size
 
-  claim @is_checked == (old @is_checked).with_item_at(paragraph, true)
+  claim @is_waiting == (old @is_waiting).with_item_at(paragraph, false)
   claim @screen == old @screen
 
-  @is_checked[paragraph] = true
-  (@above, @below) = checked_run(@is_checked, @above, @below)
+  @is_waiting[paragraph] = false
+  (@above, @below) = widest_run(@is_waiting, @above, @below)
 }
 
 pub fn Schedule.scroll(edit self, screen: Screen) {
-  require screen.end <= @is_checked.size
+  require screen.end <= @is_waiting.size
 
-  claim @is_checked == old @is_checked and @screen == screen
+  claim @is_waiting == old @is_waiting and @screen == screen
 
   // Staying inside the run is the usual case, and saves walking it again.
   if not (@above <= screen.start <= @below) {
-    (@above, @below) = checked_run(@is_checked, screen.start, screen.start)
+    (@above, @below) = widest_run(@is_waiting, screen.start, screen.start)
   }
 
   @screen = screen
@@ -127,26 +127,26 @@ pub fn Schedule.scroll(edit self, screen: Screen) {
 
 // Returns the schedule after an edit. `screen` is in the new numbers.
 pub fn Schedule.edited(self, splice: Splice, screen: Screen, skips_new: Bool = false) -> Schedule {
-  require splice.end <= @is_checked.size, screen.end <= @is_checked.size + splice.growth()
+  require splice.end <= @is_waiting.size, screen.end <= @is_waiting.size + splice.growth()
 
   // The new paragraphs are waiting unless they're skipped, and the others are as they were.
-  claim result.screen == screen and result.is_checked.size == @is_checked.size + splice.growth()
-  claim every paragraph, is_checked in result.is_checked {
-    is_checked
-      == if splice.old_number(paragraph) is some(was) { @is_checked[was] } else { skips_new }
+  claim result.screen == screen and result.is_waiting.size == @is_waiting.size + splice.growth()
+  claim every paragraph, is_waiting in result.is_waiting {
+    is_waiting
+      == if splice.old_number(paragraph) is some(was) { @is_waiting[was] } else { not skips_new }
   }
 
-  var is_checked = copy @is_checked
-  is_checked.replace_range(splice.start, splice.end, List.filled(splice.count, skips_new))
-  Schedule.of(is_checked, screen)
+  var is_waiting = copy @is_waiting
+  is_waiting.replace_range(splice.start, splice.end, List.filled(splice.count, not skips_new))
+  Schedule.of(is_waiting, screen)
 }
 
-// Widens a run of checked paragraphs as far as it goes.
-fn checked_run(is_checked: [Bool], start: Size, end: Size) -> (Size, Size) {
-  require start <= end <= is_checked.size
+// Widens a run of paragraphs that aren't waiting, as far as it goes.
+fn widest_run(is_waiting: [Bool], start: Size, end: Size) -> (Size, Size) {
+  require start <= end <= is_waiting.size
 
   var above = start, below = end
-  while above > 0 and is_checked[above - 1] { above -= 1 }
-  while below < is_checked.size and is_checked[below] { below += 1 }
+  while above > 0 and not is_waiting[above - 1] { above -= 1 }
+  while below < is_waiting.size and not is_waiting[below] { below += 1 }
   (above, below)
 }

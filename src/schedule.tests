@@ -2,7 +2,7 @@
 fn Schedule.run(edit self, count: Int) -> List<Int> {
   var order = List<Int>()
   while order.size < count and @next() is some(paragraph) {
-    @mark_checked(paragraph)
+    @mark_done(paragraph)
     order.push(paragraph)
   }
 

@@ -494,7 +494,7 @@ pub fn Session.holds_back(self, call: CallId, request: Request) -> Bool {
   // An edit mustn't take the removal's room, or be refused for room that the removal won't need.
   :change(change) = request else return false
   if change.paragraphs.size == 0 { return false }
-  needs = memory.needs_of(change.paragraphs, List.filled(change.paragraphs.size, false))
+  needs = memory.needs_of(change.paragraphs, _ => true)
   not @has_memory_with(removal.call, Needs {
     ..needs,
     underlines: needs.underlines + removal.underlines,

@@ -199,7 +199,7 @@ spec fn is_document_after(now: Document?, request: Request, was: Document?) -> B
       } else {
         open.credit is none
       })
-      and every is_checked in open.schedule.is_checked { not is_checked }
+      and every is_waiting in open.schedule.is_waiting { is_waiting }
     :change(change) => now is some(open)
       and was is some(earlier)
       and change.splice() is some(splice)
@@ -272,7 +272,7 @@ spec fn Session.answer(self, call: CallId, before: Session) -> Reply? {
 spec fn Session.has_nothing_nearer(self, distance: Int) -> Bool {
   every _, open in @documents {
     open.credit == 0 or every paragraph in 0..open.paragraphs.size {
-      open.schedule.is_checked[paragraph] or distance <= open.schedule.screen.distance_to(paragraph)
+      open.is_checked(paragraph) or distance <= open.schedule.screen.distance_to(paragraph)
     }
   }
 }

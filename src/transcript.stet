@@ -16,7 +16,7 @@ pub type Fact =
 
 pub spec fn Fact.is_true_of(self, document: Document) -> Bool {
   match self {
-    :reported(paragraph) => document.schedule.is_checked.get(paragraph) == true
+    :reported(paragraph) => document.is_checked(paragraph)
     :underlined(paragraph, finding) => document.has_underline(paragraph, finding)
     :checked => document.is_finished()
   }
