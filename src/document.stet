@@ -75,7 +75,7 @@ pub spec fn is_misspelling(text: [Char], span: Span, lexicon: Lexicon) -> Bool {
 }
 
 // Whether a paragraph's underlines are exactly its misspellings, or none if it isn't checked yet.
-pub spec fn Document.is_current_at(self, paragraph: Int, lexicon: Lexicon) -> Bool {
+pub spec fn Document.is_exact_at(self, paragraph: Int, lexicon: Lexicon) -> Bool {
   0 <= paragraph < @paragraphs.size and every span: Span {
     @underlines.all()[paragraph].has(span)
       == (@is_checked(paragraph)
@@ -83,11 +83,11 @@ pub spec fn Document.is_current_at(self, paragraph: Int, lexicon: Lexicon) -> Bo
   }
 }
 
-// Whether every paragraph is current, but for those that a removal has yet to check again.
-pub spec fn Document.is_current(self, lexicon: Lexicon) -> Bool {
+// Whether every paragraph is exact, but for those that a removal has yet to check again.
+pub spec fn Document.is_exact_but_for_rechecks(self, lexicon: Lexicon) -> Bool {
   opaque
   every paragraph in 0..@paragraphs.size {
-    @is_current_at(paragraph, lexicon)
+    @is_exact_at(paragraph, lexicon)
       or (@awaits_recheck(paragraph) and @may_lack_underlines_at(paragraph, lexicon))
   }
 }
@@ -98,8 +98,12 @@ pub spec fn Document.has_underline(self, paragraph: Int, finding: Finding) -> Bo
   }
 }
 
-// Whether it would be current, if the underlines on personal words were taken away.
-pub spec fn Document.is_nearly_current_at(self, paragraph: Int, lexicon: Lexicon) -> Bool {
+// Whether a paragraph would be exact, if the underlines on personal words were taken away.
+pub spec fn Document.is_exact_but_for_withdrawals_at(
+  self,
+  paragraph: Int,
+  lexicon: Lexicon,
+) -> Bool {
   if not (0 <= paragraph < @paragraphs.size) { return false }
   text = @paragraphs.all()[paragraph].char_list()
   every span: Span {
@@ -114,19 +118,22 @@ pub spec fn Document.is_nearly_current_at(self, paragraph: Int, lexicon: Lexicon
   }
 }
 
-pub spec fn Document.is_nearly_current(self, lexicon: Lexicon) -> Bool {
+pub spec fn Document.is_exact_but_for_withdrawals(self, lexicon: Lexicon) -> Bool {
   opaque
-  @rechecks is none
-    and every paragraph in 0..@paragraphs.size { @is_nearly_current_at(paragraph, lexicon) }
+  @rechecks is none and every paragraph in 0..@paragraphs.size {
+    @is_exact_but_for_withdrawals_at(paragraph, lexicon)
+  }
 }
 
 pub proof fn only_withdrawals_are_due(document: Document, before: Lexicon, after: Lexicon) {
-  require document.is_current(before), document.rechecks is none, after.extends(before)
+  require document.is_exact_but_for_rechecks(before),
+    document.rechecks is none,
+    after.extends(before)
 
-  claim document.is_nearly_current(after)
+  claim document.is_exact_but_for_withdrawals(after)
 
   prove every paragraph in 0..document.paragraphs.size {
-    document.is_nearly_current_at(paragraph, after)
+    document.is_exact_but_for_withdrawals_at(paragraph, after)
   } by {
     only_withdrawals_are_due_at(document, paragraph, before, after)
   }
@@ -138,9 +145,9 @@ proof fn only_withdrawals_are_due_at(
   before: Lexicon,
   after: Lexicon,
 ) {
-  require document.is_current_at(paragraph, before), after.extends(before)
+  require document.is_exact_at(paragraph, before), after.extends(before)
 
-  claim document.is_nearly_current_at(paragraph, after)
+  claim document.is_exact_but_for_withdrawals_at(paragraph, after)
 
   text = document.paragraphs.all()[paragraph].char_list()
   prove every span: Span {
@@ -187,7 +194,8 @@ pub fn Document.new(
   }
 }
 
-pub spec fn Document.has_same_findings(self, before: Document) -> Bool {
+// What a `scroll` or a `more` leaves alone.
+pub spec fn Document.has_same_text_and_progress(self, before: Document) -> Bool {
   @paragraphs == before.paragraphs
     and @version == before.version
     and @unit == before.unit
@@ -203,9 +211,9 @@ pub fn Document.scroll(edit self, screen: Screen) {
   // **Scrolling** moves the screen, and changes nothing else.
   claim @schedule.screen == screen and @schedule.is_waiting == (old @schedule).is_waiting
   claim identical(self, Document { ..old self, schedule: @schedule, rechecks: @rechecks })
-  claim @has_same_findings(old self)
+  claim @has_same_text_and_progress(old self)
   claim every lexicon: Lexicon {
-    if (old self).is_current(lexicon) { @is_current(lexicon) }
+    if (old self).is_exact_but_for_rechecks(lexicon) { @is_exact_but_for_rechecks(lexicon) }
   }
 
   @schedule.scroll(screen)
@@ -284,7 +292,10 @@ pub fn Document.check_next(edit self, lexicon: Lexicon) -> Report {
     )
   }
 
-  claim if succeeds and (old self).is_current(lexicon) { @is_current(lexicon) }
+  claim if succeeds and (old self).is_exact_but_for_rechecks(lexicon) {
+    @is_exact_but_for_rechecks(lexicon)
+  }
+
   claim if succeeds {
     every finding: Finding {
       result.findings.has(finding) == @has_underline(result.paragraph, finding)
@@ -302,11 +313,10 @@ pub fn Document.check_next(edit self, lexicon: Lexicon) -> Report {
 }
 
 pub spec fn Document.differs_only_in_underlines(self, before: Document) -> Bool {
-  @differs_only_in_findings(before) and identical(@rechecks, before.rechecks)
+  @differs_only_in_underlines_and_rechecks(before) and identical(@rechecks, before.rechecks)
 }
 
-// The same, but its rechecks may have begun or gone on.
-pub spec fn Document.differs_only_in_findings(self, before: Document) -> Bool {
+pub spec fn Document.differs_only_in_underlines_and_rechecks(self, before: Document) -> Bool {
   @paragraphs == before.paragraphs
     and @version == before.version
     and @weight == before.weight
@@ -343,8 +353,8 @@ pub fn Document.withdraw(edit self, paragraph: Size, lexicon: Lexicon) -> List<F
   claim result == findings.locate(chars, gone, @unit)
   claim @differs_only_in_underlines(old self)
 
-  claim if (old self).is_nearly_current_at(paragraph, lexicon) {
-    @is_current_at(paragraph, lexicon)
+  claim if (old self).is_exact_but_for_withdrawals_at(paragraph, lexicon) {
+    @is_exact_at(paragraph, lexicon)
   }
 
   claim @has_lost(Report { paragraph, findings: result }, old self)
@@ -381,32 +391,10 @@ pub spec fn Document.may_lack_underlines_at(self, paragraph: Int, lexicon: Lexic
   }
 }
 
-spec fn writes_personal_word(text: [Char], lexicon: Lexicon) -> Bool {
+spec fn has_removed_word(text: [Char], removed: Lexicon) -> Bool {
   opaque
   any span: Span {
-    words.is_word_at(text, span) and lexicon.allows_as_personal(text[span.start..span.end])
-  }
-}
-
-// Whether it would be current, if the checked paragraphs that have a removed word were checked
-// again.
-pub spec fn Document.is_current_but_for(self, removed: Lexicon, lexicon: Lexicon) -> Bool {
-  opaque
-  every paragraph in 0..@paragraphs.size { @is_current_but_for_at(paragraph, removed, lexicon) }
-}
-
-spec fn Document.is_current_but_for_at(
-  self,
-  paragraph: Int,
-  removed: Lexicon,
-  lexicon: Lexicon,
-) -> Bool {
-  if not (0 <= paragraph < @paragraphs.size) { return false }
-  if @is_checked(paragraph)
-      and writes_personal_word(@paragraphs.all()[paragraph].char_list(), removed) {
-    @may_lack_underlines_at(paragraph, lexicon)
-  } else {
-    @is_current_at(paragraph, lexicon)
+    words.is_word_at(text, span) and removed.allows_as_personal(text[span.start..span.end])
   }
 }
 
@@ -415,23 +403,27 @@ pub spec fn Document.awaits_recheck(self, paragraph: Int) -> Bool {
   @rechecks is some(left)
     and 0 <= paragraph < @paragraphs.size
     and left.schedule.is_waiting[paragraph]
-    and writes_personal_word(@paragraphs.all()[paragraph].char_list(), left.removed)
+    and has_removed_word(@paragraphs.all()[paragraph].char_list(), left.removed)
 }
 
+// A removal's rechecks cover every underline that it calls for.
 pub proof fn only_rechecks_are_due(
-  document: Document,
+  was: Document,
+  now: Document,
   before: Lexicon,
   after: Lexicon,
   removed: Lexicon,
 ) {
-  require document.is_current(before), document.rechecks is none, after.lacks_only(removed, before)
+  require was.is_exact_but_for_rechecks(before), was.rechecks is none
+  require now.has_begun_rechecks(removed, was), after.lacks_only(removed, before)
 
-  claim document.is_current_but_for(removed, after)
+  claim now.is_exact_but_for_rechecks(after)
 
-  prove every paragraph in 0..document.paragraphs.size {
-    document.is_current_but_for_at(paragraph, removed, after)
+  prove every paragraph in 0..now.paragraphs.size {
+    now.is_exact_at(paragraph, after)
+      or (now.awaits_recheck(paragraph) and now.may_lack_underlines_at(paragraph, after))
   } by {
-    only_rechecks_are_due_at(document, paragraph, before, after, removed)
+    only_rechecks_are_due_at(was, paragraph, before, after, removed)
   }
 }
 
@@ -442,15 +434,19 @@ proof fn only_rechecks_are_due_at(
   after: Lexicon,
   removed: Lexicon,
 ) {
-  require document.is_current_at(paragraph, before), after.lacks_only(removed, before)
+  require document.is_exact_at(paragraph, before), after.lacks_only(removed, before)
 
   spec text = document.paragraphs.all()[paragraph].char_list()
-  claim document.is_current_but_for_at(paragraph, removed, after)
+  claim if document.is_checked(paragraph) and has_removed_word(text, removed) {
+    document.may_lack_underlines_at(paragraph, after)
+  } else {
+    document.is_exact_at(paragraph, after)
+  }
 
   prove every span: Span {
     if words.is_word_at(text, span) {
       is_misspelling(text, span, before) == is_misspelling(text, span, after)
-        or (is_misspelling(text, span, after) and writes_personal_word(text, removed))
+        or (is_misspelling(text, span, after) and has_removed_word(text, removed))
     }
   } by {
     if words.is_word_at(text, span) {
@@ -459,11 +455,11 @@ proof fn only_rechecks_are_due_at(
   }
 }
 
-fn has_personal_word(text: [Char], lexicon: Lexicon) -> Bool {
-  claim result == writes_personal_word(text, lexicon)
+fn finds_removed_word(text: [Char], removed: Lexicon) -> Bool {
+  claim result == has_removed_word(text, removed)
 
   for span in words.find(text) {
-    if lexicon.is_personal(text[span.start..span.end]) { return true }
+    if removed.is_personal(text[span.start..span.end]) { return true }
   }
 
   false
@@ -477,16 +473,20 @@ pub fn Document.most_room_for_rechecks(self) -> Int {
 // The same for just those that have a removed word, which takes reading them all.
 pub fn Document.room_for_rechecks(self, removed: Lexicon) -> Int {
   memory.needs_of(@paragraphs, paragraph => {
-    @is_checked(paragraph) and has_personal_word(@paragraphs.at(paragraph).char_list(), removed)
+    @is_checked(paragraph) and finds_removed_word(@paragraphs.at(paragraph).char_list(), removed)
   }).underlines
 }
 
+// Whether the checked paragraphs that have the removed word await a recheck, and that's all that
+// has changed.
 pub spec fn Document.has_begun_rechecks(self, removed: Lexicon, before: Document) -> Bool {
   opaque
   identical(self, Document { ..before, rechecks: @rechecks })
     and @is_finished() == before.is_finished()
-    and every lexicon: Lexicon {
-      if before.is_current_but_for(removed, lexicon) { @is_current(lexicon) }
+    and every paragraph in 0..@paragraphs.size {
+      @awaits_recheck(paragraph)
+        == (@is_checked(paragraph)
+          and has_removed_word(@paragraphs.all()[paragraph].char_list(), removed))
     }
 }
 
@@ -523,7 +523,7 @@ const max_stretch = 16 << 10
 fn Document.stretch_without_word(self, left: Rechecks, first: Size) -> List<Size> {
   claim every paragraph in result {
     paragraph < @paragraphs.size
-      and not writes_personal_word(@paragraphs.all()[paragraph].char_list(), left.removed)
+      and not has_removed_word(@paragraphs.all()[paragraph].char_list(), left.removed)
   }
 
   // It doesn't go on past the screen, since another document's may be waiting.
@@ -532,7 +532,7 @@ fn Document.stretch_without_word(self, left: Rechecks, first: Size) -> List<Size
   step = if first < screen.start { -1 } else { 1 }
   var stretch = List<Size>(), weight = 0, at: Int = first
   while 0 <= at < end and weight < max_stretch and left.schedule.is_waiting[at] {
-    if has_personal_word(@paragraphs.at(at).char_list(), left.removed) { break }
+    if finds_removed_word(@paragraphs.at(at).char_list(), left.removed) { break }
     stretch.push(at)
     weight += weight_of(@paragraphs.at(at))
     at += step
@@ -544,10 +544,10 @@ fn Document.stretch_without_word(self, left: Rechecks, first: Size) -> List<Size
 // Checks the next of its rechecks if that has the removed word, or else passes over some that
 // don't. Returns its report if it has gained underlines, and the weight of what was looked at.
 pub fn Document.recheck_next(edit self, lexicon: Lexicon) -> (Report?, Int) {
-  proved require @rechecks is not none and @is_current(lexicon)
+  proved require @rechecks is not none and @is_exact_but_for_rechecks(lexicon)
 
-  claim @differs_only_in_findings(old self)
-  claim if succeeds { @is_current(lexicon) }
+  claim @differs_only_in_underlines_and_rechecks(old self)
+  claim if succeeds { @is_exact_but_for_rechecks(lexicon) }
   claim if succeeds and @rechecks is not none { @is_finished() == (old self).is_finished() }
   claim if succeeds and (old self).is_finished() { @is_finished() }
   claim if succeeds {
@@ -564,7 +564,7 @@ pub fn Document.recheck_next(edit self, lexicon: Lexicon) -> (Report?, Int) {
   first = left.schedule.next() else panic("one is always waiting")
   stretch = offload.run(() => @stretch_without_word(left, first))
   if not stretch.is_empty() {
-    prove every paragraph in stretch { @is_current_at(paragraph, lexicon) }
+    prove every paragraph in stretch { @is_exact_at(paragraph, lexicon) }
     @end_rechecks_of(stretch)
     return (none, stretch.sum(paragraph => weight_of(@paragraphs.at(paragraph))))
   }
@@ -596,9 +596,9 @@ fn Document.end_rechecks_of(edit self, done: [Size]) {
   claim identical(self, Document { ..old self, rechecks: @rechecks })
   claim @delays_checked() == (@rechecks is not none and (old self).delays_checked())
   claim every lexicon: Lexicon {
-    if (old self).is_current(lexicon)
-        and every paragraph in done { (old self).is_current_at(paragraph, lexicon) } {
-      @is_current(lexicon)
+    if (old self).is_exact_but_for_rechecks(lexicon)
+        and every paragraph in done { (old self).is_exact_at(paragraph, lexicon) } {
+      @is_exact_but_for_rechecks(lexicon)
     }
   }
 
@@ -636,12 +636,12 @@ fn Document.recheck(edit self, paragraph: Size, lexicon: Lexicon) -> Report? {
   }
 
   claim if succeeds and (old self).may_lack_underlines_at(paragraph, lexicon) {
-    @is_current_at(paragraph, lexicon)
+    @is_exact_at(paragraph, lexicon)
       and if result is some(report) { @has_regained(report, old self) }
   }
 
-  claim if succeeds and (old self).is_current(lexicon) and @is_checked(paragraph) {
-    @is_current(lexicon)
+  claim if succeeds and (old self).is_exact_but_for_rechecks(lexicon) and @is_checked(paragraph) {
+    @is_exact_but_for_rechecks(lexicon)
   }
 
   text = @paragraphs.at(paragraph).char_list()
@@ -682,16 +682,16 @@ pub spec fn Document.is_edit_of(
     }
 }
 
-pub proof fn edit_leaves_it_current(
+pub proof fn edit_keeps_underlines_exact(
   before: Document,
   after: Document,
   splice: Splice,
   added: [Paragraph],
   lexicon: Lexicon,
 ) {
-  require before.is_current(lexicon), after.is_edit_of(before, splice, added)
+  require before.is_exact_but_for_rechecks(lexicon), after.is_edit_of(before, splice, added)
 
-  claim after.is_current(lexicon)
+  claim after.is_exact_but_for_rechecks(lexicon)
 }
 
 // Returns the next version, which shares most of its memory with this one. `screen` is in the new

@@ -16,10 +16,11 @@ pub fn report_next<E>(
   edit transcript: Transcript,
   send: fn(CallId, take Reply) fails E,
 ) -> Int fails E | Canceled {
-  proved require document.is_current(lexicon) and transcript.describes(call, document)
+  proved require document.is_exact_but_for_rechecks(lexicon)
+    and transcript.describes(call, document)
 
   claim if succeeds {
-    document.is_current(lexicon) and transcript.describes(call, document)
+    document.is_exact_but_for_rechecks(lexicon) and transcript.describes(call, document)
   }
 
   claim transcript.differs_only_on(call, old transcript)
@@ -87,14 +88,15 @@ pub fn report_again<E>(
   send: fn(CallId, take Reply) fails E,
 ) -> Int fails E | Canceled {
   proved require document.rechecks is not none
-  proved require document.is_current(lexicon) and transcript.describes(call, document)
+  proved require document.is_exact_but_for_rechecks(lexicon)
+    and transcript.describes(call, document)
 
   claim if succeeds {
-    document.is_current(lexicon) and transcript.describes(call, document)
+    document.is_exact_but_for_rechecks(lexicon) and transcript.describes(call, document)
   }
 
   claim transcript.differs_only_on(call, old transcript)
-  claim document.differs_only_in_findings(old document)
+  claim document.differs_only_in_underlines_and_rechecks(old document)
 
   was_finished = document.is_finished()
   (gained, weight) = document.recheck_next(lexicon)
@@ -114,10 +116,11 @@ pub fn withdraw_all<E>(
   edit transcript: Transcript,
   send: fn(CallId, take Reply) fails E,
 ) fails E | Canceled {
-  proved require document.is_nearly_current(lexicon) and transcript.describes(call, document)
+  proved require document.is_exact_but_for_withdrawals(lexicon)
+    and transcript.describes(call, document)
 
   claim if succeeds {
-    document.is_current(lexicon) and transcript.describes(call, document)
+    document.is_exact_but_for_rechecks(lexicon) and transcript.describes(call, document)
   }
 
   claim transcript.differs_only_on(call, old transcript)
@@ -129,9 +132,9 @@ pub fn withdraw_all<E>(
     invariant transcript.describes(call, document)
 
     // Only the paragraphs from here on may still have underlines on personal words.
-    invariant every done in 0..paragraph { document.is_current_at(done, lexicon) }
+    invariant every done in 0..paragraph { document.is_exact_at(done, lexicon) }
     invariant every later in paragraph..document.paragraphs.size {
-      document.is_nearly_current_at(later, lexicon)
+      document.is_exact_but_for_withdrawals_at(later, lexicon)
     }
 
     withdraw_at(edit document, paragraph, call, lexicon, edit transcript, send)
@@ -147,10 +150,10 @@ fn withdraw_at<E>(
   edit transcript: Transcript,
   send: fn(CallId, take Reply) fails E,
 ) fails E {
-  proved require document.is_nearly_current_at(paragraph, lexicon)
+  proved require document.is_exact_but_for_withdrawals_at(paragraph, lexicon)
   proved require transcript.describes(call, document)
 
-  claim document.is_current_at(paragraph, lexicon) and transcript.describes(call, document)
+  claim document.is_exact_at(paragraph, lexicon) and transcript.describes(call, document)
   claim transcript.differs_only_on(call, old transcript)
   claim transcript.sent.size >= (old transcript).sent.size
   claim document.differs_only_in_underlines(old document)
@@ -159,8 +162,8 @@ fn withdraw_at<E>(
   }
 
   claim every other in 0..document.paragraphs.size {
-    if other != paragraph and (old document).is_nearly_current_at(other, lexicon) {
-      document.is_nearly_current_at(other, lexicon)
+    if other != paragraph and (old document).is_exact_but_for_withdrawals_at(other, lexicon) {
+      document.is_exact_but_for_withdrawals_at(other, lexicon)
     }
   }
 

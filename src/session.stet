@@ -93,9 +93,15 @@ pub fn Session.handle<E>(
 }
 
 fn Session.run(edit self, call: CallId, take request: Request) -> Reply? {
-  proved require @is_current() and (not @is_removing() or request.may_overtake_removal())
+  proved require @is_exact_but_for_rechecks()
+    and (not @is_removing() or request.may_overtake_removal())
 
-  claim if succeeds and result is :added { @is_nearly_current() } else { @is_current() }
+  claim if succeeds and result is :added {
+    @is_exact_but_for_withdrawals()
+  } else {
+    @is_exact_but_for_rechecks()
+  }
+
   claim if succeeds {
     @removal?.call == if old request is :remove_word(_) { call } else { (old @removal)?.call }
   }
@@ -249,7 +255,7 @@ fn Session.change(edit self, call: CallId, change: Edit) -> Edited {
     is_document_after(@documents.get(call), :change(change), (old @documents).get(call))
   }
 
-  claim if (old self).is_current() { @is_current() }
+  claim if (old self).is_exact_but_for_rechecks() { @is_exact_but_for_rechecks() }
   claim if succeeds and (old self).has_told(call) {
     change.splice() is some(made)
       and @documents.get(call) is some(now)
@@ -279,9 +285,11 @@ fn Session.change(edit self, call: CallId, change: Edit) -> Edited {
 
   // A deletion only gives memory back, so a full server lets it through.
   if splice.count > 0 { @check_memory_with(call, next.needs) }
-  prove if @is_current() { @lexicon is some(lexicon) and next.is_current(lexicon) } by {
+  prove if @is_exact_but_for_rechecks() {
+    @lexicon is some(lexicon) and next.is_exact_but_for_rechecks(lexicon)
+  } by {
     if @lexicon is some(lexicon) {
-      document.edit_leaves_it_current(open, next, splice, change.paragraphs.all(), lexicon)
+      document.edit_keeps_underlines_exact(open, next, splice, change.paragraphs.all(), lexicon)
     }
   }
 
@@ -353,13 +361,13 @@ fn Session.suggest(self, query: Query) -> Corrections {
 }
 
 fn Session.add_word(edit self, text: Str) {
-  proved require @is_current() and not @is_removing()
+  proved require @is_exact_but_for_rechecks() and not @is_removing()
 
   claim if fails { identical(self, old self) }
   claim identical(self, Session { ..old self, lexicon: @lexicon })
   claim if fails Refusal(_) { is_short_of_memory() or not (old self).can_add(text) }
   claim if succeeds { (old self).can_add(text) and @has_added(text, old self) }
-  claim if succeeds { @is_nearly_current() }
+  claim if succeeds { @is_exact_but_for_withdrawals() }
 
   lexicon = @lexicon else fail no_dictionary()
   word = one_word(text)
@@ -373,7 +381,9 @@ fn Session.add_word(edit self, text: Str) {
     changed.add_personal(word)
   }
 
-  prove every _, open in @documents { @lexicon is some(now) and open.is_nearly_current(now) } by {
+  prove every _, open in @documents {
+    @lexicon is some(now) and open.is_exact_but_for_withdrawals(now)
+  } by {
     if old @lexicon is some(before) and @lexicon is some(after) {
       document.only_withdrawals_are_due(open, before, after)
     }
@@ -382,7 +392,7 @@ fn Session.add_word(edit self, text: Str) {
 
 fn Session.withdraw_underlines<E>(edit self, send: fn(CallId, take Reply) fails E)
     fails E | Canceled {
-  proved require @is_nearly_current() and every call: CallId { @has_told(call) }
+  proved require @is_exact_but_for_withdrawals() and every call: CallId { @has_told(call) }
 
   claim if succeeds { @is_in_step() }
   claim if succeeds {
@@ -396,7 +406,8 @@ fn Session.withdraw_underlines<E>(edit self, send: fn(CallId, take Reply) fails 
   calls = @documents.keys().sorted()
   for at, call in calls {
     invariant every other, open in @documents {
-      open.is_nearly_current(lexicon) and (calls[at..].has(other) or open.is_current(lexicon))
+      open.is_exact_but_for_withdrawals(lexicon)
+        and (calls[at..].has(other) or open.is_exact_but_for_rechecks(lexicon))
     }
 
     invariant every other: CallId { @has_told(other) }
@@ -409,13 +420,13 @@ fn Session.withdraw_underlines<E>(edit self, send: fn(CallId, take Reply) fails 
 
 // This only takes the word out. Its underlines come back in turns, and the last sends `removed`.
 fn Session.remove_word(edit self, call: CallId, text: Str) {
-  proved require @is_current() and not @is_removing()
+  proved require @is_exact_but_for_rechecks() and not @is_removing()
 
   claim if fails { identical(self, old self) }
   claim identical(@transcript, old @transcript) and @quotas == old @quotas
   claim if fails Refusal(_) { is_short_of_memory() or not (old self).can_remove(text) }
   claim if succeeds { (old self).can_remove(text) and @has_removed(text, old self) }
-  claim if succeeds { @is_current() and @removal?.call == call }
+  claim if succeeds { @is_exact_but_for_rechecks() and @removal?.call == call }
   claim every other: CallId {
     @keeps(other, old self) and if (old self).has_told(other) { @has_told(other) }
   }
@@ -430,15 +441,15 @@ fn Session.remove_word(edit self, call: CallId, text: Str) {
   @removal = Removal { call, underlines: @room_for_rechecks(call, removed) }
   edit changed = @lexicon else panic("it was just read")
   changed.remove_personal(word)
-  prove every _, open in @documents {
-    @lexicon is some(now) and open.is_current_but_for(removed, now)
+  begin_rechecks(edit @documents, removed)
+  prove every other, open in @documents {
+    @lexicon is some(now) and open.is_exact_but_for_rechecks(now)
   } by {
     if old @lexicon is some(before) and @lexicon is some(after) {
-      document.only_rechecks_are_due(open, before, after, removed)
+      document.only_rechecks_are_due((old @documents)[other], open, before, after, removed)
     }
   }
 
-  begin_rechecks(edit @documents, removed)
   prove every other: CallId {
     if (old self).has_told(other) { @has_told(other) }
   } by {

@@ -5,17 +5,17 @@ part of session
 
 // Whether every checked paragraph's underlines are exactly its misspellings, under today's personal
 // words. Until `removed` is sent, some may still lack those on the removed word.
-spec fn Session.is_current(self) -> Bool {
+spec fn Session.is_exact_but_for_rechecks(self) -> Bool {
   every _, document in @documents {
     @lexicon is some(lexicon)
-      and document.is_current(lexicon)
+      and document.is_exact_but_for_rechecks(lexicon)
       and (document.rechecks is none or @is_removing())
   }
 }
 
-spec fn Session.is_nearly_current(self) -> Bool {
+spec fn Session.is_exact_but_for_withdrawals(self) -> Bool {
   @lexicon is some(lexicon)
-    and every _, document in @documents { document.is_nearly_current(lexicon) }
+    and every _, document in @documents { document.is_exact_but_for_withdrawals(lexicon) }
 }
 
 spec fn Session.has_told(self, call: CallId) -> Bool {
@@ -26,11 +26,11 @@ spec fn Session.has_told(self, call: CallId) -> Bool {
   }
 }
 
-// Whether the underlines are current, and the editor believes just what's true of each call. This
+// Whether the underlines are right, and the editor believes just what's true of each call. This
 // isn't a claim on the type, because a failure can cut a withdrawal short. That ends the
 // connection, and every caller has to prove that it doesn't use such a session again.
 pub spec fn Session.is_in_step(self) -> Bool {
-  @is_current() and every call: CallId { @has_told(call) }
+  @is_exact_but_for_rechecks() and every call: CallId { @has_told(call) }
 }
 
 // **What the writer sees.** Once a paragraph has been reported, the findings that haven't been
@@ -68,7 +68,7 @@ pub proof fn editor_shows_the_misspellings(
 
   prove is_shown == open.has_underline(paragraph, finding)
   prove session.lexicon is some(lexicon)
-    and (open.is_current_at(paragraph, lexicon)
+    and (open.is_exact_at(paragraph, lexicon)
       or (open.awaits_recheck(paragraph) and open.may_lack_underlines_at(paragraph, lexicon)))
   if open.underlines.all()[paragraph].first_where(place => finding.is_at(text, place, open.unit))
       is some(underline) {
@@ -211,12 +211,12 @@ spec fn is_document_after(now: Document?, request: Request, was: Document?) -> B
       }
     :scroll(scroll) => now is some(open)
       and was is some(earlier)
-      and open.has_same_findings(earlier)
+      and open.has_same_text_and_progress(earlier)
       and open.credit == earlier.credit
       and open.schedule.screen == scroll.screen
     :more(more) => now is some(open)
       and was is some(earlier)
-      and open.has_same_findings(earlier)
+      and open.has_same_text_and_progress(earlier)
       and open.schedule.screen == earlier.schedule.screen
       and if earlier.credit is some(left) {
         open.credit is some(credit) and credit == min(left + more.credit, 1 << 56)
@@ -230,7 +230,7 @@ spec fn is_document_after(now: Document?, request: Request, was: Document?) -> B
 // Whether a call is as it was, apart from its underlines.
 spec fn Session.keeps(self, call: CallId, before: Session) -> Bool {
   if before.documents.get(call) is some(was) {
-    @documents.get(call) is some(now) and now.differs_only_in_findings(was)
+    @documents.get(call) is some(now) and now.differs_only_in_underlines_and_rechecks(was)
   } else {
     not @documents.has(call)
   }
