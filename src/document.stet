@@ -6,7 +6,7 @@ import ./findings { Finding, Unit }
 import ./lexicon { Lexicon }
 import ./memory { Needs }
 import ./offload
-import ./paragraphs { Paragraph, Paragraphs, weight_of }
+import ./paragraphs { Paragraph, Paragraphs, total_weight, weight_of }
 import ./schedule { Schedule, Screen }
 import ./splice { Splice }
 import ./underlines { Underlines }
@@ -37,7 +37,7 @@ pub type Document {
   pub readonly rechecks: Rechecks?,  // none once no paragraph is waiting in them
 }
   claim @schedule.is_waiting.size == @paragraphs.size and @underlines.all().size == @paragraphs.size
-  claim @weight == @paragraphs.all().sum(text => text.size + 64)
+  claim @weight == total_weight(@paragraphs.all())
   claim if @rechecks is some(left) { left.are_within(@schedule) }
 
 pub fn Document.new(
@@ -53,7 +53,7 @@ pub fn Document.new(
   claim every spans in result.underlines.all() { spans.is_empty() }
   claim result.unit == unit and result.credit == credit and result.version == 0
   claim result.rechecks is none
-  claim result.weight == paragraphs.all().sum(text => text.size + 64)
+  claim result.weight == total_weight(paragraphs.all())
 
   schedule = Schedule(paragraphs.size, screen)
   Document {

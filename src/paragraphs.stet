@@ -8,6 +8,9 @@ pub type Texts = List<Paragraph> where it.size <= 1 << 20
 // Roughly the bytes that it takes to keep, or to check, a paragraph. Even an empty one takes some.
 pub fn weight_of(paragraph: Str) -> Int { paragraph.size + 64 }
 
+// What README.md counts toward a connection's quota: the text, and 64 bytes for each paragraph.
+pub spec fn total_weight(texts: [Paragraph]) -> Int { texts.sum(text => text.size + 64) }
+
 // The words are counted once, since counting a whole book's would be too slow for each keystroke.
 pub data Counted { text: Paragraph, most_words: Int }
 
@@ -48,7 +51,7 @@ pub fn Paragraphs.at(self, paragraph: Size) -> read Paragraph {
 }
 
 pub fn Paragraphs.weight(self) -> Int {
-  claim result == @all().sum(text => text.size + 64)
+  claim result == total_weight(@all())
 
   @list.sum(paragraph => weight_of(paragraph.text))
 }

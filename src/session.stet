@@ -7,7 +7,7 @@ import ./findings { Finding }
 import ./lexicon { Lexicon }
 import ./memory { Needs }
 import ./offload { Canceled }
-import ./paragraphs { Paragraphs }
+import ./paragraphs { Paragraphs, total_weight }
 import ./protocol {
   CallId, Corrections, Edit, Edited, Loaded, More, PersonalWord, Opening, Query, Refusal, Reply,
   Request, Scroll, Upload,
@@ -236,7 +236,7 @@ fn Session.open(edit self, call: CallId, take opening: Opening) -> Reply? {
   }
 
   opened = offload.run(() => Document(paragraphs, unit, screen, credit.map(n => Size(n))))
-  prove opened.weight == paragraphs.all().sum(text => text.size + 64)
+  prove opened.weight == total_weight(paragraphs.all())
   @check_weight_with(call, opened)
   @check_memory_with(call, opened.needs)
   @documents[call] = opened

@@ -90,8 +90,7 @@ spec fn Session.weight_apart_from(self, call: CallId) -> Int {
 }
 
 spec fn Session.has_room_for(self, paragraphs: Paragraphs) -> Bool {
-  weight =
-    @documents.values().sum(open => open.weight) + paragraphs.all().sum(text => text.size + 64)
+  weight = @documents.values().sum(open => open.weight) + total_weight(paragraphs.all())
   @documents.size < @quotas.documents and weight <= @quotas.weight
 }
 
@@ -103,8 +102,7 @@ spec fn Session.allows_edit(self, open: Document, change: Edit) -> Bool {
 
   after = texts[..change.start] + change.paragraphs.all() + texts[change.end..]
   others = @documents.values().sum(each => each.weight) - open.weight
-  (change.screen?.end else 0) <= after.size
-    and others + after.sum(text => text.size + 64) <= @quotas.weight
+  (change.screen?.end else 0) <= after.size and others + total_weight(after) <= @quotas.weight
 }
 
 spec fn Session.can_add(self, word: Str) -> Bool {
