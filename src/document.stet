@@ -82,6 +82,11 @@ pub fn Document.is_finished(self) -> Bool {
   @schedule.next() is none and not @delays_checked()
 }
 
+// Its unchecked paragraphs count in full until the last of them is checked.
+pub fn Document.remaining_needs(self) -> Needs {
+  if @schedule.next() is none { Needs { report: @needs.report } } else { @needs }
+}
+
 pub fn Document.scroll(edit self, screen: Screen) {
   require screen.end <= @paragraphs.size
 

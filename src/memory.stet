@@ -11,14 +11,19 @@ const room_to_read = 3 * max_line_size
 pub fn busy() -> Refusal { Refusal(:busy, "the server is short of memory") }
 
 // `kept` is what will stay in use, and `passing` is what's needed for a moment, between reads.
-pub fn check(kept: Int, passing: Int = 0) fails Refusal {
-  if not config.has_memory_for_growth(kept + max(passing, room_to_read)) { fail busy() }
+pub fn has_room(kept: Int, passing: Int = 0) -> Bool {
+  config.has_memory_for_growth(kept + max(passing, room_to_read))
 }
 
 // The bytes that a document takes besides its text, if every word of it is underlined.
 pub data Needs {
   underlines: Int = 0,  // that are still to come
   report: Int = 0,      // to check its worst paragraph, or withdraw its underlines, and say so
+}
+
+// Underlines stay, so they add up. Reports are made one at a time.
+pub fn Needs.plus(self, other: Needs) -> Needs {
+  Needs { underlines: @underlines + other.underlines, report: max(@report, other.report) }
 }
 
 pub fn needs_of(paragraphs: Paragraphs, may_gain_underlines: fn(Size) -> Bool) -> Needs {

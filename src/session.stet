@@ -201,7 +201,7 @@ fn Session.load(edit self, uploaded: Upload) -> Loaded {
   // Their underlines would be out of date.
   if not @documents.is_empty() { fail Refusal(:documents_open, "close every document first") }
 
-  @check_memory(upload.memory_to_load(uploaded))
+  @check_memory_for_dictionary(uploaded)
   dictionary = offload.run(() => Frozen.of(upload.load(uploaded)))
   if edit @lexicon is some(lexicon) {
     lexicon.replace_dictionary(dictionary)
@@ -237,8 +237,8 @@ fn Session.open(edit self, call: CallId, take opening: Opening) -> Reply? {
 
   opened = offload.run(() => Document(paragraphs, unit, screen, credit.map(n => Size(n))))
   prove opened.weight == total_weight(paragraphs.all())
-  @check_weight_with(call, opened)
-  @check_memory_with(call, opened.needs)
+  @check_quota_for_document(call, opened)
+  @check_memory_for_document(call, opened)
   @documents[call] = opened
   if paragraphs.size == 0 { :checked } else { none }
 }
@@ -281,10 +281,10 @@ fn Session.change(edit self, call: CallId, change: Edit) -> Edited {
 
   next = offload.run(() => open.edited(splice, change.paragraphs, screen))
   prove @allows_edit(open, change) == (@weight_apart_from(call) + next.weight <= @quotas.weight)
-  @check_weight_with(call, next)
+  @check_quota_for_document(call, next)
 
   // A deletion only gives memory back, so a full server lets it through.
-  if splice.count > 0 { @check_memory_with(call, next.needs) }
+  if splice.count > 0 { @check_memory_for_document(call, next) }
   prove if @is_exact_but_for_rechecks() {
     @lexicon is some(lexicon) and next.is_exact_but_for_rechecks(lexicon)
   } by {
@@ -339,7 +339,7 @@ fn Session.add_word(edit self, text: Str) {
       fail Refusal(:over_quota, "there can be only {@quotas.personal_words} personal words")
     }
 
-    @check_memory()
+    @check_memory_for_word()
     edit changed = @lexicon else panic("it was just read")
     changed.add_personal(word)
   }
@@ -401,7 +401,7 @@ fn Session.remove_word(edit self, call: CallId, text: Str) {
   }
 
   removed = lexicon.with_only(word)
-  @removal = Removal { call, underlines: @room_for_rechecks(call, removed) }
+  @removal = Removal { call, underlines: @check_memory_for_removal(removed) }
   edit changed = @lexicon else panic("it was just read")
   changed.remove_personal(word)
   begin_rechecks(edit @documents, removed)
@@ -449,10 +449,5 @@ pub fn Session.holds_back(self, call: CallId, request: Request) -> Bool {
 
   // An edit mustn't take the removal's room, or be refused for room that the removal won't need.
   :change(change) = request else return false
-  if change.paragraphs.size == 0 { return false }
-  needs = memory.needs_of(change.paragraphs, _ => true)
-  not @has_memory_with(removal.call, Needs {
-    ..needs,
-    underlines: needs.underlines + removal.underlines,
-  })
+  not @has_memory_for_both(change, removal)
 }

@@ -184,3 +184,16 @@ test "an edit waits for a removal if there may not be memory for both" {
   expect session.holds_back(1, replacing(0, 0, 0, ["the"]))
   expect not session.holds_back(1, replacing(0, 0, 1, []))
 }
+
+test "the needs of the open documents leave out the underlines of those that are checked" {
+  var session = session_with(Quotas {})
+  expect session.refuses(1, :check(Opening { paragraphs: Paragraphs(["teh zork"]) })) is none
+  expect session.refuses(2, :check(Opening { paragraphs: Paragraphs(["teh"]) })) is none
+  (long, short) = (session.documents[1].needs, session.documents[2].needs)
+  expect session.needs_of_documents()
+    == Needs { underlines: long.underlines + short.underlines, report: long.report }
+  expect session.needs_of_documents(except: 1) == short
+
+  _ = session.take_turn(session.next_turn() else panic("it's unchecked"), (_, take _reply) => {})
+  expect session.needs_of_documents() == Needs { underlines: short.underlines, report: long.report }
+}
