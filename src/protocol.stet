@@ -46,10 +46,6 @@ pub fn Request.starts_call(self) -> Bool {
   }
 }
 
-// Whether it's what a writer does to a document without waiting, even while a word is being
-// removed.
-pub fn Request.may_overtake_removal(self) -> Bool { self is :change(_) | :scroll(_) | :more(_) }
-
 pub data Upload is Json {
   stems: Frozen<List<Stem>>,
   prefixes: Frozen<Rules> = Frozen.of([]),

@@ -49,6 +49,10 @@ pub fn Session.new(quotas: Quotas = Quotas {}) -> Session {
   Session { quotas }
 }
 
+pub fn Session.is_removing(self) -> Bool { @removal is not none }
+
+pub fn Session.is_open(self, call: CallId) -> Bool { @documents.has(call) }
+
 // Carries out a request, and passes its replies to `send`.
 pub fn Session.handle<E>(
   edit self,
@@ -56,7 +60,7 @@ pub fn Session.handle<E>(
   take request: Request,
   send: fn(CallId, take Reply) fails E,
 ) fails E | Canceled {
-  proved require @is_in_step() and (not @is_removing() or request.may_overtake_removal())
+  proved require @is_in_step() and (not @is_removing() or may_overtake_removal(request))
 
   claim if succeeds { @is_in_step() }
   claim @quotas == old @quotas
@@ -94,7 +98,7 @@ pub fn Session.handle<E>(
 
 fn Session.run(edit self, call: CallId, take request: Request) -> Reply? {
   proved require @is_exact_but_for_rechecks()
-    and (not @is_removing() or request.may_overtake_removal())
+    and (not @is_removing() or may_overtake_removal(request))
 
   claim if succeeds and result is :added {
     @is_exact_but_for_withdrawals()
@@ -434,20 +438,4 @@ fn begin_rechecks(edit documents: Map<CallId, Document>, removed: Lexicon) {
   }
 
   for _, edit open in documents { open.begin_rechecks(removed) }
-}
-
-pub fn Session.is_removing(self) -> Bool { @removal is not none }
-
-pub fn Session.is_open(self, call: CallId) -> Bool { @documents.has(call) }
-
-// Whether a request has to wait for `removed`.
-pub fn Session.holds_back(self, call: CallId, request: Request) -> Bool {
-  claim result or not @is_removing() or request.may_overtake_removal()
-
-  removal = @removal else return false
-  if not (request.may_overtake_removal() and @is_open(call)) { return true }
-
-  // An edit mustn't take the removal's room, or be refused for room that the removal won't need.
-  :change(change) = request else return false
-  not @has_memory_for_both(change, removal)
 }

@@ -1,10 +1,16 @@
 // Compares a session with the plain model in model_server.tests.
 import runtime
+import ./backlog
 import ./model_server { Line, Model, Regrets, Step, without_message }
 import ./model_words
 import ./paragraphs { Paragraph }
 
 type Turns = u8 where it <= 3
+
+// Whether a request has to wait for `removed`.
+fn Session.holds_back(self, call: CallId, request: Request) -> Bool {
+  @is_removing() and backlog.before_request(self, call, request).is_left_in(self)
+}
 
 fn Session.expect_step(edit self, edit model: Model, step: Step) {
   var probe = copy model

@@ -56,8 +56,9 @@ fn Session.check_memory_for_removal(self, removed: Lexicon) -> Int {
   underlines
 }
 
-// Whether an edit's new paragraphs would leave a removal all the room that it may take.
-fn Session.has_memory_for_both(self, change: Edit, removal: Removal) -> Bool {
+// Whether an edit's new paragraphs would leave any removal all the room that it may take.
+pub fn Session.leaves_room_for_removal(self, change: Edit) -> Bool {
+  removal = @removal else return true
   if change.paragraphs.size == 0 { return true }
   added = memory.needs_of(change.paragraphs, _ => true)
   @has_memory_for_more(added.plus(Needs { underlines: removal.underlines }))

@@ -81,6 +81,12 @@ pub proof fn editor_shows_the_misspellings(
 
 // ## What each request does
 
+// Whether it's what a writer does to a document without waiting, even while a word is being
+// removed.
+pub spec fn may_overtake_removal(request: Request) -> Bool {
+  request is :change(_) | :scroll(_) | :more(_)
+}
+
 spec fn Session.has_personal_word(self, word: [Char]) -> Bool {
   @lexicon is some(lexicon) and lexicon.personal.has(word)
 }

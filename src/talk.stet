@@ -3,6 +3,7 @@
 import net
 import tasks
 import server/listener
+import ./backlog { Backlog }
 import ./budget { Budget, Work }
 import ./memory
 import ./offload { Canceled }
@@ -67,15 +68,9 @@ fn Conversation.run(edit self, edit connection: listener.Connection) {
     connection.mark_idle()
     has_work = @session.next_turn() is not none
     line = connection.read_line_or(max_line_size, no_news, () => has_work) catch reason {
-      if reason is not :closed {
-        // These still let the editor hear the end of what it asked for earlier.
-        if reason is :too_long | :draining { @finish_removal(edit connection) }
-        fail reason
-      }
-
-      // The editor may have closed only its sending side, and still be listening.
-      while @session.next_turn() is not none { @run_batch(edit connection) }
-      return
+      @work_off(edit connection, backlog.before_end(reason))
+      if reason is :closed { return }
+      fail reason
     }
 
     if line is some(request) and not @answer(edit connection, request) {
@@ -95,18 +90,12 @@ fn Conversation.answer(edit self, edit connection: listener.Connection, line: [u
 
   protocol.Message { call, request } = decode(line) catch Refusal(refusal) {
     refused = offload.run(() => protocol.call_of(line))
-    if not (refused is some(on) and @session.is_open(on)) { @finish_removal(edit connection) }
+    @work_off(edit connection, backlog.before_bad_line(@session, refused))
     @outbox.send(edit connection, refused, :error(refusal))
     return refused is not none
   }
 
-  if @session.holds_back(call, request.value) { @finish_removal(edit connection) }
-
-  // When memory is short, a removal begins by reading every paragraph, so any screens go first.
-  while request.value is :remove_word(_) and @session.next_turn()?.distance == 0 {
-    @run_batch(edit connection)
-  }
-
+  @work_off(edit connection, backlog.before_request(@session, call, request.value))
   @session.handle(call, request.value, (to, take reply) => @outbox.send(edit connection, to, reply))
   true
 }
@@ -120,15 +109,17 @@ fn decode(line: [u8]) -> protocol.Message fails Refusal | Canceled {
   }
 }
 
-fn Conversation.finish_removal(edit self, edit connection: listener.Connection) {
+// ## Batches
+
+fn Conversation.work_off(edit self, edit connection: listener.Connection, backlog: Backlog) {
   proved require @session.is_in_step()
 
-  claim if succeeds { @session.is_in_step() and not @session.is_removing() }
+  claim if succeeds {
+    @session.is_in_step() and (backlog is :nothing or not @session.is_removing())
+  }
 
-  while @session.is_removing() { @run_batch(edit connection) }
+  while backlog.is_left_in(@session) { @run_batch(edit connection) }
 }
-
-// ## Batches
 
 // Takes some turns, writes their replies, and counts their time toward the limit on computing.
 fn Conversation.run_batch(
