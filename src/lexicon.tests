@@ -1,8 +1,7 @@
 import unicode
 import ./affixes { Rule }
 import ./model_words { Capitals, Encoding, Word }
-import ./protocol
-import ./samples { english }
+import ./samples { Affix, english, tiny }
 import ./upload
 
 fn Lexicon.likes(self, word: Str) -> Bool { @accepts(word.char_list()) }
@@ -22,21 +21,16 @@ test "it doesn't matter how an accent or an apostrophe is encoded" {
   expect not lexicon.likes("cafe") and not lexicon.likes("dont")
 }
 
-fn listing(word: Str) -> Lexicon {
-  stem = dictionary.Stem { word: word.char_list(), flags: [] }
-  Lexicon(Frozen.of(dictionary.Dictionary([stem], [], [])))
-}
-
 test "capitals are read in other alphabets" {
-  expect listing("İzmir").likes("İZMİR") and not listing("İzmir").likes("izmir")
-  expect listing("için").likes("İçin") and listing("için").likes("İÇİN")
-  expect listing("σεισμός").likes("ΣΕΙΣΜΌΣ") and listing("σ'το").likes("Σ'ΤΟ")
-  expect listing("ǅep").likes("ǄEP") and listing("ǆep").likes("ǅep")
+  expect tiny("İzmir").likes("İZMİR") and not tiny("İzmir").likes("izmir")
+  expect tiny("için").likes("İçin") and tiny("için").likes("İÇİN")
+  expect tiny("σεισμός").likes("ΣΕΙΣΜΌΣ") and tiny("σ'το").likes("Σ'ΤΟ")
+  expect tiny("ǅep").likes("ǄEP") and tiny("ǆep").likes("ǅep")
 }
 
 test "capitals follow no one language" {
-  expect listing("ışık").likes("Işık") and listing("kız").likes("KIZ")
-  expect listing("straße").likes("STRASSE") and listing("this").likes("THİS")
+  expect tiny("ışık").likes("Işık") and tiny("kız").likes("KIZ")
+  expect tiny("straße").likes("STRASSE") and tiny("this").likes("THİS")
 }
 
 test "every letter may be put into capitals, whatever is beside it" {
@@ -44,35 +38,27 @@ test "every letter may be put into capitals, whatever is beside it" {
     c = Char.of(u32(code)) else continue
     if unicode.upper("{c}") == "{c}" { continue }
     word = unicode.nfc("{c}X{c}x")
-    expect listing(word).likes(unicode.upper(word))
-    if unicode.title_char(c) != c { expect listing(word).likes("{unicode.title_char(c)}X{c}x") }
+    expect tiny(word).likes(unicode.upper(word))
+    if unicode.title_char(c) != c { expect tiny(word).likes("{unicode.title_char(c)}X{c}x") }
   }
 }
 
 test "a letter may gain a capital even if only its lower case has a composed form" {
-  expect listing("ǰa").likes(each("J\u{30c}a", "J\u{30c}A"))
-  expect listing("μαΐου").likes("ΜΑΪ\u{301}ΟΥ")
-}
-
-fn with_affix(word: Str, add: Str, first_letter: Str? = none) -> Lexicon {
-  stems: Frozen<List<protocol.Stem>> = Frozen.of([protocol.Stem { word, flags: "A" }])
-  rule = protocol.Rule { flag: 'A', strip: first_letter else "", add }
-  sent = if first_letter is none {
-    protocol.Upload { stems, suffixes: Frozen.of([rule]) }
-  } else {
-    protocol.Upload { stems, prefixes: Frozen.of([rule]) }
-  }
-
-  Lexicon(Frozen.of(upload.load(sent)))
+  expect tiny("ǰa").likes(each("J\u{30c}a", "J\u{30c}A"))
+  expect tiny("μαΐου").likes("ΜΑΪ\u{301}ΟΥ")
 }
 
 test "what a rule adds may compose with its stem, or change places with its accents" {
-  expect with_affix("cafe", "\u{301}").likes(each("cafe\u{301}", "café", "Cafe\u{301}", "CAFÉ"))
-  expect with_affix("가", "\u{11ab}다").likes("간다") and with_affix("lê", "\u{323}").likes("lệ")
+  accented = tiny("cafe", [Affix { at: :end, add: "\u{301}" }])
+  expect accented.likes(each("cafe\u{301}", "café", "Cafe\u{301}", "CAFÉ"))
+  expect tiny("가", [Affix { at: :end, add: "\u{11ab}다" }]).likes("간다")
+  expect tiny("lê", [Affix { at: :end, add: "\u{323}" }]).likes("lệ")
 
   // NFC puts an Arabic vowel ahead of the mark that doubles its letter.
-  expect with_affix("رب\u{651}", "\u{64e}").likes("رب\u{64e}\u{651}")
-  expect with_affix("ش\u{64e}مس", "الش\u{651}", "ش").likes("الش\u{64e}\u{651}مس")
+  vowel = Affix { at: :end, add: "\u{64e}" }
+  expect tiny("رب\u{651}", [vowel]).likes("رب\u{64e}\u{651}")
+  article = Affix { at: :start, add: "الش\u{651}", strip: "ش" }
+  expect tiny("ش\u{64e}مس", [article]).likes("الش\u{64e}\u{651}مس")
 }
 
 test "a personal word may gain capitals, but no affixes" {

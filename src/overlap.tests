@@ -1,3 +1,5 @@
+import ./samples
+
 // Whether a word gets past the test, when it's cut into three pieces at these places.
 fn passes(typo: Typo, word: [Char], first: Size, second: Size) -> Bool {
   start = typo.extend(typo.overlap(word[..first]) else return false, word[first..second])
@@ -7,12 +9,7 @@ fn passes(typo: Typo, word: [Char], first: Size, second: Size) -> Bool {
 }
 
 test "no near word is ruled out, wherever it's cut" {
-  var all: List<List<Char>> = [[]], at = 0
-  while all[at].size < 5 {
-    for c in "abc".chars { all.push(all[at] + [c]) }
-    at += 1
-  }
-
+  all = samples.short_words("abc", 5)
   for written in all {
     typo = Typo(written)
     for word in all.filter(word => similarity.edits_between(word, written, 2) is not none) {

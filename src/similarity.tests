@@ -1,3 +1,5 @@
+import ./samples
+
 // Returns the word, and all that one edit makes of it with these letters.
 fn within_one_edit(word: [Char], letters: [Char]) -> Set<List<Char>> {
   var made = Set.of([word.list()])
@@ -34,12 +36,7 @@ test "capitals change no other character's folding, and none becomes more than t
 
 test "the search agrees with making the edits, on all short words" {
   letters = "abc".char_list()
-  var all: List<List<Char>> = [[]], at = 0
-  while all[at].size < 5 {
-    for c in letters { all.push(all[at] + [c]) }
-    at += 1
-  }
-
+  all = samples.short_words("abc", 5)
   for a in all {
     once = within_one_edit(a, letters)
     twice = Set.of(once.keys().flat_map(word => within_one_edit(word, letters).keys()))

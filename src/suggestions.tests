@@ -2,13 +2,17 @@ import unicode
 import ./affixes { Rule }
 import ./dictionary { Stem }
 import ./model_words { Capitals, Encoding, Word }
-import ./samples { english }
+import ./samples { Affix, End, english, tiny }
 import ./upload
+
+fn offers(lexicon: Lexicon, word: Str, limit: Size = 5) -> List<Text> {
+  corrections(lexicon, word.char_list(), limit).map(offer => Text.from_chars(offer))
+}
 
 fn suggest(word: Str, limit: Size = 5) -> List<Text> {
   var lexicon = Lexicon(english())
   for personal in ["zork", "McFly"] { lexicon.add_personal(personal.char_list()) }
-  corrections(lexicon, word.char_list(), limit).map(offer => Text.from_chars(offer))
+  offers(lexicon, word, limit)
 }
 
 test "swapped and doubled letters rank ahead of other single edits" {
@@ -28,22 +32,8 @@ test "corrections include built forms and personal words" {
 }
 
 test "a form is found even if its rule strips most of the stem" {
-  rule = Rule {
-    flag: 'X',
-    strip: "good".char_list(),
-    add: "best".char_list(),
-    condition: [],
-    combines: true,
-  }
-
-  stems = [Stem { word: "good".char_list(), flags: ['X'] }]
-  built = if each(true, false) {
-    dictionary.Dictionary(stems, [rule], [])
-  } else {
-    dictionary.Dictionary(stems, [], [rule])
-  }
-
-  expect corrections(Lexicon(Frozen.of(built)), "bset".char_list(), 5) == ["best".char_list()]
+  lexicon = tiny("good", [Affix { at: each(End.all), add: "best", strip: "good" }])
+  expect offers(lexicon, "bset") == ["best"]
 }
 
 test "corrections keep the writer's capitals, and add those that are missing" {
@@ -52,15 +42,9 @@ test "corrections keep the writer's capitals, and add those that are missing" {
   expect suggest("MCFLI") == ["MCFLY"] and suggest("MCFLY") == []
 }
 
-fn suggest_from(listed: Str, word: Str) -> List<Text> {
-  stem = Stem { word: writing.normalize(listed.char_list()), flags: [] }
-  lexicon = Lexicon(Frozen.of(dictionary.Dictionary([stem], [], [])))
-  corrections(lexicon, word.char_list(), 5).map(offer => Text.from_chars(offer))
-}
-
 test "a final sigma in capitals isn't an edit" {
-  expect suggest_from("σεισμός", "σισμος") == ["σεισμός"]
-  expect suggest_from("σεισμός", "ΣΙΣΜΟΣ") == ["ΣΕΙΣΜΌΣ"]
+  expect offers(tiny("σεισμός"), "σισμος") == ["σεισμός"]
+  expect offers(tiny("σεισμός"), "ΣΙΣΜΟΣ") == ["ΣΕΙΣΜΌΣ"]
 }
 
 test "no two characters that differ only in case are an edit apart" {
@@ -68,7 +52,7 @@ test "no two characters that differ only in case are an edit apart" {
     chars = pair.map(code => Char.of(u32(code)) else panic("it's a character"))
     [one, other] = chars.map(c => "x{c}x{c}x{c}") else panic("it's a pair")
     if not words.is_word(one.char_list()) or unicode.nfc(one) == unicode.nfc(other) { continue }
-    expect suggest_from(one, other) == [unicode.nfc(one)]
+    expect offers(tiny(one), other) == [unicode.nfc(one)]
   }
 }
 
@@ -79,12 +63,12 @@ test "one slip in capitals is corrected, whichever letter the word has" {
     if unicode.upper("{c}") == "{c}" or not words.is_word(['x', c]) { continue }
     for listed in ["x{c}x{c}x{c}x", "x{c}\u{307}x{c}\u{308}x{c}\u{301}x"] {
       capitals = unicode.nfc(unicode.upper(unicode.nfd(listed)))
-      expect suggest_from(listed, "{capitals}Q") == [capitals]
+      expect offers(tiny(listed), "{capitals}Q") == [capitals]
     }
 
     capitalized = Text.from_chars(writing.with_casing([c, 'x', 'x'], :capitalized))
     if writing.casing_of(capitalized.char_list()) is :capitalized {
-      expect suggest_from("{c}xx", "{capitalized}qq") == [capitalized]
+      expect offers(tiny("{c}xx"), "{capitalized}qq") == [capitalized]
     }
   }
 }
@@ -107,8 +91,7 @@ test "the corrections are the model's, in its order and with its capitals" (
   known.add(personal.text())
   typo = capitals.apply(word.text())
   for limit in [few + 1, 1000] {
-    offered = corrections(lexicon, encoding.apply(typo).char_list(), limit)
-    expect offered.map(offer => Text.from_chars(offer))
+    expect offers(lexicon, encoding.apply(typo), limit)
       == model_words.corrections(known, typo).first_items(limit)
   }
 }

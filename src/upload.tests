@@ -1,20 +1,11 @@
 // What a condition means, from the text that's sent to the words that are built.
 import unicode
-
-type End = start | end
-
-fn one_rule(stem: Str, end: End, condition: Str) -> Upload {
-  stems: Frozen<List<protocol.Stem>> = Frozen.of([protocol.Stem { word: stem, flags: "A" }])
-  rule = protocol.Rule { flag: 'A', add: "0", condition }
-  match end {
-    :start => Upload { stems, prefixes: Frozen.of([rule]) }
-    :end => Upload { stems, suffixes: Frozen.of([rule]) }
-  }
-}
+import ./samples { Affix, End, tiny_upload }
 
 // Whether a stem meets a condition, or none if the dictionary is refused.
 fn meets(stem: Str, end: End, condition: Str) -> Bool? {
-  dictionary = load(one_rule(stem, end, condition)) catch Refusal(_) { return none }
+  sent = tiny_upload([stem], [Affix { at: end, add: "0", condition }])
+  dictionary = load(sent) catch Refusal(_) { return none }
   dictionary.has(normalize(if end is :start { "0{stem}" } else { "{stem}0" }))
 }
 
@@ -76,7 +67,7 @@ test "a letter is one character though a vowel point comes between its parts" {
 test "a prefix's condition sees a letter that the suffix completes" {
   (first, rest, whole) = each(("\u{91c}", "\u{93c}", "\u{95b}"), ("e", "\u{301}", "\u{e9}"))
   condition = each(first, whole)
-  sent = one_rule(first, :start, condition)
-  suffixes: Frozen<protocol.Rules> = Frozen.of([protocol.Rule { flag: 'A', add: rest }])
-  expect load(Upload { ..sent, suffixes }).has("0{first}{rest}".char_list()) == (condition == whole)
+  affixes = [Affix { at: :start, add: "0", condition }, Affix { at: :end, add: rest }]
+  dictionary = load(tiny_upload([first], affixes))
+  expect dictionary.has("0{first}{rest}".char_list()) == (condition == whole)
 }

@@ -1,3 +1,5 @@
+import ./samples
+
 fn split(text: Str) -> List<Text> {
   chars = text.char_list()
   find(chars).map(span => Text.from_chars(chars[span.start..span.end]))
@@ -22,13 +24,7 @@ test "accents and soft hyphens stay in their word, and emoji stay out" {
 }
 
 test "a text has the words that it would have without its soft hyphens" {
-  var texts: List<List<Char>> = [[]], next = 0
-  while texts[next].size < 6 {
-    for c in "a1 '\u{200c}\u{ad}".chars { texts.push(texts[next] + [c]) }
-    next += 1
-  }
-
-  for text in texts {
+  for text in samples.short_words("a1 '\u{200c}\u{ad}", 6) {
     places = List.filled_by(text.size, at => u32(at)).filter(at => text[at] != '\u{ad}')
     visible = find(places.map(at => text[at]))
     expect find(text)
