@@ -1,5 +1,8 @@
+// Reads a pattern as an upload does.
+fn read_pattern(pattern: Str) -> Condition? { parse(try plain_form(pattern.char_list())) }
+
 fn starts(word: Str, pattern: Str) -> Bool {
-  matches(parse(pattern.char_list()) else panic("bad pattern"), word.char_list(), 0)
+  matches_start(read_pattern(pattern) else panic("bad pattern"), word.char_list())
 }
 
 test "a condition has characters, sets, negated sets and wildcards" {
@@ -16,7 +19,10 @@ test "inside brackets, only a leading ^ is special" {
 }
 
 test "brackets have to pair up" {
-  expect parse(each("[", "[^", "[ab", "a]", "[a]]").char_list()) is none
+  expect read_pattern(each("[", "[^", "[ab", "a]", "[a]]")) is none
 }
 
-test "no pattern panics" (pattern: Text) { _ = parse(pattern.char_list()) }
+test "no pattern panics" (pattern: Text) {
+  _ = parse(pattern.char_list())
+  _ = read_pattern(pattern)
+}
