@@ -12,6 +12,11 @@ import ./lines { Range, add_word, added, check, dictionary, loaded }
 pub const english = samples.english_json.replace("\n", "")
 pub const the_and_cat = `"stems":[{"word":"the"},{"word":"cat"}]`
 
+// Words with capitals in odd places.
+pub const names = `"stems":[{"word":"O'Brien"},{"word":"PhD"},{"word":"iPhone"},{"word":"straße"},`
+  + `{"word":"McDonald","flags":"M"},{"word":"NATO","flags":"M"}],`
+  + `"suffixes":[{"flag":"M","add":"'s"}]`
+
 // The fields of a dictionary in which every stem allows every affix.
 pub fn tiny(stems: [Text], affixes: [Affix] = []) -> Text {
   object = json.encode(samples.tiny_upload(stems, affixes))
