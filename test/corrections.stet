@@ -1,6 +1,5 @@
 // Asks the built server for corrections, with rules that build billions of words.
 import net
-import settings
 import tasks
 import ./harness { Editor, check, paragraphs, with_server }
 
@@ -29,7 +28,7 @@ fn reply_within(edit editor: Editor, limit: Duration) -> Text {
 }
 
 fn suggest(edit editor: Editor, word: Str) -> Text {
-  editor.send("suggest", 2, "\"word\":\"{word}\"")
+  editor.send_word("suggest", 2, word)
   reply_within(edit editor, 2s)
 }
 
@@ -94,9 +93,8 @@ fn slow_dictionary() -> Text {
 // Each of `count` requests is refused in its turn, and the document outlasts them.
 fn try_giving_up(port: net.Port, dictionary: Str, word: Str, count: Size, limit: Duration) {
   var editor = Editor(port, dictionary)
-  editor.send("check", 1, paragraphs("", 1))
-  _ = editor.read_until("checked")
-  for _ in 0..count { editor.send("suggest", 2, "\"word\":\"{word}\"") }
+  _ = editor.open(1, paragraphs("", 1))
+  for _ in 0..count { editor.send_word("suggest", 2, word) }
   for _ in 0..count {
     started = Clock.monotonic()
     reply = reply_within(edit editor, limit + 2s)
@@ -109,15 +107,14 @@ fn try_giving_up(port: net.Port, dictionary: Str, word: Str, count: Size, limit:
 }
 
 fn main() {
-  port = settings.port("PORT") else panic("PORT isn't set")
-  with_server(port, [], [], () => {
+  with_server(port => {
     try_many_endings(port)
     try_other_shapes(port)
     try_giving_up(port, endless_dictionary(), "a", 1, 10s)
   })
 
   // The limit on computing mustn't end the connection first, however many requests are waiting.
-  with_server(port, ["--compute-limit", "1s"], [], () => {
+  with_server(compute_limit: 1s, port => {
     try_giving_up(port, endless_dictionary(), "a", 5, 500ms)
     try_giving_up(port, slow_dictionary(), "A", 5, 500ms)
   })

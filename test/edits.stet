@@ -1,16 +1,13 @@
 // Edits documents on the built server, for the time and the memory that it takes.
-import exec
 import net
-import settings
-import ./harness { Editor, cats, check, paragraphs, with_server }
+import ./harness { Editor, cats, check, least_memory, paragraphs, with_server }
 
 // An editor with one document, on call 1.
 type Typist { editor: Editor, version: Int = 0 }
 
 fn Typist.new(port: net.Port, document: Str) -> Typist {
   var editor = Editor(port, cats)
-  editor.send("check", 1, document)
-  _ = editor.read_until("checked")
+  _ = editor.open(1, document)
   Typist { editor }
 }
 
@@ -89,16 +86,14 @@ fn try_filling_memory(port: net.Port, text: Str, step: Size) {
   _ = typist.editor.read_until("checked")
   typist.replace(0, 0, paragraphs(text, step))
   _ = typist.editor.read_until("checked")
-  typist.editor.send("add_word", 2, `"word":"dog"`)
-  check(typist.editor.read().contains("\"paragraph\":{step},"), "the first underline is kept")
+  withdrawal = typist.editor.ask("add_word", 2, "dog")
+  check(withdrawal.contains("\"paragraph\":{step},"), "the first underline is kept")
 }
 
 fn main() {
-  port = settings.port("PORT") else panic("PORT isn't set")
-  small_memory = [exec.EnvVar { name: "STET_MEMORY", value: "256M" }]
-  with_server(port, [], small_memory, () => try_typing_all_day(port))
-  with_server(port, [], small_memory, () => try_filling_memory(port, "x ".repeat(500), 4000))
-  with_server(port, [], [], () => {
+  with_server(memory: least_memory, port => try_typing_all_day(port))
+  with_server(memory: least_memory, port => try_filling_memory(port, "x ".repeat(500), 4000))
+  with_server(port => {
     try_typing_in_a_book(port)
     try_largest_document(port)
   })

@@ -1,9 +1,7 @@
 // Makes the costliest request of each kind, one at a time, while a server fills up. Each has to be
 // carried out or refused as busy, and no editor may lose a document.
-import exec
 import net
-import settings
-import ./harness { Editor, cats, check, paragraphs, with_server }
+import ./harness { Editor, cats, check, least_memory, paragraphs, with_server }
 
 // An editor, and the calls of its open documents.
 type Writer { editor: Editor, calls: List<Int> = [] }
@@ -14,7 +12,7 @@ fn Writer.open(edit self, document: Str) -> Int? {
 
   // Without credit, an open document has no reply. So a later request shows that it has got none.
   @editor.send("check", call, document + `,"credit":0`)
-  @editor.send("suggest", 1, `"word":"zzzzzz"`)
+  @editor.send_word("suggest", 1, "zzzzzz")
   if @editor.read_unless_busy(call, "corrections") is none {
     _ = @editor.read_until("corrections")
     return none
@@ -79,11 +77,11 @@ fn try_filling(port: net.Port, paragraph: Str, most: Size) {
   writers[2].fill(paragraph, most)
   check(writers[2].calls.size >= 2, "only {writers[2].calls.size} documents fit")
   try_costly_requests(edit writers[1])
-  asker.send("suggest", 1, `"word":"a"`)
+  asker.send_word("suggest", 1, "a")
   _ = asker.read_until("corrections")
-  writers[0].editor.send("add_word", 1, `"word":"x"`)
+  writers[0].editor.send_word("add_word", 1, "x")
   if writers[0].editor.read_unless_busy(1, "added") is not none {
-    writers[0].editor.send("remove_word", 1, `"word":"x"`)
+    writers[0].editor.send_word("remove_word", 1, "x")
     _ = writers[0].editor.read_unless_busy(1, "removed")
   }
 
@@ -111,12 +109,9 @@ fn try_many_full_editors(port: net.Port) {
 }
 
 fn main() {
-  port = settings.port("PORT") else panic("PORT isn't set")
-  small_memory = [exec.EnvVar { name: "STET_MEMORY", value: "256M" }]
   for (paragraph, most) in [("x ".repeat(500), 8000), ("x ".repeat(16), 100_000)] {
-    with_server(port, [], small_memory, () => try_filling(port, paragraph, most))
+    with_server(memory: least_memory, port => try_filling(port, paragraph, most))
   }
 
-  more_memory = [exec.EnvVar { name: "STET_MEMORY", value: "1G" }]
-  with_server(port, [], more_memory, () => try_many_full_editors(port))
+  with_server(memory: "1G", port => try_many_full_editors(port))
 }

@@ -3,8 +3,11 @@ import error
 import exec
 import json
 import net
+import settings
 import streams
 import unix
+
+pub const added = `{"type":"added","call":0}`
 
 pub type Editor { pub socket: net.Conn, lines: streams.LineReader }
 
@@ -21,6 +24,34 @@ pub fn Editor.new(port: net.Port, dictionary: Str) -> Editor {
 
 pub fn Editor.send(self, kind: Str, call: Int, fields: Str) {
   @socket.add("\{\"type\":\"{kind}\",\"call\":{call},{fields}}\n")
+}
+
+pub fn Editor.send_word(self, kind: Str, call: Int, word: Str) {
+  @send(kind, call, "\"word\":\"{word}\"")
+}
+
+// Sends a request about a word, and returns its first reply.
+pub fn Editor.ask(edit self, kind: Str, call: Int, word: Str) -> Text {
+  @send_word(kind, call, word)
+  @read()
+}
+
+// Adds `count` personal words, from "w0" on, without waiting for each.
+pub fn Editor.add_numbered_words(edit self, count: Size) {
+  for n in 0..count { @send_word("add_word", 0, "w{n}") }
+  for _ in 0..count { check(@read() == added, "a personal word") }
+}
+
+// Opens a document, and returns how many findings arrive before `checked`.
+pub fn Editor.open(edit self, call: Int, document: Str) -> Int {
+  @send("check", call, document)
+  @read_until("checked")
+}
+
+// The same, but returns none if it's refused as busy.
+pub fn Editor.open_unless_busy(edit self, call: Int, document: Str) -> Int? {
+  @send("check", call, document)
+  @read_unless_busy(call, "checked")
 }
 
 pub fn Editor.read(edit self) -> Text {
@@ -80,9 +111,22 @@ pub fn check(is_right: Bool, what: Str) {
 
 pub const cats = `"stems":[{"word":"cat","flags":"S"}],"suffixes":[{"flag":"S","add":"s"}]`
 
-pub fn with_server<E>(port: net.Port, flags: [Text], variables: [exec.EnvVar], work: fn() fails E) {
+// The least that README.md says to give a server.
+pub const least_memory: Setting = "256M"
+
+// Runs `work` beside a new server, whose path is in PROGRAM, on the free port that's in PORT.
+pub fn with_server<E>(
+  memory: Setting? = none,
+  compute_limit: Duration? = none,
+  work: fn(net.Port) fails E,
+) {
   program = Env.get("PROGRAM") else panic("PROGRAM isn't set")
-  command = exec.any_program(program, ["--listen", "127.0.0.1:{port}"] + flags)
+  port = settings.port("PORT") else panic("PORT isn't set")
+  var flags: List<Text> = ["--listen", "127.0.0.1:{port}"], variables = List<exec.EnvVar>()
+  if compute_limit is some(limit) { flags += ["--compute-limit", "{limit}"] }
+  if memory is some(value) { variables.push(exec.EnvVar { name: "STET_MEMORY", value }) }
+
+  command = exec.any_program(program, flags)
   :started(server) = exec.start(command, exec.Start {
     output: :pipe,
     error: :inherit,
@@ -91,7 +135,7 @@ pub fn with_server<E>(port: net.Port, flags: [Text], variables: [exec.EnvVar], w
 
   if Exec.stream(server, :output)?.next() is none { panic("the server didn't start") }
 
-  work()
+  work(port)
 
   // On Windows, :term is a kill.
   stopped = exec.stop(server, :term, 10s)

@@ -1,8 +1,6 @@
 // Opens long documents one at a time, until the built server has no memory for more.
-import exec
 import net
-import settings
-import ./harness { Editor, check, paragraphs, with_server }
+import ./harness { Editor, check, least_memory, paragraphs, with_server }
 
 const paragraph_count = 14_000
 
@@ -10,8 +8,7 @@ fn try_four_documents(port: net.Port, word: Str, count: Size) {
   var editor = Editor(port, `"stems":[{"word":"cat"}]`), checked = List<Int>()
   document = paragraphs("{word} ".repeat(count), paragraph_count)
   for call in 1..=4 {
-    editor.send("check", call, document)
-    findings = editor.read_unless_busy(call, "checked") else continue
+    findings = editor.open_unless_busy(call, document) else continue
     check(findings == paragraph_count * count, "the findings of call {call}")
     checked.push(call)
   }
@@ -21,9 +18,6 @@ fn try_four_documents(port: net.Port, word: Str, count: Size) {
 }
 
 fn main() {
-  port = settings.port("PORT") else panic("PORT isn't set")
-  small = [exec.EnvVar { name: "STET_MEMORY", value: "256M" }]
-  larger = [exec.EnvVar { name: "STET_MEMORY", value: "512M" }]
-  with_server(port, [], small, () => try_four_documents(port, "dog", 250))
-  with_server(port, [], larger, () => try_four_documents(port, "x", 500))
+  with_server(memory: least_memory, port => try_four_documents(port, "dog", 250))
+  with_server(memory: "512M", port => try_four_documents(port, "x", 500))
 }

@@ -1,25 +1,17 @@
 // Tries the built server with little memory, which it has to answer with `busy`.
-import exec
 import net
-import settings
-import ./harness { Editor, cats, check, paragraphs, with_server }
-
-// Checks a document, and returns false if the server says that it's busy.
-fn has_room_for(edit editor: Editor, call: Int, document: Str) -> Bool {
-  editor.send("check", call, document)
-  editor.read_unless_busy(call, "checked") is not none
-}
+import ./harness { Editor, cats, check, least_memory, paragraphs, with_server }
 
 // Four editors keep within their quotas, but together they ask for more memory than there is.
 fn try_filling_memory(port: net.Port, document: Str) {
   var editors = List.filled_by(4, _ => Editor(port, cats)), opened = 0
-  while has_room_for(edit editors[opened % 4], opened, document) { opened += 1 }
+  while editors[opened % 4].open_unless_busy(opened, document) is not none { opened += 1 }
   check(opened >= 6, "only {opened} documents fit")
 
   // Nobody has lost a document, and closing them makes room.
   for call in 0..opened { editors[call % 4].close(call) }
 
-  check(has_room_for(edit editors[0], 1, document), "room after documents are closed")
+  check(editors[0].open_unless_busy(1, document) is not none, "room after documents are closed")
 }
 
 // Uploads ever larger dictionaries, until one is refused.
@@ -34,8 +26,8 @@ fn try_growing_dictionary(port: net.Port, dictionary: fn(Size) -> Text) {
   }
 
   check(size > 10_000, "a dictionary of only {size} was refused")
-  editor.send("suggest", 1, `"word":"a"`)
-  check(editor.read().contains(`"corrections"`), "corrections after a dictionary is refused")
+  answer = editor.ask("suggest", 1, "a")
+  check(answer.contains(`"corrections"`), "corrections after a dictionary is refused")
 }
 
 fn stems(count: Size, length: Size) -> Text {
@@ -57,17 +49,15 @@ fn try_too_many_editors(port: net.Port) {
   late.send("dictionary", 0, cats)
   check(late.read().starts_with(`{"type":"error","code":"busy"`), "an editor that doesn't fit")
   for edit editor in editors {
-    check(has_room_for(edit editor, 1, paragraphs("dog", 1)), "one that did")
+    check(editor.open_unless_busy(1, paragraphs("dog", 1)) is not none, "one that did")
   }
 }
 
 fn main() {
-  port = settings.port("PORT") else panic("PORT isn't set")
-  small_memory = [exec.EnvVar { name: "STET_MEMORY", value: "256M" }]
-  with_server(port, [], small_memory, () => try_too_many_editors(port))
-  with_server(port, [], small_memory, () => try_growing_dictionary(port, size => stems(size, 6)))
-  with_server(port, [], small_memory, () => try_growing_dictionary(port, size => stems(size, 255)))
-  with_server(port, [], small_memory, () => try_growing_dictionary(port, rules))
+  with_server(memory: least_memory, port => try_too_many_editors(port))
+  with_server(memory: least_memory, port => try_growing_dictionary(port, size => stems(size, 6)))
+  with_server(memory: least_memory, port => try_growing_dictionary(port, size => stems(size, 255)))
+  with_server(memory: least_memory, port => try_growing_dictionary(port, rules))
 
   // The memory may go on text, on a few long lines, on underlines, or on tiny paragraphs.
   text = "cats".pad_end(1000)
@@ -77,6 +67,6 @@ fn main() {
     paragraphs("x ".repeat(500), 500),
     paragraphs("x", 50_000),
   ] {
-    with_server(port, [], small_memory, () => try_filling_memory(port, document))
+    with_server(memory: least_memory, port => try_filling_memory(port, document))
   }
 }

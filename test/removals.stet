@@ -1,31 +1,21 @@
 // Removes personal words on the built server, at its limits.
-import exec
 import json
 import net
-import settings
 import tasks
-import ./harness { Editor, cats, check, paragraphs, with_server }
+import ./harness { Editor, added, cats, check, least_memory, paragraphs, with_server }
 
-// Sends a request about a word, and returns its first reply.
-fn ask(edit editor: Editor, kind: Str, word: Str) -> Text {
-  editor.send(kind, 0, "\"word\":\"{word}\"")
-  editor.read()
-}
-
-const added = `{"type":"added","call":0}`
 const removed = `{"type":"removed","call":0}`
 
 fn try_most_words(port: net.Port) {
   var editor = Editor(port, `"stems":[{"word":"the"},{"word":"cat"}]`)
-  for n in 0..100_000 { editor.send("add_word", 0, "\"word\":\"w{n}\"") }
-  for _ in 0..100_000 { _ = editor.read_until("added") }
-  check(ask(edit editor, "add_word", "Zork").contains("over_quota"), "a word over the quota")
-  check(ask(edit editor, "remove_word", "w7") == removed, "a removal at the quota")
-  check(ask(edit editor, "add_word", "Zork") == added, "a word in place of a removed one")
-  check(ask(edit editor, "add_word", "w7").contains("over_quota"), "the removed word, with no room")
+  editor.add_numbered_words(100_000)
+  check(editor.ask("add_word", 0, "Zork").contains("over_quota"), "a word over the quota")
+  check(editor.ask("remove_word", 0, "w7") == removed, "a removal at the quota")
+  check(editor.ask("add_word", 0, "Zork") == added, "a word in place of a removed one")
+  check(editor.ask("add_word", 0, "w7").contains("over_quota"), "the removed word, with no room")
 
   // This would take hours if each removal looked at all the other words.
-  for n in 8..100_000 { editor.send("remove_word", 0, "\"word\":\"w{n}\"") }
+  for n in 8..100_000 { editor.send_word("remove_word", 0, "w{n}") }
   for _ in 8..100_000 { check(editor.read() == removed, "one of many removals") }
 }
 
@@ -33,16 +23,13 @@ fn try_most_words(port: net.Port) {
 // them all back. The removal has to be busy until enough are closed, and lose none of the others.
 fn try_filling_memory(port: net.Port, words: Size, count: Size) {
   var editor = Editor(port, cats), open = 0
-  check(ask(edit editor, "add_word", "x") == added, "a personal word")
-  while open < 12 {
-    editor.send("check", open + 1, paragraphs("x ".repeat(words), count))
-    if editor.read_unless_busy(open + 1, "checked") is none { break }
-    open += 1
-  }
+  check(editor.ask("add_word", 0, "x") == added, "a personal word")
+  document = paragraphs("x ".repeat(words), count)
+  while open < 12 and editor.open_unless_busy(open + 1, document) is not none { open += 1 }
 
   opened = open
   loop {
-    editor.send("remove_word", 0, `"word":"x"`)
+    editor.send_word("remove_word", 0, "x")
     if editor.read_unless_busy(0, "removed") is some(findings) {
       check(findings == open * count * words, "the underlines that come back")
       break
@@ -66,19 +53,13 @@ fn zork_in(call: Int, paragraph: Int) -> Text {
 // The waits are compared with the whole removal's, and not with the clock, since machines differ.
 fn try_typing_during_removal(port: net.Port) {
   var editor = Editor(port, `"stems":[{"word":"the"},{"word":"cat"}]`)
-  check(ask(edit editor, "add_word", "Zork") == added, "a personal word")
+  check(editor.ask("add_word", 0, "Zork") == added, "a personal word")
   texts = List.filled_by(3000, n => "the cat ".repeat(42) + if n % 500 == 0 { "Zork" } else { "" })
-  for call in 1..=20 {
-    editor.send(
-      "check",
-      call,
-      `"screen":{"start":1500,"end":1510},"paragraphs":` + json.encode(texts),
-    )
-    _ = editor.read_until("checked")
-  }
+  document = `"screen":{"start":1500,"end":1510},"paragraphs":` + json.encode(texts)
+  for call in 1..=20 { _ = editor.open(call, document) }
 
   started = Clock.monotonic()
-  editor.send("remove_word", 0, `"word":"Zork"`)
+  editor.send_word("remove_word", 0, "Zork")
   for call in 1..=20 {
     check(editor.read() == zork_in(call, 1500), "a screen's underline")
   }
@@ -117,11 +98,10 @@ fn try_typing_during_removal(port: net.Port) {
 // The removal is finished, and the last line is ignored since it has no newline.
 fn try_half_close_during_removal(port: net.Port) {
   var editor = Editor(port, `"stems":[{"word":"the"},{"word":"cat"}]`)
-  check(ask(edit editor, "add_word", "Zork") == added, "a personal word")
-  editor.send("check", 1, paragraphs("Zork", 3) + `,"screen":{"start":1,"end":2}`)
-  _ = editor.read_until("checked")
+  check(editor.ask("add_word", 0, "Zork") == added, "a personal word")
+  _ = editor.open(1, paragraphs("Zork", 3) + `,"screen":{"start":1,"end":2}`)
 
-  editor.send("remove_word", 2, `"word":"Zork"`)
+  editor.send_word("remove_word", 2, "Zork")
   editor.socket.add(`{"type":"close","call":1}`)
   Net.shutdown(editor.socket)
   underlines = [1, 2, 0].map(paragraph => report(1, paragraph, `{"start":0,"end":4,"word":"Zork"}`))
@@ -132,28 +112,22 @@ fn try_half_close_during_removal(port: net.Port) {
 // Each removal is well within the limit on computing, and together they're far over it.
 fn try_run_of_removals(port: net.Port) {
   var editor = Editor(port, cats)
-  for n in 0..200 {
-    check(ask(edit editor, "add_word", "w{n}") == added, "a personal word")
-  }
-
-  editor.send("check", 1, paragraphs("cats ".repeat(66), 3000))
-  _ = editor.read_until("checked")
-  for n in 0..200 { editor.send("remove_word", 0, "\"word\":\"w{n}\"") }
+  editor.add_numbered_words(200)
+  _ = editor.open(1, paragraphs("cats ".repeat(66), 3000))
+  for n in 0..200 { editor.send_word("remove_word", 0, "w{n}") }
   for _ in 0..200 { check(editor.read() == removed, "one of a run of removals") }
 }
 
 fn main() {
-  port = settings.port("PORT") else panic("PORT isn't set")
-  with_server(port, [], [], () => {
+  with_server(port => {
     try_typing_during_removal(port)
     try_half_close_during_removal(port)
     try_most_words(port)
   })
 
-  with_server(port, ["--compute-limit", "1s"], [], () => try_run_of_removals(port))
+  with_server(compute_limit: 1s, port => try_run_of_removals(port))
 
-  small_memory = [exec.EnvVar { name: "STET_MEMORY", value: "256M" }]
   for (words, count) in [(500, 3000), (16, 50_000)] {
-    with_server(port, [], small_memory, () => try_filling_memory(port, words, count))
+    with_server(memory: least_memory, port => try_filling_memory(port, words, count))
   }
 }

@@ -1,8 +1,7 @@
 // Tries the built server, for what a simulation can't show: real sockets, the largest messages, and
-// work that takes time. It's given the program's path in PROGRAM, and a free port in PORT.
+// work that takes time.
 import json
 import net
-import settings
 import tasks
 import ./harness { Editor, cats, check, paragraphs, with_server }
 
@@ -12,8 +11,8 @@ fn try_largest_dictionary(port: net.Port) {
   stems =
     List.filled_by(max_line_size / 32 - 4, n => "\{\"word\":\"w{n.zero_pad(7)}\",\"flags\":\"S\"}")
   var editor = Editor(port, `"suffixes":[{"flag":"S","add":"s"}],"stems":[` + stems.join(",") + "]")
-  editor.send("check", 1, paragraphs("w0000000 w0500000s w0500000x", 1))
-  check(editor.read_until("checked") == 1, "findings with the largest dictionary")
+  findings = editor.open(1, paragraphs("w0000000 w0500000s w0500000x", 1))
+  check(findings == 1, "findings with the largest dictionary")
   editor.send("suggest", 2, `"word":"0w500000s","limit":1`)
   check(editor.read().contains(`["w0500000s"]`), "a correction from the largest dictionary")
 }
@@ -27,9 +26,9 @@ fn try_largest_documents(port: net.Port) {
   for _ in 1..=4 { findings += editor.read_until("checked") }
   check(findings == 4 * 15_750, "findings in the largest documents")
 
-  editor.send("add_word", 5, `"word":"dogs"`)
+  editor.send_word("add_word", 5, "dogs")
   check(editor.read_until("added") == findings, "withdrawals from the largest documents")
-  editor.send("remove_word", 5, `"word":"dogs"`)
+  editor.send_word("remove_word", 5, "dogs")
   check(editor.read_until("removed") == findings, "underlines back in the largest documents")
   editor.send("check", 5, document)
   check(editor.read().contains("over_quota"), "a document over the quota")
@@ -38,9 +37,9 @@ fn try_largest_documents(port: net.Port) {
 // The claims take these limits from the code, so only this says that they're README.md's.
 fn try_most_documents_and_words(port: net.Port) {
   var editor = Editor(port, cats)
-  for n in 0..=100_000 { editor.send("add_word", 1, "\"word\":\"w{n}\"") }
-  for _ in 0..100_000 { _ = editor.read_until("added") }
-  check(editor.read().contains("over_quota"), "a personal word over the quota")
+  editor.add_numbered_words(100_000)
+  reply = editor.ask("add_word", 1, "w100000")
+  check(reply.contains("over_quota"), "a personal word over the quota")
 
   for call in 0..=1000 { editor.send("check", call, paragraphs("", 0)) }
   for _ in 0..1000 { _ = editor.read_until("checked") }
@@ -49,10 +48,10 @@ fn try_most_documents_and_words(port: net.Port) {
 
 fn try_largest_paragraph(port: net.Port) {
   var editor = Editor(port, cats)
-  editor.send("check", 1, paragraphs("x ".repeat(1 << 19), 1))
-  check(editor.read_until("checked") == 1 << 19, "findings in the largest paragraph")
-  editor.send("check", 3, paragraphs("cat" + "\u{ad}".repeat((1 << 19) - 2) + "s", 1))
-  check(editor.read_until("checked") == 0, "findings in a word with the most soft hyphens")
+  densest = paragraphs("x ".repeat(1 << 19), 1)
+  check(editor.open(1, densest) == 1 << 19, "findings in the largest paragraph")
+  hyphenated = paragraphs("cat" + "\u{ad}".repeat((1 << 19) - 2) + "s", 1)
+  check(editor.open(3, hyphenated) == 0, "findings in a word with the most soft hyphens")
   editor.send("check", 2, paragraphs("x".repeat((1 << 20) + 1), 1))
   check(editor.read().contains("bad_request"), "a paragraph over the limit")
   editor.socket.add(" ".repeat(max_line_size + 1) + "\n")
@@ -140,8 +139,7 @@ fn try_computing_for_too_long(port: net.Port) {
     check(Clock.monotonic() - started >= compute_limit / 2, "a slow check is dropped too soon")
   }
 
-  other.send("check", 1, paragraphs("cats dog", 1))
-  check(other.read_until("checked") == 1, "findings after another editor was dropped")
+  check(other.open(1, paragraphs("cats dog", 1)) == 1, "findings after another editor was dropped")
 }
 
 // The paragraph below the screen is never finished, so findings that wait for it are lost.
@@ -162,17 +160,14 @@ fn try_computing_with_pauses(port: net.Port) {
   while spent < compute_limit * 3 {
     _ = tasks.sleep(2ms)
     started = Clock.monotonic()
-    editor.send("check", 1, paragraphs("dog", 1))
-    check(editor.read_until("checked") == 1, "findings between pauses")
+    check(editor.open(1, paragraphs("dog", 1)) == 1, "findings between pauses")
     spent += Clock.monotonic() - started
-    editor.socket.add(`{"type":"close","call":1}` + "\n")
-    _ = editor.read_until("closed")
+    editor.close(1)
   }
 }
 
 fn main() {
-  port = settings.port("PORT") else panic("PORT isn't set")
-  with_server(port, [], [], () => {
+  with_server(port => {
     try_largest_dictionary(port)
     try_largest_documents(port)
     try_most_documents_and_words(port)
@@ -183,7 +178,7 @@ fn main() {
     try_many_editors_beside_a_slow_one(port)
   })
 
-  with_server(port, ["--compute-limit", "{compute_limit}"], [], () => {
+  with_server(compute_limit: compute_limit, port => {
     try_computing_for_too_long(port)
     try_computing_with_pauses(port)
     try_screen_above_slow_paragraph(port)
