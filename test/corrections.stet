@@ -1,6 +1,7 @@
 // Asks the built server for corrections, with rules that build billions of words.
 import net
 import tasks
+import ./dictionaries { dictionary, prolific_dictionary, rules, slow_dictionary, stems }
 import ./harness { Editor, check, paragraphs, with_server }
 
 // Writes a number in base 399, lowest digit first, with a Hangul syllable for each digit.
@@ -8,15 +9,6 @@ fn syllables(number: Int, count: Size) -> Text {
   Text.from_chars(List.filled_by(count, place => {
     Char.of(u32(0xac00 + 28 * (number / 399.pow(place) % 399))) else panic("it's a syllable")
   }))
-}
-
-fn stems(count: Size, word: fn(Size) -> Text) -> Text {
-  listed = List.filled_by(count, n => "\{\"word\":\"{word(n)}\",\"flags\":\"N\"}")
-  `"stems":[` + listed.join(",") + "]"
-}
-
-fn rules(count: Size, add: fn(Size) -> Text) -> Text {
-  List.filled_by(count, n => "\{\"flag\":\"N\",\"add\":\"{add(n)}\"}").join(",")
 }
 
 fn short_stems() -> Text { stems(100_000, n => syllables(n, 2 + n % 2)) }
@@ -38,7 +30,7 @@ fn corrections(words: [Text]) -> Text {
 
 fn try_many_endings(port: net.Port) {
   endings = rules(10_000, n => "이" + syllables(n, 2)) + `,{"flag":"V","add":"\u11ab다"}`
-  var editor = Editor(port, "{short_stems()},\"suffixes\":[{endings}]")
+  var editor = Editor(port, dictionary(short_stems(), suffixes: endings))
   editor.send("check", 1, paragraphs("가가이가가 가가이가감", 1))
   check(editor.read().ends_with(`:[{"start":6,"end":11,"word":"가가이가감"}]}`), "the finding")
   _ = editor.read_until("checked")
@@ -53,8 +45,8 @@ fn letters(number: Int, count: Size) -> Text {
   Text.from_chars(List.filled_by(count, place => Char("etaoinshr"[number / 9.pow(place) % 9])))
 }
 
-fn expect_best(port: net.Port, dictionary: Str, cases: [(Text, Text)]) {
-  var editor = Editor(port, dictionary)
+fn expect_best(port: net.Port, fields: Str, cases: [(Text, Text)]) {
+  var editor = Editor(port, fields)
   for (word, best) in cases {
     reply = suggest(edit editor, word)
     check(reply.contains("\"words\":[\"{best}\""), "{word} got {reply}")
@@ -65,34 +57,24 @@ fn expect_best(port: net.Port, dictionary: Str, cases: [(Text, Text)]) {
 fn try_other_shapes(port: net.Port) {
   beginnings = rules(10_000, n => syllables(n, 2) + "이")
   composing = rules(10_000, n => "\u{11ab}" + syllables(n, 2))
-  expect_best(port, "{short_stems()},\"prefixes\":[{beginnings}]", [("감가이가가", "가가이가가")])
-  expect_best(port, "{short_stems()},\"suffixes\":[{composing}]", [("가간가감", "가간가가")])
-  expect_best(port, "{short_stems()},\"prefixes\":[{beginnings}],\"suffixes\":[{composing}]", [
+  expect_best(port, dictionary(short_stems(), prefixes: beginnings), [("감가이가가", "가가이가가")])
+  expect_best(port, dictionary(short_stems(), suffixes: composing), [("가간가감", "가간가가")])
+  expect_best(port, dictionary(short_stems(), prefixes: beginnings, suffixes: composing), [
     ("개가이갸간걔감", "개가이갸간걔가"),
   ])
 
-  latin = stems(90_000, n => letters(n, 3 + n % 4))
-    + ",\"prefixes\":[{rules(20, n => letters(n, 2))}]"
-    + ",\"suffixes\":[{rules(1200, n => letters(n, 4))}]"
+  latin = dictionary(
+    stems(90_000, n => letters(n, 3 + n % 4)),
+    prefixes: rules(20, n => letters(n, 2)),
+    suffixes: rules(1200, n => letters(n, 4)),
+  )
   longest = letters(1, 2) + letters(12_347, 6) + letters(1000, 4)
   expect_best(port, latin, [("teh", "tehe"), ("TEH", "TEHE"), ("{longest}x", longest)])
 }
 
-// Its one stem has 2.5 billion forms, which are all within two edits of "a".
-fn endless_dictionary() -> Text {
-  all = rules(50_000, n => "{Char.of(u32(0x20000 + n)) else panic("it's a character")}")
-  "{stems(1, _ => "a")},\"prefixes\":[{all}],\"suffixes\":[{all}]"
-}
-
-// It's quick to find its stems, but each takes seconds to accept with a capital.
-fn slow_dictionary() -> Text {
-  all = rules(50_000, _ => "").replace(`"N"`, `"X"`)
-  "{stems(1, _ => "ab")},\"prefixes\":[{all}],\"suffixes\":[{all}]"
-}
-
 // Each of `count` requests is refused in its turn, and the document outlasts them.
-fn try_giving_up(port: net.Port, dictionary: Str, word: Str, count: Size, limit: Duration) {
-  var editor = Editor(port, dictionary)
+fn try_giving_up(port: net.Port, fields: Str, word: Str, count: Size, limit: Duration) {
+  var editor = Editor(port, fields)
   _ = editor.open(1, paragraphs("", 1))
   for _ in 0..count { editor.send_word("suggest", 2, word) }
   for _ in 0..count {
@@ -107,15 +89,21 @@ fn try_giving_up(port: net.Port, dictionary: Str, word: Str, count: Size, limit:
 }
 
 fn main() {
+  // It has 2.5 billion forms.
+  endless = prolific_dictionary(50_000, 0x20000)
+
+  // It's quick to find this one's stem, but that takes seconds to accept with a capital.
+  slow = slow_dictionary(50_000, stems(1, _ => "ab"))
+
   with_server(port => {
     try_many_endings(port)
     try_other_shapes(port)
-    try_giving_up(port, endless_dictionary(), "a", 1, 10s)
+    try_giving_up(port, endless, "a", 1, 10s)
   })
 
   // The limit on computing mustn't end the connection first, however many requests are waiting.
   with_server(compute_limit: 1s, port => {
-    try_giving_up(port, endless_dictionary(), "a", 5, 500ms)
-    try_giving_up(port, slow_dictionary(), "A", 5, 500ms)
+    try_giving_up(port, endless, "a", 5, 500ms)
+    try_giving_up(port, slow, "A", 5, 500ms)
   })
 }

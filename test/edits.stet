@@ -1,6 +1,7 @@
 // Edits documents on the built server, for the time and the memory that it takes.
 import net
-import ./harness { Editor, cats, check, least_memory, paragraphs, with_server }
+import ./dictionaries { cats }
+import ./harness { Editor, check, least_memory, paragraphs, with_server }
 
 // An editor with one document, on call 1.
 type Typist { editor: Editor, version: Int = 0 }

@@ -1,7 +1,8 @@
 // Makes the costliest request of each kind, one at a time, while a server fills up. Each has to be
 // carried out or refused as busy, and no editor may lose a document.
 import net
-import ./harness { Editor, cats, check, least_memory, paragraphs, with_server }
+import ./dictionaries { cats, dictionary, prolific_dictionary, stems }
+import ./harness { Editor, check, least_memory, paragraphs, with_server }
 
 // An editor, and the calls of its open documents.
 type Writer { editor: Editor, calls: List<Int> = [] }
@@ -34,17 +35,9 @@ fn Writer.close_all(edit self) {
 // The most findings that one reply can have.
 fn densest_paragraph() -> Text { paragraphs("x ".repeat(1 << 19), 1) }
 
-// Its one stem has a million forms, which are all within two edits of "a".
-fn prolific_dictionary() -> Text {
-  letters = List.filled_by(1000, n => Char.of(u32(0x4e00 + n)) else panic("it's a character"))
-  rules = letters.map(letter => "\{\"flag\":\"X\",\"add\":\"{letter}\"}").join(",")
-  "\"stems\":[\{\"word\":\"a\",\"flags\":\"X\"}],\"prefixes\":[{rules}],\"suffixes\":[{rules}]"
-}
-
 // The memory may go on reading a request, decoding it, keeping it or checking it.
 fn try_costly_requests(edit writer: Writer) {
-  stems = List.filled(1_390_000, `{"word":""}`).join(",")
-  writer.editor.send("dictionary", 1, "\"stems\":[{stems}]")
+  writer.editor.send("dictionary", 1, dictionary(stems(1_390_000, flags: "", _ => "")))
   check(writer.editor.read_unless_busy(1, "loaded") is none, "a dictionary that can't fit")
 
   for document in [paragraphs(" ".repeat(1 << 20), 15), paragraphs(" ".repeat(12), 880_000)] {
@@ -70,7 +63,7 @@ fn Writer.fill(edit self, paragraph: Str, most: Size) {
 
 fn try_filling(port: net.Port, paragraph: Str, most: Size) {
   var writers = List.filled_by(3, _ => Writer { editor: Editor(port, cats) })
-  var asker = Editor(port, prolific_dictionary())
+  var asker = Editor(port, prolific_dictionary(1000, 0x4e00))  // It has a million forms.
   writers[0].finish(writers[0].open(densest_paragraph()) else panic("an empty server has room"))
   try_costly_requests(edit writers[1])
 
@@ -90,11 +83,10 @@ fn try_filling(port: net.Port, paragraph: Str, most: Size) {
 
 // What each connection keeps for its paragraphs adds up, though no one request is large.
 fn try_many_full_editors(port: net.Port) {
-  words = List.filled_by(75_000, n => "\{\"word\":\"w{n}\"}")
-  dictionary = `"stems":[` + words.join(",") + "]"
+  large = dictionary(stems(75_000, flags: "", n => "w{n}"))
   var writers = List.filled_by(15, _ => Writer { editor: Editor(port, cats) })
   for edit writer in writers[..12] {
-    writer.editor.send("dictionary", 1, dictionary)
+    writer.editor.send("dictionary", 1, large)
     _ = writer.editor.read_unless_busy(1, "loaded")
     _ = writer.open(paragraphs("", 1 << 20))
   }

@@ -109,8 +109,6 @@ pub fn check(is_right: Bool, what: Str) {
   if not is_right { panic("wrong: {what}") }
 }
 
-pub const cats = `"stems":[{"word":"cat","flags":"S"}],"suffixes":[{"flag":"S","add":"s"}]`
-
 // The least that README.md says to give a server.
 pub const least_memory: Setting = "256M"
 

@@ -1,6 +1,7 @@
 // Tries the built server with little memory, which it has to answer with `busy`.
 import net
-import ./harness { Editor, cats, check, least_memory, paragraphs, with_server }
+import ./dictionaries { cats, dictionary, rules, stems }
+import ./harness { Editor, check, least_memory, paragraphs, with_server }
 
 // Four editors keep within their quotas, but together they ask for more memory than there is.
 fn try_filling_memory(port: net.Port, document: Str) {
@@ -15,10 +16,10 @@ fn try_filling_memory(port: net.Port, document: Str) {
 }
 
 // Uploads ever larger dictionaries, until one is refused.
-fn try_growing_dictionary(port: net.Port, dictionary: fn(Size) -> Text) {
+fn try_growing_dictionary(port: net.Port, of_size: fn(Size) -> Text) {
   var editor = Editor(port, cats), size: Size = 1000
   loop {
-    editor.send("dictionary", 1, dictionary(size))
+    editor.send("dictionary", 1, of_size(size))
     reply = editor.read()
     if reply.contains(`"call":1,"code":"busy"`) { break }
     check(reply.contains(`"loaded"`), "a dictionary of {size} got {reply}")
@@ -30,17 +31,13 @@ fn try_growing_dictionary(port: net.Port, dictionary: fn(Size) -> Text) {
   check(answer.contains(`"corrections"`), "corrections after a dictionary is refused")
 }
 
-fn stems(count: Size, length: Size) -> Text {
-  words = List.filled_by(count, n => "\{\"word\":\"w{n.zero_pad(length)}\",\"flags\":\"S\"}")
-  `"stems":[` + words.join(",") + "]"
+fn numbered_stems(count: Size, length: Size) -> Text {
+  dictionary(stems(count, n => "w{n.zero_pad(length)}"))
 }
 
-fn rules(count: Size) -> Text {
-  condition = "x".repeat(32)
-  all = List
-    .filled_by(count / 2, n => "\{\"flag\":\"S\",\"add\":\"{n}\",\"condition\":\"{condition}\"}")
-    .join(",")
-  "\"stems\":[],\"prefixes\":[{all}],\"suffixes\":[{all}]"
+fn longest_conditions(count: Size) -> Text {
+  half = rules(count / 2, condition: "x".repeat(32), n => "{n}")
+  dictionary("", prefixes: half, suffixes: half)
 }
 
 fn try_too_many_editors(port: net.Port) {
@@ -55,9 +52,15 @@ fn try_too_many_editors(port: net.Port) {
 
 fn main() {
   with_server(memory: least_memory, port => try_too_many_editors(port))
-  with_server(memory: least_memory, port => try_growing_dictionary(port, size => stems(size, 6)))
-  with_server(memory: least_memory, port => try_growing_dictionary(port, size => stems(size, 255)))
-  with_server(memory: least_memory, port => try_growing_dictionary(port, rules))
+  with_server(
+    memory: least_memory,
+    port => try_growing_dictionary(port, size => numbered_stems(size, 6)),
+  )
+  with_server(
+    memory: least_memory,
+    port => try_growing_dictionary(port, size => numbered_stems(size, 255)),
+  )
+  with_server(memory: least_memory, port => try_growing_dictionary(port, longest_conditions))
 
   // The memory may go on text, on a few long lines, on underlines, or on tiny paragraphs.
   text = "cats".pad_end(1000)

@@ -2,12 +2,13 @@
 import json
 import net
 import tasks
-import ./harness { Editor, added, cats, check, least_memory, paragraphs, with_server }
+import ./dictionaries { cats, the_and_cat }
+import ./harness { Editor, added, check, least_memory, paragraphs, with_server }
 
 const removed = `{"type":"removed","call":0}`
 
 fn try_most_words(port: net.Port) {
-  var editor = Editor(port, `"stems":[{"word":"the"},{"word":"cat"}]`)
+  var editor = Editor(port, the_and_cat)
   editor.add_numbered_words(100_000)
   check(editor.ask("add_word", 0, "Zork").contains("over_quota"), "a word over the quota")
   check(editor.ask("remove_word", 0, "w7") == removed, "a removal at the quota")
@@ -52,7 +53,7 @@ fn zork_in(call: Int, paragraph: Int) -> Text {
 
 // The waits are compared with the whole removal's, and not with the clock, since machines differ.
 fn try_typing_during_removal(port: net.Port) {
-  var editor = Editor(port, `"stems":[{"word":"the"},{"word":"cat"}]`)
+  var editor = Editor(port, the_and_cat)
   check(editor.ask("add_word", 0, "Zork") == added, "a personal word")
   texts = List.filled_by(3000, n => "the cat ".repeat(42) + if n % 500 == 0 { "Zork" } else { "" })
   document = `"screen":{"start":1500,"end":1510},"paragraphs":` + json.encode(texts)
@@ -97,7 +98,7 @@ fn try_typing_during_removal(port: net.Port) {
 
 // The removal is finished, and the last line is ignored since it has no newline.
 fn try_half_close_during_removal(port: net.Port) {
-  var editor = Editor(port, `"stems":[{"word":"the"},{"word":"cat"}]`)
+  var editor = Editor(port, the_and_cat)
   check(editor.ask("add_word", 0, "Zork") == added, "a personal word")
   _ = editor.open(1, paragraphs("Zork", 3) + `,"screen":{"start":1,"end":2}`)
 

@@ -3,14 +3,14 @@
 import json
 import net
 import tasks
-import ./harness { Editor, cats, check, paragraphs, with_server }
+import ./dictionaries { cats, dictionary, rules, slow_dictionary, stems }
+import ./harness { Editor, check, paragraphs, with_server }
 
 const max_line_size = 16 << 20
 
 fn try_largest_dictionary(port: net.Port) {
-  stems =
-    List.filled_by(max_line_size / 32 - 4, n => "\{\"word\":\"w{n.zero_pad(7)}\",\"flags\":\"S\"}")
-  var editor = Editor(port, `"suffixes":[{"flag":"S","add":"s"}],"stems":[` + stems.join(",") + "]")
+  listed = stems(max_line_size / 32 - 4, n => "w{n.zero_pad(7)}")
+  var editor = Editor(port, dictionary(listed, suffixes: rules(1, _ => "s")))
   findings = editor.open(1, paragraphs("w0000000 w0500000s w0500000x", 1))
   check(findings == 1, "findings with the largest dictionary")
   editor.send("suggest", 2, `"word":"0w500000s","limit":1`)
@@ -77,12 +77,6 @@ fn try_half_close(port: net.Port) {
   check(editor.read_until("checked") == 5000, "findings after the editor has stopped sending")
 }
 
-// Each lookup in this dictionary tries every pair of its rules.
-fn slow_dictionary(rule_count: Size) -> Text {
-  rules = List.filled(rule_count, `{"flag":"X","add":""}`).join(",")
-  "\"stems\":[],\"prefixes\":[{rules}],\"suffixes\":[{rules}]"
-}
-
 // The document is tiny, but takes many seconds to check.
 fn try_requests_during_slow_check(port: net.Port) {
   requests = [
@@ -125,13 +119,13 @@ const compute_limit = 1s
 // The time may go on one paragraph, or on many that are each well within the limit.
 fn try_computing_for_too_long(port: net.Port) {
   var other = Editor(port, cats)
-  for (rules, words, count) in [
+  for (rule_count, words, count) in [
     (1000, 100_000, 1),
     (1000, 1, 100_000),
     (150, 1, 100_000),
     (150, 300, 300),
   ] {
-    var slow = Editor(port, slow_dictionary(rules))
+    var slow = Editor(port, slow_dictionary(rule_count))
     document = paragraphs("dog ".repeat(words), count)
     started = Clock.monotonic()
     slow.send("check", 1, document)
