@@ -46,7 +46,7 @@ pub spec fn is_valid(upload: Upload) -> Bool {
 }
 
 // Roughly the most bytes that loading takes, with the indexes and the copy into a Frozen.
-// test/memory.stet fails if this is too low.
+// test/grow_until_busy.stet fails if this is too low.
 pub fn memory_to_load(upload: Upload) -> Int {
   upload.stems.sum(stem => 850 + 36 * stem.word.size + 24 * stem.flags.size)
     + upload.prefixes.sum(memory_for_rule)

@@ -72,7 +72,7 @@ fn grow_to_quota(edit typist: Typist, text: Str, most: Size, step: Size) {
 }
 
 // Each edit has to be made or refused as busy, and the document has to outlast that.
-fn try_filling_memory(port: net.Port, text: Str, step: Size) {
+fn try_inserting_until_busy(port: net.Port, text: Str, step: Size) {
   var typist = Typist(port, paragraphs("dog", 1)), added = 0
   loop {
     reply = typist.send(0, 0, paragraphs(text, step))
@@ -93,7 +93,7 @@ fn try_filling_memory(port: net.Port, text: Str, step: Size) {
 
 fn main() {
   with_server(memory: least_memory, port => try_typing_all_day(port))
-  with_server(memory: least_memory, port => try_filling_memory(port, "x ".repeat(500), 4000))
+  with_server(memory: least_memory, port => try_inserting_until_busy(port, "x ".repeat(500), 4000))
   with_server(port => {
     try_typing_in_a_book(port)
     try_largest_document(port)

@@ -22,7 +22,7 @@ fn try_most_words(port: net.Port) {
 
 // Underlines take no memory while their word is personal, so more documents fit than could have
 // them all back. The removal has to be busy until enough are closed, and lose none of the others.
-fn try_filling_memory(port: net.Port, words: Size, count: Size) {
+fn try_removal_without_room(port: net.Port, words: Size, count: Size) {
   var editor = Editor(port, cats), open = 0
   check(editor.ask("add_word", 0, "x") == added, "a personal word")
   document = paragraphs("x ".repeat(words), count)
@@ -129,6 +129,6 @@ fn main() {
   with_server(compute_limit: 1s, port => try_run_of_removals(port))
 
   for (words, count) in [(500, 3000), (16, 50_000)] {
-    with_server(memory: least_memory, port => try_filling_memory(port, words, count))
+    with_server(memory: least_memory, port => try_removal_without_room(port, words, count))
   }
 }

@@ -8,7 +8,7 @@ import ./harness { Editor, check, least_memory, paragraphs, with_server }
 type Writer { editor: Editor, calls: List<Int> = [] }
 
 // Opens a document without checking it, and returns its call, or none if the server is busy.
-fn Writer.open(edit self, document: Str) -> Int? {
+fn Writer.open_unchecked(edit self, document: Str) -> Int? {
   call = 10 + @calls.size
 
   // Without credit, an open document has no reply. So a later request shows that it has got none.
@@ -36,17 +36,17 @@ fn Writer.close_all(edit self) {
 fn densest_paragraph() -> Text { paragraphs("x ".repeat(1 << 19), 1) }
 
 // The memory may go on reading a request, decoding it, keeping it or checking it.
-fn try_costly_requests(edit writer: Writer) {
+fn make_costly_requests(edit writer: Writer) {
   writer.editor.send("dictionary", 1, dictionary(stems(1_390_000, flags: "", _ => "")))
   check(writer.editor.read_unless_busy(1, "loaded") is none, "a dictionary that can't fit")
 
   for document in [paragraphs(" ".repeat(1 << 20), 15), paragraphs(" ".repeat(12), 880_000)] {
-    _ = writer.open(document)
+    _ = writer.open_unchecked(document)
     writer.close_all()
   }
 
   for document in [densest_paragraph(), paragraphs("X".repeat(1 << 20), 1)] {
-    if writer.open(document) is some(call) { writer.finish(call) }
+    if writer.open_unchecked(document) is some(call) { writer.finish(call) }
     writer.close_all()
   }
 }
@@ -55,21 +55,23 @@ fn try_costly_requests(edit writer: Writer) {
 fn Writer.fill(edit self, paragraph: Str, most: Size) {
   var count = most
   while count > most / 16 {
-    if @open(paragraphs(paragraph, count)) is none { count /= 2 }
+    if @open_unchecked(paragraphs(paragraph, count)) is none { count /= 2 }
   }
 
   for call in copy @calls { @finish(call) }
 }
 
-fn try_filling(port: net.Port, paragraph: Str, most: Size) {
+fn try_before_and_after_filling(port: net.Port, paragraph: Str, most: Size) {
   var writers = List.filled_by(3, _ => Writer { editor: Editor(port, cats) })
   var asker = Editor(port, prolific_dictionary(1000, 0x4e00))  // It has a million forms.
-  writers[0].finish(writers[0].open(densest_paragraph()) else panic("an empty server has room"))
-  try_costly_requests(edit writers[1])
+  writers[0].finish(
+    writers[0].open_unchecked(densest_paragraph()) else panic("an empty server has room")
+  )
+  make_costly_requests(edit writers[1])
 
   writers[2].fill(paragraph, most)
   check(writers[2].calls.size >= 2, "only {writers[2].calls.size} documents fit")
-  try_costly_requests(edit writers[1])
+  make_costly_requests(edit writers[1])
   asker.send_word("suggest", 1, "a")
   _ = asker.read_until("corrections")
   writers[0].editor.send_word("add_word", 1, "x")
@@ -88,21 +90,23 @@ fn try_many_full_editors(port: net.Port) {
   for edit writer in writers[..12] {
     writer.editor.send("dictionary", 1, large)
     _ = writer.editor.read_unless_busy(1, "loaded")
-    _ = writer.open(paragraphs("", 1 << 20))
+    _ = writer.open_unchecked(paragraphs("", 1 << 20))
   }
 
   for edit writer in writers[12..] {
-    for _ in 0..3 { _ = writer.open(paragraphs(" ".repeat(1 << 20), 15)) }
+    for _ in 0..3 {
+      _ = writer.open_unchecked(paragraphs(" ".repeat(1 << 20), 15))
+    }
   }
 
   writers[14].fill("x ".repeat(500), 4000)
-  _ = writers[13].open(paragraphs(" ".repeat(1 << 20), 15))
+  _ = writers[13].open_unchecked(paragraphs(" ".repeat(1 << 20), 15))
   for edit writer in writers { writer.close_all() }
 }
 
 fn main() {
   for (paragraph, most) in [("x ".repeat(500), 8000), ("x ".repeat(16), 100_000)] {
-    with_server(memory: least_memory, port => try_filling(port, paragraph, most))
+    with_server(memory: least_memory, port => try_before_and_after_filling(port, paragraph, most))
   }
 
   with_server(memory: "1G", port => try_many_full_editors(port))

@@ -1,10 +1,11 @@
-// Tries the built server with little memory, which it has to answer with `busy`.
+// Gives a server with little memory ever more of one thing: editors, stems, rules or documents. It
+// has to say `busy` in the end, but not too soon. Edits and removals do this in their own scripts.
 import net
 import ./dictionaries { cats, dictionary, rules, stems }
 import ./harness { Editor, check, least_memory, paragraphs, with_server }
 
 // Four editors keep within their quotas, but together they ask for more memory than there is.
-fn try_filling_memory(port: net.Port, document: Str) {
+fn try_opening_until_busy(port: net.Port, document: Str) {
   var editors = List.filled_by(4, _ => Editor(port, cats)), opened = 0
   while editors[opened % 4].open_unless_busy(opened, document) is not none { opened += 1 }
   check(opened >= 6, "only {opened} documents fit")
@@ -13,6 +14,21 @@ fn try_filling_memory(port: net.Port, document: Str) {
   for call in 0..opened { editors[call % 4].close(call) }
 
   check(editors[0].open_unless_busy(1, document) is not none, "room after documents are closed")
+}
+
+// Each is nearly as long as a line can be, and is all misspellings.
+fn try_long_documents(port: net.Port, word: Str, count: Size) {
+  paragraph_count = 14_000
+  var editor = Editor(port, `"stems":[{"word":"cat"}]`), checked = List<Int>()
+  document = paragraphs("{word} ".repeat(count), paragraph_count)
+  for call in 1..=4 {
+    findings = editor.open_unless_busy(call, document) else continue
+    check(findings == paragraph_count * count, "the findings of call {call}")
+    checked.push(call)
+  }
+
+  check(checked.has(1), "the first document is checked")
+  for call in checked { editor.close(call) }
 }
 
 // Uploads ever larger dictionaries, until one is refused.
@@ -70,6 +86,9 @@ fn main() {
     paragraphs("x ".repeat(500), 500),
     paragraphs("x", 50_000),
   ] {
-    with_server(memory: least_memory, port => try_filling_memory(port, document))
+    with_server(memory: least_memory, port => try_opening_until_busy(port, document))
   }
+
+  with_server(memory: least_memory, port => try_long_documents(port, "dog", 250))
+  with_server(memory: "512M", port => try_long_documents(port, "x", 500))
 }
