@@ -1,5 +1,6 @@
 // Finds the known words that may be near a typo. A dictionary can build billions, so its rules are
-// sorted into groups that overlap the typo alike, and most groups are passed over whole.
+// sorted by their flag, then by their effect on a stem, and then by how they overlap the typo. Most
+// of those groups are passed over whole.
 import ./affixes { Flag, Rule }
 import ./dictionary { Stem }
 import ./lexicon { Lexicon }
@@ -7,62 +8,69 @@ import ./overlap { Overlap, Typo }
 import ./seams { can_attach }
 import ./writing
 
+// All the prefixes, or all the suffixes. Any stem may go without one, so `no_affix` has no flag.
+type RuleIndex { by_flag: Map<Flag, SameFlag> = Map(), no_affix: SameEffect }
+
+// The rules that one flag allows, and the most that any of them strips.
+type SameFlag { by_effect: Map<Effect, SameEffect> = Map(), longest_strip: Size = 0 }
+
+// What a rule does to a stem: the `strip`, `attached` and `combines` of a SameEffect.
+type Effect = (List<Char>, List<Char>, Bool)
+
 // Rules that do the same to a stem, and differ only in what they put beside it.
-type Kind {
+type SameEffect {
   strip: List<Char>,
   attached: List<Char>,  // the start of a suffix, if that may compose with the stem
   combines: Bool,
+
+  // False for `no_affix`, which goes with any rule at the other end, even one that doesn't combine.
   is_affix: Bool = true,
 
-  // By the overlap of the rest of what they add.
-  groups: Map<Overlap?, List<read Rule>> = Map(),
+  // By the overlap of the rest of what they add, which is none if that alone rules a word out.
+  by_overlap: Map<Overlap?, List<read Rule>> = Map(),
 }
 
-// The rules that a flag allows at one end of a word, and the most that any of them strips.
-type Family { kinds: Map<(List<Char>, List<Char>, Bool), Kind> = Map(), longest_strip: Size = 0 }
-
-// All the rules for one end of a word. `bare` leaves that end as it is.
-type End { families: Map<Flag, Family> = Map(), bare: Kind }
-
+// Stands in for a missing affix, so that the same loops build words with two, one or none. A rule
+// has to have a flag, but this one's is never read, since it's kept out of `by_flag`.
 const no_change = Rule { flag: ' ', strip: [], add: [], condition: [], combines: true }
 
-fn End.new() -> End {
-  var bare = Kind { strip: [], attached: [], combines: true, is_affix: false }
-  bare.groups.get_or_insert(Overlap.empty(), []).push(no_change)
-  End { bare }
+fn RuleIndex.new() -> RuleIndex {
+  var no_affix = SameEffect { strip: [], attached: [], combines: true, is_affix: false }
+  no_affix.by_overlap.get_or_insert(Overlap.empty(), []).push(no_change)
+  RuleIndex { no_affix }
 }
 
-fn End.add(edit self, rule: read Rule, attached: [Char], overlap: Overlap?) {
+fn RuleIndex.add(edit self, rule: read Rule, attached: [Char], overlap: Overlap?) {
   from rule
 
-  edit family = @families.get_or_insert(rule.flag, Family {})
-  family.longest_strip = max(family.longest_strip, rule.strip.size)
-  key = (copy rule.strip, attached.list(), rule.combines)
-  edit kind = family.kinds.get_or_insert(key, Kind {
+  edit same_flag = @by_flag.get_or_insert(rule.flag, SameFlag {})
+  same_flag.longest_strip = max(same_flag.longest_strip, rule.strip.size)
+  effect = (copy rule.strip, attached.list(), rule.combines)
+  edit same_effect = same_flag.by_effect.get_or_insert(effect, SameEffect {
     strip: copy rule.strip,
     attached,
     combines: rule.combines,
   })
 
-  kind.groups.get_or_insert(overlap, []).push(rule)
+  same_effect.by_overlap.get_or_insert(overlap, []).push(rule)
 }
 
-fn End.visit_families(self, stem: Stem, visit: fn(Family)) {
+fn RuleIndex.visit_flags(self, stem: Stem, visit: fn(SameFlag)) {
   for flag in stem.flags {
-    if @families.get(flag) is some(family) { visit(family) }
+    if @by_flag.get(flag) is some(same_flag) { visit(same_flag) }
   }
 }
 
-fn End.longest_strip(self, stem: Stem) -> Size {
+fn RuleIndex.longest_strip(self, stem: Stem) -> Size {
   var longest: Size = 0
-  @visit_families(stem, family => longest = max(longest, family.longest_strip))
+  @visit_flags(stem, same_flag => longest = max(longest, same_flag.longest_strip))
   longest
 }
 
-fn End.visit_kinds(self, stem: Stem, visit: fn(Kind)) {
-  visit(@bare)
-  @visit_families(stem, family => {
-    for _, kind in family.kinds { visit(kind) }
+fn RuleIndex.visit_effects(self, stem: Stem, visit: fn(SameEffect)) {
+  visit(@no_affix)
+  @visit_flags(stem, same_flag => {
+    for _, same_effect in same_flag.by_effect { visit(same_effect) }
   })
 }
 
@@ -70,7 +78,7 @@ fn End.visit_kinds(self, stem: Stem, visit: fn(Kind)) {
 pub fn visit_all(lexicon: Lexicon, typo: Typo, visit: fn([Char])) {
   for word in lexicon.personal { visit(word) }
 
-  var prefixes = End(), suffixes = End()
+  var prefixes = RuleIndex(), suffixes = RuleIndex()
   for rule in lexicon.dictionary.prefixes.all { prefixes.add(rule, [], typo.overlap(rule.add)) }
 
   backward = typo.reversed()
@@ -86,47 +94,50 @@ pub fn visit_all(lexicon: Lexicon, typo: Typo, visit: fn([Char])) {
     end = stem.word.size - suffixes.longest_strip(stem)
     if typo.overlap(seams.untouched(stem.word.slice(start, end) else [])) is none { continue }
 
-    suffixes.visit_kinds(stem, last => {
-      body = (stem.word.strip_suffix(last.strip) else return) + last.attached
-      prefixes.visit_kinds(stem, first => visit_groups(typo, first, body, last, (before, after) => {
-        visit_forms(before, stem, after, form => seams.with_composed(form, visit))
-      }))
+    suffixes.visit_effects(stem, suffix => {
+      body = (stem.word.strip_suffix(suffix.strip) else return) + suffix.attached
+      prefixes.visit_effects(stem, prefix => {
+        visit_near_pairs(typo, prefix, body, suffix, (before, after) => {
+          visit_forms(before, stem, after, form => seams.with_composed(form, visit))
+        })
+      })
     })
   }
 }
 
-// Visits the pairs of groups that may make a near word. `body` is the stem as `last` leaves it.
-fn visit_groups(
+// Visits each list of prefixes and list of suffixes whose overlaps may make a near word. `body` is
+// the stem as `suffix` leaves it.
+fn visit_near_pairs(
   typo: Typo,
-  first: Kind,
+  prefix: SameEffect,
   body: [Char],
-  last: Kind,
+  suffix: SameEffect,
   visit: fn([read Rule], [read Rule]),
 ) {
-  if first.is_affix and last.is_affix and not (first.combines and last.combines) { return }
-  rest = body.strip_prefix(first.strip) else {
+  if prefix.is_affix and suffix.is_affix and not (prefix.combines and suffix.combines) { return }
+  rest = body.strip_prefix(prefix.strip) else {
     // The prefix may go on to strip some of the suffix, so their overlaps tell nothing.
-    if first.strip.strip_prefix(body) is not none { visit_every_group(first, last, visit) }
+    if prefix.strip.strip_prefix(body) is not none { visit_every_pair(prefix, suffix, visit) }
     return
   }
 
   // Nor do they if the prefix's last letter may take an accent.
-  if first.is_affix and rest.first_items(1).any(can_attach) {
-    return visit_every_group(first, last, visit)
+  if prefix.is_affix and rest.first_items(1).any(can_attach) {
+    return visit_every_pair(prefix, suffix, visit)
   }
 
-  middle = if last.attached.is_empty() { rest.list() } else { writing.normalize(rest) }
-  for of_prefix, prefixes in first.groups {
+  middle = if suffix.attached.is_empty() { rest.list() } else { writing.normalize(rest) }
+  for of_prefix, prefixes in prefix.by_overlap {
     start = typo.extend(of_prefix else continue, middle) else continue
-    for of_suffix, suffixes in last.groups {
+    for of_suffix, suffixes in suffix.by_overlap {
       if typo.may_be_near(start, of_suffix else continue) { visit(prefixes, suffixes) }
     }
   }
 }
 
-fn visit_every_group(first: Kind, last: Kind, visit: fn([read Rule], [read Rule])) {
-  for _, prefixes in first.groups {
-    for _, suffixes in last.groups { visit(prefixes, suffixes) }
+fn visit_every_pair(prefix: SameEffect, suffix: SameEffect, visit: fn([read Rule], [read Rule])) {
+  for _, prefixes in prefix.by_overlap {
+    for _, suffixes in suffix.by_overlap { visit(prefixes, suffixes) }
   }
 }
 
