@@ -3,8 +3,14 @@
 import unicode
 import ./writing { decomposed }
 
-// Every character that NFC leaves in parts is in one of these ranges of codes.
-const ranges = [(0x344, 0xfb9), (0x2adc, 0x2adc), (0xfb1d, 0xfb4e), (0x1d15e, 0x1d1c0)]
+// Every character that NFC leaves in parts is in one of these ranges of codes. They save searching
+// all of Unicode in each build, and upload.tests does that search.
+const ranges = [
+  (0x344, 0xfb9),  // a Greek double accent, and Devanagari, Bengali, Gurmukhi, Oriya and Tibetan
+  (0x2adc, 0x2adc),  // the mathematical sign for forking
+  (0xfb1d, 0xfb4e),  // Hebrew letters with points
+  (0x1d15e, 0x1d1c0),  // musical notes
+]
 
 // Those characters, by their parts.
 const wholes: Map<List<Char>, Char> = Map.of(left_in_parts(), c => (decomposed([c]), c))
@@ -19,8 +25,12 @@ fn left_in_parts() -> List<Char> {
 // A quick test, which every part but the first of those passes.
 fn may_join(c: Char) -> Bool {
   match Int(c) {
-    0x301 | 0x338 | 0x5b4..=0x5c2 | 0x93c | 0x9bc | 0xa3c | 0xb3c | 0xf72..=0xfb7 => true
-    0x1d165..=0x1d172 => true
+    0x301 => true                          // the acute of the Greek double accent
+    0x338 => true                          // the stroke through the sign for forking
+    0x5b4..=0x5c2 => true                  // Hebrew points
+    0x93c | 0x9bc | 0xa3c | 0xb3c => true  // the nuktas of Devanagari, Bengali, Gurmukhi and Oriya
+    0xf72..=0xfb7 => true                  // Tibetan vowel signs and subjoined letters
+    0x1d165..=0x1d172 => true              // the stems and flags of musical notes
     else => false
   }
 }

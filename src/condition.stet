@@ -134,6 +134,9 @@ fn matches(condition: [CharClass], word: [Char], start: Int) -> Bool {
 pub spec fn is_met_at_start(condition: [CharClass], base: [Char]) -> Bool {
   opaque
   if condition.is_empty() { return true }
+
+  // A proof's lists can be of any size, and `base` may be one that it has joined. `characters.of`
+  // is ordinary code, which takes only a list that could exist. Every real word passes this test.
   base.size <= Size.max_items() and is_met(condition, characters.of(base), 0)
 }
 
