@@ -16,7 +16,7 @@
 These are the ones that neither SPEC.md nor README.md gives.
 
 ### Words
-- A word is a run of letters, accents and digits with at least one letter. So "2027" is skipped, but "he11o" and "3rd" are checked. An apostrophe (’ or ') or a zero-width joiner or non-joiner is part of a word only between two of its characters. A hyphen ends a word, and web addresses get no special treatment.
+- A word is a run of letters, accents and digits with at least one letter. So "2027" is skipped, but "he11o" and "3rd" are checked. An apostrophe (’ or ') or a zero-width joiner or non-joiner is part of a word only between two of its characters.
 - Soft hyphens change neither which words a text has nor whether they're accepted. Those inside a word count in its position and its text, and those at either end stay outside it. So a request's `word` can't begin or end with one.
 - A word gains capitals by Unicode's ordinary mapping, in which ß becomes SS and ı becomes I, and never loses them. So "McDonald" allows "MCDONALD", but not "Mcdonald" or "McDONALD". A first capital is Unicode's title case, so "ﬁne" allows "Fine" and not "FIne", and a word that begins with a digit can't gain one. A word in capitals is also looked up capitalized and in lower case, a letter at a time, so "için" allows "İÇİN".
 
@@ -25,7 +25,7 @@ These are the ones that neither SPEC.md nor README.md gives.
 - Only a condition sees ज़, য় or a mark such as U+0344 as one character. To `strip`, and in counting a correction's edits, ज़ is a letter and a nukta, as in NFC.
 - A prefix's condition sees a letter that the suffix has completed, as when it adds an accent.
 - A stem that's listed twice is two stems, and so are two that look alike in capitals. A word can't take its prefix from one and its suffix from the other.
-- A flag that no rule has does nothing, and a stem that isn't one word, such as "e.g.", is never matched or offered.
+- A flag that no rule has does nothing.
 
 ### Checks and edits
 - Of paragraphs that are equally far from their screens, the lower call number goes first, and then the one below the screen.
@@ -34,7 +34,6 @@ These are the ones that neither SPEC.md nor README.md gives.
 
 ### Personal words
 - A personal word has to be one word. It takes no affixes, and it outlasts a change of dictionary.
-- Each `add_word` looks at every underline, so an editor should add its saved words before it opens documents.
 - Withdrawals need no credit, and come in the order of their calls and then their paragraphs.
 - `remove_word` finds a word however its accents, apostrophes and soft hyphens are written. A word that was added twice takes one removal. It then no longer counts toward the quota, and may be added again.
 - A removal is refused for the first of these that applies: `call_in_use`, `no_dictionary`, `bad_request`, `no_such_word` (even if the dictionary has the word) and `busy`.

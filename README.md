@@ -57,7 +57,7 @@ Each message is one line of JSON, with a `type` and a `call`. The editor numbers
 - **A stem** has a `word` and `flags?`. Each character of `flags` allows the rules that have it as their `flag`.
 - **A rule** has a `flag`, `strip?`, `add`, `condition?` and `combines?`. If its end of a word meets the condition, it replaces `strip` with `add` there. In a condition, `.` is any character, `[abc]` is one of those, and `[^abc]` is any other. A word takes at most one suffix and then one prefix, and not both if either has `"combines":false`.
 - **A condition's characters.** A letter that Unicode has as one code point, such as é or য়, is one character, however the stem is written, and however the condition is written outside brackets. Inside brackets each code point stands alone, so write such a letter as one there. Two neighbors in brackets that would make one character, such as "e" and U+0301, get the dictionary refused as `bad_request`. To list both, swap them or put another between them.
-- **Capitals.** A word may be put wholly into capitals, or gain a first one, so "O'Brien" allows "O'BRIEN" and "straße" allows "STRASSE". A dictionary names no language. So "THİS" passes for "this", and a correction in capitals writes i as I, even in Turkish.
+- **Capitals.** A word may be put wholly into capitals, or gain a first one, so "O'Brien" allows "O'BRIEN" and "straße" allows "STRASSE".
 - **Order.** Paragraphs on screen come first, in all open documents, and then the others by their distance from their screen. A document without a `screen` is checked from the top.
 - **Positions** are within the paragraph as it was sent. The `unit` is `chars` (code points, the default), `utf8` or `utf16`.
 - **Credit** is how many paragraphs the server may report before it waits for `more`. Without it there's no limit, and what's already in the network's buffers arrives ahead of a new screen's findings. About a screenful keeps scrolling prompt. What's left over is kept for edits.
@@ -67,7 +67,8 @@ Each message is one line of JSON, with a `type` and a `call`. The editor numbers
 - **During a removal,** an `edit`, `scroll` or `more` is served as promptly as ever. After an `edited`, the second `findings` use the new numbers. A `checked` that falls due waits until its document has all its underlines back. Any other request waits for `removed`, and so does whatever follows it.
 - **An `error`** has a `code` and a `message`. The request has changed nothing, and a checking call that was open stays open. The codes are `bad_request`, `no_dictionary`, `documents_open`, `call_in_use`, `no_such_call`, `no_such_word`, `wrong_version`, `over_quota`, `too_long` and `busy`. An error without a `call` ends the connection.
 
-| Limit | |
+## Limits
+| What | At most |
 |-|-|
 | A line, and a paragraph | 16 MiB, and 1 MiB |
 | A connection's open documents | 1,000, and 64 MiB in all, counting 64 more bytes for each paragraph |
@@ -78,11 +79,27 @@ Each message is one line of JSON, with a `type` and a `call`. The editor numbers
 
 The limits apply to a document as an edit would leave it.
 
-The server may use all of the machine's memory, or what `STET_MEMORY` says, which should be at least `256M`. When memory is short, a `dictionary`, a `check`, an `add_word`, an `edit` with new paragraphs or a `remove_word` whose word is in a reported paragraph is refused as `busy`, and so is a long line that there isn't room to decode. So an editor that sends one request at a time, within the limits, has each one either carried out or refused with its call number, and keeps its open documents.
+### Memory
+The server may use all of the machine's memory, or what `STET_MEMORY` says, which should be at least `256M`. That much is only enough for four editors, so a fifth is told `busy` and disconnected. It also holds only about 100,000 stems. A larger dictionary is `busy` every time, and the error doesn't say that trying again can't help.
 
-Three things can still fill the memory, and then a connection is dropped: many requests in flight at once, personal words, and the underlines of paragraphs that aren't checked yet. An editor's own words and unchecked paragraphs count toward its `busy`, but other editors' don't.
+When memory is short, a `dictionary`, a `check`, an `add_word`, an `edit` with new paragraphs or a `remove_word` whose word is in a reported paragraph is refused as `busy`. So is a long line that there isn't room to decode. The editor keeps its connection and its open documents.
 
+The memory can still fill up in these ways, and then a connection is dropped with no error:
+
+- **Words are added while documents wait to be checked.** An `add_word` isn't refused for the underlines that are still to come, so it can take their room. At `256M`, a lone editor that opened documents with a credit of 1 until `busy`, and then added long words until `busy`, was dropped when it gave the credit. So add saved words before you open documents.
+- **Other editors take the room.** Their personal words and unchecked paragraphs don't count toward your `busy`.
+- **Many requests are in flight at once,** as when editors reconnect after a restart. At `1G`, when 12 editors each sent 140,000 stems together, one to four of them were dropped. Another editor's edits may be `busy` meanwhile.
+
+### Speed
 With 140,000 stems, a 3 MB document's first findings took about 30 ms, the rest 0.4 s, and a word's corrections 50 ms, or 0.3 s in Devanagari. With 100,000 short Hangul stems that share 10,000 endings, corrections took up to 0.2 s. In a checked book of 30,000 paragraphs and 10 MB, changing or splitting one brought its findings in about 2 ms, and with a million paragraphs in about 30 ms. With 20 documents of 1 MB open, a removed word's underlines were back on screen in under 10 ms, and an edit meanwhile took 2 ms. The whole removal took 0.6 s, or 1.4 s if every paragraph had the word.
+
+Each `add_word` looks at every underline, and each `remove_word` reads every reported paragraph. So a run of either is slow while a book is open, and the connection's later requests wait for it. With 10 MB open, 5,000 additions took 51 s, and 1,000 removals took 101 s. Make such changes before you open documents.
+
+### Spelling
+- A dictionary names no language, so some correct capitals are underlined, such as Greek "ΚΑΛΗΜΕΡΑ", Turkish "KİTABI" and Dutch "IJs". The first two are offered "ΚΑΛΗΜΈΡΑ" and "KITABI", which those languages don't write. In the same way, "THİS" passes for "this".
+- A hyphen, a period and most other punctuation end a word. So "Wi-Fi", "col·lecció", "etc.", Italian "po'" and Hebrew "ג׳ירפה" are looked up in pieces, as web addresses are. Listing them doesn't help, they're never offered as corrections, and `add_word` refuses them. An Armenian question mark splits its word too, and "1990s" and the emoji ℹ️ count as words.
+- A correction takes the writer's capitals, so "Iphone" gets "IPhone" and not the listed "iPhone". It also straightens the writer's apostrophe, so "dosen’t" gets "doesn't".
+- Half an emoji, such as a lone `\ud83d`, gets its whole `check` or `edit` refused as `bad_request`. An editor that counts in `utf16` can hold such text.
 
 ## What's proved
 These hold after any requests, in any order, for as long as the connection lasts.
