@@ -1,17 +1,18 @@
 # Visible Words First
 
-A spelling server for editors. Over one TCP connection, an editor uploads a dictionary of stems and affix rules, and opens a checking call for each document. Findings stream back paragraph by paragraph, starting with what's on screen and following the writer's scrolling. As the writer types, the editor sends just the paragraphs that changed. Other calls fetch ranked corrections, add a personal word and withdraw its underlines, or take one back.
+This is a spelling server for text editors. A writer who opens a long document expects its misspellings to be underlined right away, so the server checks the paragraphs on screen first, and follows the writer's scrolling. It keeps the underlines right as the writer types, suggests corrections when it's asked, and lets the writer add personal words or take them back.
 
-    stet build
-    tmp/main --listen 127.0.0.1:7070
+An editor talks to it over one TCP connection, in lines of JSON. The server has no words of its own, so the editor uploads a dictionary of stems, with rules for their prefixes and suffixes.
 
-`--compute-limit 30s` changes how long a connection may compute without a pause before it's dropped, which is otherwise two minutes.
+## Try it
+Build the server and start it:
 
-It has no sign-in or encryption, so keep it on an address that only trusted editors reach. Rules can be written so that a lookup is very slow, and one editor's slow rules can hold up the others.
+```sh
+stet build
+tmp/main --listen 127.0.0.1:7070
+```
 
-It saves nothing. A dictionary and personal words belong to one connection, so an editor sends them again when it reconnects.
-
-To try it, in bash:
+Then run these lines in bash, in a second terminal. They upload a tiny dictionary, check two paragraphs with the second on screen, and ask for corrections. Then they add a personal word, edit the text and take the word back. `ask` sends a request, and prints that many replies.
 
 ```bash
 exec 3<>/dev/tcp/127.0.0.1/7070
@@ -23,6 +24,9 @@ ask 2 '{"type":"add_word","call":4,"word":"Zork"}'
 ask 4 '{"type":"edit","call":2,"version":0,"start":0,"end":1,"paragraphs":["The flies","Teh fly"]}'
 ask 2 '{"type":"remove_word","call":5,"word":"Zork"}'
 ```
+
+They print this:
+
 ```json
 {"type":"loaded","call":1,"stems":2}
 {"type":"findings","call":2,"paragraph":1,"findings":[{"start":0,"end":4,"word":"Zork"}]}
@@ -39,8 +43,17 @@ ask 2 '{"type":"remove_word","call":5,"word":"Zork"}'
 {"type":"removed","call":5}
 ```
 
-## The protocol
-Each message is one line of JSON, with a `type` and a `call`. The editor numbers its calls, from 0 to 2^32 - 1, and may use a number again once its call has ended. It needn't wait for a reply before it sends more. Paragraphs and positions count from 0, and a range doesn't include its `end`.
+The server has no sign-in or encryption, so keep it on an address that only trusted editors reach. Rules can be written so that a lookup is very slow, and one editor's slow rules can hold up the others. A connection is dropped if it computes for two minutes without a pause, and an option such as `--compute-limit 30s` changes that time.
+
+## Writing an editor
+1. Connect, and send a `dictionary`. The server saves nothing. A dictionary and personal words belong to one connection, so send them again whenever you reconnect.
+2. Send an `add_word` for each of the writer's saved words. Do that before you open documents, since it's slower and less safe afterward (see [Limits](#limits)).
+3. Open each document with a `check`, and say which paragraphs are on screen. Underline each paragraph's `findings` as they arrive, and take away those that are `withdrawn`.
+4. Send a `scroll` when the screen moves, an `edit` with just the paragraphs that changed, and a `close` when the document is closed.
+5. Send a `suggest` when the writer asks for corrections.
+
+### Messages
+Each message is one line of JSON, with a `type` and a `call`. A call is a request and its replies, and an open document keeps the call of its `check`. The editor numbers its calls, from 0 to 2^32 - 1, and may use a number again once its call has ended. It needn't wait for a reply before it sends more. Paragraphs and positions count from 0, and a range doesn't include its `end`.
 
 | Request | Fields (`?` is optional) | Replies |
 |-|-|-|
@@ -50,22 +63,29 @@ Each message is one line of JSON, with a `type` and a `call`. The editor numbers
 | `scroll` | `screen`, on a checking call | None |
 | `more` | `credit`, on a checking call | None, but it allows that many more paragraphs |
 | `close` | None, on a checking call | `closed`, which ends the call |
-| `suggest` | `word`, `limit?` (1 to 100, or else 5) | `corrections`, best first |
+| `suggest` | `word`, `limit?` (1 to 100, and 5 if it's left out) | `corrections`, best first |
 | `add_word` | `word` | `withdrawn` on the checking calls, for each paragraph that loses underlines, and then `added` |
 | `remove_word` | `word` | `findings` again on the checking calls, for each reported paragraph that gains underlines, and then `removed` |
 
+- **A finding** has a misspelled `word`, and its `start` and `end` within the paragraph as it was sent. Those count in the document's `unit`, which is `chars` (code points, the default), `utf8` or `utf16`.
+- **A screen** has the `start` and `end` of the paragraphs that the writer can see. Those come first, in all open documents, and then the others by their distance from their screen. A document without a `screen` is checked from the top.
+- **Credit** is how many paragraphs the server may report before it waits for `more`. Without it there's no limit, and what's already in the network's buffers arrives ahead of a new screen's findings. About a screenful keeps scrolling prompt. What's left over is kept for edits.
+- **An `error`** has a `code` and a `message`. The request has changed nothing, and a checking call that was open stays open. The codes are `bad_request`, `no_dictionary`, `documents_open`, `call_in_use`, `no_such_call`, `no_such_word`, `wrong_version`, `over_quota`, `too_long` and `busy`. An error without a `call` ends the connection.
+
+### Dictionaries
 - **A stem** has a `word` and `flags?`. Each character of `flags` allows the rules that have it as their `flag`.
 - **A rule** has a `flag`, `strip?`, `add`, `condition?` and `combines?`. If its end of a word meets the condition, it replaces `strip` with `add` there. In a condition, `.` is any character, `[abc]` is one of those, and `[^abc]` is any other. A word takes at most one suffix and then one prefix, and not both if either has `"combines":false`.
-- **A condition's characters.** A letter that Unicode has as one code point, such as é or য়, is one character, however the stem is written, and however the condition is written outside brackets. Inside brackets each code point stands alone, so write such a letter as one there. Two neighbors in brackets that would make one character, such as "e" and U+0301, get the dictionary refused as `bad_request`. To list both, swap them or put another between them.
-- **Capitals.** A word may be put wholly into capitals, or gain a first one, so "O'Brien" allows "O'BRIEN" and "straße" allows "STRASSE".
-- **Order.** Paragraphs on screen come first, in all open documents, and then the others by their distance from their screen. A document without a `screen` is checked from the top.
-- **Positions** are within the paragraph as it was sent. The `unit` is `chars` (code points, the default), `utf8` or `utf16`.
-- **Credit** is how many paragraphs the server may report before it waits for `more`. Without it there's no limit, and what's already in the network's buffers arrives ahead of a new screen's findings. About a screenful keeps scrolling prompt. What's left over is kept for edits.
-- **An edit** replaces the paragraphs from `start` up to `end`, during a check or after it. Either side may be empty. It names the version that it changes, and a document opens at 0. Replies before `edited` are about the old text and its numbers, and those after it are about the new. Replaced paragraphs lose their underlines with no `withdrawn`, and the others keep theirs. `edited` needs no credit, but each new paragraph spends one. `checked` comes once every paragraph has been reported, at once if none is waiting and no removal holds it up, and edits that come before then share it.
-- **An edit's `screen`** is in the new numbers. Without one, a top that's after `start`, and at or after `end`, moves with its paragraph. Any other top keeps its number, but goes no later than `start` plus the count of new paragraphs. The screen keeps its length, cut short at the document's end.
+- **A listed, built or personal word** may be put wholly into capitals, or gain a first one, so "O'Brien" allows "O'BRIEN" and "straße" allows "STRASSE". It doesn't matter whether its accents are composed, or whether an apostrophe is ’ or '.
+
+### Edits and removals
+- **An edit** replaces the paragraphs from `start` up to `end`, during a check or after it. Either side may be empty. It names the version that it changes, and a document opens at 0. Replies before `edited` are about the old text and its numbers, and those after it are about the new. Replaced paragraphs lose their underlines with no `withdrawn`, and the others keep theirs.
 - **A removal** names a personal word with the capitals that it was added with, or else it's `no_such_word`. A paragraph's second `findings` has all its findings, both those that the editor has and the new ones. They come in the usual order, from the screen outward, and need no credit, so a long document's may come all at once. A `checked` that came earlier isn't sent again, and holds once `removed` has come.
+
+### Fine points
+- **An edit's replies.** `edited` needs no credit, but each new paragraph spends one. `checked` comes once every paragraph has been reported, at once if none is waiting and no removal holds it up, and edits that come before then share it.
+- **An edit's `screen`** is in the new numbers. Without one, a top that's after `start`, and at or after `end`, moves with its paragraph. Any other top keeps its number, but goes no later than `start` plus the count of new paragraphs. The screen keeps its length, cut short at the document's end.
 - **During a removal,** an `edit`, `scroll` or `more` is served as promptly as ever. After an `edited`, the second `findings` use the new numbers. A `checked` that falls due waits until its document has all its underlines back. Any other request waits for `removed`, and so does whatever follows it.
-- **An `error`** has a `code` and a `message`. The request has changed nothing, and a checking call that was open stays open. The codes are `bad_request`, `no_dictionary`, `documents_open`, `call_in_use`, `no_such_call`, `no_such_word`, `wrong_version`, `over_quota`, `too_long` and `busy`. An error without a `call` ends the connection.
+- **A condition's characters.** A letter that Unicode has as one code point, such as é or য়, is one character, however the stem is written, and however the condition is written outside brackets. Inside brackets each code point stands alone, so write such a letter as one there. Two neighbors in brackets that would make one character, such as "e" and U+0301, get the dictionary refused as `bad_request`. To list both, swap them or put another between them.
 
 ## Limits
 | What | At most |
@@ -102,7 +122,7 @@ Each `add_word` looks at every underline, and each `remove_word` reads every rep
 - Half an emoji, such as a lone `\ud83d`, gets its whole `check` or `edit` refused as `bad_request`. An editor that counts in `utf16` can hold such text.
 
 ## What's proved
-These hold after any requests, in any order, for as long as the connection lasts.
+`stet prove` proves these rules. They hold after any requests, in any order, for as long as the connection lasts.
 
 - **What the writer sees.** Once a paragraph has been reported, its underlines are exactly its words that aren't accepted, under today's personal words. So scrolling can't change them, and an edited document has those that a fresh check would give. Adding a word withdraws its own underlines and no others, and removing it brings back just those that nothing else allows. While a removal is under way, a paragraph that has the word may still lack underlines, but not once `removed` is sent, or a `checked` for its document.
 - **Reports.** No paragraph is reported twice unless an edit replaces it or a word is removed, and a removal's report repeats the underlines that were there. Only what's underlined is withdrawn, and `checked` comes once every paragraph has been reported, and no removal has any left to look at in that document.
@@ -122,15 +142,17 @@ The compiler also checks that a connection's code uses only the network, tasks, 
 The proofs start at a decoded request, and stop where a reply is handed over to be sent. They don't say that a request ends, or how soon, so a panic, full memory or the limit on computing can still end a connection. A panic ends only its own. Which characters are letters, and their cases and compositions, come from the tables of the `unicode` library.
 
 ## What's only tested
+Tests cover the following, but no proof does.
+
 - The JSON and its size limits, and that each reply is written to the socket, in order. Also that the server keeps checking between requests, lets a screen go ahead of them, and notices a request after a slow paragraph.
 - Which characters make up a word, that soft hyphens never change that, how wide each is in each unit, and that findings go from left to right.
 - Which capitals a letter outside ASCII gains.
 - How far a paragraph that's off screen is from its screen, and the order of those that are equally far.
 - That the corrections are just the near words, their ranking and their capitals. Also that they come in time, or are refused with the connection kept.
-- Which error code a refusal has, the sizes of the quotas, and that a server that's full or short of memory says `busy` and keeps its connections.
+- Which error code a refusal has, the sizes of the quotas, and that a server that's full or short of memory says `busy` and keeps its connections, apart from the cases under [Memory](#memory).
 - That an edit is quick, that replaced text gives its memory back, and that an edit which doesn't enlarge a document is never `over_quota`.
 - That a removal reports only the paragraphs that gain underlines, in order and after any screens that were waiting, and is `busy` only if a reported paragraph has its word. Also which requests it lets through, and that they're served promptly.
 - That an editor is sent the same bytes whatever other editors do.
 - Shutdown, and dropping a connection that stalls, doesn't read or computes for too long. The last is tried with a limit of one second.
 
-Generated sessions are compared with a plain model, reply for reply, both directly and over a simulated network with several editors at once. They have edits, removals, edits and scrolls during removals, refused requests, capitals, apostrophes and uncomposed accents. test/run.stet tries the largest messages and 50 editors on the built server, test/edits.stet types into it, test/removals.stet takes words back, test/corrections.stet tries rules that build billions of words, and the other scripts in test/ fill its memory.
+Generated sessions are compared with a plain model, reply for reply, both directly and over a simulated network with several editors at once. They have edits, removals, edits and scrolls during removals, refused requests, capitals, apostrophes and uncomposed accents. `stet test --scripts` runs those, and the scripts that try the built server. test/run.stet tries the largest messages and 50 editors, test/edits.stet types into a book, test/removals.stet takes words back, test/corrections.stet tries rules that build billions of words, and test/grow_until_busy.stet and test/costly_requests_when_full.stet fill its memory.
